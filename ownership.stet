@@ -3,6 +3,8 @@
 
 pub module
 
+import scan
+import ./parser
 import ./printer
 import ./tree
 
@@ -20,5 +22,13 @@ pub type Argument = tree.Argument
 pub type Branch = tree.Branch
 pub type Arm = tree.Arm
 
+pub type ParseError = scan.ParseError
+
 // Writes a tree as text, with its annotations if it has any. Sites are left out.
 pub fn format(function: Function) -> Text { printer.format(function) }
+
+// Reads a tree that's written as `format` writes it, with or without annotations. Each site is a
+// byte offset in the text. The limit keeps deeply nested text from overflowing the stack.
+pub fn parse(text: Str, depth_limit: Size = 1000) -> Function fails ParseError {
+  parser.parse(text, depth_limit)
+}
