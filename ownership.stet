@@ -4,8 +4,10 @@
 pub module
 
 import scan
+import ./checker
 import ./parser
 import ./printer
+import ./problems
 import ./tree
 
 pub type Site = tree.Site
@@ -22,7 +24,13 @@ pub type Argument = tree.Argument
 pub type Branch = tree.Branch
 pub type Arm = tree.Arm
 
+pub type Malformed = problems.Malformed
+pub type Violation = problems.Violation
 pub type ParseError = scan.ParseError
+
+// Verifies an annotated tree along every path, and fails with the first fault that it finds. Only
+// safety is judged, so a needless copy or a late release passes.
+pub fn verify(function: Function) fails Malformed | Violation { checker.verify(function) }
 
 // Writes a tree as text, with its annotations if it has any. Sites are left out.
 pub fn format(function: Function) -> Text { printer.format(function) }

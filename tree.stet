@@ -52,3 +52,13 @@ pub type Argument =
 pub data Branch { site: Site, subject: Argument, arms: List<Arm> }
 
 pub data Arm { label: Text, body: Block }
+
+// Where the expression's value comes from.
+pub fn Expr.site(self) -> Site {
+  match self {
+    :variable(name) | :moved(name) | :copied(name) => name.site
+    :call(call) => call.operation.site
+    :block(block) => block.result.site()
+    :branch(branch) => branch.site
+  }
+}

@@ -1,0 +1,58 @@
+// What can be wrong with a tree. Each type has a `describe`, whose closure puts a site into the
+// caller's own words, such as a line and a column.
+
+import ./tree { Name, Site }
+
+// The tree has no meaning, however it's annotated.
+pub type Malformed =
+  | unknown_variable(Name)
+  | duplicate_parameter(Name)
+  | no_arms(branch: Site)
+  | mixed_arms(branch: Site)  // Its result would need a release on some paths and not on others.
+
+// The annotations are wrong. A Name is the mention that's at fault, unless a comment says
+// otherwise.
+pub type Violation =
+  | already_given_up(name: Name, given_up_at: Site)
+  | still_borrowed(name: Name, borrowed_at: Site)
+  | leaked(Name)                                                            // Its declaration.
+  | unbalanced(name: Name, branch: Site, given_up_in: Text, kept_in: Text)  // Its declaration.
+  | leaked_temporary(Site)
+  | uncopyable_copied(Name)
+  | unmarked(Name)
+  | not_owned(Name)
+
+pub fn Malformed.describe(self, locate: fn(Site) -> Text) -> Text {
+  match self {
+    :unknown_variable(name) => "{locate(name.site)}: there's no variable '{name.text}' here"
+    :duplicate_parameter(name) => "{locate(name.site)}: two parameters are called '{name.text}'"
+    :no_arms(branch) => "{locate(branch)}: this branch has no arms"
+    :mixed_arms(branch) => "{locate(branch)}: one arm's result is plain, and another's is owned"
+  }
+}
+
+pub fn Violation.describe(self, locate: fn(Site) -> Text) -> Text {
+  match self {
+    :already_given_up(name, given_up_at) =>
+      "{locate(name.site)}: '{name.text}' was already moved or released at {locate(given_up_at)}"
+    :still_borrowed(name, borrowed_at) =>
+      "{locate(name.site)}: '{name.text}' is given up while it's borrowed at {locate(borrowed_at)}"
+    :leaked(name) => "{locate(name.site)}: '{name.text}' is never moved or released"
+    :unbalanced(name, branch, given_up_in, kept_in) =>
+      "{locate(branch)}: '{name.text}' is given up in arm '{given_up_in}' but not in '{kept_in}'"
+    :leaked_temporary(site) => "{locate(site)}: this temporary needs a name, to be released by"
+    :uncopyable_copied(name) => "{locate(name.site)}: '{name.text}' can't be copied"
+    :unmarked(name) => "{locate(name.site)}: '{name.text}' is consumed without a move or a copy"
+    :not_owned(name) => "{locate(name.site)}: '{name.text}' is plain, so it can't be given up"
+  }
+}
+
+fn numbered(site: Site) -> Text { "site {site}" }
+
+Malformed is Shown {
+  fn text(self) -> Text { @describe(numbered) }
+}
+
+Violation is Shown {
+  fn text(self) -> Text { @describe(numbered) }
+}

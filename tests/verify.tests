@@ -1,0 +1,88 @@
+// Trees that were annotated by hand. The numbers in the messages are byte offsets.
+import ownership { parse, verify }
+
+fn verdict(text: Str) -> Text {
+  function = parse(text)
+  verify(function) catch e { return "{e}" }
+  "safe"
+}
+
+test "safe trees pass, even if they're wasteful" {
+  text = each(
+    `fn(x) { move x }`,
+    `fn(&x) { copy x }`,
+    `fn(n: plain) { add(n, &n, copy n, &one(): plain): plain }`,
+    `fn(x) { let y = copy x; let z = f(); release x; release z; move y }`,
+    `fn(x) { f(&x, &x, copy x) [release x] }`,
+    `fn(x) { f(size(&x), move x) }`,
+    `fn(x) { f(&move x as t) [release t] }`,
+    `fn(x) { let x = f(move x); let y = { let x = g(); move x }; h(move x, move y) }`,
+    `fn(x, y) { match &x { a => { release y; move x } b => { release x; move y } } }`,
+    `fn() { match &f() as t { a => { move t } b => { release t; g() } } }`,
+  )
+
+  expect verdict(text) == "safe"
+}
+
+test "a value has to be given up" {
+  expect verdict(`fn(x) { f(&x) }`) == "site 3: 'x' is never moved or released"
+  expect verdict(`fn(x) { let x = f(); move x }`) == "site 3: 'x' is never moved or released"
+  expect verdict(`fn() { f(&g() as t) }`) == "site 17: 't' is never moved or released"
+  expect verdict(`fn() { f(&{ g() }) }`)
+    == "site 12: this temporary needs a name, to be released by"
+  expect verdict(`fn(&c) { match &c { a => { f() } b => { let y = f(); f() } } }`)
+    == "site 44: 'y' is never moved or released"
+}
+
+test "a value can't be used once it's given up" {
+  expect verdict(`fn(x) { f(move x, move x) }`)
+    == "site 23: 'x' was already moved or released at site 15"
+  expect verdict(`fn(x) { f(move x, &x) }`)
+    == "site 19: 'x' was already moved or released at site 15"
+  expect verdict(`fn(x) { release x; copy x }`)
+    == "site 24: 'x' was already moved or released at site 16"
+  expect verdict(`fn(x) { f(move x) [release x] }`)
+    == "site 27: 'x' was already moved or released at site 15"
+}
+
+test "a value can't be given up while it's borrowed" {
+  expect verdict(`fn(x) { f(&x, move x) }`)
+    == "site 19: 'x' is given up while it's borrowed at site 11"
+  expect verdict(`fn(x) { f(&x, g(&x) [release x]) }`)
+    == "site 29: 'x' is given up while it's borrowed at site 11"
+  expect verdict(`fn() { f(&g() as t, move t) }`)
+    == "site 25: 't' is given up while it's borrowed at site 17"
+  expect verdict(`fn(&x) { move x }`) == "site 14: 'x' is given up while it's borrowed at site 4"
+}
+
+test "the arms of a branch have to balance" {
+  expect verdict(`fn(x) { match &x { a => { move x } b => { move x } c => { f() } } }`)
+    == "site 8: 'x' is given up in arm 'a' but not in 'c'"
+  expect verdict(`fn(x) { match &x { a => { f() } b => { move x } } }`)
+    == "site 8: 'x' is given up in arm 'b' but not in 'a'"
+}
+
+test "an uncopyable value stays so under another name, and through a branch" {
+  expect verdict(`fn(&x: uncopyable) { copy x }`) == "site 26: 'x' can't be copied"
+  expect verdict(`fn(x: uncopyable) { let y = move x; f(copy y, move y) }`)
+    == "site 43: 'y' can't be copied"
+  expect verdict(`fn(&c) { let y = match &c { a => { f() } b => { g(): uncopyable } }; copy y }`)
+    == "site 74: 'y' can't be copied"
+}
+
+test "an annotation has to suit the value's kind" {
+  expect verdict(`fn(x) { f(x) }`) == "site 10: 'x' is consumed without a move or a copy"
+  expect verdict(`fn(n: plain) { release n; f() }`)
+    == "site 23: 'n' is plain, so it can't be given up"
+  expect verdict(`fn(n: plain) { move n }`) == "site 20: 'n' is plain, so it can't be given up"
+}
+
+test "a tree with no meaning is refused" {
+  expect verdict(`fn() { f({ let y = g(); move y }, &y) }`)
+    == "site 35: there's no variable 'y' here"
+  expect verdict(`fn() { g(f(&g() as t)) [release t] }`) == "site 32: there's no variable 't' here"
+  expect verdict(`fn(&x, &x) { f() }`) == "site 8: two parameters are called 'x'"
+  expect verdict(`fn(&x) { match &x { } }`) == "site 9: this branch has no arms"
+  expect verdict(`fn(&x) { match &x { a => { f() } b => { g(): plain } } }`)
+    == "site 9: one arm's result is plain, and another's is owned"
+}
