@@ -6,6 +6,7 @@ pub module
 import scan
 import ./checker
 import ./parser
+import ./placer
 import ./printer
 import ./problems
 import ./tree
@@ -27,6 +28,9 @@ pub type Arm = tree.Arm
 pub type Malformed = problems.Malformed
 pub type Violation = problems.Violation
 pub type ParseError = scan.ParseError
+
+// Returns the tree with its moves, copies and releases.
+pub fn place(function: Function) -> Function fails Malformed { placer.place(function) }
 
 // Verifies an annotated tree along every path, and fails with the first fault that it finds. Only
 // safety is judged, so a needless copy or a late release passes.

@@ -3,10 +3,11 @@
 
 import ./tree { Name, Site }
 
-// The tree has no meaning, however it's annotated.
+// The tree can't be worked on at all.
 pub type Malformed =
   | unknown_variable(Name)
   | duplicate_parameter(Name)
+  | already_annotated(Name)  // Only `place` minds, as it would have to overrule the annotation.
   | no_arms(branch: Site)
   | mixed_arms(branch: Site)  // Its result would need a release on some paths and not on others.
 
@@ -26,6 +27,7 @@ pub fn Malformed.describe(self, locate: fn(Site) -> Text) -> Text {
   match self {
     :unknown_variable(name) => "{locate(name.site)}: there's no variable '{name.text}' here"
     :duplicate_parameter(name) => "{locate(name.site)}: two parameters are called '{name.text}'"
+    :already_annotated(name) => "{locate(name.site)}: '{name.text}' is already annotated"
     :no_arms(branch) => "{locate(branch)}: this branch has no arms"
     :mixed_arms(branch) => "{locate(branch)}: one arm's result is plain, and another's is owned"
   }

@@ -33,6 +33,12 @@ pub fn Scope.declare(edit self, name: Name, kind: Kind) -> Size {
   variable
 }
 
+// Numbers a value that no name in the tree refers to.
+pub fn Scope.add_unnamed(edit self, site: Site, kind: Kind) -> Size {
+  @variables.push(Variable { name: Name { text: "", site }, kind })
+  @variables.size - 1
+}
+
 pub fn Scope.find(self, name: Name) -> Size fails Malformed {
   @visible.get(name.text) else fail :unknown_variable(name)
 }

@@ -1,0 +1,97 @@
+import ownership { Name, format, parse, place, verify }
+
+// The annotated tree on one line, or why there is none.
+fn placed(text: Str) -> Text {
+  function = parse(text)
+  annotated = place(function) catch e { return "{e}" }
+  verify(annotated)
+  format(annotated).lines().map(line => line.trim()).join(" ")
+}
+
+test "the last use is a move, and earlier ones are copies" {
+  expect placed(`fn(x) { x }`) == `fn(x) { move x }`
+  expect placed(`fn(x) { f(x, g(x), x) }`) == `fn(x) { f(copy x, g(copy x), move x) }`
+  expect placed(`fn(x) { let y = x; f(x, y) }`) == `fn(x) { let y = copy x; f(move x, move y) }`
+}
+
+test "a value whose last use is a loan is released as that operation returns" {
+  expect placed(`fn(x) { f(g(&x), h()) }`) == `fn(x) { f(g(&x) [release x], h()) }`
+  expect placed(`fn(x) { f(&x, g(&x), &x) }`) == `fn(x) { f(&x, g(&x), &x) [release x] }`
+  expect placed(`fn(x, y) { f(&x, &y) }`) == `fn(x, y) { f(&x, &y) [release y, x] }`
+}
+
+test "a value that's on loan is copied, whichever argument comes first" {
+  expect placed(`fn(x) { f(&x, x) }`) == `fn(x) { f(&x, copy x) [release x] }`
+  expect placed(`fn(x) { f(x, &x) }`) == `fn(x) { f(copy x, &x) [release x] }`
+  expect placed(`fn(x) { f(g(&x), x) }`) == `fn(x) { f(g(&x), move x) }`
+}
+
+test "a value that's never used is released at once" {
+  expect placed(`fn(x, y) { f() }`) == `fn(x, y) { release y; release x; f() }`
+  expect placed(`fn() { let _ = f(); let _ = g(); h() }`)
+    == `fn() { let _ = f(); release _; let _ = g(); release _; h() }`
+}
+
+test "a borrowed parameter is copied and never released" {
+  expect placed(`fn(&x, &y) { f(g(&x), x) }`) == `fn(&x, &y) { f(g(&x), copy x) }`
+}
+
+test "plain values need no annotations" {
+  text = `fn(n: plain, unused: plain) { let m = n; let _ = f(&n, &g(): plain): plain; h(m, m) }`
+  expect placed(text) == text
+}
+
+test "a borrowed temporary gets a name that's free, and a release" {
+  expect placed(`fn() { f(&g(&h())) }`)
+    == `fn() { f(&g(&h() as t1) [release t1] as t2) [release t2] }`
+  expect placed(`fn(t1) { f(&g(), { let t2 = t1; t2 }) }`)
+    == `fn(t1) { f(&g() as t3, { let t2 = move t1; move t2 }) [release t3] }`
+}
+
+test "a name may hide another" {
+  expect placed(`fn(x) { let x = f(&x); g({ let x = x; x }, x) }`)
+    == `fn(x) { let x = f(&x) [release x]; g({ let x = copy x; move x }, move x) }`
+}
+
+test "an arm releases what only the other arms need" {
+  expect placed(`fn(c: plain, x, y) { match c { a => { x } b => { f(&y) } } }`)
+    == `fn(c: plain, x, y) { match c { a => { release y; move x } `
+      + `b => { release x; f(&y) [release y] } } }`
+}
+
+test "a value that's needed after a branch is kept by every arm" {
+  expect placed(`fn(c: plain, x) { f(match c { a => { x } b => { g() } }, x) }`)
+    == `fn(c: plain, x) { f(match c { a => { copy x } b => { g() } }, move x) }`
+}
+
+test "a branch's subject is lent or consumed" {
+  expect placed(`fn(x) { match &x { a => { x } b => { f() } } }`)
+    == `fn(x) { match &x { a => { move x } b => { release x; f() } } }`
+  expect placed(`fn(x) { match x { a => { x } b => { f() } } }`)
+    == `fn(x) { match copy x { a => { move x } b => { release x; f() } } }`
+  expect placed(`fn() { match &g() { a => { f() } b => { f() } } }`)
+    == `fn() { match &g() as t1 { a => { release t1; f() } b => { release t1; f() } } }`
+}
+
+test "a release has the site of the loan, declaration or branch that it follows" {
+  body = place(parse(`fn(x, y, z) { match &z { a => { f(&y) } } }`)).body
+  expect body.statements == [:release(Name { text: "x", site: 3 })]
+  :branch(branch) = body.result else panic("the tree keeps its shape")
+  arm = branch.arms[0].body
+  expect arm.statements == [:release(Name { text: "z", site: 14 })]
+  expect arm.result is :call(call) and call.releases == [Name { text: "y", site: 35 }]
+}
+
+test "a tree that's annotated already, or has no meaning, is refused" {
+  expect placed(`fn(x) { move x }`) == "site 13: 'x' is already annotated"
+  expect placed(`fn(x) { copy x }`) == "site 13: 'x' is already annotated"
+  expect placed(`fn(x) { release x; f() }`) == "site 16: 'x' is already annotated"
+  expect placed(`fn(x) { f(&x) [release x] }`) == "site 23: 'x' is already annotated"
+  expect placed(`fn() { f(&g() as t) }`) == "site 17: 't' is already annotated"
+  expect placed(`fn() { let x = x; x }`) == "site 15: there's no variable 'x' here"
+  expect placed(`fn() { f(&g(), t1) }`) == "site 15: there's no variable 't1' here"
+  expect placed(`fn(x, x) { x }`) == "site 6: two parameters are called 'x'"
+  expect placed(`fn(x) { match x { } }`) == "site 8: this branch has no arms"
+  expect placed(`fn(x, n: plain) { match n { a => { x } b => { n } } }`)
+    == "site 18: one arm's result is plain, and another's is owned"
+}
