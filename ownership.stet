@@ -26,11 +26,14 @@ pub type Branch = tree.Branch
 pub type Arm = tree.Arm
 
 pub type Malformed = problems.Malformed
+pub type Conflict = problems.Conflict
+pub type Conflicts = problems.Conflicts
 pub type Violation = problems.Violation
 pub type ParseError = scan.ParseError
 
-// Returns the tree with its moves, copies and releases.
-pub fn place(function: Function) -> Function fails Malformed { placer.place(function) }
+// Returns the tree with its moves, copies and releases, or fails with every place where an
+// uncopyable value would need a copy.
+pub fn place(function: Function) -> Function fails Malformed | Conflicts { placer.place(function) }
 
 // Verifies an annotated tree along every path, and fails with the first fault that it finds. Only
 // safety is judged, so a needless copy or a late release passes.

@@ -1,7 +1,7 @@
 // Places the annotations. It goes through the tree against the order of evaluation, so the first
 // use that it meets of a variable is that variable's last.
 
-import ./problems { Malformed }
+import ./problems { Conflict, Conflicts, Malformed }
 import ./resolver { Body, Node, Operand, Use, resolve }
 import ./scope { Variable }
 import ./tree { Argument, Arm, Block, Branch, Call, Expr, Function, Kind, Name, Site, Statement }
@@ -12,9 +12,10 @@ type Placer {
   needed_at: List<Site?>,
   // The variables in the order that they became needed, so that an arm's needs can be undone.
   trail: List<Size> = [],
+  conflicts: List<Conflict> = [],
 }
 
-pub fn place(function: Function) -> Function fails Malformed {
+pub fn place(function: Function) -> Function fails Malformed | Conflicts {
   resolved = resolve(function)
   var placer = Placer {
     variables: resolved.variables,
@@ -27,6 +28,8 @@ pub fn place(function: Function) -> Function fails Malformed {
   }
 
   body = placer.block(resolved.body)
+  if not placer.conflicts.is_empty() { fail Conflicts { all: placer.conflicts.reversed() } }
+
   var unused = List<Use>()
   for variable, parameter in function.parameters {
     if placer.is_unneeded(variable) { unused.push(Use { variable, site: parameter.name.site }) }
@@ -85,8 +88,16 @@ fn Placer.expr(edit self, node: Node) -> Expr {
 }
 
 fn Placer.consume(edit self, use: Use) -> Expr {
-  if @variables[use.variable].kind is :plain { return :variable(@name(use)) }
-  if @need(use) { :moved(@name(use)) } else { :copied(@name(use)) }
+  name = @name(use)
+  kind = @variables[use.variable].kind
+  if kind is :plain { return :variable(name) }
+  if @needed_at[use.variable] is some(needed_at) {
+    if kind is :uncopyable { @conflicts.push(Conflict { consumed: name, needed_at }) }
+    return :copied(name)
+  }
+
+  _ = @need(use)
+  :moved(name)
 }
 
 // The operation uses what it borrows only once all of its arguments are evaluated, so its loans
@@ -124,12 +135,13 @@ fn Placer.argument(edit self, operand: Operand) -> Argument {
 // does, every arm has to give it up, and one that has no use for it releases it at once.
 fn Placer.branch(edit self, site: Site, subject: Operand, bodies: [(Text, Body)]) -> Branch {
   var placed = List<(Arm, Map<Size, Site>)>()
-  for (label, body) in bodies {
+  for (label, body) in reverse bodies {
     mark = @trail.size
     arm = Arm { label, body: @block(body) }
     placed.push((arm, @undo_needs(mark)))
   }
 
+  placed.reverse()
   var ending = List<Size>()
   for (_, needs) in placed {
     for variable, use_site in needs {

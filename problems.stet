@@ -11,6 +11,14 @@ pub type Malformed =
   | no_arms(branch: Site)
   | mixed_arms(branch: Site)  // Its result would need a release on some paths and not on others.
 
+// An uncopyable value is consumed while it's still needed. `needed_at` is the other use, on a path
+// that runs through both: a later use, a loan that's still open, or the declaration of a parameter
+// that's only borrowed.
+pub data Conflict { consumed: Name, needed_at: Site }
+
+// One for each copy that would be needed, in the order of the tree.
+pub data Conflicts { all: List<Conflict> }
+
 // The annotations are wrong. A Name is the mention that's at fault, unless a comment says
 // otherwise.
 pub type Violation =
@@ -33,6 +41,16 @@ pub fn Malformed.describe(self, locate: fn(Site) -> Text) -> Text {
   }
 }
 
+pub fn Conflict.describe(self, locate: fn(Site) -> Text) -> Text {
+  "{locate(@consumed.site)}: '{@consumed.text}' can't be copied, "
+    + "but it's consumed here and still needed at {locate(@needed_at)}"
+}
+
+// Each conflict gets a line.
+pub fn Conflicts.describe(self, locate: fn(Site) -> Text) -> Text {
+  @all.map(conflict => conflict.describe(locate)).join("\n")
+}
+
 pub fn Violation.describe(self, locate: fn(Site) -> Text) -> Text {
   match self {
     :already_given_up(name, given_up_at) =>
@@ -52,6 +70,10 @@ pub fn Violation.describe(self, locate: fn(Site) -> Text) -> Text {
 fn numbered(site: Site) -> Text { "site {site}" }
 
 Malformed is Shown {
+  fn text(self) -> Text { @describe(numbered) }
+}
+
+Conflicts is Shown {
   fn text(self) -> Text { @describe(numbered) }
 }
 

@@ -1,4 +1,4 @@
-import ownership { Name, format, parse, place, verify }
+import ownership { Conflicts, Name, format, parse, place, verify }
 
 // The annotated tree on one line, or why there is none.
 fn placed(text: Str) -> Text {
@@ -94,4 +94,36 @@ test "a tree that's annotated already, or has no meaning, is refused" {
   expect placed(`fn(x) { match x { } }`) == "site 8: this branch has no arms"
   expect placed(`fn(x, n: plain) { match n { a => { x } b => { n } } }`)
     == "site 18: one arm's result is plain, and another's is owned"
+}
+
+// The two sites of each conflict.
+fn conflicts(text: Str) -> List<(Int, Int)> {
+  _ = place(parse(text)) catch Conflicts(found) {
+    return found.all.map(conflict => (conflict.consumed.site, conflict.needed_at))
+  }
+
+  []
+}
+
+test "an uncopyable value may be lent often, and consumed once in each arm" {
+  expect conflicts(`fn(x: uncopyable) { f(g(&x, &x), match &x { a => { x } b => { h(x) } }) }`)
+    == []
+}
+
+test "an uncopyable value that would need a copy is reported with both uses" {
+  expect placed(`fn(x: uncopyable) { f(x, x) }`)
+    == "site 22: 'x' can't be copied, but it's consumed here and still needed at site 25"
+
+  expect conflicts(`fn(x: uncopyable) { f(x, g(&x)) }`) == [(22, 28)]
+  expect conflicts(`fn(x: uncopyable) { f(&x, g(x)) }`) == [(28, 23)]
+  expect conflicts(`fn(&x: uncopyable) { x }`) == [(21, 4)]
+  expect conflicts(`fn() { let x = f(): uncopyable; let y = x; g(y, y) }`) == [(45, 48)]
+}
+
+test "every conflict is reported, in order, with a use on its own path" {
+  expect conflicts(`fn(x: uncopyable) { f(x, x, x) }`) == [(22, 28), (25, 28)]
+  expect conflicts(`fn(x: uncopyable) { match &x { a => { f(x, x) } b => { g(x, x) } } }`)
+    == [(40, 43), (57, 60)]
+
+  expect conflicts(`fn(x: uncopyable) { match x { a => { f() } b => { x } } }`) == [(26, 50)]
 }
