@@ -5,6 +5,7 @@ pub module
 
 import scan
 import ./checker
+import ./eraser
 import ./parser
 import ./placer
 import ./printer
@@ -38,6 +39,9 @@ pub fn place(function: Function) -> Function fails Malformed | Conflicts { place
 // Verifies an annotated tree along every path, and fails with the first fault that it finds. Only
 // safety is judged, so a needless copy or a late release passes.
 pub fn verify(function: Function) fails Malformed | Violation { checker.verify(function) }
+
+// Returns the tree without its annotations, so that they can be placed afresh after an edit.
+pub fn without_annotations(function: Function) -> Function { eraser.without_annotations(function) }
 
 // Writes a tree as text, with its annotations if it has any. Sites are left out.
 pub fn format(function: Function) -> Text { printer.format(function) }
