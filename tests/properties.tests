@@ -1,5 +1,6 @@
 // The rules in NOTES.md, tried on random trees.
-import ownership { format, parse, place, verify, without_annotations }
+import ownership { Site, format, parse, place, verify, without_annotations }
+import ./model { Run, run_every_path }
 import ./random_trees { random_function }
 
 const seeds = 2000
@@ -17,4 +18,42 @@ test "an annotated tree can be written, read back and verified" {
     expect format(parse(text)) == text
     verify(parse(text))
   }
+}
+
+// Whether some path that agrees with this run up to a point in its log uses the variable afterward.
+fn is_needed(variable: Site, runs: [Run], choices: [Int], point: Size) -> Bool {
+  runs.any(run => {
+    run.choices.first_items(choices.size) == choices
+      and run.log[point..].any(entry => entry is :used(used, _) and used == variable)
+  })
+}
+
+// The log has what's held at each operation and move, and on both sides of each copy. So this finds
+// a needless copy as well as a late release.
+fn is_wasteful(runs: [Run]) -> Bool {
+  for run in runs {
+    for point, entry in run.log {
+      :holding(variables, choices_made) = entry else continue
+      choices = run.choices[..choices_made]
+      if not variables.all(variable => is_needed(variable, runs, choices, point)) { return true }
+    }
+  }
+
+  false
+}
+
+test "every path is safe, and none holds a value that can't be needed again" {
+  for seed in 0..seeds {
+    expect not is_wasteful(run_every_path(place(random_function(seed, [:copyable]))))
+  }
+}
+
+test "the model notices waste" {
+  text = each(
+    `fn(x) { f(copy x) [release x] }`,
+    `fn(x) { f(g(&x), h()) [release x] }`,
+    `fn(x, n: plain) { match n { a => { move x } b => { f() [release x] } } }`,
+  )
+
+  expect is_wasteful(run_every_path(parse(text)))
 }
