@@ -1,20 +1,23 @@
 // The rules in NOTES.md, tried on random trees.
-import ownership { Site, format, parse, place, verify, without_annotations }
+import ownership {
+  Conflict, Conflicts, Function, Malformed, Site, format, parse, place, verify, without_annotations,
+}
+import random
 import ./model { Run, run_every_path }
-import ./random_trees { random_function }
+import ./random_trees { makes_uncopyable, random_function }
 
 const seeds = 2000
 
 test "annotating doesn't change the program" {
   for seed in 0..seeds {
-    function = random_function(seed, [:copyable])
+    function = random_function(seed)
     expect without_annotations(place(function)) == function
   }
 }
 
 test "an annotated tree can be written, read back and verified" {
   for seed in 0..seeds {
-    text = format(place(random_function(seed, [:copyable])))
+    text = format(place(random_function(seed)))
     expect format(parse(text)) == text
     verify(parse(text))
   }
@@ -44,7 +47,7 @@ fn is_wasteful(runs: [Run]) -> Bool {
 
 test "every path is safe, and none holds a value that can't be needed again" {
   for seed in 0..seeds {
-    expect not is_wasteful(run_every_path(place(random_function(seed, [:copyable]))))
+    expect not is_wasteful(run_every_path(place(random_function(seed))))
   }
 }
 
@@ -56,4 +59,108 @@ test "the model notices waste" {
   )
 
   expect is_wasteful(run_every_path(parse(text)))
+}
+
+fn conflicts_in(function: Function) -> List<Conflict> {
+  annotated = place(function) catch Conflicts(found) { return found.all }
+  _ = run_every_path(annotated)
+  []
+}
+
+// Whether this run consumes a variable at the conflict's first site, and then uses it at the
+// second.
+fn shows_conflict(run: Run, conflict: Conflict) -> Bool {
+  for point, entry in run.log {
+    if entry is :used(variable, at) and at == conflict.consumed.site {
+      return run.log[point + 1..].has(:used(variable, conflict.needed_at))
+    }
+  }
+
+  false
+}
+
+test "the conflicts are just the copies that an uncopyable value would reach" {
+  var refused = 0
+  for seed in 0..seeds {
+    runs = run_every_path(place(random_function(seed)))
+    var expected = Set<Site>()
+    for entry in runs.flat_map(run => run.log) {
+      if entry is :copied(at, origin) and makes_uncopyable(origin) { expected.add(at) }
+    }
+
+    conflicts = conflicts_in(random_function(seed, has_uncopyables: true))
+    expect conflicts.map(conflict => conflict.consumed.site) == expected.keys().sorted()
+    expect conflicts.all(conflict => runs.any(run => shows_conflict(run, conflict)))
+    if not conflicts.is_empty() { refused += 1 }
+  }
+
+  expect seeds / 5 < refused < seeds * 4 / 5
+}
+
+// Slips that someone might make by hand. Some leave a tree safe, as do some pairs.
+const slips: List<(Text, Text)> = [
+  ("move ", "copy "),
+  ("copy ", "move "),
+  ("move ", ""),
+  ("move ", "&"),
+  ("&", "move "),
+  ("&", "copy "),
+  ("&", "&move "),
+  ("&", ""),
+  (" a", " b"),
+  (" b", " a"),
+  ("&a", "&c"),
+  ("release a;", ""),
+  ("release t2;", ""),
+  (" [release a]", ""),
+  (" as t2", ""),
+  ("let ", "release a; let "),
+  ("=> \{", "=> \{ release b;"),
+  ("[release ", "[release a, "),
+  ("()", "() [release a]"),
+  ("()", "(): uncopyable"),
+  (": plain", ""),
+]
+
+fn with_slip(text: Str, edit rng: random.Rng) -> Text {
+  (right, wrong) = slips[rng.below(slips.size)]
+  var places = List<Size>()
+  for at in 0..text.size {
+    if text[at..].starts_with(right) { places.push(at) }
+  }
+
+  at = rng.choice(places) else return text
+  "{text[..at]}{wrong}{text[at + right.size..]}"
+}
+
+fn is_safe_in_model(function: Function) -> Bool {
+  _ = run_every_path(function) catch _ { return false }
+  true
+}
+
+test "the checker accepts a damaged tree exactly when every path through it is safe" {
+  var rng = random.new(1), accepted = 0, rejected = 0
+  for seed in 0..seeds {
+    original = format(place(random_function(seed)))
+    for _ in 0..10 {
+      var text = with_slip(original, edit rng)
+      if rng.chance(0.5) { text = with_slip(text, edit rng) }
+      if text == original { continue }
+
+      function = parse(text) catch _ { continue }
+      is_accepted = {
+        verify(function)
+        true
+      } catch e {
+        // These are refused whatever their paths do.
+        if e is Malformed(:mixed_arms(_) | :duplicate_parameter(_)) { continue }
+        false
+      }
+
+      expect (text, is_accepted) == (text, is_safe_in_model(function))
+      if is_accepted { accepted += 1 } else { rejected += 1 }
+    }
+  }
+
+  expect accepted > seeds / 4 and rejected > seeds
 }

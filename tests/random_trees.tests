@@ -8,14 +8,17 @@ import random
 // `t1` is also what a temporary would be called.
 const spellings: List<Text> = ["a", "b", "c", "t1"]
 
-type Maker { rng: random.Rng, owned_kinds: List<Kind>, sites: Int = 0, branches_left: Int = 5 }
+type Maker { rng: random.Rng, has_uncopyables: Bool, sites: Int = 0, branches_left: Int = 5 }
 
 // The variables that can be seen, and whether each is plain.
 type Visible = Map<Text, Bool>
 
-// The same seed gives the same tree apart from its kinds, if `owned_kinds` has the same size.
-pub fn random_function(seed: Int, take owned_kinds: List<Kind>) -> Function {
-  var maker = Maker { rng: random.new(seed), owned_kinds }
+// Which of the parameters and calls make an uncopyable value, in a tree that has those.
+pub fn makes_uncopyable(site: Int) -> Bool { site % 5 == 1 }
+
+// The same seed gives the same tree with or without uncopyables, apart from the kinds.
+pub fn random_function(seed: Int, has_uncopyables: Bool = false) -> Function {
+  var maker = Maker { rng: random.new(seed), has_uncopyables }
   var parameters = List<Parameter>(), visible = Visible()
   for text in spellings[..maker.rng.below(4)] {
     is_plain = maker.rng.chance(0.15)
@@ -36,8 +39,10 @@ fn Maker.name(edit self, text: Str) -> Name {
   Name { text, site: @sites }
 }
 
-fn Maker.kind(edit self, is_plain: Bool) -> Kind {
-  if is_plain { :plain } else { @owned_kinds[@rng.below(@owned_kinds.size)] }
+// The kind for the name that was made last.
+fn Maker.kind(self, is_plain: Bool) -> Kind {
+  if is_plain { return :plain }
+  if @has_uncopyables and makes_uncopyable(@sites) { :uncopyable } else { :copyable }
 }
 
 fn Maker.block(edit self, outer: Visible, is_plain: Bool, depth: Int) -> Block {
