@@ -3,6 +3,8 @@
 //
 // A value's state is the number of holds on it: one for its owner, and one for each loan.
 
+part paths, proofs/ledger
+
 import ./tree { Site }
 
 pub type Action = create | use | lend | end_loan | give_up
@@ -22,21 +24,46 @@ pub type Fault =
   | leaked(value: Size)
   | uneven(value: Size, fork: Site, given_up_in: Text, kept_in: Text)
 
-type Ledger { holds: List<Int>, since: List<Site> }
+pub fn Fault.value(self) -> Size {
+  match self {
+    :refused(step, _, _) => step.value
+    :leaked(value) | :uneven(value, _, _, _) => value
+  }
+}
+
+type Ledger { holds: List<Size>, since: List<Site> }
 
 // A number of holds for each of some values.
-type Holds = Map<Size, Int>
+type Holds = Map<Size, Size>
 
 // The events' values have to be below `value_count`.
 pub fn audit(events: [Event], value_count: Size) fails Fault {
+  claim if succeeds {
+    every value in 0..value_count {
+      every route: Route { is_safe(path(events, route), value) }
+    }
+  }
+
+  claim if fails fault {
+    fault.value() < value_count
+      and any route: Route { not is_safe(path(events, route), fault.value()) }
+  } by {
+    if fails fault { unbalanced_is_unsafe(events, fault.value()) }
+  }
+
   var ledger = Ledger { holds: List.filled(value_count, 0), since: List.filled(value_count, 0) }
   var earlier = Holds()
   ledger.follow(events, edit earlier)
   if ledger.holds.find_where(holds => holds != 0) is some(value) { fail :leaked(value) }
+  prove every value in 0..value_count {
+    every route: Route { is_safe(path(events, route), value) }
+  } by {
+    balanced_is_safe(events, route, value)
+  }
 }
 
 // Returns the holds that there are after an action, or none if the action isn't allowed.
-fn holds_after(action: Action, holds: Int) -> Int? {
+fn holds_after(action: Action, holds: Size) -> Size? {
   match action {
     :create if holds == 0 => 1
     :use if holds >= 1 => holds
@@ -50,7 +77,23 @@ fn holds_after(action: Action, holds: Int) -> Int? {
 // `earlier` keeps what each value had before its first change. Undoing an arm then costs no more
 // than following it, where copying the ledger at each fork would take quadratic time.
 fn Ledger.follow(edit self, events: [Event], edit earlier: Holds) fails Fault {
-  for event in events {
+  claim @holds.size == old @holds.size
+  claim if succeeds { can_undo(old @holds, old earlier, @holds, earlier) }
+  claim if succeeds {
+    every value, holds in @holds { holds == summary(events, value, (old @holds)[value]) }
+  }
+
+  claim if fails fault {
+    fault.value() < @holds.size and summary(events, fault.value(), (old @holds)[fault.value()]) < 0
+  }
+
+  for done, event in events {
+    invariant @holds.size == old @holds.size
+    invariant can_undo(old @holds, old earlier, @holds, earlier)
+    invariant every value, holds in @holds {
+      holds == summary(events[..done], value, (old @holds)[value])
+    }
+
     match event {
       :step(step) => @take_step(step, edit earlier)
       :fork(fork) => @apply(@common_effect(fork), edit earlier)
@@ -67,10 +110,14 @@ fn Ledger.take_step(edit self, step: Step, edit earlier: Holds) fails Fault {
 }
 
 fn Ledger.apply(edit self, effect: Holds, edit earlier: Holds) {
+  claim @holds.size == old @holds.size
+  claim can_undo(old @holds, old earlier, @holds, earlier)
+  claim every value, holds in @holds { holds == overlaid(old @holds, effect, value) }
+
   for value, holds in effect { @set(value, holds, edit earlier) }
 }
 
-fn Ledger.set(edit self, value: Size, holds: Int, edit earlier: Holds) {
+fn Ledger.set(edit self, value: Size, holds: Size, edit earlier: Holds) {
   if not earlier.has(value) { earlier[value] = @holds[value] }
   @holds[value] = holds
 }
@@ -78,8 +125,22 @@ fn Ledger.set(edit self, value: Size, holds: Int, edit earlier: Holds) {
 // What follows a fork is the same for all of its arms, so it can only be right for all of them if
 // they have the same effect.
 fn Ledger.common_effect(edit self, fork: Fork) -> Holds fails Fault {
+  claim @holds.size == old @holds.size
+  claim if succeeds { @holds == old @holds }
+  claim if fails fault {
+    fault.value() < @holds.size
+      and fork_summary(fork, fault.value(), (old @holds)[fault.value()]) < 0
+  }
+
+  claim if succeeds {
+    every arm in fork.arms { is_effect(result, arm.events, @holds) }
+  }
+
   first = @effect_of(fork.arms[0].events)
   for index in 1..fork.arms.size {
+    invariant @holds == old @holds
+    invariant every arm in fork.arms[..index] { is_effect(first, arm.events, @holds) }
+
     other = @effect_of(fork.arms[index].events)
     if difference(first, other) is some(value) {
       fail @imbalance(value, fork, changed_in: 0, unlike: index)
@@ -95,9 +156,33 @@ fn Ledger.common_effect(edit self, fork: Fork) -> Holds fails Fault {
 
 // Returns the new holds of just those values that the events would change, and changes none.
 fn Ledger.effect_of(edit self, events: [Event]) -> Holds fails Fault {
+  claim @holds.size == old @holds.size
+  claim if fails fault {
+    fault.value() < @holds.size and summary(events, fault.value(), (old @holds)[fault.value()]) < 0
+  }
+
+  claim if succeeds { @holds == old @holds and is_effect(result, events, @holds) }
+  claim if succeeds {
+    every value, holds in result { value < @holds.size and holds != @holds[value] }
+  }
+
   var earlier = Holds(), effect = Holds()
   @follow(events, edit earlier)
+  spec reached = @holds
   for value, holds in earlier {
+    invariant @holds.size == reached.size
+    invariant every other, now in @holds {
+      now == if _rest.has(other) { reached[other] } else { (old @holds)[other] }
+    }
+
+    invariant every other in 0..reached.size {
+      _rest.has(other) or overlaid(old @holds, effect, other) == reached[other]
+    }
+
+    invariant every other, now in effect {
+      not _rest.has(other) and other < reached.size and now != (old @holds)[other]
+    }
+
     if @holds[value] != holds { effect[value] = @holds[value] }
     @holds[value] = holds
   }
@@ -107,6 +192,12 @@ fn Ledger.effect_of(edit self, events: [Event]) -> Holds fails Fault {
 
 // Returns a value that one effect changes, and that another doesn't change in the same way.
 fn difference(effect: Holds, other: Holds) -> Size? {
+  claim if result is some(value) {
+    effect.has(value) and other.get(value) != effect.get(value)
+  } else {
+    every value, holds in effect { other.get(value) == holds }
+  }
+
   for value, holds in effect {
     if other.get(value) != holds { return value }
   }

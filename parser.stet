@@ -68,6 +68,7 @@ fn parse_parameter(edit input: scan.Scanner) -> Parameter {
 }
 
 // `room` is how many more expressions may be nested here.
+// allow(may-not-terminate): each cycle goes through parse_expr, which uses up some room.
 fn parse_block(edit input: scan.Scanner, room: Size) -> Block {
   input.expect_token("\{")
   var statements = List<Statement>()

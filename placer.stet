@@ -64,7 +64,10 @@ fn Placer.releasing_first(self, uses: [Use], take block: Block) -> Block {
   Block { statements: releases + block.statements, result: block.result }
 }
 
+// allow(deep-input): it goes only as deep as the caller's tree, whose depth README.md covers.
 fn Placer.block(edit self, body: Body) -> Block {
+  claim terminates
+
   last = @expr(body.result)
   var statements = List<Statement>()
   for (variable, value) in reverse body.bindings {
