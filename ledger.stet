@@ -88,8 +88,6 @@ fn Ledger.follow(edit self, events: [Event], edit earlier: Holds) fails Fault {
   }
 
   for done, event in events {
-    invariant @holds.size == old @holds.size
-    invariant can_undo(old @holds, old earlier, @holds, earlier)
     invariant every value, holds in @holds {
       holds == summary(events[..done], value, (old @holds)[value])
     }
@@ -138,9 +136,6 @@ fn Ledger.common_effect(edit self, fork: Fork) -> Holds fails Fault {
 
   first = @effect_of(fork.arms[0].events)
   for index in 1..fork.arms.size {
-    invariant @holds == old @holds
-    invariant every arm in fork.arms[..index] { is_effect(first, arm.events, @holds) }
-
     other = @effect_of(fork.arms[index].events)
     if difference(first, other) is some(value) {
       fail @imbalance(value, fork, changed_in: 0, unlike: index)

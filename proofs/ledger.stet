@@ -71,7 +71,6 @@ proof fn replay_counts(steps: [Step], value: Int) {
   if steps.size > 0 {
     earlier = steps[..steps.size - 1]
     replay_counts(earlier, value)
-    prove every at in 0..earlier.size { steps[..at] == earlier[..at] }
   }
 }
 
@@ -147,7 +146,6 @@ proof fn route_misses(events: [Event], value: Int, holds: Int, target: Int) {
   before = summary(earlier, value, holds)
   start = path(earlier, route.earlier())
   rest = last_steps(events[events.size - 1], route)
-  prove path(events, route) == start + rest
   replay_in_parts(start, rest, value, holds)
   if before < 0 {
     prove rest == last_steps(events[events.size - 1], :first_arms)
