@@ -34,7 +34,14 @@ pub type ParseError = scan.ParseError
 
 // Returns the tree with its moves, copies and releases, or fails with every place where an
 // uncopyable value would need a copy.
-pub fn place(function: Function) -> Function fails Malformed | Conflicts { placer.place(function) }
+pub fn place(function: Function) -> Function fails Malformed | Conflicts {
+  claim if succeeds { verify(result) succeeds }
+
+  // A wrong annotation would corrupt memory in the caller's compiled programs, far from its cause.
+  annotated = placer.place(function)
+  verify(annotated) catch e { panic("place made a tree that verify refuses: {e}") }
+  annotated
+}
 
 // Verifies an annotated tree along every path, and fails with the first fault that it finds. Only
 // safety is judged, so a needless copy or a late release passes.

@@ -1,10 +1,9 @@
-import ownership { Conflicts, Name, format, parse, place, verify }
+import ownership { Conflicts, Name, format, parse, place }
 
 // The annotated tree on one line, or why there is none.
 fn placed(text: Str) -> Text {
   function = parse(text)
   annotated = place(function) catch e { return "{e}" }
-  verify(annotated)
   format(annotated).lines().map(line => line.trim()).join(" ")
 }
 
