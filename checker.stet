@@ -137,6 +137,14 @@ fn Tracer.branch(edit self, branch: Branch) -> Kind {
   mark = @scope.enter()
   if @argument(branch.subject) is some(loan) { @record(:end_loan, loan.variable, loan.site) }
 
+  kind = if branch.arms is [only] { @block(only.body) } else { @fork(branch) }
+  @scope.leave(mark)
+  kind
+}
+
+// A lone arm doesn't come here, since the ledger goes over an arm's effect once for each fork
+// around it, and only a second arm would make the tree grow to match.
+fn Tracer.fork(edit self, branch: Branch) -> Kind {
   before = replace(edit @events, [])
   var kinds = List<Kind>(), arms = List<Lane>()
   for arm in branch.arms {
@@ -147,6 +155,5 @@ fn Tracer.branch(edit self, branch: Branch) -> Kind {
   kind = kind_of_branch(kinds, branch.site)
   @events = before
   @events.push(:fork(Fork { site: branch.site, arms }))
-  @scope.leave(mark)
   kind
 }

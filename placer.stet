@@ -141,7 +141,9 @@ fn Placer.branch(edit self, site: Site, subject: Operand, bodies: [(Text, Body)]
   for (label, body) in reverse bodies {
     mark = @trail.size
     arm = Arm { label, body: @block(body) }
-    placed.push((arm, @undo_needs(mark)))
+
+    // A lone arm's needs can stay. Undoing them at each level of a nest would take quadratic time.
+    placed.push((arm, if bodies.size > 1 { @undo_needs(mark) } else { Map() }))
   }
 
   placed.reverse()
