@@ -15,3 +15,19 @@
 5. Nothing is wasted: a value is copied only if it's still needed, and released as soon as it isn't.
 6. Annotating doesn't change my program: without the annotations, it's the tree that I gave.
 7. The checker accepts a tree exactly when every path through it is safe, whoever annotated it.
+
+## Other rules
+- Only a bare variable is lent in place. A borrowed block or branch yields a value of its own, so
+  `f(&{ x })` moves or copies `x`.
+- `let y = x` consumes `x`, even if `y` is never used. Arguments are never reordered to save a copy.
+- A branch's result is uncopyable if any arm's is. A branch with no arms, or with both plain and
+  owned results, is refused, and so are two parameters with one name.
+- A conflict's second use is the last one on some path from the first, or a loan that's still open.
+  For a borrowed parameter, it's the declaration. All conflicts are reported, in the tree's order.
+- A value that's never used is released right after its binding, or as the function starts.
+- Values that are released at the same point go in the reverse of the order they were declared.
+- A release that `place` adds has the site of the loan, declaration or branch that it follows.
+- Temporaries are named `t1`, `t2` and so on, skipping any name that the function declares.
+- `place` refuses a tree that already has annotations.
+- `verify` judges safety alone, so a needless copy or a late release passes. It refuses a move or a
+  release of a plain value, and an owned variable that's consumed with neither `move` nor `copy`.
