@@ -31,3 +31,4 @@
 - `place` refuses a tree that already has annotations.
 - `verify` judges safety alone, so a needless copy or a late release passes. It refuses a move or a
   release of a plain value, and an owned variable that's consumed with neither `move` nor `copy`.
+- `format` indents by at most 32 levels, so that its text stays in proportion to the tree.

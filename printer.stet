@@ -5,6 +5,10 @@ import ./tree { Argument, Block, Branch, Call, Expr, Function, Kind, Name, Param
 pub const word_bytes = ascii_set_where(c => c is 'a'..='z' | 'A'..='Z' | '0'..='9' | '_')
 pub const keywords: List<Text> = ["as", "copy", "fn", "let", "match", "move", "release"]
 
+// Deeper lines are indented no further. Otherwise the text of a long else-if chain would grow with
+// the square of its length.
+const deepest_indent = 32
+
 type Printer { out: Text = "", depth: Int = 0 }
 
 pub fn format(function: Function) -> Text {
@@ -29,7 +33,7 @@ fn spelled(name: Str) -> Text {
   if is_word and not keywords.has(name) { name } else { "'{name.replace("'", "''")}'" }
 }
 
-fn Printer.new_line(edit self) { @out.add("\n{"  ".repeat(@depth)}") }
+fn Printer.new_line(edit self) { @out.add("\n{"  ".repeat(min(@depth, deepest_indent))}") }
 
 fn Printer.block(edit self, block: Block) {
   if block.statements.is_empty() and block.result is not :block(_) | :branch(_) {

@@ -1,6 +1,6 @@
-// Places trees of the shapes that would show work that's quadratic or exponential, or a stack that
-// runs out too soon. Each takes under two seconds.
-import ownership { parse, place, without_annotations }
+// Places and writes out trees of the shapes that would show work that's quadratic or exponential,
+// or a stack that runs out too soon. Each takes under two seconds.
+import ownership { format, parse, place, verify, without_annotations }
 
 const length = 100_000
 const depth = 30_000
@@ -22,6 +22,8 @@ fn many_arms() -> Text { "match &x \{ {`a => { x } b => { f() } `.repeat(length)
 
 fn nested_calls() -> Text { "{"f(&x, ".repeat(depth)}x{")".repeat(depth)}" }
 
+fn nested_blocks() -> Text { "{`{ let x = f(&x); `.repeat(depth)}x{" }".repeat(depth)}" }
+
 fn else_if_chain() -> Text {
   "{`match &x { a => { f() } b => { `.repeat(depth)}x{"} }".repeat(depth)}"
 }
@@ -41,10 +43,16 @@ fn try_shape(title: Str, body: Str) {
   function = parse("fn(x) \{ {body} }", depth_limit: depth + 2)
   start = Clock.monotonic()
   annotated = place(function)
+  text = format(annotated)
   elapsed = Clock.monotonic() - start
-  Console.print("{title}: {elapsed}")
+  Console.print("{title}: {elapsed}, {body.size} bytes in and {text.size} out")
   if without_annotations(annotated) != function { panic("the program changed") }
-  if elapsed > 20s { panic("placing is far slower than it was") }
+  if elapsed > 20s { panic("placing or writing is far slower than it was") }
+  if text.size > 20 * body.size { panic("the text has outgrown the tree") }
+
+  read_back = parse(text, depth_limit: depth + 2)
+  verify(read_back)
+  if format(read_back) != text { panic("the text reads back as another tree") }
 }
 
 fn main() {
@@ -52,6 +60,7 @@ fn main() {
   try_shape("many arguments", many_arguments())
   try_shape("many arms", many_arms())
   try_shape("nested calls", nested_calls())
+  try_shape("nested blocks", nested_blocks())
   try_shape("an else-if chain", else_if_chain())
   try_shape("nested lone arms", nested_lone_arms())
 }

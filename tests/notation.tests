@@ -63,3 +63,16 @@ test "damaged text is refused, or reads as a tree that can be written and read a
   function = parse("{whole[..start]}{inserted}{whole[end..]}") catch _ { return }
   expect format(parse(format(function))) == format(function)
 }
+
+fn else_if_chain(levels: Size) -> Function {
+  opening = `match &x { a => { f() } b => { `
+  parse("fn(x) \{ {opening.repeat(levels)}x{"} }".repeat(levels)} }")
+}
+
+test "indentation stops at 32 levels, so the text grows in step with the tree" {
+  lines = format(else_if_chain(100)).lines().map(line => line.size - line.trim_start().size)
+  expect lines.max() == 64
+
+  sizes = [100, 200, 300].map(levels => format(else_if_chain(levels)).size)
+  expect sizes[2] - sizes[1] == sizes[1] - sizes[0]
+}
