@@ -1,6 +1,6 @@
 // A slow model of what an annotated tree does, written from SPEC.md. It really runs the tree, once
-// for every path, on a heap of values. It uses nothing of the package's but the tree's types.
-import ownership { Argument, Block, Expr, Function, Kind, Name, Site }
+// for every path, on a heap of values. It uses nothing of the package's but its types.
+import ownership { Argument, Block, Expr, Function, Kind, Name, Site, Violation }
 
 // A variable is known by the site of its declaration, and a value by the site that first made it.
 pub type Entry =
@@ -8,14 +8,18 @@ pub type Entry =
   | used(variable: Site, at: Site)
   | copied(at: Site, origin: Site)
 
-pub data Run { choices: List<Int>, log: List<Entry> }
+// A run carries on after a harm, so that it lists all that a report could fairly name.
+pub data Run { choices: List<Int>, log: List<Entry>, arms: List<ArmRun>, harms: List<Harm> }
 
-pub data Harm { what: Text }
+// The declarations of the variables that had their values as an arm began, and as it ended.
+pub data ArmRun { branch: Site, label: Text, held_before: List<Name>, held_after: List<Name> }
 
-type Value { kind: Kind, origin: Site, is_alive: Bool = true, loans: Int = 0 }
+pub type Harm = violation(Violation) | unknown(Name) | destroyed_twice | dead_operand | left_alive
 
-// A variable's value is none once it has been moved or released.
-type Slot { name: Name, value: Size? }
+type Value { kind: Kind, origin: Site, is_alive: Bool = true }
+
+// `loans` has the site of each loan that's open, oldest first.
+type Slot { name: Name, value: Size, given_up_at: Site? = none, loans: List<Site> = [] }
 
 type Machine {
   plan: List<Int>,
@@ -24,14 +28,27 @@ type Machine {
   heap: List<Value> = [],
   slots: List<Slot> = [],
   log: List<Entry> = [],
+  arms: List<ArmRun> = [],
+  harms: List<Harm> = [],
 }
 
+// Fails with the first harm, if any path has one.
 pub fn run_every_path(function: Function) -> List<Run> fails Harm {
+  runs = try_every_path(function)
+  for run in runs {
+    if run.harms.first() is some(harm) { fail harm }
+  }
+
+  runs
+}
+
+pub fn try_every_path(function: Function) -> List<Run> {
   var runs = List<Run>(), plan = List<Int>()
   loop {
     var machine = Machine { plan }
     machine.function(function)
-    runs.push(Run { choices: machine.choices, log: machine.log })
+    Machine { choices, log, arms, harms, .. } = machine
+    runs.push(Run { choices, log, arms, harms })
 
     // The next path leaves this one at the last branch that has another arm.
     plan = machine.choices
@@ -52,45 +69,69 @@ fn Machine.function(edit self, function: Function) {
 
   @destroy(@block(function.body))
   @operate(lent)
-  for operand in lent { @destroy(operand.value) }
-  if @heap.any(value => value.is_alive and value.kind is not :plain) { fail Harm { what: "leak" } }
+  for operand in lent {
+    @destroy(operand.value)
+    if operand.loan is some(loan) { @slots[loan.slot].given_up_at = loan.site }
+  }
+
+  @end_variables(0)
+  if @heap.any(value => value.is_alive and value.kind is not :plain) { @harms.push(:left_alive) }
 }
+
+fn Machine.report(edit self, violation: Violation) { @harms.push(:violation(violation)) }
 
 fn Machine.make(edit self, kind: Kind, origin: Site) -> Size {
   @heap.push(Value { kind, origin })
   @heap.size - 1
 }
 
+fn Machine.is_plain(self, value: Size) -> Bool { @heap[value].kind is :plain }
+
 fn Machine.destroy(edit self, value: Size) {
-  if @heap[value].kind is :plain { return }
-  if not @heap[value].is_alive { fail Harm { what: "destroyed twice" } }
+  if @is_plain(value) { return }
+  if not @heap[value].is_alive { @harms.push(:destroyed_twice) }
   @heap[value].is_alive = false
 }
 
-fn Machine.slot_of(self, name: Name) -> Size {
-  @slots.find_last_where(slot => slot.name.text == name.text) else fail Harm { what: "unknown" }
-}
+// Returns the slot of a variable that's about to be used.
+fn Machine.reach(edit self, name: Name) -> Size {
+  slot = @slots.find_last_where(slot => slot.name.text == name.text) else {
+    @harms.push(:unknown(name))
+    @slots.push(Slot { name, value: @make(:plain, name.site) })
+    return @slots.size - 1
+  }
 
-fn Machine.value_of(self, name: Name) -> Size {
-  @slots[@slot_of(name)].value else fail Harm { what: "used after it was given up" }
+  if @slots[slot].given_up_at is some(site) { @report(:already_given_up(name, site)) }
+  slot
 }
 
 fn Machine.give_up(edit self, name: Name) -> Size {
-  value = @value_of(name)
-  if @heap[value].kind is :plain { fail Harm { what: "a plain value was given up" } }
-  if @heap[value].loans > 0 { fail Harm { what: "given up while borrowed" } }
-  @slots[@slot_of(name)].value = none
+  slot = @reach(name)
+  value = @slots[slot].value
+  if @is_plain(value) { @report(:not_owned(name)) }
+  if @slots[slot].loans.first() is some(site) { @report(:still_borrowed(name, site)) }
+  if @slots[slot].given_up_at is none { @slots[slot].given_up_at = name.site }
   value
 }
 
+fn Machine.held(self, from: Size = 0) -> List<Name> {
+  slots = @slots[from..].filter(slot => slot.given_up_at is none and not @is_plain(slot.value))
+  slots.map(slot => slot.name)
+}
+
+fn Machine.end_variables(edit self, outer: Size) {
+  for name in @held(from: outer) { @report(:leaked(name)) }
+  @slots.truncate(outer)
+}
+
 fn Machine.log_holdings(edit self) {
-  held = @slots.filter(slot => slot.value is some(value) and @heap[value].kind is not :plain)
-  @log.push(:holding(held.map(slot => slot.name.site), @choices.size))
+  @log.push(:holding(@held().map(name => name.site), @choices.size))
 }
 
 fn Machine.log_use(edit self, name: Name) {
   @log_holdings()
-  @log.push(:used(@slots[@slot_of(name)].name.site, name.site))
+  slot = @reach(name)
+  @log.push(:used(@slots[slot].name.site, name.site))
 }
 
 fn Machine.block(edit self, block: Block) -> Size {
@@ -103,7 +144,7 @@ fn Machine.block(edit self, block: Block) -> Size {
   }
 
   value = @expr(block.result)
-  @slots.truncate(outer)
+  @end_variables(outer)
   value
 }
 
@@ -111,16 +152,18 @@ fn Machine.expr(edit self, expr: Expr) -> Size {
   outer = @slots.size
   value = match expr {
     :variable(name) => {
-      if @heap[@value_of(name)].kind is not :plain { fail Harm { what: "two owners" } }
-      @value_of(name)
+      slot = @reach(name)
+      if not @is_plain(@slots[slot].value) { @report(:unmarked(name)) }
+      @slots[slot].value
     }
     :moved(name) => {
       @log_use(name)
       @give_up(name)
     }
     :copied(name) => {
-      Value { kind, origin, .. } = @heap[@value_of(name)]
-      if kind is :uncopyable { fail Harm { what: "an uncopyable value was copied" } }
+      slot = @reach(name)
+      Value { kind, origin, .. } = @heap[@slots[slot].value]
+      if kind is :uncopyable { @report(:uncopyable_copied(name)) }
       @log_use(name)
       @log.push(:copied(name.site, origin))
       @log_holdings()
@@ -137,28 +180,37 @@ fn Machine.expr(edit self, expr: Expr) -> Size {
       arm = @plan.get(@choices.size) else 0
       @choices.push(arm)
       @arm_counts.push(branch.arms.size)
-      @block(branch.arms[arm].body)
+      held_before = @held()
+      chosen = @block(branch.arms[arm].body)
+      label = branch.arms[arm].label
+      @arms.push(ArmRun { branch: branch.site, label, held_before, held_after: @held() })
+      chosen
     }
   }
 
-  @slots.truncate(outer)
+  @end_variables(outer)
   value
 }
 
-// `loan` is the use to log when the operation runs, if a variable was lent.
-type Operand { value: Size, is_consumed: Bool = false, loan: Entry? = none }
+type Loan { slot: Size, site: Site }
+
+type Operand { value: Size, is_consumed: Bool = false, loan: Loan? = none }
 
 fn Machine.lend(edit self, name: Name) -> Operand {
-  value = @value_of(name)
-  @heap[value].loans += 1
-  Operand { value, loan: :used(@slots[@slot_of(name)].name.site, name.site) }
+  slot = @reach(name)
+  @slots[slot].loans.push(name.site)
+  Operand { value: @slots[slot].value, loan: Loan { slot, site: name.site } }
 }
 
 fn Machine.operand(edit self, argument: Argument) -> Operand {
   match argument {
     :consume(value) => Operand { value: @expr(value), is_consumed: true }
     :borrow(:variable(name)) => @lend(name)
-    :borrow(value) => Operand { value: @expr(value) }
+    :borrow(value) => {
+      temporary = @expr(value)
+      if not @is_plain(temporary) { @report(:leaked_temporary(made_at(value))) }
+      Operand { value: temporary }
+    }
     :borrow_as(value, name) => {
       @slots.push(Slot { name, value: @expr(value) })
       @lend(name)
@@ -166,14 +218,23 @@ fn Machine.operand(edit self, argument: Argument) -> Operand {
   }
 }
 
+fn made_at(expr: Expr) -> Site {
+  match expr {
+    :variable(name) | :moved(name) | :copied(name) => name.site
+    :call(call) => call.operation.site
+    :block(block) => made_at(block.result)
+    :branch(branch) => branch.site
+  }
+}
+
 fn Machine.operate(edit self, operands: [Operand]) {
   @log_holdings()
   for operand in operands {
-    if not @heap[operand.value].is_alive { fail Harm { what: "a dead value was passed" } }
+    if not @heap[operand.value].is_alive { @harms.push(:dead_operand) }
     if operand.is_consumed { @destroy(operand.value) }
-    if operand.loan is some(use) {
-      @heap[operand.value].loans -= 1
-      @log.push(use)
+    if operand.loan is some(loan) {
+      _ = @slots[loan.slot].loans.pop()
+      @log.push(:used(@slots[loan.slot].name.site, loan.site))
     }
   }
 }

@@ -1,8 +1,7 @@
 // The rules in NOTES.md, tried on random trees.
 import ownership {
-  Conflict, Conflicts, Function, Malformed, Site, format, parse, place, verify, without_annotations,
+  Conflict, Conflicts, Function, Site, format, parse, place, verify, without_annotations,
 }
-import random
 import ./model { Run, run_every_path }
 import ./random_trees { makes_uncopyable, random_function }
 
@@ -95,72 +94,4 @@ test "the conflicts are just the copies that an uncopyable value would reach" {
   }
 
   expect seeds / 5 < refused < seeds * 4 / 5
-}
-
-// Slips that someone might make by hand. Some leave a tree safe, as do some pairs.
-const slips: List<(Text, Text)> = [
-  ("move ", "copy "),
-  ("copy ", "move "),
-  ("move ", ""),
-  ("move ", "&"),
-  ("&", "move "),
-  ("&", "copy "),
-  ("&", "&move "),
-  ("&", ""),
-  (" a", " b"),
-  (" b", " a"),
-  ("&a", "&c"),
-  ("release a;", ""),
-  ("release t2;", ""),
-  (" [release a]", ""),
-  (" as t2", ""),
-  ("let ", "release a; let "),
-  ("=> \{", "=> \{ release b;"),
-  ("[release ", "[release a, "),
-  ("()", "() [release a]"),
-  ("()", "(): uncopyable"),
-  (": plain", ""),
-]
-
-fn with_slip(text: Str, edit rng: random.Rng) -> Text {
-  (right, wrong) = slips[rng.below(slips.size)]
-  var places = List<Size>()
-  for at in 0..text.size {
-    if text[at..].starts_with(right) { places.push(at) }
-  }
-
-  at = rng.choice(places) else return text
-  "{text[..at]}{wrong}{text[at + right.size..]}"
-}
-
-fn is_safe_in_model(function: Function) -> Bool {
-  _ = run_every_path(function) catch _ { return false }
-  true
-}
-
-test "the checker accepts a damaged tree exactly when every path through it is safe" {
-  var rng = random.new(1), accepted = 0, rejected = 0
-  for seed in 0..seeds {
-    original = format(place(random_function(seed)))
-    for _ in 0..10 {
-      var text = with_slip(original, edit rng)
-      if rng.chance(0.5) { text = with_slip(text, edit rng) }
-      if text == original { continue }
-
-      function = parse(text) catch _ { continue }
-      is_accepted = {
-        verify(function)
-        true
-      } catch e {
-        // These are refused whatever their paths do.
-        if e is Malformed(:mixed_arms(_) | :duplicate_parameter(_)) { continue }
-        false
-      }
-
-      expect (text, is_accepted) == (text, is_safe_in_model(function))
-      if is_accepted { accepted += 1 } else { rejected += 1 }
-    }
-  }
-
-  expect accepted > seeds / 4 and rejected > seeds
 }
