@@ -1,4 +1,5 @@
-// Numbers a function's variables as they're declared, and finds the one that a name means.
+// Numbers a function's variables as they're declared, and finds the one that a name means. The
+// placer and the checker both rely on this, so neither would notice a slip here. Hence the claims.
 
 import ./problems { Malformed }
 import ./tree { Kind, Name, Parameter, Site }
@@ -11,13 +12,47 @@ pub type Scope {
   visible: Map<Text, Size>,
   open: List<Declaration>,
 }
+  claim is_stack(@stack(), @variables.size)
+  claim every text: Text { means(text, @visible.get(text), @stack(), @variables) }
+  claim every at, declaration in @open {
+    means(text_of(declaration.variable, @variables), declaration.hides, @stack()[..at], @variables)
+  }
 
 type Declaration { variable: Size, hides: Size? }
 
+// The variables whose scopes are open, including hidden ones, from the outermost in.
+pub spec fn Scope.stack(self) -> [Size] { @open.map(declaration => declaration.variable) }
+
+pub spec fn is_stack(stack: [Size], variable_count: Int) -> Bool {
+  (every variable in stack { variable < variable_count }) and every later in 0..stack.size {
+    every earlier in 0..later { stack[earlier] < stack[later] }
+  }
+}
+
+pub spec fn text_of(variable: Int, variables: [Variable]) -> [u8] {
+  if 0 <= variable < variables.size { variables[variable].name.text } else { [] }
+}
+
+// A name means the latest variable in the stack that's spelled that way, if there is one.
+pub spec fn means(text: [u8], meaning: Size?, stack: [Size], variables: [Variable]) -> Bool {
+  if meaning is some(variable) {
+    stack.has(variable)
+      and text_of(variable, variables) == text
+      and every other in stack { other <= variable or text_of(other, variables) != text }
+  } else {
+    every other in stack { text_of(other, variables) != text }
+  }
+}
+
 // A parameter's number is its position.
 pub fn Scope.new(parameters: [Parameter]) -> Scope fails Malformed {
+  claim succeeds == have_distinct_names(parameters)
+  claim if succeeds { result.holds_just(parameters) }
+
   var scope = Scope { variables: [], visible: Map(), open: [] }
-  for parameter in parameters {
+  for done, parameter in parameters {
+    invariant scope.holds_just(parameters[..done]) and have_distinct_names(parameters[..done])
+
     // The earlier one could never be named, and so never released.
     if scope.visible.has(parameter.name.text) { fail :duplicate_parameter(parameter.name) }
     _ = scope.declare(parameter.name, parameter.kind)
@@ -26,7 +61,25 @@ pub fn Scope.new(parameters: [Parameter]) -> Scope fails Malformed {
   scope
 }
 
+pub spec fn have_distinct_names(parameters: [Parameter]) -> Bool {
+  every later in 0..parameters.size {
+    every earlier in 0..later { parameters[earlier].name.text != parameters[later].name.text }
+  }
+}
+
+pub spec fn Scope.holds_just(self, parameters: [Parameter]) -> Bool {
+  @variables.size == parameters.size
+    and @stack().size == parameters.size
+    and every at, parameter in parameters {
+      @stack()[at] == at
+        and @variables[at] == Variable { name: parameter.name, kind: parameter.kind }
+    }
+}
+
 pub fn Scope.declare(edit self, name: Name, kind: Kind) -> Size {
+  claim result == old @variables.size and @stack() == (old self).stack() + [result]
+  claim @variables == old @variables + [Variable { name, kind }]
+
   variable = @variables.size
   @variables.push(Variable { name, kind })
   @open.push(Declaration { variable, hides: @visible.put(name.text, variable) })
@@ -35,22 +88,40 @@ pub fn Scope.declare(edit self, name: Name, kind: Kind) -> Size {
 
 // Numbers a value that no name in the tree refers to.
 pub fn Scope.add_unnamed(edit self, site: Site, kind: Kind) -> Size {
+  claim result == old @variables.size and @stack() == (old self).stack()
+  claim @variables == old @variables + [Variable { name: Name { text: "", site }, kind }]
+
   @variables.push(Variable { name: Name { text: "", site }, kind })
   @variables.size - 1
 }
 
 pub fn Scope.find(self, name: Name) -> Size fails Malformed {
+  claim means(name.text, if succeeds { result } else { none }, @stack(), @variables)
+
   @visible.get(name.text) else fail :unknown_variable(name)
 }
 
 pub fn Scope.kind(self, variable: Size) -> Kind { @variables[variable].kind }
 
 // Returns a mark for `leave`.
-pub fn Scope.enter(self) -> Size { @open.size }
+pub fn Scope.enter(self) -> Size {
+  claim result == @stack().size
+
+  @open.size
+}
 
 // Ends the variables that were declared since the mark.
 pub fn Scope.leave(edit self, mark: Size) {
-  for declaration in reverse @open.split_off(mark) {
+  require mark <= @open.size
+  claim @stack() == (old self).stack()[..mark] and @variables == old @variables
+
+  spec stack = @stack()
+  ended = @open.split_off(mark)
+  for left, declaration in reverse ended {
+    invariant every text: Text {
+      means(text, @visible.get(text), stack[..mark + left], @variables)
+    }
+
     text = @variables[declaration.variable].name.text
     if declaration.hides is some(outer) {
       @visible[text] = outer
@@ -62,6 +133,11 @@ pub fn Scope.leave(edit self, mark: Size) {
 
 // A branch's result may have come from any arm, so it's uncopyable if any arm's is.
 pub fn kind_of_branch(arms: [Kind], site: Site) -> Kind fails Malformed {
+  claim succeeds == (arms.size > 0 and every arm in arms { (arm is :plain) == (arms[0] is :plain) })
+  claim if succeeds {
+    arms.has(result) and (result is :uncopyable) == arms.has(:uncopyable)
+  }
+
   if arms.is_empty() { fail :no_arms(site) }
   if arms.all(kind => kind is :plain) { return :plain }
   if arms.has(:plain) { fail :mixed_arms(site) }
