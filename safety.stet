@@ -1,0 +1,180 @@
+// What it means for an annotated tree to be safe: a machine runs one path through it, and fails if
+// that does harm. These terms are what `verify` and `place` are proved against. They're never run,
+// and they call none of the package's code, so they find names and kinds for themselves.
+//
+// A value on its way from an expression to what consumes it has no slot, since the shape of the
+// tree gives it just one consumer. The exception is a borrowed temporary that has no name.
+
+import ./tree { Argument, Block, Branch, Call, Expr, Function, Kind, Name, Parameter, Statement }
+
+pub type Harm =
+  | meaningless
+  | used_after_given_up
+  | given_up_while_borrowed
+  | leaked
+  | two_owners
+  | uncopyable_copied
+
+// A variable. It's held while it owns a value, which a plain one never does.
+pub spec data Slot { name: Text, kind: Kind, is_held: Bool, loans: Int }
+
+// Each branch that's reached takes its arm from the front of the choices, so any path can be had.
+pub spec data Run { slots: [Slot], choices: [Int] }
+
+pub spec fn is_safe_on_every_path(function: Function) -> Bool {
+  every choices: List<Size> { run_function(function, choices) succeeds }
+}
+
+pub spec fn run_function(function: Function, choices: [Int]) -> Kind fails Harm {
+  start = Run { slots: function.parameters.map(parameter => on_entry(parameter)), choices }
+  (end, kind) = run_block(function.body, start)
+  if not holds_just_loans(end.slots, function.parameters) { fail :leaked }
+  kind
+}
+
+// A borrowed parameter is on loan from the caller for the whole body.
+pub spec fn is_lent(parameter: Parameter) -> Bool {
+  parameter.mode is :borrow and parameter.kind is not :plain
+}
+
+pub spec fn on_entry(parameter: Parameter) -> Slot {
+  Slot { ..new_slot(parameter.name, parameter.kind), loans: if is_lent(parameter) { 1 } else { 0 } }
+}
+
+pub spec fn holds_just_loans(slots: [Slot], parameters: [Parameter]) -> Bool {
+  slots.size == parameters.size and every at, parameter in parameters {
+    slots[at].is_held == is_lent(parameter) and slots[at].loans == on_entry(parameter).loans
+  }
+}
+
+pub spec fn run_block(block: Block, run: Run) -> (Run, Kind) fails Harm {
+  (end, kind) = run_expr(block.result, run_statements(block.statements, run))
+  (Run { ..end, slots: end_scope(end.slots, run.slots.size) }, kind)
+}
+
+pub spec fn run_statements(statements: [Statement], run: Run) -> Run fails Harm {
+  if statements.size == 0 { return run }
+  run_statements(statements[1..], match statements[0] {
+    :bind(name, value) => run_binding(name, value, run)
+    :release(name) => Run { ..run, slots: give_up(run.slots, name) }
+  })
+}
+
+pub spec fn run_binding(name: Name, value: Expr, run: Run) -> Run fails Harm {
+  (next, kind) = run_expr(value, run)
+  Run { ..next, slots: next.slots + [new_slot(name, kind)] }
+}
+
+// Returns the kind of the value that this path yields.
+pub spec fn run_expr(expr: Expr, run: Run) -> (Run, Kind) fails Harm {
+  match expr {
+    :variable(name) => {
+      if slot_of(run.slots, name).kind is not :plain { fail :two_owners }
+      (run, :plain)
+    }
+    :moved(name) => (Run { ..run, slots: give_up(run.slots, name) }, slot_of(run.slots, name).kind)
+    :copied(name) => (run, kind_of_copy(slot_of(run.slots, name)))
+    :block(block) => run_block(block, run)
+    :call(call) => (run_call(call, run), call.kind)
+    :branch(branch) => run_branch(branch, run)
+  }
+}
+
+pub spec fn run_call(call: Call, run: Run) -> Run fails Harm {
+  (ready, loans) = run_arguments(call.arguments, run, [])
+  returned = give_up_all(end_loans(ready.slots, loans), call.releases)
+  Run { ..ready, slots: end_scope(returned, run.slots.size) }
+}
+
+pub spec fn run_branch(branch: Branch, run: Run) -> (Run, Kind) fails Harm {
+  if branch.arms.size == 0 { fail :meaningless }
+  (ready, loans) = run_argument(branch.subject, run)
+  tested = Run { slots: end_loans(ready.slots, loans), choices: later_choices(ready.choices) }
+  (end, kind) = run_block(branch.arms[chosen(ready.choices, branch.arms.size)].body, tested)
+  (Run { ..end, slots: end_scope(end.slots, run.slots.size) }, kind)
+}
+
+pub spec fn chosen(choices: [Int], arm_count: Int) -> Int {
+  if choices.size > 0 and 0 <= choices[0] < arm_count { choices[0] } else { 0 }
+}
+
+pub spec fn later_choices(choices: [Int]) -> [Int] {
+  if choices.size > 0 { choices[1..] } else { [] }
+}
+
+// A loan is the position of the slot that's lent.
+pub spec fn run_arguments(arguments: [Argument], run: Run, loans: [Int]) -> (Run, [Int])
+    fails Harm {
+  if arguments.size == 0 { return (run, loans) }
+  (next, opened) = run_argument(arguments[0], run)
+  run_arguments(arguments[1..], next, loans + opened)
+}
+
+pub spec fn run_argument(argument: Argument, run: Run) -> (Run, [Int]) fails Harm {
+  match argument {
+    :consume(value) => (run_expr(value, run).0, [])
+    :borrow(:variable(name)) => {
+      at = position(run.slots, name)
+      (Run { ..run, slots: lend(run.slots, at) }, [at])
+    }
+    :borrow(value) => {
+      (next, kind) = run_expr(value, run)
+      if kind is not :plain { fail :leaked }
+      (next, [])
+    }
+    :borrow_as(value, name) => {
+      next = run_binding(name, value, run)
+      (Run { ..next, slots: lend(next.slots, next.slots.size - 1) }, [next.slots.size - 1])
+    }
+  }
+}
+
+pub spec fn new_slot(name: Name, kind: Kind) -> Slot {
+  Slot { name: name.text, kind, is_held: kind is not :plain, loans: 0 }
+}
+
+pub spec fn position(slots: [Slot], name: Name) -> Int fails Harm {
+  slots.find_last_where(slot => slot.name == name.text) else fail :meaningless
+}
+
+pub spec fn slot_of(slots: [Slot], name: Name) -> Slot fails Harm { slots[position(slots, name)] }
+
+pub spec fn kind_of_copy(slot: Slot) -> Kind fails Harm {
+  if slot.kind is :uncopyable { fail :uncopyable_copied }
+  if slot.kind is :copyable and not slot.is_held { fail :used_after_given_up }
+  slot.kind
+}
+
+pub spec fn give_up(slots: [Slot], name: Name) -> [Slot] fails Harm {
+  at = position(slots, name)
+  if slots[at].kind is :plain { fail :meaningless }
+  if not slots[at].is_held { fail :used_after_given_up }
+  if slots[at].loans > 0 { fail :given_up_while_borrowed }
+  slots.with_item_at(at, Slot { ..slots[at], is_held: false })
+}
+
+pub spec fn give_up_all(slots: [Slot], names: [Name]) -> [Slot] fails Harm {
+  if names.size == 0 { slots } else { give_up_all(give_up(slots, names[0]), names[1..]) }
+}
+
+pub spec fn lend(slots: [Slot], at: Int) -> [Slot] fails Harm { change_loans(slots, at, 1) }
+
+pub spec fn end_loans(slots: [Slot], loans: [Int]) -> [Slot] fails Harm {
+  if loans.size == 0 { slots } else { end_loans(change_loans(slots, loans[0], -1), loans[1..]) }
+}
+
+// A value has to be there as it's lent, and still there when the operation reads it.
+pub spec fn change_loans(slots: [Slot], at: Int, change: Int) -> [Slot] fails Harm {
+  slot = slots.get(at) else fail :meaningless
+  if slot.kind is :plain { return slots }
+  if not slot.is_held { fail :used_after_given_up }
+  if slot.loans + change < 0 { fail :meaningless }
+  slots.with_item_at(at, Slot { ..slot, loans: slot.loans + change })
+}
+
+// Ends all but the outermost `count` variables.
+pub spec fn end_scope(slots: [Slot], count: Int) -> [Slot] fails Harm {
+  if not 0 <= count <= slots.size { fail :meaningless }
+  if any at in count..slots.size { slots[at].is_held } { fail :leaked }
+  slots[..count]
+}
