@@ -3,17 +3,31 @@
 //
 // A value that's passing from an expression to whatever consumes it isn't listed, since the shape
 // of the tree gives it exactly one consumer.
+//
+// Each method claims to do just what the judge does, in the terms of proofs/checker.stet.
+
+part proofs/checker
 
 import ./ledger { Action, Event, Fault, Fork, Lane, Step }
 import ./problems { Malformed, Violation }
-import ./scope { Scope, kind_of_branch }
-import ./tree { Argument, Block, Branch, Call, Expr, Function, Kind, Name, Site }
+import ./proofs/judge
+import ./safety { Slot }
+import ./scope { Scope, Variable, kind_of_branch }
+import ./tree { Argument, Arm, Block, Branch, Call, Expr, Function, Kind, Name, Parameter, Site }
 
-type Tracer { scope: Scope, events: List<Event> = [] }
+type Tracer {
+  scope: Scope,
+  events: List<Event> = [],
+  // Inside an arm, `events` has only the arm's own. These are the ones that lead up to it.
+  past: ProofOnly<List<Event>> = proof_only([]),
+}
+  claim spares_from(@past + @events, @scope.variables.size)
 
 type Loan { variable: Size, site: Site }
 
 pub fn verify(function: Function) fails Malformed | Violation {
+  claim succeeds == judge.is_accepted(function)
+
   var tracer = Tracer { scope: Scope(function.parameters) }
   tracer.function(function)
   ledger.audit(tracer.events, tracer.scope.variables.size) catch fault {
@@ -34,19 +48,63 @@ fn explain(fault: Fault, names: Scope) -> Violation {
 }
 
 fn Tracer.record(edit self, action: Action, variable: Size, site: Site) {
+  proved require @scope.stack().has(variable)
+  claim identical(@scope, old @scope) and @past == old @past
+  claim @slots() == after(action, @position(variable), (old self).slots())
+  claim every value: Size {
+    @holds(value)
+      == if value == variable and @scope.kind(variable) is not :plain {
+        ledger.stepped(Step { action, value, site }, value, (old self).holds(value))
+      } else {
+        (old self).holds(value)
+      }
+  }
+
   if @scope.kind(variable) is :plain { return }
+  spec before = @past + @events
   @events.push(:step(Step { action, value: variable, site }))
+  prove @past + @events == before + [:step(Step { action, value: variable, site })]
+  proof step_is_seen(
+    before,
+    Step { action, value: variable, site },
+    @scope.stack(),
+    @scope.variables,
+  )
 }
 
 // A borrowed parameter is on loan for the whole body, and it's the caller who gives it up.
 fn Tracer.function(edit self, function: Function) {
+  proved require @scope.holds_just(function.parameters) and @past.size == 0 and @events.size == 0
+  claim @past.size == 0 or fails
+  claim if scope.have_distinct_names(function.parameters) {
+    judge.is_accepted(function) == (succeeds and every value: Size { @holds(value) == 0 })
+  }
+
+  spec parameters = function.parameters
   for variable, parameter in function.parameters {
+    invariant identical(@scope, old @scope) and @past.size == 0
+    invariant every value: Size {
+      @holds(value) == if value < variable { holds_on_entry(parameters[value]) } else { 0 }
+    }
+
     @record(:create, variable, parameter.name.site)
     if parameter.mode is :borrow { @record(:lend, variable, parameter.name.site) }
   }
 
+  proof entry_is_seen(@past + @events, @scope, parameters)
   _ = @block(function.body)
+  spec finished = self
+  proof exit_is_seen(@past + @events, @scope.stack(), @scope.variables, parameters)
   for variable, parameter in function.parameters {
+    invariant identical(@scope, finished.scope) and @past.size == 0
+    invariant every value: Size {
+      (@holds(value) == 0)
+        == (finished.holds(value)
+          == if value < variable { holds_on_exit(parameters[value]) } else { 0 })
+    }
+
+    invariant every value: Size { value < variable or @holds(value) == finished.holds(value) }
+
     if parameter.mode is :borrow {
       @record(:end_loan, variable, parameter.name.site)
       @record(:give_up, variable, parameter.name.site)
@@ -55,8 +113,16 @@ fn Tracer.function(edit self, function: Function) {
 }
 
 fn Tracer.block(edit self, block: Block) -> Kind {
+  claim if succeeds { @is_back_in(old self) }
+  claim judge.judge_block(block, (old self).slots())
+    == if succeeds { @yielding(result) } else { none }
+
   mark = @scope.enter()
-  for statement in block.statements {
+  for done, statement in block.statements {
+    invariant @is_inside(old self)
+    invariant judge.judge_statements(block.statements, (old self).slots())
+      == judge.judge_statements(block.statements[done..], @slots())
+
     match statement {
       :bind(name, value) => _ = @bind(name, value)
       :release(name) => _ = @give_up(name)
@@ -64,33 +130,81 @@ fn Tracer.block(edit self, block: Block) -> Kind {
   }
 
   kind = @expr(block.result)
-  @scope.leave(mark)
+  @leave(mark)
   kind
 }
 
+fn Tracer.leave(edit self, mark: Size) {
+  proved require mark <= @scope.stack().size
+  claim @scope.stack() == (old self).scope.stack()[..mark]
+  claim @scope.variables == old @scope.variables and @past == old @past
+  claim every kind: Kind {
+    @yielding(kind) == judge.judge_exit((old self).yielding(kind), mark)
+  }
+
+  proof leaving_is_seen(@past + @events, @scope.stack(), @scope.variables, mark)
+  @scope.leave(mark)
+}
+
 fn Tracer.bind(edit self, name: Name, value: Expr) -> Size {
+  claim if succeeds {
+    @is_inside(old self) and @scope.stack() == (old self).scope.stack() + [result]
+  }
+
+  claim judge.judge_binding(name, value, (old self).slots())
+    == if succeeds { @slots() } else { none }
+
   kind = @expr(value)
+  proof declaring_is_seen(
+    @past + @events,
+    @scope.stack(),
+    @scope.variables,
+    @scope.variables.size,
+    Variable { name, kind },
+  )
   variable = @scope.declare(name, kind)
   @record(:create, variable, name.site)
   variable
 }
 
+fn Tracer.find(self, name: Name) -> Size {
+  claim if succeeds { @scope.stack().has(result) }
+  claim if @slots() is some(slots) {
+    if succeeds {
+      safety.position(slots, name) == @position(result)
+        and slots[@position(result)].kind == @scope.kind(result)
+    } else {
+      safety.position(slots, name) fails
+    }
+  }
+
+  @scope.find(name)
+}
+
 fn Tracer.give_up(edit self, name: Name) -> Kind {
-  variable = @scope.find(name)
+  claim if succeeds { @is_back_in(old self) }
+  claim judge.judge_move(name, (old self).slots())
+    == if succeeds { @yielding(result) } else { none }
+
+  variable = @find(name)
   if @scope.kind(variable) is :plain { fail Violation.not_owned(name) }
   @record(:give_up, variable, name.site)
   @scope.kind(variable)
 }
 
 fn Tracer.expr(edit self, expr: Expr) -> Kind {
+  claim if succeeds { @is_back_in(old self) }
+  claim judge.judge_expr(expr, (old self).slots())
+    == if succeeds { @yielding(result) } else { none }
+
   match expr {
     :variable(name) => {
-      if @scope.kind(@scope.find(name)) is not :plain { fail Violation.unmarked(name) }
+      if @scope.kind(@find(name)) is not :plain { fail Violation.unmarked(name) }
       :plain
     }
     :moved(name) => @give_up(name)
     :copied(name) => {
-      variable = @scope.find(name)
+      variable = @find(name)
       if @scope.kind(variable) is :uncopyable { fail Violation.uncopyable_copied(name) }
       @record(:use, variable, name.site)
       @scope.kind(variable)
@@ -102,22 +216,54 @@ fn Tracer.expr(edit self, expr: Expr) -> Kind {
 }
 
 fn Tracer.call(edit self, call: Call) -> Kind {
+  claim if succeeds { @is_back_in(old self) }
+  claim judge.judge_call(call, (old self).slots())
+    == if succeeds { @yielding(result) } else { none }
+
   mark = @scope.enter()
   var loans = List<Loan>()
-  for argument in call.arguments {
+  for done, argument in call.arguments {
+    invariant @is_inside(old self) and every loan in loans { @scope.stack().has(loan.variable) }
+    invariant judge.judge_arguments(call.arguments, (old self).lending([]))
+      == judge.judge_arguments(call.arguments[done..], @lending(loans))
+
+    spec before = self
+    spec earlier = loans
     if @argument(argument) is some(loan) { loans.push(loan) }
+    prove @positions(earlier) == before.positions(earlier)
   }
 
-  for loan in loans { @record(:end_loan, loan.variable, loan.site) }
-  for name in call.releases { _ = @give_up(name) }
-  @scope.leave(mark)
+  spec ready = self
+  for done, loan in loans {
+    invariant @is_back_in(ready)
+    invariant judge.judge_return(ready.lending(loans))
+      == judge.judge_return(@lending(loans[done..]))
+
+    @record(:end_loan, loan.variable, loan.site)
+  }
+
+  spec returned = self
+  for done, name in call.releases {
+    invariant @is_back_in(returned)
+    invariant judge.judge_releases(call.releases, returned.slots())
+      == judge.judge_releases(call.releases[done..], @slots())
+
+    _ = @give_up(name)
+  }
+
+  @leave(mark)
   call.kind
 }
 
 // Returns the loan that the argument opens, if it opens one.
 fn Tracer.argument(edit self, argument: Argument) -> Loan? {
+  claim if succeeds { @is_inside(old self) }
+  claim if succeeds and result is some(loan) { @scope.stack().has(loan.variable) }
+  claim judge.judge_argument(argument, (old self).slots())
+    == if succeeds { @lending(listed(result)) } else { none }
+
   loan = match argument {
-    :borrow(:variable(name)) => Loan { variable: @scope.find(name), site: name.site }
+    :borrow(:variable(name)) => Loan { variable: @find(name), site: name.site }
     :borrow_as(value, name) => Loan { variable: @bind(name, value), site: name.site }
     :borrow(value) => {
       if @expr(value) is not :plain { fail Violation.leaked_temporary(value.site()) }
@@ -134,26 +280,59 @@ fn Tracer.argument(edit self, argument: Argument) -> Loan? {
 }
 
 fn Tracer.branch(edit self, branch: Branch) -> Kind {
+  claim if succeeds { @is_back_in(old self) }
+  claim judge.judge_branch(branch, (old self).slots())
+    == if succeeds { @yielding(result) } else { none }
+
   mark = @scope.enter()
   if @argument(branch.subject) is some(loan) { @record(:end_loan, loan.variable, loan.site) }
+  prove @slots() == judge.judge_return(judge.judge_argument(branch.subject, (old self).slots()))
 
   kind = if branch.arms is [only] { @block(only.body) } else { @fork(branch) }
-  @scope.leave(mark)
+  @leave(mark)
   kind
 }
 
 // A lone arm doesn't come here, since the ledger goes over an arm's effect once for each fork
 // around it, and only a second arm would make the tree grow to match.
 fn Tracer.fork(edit self, branch: Branch) -> Kind {
+  claim if succeeds { @is_back_in(old self) }
+  claim judge.judge_arms(branch.arms, (old self).slots())
+    == if succeeds { @yielding(result) } else { none }
+
+  past = @past
+  @past = proof_only(@past + @events)
   before = replace(edit @events, [])
   var kinds = List<Kind>(), arms = List<Lane>()
-  for arm in branch.arms {
+  for done, arm in branch.arms {
+    invariant @past == past + before and @events.size == 0
+    invariant @scope.stack() == (old self).scope.stack()
+      and (old @scope.variables).is_prefix_of(@scope.variables)
+    invariant kinds.size == done and arms.size == done
+    invariant every lane in arms { spares_from(@past + lane.events, @scope.variables.size) }
+    invariant every at, lane in arms {
+      judge.judge_block(branch.arms[at].body, (old self).slots())
+        == yielded(seen(@past + lane.events, @scope.stack(), old @scope.variables), kinds[at])
+    }
+
+    proof growth_is_unseen(@past, @scope.stack(), old @scope.variables, @scope.variables)
     kinds.push(@block(arm.body))
+    proof growth_is_unseen(@past + @events, @scope.stack(), old @scope.variables, @scope.variables)
     arms.push(Lane { label: arm.label, events: replace(edit @events, []) })
   }
 
   kind = kind_of_branch(kinds, branch.site)
+  spec fork = Fork { site: branch.site, arms }
+  proof fork_is_seen(@past, fork, @scope.stack(), old @scope.variables, @scope.variables.size)
+  proof growth_is_unseen(
+    @past + [:fork(fork)],
+    @scope.stack(),
+    old @scope.variables,
+    @scope.variables,
+  )
+  @past = past
   @events = before
   @events.push(:fork(Fork { site: branch.site, arms }))
+  prove @past + @events == (old @past + old @events) + [:fork(fork)]
   kind
 }

@@ -38,6 +38,7 @@ type Holds = Map<Size, Size>
 
 // The events' values have to be below `value_count`.
 pub fn audit(events: [Event], value_count: Size) fails Fault {
+  claim succeeds == every value in 0..value_count { summary(events, value, 0) == 0 }
   claim if succeeds {
     every value in 0..value_count {
       every route: Route { is_safe(path(events, route), value) }

@@ -10,6 +10,8 @@ import ./parser
 import ./placer
 import ./printer
 import ./problems
+import ./proofs/judge
+import ./safety
 import ./tree
 
 pub type Site = tree.Site
@@ -36,6 +38,7 @@ pub type ParseError = scan.ParseError
 // uncopyable value would need a copy.
 pub fn place(function: Function) -> Function fails Malformed | Conflicts {
   claim if succeeds { verify(result) succeeds }
+  claim if succeeds { safety.is_safe_on_every_path(result) }
 
   // A wrong annotation would corrupt memory in the caller's compiled programs, far from its cause.
   annotated = placer.place(function)
@@ -45,7 +48,13 @@ pub fn place(function: Function) -> Function fails Malformed | Conflicts {
 
 // Verifies an annotated tree along every path, and fails with the first fault that it finds. Only
 // safety is judged, so a needless copy or a late release passes.
-pub fn verify(function: Function) fails Malformed | Violation { checker.verify(function) }
+pub fn verify(function: Function) fails Malformed | Violation {
+  claim if succeeds { safety.is_safe_on_every_path(function) } by {
+    judge.accepted_is_safe(function)
+  }
+
+  checker.verify(function)
+}
 
 // Returns the tree without its annotations, so that they can be placed afresh after an edit.
 pub fn without_annotations(function: Function) -> Function { eraser.without_annotations(function) }

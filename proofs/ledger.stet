@@ -6,7 +6,7 @@ part of ledger
 // Stands for the holds on a value once anything has gone wrong with it.
 const broken = -1
 
-spec fn stepped(step: Step, value: Int, holds: Int) -> Int {
+pub spec fn stepped(step: Step, value: Int, holds: Int) -> Int {
   if holds < 0 { return broken }
   if step.value != value { return holds }
   match step.action {
@@ -25,8 +25,9 @@ spec fn replay(steps: [Step], value: Int, holds: Int) -> Int {
 }
 
 // The holds that all paths end with, or `broken` if they differ.
-spec fn summary(events: [Event], value: Int, holds: Int) -> Int {
+pub spec fn summary(events: [Event], value: Int, holds: Int) -> Int {
   claim if holds < 0 { result < 0 }
+  claim result >= min(holds, broken)
 
   if events.size == 0 { return holds }
   before = summary(events[..events.size - 1], value, holds)
@@ -36,8 +37,9 @@ spec fn summary(events: [Event], value: Int, holds: Int) -> Int {
   }
 }
 
-spec fn fork_summary(fork: Fork, value: Int, holds: Int) -> Int {
+pub spec fn fork_summary(fork: Fork, value: Int, holds: Int) -> Int {
   claim if holds < 0 { result < 0 }
+  claim result >= min(holds, broken)
 
   first = summary(fork.arms[0].events, value, holds)
   if fork.arms.all(arm => summary(arm.events, value, holds) == first) { first } else { broken }
@@ -50,6 +52,15 @@ proof fn stays_broken(events: [Event], done: Int, value: Int, holds: Int) {
   }
 
   if 0 <= done < events.size { stays_broken(events[..events.size - 1], done, value, holds) }
+}
+
+pub proof fn summary_in_parts(first: [Event], second: [Event], value: Int, holds: Int) {
+  claim summary(first + second, value, holds)
+    == summary(second, value, summary(first, value, holds))
+
+  if second.size > 0 {
+    summary_in_parts(first, second[..second.size - 1], value, holds)
+  }
 }
 
 proof fn replay_in_parts(first: [Step], second: [Step], value: Int, holds: Int) {
