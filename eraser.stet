@@ -1,23 +1,31 @@
 // Takes the annotations off a tree.
 
+import ./proofs/erasure
 import ./tree { Argument, Arm, Block, Branch, Call, Expr, Function, Statement }
 
 pub fn without_annotations(function: Function) -> Function {
+  claim result == Function { ..function, body: erasure.bare_block(function.body) }
+
   Function { parameters: function.parameters, body: bare_block(function.body) }
 }
 
 fn bare_block(block: Block) -> Block {
-  Block { statements: block.statements.filter_map(bare_statement), result: bare_expr(block.result) }
-}
+  claim result == erasure.bare_block(block)
 
-fn bare_statement(statement: Statement) -> Statement? {
-  match statement {
-    :bind(name, value) => :bind(name, bare_expr(value))
-    :release(_) => none
+  var statements = List<Statement>()
+  for done, statement in block.statements {
+    invariant erasure.bare_statements(block.statements)
+      == statements + erasure.bare_statements(block.statements[done..])
+
+    if statement is :bind(name, value) { statements.push(:bind(name, bare_expr(value))) }
   }
+
+  Block { statements, result: bare_expr(block.result) }
 }
 
 fn bare_expr(expr: Expr) -> Expr {
+  claim result == erasure.bare_expr(expr)
+
   match expr {
     :variable(name) | :moved(name) | :copied(name) => :variable(name)
     :call(call) => :call(Call {
@@ -35,6 +43,8 @@ fn bare_expr(expr: Expr) -> Expr {
 }
 
 fn bare_argument(argument: Argument) -> Argument {
+  claim result == erasure.bare_argument(argument)
+
   match argument {
     :consume(value) => :consume(bare_expr(value))
     :borrow(value) | :borrow_as(value, _) => :borrow(bare_expr(value))

@@ -37,6 +37,7 @@ pub type ParseError = scan.ParseError
 // Returns the tree with its moves, copies and releases, or fails with every place where an
 // uncopyable value would need a copy.
 pub fn place(function: Function) -> Function fails Malformed | Conflicts {
+  claim if succeeds { without_annotations(result) == function }
   claim if succeeds { verify(result) succeeds }
   claim if succeeds { safety.is_safe_on_every_path(result) }
 

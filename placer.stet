@@ -2,6 +2,7 @@
 // use that it meets of a variable is that variable's last.
 
 import ./problems { Conflict, Conflicts, Malformed }
+import ./proofs/erasure
 import ./resolver { Body, Node, Operand, Use, resolve }
 import ./scope { Variable }
 import ./tree { Argument, Arm, Block, Branch, Call, Expr, Function, Kind, Name, Site, Statement }
@@ -16,6 +17,10 @@ type Placer {
 }
 
 pub fn place(function: Function) -> Function fails Malformed | Conflicts {
+  claim if succeeds {
+    function == Function { ..result, body: erasure.bare_block(result.body) }
+  }
+
   resolved = resolve(function)
   var placer = Placer {
     variables: resolved.variables,
@@ -60,17 +65,27 @@ fn Placer.releases(self, uses: [Use]) -> List<Name> {
 }
 
 fn Placer.releasing_first(self, uses: [Use], take block: Block) -> Block {
+  claim erasure.bare_block(result) == erasure.bare_block(block)
+
   releases = @releases(uses).map(name => Statement.release(name))
+  proof erasure.bare_in_parts(releases, block.statements)
+  proof erasure.releases_vanish(releases)
   Block { statements: releases + block.statements, result: block.result }
 }
 
 // allow(deep-input): it goes only as deep as the caller's tree, whose depth README.md covers.
 fn Placer.block(edit self, body: Body) -> Block {
   claim terminates
+  claim @variables == old @variables
+  claim erasure.bare_block(result) == erasure.source_block(body, @variables)
 
   last = @expr(body.result)
   var statements = List<Statement>()
-  for (variable, value) in reverse body.bindings {
+  for left, (variable, value) in reverse body.bindings {
+    invariant @variables == old @variables
+    invariant erasure.bare_statements(statements.reversed())
+      == body.bindings[left..].map(binding => erasure.source_binding(binding, @variables))
+
     name = copy @variables[variable].name
     if @is_unneeded(variable) { statements.push(:release(name)) }
     @needed_at[variable] = none
@@ -82,6 +97,9 @@ fn Placer.block(edit self, body: Body) -> Block {
 }
 
 fn Placer.expr(edit self, node: Node) -> Expr {
+  claim @variables == old @variables
+  claim erasure.bare_expr(result) == erasure.source_expr(node, @variables)
+
   match node {
     :use(use) => @consume(use)
     :call(operation, kind, operands) => :call(@call(operation, kind, operands))
@@ -106,12 +124,26 @@ fn Placer.consume(edit self, use: Use) -> Expr {
 // The operation uses what it borrows only once all of its arguments are evaluated, so its loans
 // count as later than any use inside them. That's why f(&x, x) needs a copy.
 fn Placer.call(edit self, operation: Name, kind: Kind, operands: [Operand]) -> Call {
+  claim @variables == old @variables
+  claim result.operation == operation and result.kind == kind
+  claim erasure.bare_call(result).arguments
+    == operands.map(operand => erasure.source_argument(operand, @variables))
+
   var finished = List<Use>(), arguments = List<Argument>()
   for operand in reverse operands {
     if @end_loan(operand) is some(use) { finished.push(use) }
   }
 
-  for operand in reverse operands { arguments.push(@argument(operand)) }
+  for left, operand in reverse operands {
+    invariant @variables == old @variables and arguments.size == operands.size - left
+    invariant every at, argument in arguments {
+      erasure.bare_argument(argument)
+        == erasure.source_argument(operands[operands.size - 1 - at], @variables)
+    }
+
+    arguments.push(@argument(operand))
+  }
+
   arguments.reverse()
   Call { operation, kind, arguments, releases: @releases(finished) }
 }
@@ -126,6 +158,9 @@ fn Placer.end_loan(edit self, operand: Operand) -> Use? {
 }
 
 fn Placer.argument(edit self, operand: Operand) -> Argument {
+  claim @variables == old @variables
+  claim erasure.bare_argument(result) == erasure.source_argument(operand, @variables)
+
   match operand {
     :consume(value) => :consume(@expr(value))
     :lend(use) => :borrow(:variable(@name(use)))
@@ -137,8 +172,18 @@ fn Placer.argument(edit self, operand: Operand) -> Argument {
 // A value has to reach the branch if its subject or any arm needs it. If nothing after the branch
 // does, every arm has to give it up, and one that has no use for it releases it at once.
 fn Placer.branch(edit self, site: Site, subject: Operand, bodies: [(Text, Body)]) -> Branch {
+  claim @variables == old @variables
+  claim result.site == site
+    and erasure.bare_argument(result.subject) == erasure.source_argument(subject, @variables)
+  claim erasure.bare_branch(result).arms == bodies.map(arm => erasure.source_arm(arm, @variables))
+
   var placed = List<(Arm, Map<Size, Site>)>()
-  for (label, body) in reverse bodies {
+  for left, (label, body) in reverse bodies {
+    invariant @variables == old @variables and placed.size == bodies.size - left
+    invariant every at, entry in placed {
+      erasure.bare_arm(entry.0) == erasure.source_arm(bodies[bodies.size - 1 - at], @variables)
+    }
+
     mark = @trail.size
     arm = Arm { label, body: @block(body) }
 
@@ -157,7 +202,12 @@ fn Placer.branch(edit self, site: Site, subject: Operand, bodies: [(Text, Body)]
   if @end_loan(subject) is some(use) { ending.push(use.variable) }
 
   var arms = List<Arm>()
-  for (arm, needs) in take placed {
+  for done, (arm, needs) in take placed {
+    invariant arms.size == done
+    invariant every at, balanced in arms {
+      erasure.bare_arm(balanced) == erasure.source_arm(bodies[at], @variables)
+    }
+
     unused =
       ending.filter(variable => not needs.has(variable)).map(variable => Use { variable, site })
     arms.push(Arm { label: arm.label, body: @releasing_first(unused, arm.body) })
