@@ -5,8 +5,9 @@ part proofs/resolver
 
 import ./problems { Malformed }
 import ./proofs/erasure
+import ./proofs/scoping
 import ./scope { Scope, Variable, kind_of_branch }
-import ./tree { Argument, Block, Branch, Call, Expr, Function, Kind, Name, Site }
+import ./tree { Argument, Arm, Block, Branch, Call, Expr, Function, Kind, Name, Site, Statement }
 
 // A parameter's number is its position.
 pub data Resolved { variables: List<Variable>, body: Body }
@@ -32,19 +33,44 @@ pub fn resolve(function: Function) -> Resolved fails Malformed {
     erasure.source_block(result.body, result.variables) == function.body
   }
 
+  claim if succeeds { scoping.is_scoped_function(function.parameters, result) }
+
   var resolver = Resolver { scope: Scope(function.parameters) }
-  (body, _) = resolver.block(function.body)
-  Resolved { variables: resolver.named_variables(), body }
+  spec start = resolver
+  (body, _) = resolver.block(function.body, proof_only(resolver.scope.stack()))
+  variables = resolver.named_variables()
+  prove start.is_named_by(Naming { variables })
+  prove start.scope.stack() == scoping.first_numbers(function.parameters.size)
+  Resolved { variables, body }
 }
 
 // The temporaries are called t1, t2 and so on, skipping any name that the function declares.
 fn Resolver.named_variables(self) -> List<Variable> {
-  claim @is_named_by(result)
+  claim @is_named_by(Naming { variables: result })
 
   var variables = copy @scope.variables, number = 1
   taken = Set.of(variables.map(variable => variable.name.text))
-  for temporary in @temporaries {
+  for done, temporary in @temporaries {
+    invariant variables.size == @scope.variables.size and number >= 1
+    invariant every at, variable in @scope.variables {
+      variables[at].kind == variable.kind
+        and (@temporaries[..done].has(at) or variables[at] == variable)
+    }
+
+    invariant every named in @temporaries[..done] { scoping.has_own_name(named, variables) }
+    invariant every variable in variables {
+      every later: Int {
+        later < number or variable.name.text != "t{later}" or taken.has(variable.name.text)
+      }
+    }
+
+    invariant every named in @temporaries[..done] { not taken.has(variables[named].name.text) }
+
     while taken.has("t{number}") { number += 1 }
+    prove every later: Int { later == number or "t{later}" != "t{number}" } by {
+      numbers_are_spelled_apart(later, number)
+    }
+
     variables[temporary].name.text = "t{number}"
     number += 1
   }
@@ -52,46 +78,36 @@ fn Resolver.named_variables(self) -> List<Variable> {
   variables
 }
 
-fn Resolver.block(edit self, block: Block) -> (Body, Kind) {
-  claim if succeeds { @is_back_in(old self) }
+fn Resolver.block(edit self, block: Block, stack: Stack) -> (Body, Kind) {
+  proved require @is_at(stack)
   claim if succeeds {
-    every final: Naming {
-      if @is_named_by(final.variables) { erasure.source_block(result.0, final.variables) == block }
-    }
+    @is_back_in(old self) and @has_block(block, result.0, result.1, stack)
   }
 
   mark = @scope.enter()
   var bindings = List<(Size, Node)>()
   for done, statement in block.statements {
-    invariant @is_inside(old self) and bindings.size == done
-    invariant every final: Naming {
-      if @is_named_by(final.variables) {
-        every at, binding in bindings {
-          erasure.source_binding(binding, final.variables) == block.statements[at]
-        }
-      }
-    }
+    invariant @is_inside(old self) and @is_at(stack + scoping.bound(bindings))
+    invariant @has_bindings(block.statements[..done], bindings, stack)
 
     match statement {
       :bind(name, value) => {
-        (node, kind) = @expr(value)
+        (node, kind) = @expr(value, proof_only(stack + scoping.bound(bindings)))
         bindings.push((@scope.declare(name, kind), node))
       }
       :release(name) => fail Malformed.already_annotated(name)
     }
   }
 
-  (last, kind) = @expr(block.result)
+  (last, kind) = @expr(block.result, proof_only(stack + scoping.bound(bindings)))
   @scope.leave(mark)
   (Body { bindings, result: last }, kind)
 }
 
-fn Resolver.expr(edit self, expr: Expr) -> (Node, Kind) {
-  claim if succeeds { @is_back_in(old self) }
+fn Resolver.expr(edit self, expr: Expr, stack: Stack) -> (Node, Kind) {
+  proved require @is_at(stack)
   claim if succeeds {
-    every final: Naming {
-      if @is_named_by(final.variables) { erasure.source_expr(result.0, final.variables) == expr }
-    }
+    @is_back_in(old self) and @has_expr(expr, result.0, result.1, stack)
   }
 
   match expr {
@@ -100,58 +116,46 @@ fn Resolver.expr(edit self, expr: Expr) -> (Node, Kind) {
       (:use(Use { variable, site: name.site }), @scope.kind(variable))
     }
     :moved(name) | :copied(name) => fail Malformed.already_annotated(name)
-    :call(call) => (@call(call), call.kind)
+    :call(call) => (@call(call, stack), call.kind)
     :block(block) => {
-      (body, kind) = @block(block)
+      (body, kind) = @block(block, stack)
       (:block(body), kind)
     }
-    :branch(branch) => @branch(branch)
+    :branch(branch) => @branch(branch, stack)
   }
 }
 
-fn Resolver.call(edit self, call: Call) -> Node {
-  claim if succeeds { @is_back_in(old self) }
+fn Resolver.call(edit self, call: Call, stack: Stack) -> Node {
+  proved require @is_at(stack)
   claim if succeeds {
-    every final: Naming {
-      if @is_named_by(final.variables) {
-        erasure.source_expr(result, final.variables) == :call(call)
-      }
-    }
+    @is_back_in(old self) and @has_expr(:call(call), result, call.kind, stack)
   }
 
   var operands = List<Operand>()
   for done, argument in call.arguments {
-    invariant @is_back_in(old self) and operands.size == done
-    invariant every final: Naming {
-      if @is_named_by(final.variables) {
-        every at, operand in operands {
-          erasure.source_argument(operand, final.variables) == call.arguments[at]
-        }
-      }
-    }
+    invariant @is_back_in(old self) and @is_at(stack + scoping.temporaries(operands))
+    invariant @has_arguments(call.arguments[..done], operands, stack)
 
-    operands.push(@argument(argument))
+    operands.push(@argument(argument, proof_only(stack + scoping.temporaries(operands))))
   }
 
   if call.releases.first() is some(name) { fail Malformed.already_annotated(name) }
   :call(call.operation, call.kind, operands)
 }
 
-fn Resolver.argument(edit self, argument: Argument) -> Operand {
-  claim if succeeds { @is_back_in(old self) }
+fn Resolver.argument(edit self, argument: Argument, stack: Stack) -> Operand {
+  proved require @is_at(stack)
   claim if succeeds {
-    every final: Naming {
-      if @is_named_by(final.variables) {
-        erasure.source_argument(result, final.variables) == argument
-      }
-    }
+    @is_back_in(old self) and @has_argument(argument, result, stack)
   }
 
+  claim if succeeds { @is_at(stack + scoping.temporary(result)) }
+
   match argument {
-    :consume(value) => :consume(@expr(value).0)
+    :consume(value) => :consume(@expr(value, stack).0)
     :borrow(:variable(name)) => :lend(Use { variable: @scope.find(name), site: name.site })
     :borrow(value) => {
-      (node, kind) = @expr(value)
+      (node, kind) = @expr(value, stack)
       if kind is :plain { return :lend_plain(node) }
       temporary = @scope.add_unnamed(value.site(), kind)
       @temporaries.push(temporary)
@@ -161,30 +165,20 @@ fn Resolver.argument(edit self, argument: Argument) -> Operand {
   }
 }
 
-fn Resolver.branch(edit self, branch: Branch) -> (Node, Kind) {
-  claim if succeeds { @is_back_in(old self) }
+fn Resolver.branch(edit self, branch: Branch, stack: Stack) -> (Node, Kind) {
+  proved require @is_at(stack)
   claim if succeeds {
-    every final: Naming {
-      if @is_named_by(final.variables) {
-        erasure.source_expr(result.0, final.variables) == :branch(branch)
-      }
-    }
+    @is_back_in(old self) and @has_expr(:branch(branch), result.0, result.1, stack)
   }
 
-  subject = @argument(branch.subject)
+  subject = @argument(branch.subject, stack)
+  inner: Stack = proof_only(stack + scoping.temporary(subject))
   var arms = List<(Text, Body)>(), kinds = List<Kind>()
   spec tested = self
   for done, arm in branch.arms {
-    invariant @is_back_in(tested) and arms.size == done
-    invariant every final: Naming {
-      if @is_named_by(final.variables) {
-        every at, resolved in arms {
-          erasure.source_arm(resolved, final.variables) == branch.arms[at]
-        }
-      }
-    }
+    invariant @is_back_in(tested) and @has_arms(branch.arms[..done], arms, kinds, inner)
 
-    (body, kind) = @block(arm.body)
+    (body, kind) = @block(arm.body, inner)
     arms.push((arm.label, body))
     kinds.push(kind)
   }
