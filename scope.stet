@@ -29,6 +29,10 @@ pub spec fn is_stack(stack: [Size], variable_count: Int) -> Bool {
   }
 }
 
+pub spec fn position_in(stack: [Size], variable: Int) -> Int {
+  stack.find_where(other => other == variable) else 0
+}
+
 pub spec fn text_of(variable: Int, variables: [Variable]) -> [u8] {
   if 0 <= variable < variables.size { variables[variable].name.text } else { [] }
 }

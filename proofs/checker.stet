@@ -34,10 +34,6 @@ spec fn seen(events: [Event], stack: [Size], variables: [Variable]) -> [Slot]? {
   stack.map(variable => slot_for(variable, variables, holds_in(events, variable)))
 }
 
-spec fn position_in(stack: [Size], variable: Int) -> Int {
-  stack.find_where(other => other == variable) else 0
-}
-
 spec fn yielded(slots: [Slot]?, kind: Kind) -> judge.Yield? {
   judge.Yield { slots: try slots, kind }
 }
@@ -52,10 +48,10 @@ spec fn Tracer.slots(self) -> [Slot]? { seen(@past + @events, @scope.stack(), @s
 
 spec fn Tracer.yielding(self, kind: Kind) -> judge.Yield? { yielded(@slots(), kind) }
 
-spec fn Tracer.position(self, variable: Int) -> Int { position_in(@scope.stack(), variable) }
+spec fn Tracer.position(self, variable: Int) -> Int { scope.position_in(@scope.stack(), variable) }
 
 spec fn Tracer.positions(self, loans: [Loan]) -> [Int] {
-  loans.map(loan => position_in(@scope.stack(), loan.variable))
+  loans.map(loan => scope.position_in(@scope.stack(), loan.variable))
 }
 
 spec fn Tracer.lending(self, loans: [Loan]) -> judge.Lending? {
@@ -104,7 +100,7 @@ proof fn step_is_seen(events: [Event], step: Step, stack: [Size], variables: [Va
   }
 
   claim seen(later, stack, variables)
-    == after(step.action, position_in(stack, step.value), seen(events, stack, variables))
+    == after(step.action, scope.position_in(stack, step.value), seen(events, stack, variables))
 
   prove every value: Size {
     holds_in(later, value) == ledger.stepped(step, value, holds_in(events, value))
