@@ -40,6 +40,7 @@ pub fn place(function: Function) -> Function fails Malformed | Conflicts {
   claim if succeeds { without_annotations(result) == function }
   claim if succeeds { verify(result) succeeds }
   claim if succeeds { safety.is_safe_on_every_path(result) }
+  claim verify never failed
 
   // A wrong annotation would corrupt memory in the caller's compiled programs, far from its cause.
   annotated = placer.place(function)

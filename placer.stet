@@ -1,9 +1,17 @@
 // Places the annotations. It goes through the tree against the order of evaluation, so the first
 // use that it meets of a variable is that variable's last.
+//
+// The claims are in the terms of proofs/placer.stet. Each `here` is only for them.
+
+part proofs/placer
 
 import ./problems { Conflict, Conflicts, Malformed }
 import ./proofs/erasure
+import ./proofs/judge { Lending, Yield }
+import ./proofs/needs { Point, is_held }
+import ./proofs/scoping
 import ./resolver { Body, Node, Operand, Use, resolve }
+import ./safety { Slot }
 import ./scope { Variable }
 import ./tree { Argument, Arm, Block, Branch, Call, Expr, Function, Kind, Name, Site, Statement }
 
@@ -16,10 +24,15 @@ type Placer {
   conflicts: List<Conflict> = [],
 }
 
+// An arm that doesn't yet release what only the other arms need.
+type PlacedArm { arm: Arm, needs: Map<Size, Site> }
+
 pub fn place(function: Function) -> Function fails Malformed | Conflicts {
   claim if succeeds {
     function == Function { ..result, body: erasure.bare_block(result.body) }
   }
+
+  claim if succeeds { judge.is_accepted(result) }
 
   resolved = resolve(function)
   var placer = Placer {
@@ -27,19 +40,61 @@ pub fn place(function: Function) -> Function fails Malformed | Conflicts {
     needed_at: List.filled(resolved.variables.size, none),
   }
 
+  spec parameters = function.parameters
+  spec variables = placer.variables
+  spec var start = Point { stack: scoping.first_numbers(parameters.size), loans: [] }
+
   // The caller still needs whatever it only lent.
   for variable, parameter in function.parameters {
-    if parameter.mode is :borrow { _ = placer.need(Use { variable, site: parameter.name.site }) }
+    invariant placer.variables == variables and placer.conflicts.size == 0
+    invariant start.stack == scoping.first_numbers(parameters.size) and placer.is_at(start)
+    invariant every at in 0..parameters.size {
+      is_held(placer.held(), at) == (at < variable and safety.is_lent(parameters[at]))
+        and start.loans.count_of(Size(at))
+          == if at < variable and parameters[at].mode is :borrow { 1 } else { 0 }
+    }
+
+    if parameter.mode is :borrow {
+      _ = placer.need(Use { variable, site: parameter.name.site })
+      prove start.stack[variable] == variable
+      spec start = Point { ..start, loans: start.loans + [variable] }
+    }
   }
 
-  body = placer.block(resolved.body)
+  spec finished = placer
+  body = placer.block(resolved.body, proof_only(start))
   if not placer.conflicts.is_empty() { fail Conflicts { all: placer.conflicts.reversed() } }
 
   var unused = List<Use>()
   for variable, parameter in function.parameters {
+    invariant every use in unused { use.variable < variable }
+    invariant every other: Size {
+      unused.count(use => use.variable == other)
+        == if other < variable and placer.is_unneeded(other) { 1 } else { 0 }
+    }
+
     if placer.is_unneeded(variable) { unused.push(Use { variable, site: parameter.name.site }) }
   }
 
+  spec owned = range_list(0, placer.variables.size)
+    .map(at => at < parameters.size and parameters[at].kind is not :plain)
+  prove every variable: Size { start.stack.has(variable) == (variable < parameters.size) } by {
+    if variable < parameters.size { prove start.stack[variable] == variable }
+  }
+
+  prove every variable in start.stack {
+    scoping.is_visible(variable, start.stack, placer.variables)
+  }
+
+  prove start.slots(placer.variables, owned)
+    == parameters.map(parameter => safety.on_entry(parameter))
+  prove safety.holds_just_loans(finished.slots(start), parameters)
+  proof releases_work(unused, start, placer.variables, owned, placer.held())
+  proof needs.releases_come_first(
+    release_names(unused, placer.variables),
+    body.statements,
+    start.slots(placer.variables, owned),
+  )
   Function { parameters: function.parameters, body: placer.releasing_first(unused, body) }
 }
 
@@ -61,11 +116,16 @@ fn Placer.name(self, use: Use) -> Name {
 
 // Values that go at the same point go newest first, as locals do in C++ and Rust.
 fn Placer.releases(self, uses: [Use]) -> List<Name> {
+  claim result == release_names(uses, @variables)
+
   uses.sorted_by(use => -use.variable).map(use => @name(use))
 }
 
 fn Placer.releasing_first(self, uses: [Use], take block: Block) -> Block {
   claim erasure.bare_block(result) == erasure.bare_block(block)
+  claim result.result == block.result
+  claim result.statements
+    == release_names(uses, @variables).map(name => Statement.release(name)) + block.statements
 
   releases = @releases(uses).map(name => Statement.release(name))
   proof erasure.bare_in_parts(releases, block.statements)
@@ -74,41 +134,102 @@ fn Placer.releasing_first(self, uses: [Use], take block: Block) -> Block {
 }
 
 // allow(deep-input): it goes only as deep as the caller's tree, whose depth README.md covers.
-fn Placer.block(edit self, body: Body) -> Block {
+fn Placer.block(edit self, body: Body, here: Here) -> Block {
+  proved require @is_at(here) and scoping.is_scoped_block(body, here.stack, @variables)
   claim terminates
-  claim @variables == old @variables
-  claim erasure.bare_block(result) == erasure.source_block(body, @variables)
+  claim @leads_to(old self, here) and @has_block(old self, body, result, here, @held())
 
-  last = @expr(body.result)
+  spec innermost = here.with_variables(scoping.bound(body.bindings))
+  last = @expr(body.result, proof_only(innermost))
+  spec at_result = self
   var statements = List<Statement>()
   for left, (variable, value) in reverse body.bindings {
-    invariant @variables == old @variables
+    spec point = here.with_variables(scoping.bound(body.bindings[..left]))
+
+    invariant @leads_to(old self, point) and @conflicts.size >= at_result.conflicts.size
     invariant erasure.bare_statements(statements.reversed())
       == body.bindings[left..].map(binding => erasure.source_binding(binding, @variables))
+    invariant @conflicts.size > 0
+      or judge.judge_statements(statements.reversed(), @slots(point)) == at_result.slots(innermost)
 
+    spec later = self
+    spec rest = statements.reversed()
+    prove point.with_variables([variable])
+      == here.with_variables(scoping.bound(body.bindings[..left + 1]))
     name = copy @variables[variable].name
     if @is_unneeded(variable) { statements.push(:release(name)) }
-    @needed_at[variable] = none
-    statements.push(:bind(name, @expr(value)))
+    placed = @binding(variable, value, proof_only(point))
+    proof outside(later, old self, point.stack, [variable])
+    proof in_turn(self, later, old self, point.stack)
+    proof statement_in_front(name, placed, later.is_unneeded(variable), rest, @slots(point))
+    proof if later.is_unneeded(variable) {
+      needs.giving_up(
+        point.with_variables([variable]),
+        @variables,
+        later.held().with_item_at(variable, true),
+        Use { variable, site: name.site },
+      )
+      prove later.held().with_item_at(variable, true).with_item_at(variable, false) == later.held()
+    } else {
+      prove later.held().with_item_at(variable, @variables[variable].kind is not :plain)
+        == later.held()
+    }
+
+    spec front = [Statement.bind(name, placed)]
+      + if later.is_unneeded(variable) { [Statement.release(name)] } else { [] }
+    statements.push(:bind(name, placed))
+    prove statements.reversed() == front + rest
   }
 
   statements.reverse()
+  proof needs.leaving(here, @variables, (old self).held(), scoping.bound(body.bindings))
   Block { statements, result: last }
 }
 
-fn Placer.expr(edit self, node: Node) -> Expr {
-  claim @variables == old @variables
-  claim erasure.bare_expr(result) == erasure.source_expr(node, @variables)
+// Places the value that a variable starts with. Nothing before that can need the variable.
+fn Placer.binding(edit self, variable: Size, value: Node, here: Here) -> Expr {
+  proved require @is_at(here.with_variables([variable]))
+    and scoping.is_scoped(value, here.stack, @variables)
+  proved require scoping.declared_kind(variable, @variables) == scoping.kind_of(value, @variables)
+  proved require every loan in here.loans { here.stack.has(loan) }
+  claim @leads_to(old self, here)
+    and erasure.bare_expr(result) == erasure.source_expr(value, @variables)
+  claim @conflicts.size > 0
+    or judge.judge_binding(@variables[variable].name, result, @slots(here))
+      == here.with_variables([variable]).slots(
+        @variables,
+        (old self).held().with_item_at(variable, @variables[variable].kind is not :plain),
+      )
+
+  prove (here.stack + [variable])[here.stack.size] == variable and not here.stack.has(variable)
+  @needed_at[variable] = none
+  spec unbound = self
+  prove unbound.precedes(old self, here.stack)
+  proof needs.declaring(here, @variables, @held(), variable)
+  prove @held().with_item_at(variable, @variables[variable].kind is not :plain)
+    == (old self).held().with_item_at(variable, @variables[variable].kind is not :plain)
+  placed = @expr(value, here)
+  proof in_turn(self, unbound, old self, here.stack)
+  placed
+}
+
+fn Placer.expr(edit self, node: Node, here: Here) -> Expr {
+  proved require @is_at(here) and scoping.is_scoped(node, here.stack, @variables)
+  claim @leads_to(old self, here) and @has_expr(old self, node, result, here)
 
   match node {
-    :use(use) => @consume(use)
-    :call(operation, kind, operands) => :call(@call(operation, kind, operands))
-    :block(body) => :block(@block(body))
-    :branch(site, subject, arms) => :branch(@branch(site, subject, arms))
+    :use(use) => @consume(use, here)
+    :call(operation, kind, operands) => :call(@call(operation, kind, operands, here))
+    :block(body) => :block(@block(body, here))
+    :branch(site, subject, arms) => :branch(@branch(site, subject, arms, here))
   }
 }
 
-fn Placer.consume(edit self, use: Use) -> Expr {
+fn Placer.consume(edit self, use: Use, here: Here) -> Expr {
+  proved require @is_at(here) and scoping.is_visible(use.variable, here.stack, @variables)
+  claim @leads_to(old self, here) and @has_expr(old self, :use(use), result, here)
+
+  proof needs.name_finds(here, @variables, @held(), use)
   name = @name(use)
   kind = @variables[use.variable].kind
   if kind is :plain { return :variable(name) }
@@ -118,110 +239,333 @@ fn Placer.consume(edit self, use: Use) -> Expr {
   }
 
   _ = @need(use)
+  proof needs.name_finds(here, @variables, @held(), use)
+  proof needs.giving_up(here, @variables, @held(), use)
+  prove @held().with_item_at(use.variable, false) == (old self).held()
   :moved(name)
 }
 
 // The operation uses what it borrows only once all of its arguments are evaluated, so its loans
 // count as later than any use inside them. That's why f(&x, x) needs a copy.
-fn Placer.call(edit self, operation: Name, kind: Kind, operands: [Operand]) -> Call {
-  claim @variables == old @variables
-  claim result.operation == operation and result.kind == kind
+fn Placer.call(edit self, operation: Name, kind: Kind, operands: [Operand], here: Here) -> Call {
+  proved require @is_at(here) and scoping.are_scoped_operands(operands, here.stack, @variables)
+  claim @leads_to(old self, here) and result.operation == operation and result.kind == kind
   claim erasure.bare_call(result).arguments
     == operands.map(operand => erasure.source_argument(operand, @variables))
+  claim @conflicts.size > 0
+    or judge.judge_call(result, @slots(here)) == (old self).yielding(here, kind)
 
-  var finished = List<Use>(), arguments = List<Argument>()
-  for operand in reverse operands {
-    if @end_loan(operand) is some(use) { finished.push(use) }
+  spec inner = here.with_variables(scoping.temporaries(operands))
+  proof needs.loans_stay_visible(operands, here.stack, @variables)
+  finished = @end_loans(operands, proof_only(inner))
+  spec ready = self
+  proof needs.returning(inner, @variables, @held(), needs.all_lent(operands))
+  proof releases_work(finished, inner, @variables, @held(), (old self).held())
+  proof needs.leaving(here, @variables, (old self).held(), scoping.temporaries(operands))
+  arguments = @arguments(operands, here)
+  proof outside(ready, old self, here.stack, scoping.temporaries(operands))
+  proof in_turn(self, ready, old self, here.stack)
+  Call { operation, kind, arguments, releases: @releases(finished) }
+}
+
+// Returns what the operands lend that nothing needs once their loans are over.
+fn Placer.end_loans(edit self, operands: [Operand], here: Here) -> List<Use> {
+  proved require @is_at(here)
+  proved require every loan in needs.all_lent(operands) {
+    scoping.is_visible(loan, here.stack, @variables)
   }
 
+  claim @leads_to(old self, Point { ..here, loans: here.loans + needs.all_lent(operands) })
+  claim needs.can_release(result, here, @variables, @held(), (old self).held())
+
+  var finished = List<Use>()
   for left, operand in reverse operands {
-    invariant @variables == old @variables and arguments.size == operands.size - left
+    invariant @leads_to(old self, here)
+    invariant every loan in needs.all_lent(operands[left..]) { not @is_unneeded(loan) }
+    invariant needs.can_release(finished, here, @variables, @held(), (old self).held())
+
+    spec later = self
+    prove operands[left..] == [operand] + operands[left + 1..]
+    prove every loan in needs.lent(operand) { needs.all_lent(operands).has(loan) }
+    if @end_loan(operand, here) is some(use) { finished.push(use) }
+    proof in_turn(self, later, old self, here.stack)
+  }
+
+  finished
+}
+
+// Returns what the operand lends, if nothing needs that once the loan is over.
+fn Placer.end_loan(edit self, operand: Operand, here: Here) -> Use? {
+  proved require @is_at(here)
+  proved require every loan in needs.lent(operand) {
+    scoping.is_visible(loan, here.stack, @variables)
+  }
+
+  claim @leads_to(old self, here) and every loan in needs.lent(operand) { not @is_unneeded(loan) }
+  claim if result is some(use) {
+    needs.lent(operand) == [use.variable]
+      and (old self).is_unneeded(use.variable)
+      and @held() == (old self).held().with_item_at(use.variable, true)
+  } else {
+    @held() == (old self).held()
+  }
+
+  use = match operand {
+    :lend(use) => use
+    :lend_temporary(_, variable) => Use { variable, site: @variables[variable].name.site }
+    :consume(_) | :lend_plain(_) => return none
+  }
+
+  prove needs.lent(operand)[0] == use.variable
+  if @need(use) { use } else { none }
+}
+
+fn Placer.arguments(edit self, operands: [Operand], here: Here) -> List<Argument> {
+  proved require @is_at(here.after_all(operands))
+    and scoping.are_scoped_operands(operands, here.stack, @variables)
+  proved require every loan in here.loans { here.stack.has(loan) }
+  claim @leads_to(old self, here)
+  claim result.map(argument => erasure.bare_argument(argument))
+    == operands.map(operand => erasure.source_argument(operand, @variables))
+  claim @conflicts.size > 0
+    or judge.judge_arguments(result, @lending(here, []))
+      == (old self).lending(here.after_all(operands), needs.all_lent(operands))
+
+  var arguments = List<Argument>()
+  for left, operand in reverse operands {
+    spec point = here.after_all(operands[..left])
+
+    invariant @leads_to(old self, point) and arguments.size == operands.size - left
     invariant every at, argument in arguments {
       erasure.bare_argument(argument)
         == erasure.source_argument(operands[operands.size - 1 - at], @variables)
     }
 
-    arguments.push(@argument(operand))
+    invariant @conflicts.size > 0
+      or judge.judge_arguments(
+        arguments.reversed(),
+        @lending(point, needs.all_lent(operands[..left])),
+      ) == (old self).lending(here.after_all(operands), needs.all_lent(operands))
+
+    spec later = self
+    spec rest = arguments.reversed()
+    proof one_more_operand(here, operands, left)
+    proof loans_are_open(here, operands, left, @variables)
+    arguments.push(@argument(operand, proof_only(point)))
+    prove arguments.reversed() == [arguments[arguments.size - 1]] + rest
+    proof positions_in_parts(
+      point.stack,
+      scoping.temporary(operand),
+      needs.all_lent(operands[..left]),
+      needs.lent(operand),
+    )
+    proof outside(later, old self, point.stack, scoping.temporary(operand))
+    proof in_turn(self, later, old self, point.stack)
   }
 
   arguments.reverse()
-  Call { operation, kind, arguments, releases: @releases(finished) }
+  arguments
 }
 
-// Returns what the operand lends, if nothing needs that once the loan is over.
-fn Placer.end_loan(edit self, operand: Operand) -> Use? {
-  match operand {
-    :lend(use) => if @need(use) { use } else { none }
-    :lend_temporary(_, variable) => Use { variable, site: @variables[variable].name.site }
-    :consume(_) | :lend_plain(_) => none
-  }
-}
-
-fn Placer.argument(edit self, operand: Operand) -> Argument {
-  claim @variables == old @variables
+fn Placer.argument(edit self, operand: Operand, here: Here) -> Argument {
+  proved require @is_at(here.after(operand))
+    and scoping.is_scoped_operand(operand, here.stack, @variables)
+  proved require every loan in here.loans { here.stack.has(loan) }
+  claim @leads_to(old self, here)
   claim erasure.bare_argument(result) == erasure.source_argument(operand, @variables)
+  claim @conflicts.size > 0
+    or judge.judge_argument(result, @slots(here))
+      == (old self).lending(here.after(operand), needs.lent(operand))
 
   match operand {
-    :consume(value) => :consume(@expr(value))
-    :lend(use) => :borrow(:variable(@name(use)))
-    :lend_plain(value) => :borrow(@expr(value))
-    :lend_temporary(value, variable) => :borrow_as(@expr(value), @variables[variable].name)
+    :consume(value) => :consume(@expr(value, here))
+    :lend(use) => {
+      proof needs.name_finds(here, @variables, @held(), use)
+      proof needs.lending(here, @variables, @held(), use.variable)
+      :borrow(:variable(@name(use)))
+    }
+    :lend_plain(value) => :borrow(@expr(value, here))
+    :lend_temporary(value, variable) => {
+      proof needs.lending(here.with_variables([variable]), @variables, @held(), variable)
+      prove here.after(operand).loans[here.loans.size] == variable
+      prove @held().with_item_at(variable, @variables[variable].kind is not :plain) == @held()
+      prove scope.position_in(here.stack + [variable], variable) == here.stack.size
+      :borrow_as(@binding(variable, value, here), @variables[variable].name)
+    }
   }
 }
 
 // A value has to reach the branch if its subject or any arm needs it. If nothing after the branch
 // does, every arm has to give it up, and one that has no use for it releases it at once.
-fn Placer.branch(edit self, site: Site, subject: Operand, bodies: [(Text, Body)]) -> Branch {
-  claim @variables == old @variables
-  claim result.site == site
-    and erasure.bare_argument(result.subject) == erasure.source_argument(subject, @variables)
+fn Placer.branch(
+  edit self,
+  site: Site,
+  subject: Operand,
+  bodies: [(Text, Body)],
+  here: Here,
+) -> Branch {
+  proved require @is_at(here) and scoping.is_scoped_operand(subject, here.stack, @variables)
+  proved require scoping.are_scoped_arms(
+    bodies,
+    here.stack + scoping.temporary(subject),
+    @variables,
+  )
+  claim @leads_to(old self, here) and result.site == site
+  claim erasure.bare_argument(result.subject) == erasure.source_argument(subject, @variables)
   claim erasure.bare_branch(result).arms == bodies.map(arm => erasure.source_arm(arm, @variables))
+  claim @conflicts.size > 0
+    or judge.judge_branch(result, @slots(here))
+      == (old self).yielding(here, scoping.kind_of_arms(bodies, @variables))
 
-  var placed = List<(Arm, Map<Size, Site>)>()
+  inner: Here = proof_only(here.with_variables(scoping.temporary(subject)))
+  placed = @arms(bodies, inner)
+  spec apart = self
+  var ending = @need_all(placed, inner)
+  spec joined = self
+  if @end_loan(subject, inner) is some(use) { ending.push(use.variable) }
+  spec tested = self
+  prove @has_added(apart, ending, inner.stack)
+
+  var arms = List<Arm>()
+  for done, entry in take placed {
+    invariant arms.size == done
+    invariant every at, arm in arms {
+      arm.label == bodies[at].0 and @has_block(old self, bodies[at].1, arm.body, inner, @held())
+    }
+
+    spec wanted = apart.held_with(entry.needs)
+    spec statements = entry.arm.body.statements
+    unused = ending
+      .filter(variable => not entry.needs.has(variable))
+      .map(variable => Use { variable, site })
+    prove every variable: Size {
+      unused.count(use => use.variable == variable)
+        == if entry.needs.has(variable) { 0 } else { ending.count_of(variable) }
+    }
+
+    proof releases_work(unused, inner, @variables, @held(), wanted)
+    proof needs.releases_come_first(release_names(unused, @variables), statements, @slots(inner))
+    arms.push(Arm { label: entry.arm.label, body: @releasing_first(unused, entry.arm.body) })
+  }
+
+  prove @conflicts.size > 0
+    or judge.judge_arms(arms, @slots(inner))
+      == (old self).yielding(inner, scoping.kind_of_arms(bodies, @variables))
+  proof needs.returning(inner, @variables, @held(), needs.lent(subject))
+  proof needs.leaving(here, @variables, (old self).held(), scoping.temporary(subject))
+  argument = @argument(subject, here)
+  proof in_turn(joined, apart, old self, inner.stack)
+  proof in_turn(tested, joined, old self, inner.stack)
+  proof outside(tested, old self, here.stack, scoping.temporary(subject))
+  proof in_turn(self, tested, old self, here.stack)
+  Branch { site, subject: argument, arms }
+}
+
+// Places each arm as if it were the only one.
+fn Placer.arms(edit self, bodies: [(Text, Body)], here: Here) -> List<PlacedArm> {
+  proved require @is_at(here) and scoping.are_scoped_arms(bodies, here.stack, @variables)
+  claim @leads_to(old self, here) and result.size == bodies.size
+  claim every at, placed in result { @has_arm(old self, bodies[at], placed, here) }
+
+  // A lone arm's needs can stay. Undoing them at each level of a nest would take quadratic time.
+  if bodies is [(label, body)] {
+    arm = Arm { label, body: @block(body, here) }
+    prove @held_with(Map()) == @held()
+    return [PlacedArm { arm, needs: Map() }]
+  }
+
+  var placed = List<PlacedArm>()
   for left, (label, body) in reverse bodies {
-    invariant @variables == old @variables and placed.size == bodies.size - left
+    invariant @variables == old @variables and @needed_at == old @needed_at and @trail == old @trail
+    invariant @conflicts.size >= old @conflicts.size and placed.size == bodies.size - left
     invariant every at, entry in placed {
-      erasure.bare_arm(entry.0) == erasure.source_arm(bodies[bodies.size - 1 - at], @variables)
+      @has_arm(old self, bodies[bodies.size - 1 - at], entry, here)
     }
 
     mark = @trail.size
-    arm = Arm { label, body: @block(body) }
+    spec later = self
+    arm = Arm { label, body: @block(body, here) }
+    spec needing = self
+    arm_needs = @undo_needs(mark)
+    prove every variable: Size {
+      arm_needs.has(variable)
+        == (is_held(needing.held(), variable) and not is_held(later.held(), variable))
+    }
 
-    // A lone arm's needs can stay. Undoing them at each level of a nest would take quadratic time.
-    placed.push((arm, if bodies.size > 1 { @undo_needs(mark) } else { Map() }))
+    prove @needed_at == later.needed_at
+    prove @held_with(arm_needs) == needing.held()
+    placed.push(PlacedArm { arm, needs: arm_needs })
   }
 
   placed.reverse()
-  var ending = List<Size>()
-  for (_, needs) in placed {
-    for variable, use_site in needs {
-      if @need(Use { variable, site: use_site }) { ending.push(variable) }
-    }
-  }
-
-  if @end_loan(subject) is some(use) { ending.push(use.variable) }
-
-  var arms = List<Arm>()
-  for done, (arm, needs) in take placed {
-    invariant arms.size == done
-    invariant every at, balanced in arms {
-      erasure.bare_arm(balanced) == erasure.source_arm(bodies[at], @variables)
-    }
-
-    unused =
-      ending.filter(variable => not needs.has(variable)).map(variable => Use { variable, site })
-    arms.push(Arm { label: arm.label, body: @releasing_first(unused, arm.body) })
-  }
-
-  Branch { site, subject: @argument(subject), arms }
+  placed
 }
 
 // Forgets the needs that arose since the mark, and returns those of variables from further out.
 fn Placer.undo_needs(edit self, mark: Size) -> Map<Size, Site> {
-  var needs = Map<Size, Site>()
-  for variable in @trail.split_off(mark) {
-    if @needed_at[variable].take() is some(site) { needs[variable] = site }
+  claim @variables == old @variables
+    and @conflicts == old @conflicts
+    and @trail == (old @trail)[..mark]
+  claim @needed_at.size == old @needed_at.size
+  claim every variable, site in @needed_at {
+    site == if (old @trail)[mark..].has(variable) { none } else { (old @needed_at)[variable] }
   }
 
-  needs
+  claim every variable: Size {
+    result.has(variable)
+      == ((old @trail)[mark..].has(variable) and is_held((old self).held(), variable))
+  }
+
+  var undone = Map<Size, Site>()
+  recent = @trail.split_off(mark)
+  for done, variable in recent {
+    invariant @needed_at.size == old @needed_at.size
+    invariant every other, site in @needed_at {
+      site == if recent[..done].has(other) { none } else { (old @needed_at)[other] }
+    }
+
+    invariant every other: Size {
+      undone.has(other) == (recent[..done].has(other) and is_held((old self).held(), other))
+    }
+
+    if @needed_at[variable].take() is some(site) { undone[variable] = site }
+  }
+
+  undone
+}
+
+// Records what any of the arms needs, and returns the variables that nothing needs after them.
+fn Placer.need_all(edit self, arms: [PlacedArm], here: Here) -> List<Size> {
+  proved require @is_at(here)
+  proved require every arm in arms {
+    every variable, _ in arm.needs { @could_need(variable, here.stack) }
+  }
+
+  claim @leads_to(old self, here) and @has_added(old self, result, here.stack)
+  claim every arm in arms {
+    every variable, _ in arm.needs { is_held(@held(), variable) }
+  }
+
+  var ending = List<Size>()
+  for done, arm in arms {
+    invariant @leads_to(old self, here) and @has_added(old self, ending, here.stack)
+    invariant every earlier in arms[..done] {
+      every variable, _ in earlier.needs { is_held(@held(), variable) }
+    }
+
+    for variable, site in arm.needs {
+      invariant @leads_to(old self, here) and @has_added(old self, ending, here.stack)
+      invariant every earlier in arms[..done] {
+        every other, _ in earlier.needs { is_held(@held(), other) }
+      }
+
+      invariant every other, _ in arm.needs { _rest.has(other) or is_held(@held(), other) }
+
+      spec later = self
+      if @need(Use { variable, site }) { ending.push(variable) }
+      proof in_turn(self, later, old self, here.stack)
+    }
+  }
+
+  ending
 }
