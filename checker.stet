@@ -22,6 +22,7 @@ type Tracer {
   past: ProofOnly<List<Event>> = proof_only([]),
 }
   claim spares_from(@past + @events, @scope.variables.size)
+  claim ledger.stay_below(@events, @scope.variables.size)
 
 type Loan { variable: Size, site: Site }
 
@@ -36,6 +37,8 @@ pub fn verify(function: Function) fails Malformed | Violation {
 }
 
 fn explain(fault: Fault, names: Scope) -> Violation {
+  proved require fault.value() < names.variables.size
+
   match fault {
     :refused(step, holds, since) => {
       name = Name { text: names.variables[step.value].name.text, site: step.site }
@@ -309,6 +312,7 @@ fn Tracer.fork(edit self, branch: Branch) -> Kind {
     invariant @scope.stack() == (old self).scope.stack()
       and (old @scope.variables).is_prefix_of(@scope.variables)
     invariant kinds.size == done and arms.size == done
+    invariant every lane in arms { ledger.stay_below(lane.events, @scope.variables.size) }
     invariant every lane in arms { spares_from(@past + lane.events, @scope.variables.size) }
     invariant every at, lane in arms {
       judge.judge_block(branch.arms[at].body, (old self).slots())

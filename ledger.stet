@@ -31,13 +31,13 @@ pub fn Fault.value(self) -> Size {
   }
 }
 
-type Ledger { holds: List<Size>, since: List<Site> }
+type Ledger { holds: List<Size>, since: List<Site> } where holds.size == since.size
 
 // A number of holds for each of some values.
 type Holds = Map<Size, Size>
 
-// The events' values have to be below `value_count`.
 pub fn audit(events: [Event], value_count: Size) fails Fault {
+  proved require stay_below(events, value_count)
   claim succeeds == every value in 0..value_count { summary(events, value, 0) == 0 }
   claim if succeeds {
     every value in 0..value_count {
@@ -68,17 +68,20 @@ fn holds_after(action: Action, holds: Size) -> Size? {
   match action {
     :create if holds == 0 => 1
     :use if holds >= 1 => holds
-    :lend if holds >= 1 => holds + 1
+    :lend if holds >= 1 => one_more_hold(holds)
     :end_loan if holds >= 2 => holds - 1
     :give_up if holds == 1 => 0
     else => none
   }
 }
 
+fn one_more_hold(holds: Size) -> Size { holds + 1 }
+
 // `earlier` keeps what each value had before its first change. Undoing an arm then costs no more
 // than following it, where copying the ledger at each fork would take quadratic time.
 fn Ledger.follow(edit self, events: [Event], edit earlier: Holds) fails Fault {
-  claim @holds.size == old @holds.size
+  proved require stay_below(events, @holds.size) and has_keys_below(earlier, @holds.size)
+  claim @holds.size == old @holds.size and has_keys_below(earlier, @holds.size)
   claim if succeeds { can_undo(old @holds, old earlier, @holds, earlier) }
   claim if succeeds {
     every value, holds in @holds { holds == summary(events, value, (old @holds)[value]) }
@@ -101,6 +104,8 @@ fn Ledger.follow(edit self, events: [Event], edit earlier: Holds) fails Fault {
 }
 
 fn Ledger.take_step(edit self, step: Step, edit earlier: Holds) fails Fault {
+  proved require step.value < @holds.size
+
   holds = @holds[step.value]
   next = holds_after(step.action, holds) else fail :refused(step, holds, @since[step.value])
   if next == holds { return }
@@ -109,7 +114,8 @@ fn Ledger.take_step(edit self, step: Step, edit earlier: Holds) fails Fault {
 }
 
 fn Ledger.apply(edit self, effect: Holds, edit earlier: Holds) {
-  claim @holds.size == old @holds.size
+  proved require has_keys_below(effect, @holds.size) and has_keys_below(earlier, @holds.size)
+  claim @holds.size == old @holds.size and has_keys_below(earlier, @holds.size)
   claim can_undo(old @holds, old earlier, @holds, earlier)
   claim every value, holds in @holds { holds == overlaid(old @holds, effect, value) }
 
@@ -124,8 +130,9 @@ fn Ledger.set(edit self, value: Size, holds: Size, edit earlier: Holds) {
 // What follows a fork is the same for all of its arms, so it can only be right for all of them if
 // they have the same effect.
 fn Ledger.common_effect(edit self, fork: Fork) -> Holds fails Fault {
+  proved require every arm in fork.arms { stay_below(arm.events, @holds.size) }
   claim @holds.size == old @holds.size
-  claim if succeeds { @holds == old @holds }
+  claim if succeeds { @holds == old @holds and has_keys_below(result, @holds.size) }
   claim if fails fault {
     fault.value() < @holds.size
       and fork_summary(fork, fault.value(), (old @holds)[fault.value()]) < 0
@@ -152,6 +159,7 @@ fn Ledger.common_effect(edit self, fork: Fork) -> Holds fails Fault {
 
 // Returns the new holds of just those values that the events would change, and changes none.
 fn Ledger.effect_of(edit self, events: [Event]) -> Holds fails Fault {
+  proved require stay_below(events, @holds.size)
   claim @holds.size == old @holds.size
   claim if fails fault {
     fault.value() < @holds.size and summary(events, fault.value(), (old @holds)[fault.value()]) < 0

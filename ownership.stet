@@ -6,11 +6,13 @@ pub module
 import scan
 import ./checker
 import ./eraser
+import ./ledger
 import ./parser
 import ./placer
 import ./printer
 import ./problems
 import ./proofs/judge
+import ./resolver
 import ./safety
 import ./tree
 
@@ -42,6 +44,9 @@ pub fn place(function: Function) -> Function fails Malformed | Conflicts {
   claim if succeeds { safety.is_safe_on_every_path(result) }
   claim verify never failed
 
+  // The two functions have counters, which only a tree too large for any memory could overflow.
+  claim never panics except ["deep recursion", ledger.one_more_hold, resolver.next_number]
+
   // A wrong annotation would corrupt memory in the caller's compiled programs, far from its cause.
   annotated = placer.place(function)
   verify(annotated) catch e { panic("place made a tree that verify refuses: {e}") }
@@ -54,6 +59,8 @@ pub fn verify(function: Function) fails Malformed | Violation {
   claim if succeeds { safety.is_safe_on_every_path(function) } by {
     judge.accepted_is_safe(function)
   }
+
+  claim never panics except ["deep recursion", ledger.one_more_hold]
 
   checker.verify(function)
 }

@@ -23,6 +23,8 @@ type Placer {
   trail: List<Size> = [],
   conflicts: List<Conflict> = [],
 }
+  claim @needed_at.size == @variables.size
+  claim every variable in @trail { variable < @variables.size }
 
 // An arm that doesn't yet release what only the other arms need.
 type PlacedArm { arm: Arm, needs: Map<Size, Site> }
@@ -116,12 +118,14 @@ fn Placer.name(self, use: Use) -> Name {
 
 // Values that go at the same point go newest first, as locals do in C++ and Rust.
 fn Placer.releases(self, uses: [Use]) -> List<Name> {
+  proved require every use in uses { use.variable < @variables.size }
   claim result == release_names(uses, @variables)
 
   uses.sorted_by(use => -use.variable).map(use => @name(use))
 }
 
 fn Placer.releasing_first(self, uses: [Use], take block: Block) -> Block {
+  proved require every use in uses { use.variable < @variables.size }
   claim erasure.bare_block(result) == erasure.bare_block(block)
   claim result.result == block.result
   claim result.statements
@@ -503,6 +507,7 @@ fn Placer.arms(edit self, bodies: [(Text, Body)], here: Here) -> List<PlacedArm>
 
 // Forgets the needs that arose since the mark, and returns those of variables from further out.
 fn Placer.undo_needs(edit self, mark: Size) -> Map<Size, Site> {
+  proved require mark <= @trail.size
   claim @variables == old @variables
     and @conflicts == old @conflicts
     and @trail == (old @trail)[..mark]

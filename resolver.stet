@@ -66,17 +66,19 @@ fn Resolver.named_variables(self) -> List<Variable> {
 
     invariant every named in @temporaries[..done] { not taken.has(variables[named].name.text) }
 
-    while taken.has("t{number}") { number += 1 }
+    while taken.has("t{number}") { number = next_number(number) }
     prove every later: Int { later == number or "t{later}" != "t{number}" } by {
       numbers_are_spelled_apart(later, number)
     }
 
     variables[temporary].name.text = "t{number}"
-    number += 1
+    number = next_number(number)
   }
 
   variables
 }
+
+fn next_number(number: Int) -> Int { number + 1 }
 
 fn Resolver.block(edit self, block: Block, stack: Stack) -> (Body, Kind) {
   proved require @is_at(stack)

@@ -196,3 +196,21 @@ spec fn is_effect(effect: Holds, events: [Event], holds: [Size]) -> Bool {
     overlaid(holds, effect, value) == summary(events, value, before)
   }
 }
+
+pub spec fn stay_below(events: [Event], count: Int) -> Bool {
+  every event in events {
+    match event {
+      :step(step) => step.value < count
+      :fork(fork) => every arm in fork.arms { stay_below(arm.events, count) }
+    }
+  }
+}
+
+pub proof fn stay_below_more(events: [Event], count: Int, more: Int) {
+  about stay_below(events, count), stay_below(events, more)
+  claim if stay_below(events, count) and count <= more { stay_below(events, more) }
+}
+
+spec fn has_keys_below(changes: Holds, count: Int) -> Bool {
+  every value, _ in changes { value < count }
+}
