@@ -1,62 +1,9 @@
 // Compares the checker with the model, on placed trees that have had a slip or two made in them.
-import ownership { Conflicts, Function, Malformed, Violation, format, parse, place, verify }
-import random
+import ownership { Function, Malformed, Violation, parse, verify }
+import ./slips { damaged_texts }
 import ./model { Run, try_every_path }
-import ./random_trees { random_function }
 
 const seeds = 2000
-
-// Slips that someone might make by hand. Some leave a tree safe, as do some pairs.
-const slips: List<(Text, Text)> = [
-  ("move ", "copy "),
-  ("copy ", "move "),
-  ("move ", ""),
-  ("move ", "&"),
-  ("&", "move "),
-  ("&", "copy "),
-  ("&", "&move "),
-  ("&", ""),
-  (" a", " b"),
-  (" b", " a"),
-  ("&a", "&c"),
-  ("release a;", ""),
-  ("release t2;", ""),
-  (" [release a]", ""),
-  (" as t2", ""),
-  ("let ", "release a; let "),
-  ("=> \{", "=> \{ release b;"),
-  ("[release ", "[release a, "),
-  ("()", "() [release a]"),
-  ("()", "(): uncopyable"),
-  (": plain", ""),
-  (": uncopyable", ""),
-  ("fn(a", "fn(a: uncopyable"),
-  ("fn(&a", "fn(&a: uncopyable"),
-  (": plain", ": uncopyable"),
-  ("move a", "a"),
-  ("&a", "&\{ move a }"),
-]
-
-fn with_slip(text: Str, edit rng: random.Rng) -> Text {
-  (right, wrong) = slips[rng.below(slips.size)]
-  var places = List<Size>()
-  for at in 0..text.size {
-    if text[at..].starts_with(right) { places.push(at) }
-  }
-
-  at = rng.choice(places) else return text
-  "{text[..at]}{wrong}{text[at + right.size..]}"
-}
-
-// A tree without uncopyable values, and its twin with them if that can be placed.
-fn originals(seed: Int) -> List<Text> {
-  copyable = format(place(random_function(seed)))
-  twin = place(random_function(seed, has_uncopyables: true)) catch Conflicts(_) {
-    return [copyable]
-  }
-
-  if format(twin).contains("uncopyable") { [copyable, format(twin)] } else { [copyable] }
-}
 
 // Whether the value is given up in the one arm and kept by the other, on paths that get there.
 fn shows_imbalance(runs: [Run], violation: Violation) -> Bool {
@@ -104,20 +51,11 @@ fn confirmed_verdict(function: Function) -> Text? {
 test "a damaged tree passes if every path is safe, and else the report is true of some path" {
   set_time_limit(120s)
 
-  var rng = random.new(1), verdicts = Map<Text, Int>(), safe_with_uncopyables = 0
-  for seed in 0..seeds {
-    for original in originals(seed) {
-      for _ in 0..12 {
-        var text = with_slip(original, edit rng)
-        if rng.chance(0.5) { text = with_slip(text, edit rng) }
-        if text == original { continue }
-
-        function = parse(text) catch _ { continue }
-        verdict = confirmed_verdict(function) else panic("the model disagrees about:\n{text}")
-        verdicts.increment(verdict)
-        if verdict == "safe" and text.contains("uncopyable") { safe_with_uncopyables += 1 }
-      }
-    }
+  var verdicts = Map<Text, Int>(), safe_with_uncopyables = 0
+  for text in damaged_texts(seeds) {
+    verdict = confirmed_verdict(parse(text)) else panic("the model disagrees about:\n{text}")
+    verdicts.increment(verdict)
+    if verdict == "safe" and text.contains("uncopyable") { safe_with_uncopyables += 1 }
   }
 
   // The eight kinds of violation and the three other verdicts all came up often.
