@@ -1,4 +1,8 @@
-import ownership { Block, Function, Name, ParseError, format, parse }
+import ownership {
+  Argument, Arm, Block, Branch, Call, Expr, Function, Name, Parameter, ParseError, Statement,
+  format, parse, place,
+}
+import ./random_trees { random_function }
 
 fn complaint(text: Str, depth_limit: Size = 1000) -> Text {
   _ = parse(text, depth_limit) catch e { return "{e.offset}: {e.message}" }
@@ -38,6 +42,69 @@ test "a word may begin with a keyword" {
 test "any text can be a name" (text: Text) {
   function = Function { parameters: [], body: Block { result: :moved(Name { text, site: 12 }) } }
   expect parse(format(function)) == function
+}
+
+// The text has no sites, so trees are compared without theirs.
+fn unsited(function: Function) -> Function {
+  parameters = function.parameters.map(parameter => Parameter {
+    ..parameter,
+    name: unsited_name(parameter.name),
+  })
+
+  Function { parameters, body: unsited_block(function.body) }
+}
+
+fn unsited_name(name: Name) -> Name { Name { ..name, site: 0 } }
+
+fn unsited_block(block: Block) -> Block {
+  statements = block.statements.map(statement => match statement {
+    :bind(name, value) => Statement.bind(unsited_name(name), unsited_expr(value))
+    :release(name) => Statement.release(unsited_name(name))
+  })
+
+  Block { statements, result: unsited_expr(block.result) }
+}
+
+fn unsited_expr(expr: Expr) -> Expr {
+  match expr {
+    :variable(name) => :variable(unsited_name(name))
+    :moved(name) => :moved(unsited_name(name))
+    :copied(name) => :copied(unsited_name(name))
+    :block(block) => :block(unsited_block(block))
+    :call(call) => :call(Call {
+      operation: unsited_name(call.operation),
+      kind: call.kind,
+      arguments: call.arguments.map(unsited_argument),
+      releases: call.releases.map(unsited_name),
+    })
+    :branch(branch) => :branch(Branch {
+      site: 0,
+      subject: unsited_argument(branch.subject),
+      arms: branch.arms.map(arm => Arm { ..arm, body: unsited_block(arm.body) }),
+    })
+  }
+}
+
+fn unsited_argument(argument: Argument) -> Argument {
+  match argument {
+    :consume(value) => :consume(unsited_expr(value))
+    :borrow(value) => :borrow(unsited_expr(value))
+    :borrow_as(value, name) => :borrow_as(unsited_expr(value), unsited_name(name))
+  }
+}
+
+test "any tree reads back as itself, whatever its names and whether or not it has a meaning" (
+  function: Function,
+) {
+  expect unsited(parse(format(function))) == unsited(function)
+}
+
+test "random functions read back as themselves, with their kinds and annotations" {
+  for seed in 0..500 {
+    for function in [random_function(seed, has_uncopyables: true), place(random_function(seed))] {
+      expect unsited(parse(format(function))) == unsited(function)
+    }
+  }
 }
 
 expect complaint("") == "0: expected 'fn'"

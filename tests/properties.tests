@@ -2,7 +2,7 @@
 import ownership {
   Conflict, Conflicts, Function, Site, format, parse, place, verify, without_annotations,
 }
-import ./model { Run, run_every_path }
+import ./model { Entry, Run, run_every_path }
 import ./random_trees { makes_uncopyable, random_function }
 
 const seeds = 2000
@@ -66,12 +66,13 @@ fn conflicts_in(function: Function) -> List<Conflict> {
   []
 }
 
-// Whether this run consumes a variable at the conflict's first site, and then uses it at the
-// second.
+// Whether this run consumes a variable at the conflict's first site, and later has its last use at
+// the second.
 fn shows_conflict(run: Run, conflict: Conflict) -> Bool {
   for point, entry in run.log {
     if entry is :used(variable, at) and at == conflict.consumed.site {
-      return run.log[point + 1..].has(:used(variable, conflict.needed_at))
+      last = run.log[point + 1..].last_where(later => later is :used(used, _) and used == variable)
+      return last == Entry.used(variable, conflict.needed_at)
     }
   }
 
