@@ -85,11 +85,6 @@ fn Tracer.function(edit self, function: Function) {
 
   spec parameters = function.parameters
   for variable, parameter in function.parameters {
-    invariant identical(@scope, old @scope) and @past.size == 0
-    invariant every value: Size {
-      @holds(value) == if value < variable { holds_on_entry(parameters[value]) } else { 0 }
-    }
-
     @record(:create, variable, parameter.name.site)
     if parameter.mode is :borrow { @record(:lend, variable, parameter.name.site) }
   }
@@ -99,7 +94,6 @@ fn Tracer.function(edit self, function: Function) {
   spec finished = self
   proof exit_is_seen(@past + @events, @scope.stack(), @scope.variables, parameters)
   for variable, parameter in function.parameters {
-    invariant identical(@scope, finished.scope) and @past.size == 0
     invariant every value: Size {
       (@holds(value) == 0)
         == (finished.holds(value)
@@ -145,7 +139,6 @@ fn Tracer.leave(edit self, mark: Size) {
     @yielding(kind) == judge.judge_exit((old self).yielding(kind), mark)
   }
 
-  proof leaving_is_seen(@past + @events, @scope.stack(), @scope.variables, mark)
   @scope.leave(mark)
 }
 
@@ -313,13 +306,11 @@ fn Tracer.fork(edit self, branch: Branch) -> Kind {
       and (old @scope.variables).is_prefix_of(@scope.variables)
     invariant kinds.size == done and arms.size == done
     invariant every lane in arms { ledger.stay_below(lane.events, @scope.variables.size) }
-    invariant every lane in arms { spares_from(@past + lane.events, @scope.variables.size) }
     invariant every at, lane in arms {
       judge.judge_block(branch.arms[at].body, (old self).slots())
         == yielded(seen(@past + lane.events, @scope.stack(), old @scope.variables), kinds[at])
     }
 
-    proof growth_is_unseen(@past, @scope.stack(), old @scope.variables, @scope.variables)
     kinds.push(@block(arm.body))
     proof growth_is_unseen(@past + @events, @scope.stack(), old @scope.variables, @scope.variables)
     arms.push(Lane { label: arm.label, events: replace(edit @events, []) })

@@ -13,10 +13,7 @@ fn bare_block(block: Block) -> Block {
   claim result == erasure.bare_block(block)
 
   var statements = List<Statement>()
-  for done, statement in block.statements {
-    invariant erasure.bare_statements(block.statements)
-      == statements + erasure.bare_statements(block.statements[done..])
-
+  for statement in block.statements {
     if statement is :bind(name, value) { statements.push(:bind(name, bare_expr(value))) }
   }
 

@@ -205,15 +205,9 @@ fn Placer.binding(edit self, variable: Size, value: Node, here: Here) -> Expr {
         (old self).held().with_item_at(variable, @variables[variable].kind is not :plain),
       )
 
-  prove (here.stack + [variable])[here.stack.size] == variable and not here.stack.has(variable)
   @needed_at[variable] = none
-  spec unbound = self
-  prove unbound.precedes(old self, here.stack)
   proof needs.declaring(here, @variables, @held(), variable)
-  prove @held().with_item_at(variable, @variables[variable].kind is not :plain)
-    == (old self).held().with_item_at(variable, @variables[variable].kind is not :plain)
   placed = @expr(value, here)
-  proof in_turn(self, unbound, old self, here.stack)
   placed
 }
 
@@ -244,7 +238,6 @@ fn Placer.consume(edit self, use: Use, here: Here) -> Expr {
 
   _ = @need(use)
   proof needs.name_finds(here, @variables, @held(), use)
-  proof needs.giving_up(here, @variables, @held(), use)
   prove @held().with_item_at(use.variable, false) == (old self).held()
   :moved(name)
 }
@@ -320,7 +313,6 @@ fn Placer.end_loan(edit self, operand: Operand, here: Here) -> Use? {
     :consume(_) | :lend_plain(_) => return none
   }
 
-  prove needs.lent(operand)[0] == use.variable
   if @need(use) { use } else { none }
 }
 
@@ -352,11 +344,9 @@ fn Placer.arguments(edit self, operands: [Operand], here: Here) -> List<Argument
       ) == (old self).lending(here.after_all(operands), needs.all_lent(operands))
 
     spec later = self
-    spec rest = arguments.reversed()
     proof one_more_operand(here, operands, left)
     proof loans_are_open(here, operands, left, @variables)
     arguments.push(@argument(operand, proof_only(point)))
-    prove arguments.reversed() == [arguments[arguments.size - 1]] + rest
     proof positions_in_parts(
       point.stack,
       scoping.temporary(operand),
@@ -474,7 +464,6 @@ fn Placer.arms(edit self, bodies: [(Text, Body)], here: Here) -> List<PlacedArm>
   // A lone arm's needs can stay. Undoing them at each level of a nest would take quadratic time.
   if bodies is [(label, body)] {
     arm = Arm { label, body: @block(body, here) }
-    prove @held_with(Map()) == @held()
     return [PlacedArm { arm, needs: Map() }]
   }
 
@@ -523,16 +512,7 @@ fn Placer.undo_needs(edit self, mark: Size) -> Map<Size, Site> {
 
   var undone = Map<Size, Site>()
   recent = @trail.split_off(mark)
-  for done, variable in recent {
-    invariant @needed_at.size == old @needed_at.size
-    invariant every other, site in @needed_at {
-      site == if recent[..done].has(other) { none } else { (old @needed_at)[other] }
-    }
-
-    invariant every other: Size {
-      undone.has(other) == (recent[..done].has(other) and is_held((old self).held(), other))
-    }
-
+  for variable in recent {
     if @needed_at[variable].take() is some(site) { undone[variable] = site }
   }
 
@@ -553,11 +533,6 @@ fn Placer.need_all(edit self, arms: [PlacedArm], here: Here) -> List<Size> {
 
   var ending = List<Size>()
   for done, arm in arms {
-    invariant @leads_to(old self, here) and @has_added(old self, ending, here.stack)
-    invariant every earlier in arms[..done] {
-      every variable, _ in earlier.needs { is_held(@held(), variable) }
-    }
-
     for variable, site in arm.needs {
       invariant @leads_to(old self, here) and @has_added(old self, ending, here.stack)
       invariant every earlier in arms[..done] {

@@ -36,11 +36,8 @@ pub fn resolve(function: Function) -> Resolved fails Malformed {
   claim if succeeds { scoping.is_scoped_function(function.parameters, result) }
 
   var resolver = Resolver { scope: Scope(function.parameters) }
-  spec start = resolver
   (body, _) = resolver.block(function.body, proof_only(resolver.scope.stack()))
   variables = resolver.named_variables()
-  prove start.is_named_by(Naming { variables })
-  prove start.scope.stack() == scoping.first_numbers(function.parameters.size)
   Resolved { variables, body }
 }
 
@@ -135,7 +132,6 @@ fn Resolver.call(edit self, call: Call, stack: Stack) -> Node {
 
   var operands = List<Operand>()
   for done, argument in call.arguments {
-    invariant @is_back_in(old self) and @is_at(stack + scoping.temporaries(operands))
     invariant @has_arguments(call.arguments[..done], operands, stack)
 
     operands.push(@argument(argument, proof_only(stack + scoping.temporaries(operands))))

@@ -101,21 +101,6 @@ proof fn step_is_seen(events: [Event], step: Step, stack: [Size], variables: [Va
 
   claim seen(later, stack, variables)
     == after(step.action, scope.position_in(stack, step.value), seen(events, stack, variables))
-
-  prove every value: Size {
-    holds_in(later, value) == ledger.stepped(step, value, holds_in(events, value))
-  }
-}
-
-proof fn leaving_is_seen(events: [Event], stack: [Size], variables: [Variable], mark: Int) {
-  require scope.is_stack(stack, variables.size), 0 <= mark <= stack.size
-  claim seen(events, stack[..mark], variables)
-    == if seen(events, stack, variables) is some(slots)
-        and safety.end_scope(slots, mark) returns outer {
-          outer
-        } else {
-          none
-        }
 }
 
 proof fn declaring_is_seen(

@@ -155,24 +155,11 @@ spec fn covers(judged: [Slot], actual: [Slot]) -> Bool {
   }
 }
 
-proof fn same_position(slots: [Slot], actual: [Slot], name: Name) {
-  require covers(slots, actual)
-  claim if position(slots, name) returns at { position(actual, name) == at }
-}
-
-proof fn giving_up_is_safe(slots: [Slot], actual: [Slot], name: Name) {
-  require covers(slots, actual)
-  claim if give_up(slots, name) returns end { covers(end, give_up(actual, name)) }
-
-  same_position(slots, actual, name)
-}
-
 proof fn releases_are_safe(slots: [Slot], actual: [Slot], names: [Name]) {
   require covers(slots, actual)
   claim if give_up_all(slots, names) returns end { covers(end, give_up_all(actual, names)) }
 
   if names.size > 0 and give_up(slots, names[0]) returns next {
-    giving_up_is_safe(slots, actual, names[0])
     releases_are_safe(next, give_up(actual, names[0]), names[1..])
   }
 }
@@ -213,7 +200,6 @@ proof fn statements_are_safe(statements: [Statement], slots: [Slot], run: Run) {
         statements_are_safe(statements[1..], next, run_binding(name, value, run))
       }
       :release(name) => {
-        giving_up_is_safe(slots, run.slots, name)
         statements_are_safe(statements[1..], next, Run { ..run, slots: give_up(run.slots, name) })
       }
     }
@@ -229,10 +215,7 @@ proof fn expr_is_safe(expr: Expr, slots: [Slot], run: Run) {
   }
 
   match expr {
-    :variable(name) | :copied(name) | :moved(name) => {
-      same_position(slots, run.slots, name)
-      giving_up_is_safe(slots, run.slots, name)
-    }
+    :variable(name) | :copied(name) | :moved(name) => {}
     :block(block) => block_is_safe(block, slots, run)
     :call(call) => call_is_safe(call, slots, run)
     :branch(branch) => branch_is_safe(branch, slots, run)
@@ -283,7 +266,6 @@ proof fn argument_is_safe(argument: Argument, slots: [Slot], run: Run) {
   }
 
   match argument {
-    :borrow(:variable(name)) => same_position(slots, run.slots, name)
     :consume(value) | :borrow(value) | :borrow_as(value, _) => expr_is_safe(value, slots, run)
   }
 }

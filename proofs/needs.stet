@@ -84,8 +84,6 @@ pub proof fn giving_up(point: Point, variables: [Variable], held: [Bool], use: U
   require declared_kind(use.variable, variables) is not :plain
   claim safety.give_up(point.slots(variables, held), mention(use, variables))
     == point.slots(variables, held.with_item_at(use.variable, false))
-
-  name_finds(point, variables, held, use)
 }
 
 pub proof fn lending(point: Point, variables: [Variable], held: [Bool], variable: Size) {
@@ -112,7 +110,6 @@ pub proof fn returning(point: Point, variables: [Variable], held: [Bool], loans:
         == rest.loans.count_of(variable) + if variable == loans[0] { 1 } else { 0 }
     }
 
-    prove lent_out.loans[point.loans.size] == loans[0]
     prove safety.change_loans(
       lent_out.slots(variables, held),
       position_in(point.stack, loans[0]),
@@ -170,19 +167,10 @@ pub proof fn releasing(
   claim safety.give_up_all(point.slots(variables, before), uses.map(use => mention(use, variables)))
     == point.slots(variables, after)
 
-  if uses.size == 0 {
-    prove every variable in 0..before.size { is_held(before, variable) == is_held(after, variable) }
-    prove before == after
-    return
-  }
+  if uses.size == 0 { return }
 
   first = uses[0].variable
-  prove every variable: Size {
-    uses.count(use => use.variable == variable)
-      == uses[1..].count(use => use.variable == variable) + if variable == first { 1 } else { 0 }
-  }
 
-  prove is_held(before, first) and not is_held(after, first)
   giving_up(point, variables, before, uses[0])
   releasing(uses[1..], point, variables, before.with_item_at(first, false), after)
 }
@@ -215,7 +203,5 @@ pub proof fn loans_stay_visible(operands: [Operand], stack: [Size], variables: [
     last = operands[operands.size - 1]
     loans_stay_visible(earlier, stack, variables)
     prove temporaries(operands) == temporaries(earlier) + temporary(last)
-    prove all_lent(operands) == all_lent(earlier) + lent(last)
-    prove scoping.is_scoped_operand(last, stack + temporaries(earlier), variables)
   }
 }

@@ -48,8 +48,6 @@ proof fn in_turn(first: Placer, second: Placer, third: Placer, stack: [Size]) {
 
 proof fn outside(first: Placer, second: Placer, stack: [Size], inner: [Size]) {
   claim if first.precedes(second, stack + inner) { first.precedes(second, stack) }
-
-  needs.visible_outside(stack, inner, first.variables)
 }
 
 spec fn Placer.yielding(self, point: Point, kind: Kind) -> Yield {
@@ -103,9 +101,6 @@ proof fn releases_work(
 
   sorted = newest_first(uses)
   prove is_permutation(sorted, uses)
-  prove every variable: Size {
-    sorted.count(use => use.variable == variable) == uses.count(use => use.variable == variable)
-  }
 
   needs.releasing(newest_first(uses), point, variables, before, after)
 }
@@ -172,8 +167,6 @@ proof fn one_more_operand(point: Point, operands: [Operand], at: Int) {
     == needs.all_lent(operands[..at]) + needs.lent(operands[at])
   claim scoping.temporaries(operands[..at + 1])
     == scoping.temporaries(operands[..at]) + scoping.temporary(operands[at])
-
-  prove operands[..at + 1] == operands[..at] + [operands[at]]
 }
 
 proof fn loans_are_open(point: Point, operands: [Operand], at: Int, variables: [Variable]) {
