@@ -1,7 +1,8 @@
 // Places the annotations. It goes through the tree against the order of evaluation, so the first
 // use that it meets of a variable is that variable's last.
 //
-// The claims are in the terms of proofs/placer.stet. Each `here` is only for them.
+// The claims are in the terms of proofs/placer.stet, and each `here` is only for them. To read the
+// code alone, run `stet doc placer.stet --code`.
 
 part proofs/placer
 
@@ -13,7 +14,9 @@ import ./proofs/scoping
 import ./resolver { Body, Node, Operand, Use, resolve }
 import ./safety { Slot }
 import ./scope { Variable }
-import ./tree { Argument, Arm, Block, Branch, Call, Expr, Function, Kind, Name, Site, Statement }
+import ./tree {
+  Argument, Arm, Block, Branch, Call, Expr, Function, Kind, Name, Parameter, Site, Statement,
+}
 
 type Placer {
   variables: List<Variable>,
@@ -49,12 +52,7 @@ pub fn place(function: Function) -> Function fails Malformed | Conflicts {
   // The caller still needs whatever it only lent.
   for variable, parameter in function.parameters {
     invariant placer.variables == variables and placer.conflicts.size == 0
-    invariant start.stack == scoping.first_numbers(parameters.size) and placer.is_at(start)
-    invariant every at in 0..parameters.size {
-      is_held(placer.held(), at) == (at < variable and safety.is_lent(parameters[at]))
-        and start.loans.count_of(Size(at))
-          == if at < variable and parameters[at].mode is :borrow { 1 } else { 0 }
-    }
+    invariant placer.has_lent(parameters, variable, start)
 
     if parameter.mode is :borrow {
       _ = placer.need(Use { variable, site: parameter.name.site })
@@ -69,34 +67,12 @@ pub fn place(function: Function) -> Function fails Malformed | Conflicts {
 
   var unused = List<Use>()
   for variable, parameter in function.parameters {
-    invariant every use in unused { use.variable < variable }
-    invariant every other: Size {
-      unused.count(use => use.variable == other)
-        == if other < variable and placer.is_unneeded(other) { 1 } else { 0 }
-    }
+    invariant placer.has_unneeded(unused, variable)
 
     if placer.is_unneeded(variable) { unused.push(Use { variable, site: parameter.name.site }) }
   }
 
-  spec owned = range_list(0, placer.variables.size)
-    .map(at => at < parameters.size and parameters[at].kind is not :plain)
-  prove every variable: Size { start.stack.has(variable) == (variable < parameters.size) } by {
-    if variable < parameters.size { prove start.stack[variable] == variable }
-  }
-
-  prove every variable in start.stack {
-    scoping.is_visible(variable, start.stack, placer.variables)
-  }
-
-  prove start.slots(placer.variables, owned)
-    == parameters.map(parameter => safety.on_entry(parameter))
-  prove safety.holds_just_loans(finished.slots(start), parameters)
-  proof releases_work(unused, start, placer.variables, owned, placer.held())
-  proof needs.releases_come_first(
-    release_names(unused, placer.variables),
-    body.statements,
-    start.slots(placer.variables, owned),
-  )
+  proof body_is_entered(placer, finished, parameters, start, unused, body.statements)
   Function { parameters: function.parameters, body: placer.releasing_first(unused, body) }
 }
 
@@ -163,24 +139,9 @@ fn Placer.block(edit self, body: Body, here: Here) -> Block {
     name = copy @variables[variable].name
     if @is_unneeded(variable) { statements.push(:release(name)) }
     placed = @binding(variable, value, proof_only(point))
-    proof outside(later, old self, point.stack, [variable])
-    proof in_turn(self, later, old self, point.stack)
-    proof statement_in_front(name, placed, later.is_unneeded(variable), rest, @slots(point))
-    proof if later.is_unneeded(variable) {
-      needs.giving_up(
-        point.with_variables([variable]),
-        @variables,
-        later.held().with_item_at(variable, true),
-        Use { variable, site: name.site },
-      )
-      prove later.held().with_item_at(variable, true).with_item_at(variable, false) == later.held()
-    } else {
-      prove later.held().with_item_at(variable, @variables[variable].kind is not :plain)
-        == later.held()
-    }
-
-    spec front = [Statement.bind(name, placed)]
-      + if later.is_unneeded(variable) { [Statement.release(name)] } else { [] }
+    proof in_turn_outside(self, later, old self, point.stack, [variable])
+    proof binding_in_front(later, point, variable, placed, rest, @slots(point))
+    spec front = later.statements_for(variable, placed)
     statements.push(:bind(name, placed))
     prove statements.reversed() == front + rest
   }
@@ -200,15 +161,11 @@ fn Placer.binding(edit self, variable: Size, value: Node, here: Here) -> Expr {
     and erasure.bare_expr(result) == erasure.source_expr(value, @variables)
   claim @conflicts.size > 0
     or judge.judge_binding(@variables[variable].name, result, @slots(here))
-      == here.with_variables([variable]).slots(
-        @variables,
-        (old self).held().with_item_at(variable, @variables[variable].kind is not :plain),
-      )
+      == (old self).slots_with(here, variable)
 
   @needed_at[variable] = none
   proof needs.declaring(here, @variables, @held(), variable)
-  placed = @expr(value, here)
-  placed
+  @expr(value, here)
 }
 
 fn Placer.expr(edit self, node: Node, here: Here) -> Expr {
@@ -260,8 +217,7 @@ fn Placer.call(edit self, operation: Name, kind: Kind, operands: [Operand], here
   proof releases_work(finished, inner, @variables, @held(), (old self).held())
   proof needs.leaving(here, @variables, (old self).held(), scoping.temporaries(operands))
   arguments = @arguments(operands, here)
-  proof outside(ready, old self, here.stack, scoping.temporaries(operands))
-  proof in_turn(self, ready, old self, here.stack)
+  proof in_turn_outside(self, ready, old self, here.stack, scoping.temporaries(operands))
   Call { operation, kind, arguments, releases: @releases(finished) }
 }
 
@@ -344,17 +300,9 @@ fn Placer.arguments(edit self, operands: [Operand], here: Here) -> List<Argument
       ) == (old self).lending(here.after_all(operands), needs.all_lent(operands))
 
     spec later = self
-    proof one_more_operand(here, operands, left)
-    proof loans_are_open(here, operands, left, @variables)
+    proof one_more_operand(here, operands, left, @variables)
     arguments.push(@argument(operand, proof_only(point)))
-    proof positions_in_parts(
-      point.stack,
-      scoping.temporary(operand),
-      needs.all_lent(operands[..left]),
-      needs.lent(operand),
-    )
-    proof outside(later, old self, point.stack, scoping.temporary(operand))
-    proof in_turn(self, later, old self, point.stack)
+    proof in_turn_outside(self, later, old self, point.stack, scoping.temporary(operand))
   }
 
   arguments.reverse()
@@ -450,8 +398,7 @@ fn Placer.branch(
   argument = @argument(subject, here)
   proof in_turn(joined, apart, old self, inner.stack)
   proof in_turn(tested, joined, old self, inner.stack)
-  proof outside(tested, old self, here.stack, scoping.temporary(subject))
-  proof in_turn(self, tested, old self, here.stack)
+  proof in_turn_outside(self, tested, old self, here.stack, scoping.temporary(subject))
   Branch { site, subject: argument, arms }
 }
 

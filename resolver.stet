@@ -37,8 +37,7 @@ pub fn resolve(function: Function) -> Resolved fails Malformed {
 
   var resolver = Resolver { scope: Scope(function.parameters) }
   (body, _) = resolver.block(function.body, proof_only(resolver.scope.stack()))
-  variables = resolver.named_variables()
-  Resolved { variables, body }
+  Resolved { variables: resolver.named_variables(), body }
 }
 
 // The temporaries are called t1, t2 and so on, skipping any name that the function declares.

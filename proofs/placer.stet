@@ -46,8 +46,21 @@ proof fn in_turn(first: Placer, second: Placer, third: Placer, stack: [Size]) {
   }
 }
 
-proof fn outside(first: Placer, second: Placer, stack: [Size], inner: [Size]) {
-  claim if first.precedes(second, stack + inner) { first.precedes(second, stack) }
+// The same, where some variables were open only for the later stretch.
+proof fn in_turn_outside(
+  first: Placer,
+  second: Placer,
+  third: Placer,
+  stack: [Size],
+  inner: [Size],
+) {
+  claim if first.precedes(second, stack) and second.precedes(third, stack + inner) {
+    first.precedes(third, stack)
+  }
+
+  prove if second.precedes(third, stack + inner) { second.precedes(third, stack) }
+
+  in_turn(first, second, third, stack)
 }
 
 spec fn Placer.yielding(self, point: Point, kind: Kind) -> Yield {
@@ -63,12 +76,9 @@ spec fn Placer.has_block(
   held: [Bool],
 ) -> Bool {
   erasure.bare_block(block) == erasure.source_block(body, @variables)
-    and if @conflicts.size == 0 {
-      judge.judge_block(block, point.slots(@variables, held))
-        == later.yielding(point, scoping.kind_of(body.result, @variables))
-    } else {
-      true
-    }
+    and (@conflicts.size > 0
+      or judge.judge_block(block, point.slots(@variables, held))
+        == later.yielding(point, scoping.kind_of(body.result, @variables)))
 }
 
 spec fn Placer.has_expr(self, later: Placer, node: Node, expr: Expr, point: Point) -> Bool {
@@ -99,13 +109,12 @@ proof fn releases_work(
   claim judge.judge_releases(release_names(uses, variables), point.slots(variables, before))
     == point.slots(variables, after)
 
-  sorted = newest_first(uses)
-  prove is_permutation(sorted, uses)
+  prove is_permutation(newest_first(uses), uses)
 
   needs.releasing(newest_first(uses), point, variables, before, after)
 }
 
-// What an arm needs at its start, beyond what's needed after the branch.
+// What's held as an arm starts, given the needs that it has of its own.
 spec fn Placer.held_with(self, more: Map<Size, Site>) -> [Bool] {
   range_list(0, @needed_at.size).map(variable => is_held(@held(), variable) or more.has(variable))
 }
@@ -138,20 +147,77 @@ spec fn Placer.has_added(self, later: Placer, added: [Size], stack: [Size]) -> B
     }
 }
 
-proof fn statement_in_front(
-  name: Name,
+spec fn Placer.statements_for(self, variable: Size, value: Expr) -> [Statement] {
+  name = erasure.declaration(variable, @variables)
+  is_unused =
+    scoping.declared_kind(variable, @variables) is not :plain and not is_held(@held(), variable)
+  [Statement.bind(name, value)] + if is_unused { [Statement.release(name)] } else { [] }
+}
+
+// The slots just after a variable is bound, when it's held whether or not it's needed.
+spec fn Placer.slots_with(self, point: Point, variable: Size) -> [Slot] {
+  require variable < @needed_at.size
+
+  is_owned = scoping.declared_kind(variable, @variables) is not :plain
+  point.with_variables([variable]).slots(@variables, @held().with_item_at(variable, is_owned))
+}
+
+proof fn binding_in_front(
+  later: Placer,
+  point: Point,
+  variable: Size,
   value: Expr,
-  is_unused: Bool,
   rest: [Statement],
   slots: [Slot],
 ) {
-  spec bound = judge.judge_binding(name, value, slots)
-  spec release = if is_unused { [Statement.release(name)] } else { [] }
-  claim judge.judge_statements([Statement.bind(name, value)] + release + rest, slots)
-    == judge.judge_statements(
-      rest,
-      if is_unused { judge.judge_statement(:release(name), bound) } else { bound },
-    )
+  spec inner = point.with_variables([variable])
+  spec name = erasure.declaration(variable, later.variables)
+
+  require variable < later.variables.size, later.is_at(inner)
+
+  claim if judge.judge_binding(name, value, slots) == later.slots_with(point, variable) {
+    judge.judge_statements(later.statements_for(variable, value) + rest, slots)
+      == judge.judge_statements(rest, later.slots(inner))
+  }
+
+  held = later.held()
+  if later.is_unneeded(variable) {
+    needs.giving_up(inner, later.variables, held.with_item_at(variable, true), Use {
+      variable,
+      site: name.site,
+    })
+
+    prove held.with_item_at(variable, true).with_item_at(variable, false) == held
+    prove judge.judge_statements(
+      [Statement.release(name)] + rest,
+      later.slots_with(point, variable),
+    ) == judge.judge_statements(rest, later.slots(inner))
+  } else {
+    prove held.with_item_at(variable, later.variables[variable].kind is not :plain) == held
+  }
+}
+
+proof fn one_more_operand(start: Point, operands: [Operand], at: Int, variables: [Variable]) {
+  spec point = start.after_all(operands[..at])
+  spec earlier = needs.all_lent(operands[..at])
+
+  require 0 <= at < operands.size, scoping.are_scoped_operands(operands, start.stack, variables)
+  require scope.is_stack(start.after_all(operands[..at + 1]).stack, variables.size)
+
+  claim start.after_all(operands[..at + 1]) == point.after(operands[at])
+  claim every loan in earlier { point.stack.has(loan) }
+  claim needs.positions(point.after(operands[at]).stack, needs.all_lent(operands[..at + 1]))
+    == needs.positions(point.stack, earlier)
+      + needs.positions(point.after(operands[at]).stack, needs.lent(operands[at]))
+
+  prove operands[..at + 1] == operands[..at] + [operands[at]]
+  needs.loans_stay_visible(operands[..at], start.stack, variables)
+  positions_in_parts(
+    point.stack,
+    scoping.temporary(operands[at]),
+    earlier,
+    needs.lent(operands[at]),
+  )
 }
 
 proof fn positions_in_parts(stack: [Size], inner: [Size], first: [Size], second: [Size]) {
@@ -160,21 +226,58 @@ proof fn positions_in_parts(stack: [Size], inner: [Size], first: [Size], second:
     == needs.positions(stack, first) + needs.positions(stack + inner, second)
 }
 
-proof fn one_more_operand(point: Point, operands: [Operand], at: Int) {
-  require 0 <= at < operands.size
-  claim point.after_all(operands[..at + 1]) == point.after_all(operands[..at]).after(operands[at])
-  claim needs.all_lent(operands[..at + 1])
-    == needs.all_lent(operands[..at]) + needs.lent(operands[at])
-  claim scoping.temporaries(operands[..at + 1])
-    == scoping.temporaries(operands[..at]) + scoping.temporary(operands[at])
+// Of the first `count` parameters, the borrowed ones are on loan and needed, and nothing else is.
+spec fn Placer.has_lent(self, parameters: [Parameter], count: Int, start: Point) -> Bool {
+  start.stack.size == parameters.size and @is_at(start) and every at, parameter in parameters {
+    start.stack[at] == at
+      and is_held(@held(), at) == (at < count and safety.is_lent(parameter))
+      and start.loans.count_of(start.stack[at])
+        == if at < count and parameter.mode is :borrow { 1 } else { 0 }
+  }
 }
 
-proof fn loans_are_open(point: Point, operands: [Operand], at: Int, variables: [Variable]) {
-  require 0 <= at <= operands.size, scoping.are_scoped_operands(operands, point.stack, variables)
-  require scope.is_stack(point.stack + scoping.temporaries(operands[..at]), variables.size)
-  claim every loan in needs.all_lent(operands[..at]) {
-    point.after_all(operands[..at]).stack.has(loan)
+// The uses name, once each, the owned variables below `count` that nothing needs.
+spec fn Placer.has_unneeded(self, uses: [Use], count: Int) -> Bool {
+  (every use in uses { use.variable < count }) and every variable: Size {
+    is_owned = scoping.declared_kind(variable, @variables) is not :plain
+    uses.count(use => use.variable == variable)
+      == if variable < count and is_owned and not is_held(@held(), variable) { 1 } else { 0 }
+  }
+}
+
+proof fn body_is_entered(
+  first: Placer,
+  last: Placer,
+  parameters: [Parameter],
+  start: Point,
+  unused: [Use],
+  statements: [Statement],
+) {
+  spec releases = release_names(unused, first.variables).map(name => Statement.release(name))
+
+  require scoping.are_declared_first(parameters, first.variables)
+  require last.has_lent(parameters, parameters.size, start), first.leads_to(last, start)
+  require first.has_unneeded(unused, parameters.size)
+
+  claim safety.holds_just_loans(last.slots(start), parameters)
+  claim judge.judge_statements(
+    releases + statements,
+    parameters.map(parameter => safety.on_entry(parameter)),
+  ) == judge.judge_statements(statements, first.slots(start))
+
+  variables = first.variables
+  owned = range_list(0, variables.size)
+    .map(at => at < parameters.size and parameters[at].kind is not :plain)
+  prove every variable: Size { start.stack.has(variable) == (variable < parameters.size) } by {
+    if variable < parameters.size { prove start.stack[variable] == variable }
   }
 
-  needs.loans_stay_visible(operands[..at], point.stack, variables)
+  prove every variable in start.stack { scoping.is_visible(variable, start.stack, variables) }
+  prove start.slots(variables, owned) == parameters.map(parameter => safety.on_entry(parameter))
+  releases_work(unused, start, variables, owned, first.held())
+  needs.releases_come_first(
+    release_names(unused, variables),
+    statements,
+    start.slots(variables, owned),
+  )
 }

@@ -7,12 +7,16 @@ import ../scope { Variable, is_stack, means, text_of }
 import ../tree { Kind, Parameter }
 
 pub spec fn is_scoped_function(parameters: [Parameter], resolved: Resolved) -> Bool {
-  scope.have_distinct_names(parameters)
-    and parameters.size <= resolved.variables.size
-    and (every at, parameter in parameters {
-      resolved.variables[at] == Variable { name: parameter.name, kind: parameter.kind }
-    })
+  are_declared_first(parameters, resolved.variables)
     and is_scoped_block(resolved.body, first_numbers(parameters.size), resolved.variables)
+}
+
+pub spec fn are_declared_first(parameters: [Parameter], variables: [Variable]) -> Bool {
+  scope.have_distinct_names(parameters)
+    and parameters.size <= variables.size
+    and every at, parameter in parameters {
+      variables[at] == Variable { name: parameter.name, kind: parameter.kind }
+    }
 }
 
 pub spec fn first_numbers(count: Size) -> [Size] {
