@@ -36,7 +36,8 @@ type Ledger { holds: List<Size>, since: List<Site> } where holds.size == since.s
 // A number of holds for each of some values.
 type Holds = Map<Size, Size>
 
-pub fn audit(events: [Event], value_count: Size) fails Fault {
+// If this were `pub`, each program that adds the package would have to prove the `require` again.
+internal fn audit(events: [Event], value_count: Size) fails Fault {
   proved require stay_below(events, value_count)
   claim succeeds == every value in 0..value_count { summary(events, value, 0) == 0 }
   claim if succeeds {

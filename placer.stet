@@ -72,8 +72,9 @@ pub fn place(function: Function) -> Function fails Malformed | Conflicts {
     if placer.is_unneeded(variable) { unused.push(Use { variable, site: parameter.name.site }) }
   }
 
-  proof body_is_entered(placer, finished, parameters, start, unused, body.statements)
-  Function { parameters: function.parameters, body: placer.releasing_first(unused, body) }
+  sorted = newest_first(unused)
+  proof body_is_entered(placer, finished, parameters, start, unused, sorted, body.statements)
+  Function { parameters: function.parameters, body: placer.releasing_first(sorted, body) }
 }
 
 fn Placer.is_unneeded(self, variable: Size) -> Bool {
@@ -93,11 +94,17 @@ fn Placer.name(self, use: Use) -> Name {
 }
 
 // Values that go at the same point go newest first, as locals do in C++ and Rust.
+fn newest_first(uses: [Use]) -> List<Use> {
+  claim is_permutation(result, uses)
+
+  uses.sorted_by(use => -use.variable)
+}
+
 fn Placer.releases(self, uses: [Use]) -> List<Name> {
   proved require every use in uses { use.variable < @variables.size }
   claim result == release_names(uses, @variables)
 
-  uses.sorted_by(use => -use.variable).map(use => @name(use))
+  uses.map(use => @name(use))
 }
 
 fn Placer.releasing_first(self, uses: [Use], take block: Block) -> Block {
@@ -212,13 +219,14 @@ fn Placer.call(edit self, operation: Name, kind: Kind, operands: [Operand], here
   spec inner = here.with_variables(scoping.temporaries(operands))
   proof needs.loans_stay_visible(operands, here.stack, @variables)
   finished = @end_loans(operands, proof_only(inner))
+  sorted = newest_first(finished)
   spec ready = self
   proof needs.returning(inner, @variables, @held(), needs.all_lent(operands))
-  proof releases_work(finished, inner, @variables, @held(), (old self).held())
+  proof releases_work(finished, sorted, inner, @variables, @held(), (old self).held())
   proof needs.leaving(here, @variables, (old self).held(), scoping.temporaries(operands))
   arguments = @arguments(operands, here)
   proof in_turn_outside(self, ready, old self, here.stack, scoping.temporaries(operands))
-  Call { operation, kind, arguments, releases: @releases(finished) }
+  Call { operation, kind, arguments, releases: @releases(sorted) }
 }
 
 // Returns what the operands lend that nothing needs once their loans are over.
@@ -385,9 +393,10 @@ fn Placer.branch(
         == if entry.needs.has(variable) { 0 } else { ending.count_of(variable) }
     }
 
-    proof releases_work(unused, inner, @variables, @held(), wanted)
-    proof needs.releases_come_first(release_names(unused, @variables), statements, @slots(inner))
-    arms.push(Arm { label: entry.arm.label, body: @releasing_first(unused, entry.arm.body) })
+    sorted = newest_first(unused)
+    proof releases_work(unused, sorted, inner, @variables, @held(), wanted)
+    proof needs.releases_come_first(release_names(sorted, @variables), statements, @slots(inner))
+    arms.push(Arm { label: entry.arm.label, body: @releasing_first(sorted, entry.arm.body) })
   }
 
   prove @conflicts.size > 0
@@ -403,7 +412,7 @@ fn Placer.branch(
 }
 
 // Places each arm as if it were the only one.
-fn Placer.arms(edit self, bodies: [(Text, Body)], here: Here) -> List<PlacedArm> {
+inline fn Placer.arms(edit self, bodies: [(Text, Body)], here: Here) -> List<PlacedArm> {
   proved require @is_at(here) and scoping.are_scoped_arms(bodies, here.stack, @variables)
   claim @leads_to(old self, here) and result.size == bodies.size
   claim every at, placed in result { @has_arm(old self, bodies[at], placed, here) }

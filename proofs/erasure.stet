@@ -99,7 +99,9 @@ pub spec fn source_expr(node: Node, variables: [Variable]) -> Expr {
 }
 
 pub spec fn source_arm(arm: (Text, Body), variables: [Variable]) -> Arm {
-  Arm { label: arm.0, body: source_block(arm.1, variables) }
+  // A proof's text may be of any length, and a label may not.
+  label = if arm.0.size <= Size.max_items() { arm.0 } else { "" }
+  Arm { label, body: source_block(arm.1, variables) }
 }
 
 pub spec fn source_argument(operand: Operand, variables: [Variable]) -> Argument {

@@ -92,26 +92,23 @@ spec fn Placer.lending(self, point: Point, loans: [Size]) -> Lending {
   Lending { slots: @slots(point), loans: needs.positions(point.stack, loans) }
 }
 
-spec fn newest_first(uses: [Use]) -> [Use] { uses.sorted_by(use => -use.variable) }
-
 spec fn release_names(uses: [Use], variables: [Variable]) -> [Name] {
-  newest_first(uses).map(use => erasure.mention(use, variables))
+  uses.map(use => erasure.mention(use, variables))
 }
 
 proof fn releases_work(
   uses: [Use],
+  sorted: [Use],
   point: Point,
   variables: [Variable],
   before: [Bool],
   after: [Bool],
 ) {
-  require needs.can_release(uses, point, variables, before, after)
-  claim judge.judge_releases(release_names(uses, variables), point.slots(variables, before))
+  require needs.can_release(uses, point, variables, before, after), is_permutation(sorted, uses)
+  claim judge.judge_releases(release_names(sorted, variables), point.slots(variables, before))
     == point.slots(variables, after)
 
-  prove is_permutation(newest_first(uses), uses)
-
-  needs.releasing(newest_first(uses), point, variables, before, after)
+  needs.releasing(sorted, point, variables, before, after)
 }
 
 // What's held as an arm starts, given the needs that it has of its own.
@@ -251,13 +248,14 @@ proof fn body_is_entered(
   parameters: [Parameter],
   start: Point,
   unused: [Use],
+  sorted: [Use],
   statements: [Statement],
 ) {
-  spec releases = release_names(unused, first.variables).map(name => Statement.release(name))
+  spec releases = release_names(sorted, first.variables).map(name => Statement.release(name))
 
   require scoping.are_declared_first(parameters, first.variables)
   require last.has_lent(parameters, parameters.size, start), first.leads_to(last, start)
-  require first.has_unneeded(unused, parameters.size)
+  require first.has_unneeded(unused, parameters.size), is_permutation(sorted, unused)
 
   claim safety.holds_just_loans(last.slots(start), parameters)
   claim judge.judge_statements(
@@ -274,9 +272,9 @@ proof fn body_is_entered(
 
   prove every variable in start.stack { scoping.is_visible(variable, start.stack, variables) }
   prove start.slots(variables, owned) == parameters.map(parameter => safety.on_entry(parameter))
-  releases_work(unused, start, variables, owned, first.held())
+  releases_work(unused, sorted, start, variables, owned, first.held())
   needs.releases_come_first(
-    release_names(unused, variables),
+    release_names(sorted, variables),
     statements,
     start.slots(variables, owned),
   )

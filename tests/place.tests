@@ -58,6 +58,12 @@ test "an arm releases what only the other arms need" {
       + `b => { release x; f(&y) [release y] } } }`
 }
 
+test "an arm's releases go newest first, in whatever order the other arms use them" {
+  expect placed(`fn(x, y, z) { match &y { a => { f() } b => { g(z, x) } } }`)
+    == `fn(x, y, z) { match &y { a => { release z; release y; release x; f() } `
+      + `b => { release y; g(move z, move x) } } }`
+}
+
 test "a value that's needed after a branch is kept by every arm" {
   expect placed(`fn(c: plain, x) { f(match c { a => { x } b => { g() } }, x) }`)
     == `fn(c: plain, x) { f(match c { a => { copy x } b => { g() } }, move x) }`
