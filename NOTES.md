@@ -6,6 +6,9 @@
   stored references would need more.
 - **Are loops, early exits or patterns wanted?** SPEC.md lists bindings, calls and branches, so the
   tree has only those. Every operation is taken to return, with one result.
+- **What should `without_annotations` do with a temporary that's used by name?** A tree written by
+  hand can say `match &f() as t { a => { move t } }`. The name is an annotation, so it's dropped, and
+  `t` is then unknown or means an outer `t`. Trees from `place` only ever release a temporary.
 
 ## Rules that must always hold
 1. Whichever arms run, each owned value is consumed or released exactly once.
@@ -31,4 +34,5 @@
 - `place` refuses a tree that already has annotations.
 - `verify` judges safety alone, so a needless copy or a late release passes. It refuses a move or a
   release of a plain value, and an owned variable that's consumed with neither `move` nor `copy`.
-- `format` indents by at most 32 levels, so that its text stays in proportion to the tree.
+- `verify` reports one fault. A malformed part, or an annotation that doesn't suit a value's kind, is
+  reported ahead of any value that's leaked or wrongly given up, even an earlier one.

@@ -48,7 +48,7 @@ The text is only a convenience. A compiler builds and reads the tree as records,
 | Call | What it does |
 |-|-|
 | `place(function)` | Returns the annotated tree. It fails with `Conflicts` if uncopyable values would need copies. |
-| `verify(function)` | Checks an annotated tree along every path, and fails with the first `Violation`. |
+| `verify(function)` | Checks an annotated tree along every path, and fails with a `Violation` if any is unsafe. |
 | `without_annotations(function)` | Returns the bare tree, to place again after you've changed it. |
 | `parse(text)`, `format(function)` | Read and write the notation below. |
 
@@ -81,23 +81,46 @@ evaluated from left to right, and a loan lasts until its operation returns.
 ## Size
 
 Time and memory grow with the size of the annotated tree, and not with its number of paths. A
-function of 200,000 bindings and 100,000 branches is placed and verified in under a second. A block
-may be any length, but nesting uses the stack: 30,000 levels are tested, and somewhere past 50,000 a
-native program panics. `parse` refuses more than 1,000 levels unless you raise its `depth_limit`.
+function of 200,000 bindings and 100,000 branches is placed and verified in about a second. `format`
+indents by at most 32 levels, so its text stays in proportion too. A block may be any length, but
+nesting uses the stack: 30,000 levels are tested for each of the five calls, and somewhere past
+50,000 a native program panics. `parse` refuses more than 1,000 levels unless you raise its
+`depth_limit`.
 
 ## What's proved, and what's tested
 
-`verify` first lists what happens to each owned variable, as it's created, used, lent and given up,
-and then audits that list.
+A path through a tree is *safe* if each owned value is consumed or released exactly once, is never
+used afterward and isn't given up while it's borrowed, and nothing uncopyable is copied.
+[safety.stet](safety.stet) says that exactly, as a small machine that runs one path. It finds names
+and kinds for itself, and calls none of the package's code.
 
-- **Proved** ([ledger.stet](ledger.stet), in the terms of [paths.stet](paths.stet)): if the audit
-  passes, then on every path each value is given up exactly once for each time that it's created, is
-  never used afterward, and isn't given up while it's borrowed. If the audit refuses, there is a path
-  on which the value that it names breaks one of those rules.
-- **Checked on every call:** `place` runs `verify` on its answer, and panics if that's refused.
-- **Only tested:** making that list from a tree, which includes finding names and kinds and refusing
-  to copy what's uncopyable; that `place` makes no needless copy or late release, and changes nothing
-  else; that the conflicts are the right ones; the sites in reports; and the notation.
+**Proved,** for every tree. The claims are in [ownership.stet](ownership.stet).
 
-Besides examples, the tests run every path of 2,000 random functions in an independent model, and
-compare the model with `verify` on thousands of damaged ones.
+- A tree that `verify` accepts is safe on every path.
+- A tree that `place` returns is safe on every path, and `verify` accepts it.
+- Taking the annotations off that tree gives back the one that you passed, sites included.
+- `place` and `verify` don't panic, unless the tree is too deep for the stack, or so large that
+  memory or a counter runs out. `place` still runs `verify` on its answer, and that check can't fail.
+
+**Where the proofs stop.** They don't say that a call ends, or when `place` has to succeed. `verify`
+is proved to accept just the trees that pass the one-pass rules in
+[proofs/judge.stet](proofs/judge.stet), but not that those rules let every safe tree through. A value
+that passes straight from an expression to its consumer is taken to be consumed once, since the tree
+gives it nowhere else to go.
+
+**Only tested:**
+
+- That `verify` refuses only what's unsafe or malformed, and that its report names the right value
+  and sites.
+- That `place` refuses only what's malformed or would need a copy of something uncopyable, and that
+  it reports each such copy with both uses.
+- That `place` makes no needless copy or late release, and the order and sites of its releases.
+- `parse`, `format`, the wording of reports, and all that "Size" says.
+
+Besides examples, the tests run every path of 2,000 random functions in an independent model. They
+compare that model with `verify`'s verdicts and reports on over 10,000 damaged trees, with and without
+uncopyable values, and with the machine in safety.stet on a sample of those.
+
+**To change the code,** start from the judge, which goes through a tree once and is proved to accept
+only what's safe. The checker is proved to agree with it, and the placer to satisfy it. The terms and
+lemmas are in proofs/, and `stet doc FILE --code` prints a file without its proofs.

@@ -47,7 +47,8 @@ pub fn place(function: Function) -> Function fails Malformed | Conflicts {
   // The two functions have counters, which only a tree too large for any memory could overflow.
   claim never panics except ["deep recursion", ledger.one_more_hold, resolver.next_number]
 
-  // A wrong annotation would corrupt memory in the caller's compiled programs, far from its cause.
+  // This check is proved never to fail. It stays for builds that skip the proofs, since a wrong
+  // annotation would corrupt memory in the caller's compiled programs, far from its cause.
   annotated = placer.place(function)
   verify(annotated) catch e { panic("place made a tree that verify refuses: {e}") }
   annotated
@@ -65,7 +66,8 @@ pub fn verify(function: Function) fails Malformed | Violation {
   checker.verify(function)
 }
 
-// Returns the tree without its annotations, so that they can be placed afresh after an edit.
+// Returns the tree without its annotations, so that they can be placed afresh after an edit. A
+// temporary loses its name, so bind it with `let` if you use it for more than a release.
 pub fn without_annotations(function: Function) -> Function { eraser.without_annotations(function) }
 
 // Writes a tree as text, with its annotations if it has any. Sites are left out.

@@ -58,6 +58,8 @@ test "a damaged tree passes if every path is safe, and else the report is true o
     if verdict == "safe" and text.contains("uncopyable") { safe_with_uncopyables += 1 }
   }
 
+  expect verdicts.values().sum() > 10_000
+
   // The eight kinds of violation and the three other verdicts all came up often.
   expect verdicts.size == 11 and verdicts.all((_, count) => count >= 50)
   expect verdicts["safe"] > seeds / 4 and safe_with_uncopyables > seeds / 4

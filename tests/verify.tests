@@ -77,6 +77,11 @@ test "an annotation has to suit the value's kind" {
   expect verdict(`fn(n: plain) { move n }`) == "site 20: 'n' is plain, so it can't be given up"
 }
 
+test "a fault of names or kinds is reported ahead of an earlier one of ownership" {
+  expect verdict(`fn(x) { f(move x, move x, x) }`)
+    == "site 26: 'x' is consumed without a move or a copy"
+}
+
 test "a tree with no meaning is refused" {
   expect verdict(`fn() { f({ let y = g(); move y }, &y) }`)
     == "site 35: there's no variable 'y' here"
