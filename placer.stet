@@ -46,17 +46,14 @@ pub fn place(function: Function) -> Function fails Malformed | Conflicts {
   }
 
   spec parameters = function.parameters
-  spec variables = placer.variables
   spec var start = Point { stack: scoping.first_numbers(parameters.size), loans: [] }
 
   // The caller still needs whatever it only lent.
   for variable, parameter in function.parameters {
-    invariant placer.variables == variables and placer.conflicts.size == 0
     invariant placer.has_lent(parameters, variable, start)
 
     if parameter.mode is :borrow {
       _ = placer.need(Use { variable, site: parameter.name.site })
-      prove start.stack[variable] == variable
       spec start = Point { ..start, loans: start.loans + [variable] }
     }
   }
@@ -67,8 +64,6 @@ pub fn place(function: Function) -> Function fails Malformed | Conflicts {
 
   var unused = List<Use>()
   for variable, parameter in function.parameters {
-    invariant placer.has_unneeded(unused, variable)
-
     if placer.is_unneeded(variable) { unused.push(Use { variable, site: parameter.name.site }) }
   }
 
@@ -405,7 +400,6 @@ fn Placer.branch(
   proof needs.returning(inner, @variables, @held(), needs.lent(subject))
   proof needs.leaving(here, @variables, (old self).held(), scoping.temporary(subject))
   argument = @argument(subject, here)
-  proof in_turn(joined, apart, old self, inner.stack)
   proof in_turn(tested, joined, old self, inner.stack)
   proof in_turn_outside(self, tested, old self, here.stack, scoping.temporary(subject))
   Branch { site, subject: argument, arms }

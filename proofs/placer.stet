@@ -57,10 +57,6 @@ proof fn in_turn_outside(
   claim if first.precedes(second, stack) and second.precedes(third, stack + inner) {
     first.precedes(third, stack)
   }
-
-  prove if second.precedes(third, stack + inner) { second.precedes(third, stack) }
-
-  in_turn(first, second, third, stack)
 }
 
 spec fn Placer.yielding(self, point: Point, kind: Kind) -> Yield {
@@ -185,10 +181,6 @@ proof fn binding_in_front(
     })
 
     prove held.with_item_at(variable, true).with_item_at(variable, false) == held
-    prove judge.judge_statements(
-      [Statement.release(name)] + rest,
-      later.slots_with(point, variable),
-    ) == judge.judge_statements(rest, later.slots(inner))
   } else {
     prove held.with_item_at(variable, later.variables[variable].kind is not :plain) == held
   }
@@ -207,20 +199,7 @@ proof fn one_more_operand(start: Point, operands: [Operand], at: Int, variables:
     == needs.positions(point.stack, earlier)
       + needs.positions(point.after(operands[at]).stack, needs.lent(operands[at]))
 
-  prove operands[..at + 1] == operands[..at] + [operands[at]]
   needs.loans_stay_visible(operands[..at], start.stack, variables)
-  positions_in_parts(
-    point.stack,
-    scoping.temporary(operands[at]),
-    earlier,
-    needs.lent(operands[at]),
-  )
-}
-
-proof fn positions_in_parts(stack: [Size], inner: [Size], first: [Size], second: [Size]) {
-  require every variable in first { stack.has(variable) }
-  claim needs.positions(stack + inner, first + second)
-    == needs.positions(stack, first) + needs.positions(stack + inner, second)
 }
 
 // Of the first `count` parameters, the borrowed ones are on loan and needed, and nothing else is.
@@ -266,11 +245,8 @@ proof fn body_is_entered(
   variables = first.variables
   owned = range_list(0, variables.size)
     .map(at => at < parameters.size and parameters[at].kind is not :plain)
-  prove every variable: Size { start.stack.has(variable) == (variable < parameters.size) } by {
-    if variable < parameters.size { prove start.stack[variable] == variable }
-  }
+  prove every variable: Size { start.stack.has(variable) == (variable < parameters.size) }
 
-  prove every variable in start.stack { scoping.is_visible(variable, start.stack, variables) }
   prove start.slots(variables, owned) == parameters.map(parameter => safety.on_entry(parameter))
   releases_work(unused, sorted, start, variables, owned, first.held())
   needs.releases_come_first(
