@@ -1,10 +1,12 @@
 // Takes the annotations off a tree.
 
 import ./proofs/erasure
+import ./proofs/hiding
 import ./tree { Argument, Arm, Block, Branch, Call, Expr, Function, Statement }
 
 pub fn without_annotations(function: Function) -> Function {
   claim result == Function { ..function, body: erasure.bare_block(function.body) }
+  claim succeeds == hiding.uses_no_temporary(function)
 
   Function { parameters: function.parameters, body: bare_block(function.body) }
 }

@@ -1,5 +1,8 @@
 // Taking the annotations off trees that were annotated or edited by hand.
-import ownership { format, parse, place, verify, without_annotations }
+import ownership {
+  Argument, Block, Expr, Function, Name, Site, format, parse, place, verify, without_annotations,
+}
+import ./random_trees { random_function }
 
 // A safe tree once it's placed afresh, on one line, or why it can't be.
 fn placed_again(text: Str) -> Text {
@@ -23,4 +26,83 @@ test "a temporary may share its name with a variable that's used elsewhere" {
     == `fn(t) { h(g(&t, &f(&t) as t1) [release t1], move t) }`
   expect placed_again(`fn() { g(&f() as t, { let t = h(); move t }) [release t] }`)
     == `fn() { g(&f() as t1, { let t = h(); move t }) [release t1] }`
+}
+
+data Declaration { name: Name, is_temporary: Bool = false }
+
+// What each use of a variable means, by its site, in the order of the tree. A release isn't a use.
+type Meanings { open: List<Declaration>, of_use: Map<Site, Declaration?> = Map() }
+
+fn meanings(function: Function) -> Map<Site, Declaration?> {
+  open = function.parameters.map(parameter => Declaration { name: parameter.name })
+  var found = Meanings { open }
+  found.block(function.body)
+  found.of_use
+}
+
+fn Meanings.block(edit self, block: Block) {
+  outer = @open.size
+  for statement in block.statements {
+    :bind(name, value) = statement else continue
+    @expr(value)
+    @open.push(Declaration { name })
+  }
+
+  @expr(block.result)
+  @open.truncate(outer)
+}
+
+fn Meanings.expr(edit self, expr: Expr) {
+  outer = @open.size
+  match expr {
+    :variable(name) | :moved(name) | :copied(name) =>
+      @of_use[name.site] = @open.last_where(declared => declared.name.text == name.text)
+    :block(block) => @block(block)
+    :call(call) => for argument in call.arguments { @argument(argument) }
+    :branch(branch) => {
+      @argument(branch.subject)
+      for arm in branch.arms { @block(arm.body) }
+    }
+  }
+
+  @open.truncate(outer)
+}
+
+fn Meanings.argument(edit self, argument: Argument) {
+  match argument {
+    :consume(value) | :borrow(value) => @expr(value)
+    :borrow_as(value, name) => {
+      @expr(value)
+      @open.push(Declaration { name, is_temporary: true })
+    }
+  }
+}
+
+// A placed tree whose temporaries are spelled like its variables, so that each may hide the other.
+fn with_clashing_names(seed: Int) -> Function {
+  var text = format(place(random_function(seed)))
+  for number in 1..10 {
+    text = text.replace("t{number}", ["a", "b", "c"][(seed + number) % 3])
+  }
+
+  parse(text)
+}
+
+test "every use keeps its meaning, or else the first use of a temporary is reported" {
+  var kept = 0, refused = 0
+  for seed in 0..2000 {
+    function = with_clashing_names(seed)
+    before = meanings(function)
+    again = place(without_annotations(function)) catch e {
+      first = before.keys().first_where(site => before[site]?.is_temporary == true)
+      expect first is some(site) and "{e}".starts_with("site {site}: ")
+      refused += 1
+      continue
+    }
+
+    expect meanings(again) == before
+    if format(function).contains(" as ") { kept += 1 }
+  }
+
+  expect kept > 200 and refused > 200
 }
