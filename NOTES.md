@@ -6,9 +6,6 @@
   stored references would need more.
 - **Are loops, early exits or patterns wanted?** SPEC.md lists bindings, calls and branches, so the
   tree has only those. Every operation is taken to return, with one result.
-- **What should `without_annotations` do with a temporary that's used by name?** A tree written by
-  hand can say `match &f() as t { a => { move t } }`. The name is an annotation, so it's dropped, and
-  `t` is then unknown or means an outer `t`. Trees from `place` only ever release a temporary.
 
 ## Rules that must always hold
 1. Whichever arms run, each owned value is consumed or released exactly once.
@@ -17,6 +14,7 @@
 4. An uncopyable value is never copied. If it would have to be, I'm shown both conflicting uses.
 5. Nothing is wasted: a value is copied only if it's still needed, and released as soon as it isn't.
 6. Annotating doesn't change my program: without the annotations, it's the tree that I gave.
+   Neither adding nor removing them makes a name mean another value.
 7. The checker accepts a tree exactly when every path through it is safe, whoever annotated it.
 
 ## Other rules
@@ -32,6 +30,8 @@
 - A release that `place` adds has the site of the loan, declaration or branch that it follows.
 - Temporaries are named `t1`, `t2` and so on, skipping any name that the function declares.
 - `place` refuses a tree that already has annotations.
+- `without_annotations` refuses `match &f() as t { a => { move t } }`, at the first use of `t`. It
+  doesn't rewrite the temporary as a `let`.
 - `verify` judges safety alone, so a needless copy or a late release passes. It refuses a move or a
   release of a plain value, and an owned variable that's consumed with neither `move` nor `copy`.
 - `verify` reports one fault. A malformed part, or an annotation that doesn't suit a value's kind, is

@@ -49,7 +49,7 @@ The text is only a convenience. A compiler builds and reads the tree as records,
 |-|-|
 | `place(function)` | Returns the annotated tree. It fails with `Conflicts` if uncopyable values would need copies. |
 | `verify(function)` | Checks an annotated tree along every path, and fails with a `Violation` if any is unsafe. |
-| `without_annotations(function)` | Returns the bare tree, to place again after you've changed it. |
+| `without_annotations(function)` | Returns the bare tree, to place again after you've changed it. It fails with `Malformed` if a temporary's name is used for more than a release. |
 | `parse(text)`, `format(function)` | Read and write the notation below. |
 
 `place` and `verify` fail with `Malformed` for such things as an unknown variable. Every name in a
@@ -98,7 +98,9 @@ and kinds for itself, and calls none of the package's code.
 
 - A tree that `verify` accepts is safe on every path.
 - A tree that `place` returns is safe on every path, and `verify` accepts it.
-- Taking the annotations off that tree gives back the one that you passed, sites included.
+- Taking the annotations off that tree gives back the one that you passed, sites included, and no
+  name that `place` gives a temporary hides a variable that you use.
+- `without_annotations` refuses a tree exactly when it uses a temporary's name for more than a release.
 - `place` and `verify` don't panic, unless the tree is too deep for the stack, or so large that
   memory or a counter runs out. `place` still runs `verify` on its answer, and that check can't fail.
 
@@ -115,6 +117,7 @@ gives it nowhere else to go.
 - That `place` refuses only what's malformed or would need a copy of something uncopyable, and that
   it reports each such copy with both uses.
 - That `place` makes no needless copy or late release, and the order and sites of its releases.
+- Which use `without_annotations` reports, and that the other trees' names keep their meanings.
 - `parse`, `format`, the wording of reports, and all that "Size" says.
 
 Besides examples, the tests run every path of 2,000 random functions in an independent model. They

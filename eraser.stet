@@ -1,13 +1,19 @@
 // Takes the annotations off a tree.
 
+import ./problems { Malformed }
 import ./proofs/erasure
 import ./proofs/hiding
+import ./temporaries
 import ./tree { Argument, Arm, Block, Branch, Call, Expr, Function, Statement }
 
-pub fn without_annotations(function: Function) -> Function {
-  claim result == Function { ..function, body: erasure.bare_block(function.body) }
+pub fn without_annotations(function: Function) -> Function fails Malformed {
+  claim if succeeds {
+    result == Function { ..function, body: erasure.bare_block(function.body) }
+  }
+
   claim succeeds == hiding.uses_no_temporary(function)
 
+  temporaries.refuse_uses(function)
   Function { parameters: function.parameters, body: bare_block(function.body) }
 }
 

@@ -11,6 +11,7 @@ import ./parser
 import ./placer
 import ./printer
 import ./problems
+import ./proofs/hiding
 import ./proofs/judge
 import ./resolver
 import ./safety
@@ -39,7 +40,10 @@ pub type ParseError = scan.ParseError
 // Returns the tree with its moves, copies and releases, or fails with every place where an
 // uncopyable value would need a copy.
 pub fn place(function: Function) -> Function fails Malformed | Conflicts {
-  claim if succeeds { without_annotations(result) == function }
+  claim if succeeds {
+    without_annotations(result) returns bare and bare == function
+  }
+
   claim if succeeds { verify(result) succeeds }
   claim if succeeds { safety.is_safe_on_every_path(result) }
   claim verify never failed
@@ -67,8 +71,13 @@ pub fn verify(function: Function) fails Malformed | Violation {
 }
 
 // Returns the tree without its annotations, so that they can be placed afresh after an edit. A
-// temporary loses its name, so bind it with `let` if you use it for more than a release.
-pub fn without_annotations(function: Function) -> Function { eraser.without_annotations(function) }
+// temporary loses its name, so this fails if one is used for more than a release. Bind such a value
+// with `let`.
+pub fn without_annotations(function: Function) -> Function fails Malformed {
+  claim succeeds == hiding.uses_no_temporary(function)
+
+  eraser.without_annotations(function)
+}
 
 // Writes a tree as text, with its annotations if it has any. Sites are left out.
 pub fn format(function: Function) -> Text { printer.format(function) }

@@ -7,7 +7,9 @@
 part proofs/placer
 
 import ./problems { Conflict, Conflicts, Malformed }
+import ./proofs/apart
 import ./proofs/erasure
+import ./proofs/hiding
 import ./proofs/judge { Lending, Yield }
 import ./proofs/needs { Point, is_held }
 import ./proofs/scoping
@@ -38,6 +40,7 @@ pub fn place(function: Function) -> Function fails Malformed | Conflicts {
   }
 
   claim if succeeds { judge.is_accepted(result) }
+  claim if succeeds { hiding.uses_no_temporary(result) }
 
   resolved = resolve(function)
   var placer = Placer {
@@ -69,7 +72,13 @@ pub fn place(function: Function) -> Function fails Malformed | Conflicts {
 
   sorted = newest_first(unused)
   proof body_is_entered(placer, finished, parameters, start, unused, sorted, body.statements)
-  Function { parameters: function.parameters, body: placer.releasing_first(sorted, body) }
+  annotated = Function {
+    parameters: function.parameters,
+    body: placer.releasing_first(sorted, body),
+  }
+
+  proof apart.nothing_is_captured(annotated, placer.variables)
+  annotated
 }
 
 fn Placer.is_unneeded(self, variable: Size) -> Bool {
@@ -106,6 +115,7 @@ fn Placer.releasing_first(self, uses: [Use], take block: Block) -> Block {
   proved require every use in uses { use.variable < @variables.size }
   claim erasure.bare_block(result) == erasure.bare_block(block)
   claim result.result == block.result
+  claim apart.in_block(result, @variables) == apart.in_block(block, @variables)
   claim result.statements
     == release_names(uses, @variables).map(name => Statement.release(name)) + block.statements
 
@@ -131,6 +141,7 @@ fn Placer.block(edit self, body: Body, here: Here) -> Block {
     invariant @leads_to(old self, point) and @conflicts.size >= at_result.conflicts.size
     invariant erasure.bare_statements(statements.reversed())
       == body.bindings[left..].map(binding => erasure.source_binding(binding, @variables))
+    invariant every statement in statements { apart.in_statement(statement, @variables) }
     invariant @conflicts.size > 0
       or judge.judge_statements(statements.reversed(), @slots(point)) == at_result.slots(innermost)
 
@@ -161,6 +172,7 @@ fn Placer.binding(edit self, variable: Size, value: Node, here: Here) -> Expr {
   proved require every loan in here.loans { here.stack.has(loan) }
   claim @leads_to(old self, here)
     and erasure.bare_expr(result) == erasure.source_expr(value, @variables)
+  claim apart.in_expr(result, @variables)
   claim @conflicts.size > 0
     or judge.judge_binding(@variables[variable].name, result, @slots(here))
       == (old self).slots_with(here, variable)
@@ -183,7 +195,7 @@ fn Placer.expr(edit self, node: Node, here: Here) -> Expr {
 }
 
 fn Placer.consume(edit self, use: Use, here: Here) -> Expr {
-  proved require @is_at(here) and scoping.is_visible(use.variable, here.stack, @variables)
+  proved require @is_at(here) and scoping.is_usable(use.variable, here.stack, @variables)
   claim @leads_to(old self, here) and @has_expr(old self, :use(use), result, here)
 
   proof needs.name_finds(here, @variables, @held(), use)
@@ -208,6 +220,7 @@ fn Placer.call(edit self, operation: Name, kind: Kind, operands: [Operand], here
   claim @leads_to(old self, here) and result.operation == operation and result.kind == kind
   claim erasure.bare_call(result).arguments
     == operands.map(operand => erasure.source_argument(operand, @variables))
+  claim every argument in result.arguments { apart.in_argument(argument, @variables) }
   claim @conflicts.size > 0
     or judge.judge_call(result, @slots(here)) == (old self).yielding(here, kind)
 
@@ -282,6 +295,7 @@ fn Placer.arguments(edit self, operands: [Operand], here: Here) -> List<Argument
   claim @leads_to(old self, here)
   claim result.map(argument => erasure.bare_argument(argument))
     == operands.map(operand => erasure.source_argument(operand, @variables))
+  claim every argument in result { apart.in_argument(argument, @variables) }
   claim @conflicts.size > 0
     or judge.judge_arguments(result, @lending(here, []))
       == (old self).lending(here.after_all(operands), needs.all_lent(operands))
@@ -296,6 +310,7 @@ fn Placer.arguments(edit self, operands: [Operand], here: Here) -> List<Argument
         == erasure.source_argument(operands[operands.size - 1 - at], @variables)
     }
 
+    invariant every argument in arguments { apart.in_argument(argument, @variables) }
     invariant @conflicts.size > 0
       or judge.judge_arguments(
         arguments.reversed(),
@@ -318,6 +333,7 @@ fn Placer.argument(edit self, operand: Operand, here: Here) -> Argument {
   proved require every loan in here.loans { here.stack.has(loan) }
   claim @leads_to(old self, here)
   claim erasure.bare_argument(result) == erasure.source_argument(operand, @variables)
+  claim apart.in_argument(result, @variables)
   claim @conflicts.size > 0
     or judge.judge_argument(result, @slots(here))
       == (old self).lending(here.after(operand), needs.lent(operand))
@@ -358,6 +374,7 @@ fn Placer.branch(
   claim @leads_to(old self, here) and result.site == site
   claim erasure.bare_argument(result.subject) == erasure.source_argument(subject, @variables)
   claim erasure.bare_branch(result).arms == bodies.map(arm => erasure.source_arm(arm, @variables))
+  claim apart.in_branch(result, @variables)
   claim @conflicts.size > 0
     or judge.judge_branch(result, @slots(here))
       == (old self).yielding(here, scoping.kind_of_arms(bodies, @variables))

@@ -8,6 +8,7 @@ pub type Malformed =
   | unknown_variable(Name)
   | duplicate_parameter(Name)
   | already_annotated(Name)  // Only `place` minds, as it would have to overrule the annotation.
+  | temporary_used(Name)     // Only `without_annotations` minds, as it drops the temporary's name.
   | no_arms(branch: Site)
   | mixed_arms(branch: Site)  // Its result would need a release on some paths and not on others.
 
@@ -36,6 +37,8 @@ pub fn Malformed.describe(self, locate: fn(Site) -> Text) -> Text {
     :unknown_variable(name) => "{locate(name.site)}: there's no variable '{name.text}' here"
     :duplicate_parameter(name) => "{locate(name.site)}: two parameters are called '{name.text}'"
     :already_annotated(name) => "{locate(name.site)}: '{name.text}' is already annotated"
+    :temporary_used(name) => "{locate(name.site)}: '{name.text}' is a temporary, "
+      + "so it needs a 'let' to be used without annotations"
     :no_arms(branch) => "{locate(branch)}: this branch has no arms"
     :mixed_arms(branch) => "{locate(branch)}: one arm's result is plain, and another's is owned"
   }

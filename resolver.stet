@@ -27,6 +27,7 @@ pub type Operand = consume(Node) | lend(Use) | lend_plain(Node) | lend_temporary
 type Resolver { scope: Scope, temporaries: List<Size> = [] }
   claim scope.is_stack(@temporaries, @scope.variables.size)
   claim every variable in @scope.stack() { not @temporaries.has(variable) }
+  claim every variable in @scope.variables { not variable.is_temporary }
 
 pub fn resolve(function: Function) -> Resolved fails Malformed {
   claim if succeeds {
@@ -50,6 +51,7 @@ fn Resolver.named_variables(self) -> List<Variable> {
     invariant variables.size == @scope.variables.size and number >= 1
     invariant every at, variable in @scope.variables {
       variables[at].kind == variable.kind
+        and variables[at].is_temporary == @temporaries[..done].has(at)
         and (@temporaries[..done].has(at) or variables[at] == variable)
     }
 
@@ -68,6 +70,7 @@ fn Resolver.named_variables(self) -> List<Variable> {
     }
 
     variables[temporary].name.text = "t{number}"
+    variables[temporary].is_temporary = proof_only(true)
     number = next_number(number)
   }
 

@@ -4,7 +4,7 @@
 import ./problems { Malformed }
 import ./tree { Kind, Name, Parameter, Site }
 
-pub data Variable { name: Name, kind: Kind }
+pub data Variable { name: Name, kind: Kind, is_temporary: ProofOnly<Bool> = proof_only(false) }
 
 pub type Scope {
   // Every variable so far, by its number, including those that are no longer visible.

@@ -4,7 +4,7 @@
 // The terms follow one spelling at a time, and `is_temporary` says whether that spelling means a
 // temporary as the part begins.
 
-import ../tree { Argument, Block, Branch, Call, Expr, Function, Statement }
+import ../tree { Argument, Block, Branch, Expr, Function, Statement }
 
 pub spec fn uses_no_temporary(function: Function) -> Bool {
   every text: Text { not block_uses(function.body, text, false) }
@@ -12,24 +12,28 @@ pub spec fn uses_no_temporary(function: Function) -> Bool {
 
 pub spec fn block_uses(block: Block, text: Text, is_temporary: Bool) -> Bool {
   expr_uses(block.result, text, is_temporary and not binds(block.statements, text))
-    or any at, statement in block.statements {
-      statement is :bind(_, value)
-        and expr_uses(value, text, is_temporary and not binds(block.statements[..at], text))
-    }
+    or statements_use(block.statements, text, is_temporary)
+}
+
+pub spec fn statements_use(statements: [Statement], text: Text, is_temporary: Bool) -> Bool {
+  any at, statement in statements {
+    statement is :bind(_, value)
+      and expr_uses(value, text, is_temporary and not binds(statements[..at], text))
+  }
 }
 
 pub spec fn expr_uses(expr: Expr, text: Text, is_temporary: Bool) -> Bool {
   match expr {
     :variable(name) | :moved(name) | :copied(name) => is_temporary and name.text == text
     :block(block) => block_uses(block, text, is_temporary)
-    :call(call) => call_uses(call, text, is_temporary)
+    :call(call) => arguments_use(call.arguments, text, is_temporary)
     :branch(branch) => branch_uses(branch, text, is_temporary)
   }
 }
 
-pub spec fn call_uses(call: Call, text: Text, is_temporary: Bool) -> Bool {
-  any at, argument in call.arguments {
-    argument_uses(argument, text, is_temporary or any_names(call.arguments[..at], text))
+pub spec fn arguments_use(arguments: [Argument], text: Text, is_temporary: Bool) -> Bool {
+  any at, argument in arguments {
+    argument_uses(argument, text, is_temporary or any_names(arguments[..at], text))
   }
 }
 

@@ -72,6 +72,7 @@ spec fn Placer.has_block(
   held: [Bool],
 ) -> Bool {
   erasure.bare_block(block) == erasure.source_block(body, @variables)
+    and apart.in_block(block, @variables)
     and (@conflicts.size > 0
       or judge.judge_block(block, point.slots(@variables, held))
         == later.yielding(point, scoping.kind_of(body.result, @variables)))
@@ -79,6 +80,7 @@ spec fn Placer.has_block(
 
 spec fn Placer.has_expr(self, later: Placer, node: Node, expr: Expr, point: Point) -> Bool {
   erasure.bare_expr(expr) == erasure.source_expr(node, @variables)
+    and apart.in_expr(expr, @variables)
     and (@conflicts.size > 0
       or judge.judge_expr(expr, @slots(point))
         == later.yielding(point, scoping.kind_of(node, @variables)))

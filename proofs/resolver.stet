@@ -8,12 +8,13 @@ type Stack = ProofOnly<List<Size>>
 
 spec data Naming { variables: [Variable] }
 
-// Only the temporaries' names have changed.
+// Only the temporaries have changed, by being named and marked.
 spec fn Resolver.is_named_by(self, final: Naming) -> Bool {
   final.variables.size >= @scope.variables.size
     and (every temporary in @temporaries { scoping.has_own_name(temporary, final.variables) })
     and every number, variable in @scope.variables {
       final.variables[number].kind == variable.kind
+        and final.variables[number].is_temporary == @temporaries.has(number)
         and (@temporaries.has(number) or final.variables[number] == variable)
     }
 }

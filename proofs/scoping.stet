@@ -34,7 +34,7 @@ pub spec fn is_scoped_block(body: Body, stack: [Size], variables: [Variable]) ->
 
 pub spec fn is_scoped(node: Node, stack: [Size], variables: [Variable]) -> Bool {
   match node {
-    :use(use) => is_visible(use.variable, stack, variables)
+    :use(use) => is_usable(use.variable, stack, variables)
     :block(body) => is_scoped_block(body, stack, variables)
     :call(_, _, operands) => are_scoped_operands(operands, stack, variables)
     :branch(_, subject, arms) => is_scoped_operand(subject, stack, variables)
@@ -51,13 +51,14 @@ pub spec fn are_scoped_operands(operands: [Operand], stack: [Size], variables: [
 pub spec fn is_scoped_operand(operand: Operand, stack: [Size], variables: [Variable]) -> Bool {
   match operand {
     :consume(node) => is_scoped(node, stack, variables)
-    :lend(use) => is_visible(use.variable, stack, variables)
+    :lend(use) => is_usable(use.variable, stack, variables)
     :lend_plain(node) => is_scoped(node, stack, variables)
       and node is not :use(_)
       and kind_of(node, variables) is :plain
     :lend_temporary(node, variable) => is_scoped(node, stack, variables)
       and is_stack(stack + [variable], variables.size)
       and has_own_name(variable, variables)
+      and is_temporary(variable, variables)
       and declared_kind(variable, variables) == kind_of(node, variables)
   }
 }
@@ -72,6 +73,15 @@ pub spec fn are_scoped_arms(arms: [(Text, Body)], stack: [Size], variables: [Var
 
 pub spec fn is_visible(variable: Size, stack: [Size], variables: [Variable]) -> Bool {
   means(text_of(variable, variables), variable, stack, variables)
+}
+
+// The tree that was given can't have meant a temporary.
+pub spec fn is_usable(variable: Size, stack: [Size], variables: [Variable]) -> Bool {
+  is_visible(variable, stack, variables) and not is_temporary(variable, variables)
+}
+
+pub spec fn is_temporary(variable: Int, variables: [Variable]) -> Bool {
+  0 <= variable < variables.size and variables[variable].is_temporary
 }
 
 pub spec fn has_own_name(variable: Int, variables: [Variable]) -> Bool {

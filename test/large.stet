@@ -22,6 +22,9 @@ fn many_arms() -> Text { "match &x \{ {`a => { x } b => { f() } `.repeat(length)
 
 fn nested_calls() -> Text { "{"f(&x, ".repeat(depth)}x{")".repeat(depth)}" }
 
+// Every temporary's name is in scope at the innermost call.
+fn nested_temporaries() -> Text { "{"f(&g(), ".repeat(depth)}x{")".repeat(depth)}" }
+
 fn nested_blocks() -> Text { "{`{ let x = f(&x); `.repeat(depth)}x{" }".repeat(depth)}" }
 
 fn else_if_chain() -> Text {
@@ -60,6 +63,7 @@ fn main() {
   try_shape("many arguments", many_arguments())
   try_shape("many arms", many_arms())
   try_shape("nested calls", nested_calls())
+  try_shape("nested temporaries", nested_temporaries())
   try_shape("nested blocks", nested_blocks())
   try_shape("an else-if chain", else_if_chain())
   try_shape("nested lone arms", nested_lone_arms())

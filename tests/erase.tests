@@ -80,8 +80,10 @@ fn Meanings.argument(edit self, argument: Argument) {
 
 // A placed tree whose temporaries are spelled like its variables, so that each may hide the other.
 fn with_clashing_names(seed: Int) -> Function {
-  var text = format(place(random_function(seed)))
+  bare = random_function(seed)
+  var text = format(place(bare))
   for number in 1..10 {
+    if format(bare).contains("t{number}") { continue }  // That's a variable.
     text = text.replace("t{number}", ["a", "b", "c"][(seed + number) % 3])
   }
 

@@ -1,0 +1,130 @@
+// Finds a temporary that's used by name for more than a release. That name is an annotation, so in
+// the bare tree the use would mean an outer variable, or none.
+
+import ./problems { Malformed }
+import ./proofs/hiding
+import ./tree { Argument, Block, Branch, Call, Expr, Function }
+
+// The names that mean a temporary at this point in the tree.
+type Search { names: Set<Text> = Set() }
+
+// Fails at the first such use.
+pub fn refuse_uses(function: Function) fails Malformed {
+  claim succeeds == hiding.uses_no_temporary(function)
+
+  var search = Search {}
+  search.block(function.body)
+}
+
+fn Search.block(edit self, block: Block) fails Malformed {
+  claim if succeeds { @is_like(old self) }
+  claim succeeds == every text: Text { not hiding.block_uses(block, text, (old @names).has(text)) }
+
+  var hidden = List<Text>()
+  for done, statement in block.statements {
+    invariant every text: Text {
+      is_bound = hiding.binds(block.statements[..done], text)
+      @names.has(text) == ((old @names).has(text) and not is_bound)
+        and hidden.has(text) == ((old @names).has(text) and is_bound)
+    }
+
+    invariant every text: Text {
+      not hiding.statements_use(block.statements[..done], text, (old @names).has(text))
+    }
+
+    :bind(name, value) = statement else continue
+    @expr(value)
+    if @names.swap_remove(name.text) { hidden.push(name.text) }
+  }
+
+  @expr(block.result)
+  @names.extend(hidden)
+}
+
+fn Search.expr(edit self, expr: Expr) fails Malformed {
+  claim if succeeds { @is_like(old self) }
+  claim succeeds == every text: Text { not hiding.expr_uses(expr, text, (old @names).has(text)) }
+
+  match expr {
+    :variable(name) | :moved(name) | :copied(name) => if @names.has(name.text) {
+      fail :temporary_used(name)
+    }
+    :block(block) => @block(block)
+    :call(call) => @call(call)
+    :branch(branch) => @branch(branch)
+  }
+}
+
+fn Search.call(edit self, call: Call) fails Malformed {
+  claim if succeeds { @is_like(old self) }
+  claim succeeds == every text: Text {
+    not hiding.arguments_use(call.arguments, text, (old @names).has(text))
+  }
+
+  var added = List<Text>()
+  for done, argument in call.arguments {
+    invariant every text: Text {
+      is_named = hiding.any_names(call.arguments[..done], text)
+      @names.has(text) == ((old @names).has(text) or is_named)
+        and added.has(text) == (is_named and not (old @names).has(text))
+    }
+
+    invariant every text: Text {
+      not hiding.arguments_use(call.arguments[..done], text, (old @names).has(text))
+    }
+
+    if @argument(argument) is some(text) { added.push(text) }
+  }
+
+  for text in added { @names.swap_remove(text) }
+}
+
+fn Search.branch(edit self, branch: Branch) fails Malformed {
+  claim if succeeds { @is_like(old self) }
+  claim succeeds
+    == every text: Text { not hiding.branch_uses(branch, text, (old @names).has(text)) }
+
+  added = @argument(branch.subject)
+  spec tested = self
+  for done, arm in branch.arms {
+    invariant @is_like(tested)
+    invariant every earlier in branch.arms[..done] {
+      every text: Text {
+        not hiding.block_uses(earlier.body, text, tested.names.has(text))
+      }
+    }
+
+    @block(arm.body)
+  }
+
+  if added is some(text) { @names.swap_remove(text) }
+}
+
+// Returns the name that the argument adds, if it adds one.
+fn Search.argument(edit self, argument: Argument) -> Text? fails Malformed {
+  claim if succeeds {
+    every text: Text {
+      @names.has(text) == ((old @names).has(text) or hiding.names(argument, text))
+        and (result == text) == (hiding.names(argument, text) and not (old @names).has(text))
+    }
+  }
+
+  claim succeeds == every text: Text {
+    not hiding.argument_uses(argument, text, (old @names).has(text))
+  }
+
+  match argument {
+    :consume(value) | :borrow(value) => {
+      @expr(value)
+      none
+    }
+    :borrow_as(value, name) => {
+      @expr(value)
+      if @names.add(name.text) { name.text } else { none }
+    }
+  }
+}
+
+spec fn Search.is_like(self, other: Search) -> Bool {
+  every text: Text { @names.has(text) == other.names.has(text) }
+}
