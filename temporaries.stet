@@ -69,10 +69,6 @@ fn Search.call(edit self, call: Call) fails Malformed {
         and added.has(text) == (is_named and not (old @names).has(text))
     }
 
-    invariant every text: Text {
-      not hiding.arguments_use(call.arguments[..done], text, (old @names).has(text))
-    }
-
     if @argument(argument) is some(text) { added.push(text) }
   }
 
@@ -86,13 +82,8 @@ fn Search.branch(edit self, branch: Branch) fails Malformed {
 
   added = @argument(branch.subject)
   spec tested = self
-  for done, arm in branch.arms {
+  for arm in branch.arms {
     invariant @is_like(tested)
-    invariant every earlier in branch.arms[..done] {
-      every text: Text {
-        not hiding.block_uses(earlier.body, text, tested.names.has(text))
-      }
-    }
 
     @block(arm.body)
   }

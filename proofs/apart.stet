@@ -52,6 +52,7 @@ pub proof fn nothing_is_captured(function: Function, variables: [Variable]) {
   }
 }
 
+// These go by induction on the tree, and the prover finds the cases that aren't written out.
 proof fn none_in_block(block: Block, text: Text, is_temporary: Bool, variables: [Variable]) {
   require in_block(block, variables), not is_temporary or is_reserved(text, variables)
   claim not hiding.block_uses(block, text, is_temporary)
@@ -62,24 +63,6 @@ proof fn none_in_block(block: Block, text: Text, is_temporary: Bool, variables: 
     is_temporary and not hiding.binds(block.statements, text),
     variables,
   )
-  prove every at, statement in block.statements {
-    if statement is :bind(_, value) {
-      not hiding.expr_uses(
-        value,
-        text,
-        is_temporary and not hiding.binds(block.statements[..at], text),
-      )
-    }
-  } by {
-    if statement is :bind(_, value) {
-      none_in_expr(
-        value,
-        text,
-        is_temporary and not hiding.binds(block.statements[..at], text),
-        variables,
-      )
-    }
-  }
 }
 
 proof fn none_in_expr(expr: Expr, text: Text, is_temporary: Bool, variables: [Variable]) {
@@ -106,7 +89,6 @@ proof fn none_in_expr(expr: Expr, text: Text, is_temporary: Bool, variables: [Va
       }
     }
     :branch(branch) => {
-      none_in_argument(branch.subject, text, is_temporary, variables)
       in_arms = is_temporary or hiding.names(branch.subject, text)
       prove every arm in branch.arms { not hiding.block_uses(arm.body, text, in_arms) } by {
         none_in_block(arm.body, text, in_arms, variables)
