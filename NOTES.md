@@ -6,6 +6,11 @@
   stored references would need more.
 - **Are loops, early exits or patterns wanted?** SPEC.md lists bindings, calls and branches, so the
   tree has only those. Every operation is taken to return, with one result.
+- **Should one arm be allowed to yield a plain value, and another an owned one?** Both calls refuse
+  `match c { a => { f() } b => { abort(): plain } }`, though each path is safe. For now, give such a
+  call the other arms' kind.
+- **Should a tree that's too deep be an error?** Somewhere past 50,000 levels the stack runs out, and
+  the program panics. Only `parse` has a limit, so a tree that's built from records meets none first.
 
 ## Rules that must always hold
 1. Whichever arms run, each owned value is consumed or released exactly once.
@@ -15,7 +20,8 @@
 5. Nothing is wasted: a value is copied only if it's still needed, and released as soon as it isn't.
 6. Annotating doesn't change my program: without the annotations, it's the tree that I gave.
    Neither adding nor removing them makes a name mean another value.
-7. The checker accepts a tree exactly when every path through it is safe, whoever annotated it.
+7. Unless a tree is malformed, the checker accepts it exactly when every path through it is safe,
+   whoever annotated it.
 
 ## Other rules
 - Only a bare variable is lent in place. A borrowed block or branch yields a value of its own, so

@@ -100,7 +100,7 @@ and kinds for itself, and calls none of the package's code.
 - A tree that `place` returns is safe on every path, and `verify` accepts it.
 - Taking the annotations off that tree gives back the one that you passed, sites included, and no
   name that `place` gives a temporary hides a variable that you use.
-- `without_annotations` refuses a tree exactly when it uses a temporary's name for more than a release.
+- `without_annotations` refuses just the trees that use a temporary's name for more than a release.
 - `place` and `verify` don't panic, unless the tree is too deep for the stack, or so large that
   memory or a counter runs out. `place` still runs `verify` on its answer, and that check can't fail.
 
@@ -117,7 +117,7 @@ gives it nowhere else to go.
 - That `place` refuses only what's malformed or would need a copy of something uncopyable, and that
   it reports each such copy with both uses.
 - That `place` makes no needless copy or late release, and the order and sites of its releases.
-- Which use `without_annotations` reports, and that the other trees' names keep their meanings.
+- Which use `without_annotations` reports, and that each name keeps its meaning when it succeeds.
 - `parse`, `format`, the wording of reports, and all that "Size" says.
 
 Besides examples, the tests run every path of 2,000 random functions in an independent model. They
