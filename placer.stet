@@ -6,7 +6,8 @@
 
 part proofs/placer
 
-import ./problems { Conflict, Conflicts, Malformed }
+import ./conflicts
+import ./problems { Conflicts, Malformed }
 import ./proofs/apart
 import ./proofs/erasure
 import ./proofs/hiding
@@ -26,7 +27,7 @@ type Placer {
   needed_at: List<Site?>,
   // The variables in the order that they became needed, so that an arm's needs can be undone.
   trail: List<Size> = [],
-  conflicts: List<Conflict> = [],
+  has_conflict: Bool = false,
 }
   claim @needed_at.size == @variables.size
   claim every variable in @trail { variable < @variables.size }
@@ -63,7 +64,9 @@ pub fn place(function: Function) -> Function fails Malformed | Conflicts {
 
   spec finished = placer
   body = placer.block(resolved.body, proof_only(start))
-  if not placer.conflicts.is_empty() { fail Conflicts { all: placer.conflicts.reversed() } }
+  if placer.has_conflict {
+    fail Conflicts { all: conflicts.find(function.parameters, resolved) }
+  }
 
   var unused = List<Use>()
   for variable, parameter in function.parameters {
@@ -138,11 +141,11 @@ fn Placer.block(edit self, body: Body, here: Here) -> Block {
   for left, (variable, value) in reverse body.bindings {
     spec point = here.with_variables(scoping.bound(body.bindings[..left]))
 
-    invariant @leads_to(old self, point) and @conflicts.size >= at_result.conflicts.size
+    invariant @leads_to(old self, point) and (@has_conflict or not at_result.has_conflict)
     invariant erasure.bare_statements(statements.reversed())
       == body.bindings[left..].map(binding => erasure.source_binding(binding, @variables))
     invariant every statement in statements { apart.in_statement(statement, @variables) }
-    invariant @conflicts.size > 0
+    invariant @has_conflict
       or judge.judge_statements(statements.reversed(), @slots(point)) == at_result.slots(innermost)
 
     spec later = self
@@ -173,7 +176,7 @@ fn Placer.binding(edit self, variable: Size, value: Node, here: Here) -> Expr {
   claim @leads_to(old self, here)
     and erasure.bare_expr(result) == erasure.source_expr(value, @variables)
   claim apart.in_expr(result, @variables)
-  claim @conflicts.size > 0
+  claim @has_conflict
     or judge.judge_binding(@variables[variable].name, result, @slots(here))
       == (old self).slots_with(here, variable)
 
@@ -202,8 +205,8 @@ fn Placer.consume(edit self, use: Use, here: Here) -> Expr {
   name = @name(use)
   kind = @variables[use.variable].kind
   if kind is :plain { return :variable(name) }
-  if @needed_at[use.variable] is some(needed_at) {
-    if kind is :uncopyable { @conflicts.push(Conflict { consumed: name, needed_at }) }
+  if @needed_at[use.variable] is not none {
+    if kind is :uncopyable { @has_conflict = true }
     return :copied(name)
   }
 
@@ -221,8 +224,7 @@ fn Placer.call(edit self, operation: Name, kind: Kind, operands: [Operand], here
   claim erasure.bare_call(result).arguments
     == operands.map(operand => erasure.source_argument(operand, @variables))
   claim every argument in result.arguments { apart.in_argument(argument, @variables) }
-  claim @conflicts.size > 0
-    or judge.judge_call(result, @slots(here)) == (old self).yielding(here, kind)
+  claim @has_conflict or judge.judge_call(result, @slots(here)) == (old self).yielding(here, kind)
 
   spec inner = here.with_variables(scoping.temporaries(operands))
   proof needs.loans_stay_visible(operands, here.stack, @variables)
@@ -296,7 +298,7 @@ fn Placer.arguments(edit self, operands: [Operand], here: Here) -> List<Argument
   claim result.map(argument => erasure.bare_argument(argument))
     == operands.map(operand => erasure.source_argument(operand, @variables))
   claim every argument in result { apart.in_argument(argument, @variables) }
-  claim @conflicts.size > 0
+  claim @has_conflict
     or judge.judge_arguments(result, @lending(here, []))
       == (old self).lending(here.after_all(operands), needs.all_lent(operands))
 
@@ -311,7 +313,7 @@ fn Placer.arguments(edit self, operands: [Operand], here: Here) -> List<Argument
     }
 
     invariant every argument in arguments { apart.in_argument(argument, @variables) }
-    invariant @conflicts.size > 0
+    invariant @has_conflict
       or judge.judge_arguments(
         arguments.reversed(),
         @lending(point, needs.all_lent(operands[..left])),
@@ -334,7 +336,7 @@ fn Placer.argument(edit self, operand: Operand, here: Here) -> Argument {
   claim @leads_to(old self, here)
   claim erasure.bare_argument(result) == erasure.source_argument(operand, @variables)
   claim apart.in_argument(result, @variables)
-  claim @conflicts.size > 0
+  claim @has_conflict
     or judge.judge_argument(result, @slots(here))
       == (old self).lending(here.after(operand), needs.lent(operand))
 
@@ -375,7 +377,7 @@ fn Placer.branch(
   claim erasure.bare_argument(result.subject) == erasure.source_argument(subject, @variables)
   claim erasure.bare_branch(result).arms == bodies.map(arm => erasure.source_arm(arm, @variables))
   claim apart.in_branch(result, @variables)
-  claim @conflicts.size > 0
+  claim @has_conflict
     or judge.judge_branch(result, @slots(here))
       == (old self).yielding(here, scoping.kind_of_arms(bodies, @variables))
 
@@ -411,7 +413,7 @@ fn Placer.branch(
     arms.push(Arm { label: entry.arm.label, body: @releasing_first(sorted, entry.arm.body) })
   }
 
-  prove @conflicts.size > 0
+  prove @has_conflict
     or judge.judge_arms(arms, @slots(inner))
       == (old self).yielding(inner, scoping.kind_of_arms(bodies, @variables))
   proof needs.returning(inner, @variables, @held(), needs.lent(subject))
@@ -437,7 +439,7 @@ inline fn Placer.arms(edit self, bodies: [(Text, Body)], here: Here) -> List<Pla
   var placed = List<PlacedArm>()
   for left, (label, body) in reverse bodies {
     invariant @variables == old @variables and @needed_at == old @needed_at and @trail == old @trail
-    invariant @conflicts.size >= old @conflicts.size and placed.size == bodies.size - left
+    invariant (@has_conflict or not old @has_conflict) and placed.size == bodies.size - left
     invariant every at, entry in placed {
       @has_arm(old self, bodies[bodies.size - 1 - at], entry, here)
     }
@@ -465,7 +467,7 @@ inline fn Placer.arms(edit self, bodies: [(Text, Body)], here: Here) -> List<Pla
 fn Placer.undo_needs(edit self, mark: Size) -> Map<Size, Site> {
   proved require mark <= @trail.size
   claim @variables == old @variables
-    and @conflicts == old @conflicts
+    and @has_conflict == old @has_conflict
     and @trail == (old @trail)[..mark]
   claim @needed_at.size == old @needed_at.size
   claim every variable, site in @needed_at {

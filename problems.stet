@@ -12,9 +12,9 @@ pub type Malformed =
   | no_arms(branch: Site)
   | mixed_arms(branch: Site)  // Its result would need a release on some paths and not on others.
 
-// An uncopyable value is consumed while it's still needed. `needed_at` is the other use, on a path
-// that runs through both: a later use, a loan that's still open, or the declaration of a parameter
-// that's only borrowed.
+// An uncopyable value is consumed while it's still needed. `needed_at` is its next use on some
+// path, which may be a loan that's still open, or else the declaration of a parameter that's only
+// borrowed.
 pub data Conflict { consumed: Name, needed_at: Site }
 
 // One for each copy that would be needed, in the order of the tree.

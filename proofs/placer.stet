@@ -17,7 +17,7 @@ spec fn Placer.precedes(self, later: Placer, stack: [Size]) -> Bool {
 
   @variables == later.variables
     and @needed_at.size == later.needed_at.size
-    and @conflicts.size >= later.conflicts.size
+    and (@has_conflict or not later.has_conflict)
     and later.trail.is_prefix_of(@trail)
     and (every variable in stack {
       if is_held(later.held(), variable) {
@@ -35,7 +35,7 @@ spec fn Placer.precedes(self, later: Placer, stack: [Size]) -> Bool {
 
 spec fn Placer.leads_to(self, later: Placer, point: Point) -> Bool {
   @variables == later.variables
-    and @conflicts.size >= later.conflicts.size
+    and (@has_conflict or not later.has_conflict)
     and @precedes(later, point.stack)
     and @is_at(point)
 }
@@ -73,7 +73,7 @@ spec fn Placer.has_block(
 ) -> Bool {
   erasure.bare_block(block) == erasure.source_block(body, @variables)
     and apart.in_block(block, @variables)
-    and (@conflicts.size > 0
+    and (@has_conflict
       or judge.judge_block(block, point.slots(@variables, held))
         == later.yielding(point, scoping.kind_of(body.result, @variables)))
 }
@@ -81,7 +81,7 @@ spec fn Placer.has_block(
 spec fn Placer.has_expr(self, later: Placer, node: Node, expr: Expr, point: Point) -> Bool {
   erasure.bare_expr(expr) == erasure.source_expr(node, @variables)
     and apart.in_expr(expr, @variables)
-    and (@conflicts.size > 0
+    and (@has_conflict
       or judge.judge_expr(expr, @slots(point))
         == later.yielding(point, scoping.kind_of(node, @variables)))
 }

@@ -199,6 +199,7 @@ type Operand { value: Size, is_consumed: Bool = false, loan: Loan? = none }
 fn Machine.lend(edit self, name: Name) -> Operand {
   slot = @reach(name)
   @slots[slot].loans.push(name.site)
+  @log.push(:used(@slots[slot].name.site, name.site))
   Operand { value: @slots[slot].value, loan: Loan { slot, site: name.site } }
 }
 

@@ -126,9 +126,18 @@ test "an uncopyable value that would need a copy is reported with both uses" {
 }
 
 test "every conflict is reported, in order, with a use on its own path" {
-  expect conflicts(`fn(x: uncopyable) { f(x, x, x) }`) == [(22, 28), (25, 28)]
+  expect conflicts(`fn(x: uncopyable) { f(x, x, x) }`) == [(22, 25), (25, 28)]
   expect conflicts(`fn(x: uncopyable) { match &x { a => { f(x, x) } b => { g(x, x) } } }`)
     == [(40, 43), (57, 60)]
 
   expect conflicts(`fn(x: uncopyable) { match x { a => { f() } b => { x } } }`) == [(26, 50)]
+}
+
+test "the second use is the next one, and an open loan is one as its call returns" {
+  expect placed(`fn(s: uncopyable) { let a = f(s); let b = g(&s); h(&s) }`)
+    == "site 30: 's' can't be copied, but it's consumed here and still needed at site 45"
+
+  expect conflicts(`fn(x: uncopyable) { f(g(&x, x, x), &x) }`) == [(28, 31), (31, 25)]
+  expect conflicts(`fn(x: uncopyable) { f(x, &x, g(&x)) }`) == [(22, 26)]
+  expect conflicts(`fn(&x: uncopyable) { f(x, x) }`) == [(23, 4), (26, 4)]
 }

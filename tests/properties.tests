@@ -66,13 +66,14 @@ fn conflicts_in(function: Function) -> List<Conflict> {
   []
 }
 
-// Whether this run consumes a variable at the conflict's first site, and later has its last use at
-// the second.
-fn shows_conflict(run: Run, conflict: Conflict) -> Bool {
+// Whether this run consumes a variable at the conflict's first site, and has its next use at the
+// second. `lent` has the declarations of the borrowed parameters.
+fn shows_conflict(run: Run, conflict: Conflict, lent: [Site]) -> Bool {
   for point, entry in run.log {
     if entry is :used(variable, at) and at == conflict.consumed.site {
-      last = run.log[point + 1..].last_where(later => later is :used(used, _) and used == variable)
-      return last == Entry.used(variable, conflict.needed_at)
+      if lent.has(variable) { return conflict.needed_at == variable }
+      next = run.log[point + 1..].first_where(later => later is :used(used, _) and used == variable)
+      return next == Entry.used(variable, conflict.needed_at)
     }
   }
 
@@ -88,9 +89,11 @@ test "the conflicts are just the copies that an uncopyable value would reach" {
       if entry is :copied(at, origin) and makes_uncopyable(origin) { expected.add(at) }
     }
 
-    conflicts = conflicts_in(random_function(seed, has_uncopyables: true))
+    function = random_function(seed, has_uncopyables: true)
+    lent = function.parameters.filter(given => given.mode is :borrow).map(given => given.name.site)
+    conflicts = conflicts_in(function)
     expect conflicts.map(conflict => conflict.consumed.site) == expected.keys().sorted()
-    expect conflicts.all(conflict => runs.any(run => shows_conflict(run, conflict)))
+    expect conflicts.all(conflict => runs.any(run => shows_conflict(run, conflict, lent)))
     if not conflicts.is_empty() { refused += 1 }
   }
 
