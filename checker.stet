@@ -13,7 +13,9 @@ import ./problems { Malformed, Violation }
 import ./proofs/judge
 import ./safety { Slot }
 import ./scope { Scope, Variable, kind_of_branch }
-import ./tree { Argument, Arm, Block, Branch, Call, Expr, Function, Kind, Name, Parameter, Site }
+import ./tree {
+  Argument, Arm, Block, Branch, Call, Expr, Function, Hiders, Kind, Name, Parameter, Site,
+}
 
 type Tracer {
   scope: Scope,
@@ -123,6 +125,7 @@ fn Tracer.block(edit self, block: Block) -> Kind {
     match statement {
       :bind(name, value) => _ = @bind(name, value)
       :release(name) => _ = @give_up(name)
+      :release_hidden(name, hiders) => @release_hidden(name, hiders)
     }
   }
 
@@ -186,6 +189,16 @@ fn Tracer.give_up(edit self, name: Name) -> Kind {
   if @scope.kind(variable) is :plain { fail Violation.not_owned(name) }
   @record(:give_up, variable, name.site)
   @scope.kind(variable)
+}
+
+fn Tracer.release_hidden(edit self, name: Name, hiders: Hiders) {
+  claim if succeeds { @is_back_in(old self) }
+  claim judge.judge_statement(:release_hidden(name, hiders), (old self).slots())
+    == if succeeds { @slots() } else { none }
+
+  variable = @scope.find_hidden(name, hiders)
+  if @scope.kind(variable) is :plain { fail Violation.not_owned(name) }
+  @record(:give_up, variable, name.site)
 }
 
 fn Tracer.expr(edit self, expr: Expr) -> Kind {

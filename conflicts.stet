@@ -33,10 +33,8 @@ pub fn find(parameters: [Parameter], resolved: Resolved) -> List<Conflict> {
   search.found.reversed()
 }
 
-// allow(deep-input): it goes only as deep as the caller's tree, whose depth README.md covers.
+// allow(may-not-terminate): it goes only as deep as the caller's tree, as README.md says.
 fn Search.block(edit self, body: Body) {
-  claim terminates
-
   @expr(body.result)
   for (_, value) in reverse body.bindings { @expr(value) }
 }

@@ -25,6 +25,7 @@ pub type Function = tree.Function
 pub type Parameter = tree.Parameter
 pub type Block = tree.Block
 pub type Statement = tree.Statement
+pub type Hiders = tree.Hiders
 pub type Expr = tree.Expr
 pub type Call = tree.Call
 pub type Argument = tree.Argument

@@ -3,7 +3,7 @@
 import scan
 import ./printer { keywords, word_bytes }
 import ./tree {
-  Argument, Arm, Block, Branch, Call, Expr, Function, Kind, Name, Parameter, Statement,
+  Argument, Arm, Block, Branch, Call, Expr, Function, Hiders, Kind, Name, Parameter, Statement,
 }
 
 pub fn parse(text: Str, depth_limit: Size) -> Function {
@@ -83,11 +83,20 @@ fn parse_block(edit input: scan.Scanner, room: Size) -> Block {
 }
 
 fn parse_statement(edit input: scan.Scanner, room: Size) -> Statement? {
-  if input.eat_keyword("release", word_bytes) { return :release(parse_name(edit input)) }
+  if input.eat_keyword("release", word_bytes) { return parse_release(edit input) }
   if not input.eat_keyword("let", word_bytes) { return none }
   name = parse_name(edit input)
   input.expect_token("=")
   :bind(name, parse_expr(edit input, room))
+}
+
+fn parse_release(edit input: scan.Scanner) -> Statement {
+  name = parse_name(edit input)
+  if not input.eat_token("^") { return :release(name) }
+  site = next_site(edit input)
+  hiders = Hiders.of(input.eat_word(word_bytes).to_int() else 0)
+    else fail input.error_at(site, "expected how many variables hide this one")
+  :release_hidden(name, hiders)
 }
 
 fn parse_expr(edit input: scan.Scanner, room: Size) -> Expr {

@@ -53,6 +53,7 @@ fn Printer.block(edit self, block: Block) {
         @expr(value)
       }
       :release(name) => @out.add("release {spelled(name.text)}")
+      :release_hidden(name, hiders) => @out.add("release {spelled(name.text)}^{hiders}")
     }
 
     @out.add(";")

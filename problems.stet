@@ -1,11 +1,12 @@
 // What can be wrong with a tree. Each type has a `describe`, whose closure puts a site into the
 // caller's own words, such as a line and a column.
 
-import ./tree { Name, Site }
+import ./tree { Hiders, Name, Site }
 
 // The tree can't be worked on at all.
 pub type Malformed =
   | unknown_variable(Name)
+  | nothing_hidden(Name, Hiders)
   | duplicate_parameter(Name)
   | already_annotated(Name)  // Only `place` minds, as it would have to overrule the annotation.
   | temporary_used(Name)     // Only `without_annotations` minds, as it drops the temporary's name.
@@ -35,6 +36,8 @@ pub type Violation =
 pub fn Malformed.describe(self, locate: fn(Site) -> Text) -> Text {
   match self {
     :unknown_variable(name) => "{locate(name.site)}: there's no variable '{name.text}' here"
+    :nothing_hidden(name, hiders) =>
+      "{locate(name.site)}: there's no variable '{name.text}'^{hiders} hidden here"
     :duplicate_parameter(name) => "{locate(name.site)}: two parameters are called '{name.text}'"
     :already_annotated(name) => "{locate(name.site)}: '{name.text}' is already annotated"
     :temporary_used(name) => "{locate(name.site)}: '{name.text}' is a temporary, "

@@ -96,7 +96,7 @@ fn Resolver.block(edit self, block: Block, stack: Stack) -> (Body, Kind) {
         (node, kind) = @expr(value, proof_only(stack + scoping.bound(bindings)))
         bindings.push((@scope.declare(name, kind), node))
       }
-      :release(name) => fail Malformed.already_annotated(name)
+      :release(name) | :release_hidden(name, _) => fail Malformed.already_annotated(name)
     }
   }
 

@@ -57,6 +57,7 @@ pub spec fn run_statements(statements: [Statement], run: Run) -> Run fails Harm 
   run_statements(statements[1..], match statements[0] {
     :bind(name, value) => run_binding(name, value, run)
     :release(name) => Run { ..run, slots: give_up(run.slots, name) }
+    :release_hidden(name, hiders) => Run { ..run, slots: give_up_hidden(run.slots, name, hiders) }
   })
 }
 
@@ -137,6 +138,13 @@ pub spec fn position(slots: [Slot], name: Name) -> Int fails Harm {
   slots.find_last_where(slot => slot.name == name.text) else fail :meaningless
 }
 
+pub spec fn hidden_position(slots: [Slot], name: Name, hiders: Int) -> Int fails Harm {
+  claim if succeeds { 0 <= result < slots.size }
+
+  at = position(slots, name)
+  if hiders <= 0 { at } else { hidden_position(slots[..at], name, hiders - 1) }
+}
+
 pub spec fn slot_of(slots: [Slot], name: Name) -> Slot fails Harm { slots[position(slots, name)] }
 
 pub spec fn kind_of_copy(slot: Slot) -> Kind fails Harm {
@@ -146,7 +154,11 @@ pub spec fn kind_of_copy(slot: Slot) -> Kind fails Harm {
 }
 
 pub spec fn give_up(slots: [Slot], name: Name) -> [Slot] fails Harm {
-  at = position(slots, name)
+  give_up_hidden(slots, name, 0)
+}
+
+pub spec fn give_up_hidden(slots: [Slot], name: Name, hiders: Int) -> [Slot] fails Harm {
+  at = hidden_position(slots, name, hiders)
   if slots[at].kind is :plain { fail :meaningless }
   if not slots[at].is_held { fail :used_after_given_up }
   if slots[at].loans > 0 { fail :given_up_while_borrowed }

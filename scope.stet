@@ -1,27 +1,23 @@
 // Numbers a function's variables as they're declared, and finds the one that a name means. The
 // placer and the checker both rely on this, so neither would notice a slip here. Hence the claims.
 
+import ./namesakes { Namesakes }
 import ./problems { Malformed }
-import ./tree { Kind, Name, Parameter, Site }
+import ./tree { Hiders, Kind, Name, Parameter, Site }
 
 pub data Variable { name: Name, kind: Kind, is_temporary: ProofOnly<Bool> = proof_only(false) }
 
 pub type Scope {
   // Every variable so far, by its number, including those that are no longer visible.
   pub readonly variables: List<Variable>,
-  visible: Map<Text, Size>,
-  open: List<Declaration>,
+  open: List<Size>,
+  names: Namesakes,
 }
   claim is_stack(@stack(), @variables.size)
-  claim every text: Text { means(text, @visible.get(text), @stack(), @variables) }
-  claim every at, declaration in @open {
-    means(text_of(declaration.variable, @variables), declaration.hides, @stack()[..at], @variables)
-  }
-
-type Declaration { variable: Size, hides: Size? }
+  claim @names.lists(@stack(), @variables)
 
 // The variables whose scopes are open, including hidden ones, from the outermost in.
-pub spec fn Scope.stack(self) -> [Size] { @open.map(declaration => declaration.variable) }
+pub spec fn Scope.stack(self) -> [Size] { @open }
 
 pub spec fn is_stack(stack: [Size], variable_count: Int) -> Bool {
   (every variable in stack { variable < variable_count }) and every later in 0..stack.size {
@@ -53,12 +49,12 @@ pub fn Scope.new(parameters: [Parameter]) -> Scope fails Malformed {
   claim succeeds == have_distinct_names(parameters)
   claim if succeeds { result.holds_just(parameters) }
 
-  var scope = Scope { variables: [], visible: Map(), open: [] }
+  var scope = Scope { variables: [], open: [], names: Namesakes() }
   for done, parameter in parameters {
     invariant scope.holds_just(parameters[..done]) and have_distinct_names(parameters[..done])
 
     // The earlier one could never be named, and so never released.
-    if scope.visible.has(parameter.name.text) { fail :duplicate_parameter(parameter.name) }
+    if scope.is_visible(parameter.name) { fail :duplicate_parameter(parameter.name) }
     _ = scope.declare(parameter.name, parameter.kind)
   }
 
@@ -86,7 +82,8 @@ pub fn Scope.declare(edit self, name: Name, kind: Kind) -> Size {
 
   variable = @variables.size
   @variables.push(Variable { name, kind })
-  @open.push(Declaration { variable, hides: @visible.put(name.text, variable) })
+  @open.push(variable)
+  @names.open(name.text, variable)
   variable
 }
 
@@ -102,8 +99,14 @@ pub fn Scope.add_unnamed(edit self, site: Site, kind: Kind) -> Size {
 pub fn Scope.find(self, name: Name) -> Size fails Malformed {
   claim means(name.text, if succeeds { result } else { none }, @stack(), @variables)
 
-  @visible.get(name.text) else fail :unknown_variable(name)
+  @names.find(name.text, 0) else fail :unknown_variable(name)
 }
+
+pub fn Scope.find_hidden(self, name: Name, hiders: Hiders) -> Size fails Malformed {
+  @names.find(name.text, hiders) else fail :nothing_hidden(name, hiders)
+}
+
+fn Scope.is_visible(self, name: Name) -> Bool { @names.find(name.text, 0) is not none }
 
 pub fn Scope.kind(self, variable: Size) -> Kind { @variables[variable].kind }
 
@@ -121,17 +124,10 @@ pub fn Scope.leave(edit self, mark: Size) {
 
   spec stack = @stack()
   ended = @open.split_off(mark)
-  for left, declaration in reverse ended {
-    invariant every text: Text {
-      means(text, @visible.get(text), stack[..mark + left], @variables)
-    }
+  for left, variable in reverse ended {
+    invariant @names.lists(stack[..mark + left], @variables)
 
-    text = @variables[declaration.variable].name.text
-    if declaration.hides is some(outer) {
-      @visible[text] = outer
-    } else {
-      @visible.swap_remove(text)
-    }
+    @names.close(@variables[variable].name.text)
   }
 }
 

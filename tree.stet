@@ -23,6 +23,10 @@ pub data Block { statements: List<Statement> = [], result: Expr }
 pub type Statement =
   | bind(Name, Expr)  // The variable takes the value, and lasts until the end of the block.
   | release(Name)     // An annotation.
+  // An annotation. It releases the variable that so many nearer ones with the same name hide.
+  | release_hidden(Name, Hiders)
+
+pub type Hiders = Size where it >= 1
 
 pub type Expr =
   | variable(Name)  // After annotating, this is left only for what's plain or borrowed.

@@ -16,7 +16,7 @@ pub spec fn bare_statements(statements: [Statement]) -> [Statement] {
   match statements[0] {
     :bind(name, value) =>
       [Statement.bind(name, bare_expr(value))] + bare_statements(statements[1..])
-    :release(_) => bare_statements(statements[1..])
+    :release(_) | :release_hidden(_, _) => bare_statements(statements[1..])
   }
 }
 
@@ -57,7 +57,7 @@ pub proof fn bare_in_parts(first: [Statement], second: [Statement]) {
 }
 
 pub proof fn releases_vanish(statements: [Statement]) {
-  claim if every statement in statements { statement is :release(_) } {
+  claim if every statement in statements { statement is not :bind(_, _) } {
     bare_statements(statements).size == 0
   }
 }

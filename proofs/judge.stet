@@ -6,9 +6,9 @@
 
 import ../safety {
   Run, Slot, change_loans, run_call, run_branch, chosen, end_loans, end_scope, give_up, give_up_all,
-  holds_just_loans, is_safe_on_every_path, kind_of_copy, later_choices, lend, new_slot, on_entry,
-  position, run_argument, run_arguments, run_binding, run_block, run_expr, run_function,
-  run_statements, slot_of,
+  give_up_hidden, holds_just_loans, is_safe_on_every_path, kind_of_copy, later_choices, lend,
+  new_slot, on_entry, position, run_argument, run_arguments, run_binding, run_block, run_expr,
+  run_function, run_statements, slot_of,
 }
 import ../scope { have_distinct_names }
 import ../tree { Argument, Arm, Block, Branch, Call, Expr, Function, Kind, Name, Statement }
@@ -46,6 +46,7 @@ pub spec fn judge_statement(statement: Statement, slots: [Slot]?) -> [Slot]? {
   match statement {
     :bind(name, value) => judge_binding(name, value, slots)
     :release(name) => give_up(before, name) catch _ { none }
+    :release_hidden(name, hiders) => give_up_hidden(before, name, hiders) catch _ { none }
   }
 }
 
@@ -202,6 +203,7 @@ proof fn statements_are_safe(statements: [Statement], slots: [Slot], run: Run) {
       :release(name) => {
         statements_are_safe(statements[1..], next, Run { ..run, slots: give_up(run.slots, name) })
       }
+      :release_hidden(name, hiders) => {}
     }
   }
 }

@@ -94,8 +94,9 @@ fn Machine.destroy(edit self, value: Size) {
 }
 
 // Returns the slot of a variable that's about to be used.
-fn Machine.reach(edit self, name: Name) -> Size {
-  slot = @slots.find_last_where(slot => slot.name.text == name.text) else {
+fn Machine.reach(edit self, name: Name, hiders: Int = 0) -> Size {
+  namesakes = List.filled_by(@slots.size, at => at).filter(at => @slots[at].name.text == name.text)
+  slot = namesakes.reversed().get(hiders) else {
     @harms.push(:unknown(name))
     @slots.push(Slot { name, value: @make(:plain, name.site) })
     return @slots.size - 1
@@ -105,8 +106,8 @@ fn Machine.reach(edit self, name: Name) -> Size {
   slot
 }
 
-fn Machine.give_up(edit self, name: Name) -> Size {
-  slot = @reach(name)
+fn Machine.give_up(edit self, name: Name, hiders: Int = 0) -> Size {
+  slot = @reach(name, hiders)
   value = @slots[slot].value
   if @is_plain(value) { @report(:not_owned(name)) }
   if @slots[slot].loans.first() is some(site) { @report(:still_borrowed(name, site)) }
@@ -140,6 +141,7 @@ fn Machine.block(edit self, block: Block) -> Size {
     match statement {
       :bind(name, value) => @slots.push(Slot { name, value: @expr(value) })
       :release(name) => @destroy(@give_up(name))
+      :release_hidden(name, hiders) => @destroy(@give_up(name, hiders))
     }
   }
 

@@ -17,6 +17,7 @@ test "what's read is written back the same" {
       match &trim(move text) as t {
         empty => {
           release t;
+          release 'a b'^12;
           { 'let'() }
         }
         'not empty' => { join(&t, &blank() as u) [release u, t] }
@@ -60,6 +61,7 @@ fn unsited_block(block: Block) -> Block {
   statements = block.statements.map(statement => match statement {
     :bind(name, value) => Statement.bind(unsited_name(name), unsited_expr(value))
     :release(name) => Statement.release(unsited_name(name))
+    :release_hidden(name, hiders) => Statement.release_hidden(unsited_name(name), hiders)
   })
 
   Block { statements, result: unsited_expr(block.result) }
@@ -114,6 +116,9 @@ expect complaint(`fn(move) { a }`) == "3: expected a name"
 expect complaint(`fn() { }`) == "7: expected a name"
 expect complaint(`fn() { 'a }`) == "7: this quote isn't closed"
 expect complaint(`fn() { f() [a] }`) == "12: expected 'release'"
+expect complaint(`fn(a) { release a^0; f() }`) == "18: expected how many variables hide this one"
+expect complaint(`fn(a) { release a^b; f() }`) == "18: expected how many variables hide this one"
+expect parse(`fn(a) { move a^1 }`) fails ParseError { offset: 14, .. }
 expect parse(`fn() { a } b`) fails ParseError { offset: 11, .. }
 expect complaint(`fn() { f(g(a)) }`, 3) == "accepted"
 expect complaint(`fn() { f(g(a)) }`, 2) == "11: expressions are nested deeper than depth_limit"

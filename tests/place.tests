@@ -91,6 +91,7 @@ test "a tree that's annotated already, or has no meaning, is refused" {
   expect placed(`fn(x) { move x }`) == "site 13: 'x' is already annotated"
   expect placed(`fn(x) { copy x }`) == "site 13: 'x' is already annotated"
   expect placed(`fn(x) { release x; f() }`) == "site 16: 'x' is already annotated"
+  expect placed(`fn(x) { release x^1; f() }`) == "site 16: 'x' is already annotated"
   expect placed(`fn(x) { f(&x) [release x] }`) == "site 23: 'x' is already annotated"
   expect placed(`fn() { f(&g() as t) }`) == "site 17: 't' is already annotated"
   expect placed(`fn() { let x = x; x }`) == "site 15: there's no variable 'x' here"

@@ -91,3 +91,16 @@ test "a tree with no meaning is refused" {
   expect verdict(`fn(&x) { match &x { a => { f() } b => { g(): plain } } }`)
     == "site 9: one arm's result is plain, and another's is owned"
 }
+
+test "a release can reach a variable that's hidden" {
+  expect verdict(`fn(x) { let x = f(); release x^1; move x }`) == "safe"
+  expect verdict(`fn(x) { let x = f(): plain; let x = g(); release x^2; move x }`) == "safe"
+  expect verdict(`fn(x) { let x = f(); let x = g(move x); release x^1; move x }`)
+    == "site 48: 'x' was already moved or released at site 36"
+  expect verdict(`fn(&x) { let x = f(); release x^1; move x }`)
+    == "site 30: 'x' is given up while it's borrowed at site 4"
+  expect verdict(`fn(x: plain) { let x = f(); release x^1; move x }`)
+    == "site 36: 'x' is plain, so it can't be given up"
+  expect verdict(`fn(x) { release x^1; move x }`)
+    == "site 16: there's no variable 'x'^1 hidden here"
+}
