@@ -46,7 +46,10 @@ fn explain(fault: Fault, names: Scope) -> Violation {
       name = Name { text: names.variables[step.value].name.text, site: step.site }
       if holds == 0 { :already_given_up(name, since) } else { :still_borrowed(name, since) }
     }
-    :leaked(value) => :leaked(names.variables[value].name)
+    :leaked(value) | :outlived(value) => :leaked(names.variables[value].name)
+    :uneven_exits(value, given_up_by, kept_by) =>
+      :unbalanced_exits(names.variables[value].name, given_up_by, kept_by)
+    :missing(value, next_round) => :missing_in_next_round(names.variables[value].name, next_round)
     :uneven(value, branch, given_up_in, kept_in) =>
       :unbalanced(names.variables[value].name, branch, given_up_in, kept_in)
   }

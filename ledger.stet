@@ -3,7 +3,7 @@
 //
 // A value's state is the number of holds on it: one for its owner, and one for each loan.
 
-part paths, proofs/ledger
+part paths, proofs/ledger, proofs/tracks
 
 import ./tree { Site }
 
@@ -11,55 +11,92 @@ pub type Action = create | use | lend | end_loan | give_up
 
 pub data Step { action: Action, value: Size, site: Site }
 
-pub type Event = step(Step) | fork(Fork)
+pub type Way = continue | break | return
+
+pub type Event =
+  | step(Step)
+  | end_scope(value: Size)
+  | fork(Fork)
+  | loop(List<Event>)  // Its only way on is by a `break`.
+  | exit(Way, Site)
 
 // Exactly one of the arms runs.
 pub data Fork { site: Site, arms: List<Lane> } where arms.size > 0
 
-pub data Lane { label: Text, events: List<Event> }
+// An arm rejoins the others unless every path through it exits or loops forever.
+pub data Lane { label: Text, events: List<Event>, rejoins: Bool = true }
 
 pub type Fault =
   // `since` is where the value was given up, or where its oldest open loan began.
   | refused(step: Step, holds: Int, since: Site)
   | leaked(value: Size)
+  | outlived(value: Size)  // A leak that only the end of a scope shows, as no path ends after it.
   | uneven(value: Size, fork: Site, given_up_in: Text, kept_in: Text)
+  | uneven_exits(value: Size, given_up_by: Site, kept_by: Site)
+  | missing(value: Size, next_round: Site)
 
 pub fn Fault.value(self) -> Size {
   match self {
     :refused(step, _, _) => step.value
-    :leaked(value) | :uneven(value, _, _, _) => value
+    :leaked(value) | :outlived(value) | :missing(value, _) => value
+    :uneven(value, _, _, _) | :uneven_exits(value, _, _) => value
   }
 }
 
-type Ledger { holds: List<Size>, since: List<Site> } where holds.size == since.size
+type Ledger {
+  holds: List<Size>,
+  since: List<Site>,
+  unlent: Int = 0,  // How many values a `return` would leak.
+  outlived: Set<Size> = Set(),
+  round: Round? = none,
+} where holds.size == since.size
+  claim @unlent == @holds.count_of(1)
+  claim every value in @outlived { value < @holds.size }
+  claim if @round is some(round) { round.fits(@holds) }
+
+// The innermost loop's other states. Each is kept as just the holds that differ from the present
+// ones, so an exit is checked at once, however many values there are.
+type Round { head: Holds = Holds(), first_break: Break? = none }
+
+type Break { site: Site, holds: Holds, since: Map<Size, Site> }
 
 // A number of holds for each of some values.
 type Holds = Map<Size, Size>
 
+// `can_end` says whether any path gets to the end of the events.
 // If this were `pub`, each program that adds the package would have to prove the `require` again.
-internal fn audit(events: [Event], value_count: Size) fails Fault {
+internal fn audit(events: [Event], value_count: Size, can_end: Bool = true) fails Fault {
   proved require stay_below(events, value_count)
-  claim succeeds == every value in 0..value_count { summary(events, value, 0) == 0 }
-  claim if succeeds {
+  claim succeeds
+    == every value in 0..value_count { is_settled(followed(events, value, untouched()), can_end) }
+
+  claim if fails fault { fault.value() < value_count }
+  claim if succeeds and can_end and is_straight(events) {
     every value in 0..value_count {
       every route: Route { is_safe(path(events, route), value) }
     }
   }
 
-  claim if fails fault {
-    fault.value() < value_count
-      and any route: Route { not is_safe(path(events, route), fault.value()) }
+  claim if fails fault and fault is not :outlived(_) and is_straight(events) {
+    any route: Route { not is_safe(path(events, route), fault.value()) }
   } by {
-    if fails fault { unbalanced_is_unsafe(events, fault.value()) }
+    if fails fault {
+      straight_is_summed_up(events, fault.value(), untouched())
+      unbalanced_is_unsafe(events, fault.value())
+    }
   }
 
   var ledger = Ledger { holds: List.filled(value_count, 0), since: List.filled(value_count, 0) }
   var earlier = Holds()
   ledger.follow(events, edit earlier)
-  if ledger.holds.find_where(holds => holds != 0) is some(value) { fail :leaked(value) }
+  if can_end and ledger.holds.find_where(holds => holds != 0) is some(value) { fail :leaked(value) }
+  for value in ledger.outlived { fail :outlived(value) }
   prove every value in 0..value_count {
-    every route: Route { is_safe(path(events, route), value) }
+    every route: Route {
+      if can_end and is_straight(events) { is_safe(path(events, route), value) }
+    }
   } by {
+    straight_is_summed_up(events, value, untouched())
     balanced_is_safe(events, route, value)
   }
 }
@@ -85,21 +122,24 @@ fn Ledger.follow(edit self, events: [Event], edit earlier: Holds) fails Fault {
   claim @holds.size == old @holds.size and has_keys_below(earlier, @holds.size)
   claim if succeeds { can_undo(old @holds, old earlier, @holds, earlier) }
   claim if succeeds {
-    every value, holds in @holds { holds == summary(events, value, (old @holds)[value]) }
+    every value in 0..@holds.size {
+      @track(value) == followed(events, value, (old self).track(value))
+    }
   }
 
-  claim if fails fault {
-    fault.value() < @holds.size and summary(events, fault.value(), (old @holds)[fault.value()]) < 0
-  }
+  claim if fails fault { (old self).is_broken_by(events, fault) }
 
   for done, event in events {
-    invariant every value, holds in @holds {
-      holds == summary(events[..done], value, (old @holds)[value])
+    invariant every value in 0..@holds.size {
+      @track(value) == followed(events[..done], value, (old self).track(value))
     }
 
     match event {
       :step(step) => @take_step(step, edit earlier)
-      :fork(fork) => @apply(@common_effect(fork), edit earlier)
+      :end_scope(value) => if @holds[value] != 0 { @outlived.add(value) }
+      :fork(fork) => @fork(fork, edit earlier)
+      :loop(body) => @repeat(body, edit earlier)
+      :exit(way, site) => @exit(way, site)
     }
   }
 }
@@ -116,7 +156,7 @@ fn Ledger.take_step(edit self, step: Step, edit earlier: Holds) fails Fault {
 
 fn Ledger.apply(edit self, effect: Holds, edit earlier: Holds) {
   proved require has_keys_below(effect, @holds.size) and has_keys_below(earlier, @holds.size)
-  claim @holds.size == old @holds.size and has_keys_below(earlier, @holds.size)
+  claim @has_only_new_holds(old self) and has_keys_below(earlier, @holds.size)
   claim can_undo(old @holds, old earlier, @holds, earlier)
   claim every value, holds in @holds { holds == overlaid(old @holds, effect, value) }
 
@@ -124,58 +164,188 @@ fn Ledger.apply(edit self, effect: Holds, edit earlier: Holds) {
 }
 
 fn Ledger.set(edit self, value: Size, holds: Size, edit earlier: Holds) {
+  proved require value < @holds.size
+
   if not earlier.has(value) { earlier[value] = @holds[value] }
-  @holds[value] = holds
+  @write(value, holds)
 }
 
-// What follows a fork is the same for all of its arms, so it can only be right for all of them if
-// they have the same effect.
-fn Ledger.common_effect(edit self, fork: Fork) -> Holds fails Fault {
+fn Ledger.write(edit self, value: Size, holds: Size) {
+  proved require value < @holds.size
+  claim @has_only_new_holds(old self) and @holds == (old @holds).with_item_at(value, holds)
+
+  before = replace(edit @holds[value], holds)
+  if before == 1 { @unlent -= 1 }
+  if holds == 1 { @unlent += 1 }
+  if edit @round is some(round) {
+    keep_up(edit round.head, value, before, holds)
+    if edit round.first_break is some(first) { keep_up(edit first.holds, value, before, holds) }
+  }
+}
+
+// Keeps another state the same while the present one changes.
+fn keep_up(edit other: Holds, value: Size, before: Size, after: Size) {
+  holds = other.get(value) else before
+  if holds == after { _ = other.swap_remove(value) } else { other[value] = holds }
+}
+
+// What follows a fork is the same for all the arms that rejoin, so it can only be right for all of
+// them if they have the same effect.
+fn Ledger.fork(edit self, fork: Fork, edit earlier: Holds) fails Fault {
+  proved require has_keys_below(earlier, @holds.size)
   proved require every arm in fork.arms { stay_below(arm.events, @holds.size) }
-  claim @holds.size == old @holds.size
-  claim if succeeds { @holds == old @holds and has_keys_below(result, @holds.size) }
+  claim @holds.size == old @holds.size and has_keys_below(earlier, @holds.size)
+  claim if succeeds { can_undo(old @holds, old earlier, @holds, earlier) }
+  claim if succeeds {
+    every value in 0..@holds.size {
+      @track(value) == after_fork(fork, value, (old self).track(value))
+    }
+  }
+
   claim if fails fault {
     fault.value() < @holds.size
-      and fork_summary(fork, fault.value(), (old @holds)[fault.value()]) < 0
+      and after_fork(fork, fault.value(), (old self).track(fault.value())).holds < 0
   }
 
+  last = fork.arms.size - 1
+  var first: Size? = none, common = Holds(), since = Map<Size, Site>()
+  for index, arm in fork.arms {
+    // With no other arm to match, this one needn't be undone. That keeps a nest of them linear.
+    if index == last and first is none { return @follow(arm.events, edit earlier) }
+
+    effect = @effect_of(arm.events)
+    if not arm.rejoins { continue }
+    if not fork.arms[last].rejoins { since = @sites_of(effect) }
+    if first is some(other) {
+      @compare(fork, other, common, index, effect)
+    } else {
+      first = index
+      common = effect
+    }
+  }
+
+  @apply(common, edit earlier)
+  @put_back(since)
+}
+
+fn Ledger.compare(self, fork: Fork, first: Size, common: Holds, index: Size, effect: Holds)
+    fails Fault {
+  if difference(common, effect) is some(value) {
+    fail @imbalance(value, fork, changed_in: first, unlike: index)
+  }
+
+  if difference(effect, common) is some(value) {
+    fail @imbalance(value, fork, changed_in: index, unlike: first)
+  }
+}
+
+// One round stands for all, since each `continue` has to find just what the first round did.
+fn Ledger.repeat(edit self, body: [Event], edit earlier: Holds) fails Fault {
+  proved require stay_below(body, @holds.size) and has_keys_below(earlier, @holds.size)
+  claim @holds.size == old @holds.size and has_keys_below(earlier, @holds.size)
+  claim if succeeds { can_undo(old @holds, old earlier, @holds, earlier) }
   claim if succeeds {
-    every arm in fork.arms { is_effect(result, arm.events, @holds) }
-  }
-
-  first = @effect_of(fork.arms[0].events)
-  for index in 1..fork.arms.size {
-    other = @effect_of(fork.arms[index].events)
-    if difference(first, other) is some(value) {
-      fail @imbalance(value, fork, changed_in: 0, unlike: index)
-    }
-
-    if difference(other, first) is some(value) {
-      fail @imbalance(value, fork, changed_in: index, unlike: 0)
+    every value in 0..@holds.size {
+      @track(value) == after_loop(body, value, (old self).track(value))
     }
   }
 
-  first
+  claim if fails fault {
+    fault.value() < @holds.size
+      and after_loop(body, fault.value(), (old self).track(fault.value())).holds < 0
+  }
+
+  outer = replace(edit @round, Round {})
+  _ = @effect_of(body)
+  if replace(edit @round, outer) is some(round) and round.first_break is some(first) {
+    @apply(first.holds, edit earlier)
+    @put_back(first.since)
+  }
+}
+
+fn Ledger.exit(edit self, way: Way, site: Site) fails Fault {
+  claim @holds == old @holds
+  claim if succeeds {
+    every value in 0..@holds.size { @track(value) == after_exit(way, (old self).track(value)) }
+  }
+
+  claim if fails fault {
+    fault.value() < @holds.size and after_exit(way, (old self).track(fault.value())).holds < 0
+  }
+
+  match way {
+    // No exit leaves a call's arguments, so what's still lent here is a borrowed parameter.
+    :return => if @unlent > 0 and @holds.find(1) is some(value) { fail :leaked(value) }
+    :continue => if @round is some(round) {
+      for value, holds in round.head {
+        fail if holds == 0 { :leaked(value) } else { :missing(value, site) }
+      }
+    }
+    :break => @leave_loop(site)
+  }
+}
+
+fn Ledger.leave_loop(edit self, site: Site) fails Fault {
+  round = @round else return
+  if round.first_break is some(first) {
+    for value, holds in first.holds {
+      if round.head.get(value) == 0 { fail :leaked(value) }
+      if holds == 0 {
+        fail :uneven_exits(value, given_up_by: first.site, kept_by: site)
+      }
+
+      fail :uneven_exits(value, given_up_by: site, kept_by: first.site)
+    }
+
+    return
+  }
+
+  for value, holds in round.head {
+    if holds == 0 { fail :leaked(value) }
+  }
+
+  first = Break { site, holds: Holds(), since: @sites_of(round.head) }
+  if edit @round is some(open) { open.first_break = first }
+}
+
+// A path that leaves may overwrite these, and a later report mustn't name a site on that path.
+fn Ledger.sites_of(self, values: Holds) -> Map<Size, Site> {
+  proved require has_keys_below(values, @holds.size)
+  claim every value, _ in result { value < @holds.size }
+
+  var sites = Map<Size, Site>()
+  for value, _ in values { sites[value] = @since[value] }
+  sites
+}
+
+fn Ledger.put_back(edit self, sites: Map<Size, Site>) {
+  proved require every value, _ in sites { value < @holds.size }
+  claim @holds == old @holds
+    and identical(@round, old @round)
+    and identical(@outlived, old @outlived)
+
+  for value, site in sites { @since[value] = site }
 }
 
 // Returns the new holds of just those values that the events would change, and changes none.
 fn Ledger.effect_of(edit self, events: [Event]) -> Holds fails Fault {
   proved require stay_below(events, @holds.size)
   claim @holds.size == old @holds.size
-  claim if fails fault {
-    fault.value() < @holds.size and summary(events, fault.value(), (old @holds)[fault.value()]) < 0
-  }
-
-  claim if succeeds { @holds == old @holds and is_effect(result, events, @holds) }
+  claim if fails fault { (old self).is_broken_by(events, fault) }
+  claim if succeeds { @holds == old @holds and differs_from(result, @holds) }
   claim if succeeds {
-    every value, holds in result { value < @holds.size and holds != @holds[value] }
+    every value in 0..@holds.size {
+      followed(events, value, (old self).track(value))
+        == Track { ..@track(value), holds: overlaid(@holds, result, value) }
+    }
   }
 
   var earlier = Holds(), effect = Holds()
   @follow(events, edit earlier)
+  spec ended = self
   spec reached = @holds
   for value, holds in earlier {
-    invariant @holds.size == reached.size
+    invariant @has_only_new_holds(ended)
     invariant every other, now in @holds {
       now == if _rest.has(other) { reached[other] } else { (old @holds)[other] }
     }
@@ -188,8 +358,9 @@ fn Ledger.effect_of(edit self, events: [Event]) -> Holds fails Fault {
       not _rest.has(other) and other < reached.size and now != (old @holds)[other]
     }
 
-    if @holds[value] != holds { effect[value] = @holds[value] }
-    @holds[value] = holds
+    if @holds[value] == holds { continue }
+    effect[value] = @holds[value]
+    @write(value, holds)
   }
 
   effect

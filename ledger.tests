@@ -55,3 +55,53 @@ test "an arm has to give up what it creates" {
   expect fault_of([either([at(1, :create), at(2, :give_up)], [])]) is none
   expect fault_of([either([], [at(1, :create)])]) == :leaked(0)
 }
+
+fn leaving(take events: List<Event>) -> Lane { Lane { label: "leaves", events, rejoins: false } }
+
+fn staying(take events: List<Event>) -> Lane { Lane { label: "stays", events } }
+
+fn one_of(take arms: List<Lane>) -> Event { :fork(Fork { site: 50, arms }) }
+
+test "a return has to give up all that isn't lent, and needn't match the arms that stay" {
+  guard = one_of([leaving([at(2, :give_up), :exit(:return, 3)]), staying([])])
+  expect fault_of([at(1, :create), guard, at(4, :give_up)]) is none
+  expect fault_of([at(1, :create, 1), at(1, :create), guard]) == :leaked(1)
+  audit([at(1, :create), at(2, :lend), :exit(:return, 3)], 1, can_end: false)
+}
+
+test "a round has to end with what it began with" {
+  expect fault_of([:loop([at(1, :create), at(2, :give_up), :exit(:continue, 3)])]) is none
+  expect fault_of([:loop([at(1, :create), :exit(:continue, 3)])]) == :leaked(0)
+  expect fault_of([at(1, :create), :loop([at(2, :give_up), :exit(:continue, 3)])]) == :missing(0, 3)
+}
+
+test "a loop's breaks have to agree, and leave nothing of its own" {
+  gives_up = leaving([at(2, :give_up), :exit(:break, 3)])
+  keeps = leaving([:exit(:break, 4)])
+  expect fault_of([at(1, :create), :loop([one_of([gives_up, gives_up])])]) is none
+  for arms in [[gives_up, keeps], [keeps, gives_up]] {
+    expect fault_of([at(1, :create), :loop([one_of(copy arms[..])])]) == :uneven_exits(0, 3, 4)
+    expect fault_of([:loop([at(1, :create), one_of(copy arms[..])])]) == :leaked(0)
+  }
+}
+
+test "an inner loop's effect counts toward the outer one's round" {
+  inner: Event = :loop([at(2, :give_up), :exit(:break, 3)])
+  expect fault_of([at(1, :create), :loop([inner, :exit(:continue, 4)])]) == :missing(0, 4)
+}
+
+test "a report doesn't name a site on a path that has left" {
+  returns = leaving([at(3, :give_up), :exit(:return, 4)])
+  middle = each(
+    one_of([staying([at(2, :give_up)]), returns]),
+    Event.loop([one_of([leaving([at(2, :give_up), :exit(:break, 5)]), returns])]),
+  )
+
+  expect fault_of([at(1, :create), middle, at(6, :use)]) == refused(6, :use, 0, 2)
+}
+
+test "an endless loop may hold a value, but not one whose scope has ended" {
+  forever: Event = :loop([:exit(:continue, 2)])
+  audit([at(1, :create), forever], 1, can_end: false)
+  expect audit([at(1, :create), :end_scope(0), forever], 1, can_end: false) fails :outlived(0)
+}

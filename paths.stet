@@ -12,6 +12,18 @@ pub spec fn path(events: [Event], route: Route) -> [Step] {
   path(events[..events.size - 1], route.earlier()) + match events[events.size - 1] {
     :step(step) => [step]
     :fork(fork) => path(fork.arms[route.arm(fork)].events, route.inside())
+    :end_scope(_) | :loop(_) | :exit(_, _) => []
+  }
+}
+
+// These paths are only for events with no loop or exit. safety.stet has the paths of any tree.
+pub spec fn is_straight(events: [Event]) -> Bool {
+  every event in events {
+    match event {
+      :step(_) | :end_scope(_) => true
+      :fork(fork) => every arm in fork.arms { arm.rejoins and is_straight(arm.events) }
+      :loop(_) | :exit(_, _) => false
+    }
   }
 }
 

@@ -28,6 +28,9 @@ pub type Violation =
   | still_borrowed(name: Name, borrowed_at: Site)
   | leaked(Name)                                                            // Its declaration.
   | unbalanced(name: Name, branch: Site, given_up_in: Text, kept_in: Text)  // Its declaration.
+  // These two also have its declaration. The sites are a loop's ways out, or its `continue`.
+  | unbalanced_exits(name: Name, given_up_by: Site, kept_by: Site)
+  | missing_in_next_round(name: Name, continued_at: Site)
   | leaked_temporary(Site)
   | uncopyable_copied(Name)
   | unmarked(Name)
@@ -66,6 +69,11 @@ pub fn Violation.describe(self, locate: fn(Site) -> Text) -> Text {
     :leaked(name) => "{locate(name.site)}: '{name.text}' is never moved or released"
     :unbalanced(name, branch, given_up_in, kept_in) =>
       "{locate(branch)}: '{name.text}' is given up in arm '{given_up_in}' but not in '{kept_in}'"
+    :unbalanced_exits(name, given_up_by, kept_by) =>
+      "{locate(given_up_by)}: '{name.text}' is given up on this way out of the loop, "
+        + "but not on the one at {locate(kept_by)}"
+    :missing_in_next_round(name, continued_at) =>
+      "{locate(continued_at)}: '{name.text}' has been given up, so the next round is without it"
     :leaked_temporary(site) => "{locate(site)}: this temporary needs a name, to be released by"
     :uncopyable_copied(name) => "{locate(name.site)}: '{name.text}' can't be copied"
     :unmarked(name) => "{locate(name.site)}: '{name.text}' is consumed without a move or a copy"

@@ -150,9 +150,7 @@ proof fn fork_is_seen(
       holds_in(events + lane.events, value)
         == ledger.summary(lane.events, value, holds_in(events, value))
     }
-  } by {
-    ledger.summary_in_parts(events, lane.events, value, 0)
-  }
+  } by {}
 
   prove every value: Size {
     holds_in(later, value) == ledger.fork_summary(fork, value, holds_in(events, value))

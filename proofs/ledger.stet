@@ -1,5 +1,5 @@
-// Why one pass over the events can answer for every path. The code is proved to compute `summary`,
-// and the lemmas here tie that to the terms in paths.stet, by way of `replay`.
+// Why one pass over the events can answer for every path. Where there's no loop or exit, the code
+// computes `summary`, and the lemmas here tie that to the terms in paths.stet, by way of `replay`.
 
 part of ledger
 
@@ -34,6 +34,7 @@ pub spec fn summary(events: [Event], value: Int, holds: Int) -> Int {
   match events[events.size - 1] {
     :step(step) => stepped(step, value, before)
     :fork(fork) => fork_summary(fork, value, before)
+    :end_scope(_) | :loop(_) | :exit(_, _) => before
   }
 }
 
@@ -43,24 +44,6 @@ pub spec fn fork_summary(fork: Fork, value: Int, holds: Int) -> Int {
 
   first = summary(fork.arms[0].events, value, holds)
   if fork.arms.all(arm => summary(arm.events, value, holds) == first) { first } else { broken }
-}
-
-proof fn stays_broken(events: [Event], done: Int, value: Int, holds: Int) {
-  about summary(events[..done], value, holds)
-  claim if 0 <= done <= events.size and summary(events[..done], value, holds) < 0 {
-    summary(events, value, holds) < 0
-  }
-
-  if 0 <= done < events.size { stays_broken(events[..events.size - 1], done, value, holds) }
-}
-
-pub proof fn summary_in_parts(first: [Event], second: [Event], value: Int, holds: Int) {
-  claim summary(first + second, value, holds)
-    == summary(second, value, summary(first, value, holds))
-
-  if second.size > 0 {
-    summary_in_parts(first, second[..second.size - 1], value, holds)
-  }
 }
 
 proof fn replay_in_parts(first: [Step], second: [Step], value: Int, holds: Int) {
@@ -100,6 +83,7 @@ proof fn every_path_agrees(events: [Event], route: Route, value: Int, holds: Int
       every_path_agrees(arm, route.inside(), value, summary(earlier, value, holds))
       replay_in_parts(path(earlier, route.earlier()), path(arm, route.inside()), value, holds)
     }
+    :end_scope(_) | :loop(_) | :exit(_, _) => {}
   }
 }
 
@@ -142,6 +126,7 @@ spec fn last_steps(event: Event, route: Route) -> [Step] {
   match event {
     :step(step) => [step]
     :fork(fork) => path(fork.arms[route.arm(fork)].events, route.inside())
+    :end_scope(_) | :loop(_) | :exit(_, _) => []
   }
 }
 
@@ -191,17 +176,14 @@ spec fn can_undo(old_holds: [Size], old_earlier: Holds, holds: [Size], earlier: 
   }
 }
 
-spec fn is_effect(effect: Holds, events: [Event], holds: [Size]) -> Bool {
-  every value, before in holds {
-    overlaid(holds, effect, value) == summary(events, value, before)
-  }
-}
-
 pub spec fn stay_below(events: [Event], count: Int) -> Bool {
   every event in events {
     match event {
       :step(step) => step.value < count
+      :end_scope(value) => value < count
       :fork(fork) => every arm in fork.arms { stay_below(arm.events, count) }
+      :loop(body) => stay_below(body, count)
+      :exit(_, _) => true
     }
   }
 }

@@ -22,6 +22,8 @@ fn case_of(violation: Violation) -> Text {
     :still_borrowed(_, _) => "still borrowed"
     :leaked(_) => "leaked"
     :unbalanced(_, _, _, _) => "unbalanced"
+    :unbalanced_exits(_, _, _) => "unbalanced exits"
+    :missing_in_next_round(_, _) => "missing in the next round"
     :leaked_temporary(_) => "leaked temporary"
     :uncopyable_copied(_) => "uncopyable copied"
     :unmarked(_) => "unmarked"

@@ -1,0 +1,151 @@
+// What the ledger works out, for one value at a time.
+
+part of ledger
+
+// `head` and `exit` are the holds as the innermost loop began, and at its first `break` so far.
+pub spec data Track { holds: Int, head: Int?, exit: Int?, has_outlived: Bool }
+
+pub spec fn untouched() -> Track {
+  Track { holds: 0, head: none, exit: none, has_outlived: false }
+}
+
+pub spec fn Track.is_sound(self) -> Bool { @holds >= 0 and not @has_outlived }
+
+pub spec fn is_settled(end: Track, can_end: Bool) -> Bool {
+  end.is_sound() and (end.holds == 0 or not can_end)
+}
+
+spec fn Track.broken_unless(self, is_right: Bool) -> Track {
+  if is_right { self } else { Track { ..self, holds: broken } }
+}
+
+// A value that's broken stays so.
+pub spec fn Track.with_holds(self, holds: Int) -> Track {
+  if @holds < 0 { self } else { Track { ..self, holds } }
+}
+
+pub spec fn followed(events: [Event], value: Int, start: Track) -> Track {
+  claim if start.holds < 0 { result.holds < 0 }
+
+  if events.size == 0 { return start }
+  after(events[events.size - 1], value, followed(events[..events.size - 1], value, start))
+}
+
+pub spec fn after(event: Event, value: Int, track: Track) -> Track {
+  claim if track.holds < 0 { result.holds < 0 }
+
+  match event {
+    :step(step) => Track { ..track, holds: stepped(step, value, track.holds) }
+    :end_scope(ended) => Track {
+      ..track,
+      has_outlived: track.has_outlived or (ended == value and track.holds != 0),
+    }
+    :fork(fork) => after_fork(fork, value, track)
+    :loop(body) => after_loop(body, value, track)
+    :exit(way, _) => after_exit(way, track)
+  }
+}
+
+pub spec fn after_exit(way: Way, track: Track) -> Track {
+  if way is :return { return track.broken_unless(track.holds != 1) }
+  head = track.head else return track
+  if way is :continue { return track.broken_unless(track.holds == head) }
+  if track.exit is some(exit) { return track.broken_unless(track.holds == exit) }
+  Track { ..track, exit: track.holds }.broken_unless(head != 0 or track.holds == 0)
+}
+
+pub spec fn entering(track: Track) -> Track { Track { ..track, head: track.holds, exit: none } }
+
+pub spec fn leaving(outer: Track, inner: Track) -> Track {
+  Track { ..inner, head: outer.head, exit: outer.exit }.with_holds(inner.exit else outer.holds)
+}
+
+pub spec fn after_loop(body: [Event], value: Int, track: Track) -> Track {
+  claim if track.holds < 0 { result.holds < 0 }
+
+  leaving(track, followed(body, value, entering(track)))
+}
+
+// The track after the latest arm, and the holds of those that rejoin.
+pub spec data Forked { track: Track, common: Int? }
+
+pub spec fn Forked.with_arm(self, end: Track, rejoins: Bool) -> Forked {
+  if not rejoins { return Forked { ..self, track: end } }
+  common = @common else end.holds
+  Forked { track: end.broken_unless(end.holds == common), common }
+}
+
+pub spec fn Forked.joined(self) -> Track { @track.with_holds(@common else @track.holds) }
+
+pub spec fn forked(arms: [Lane], value: Int, start: Track) -> Forked {
+  claim if start.holds < 0 { result.track.holds < 0 }
+
+  if arms.size == 0 { return Forked { track: start, common: none } }
+  earlier = forked(arms[..arms.size - 1], value, start)
+  arm = arms[arms.size - 1]
+  earlier.with_arm(followed(arm.events, value, earlier.track.with_holds(start.holds)), arm.rejoins)
+}
+
+pub spec fn after_fork(fork: Fork, value: Int, track: Track) -> Track {
+  claim if track.holds < 0 { result.holds < 0 }
+
+  forked(fork.arms, value, track).joined()
+}
+
+proof fn stays_broken(events: [Event], done: Int, value: Int, start: Track) {
+  about followed(events[..done], value, start)
+  claim if 0 <= done <= events.size and followed(events[..done], value, start).holds < 0 {
+    followed(events, value, start).holds < 0
+  }
+
+  if 0 <= done < events.size { stays_broken(events[..events.size - 1], done, value, start) }
+}
+
+proof fn fork_stays_broken(arms: [Lane], done: Int, value: Int, start: Track) {
+  about forked(arms[..done], value, start)
+  claim if 0 <= done <= arms.size and forked(arms[..done], value, start).track.holds < 0 {
+    forked(arms, value, start).track.holds < 0
+  }
+
+  if 0 <= done < arms.size { fork_stays_broken(arms[..arms.size - 1], done, value, start) }
+}
+
+proof fn straight_is_summed_up(events: [Event], value: Int, start: Track) {
+  claim if is_straight(events) and start.holds >= broken {
+    followed(events, value, start).holds == summary(events, value, start.holds)
+  }
+}
+
+spec fn differs_from(other: Holds, holds: [Size]) -> Bool {
+  every value, count in other { value < holds.size and count != holds[value] }
+}
+
+spec fn Round.fits(self, holds: [Size]) -> Bool {
+  differs_from(@head, holds)
+    and if @first_break is some(first) {
+      differs_from(first.holds, holds) and every value, _ in first.since { value < holds.size }
+    }
+}
+
+spec fn Ledger.track(self, value: Size) -> Track {
+  Track {
+    holds: @holds.get(value) else 0,
+    head: if @round is some(round) { overlaid(@holds, round.head, value) } else { none },
+    exit: if @round is some(round) and round.first_break is some(first) {
+      overlaid(@holds, first.holds, value)
+    } else {
+      none
+    },
+    has_outlived: @outlived.has(value),
+  }
+}
+
+spec fn Ledger.has_only_new_holds(self, before: Ledger) -> Bool {
+  @holds.size == before.holds.size and every value in 0..@holds.size {
+    @track(value) == Track { ..before.track(value), holds: @holds[value] }
+  }
+}
+
+spec fn Ledger.is_broken_by(self, events: [Event], fault: Fault) -> Bool {
+  fault.value() < @holds.size and followed(events, fault.value(), @track(fault.value())).holds < 0
+}
