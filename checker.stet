@@ -224,6 +224,7 @@ fn Tracer.expr(edit self, expr: Expr) -> Kind {
     :call(call) => @call(call)
     :block(block) => @block(block)
     :branch(branch) => @branch(branch)
+    :loop(_) | :continue(_) | :break(_) | :return(_) => panic("these can't be verified yet")
   }
 }
 

@@ -4,7 +4,9 @@ import ./problems { Malformed }
 import ./proofs/erasure
 import ./proofs/hiding
 import ./temporaries
-import ./tree { Argument, Arm, Block, Branch, Call, Expr, Function, Statement }
+import ./tree {
+  Argument, Arm, Block, Branch, Call, Continue, Exit, Expr, Function, Loop, LoopVariable, Statement,
+}
 
 pub fn without_annotations(function: Function) -> Function fails Malformed {
   claim if succeeds {
@@ -44,7 +46,31 @@ fn bare_expr(expr: Expr) -> Expr {
       subject: bare_argument(branch.subject),
       arms: branch.arms.map(arm => Arm { label: arm.label, body: bare_block(arm.body) }),
     })
+    :loop(looped) => :loop(bare_loop(looped))
+    :continue(next) => :continue(bare_continue(next))
+    :break(exit) => :break(bare_exit(exit))
+    :return(exit) => :return(bare_exit(exit))
   }
+}
+
+fn bare_loop(looped: Loop) -> Loop {
+  claim result == erasure.bare_loop(looped)
+
+  variables =
+    looped.variables.map(given => LoopVariable { name: given.name, first: bare_expr(given.first) })
+  Loop { site: looped.site, variables, body: bare_block(looped.body) }
+}
+
+fn bare_continue(next: Continue) -> Continue {
+  claim result == erasure.bare_continue(next)
+
+  Continue { site: next.site, values: next.values.map(bare_expr) }
+}
+
+fn bare_exit(exit: Exit) -> Exit {
+  claim result == erasure.bare_exit(exit)
+
+  Exit { site: exit.site, value: bare_expr(exit.value) }
 }
 
 fn bare_argument(argument: Argument) -> Argument {

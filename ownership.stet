@@ -31,6 +31,10 @@ pub type Call = tree.Call
 pub type Argument = tree.Argument
 pub type Branch = tree.Branch
 pub type Arm = tree.Arm
+pub type Loop = tree.Loop
+pub type LoopVariable = tree.LoopVariable
+pub type Continue = tree.Continue
+pub type Exit = tree.Exit
 
 pub type Malformed = problems.Malformed
 pub type Conflict = problems.Conflict

@@ -3,7 +3,8 @@
 import scan
 import ./printer { keywords, word_bytes }
 import ./tree {
-  Argument, Arm, Block, Branch, Call, Expr, Function, Hiders, Kind, Name, Parameter, Statement,
+  Argument, Arm, Block, Branch, Call, Continue, Exit, Expr, Function, Hiders, Kind, Loop,
+  LoopVariable, Name, Parameter, Statement,
 }
 
 pub fn parse(text: Str, depth_limit: Size) -> Function {
@@ -112,6 +113,16 @@ fn parse_expr(edit input: scan.Scanner, room: Size) -> Expr {
     return :branch(parse_branch(edit input, site, room - 1))
   }
 
+  if input.eat_keyword("loop", word_bytes) { return parse_loop(edit input, site, room - 1) }
+  if input.eat_keyword("continue", word_bytes) { return parse_continue(edit input, site, room - 1) }
+  if input.eat_keyword("break", word_bytes) {
+    return :break(parse_exit(edit input, site, room - 1))
+  }
+
+  if input.eat_keyword("return", word_bytes) {
+    return :return(parse_exit(edit input, site, room - 1))
+  }
+
   name = parse_name(edit input)
   if input.eat_token("(") { :call(parse_call(edit input, name, room - 1)) } else { :variable(name) }
 }
@@ -150,4 +161,27 @@ fn parse_branch(edit input: scan.Scanner, site: Size, room: Size) -> Branch {
   }
 
   Branch { site, subject, arms }
+}
+
+fn parse_loop(edit input: scan.Scanner, site: Size, room: Size) -> Expr {
+  var variables = List<LoopVariable>()
+  input.expect_token("(")
+  while has_next_item(edit input, variables.size, ")") {
+    name = parse_name(edit input)
+    input.expect_token("=")
+    variables.push(LoopVariable { name, first: parse_expr(edit input, room) })
+  }
+
+  :loop(Loop { site, variables, body: parse_block(edit input, room) })
+}
+
+fn parse_continue(edit input: scan.Scanner, site: Size, room: Size) -> Expr {
+  var values = List<Expr>()
+  input.expect_token("(")
+  while has_next_item(edit input, values.size, ")") { values.push(parse_expr(edit input, room)) }
+  :continue(Continue { site, values })
+}
+
+fn parse_exit(edit input: scan.Scanner, site: Size, room: Size) -> Exit {
+  Exit { site, value: parse_expr(edit input, room) }
 }

@@ -1,9 +1,12 @@
 // Writes a tree in the notation that README.md describes.
 
-import ./tree { Argument, Block, Branch, Call, Expr, Function, Kind, Name, Parameter }
+import ./tree { Argument, Block, Branch, Call, Expr, Function, Kind, Loop, Name, Parameter }
 
 pub const word_bytes = ascii_set_where(c => c is 'a'..='z' | 'A'..='Z' | '0'..='9' | '_')
-pub const keywords: List<Text> = ["as", "copy", "fn", "let", "match", "move", "release"]
+
+pub const keywords: List<Text> = [
+  "as", "break", "continue", "copy", "fn", "let", "loop", "match", "move", "release", "return",
+]
 
 // Deeper lines are indented no further. Otherwise the text of a long else-if chain would grow with
 // the square of its length.
@@ -36,7 +39,7 @@ fn spelled(name: Str) -> Text {
 fn Printer.new_line(edit self) { @out.add("\n{"  ".repeat(min(@depth, deepest_indent))}") }
 
 fn Printer.block(edit self, block: Block) {
-  if block.statements.is_empty() and block.result is not :block(_) | :branch(_) {
+  if block.statements.is_empty() and block.result is not :block(_) | :branch(_) | :loop(_) {
     @out.add("\{ ")
     @expr(block.result)
     @out.add(" }")
@@ -74,6 +77,10 @@ fn Printer.expr(edit self, expr: Expr) {
     :call(call) => @call(call)
     :block(block) => @block(block)
     :branch(branch) => @branch(branch)
+    :loop(looped) => @looped(looped)
+    :continue(next) => @next_round(next.values)
+    :break(exit) => @exit("break ", exit.value)
+    :return(exit) => @exit("return ", exit.value)
   }
 }
 
@@ -115,4 +122,31 @@ fn Printer.branch(edit self, branch: Branch) {
   @depth -= 1
   @new_line()
   @out.add("}")
+}
+
+fn Printer.looped(edit self, looped: Loop) {
+  @out.add("loop (")
+  for index, variable in looped.variables {
+    if index > 0 { @out.add(", ") }
+    @out.add("{spelled(variable.name.text)} = ")
+    @expr(variable.first)
+  }
+
+  @out.add(") ")
+  @block(looped.body)
+}
+
+fn Printer.next_round(edit self, values: [Expr]) {
+  @out.add("continue(")
+  for index, value in values {
+    if index > 0 { @out.add(", ") }
+    @expr(value)
+  }
+
+  @out.add(")")
+}
+
+fn Printer.exit(edit self, keyword: Str, value: Expr) {
+  @out.add(keyword)
+  @expr(value)
 }

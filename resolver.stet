@@ -123,6 +123,7 @@ fn Resolver.expr(edit self, expr: Expr, stack: Stack) -> (Node, Kind) {
       (:block(body), kind)
     }
     :branch(branch) => @branch(branch, stack)
+    :loop(_) | :continue(_) | :break(_) | :return(_) => panic("these can't be placed yet")
   }
 }
 

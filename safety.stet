@@ -78,6 +78,7 @@ pub spec fn run_expr(expr: Expr, run: Run) -> (Run, Kind) fails Harm {
     :block(block) => run_block(block, run)
     :call(call) => (run_call(call, run), call.kind)
     :branch(branch) => run_branch(branch, run)
+    :loop(_) | :continue(_) | :break(_) | :return(_) => fail :meaningless
   }
 }
 

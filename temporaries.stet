@@ -3,7 +3,7 @@
 
 import ./problems { Malformed }
 import ./proofs/hiding
-import ./tree { Argument, Block, Branch, Call, Expr, Function }
+import ./tree { Argument, Block, Branch, Call, Expr, Function, Loop }
 
 // The names that mean a temporary at this point in the tree.
 type Search { names: Set<Text> = Set() }
@@ -52,7 +52,46 @@ fn Search.expr(edit self, expr: Expr) fails Malformed {
     :block(block) => @block(block)
     :call(call) => @call(call)
     :branch(branch) => @branch(branch)
+    :loop(looped) => @looped(looped)
+    :continue(next) => @values(next.values)
+    :break(exit) | :return(exit) => @expr(exit.value)
   }
+}
+
+fn Search.values(edit self, values: [Expr]) fails Malformed {
+  claim if succeeds { @is_like(old self) }
+  claim succeeds == every text: Text { not hiding.values_use(values, text, (old @names).has(text)) }
+
+  for value in values {
+    invariant @is_like(old self)
+
+    @expr(value)
+  }
+}
+
+fn Search.looped(edit self, looped: Loop) fails Malformed {
+  claim if succeeds { @is_like(old self) }
+  claim succeeds == every text: Text { not hiding.loop_uses(looped, text, (old @names).has(text)) }
+
+  for variable in looped.variables {
+    invariant @is_like(old self)
+
+    @expr(variable.first)
+  }
+
+  var hidden = List<Text>()
+  for done, variable in looped.variables {
+    invariant every text: Text {
+      is_bound = hiding.declares(looped.variables[..done], text)
+      @names.has(text) == ((old @names).has(text) and not is_bound)
+        and hidden.has(text) == ((old @names).has(text) and is_bound)
+    }
+
+    if @names.swap_remove(variable.name.text) { hidden.push(variable.name.text) }
+  }
+
+  @block(looped.body)
+  @names.extend(hidden)
 }
 
 fn Search.call(edit self, call: Call) fails Malformed {

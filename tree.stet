@@ -35,6 +35,11 @@ pub type Expr =
   | call(Call)
   | block(Block)
   | branch(Branch)
+  | loop(Loop)
+  // The last three are exits, which never yield a value where they stand.
+  | continue(Continue)
+  | break(Exit)   // Ends the innermost loop with the value.
+  | return(Exit)  // Ends the function with the value.
 
 // The arguments are evaluated from left to right, and then the operation runs and returns a new
 // value of this kind. A constant is a call with no arguments.
@@ -57,6 +62,17 @@ pub data Branch { site: Site, subject: Argument, arms: List<Arm> }
 
 pub data Arm { label: Text, body: Block }
 
+// The variables' first values are consumed from left to right, and then the body runs, which alone
+// can see them. Its result ends the loop, as a `break` would.
+pub data Loop { site: Site, variables: List<LoopVariable> = [], body: Block }
+
+pub data LoopVariable { name: Name, first: Expr }
+
+// Consumes a value for each variable of the innermost loop, and starts its next round.
+pub data Continue { site: Site, values: List<Expr> = [] }
+
+pub data Exit { site: Site, value: Expr }
+
 // Where the expression's value comes from.
 pub fn Expr.site(self) -> Site {
   match self {
@@ -64,5 +80,8 @@ pub fn Expr.site(self) -> Site {
     :call(call) => call.operation.site
     :block(block) => block.result.site()
     :branch(branch) => branch.site
+    :loop(looped) => looped.site
+    :continue(next) => next.site
+    :break(exit) | :return(exit) => exit.site
   }
 }

@@ -27,6 +27,10 @@ pub spec fn in_expr(expr: Expr, variables: [Variable]) -> Bool {
     :block(block) => in_block(block, variables)
     :call(call) => every argument in call.arguments { in_argument(argument, variables) }
     :branch(branch) => in_branch(branch, variables)
+    :loop(looped) => in_block(looped.body, variables)
+      and every variable in looped.variables { in_expr(variable.first, variables) }
+    :continue(next) => every value in next.values { in_expr(value, variables) }
+    :break(exit) | :return(exit) => in_expr(exit.value, variables)
   }
 }
 
@@ -94,6 +98,21 @@ proof fn none_in_expr(expr: Expr, text: Text, is_temporary: Bool, variables: [Va
         none_in_block(arm.body, text, in_arms, variables)
       }
     }
+    :loop(looped) => {
+      in_body = is_temporary and not hiding.declares(looped.variables, text)
+      none_in_block(looped.body, text, in_body, variables)
+      prove every variable in looped.variables {
+        not hiding.expr_uses(variable.first, text, is_temporary)
+      } by {
+        none_in_expr(variable.first, text, is_temporary, variables)
+      }
+    }
+    :continue(next) => {
+      prove every value in next.values { not hiding.expr_uses(value, text, is_temporary) } by {
+        none_in_expr(value, text, is_temporary, variables)
+      }
+    }
+    :break(exit) | :return(exit) => none_in_expr(exit.value, text, is_temporary, variables)
   }
 }
 

@@ -3,7 +3,9 @@
 
 import ../resolver { Body, Node, Operand, Use }
 import ../scope { Variable }
-import ../tree { Argument, Arm, Block, Branch, Call, Expr, Name, Statement }
+import ../tree {
+  Argument, Arm, Block, Branch, Call, Continue, Exit, Expr, Loop, LoopVariable, Name, Statement,
+}
 
 pub spec fn bare_block(block: Block) -> Block {
   Block { statements: bare_statements(block.statements), result: bare_expr(block.result) }
@@ -26,8 +28,30 @@ pub spec fn bare_expr(expr: Expr) -> Expr {
     :call(call) => :call(bare_call(call))
     :block(block) => :block(bare_block(block))
     :branch(branch) => :branch(bare_branch(branch))
+    :loop(looped) => :loop(bare_loop(looped))
+    :continue(next) => :continue(bare_continue(next))
+    :break(exit) => :break(bare_exit(exit))
+    :return(exit) => :return(bare_exit(exit))
   }
 }
+
+pub spec fn bare_loop(looped: Loop) -> Loop {
+  Loop {
+    site: looped.site,
+    variables: looped.variables.map(variable => bare_variable(variable)),
+    body: bare_block(looped.body),
+  }
+}
+
+pub spec fn bare_variable(variable: LoopVariable) -> LoopVariable {
+  LoopVariable { ..variable, first: bare_expr(variable.first) }
+}
+
+pub spec fn bare_continue(next: Continue) -> Continue {
+  Continue { ..next, values: next.values.map(value => bare_expr(value)) }
+}
+
+pub spec fn bare_exit(exit: Exit) -> Exit { Exit { ..exit, value: bare_expr(exit.value) } }
 
 pub spec fn bare_call(call: Call) -> Call {
   Call { ..call, arguments: call.arguments.map(argument => bare_argument(argument)), releases: [] }

@@ -4,7 +4,7 @@
 // The terms follow one spelling at a time, and `is_temporary` says whether that spelling means a
 // temporary as the part begins.
 
-import ../tree { Argument, Block, Branch, Expr, Function, Statement }
+import ../tree { Argument, Block, Branch, Expr, Function, Loop, LoopVariable, Statement }
 
 pub spec fn uses_no_temporary(function: Function) -> Bool {
   every text: Text { not block_uses(function.body, text, false) }
@@ -28,7 +28,23 @@ pub spec fn expr_uses(expr: Expr, text: Text, is_temporary: Bool) -> Bool {
     :block(block) => block_uses(block, text, is_temporary)
     :call(call) => arguments_use(call.arguments, text, is_temporary)
     :branch(branch) => branch_uses(branch, text, is_temporary)
+    :loop(looped) => loop_uses(looped, text, is_temporary)
+    :continue(next) => values_use(next.values, text, is_temporary)
+    :break(exit) | :return(exit) => expr_uses(exit.value, text, is_temporary)
   }
+}
+
+pub spec fn values_use(values: [Expr], text: Text, is_temporary: Bool) -> Bool {
+  any value in values { expr_uses(value, text, is_temporary) }
+}
+
+pub spec fn loop_uses(looped: Loop, text: Text, is_temporary: Bool) -> Bool {
+  block_uses(looped.body, text, is_temporary and not declares(looped.variables, text))
+    or any variable in looped.variables { expr_uses(variable.first, text, is_temporary) }
+}
+
+pub spec fn declares(variables: [LoopVariable], text: Text) -> Bool {
+  any variable in variables { variable.name.text == text }
 }
 
 pub spec fn arguments_use(arguments: [Argument], text: Text, is_temporary: Bool) -> Bool {

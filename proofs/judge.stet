@@ -70,6 +70,7 @@ pub spec fn judge_expr(expr: Expr, slots: [Slot]?) -> Yield? {
     :block(block) => judge_block(block, slots)
     :call(call) => judge_call(call, slots)
     :branch(branch) => judge_branch(branch, slots)
+    :loop(_) | :continue(_) | :break(_) | :return(_) => none
   }
 }
 
@@ -221,6 +222,7 @@ proof fn expr_is_safe(expr: Expr, slots: [Slot], run: Run) {
     :block(block) => block_is_safe(block, slots, run)
     :call(call) => call_is_safe(call, slots, run)
     :branch(branch) => branch_is_safe(branch, slots, run)
+    :loop(_) | :continue(_) | :break(_) | :return(_) => {}
   }
 }
 

@@ -28,6 +28,27 @@ test "a temporary may share its name with a variable that's used elsewhere" {
     == `fn() { g(&f() as t1, { let t = h(); move t }) [release t1] }`
 }
 
+fn stripped(text: Str) -> Text {
+  bare = without_annotations(parse(text)) catch e { return "{e}" }
+  format(bare).lines().map(line => line.trim()).join(" ")
+}
+
+test "loops and exits lose their annotations, and a loop's variable may hide a temporary" {
+  expect stripped(`fn(x) { loop (x = copy x) { release x^1; break return continue(move x) } }`)
+    == `fn(x) { loop (x = x) { break return continue(x) } }`
+  expect stripped(`fn() { g(&f() as t, loop (t = h()) { move t }) [release t] }`)
+    == `fn() { g(&f(), loop (t = h()) { t }) }`
+
+  inside = each(
+    `loop (t = h(), u = copy t) { move t }`,
+    `loop () { continue(copy t) }`,
+    `loop () { break copy t }`,
+    `h(loop (t = h()) { move t }, return copy t)`,
+  )
+
+  expect stripped("fn() \{ g(&f() as t, {inside}) }").contains("'t' is a temporary")
+}
+
 data Declaration { name: Name, is_temporary: Bool = false }
 
 // What each use of a variable means, by its site, in the order of the tree. A release isn't a use.
@@ -63,6 +84,13 @@ fn Meanings.expr(edit self, expr: Expr) {
       @argument(branch.subject)
       for arm in branch.arms { @block(arm.body) }
     }
+    :loop(looped) => {
+      for variable in looped.variables { @expr(variable.first) }
+      for variable in looped.variables { @open.push(Declaration { name: variable.name }) }
+      @block(looped.body)
+    }
+    :continue(next) => for value in next.values { @expr(value) }
+    :break(exit) | :return(exit) => @expr(exit.value)
   }
 
   @open.truncate(outer)

@@ -188,6 +188,7 @@ fn Machine.expr(edit self, expr: Expr) -> Size {
       @arms.push(ArmRun { branch: branch.site, label, held_before, held_after: @held() })
       chosen
     }
+    :loop(_) | :continue(_) | :break(_) | :return(_) => panic("these aren't modeled yet")
   }
 
   @end_variables(outer)
@@ -227,6 +228,9 @@ fn made_at(expr: Expr) -> Site {
     :call(call) => call.operation.site
     :block(block) => made_at(block.result)
     :branch(branch) => branch.site
+    :loop(looped) => looped.site
+    :continue(next) => next.site
+    :break(exit) | :return(exit) => exit.site
   }
 }
 

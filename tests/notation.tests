@@ -1,6 +1,6 @@
 import ownership {
-  Argument, Arm, Block, Branch, Call, Expr, Function, Name, Parameter, ParseError, Statement,
-  format, parse, place,
+  Argument, Arm, Block, Branch, Call, Continue, Exit, Expr, Function, Loop, LoopVariable, Name,
+  Parameter, ParseError, Statement, format, parse, place,
 }
 import ./random_trees { random_function }
 
@@ -25,6 +25,30 @@ test "what's read is written back the same" {
     }
     `
   expect format(parse(text)) == text
+}
+
+test "loops and exits are written back the same" {
+  text = `
+    fn(x, 'loop') {
+      loop (a = move x, 'return' = 'break'()) {
+        match &a {
+          'continue' => { continue(f(move a), move 'return') }
+          done => { break move a }
+          stuck => {
+            loop () { continue() }
+          }
+          failed => { return { move 'loop' } }
+        }
+      }
+    }
+    `
+  expect format(parse(text)) == text
+}
+
+test "the words of loops and exits are reserved" {
+  word = each("loop", "continue", "break", "return")
+  expect complaint("fn({word}) \{ f() }") == "3: expected a name"
+  expect complaint("fn({word}s) \{ {word}_(&{word}s) }") == "accepted"
 }
 
 test "sites are byte offsets, and comments are skipped" {
@@ -84,6 +108,17 @@ fn unsited_expr(expr: Expr) -> Expr {
       subject: unsited_argument(branch.subject),
       arms: branch.arms.map(arm => Arm { ..arm, body: unsited_block(arm.body) }),
     })
+    :loop(looped) => :loop(Loop {
+      site: 0,
+      variables: looped.variables.map(variable => LoopVariable {
+        name: unsited_name(variable.name),
+        first: unsited_expr(variable.first),
+      }),
+      body: unsited_block(looped.body),
+    })
+    :continue(next) => :continue(Continue { site: 0, values: next.values.map(unsited_expr) })
+    :break(exit) => :break(Exit { site: 0, value: unsited_expr(exit.value) })
+    :return(exit) => :return(Exit { site: 0, value: unsited_expr(exit.value) })
   }
 }
 
@@ -120,6 +155,13 @@ expect complaint(`fn(a) { release a^0; f() }`) == "18: expected how many variabl
 expect complaint(`fn(a) { release a^b; f() }`) == "18: expected how many variables hide this one"
 expect parse(`fn(a) { move a^1 }`) fails ParseError { offset: 14, .. }
 expect parse(`fn() { a } b`) fails ParseError { offset: 11, .. }
+
+expect complaint(`fn() { break return continue(a) }`, 3)
+  == "29: expressions are nested deeper than depth_limit"
+
+expect complaint(`fn() { loop () { loop (a = a) { a } } }`, 2)
+  == "27: expressions are nested deeper than depth_limit"
+
 expect complaint(`fn() { f(g(a)) }`, 3) == "accepted"
 expect complaint(`fn() { f(g(a)) }`, 2) == "11: expressions are nested deeper than depth_limit"
 
