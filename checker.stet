@@ -8,19 +8,22 @@
 
 part proofs/checker
 
+import ./exits { Exits }
 import ./ledger { Action, Event, Fault, Fork, Lane, Step }
 import ./problems { Malformed, Violation }
 import ./proofs/judge
 import ./safety { Slot }
 import ./scope { Scope, Variable, kind_of_branch }
 import ./tree {
-  Argument, Arm, Block, Branch, Call, Expr, Function, Hiders, Kind, Name, Parameter, Site,
+  Argument, Block, Branch, Call, Continue, Exit, Expr, Function, Hiders, Kind, Loop, LoopVariable,
+  Name, Parameter, Site,
 }
 
 type Tracer {
   scope: Scope,
+  exits: Exits = Exits(),
   events: List<Event> = [],
-  // Inside an arm, `events` has only the arm's own. These are the ones that lead up to it.
+  // Inside an arm or a loop, `events` has only its own. These are the ones that lead up to it.
   past: ProofOnly<List<Event>> = proof_only([]),
 }
   claim spares_from(@past + @events, @scope.variables.size)
@@ -32,8 +35,8 @@ pub fn verify(function: Function) fails Malformed | Violation {
   claim succeeds == judge.is_accepted(function)
 
   var tracer = Tracer { scope: Scope(function.parameters) }
-  tracer.function(function)
-  ledger.audit(tracer.events, tracer.scope.variables.size) catch fault {
+  can_end = tracer.function(function)
+  ledger.audit(tracer.events, tracer.scope.variables.size, can_end) catch fault {
     fail explain(fault, tracer.scope)
   }
 }
@@ -81,7 +84,8 @@ fn Tracer.record(edit self, action: Action, variable: Size, site: Site) {
 }
 
 // A borrowed parameter is on loan for the whole body, and it's the caller who gives it up.
-fn Tracer.function(edit self, function: Function) {
+// Returns whether any path gets to the end of the body.
+fn Tracer.function(edit self, function: Function) -> Bool {
   proved require @scope.holds_just(function.parameters) and @past.size == 0 and @events.size == 0
   claim @past.size == 0 or fails
   claim if scope.have_distinct_names(function.parameters) {
@@ -95,7 +99,8 @@ fn Tracer.function(edit self, function: Function) {
   }
 
   proof entry_is_seen(@past + @events, @scope, parameters)
-  _ = @block(function.body)
+  kind = @block(function.body) else return false
+  @exits.add_return(kind, function.body.result.site())
   spec finished = self
   proof exit_is_seen(@past + @events, @scope.stack(), @scope.variables, parameters)
   for variable, parameter in function.parameters {
@@ -112,9 +117,12 @@ fn Tracer.function(edit self, function: Function) {
       @record(:give_up, variable, parameter.name.site)
     }
   }
+
+  true
 }
 
-fn Tracer.block(edit self, block: Block) -> Kind {
+// This and `expr` return none for what never yields.
+fn Tracer.block(edit self, block: Block) -> Kind? {
   claim if succeeds { @is_back_in(old self) }
   claim judge.judge_block(block, (old self).slots())
     == if succeeds { @yielding(result) } else { none }
@@ -133,19 +141,25 @@ fn Tracer.block(edit self, block: Block) -> Kind {
   }
 
   kind = @expr(block.result)
-  @leave(mark)
+  @leave(mark, kind)
   kind
 }
 
-fn Tracer.leave(edit self, mark: Size) {
+// An exit is checked where it stands, and an endless loop may hold its values forever. So only a
+// scope that yields has to have given up all of its own.
+fn Tracer.leave(edit self, mark: Size, kind: Kind?) {
   proved require mark <= @scope.stack().size
   claim @scope.stack() == (old self).scope.stack()[..mark]
   claim @scope.variables == old @scope.variables and @past == old @past
-  claim every kind: Kind {
-    @yielding(kind) == judge.judge_exit((old self).yielding(kind), mark)
-  }
+  claim @yielding(kind) == judge.judge_exit((old self).yielding(kind), mark)
 
-  @scope.leave(mark)
+  ended = @scope.leave(mark)
+  if kind is none { return }
+  for variable in ended { @events.push(:end_scope(variable)) }
+}
+
+inline fn Tracer.value(edit self, expr: Expr) -> Kind {
+  @expr(expr) else fail Malformed.no_value(expr.site())
 }
 
 fn Tracer.bind(edit self, name: Name, value: Expr) -> Size {
@@ -156,7 +170,10 @@ fn Tracer.bind(edit self, name: Name, value: Expr) -> Size {
   claim judge.judge_binding(name, value, (old self).slots())
     == if succeeds { @slots() } else { none }
 
-  kind = @expr(value)
+  @declare(name, @value(value))
+}
+
+fn Tracer.declare(edit self, name: Name, kind: Kind) -> Size {
   proof declaring_is_seen(
     @past + @events,
     @scope.stack(),
@@ -204,7 +221,7 @@ fn Tracer.release_hidden(edit self, name: Name, hiders: Hiders) {
   @record(:give_up, variable, name.site)
 }
 
-fn Tracer.expr(edit self, expr: Expr) -> Kind {
+fn Tracer.expr(edit self, expr: Expr) -> Kind? {
   claim if succeeds { @is_back_in(old self) }
   claim judge.judge_expr(expr, (old self).slots())
     == if succeeds { @yielding(result) } else { none }
@@ -224,7 +241,19 @@ fn Tracer.expr(edit self, expr: Expr) -> Kind {
     :call(call) => @call(call)
     :block(block) => @block(block)
     :branch(branch) => @branch(branch)
-    :loop(_) | :continue(_) | :break(_) | :return(_) => panic("these can't be verified yet")
+    :loop(looped) => @looped(looped)
+    :continue(next) => {
+      @next_round(next)
+      none
+    }
+    :break(exit) => {
+      @leave_loop(@value(exit.value), exit.site)
+      none
+    }
+    :return(exit) => {
+      @leave_function(@value(exit.value), exit.site)
+      none
+    }
   }
 }
 
@@ -234,6 +263,7 @@ fn Tracer.call(edit self, call: Call) -> Kind {
     == if succeeds { @yielding(result) } else { none }
 
   mark = @scope.enter()
+  outer = @exits.seal()
   var loans = List<Loan>()
   for done, argument in call.arguments {
     invariant @is_inside(old self) and every loan in loans { @scope.stack().has(loan.variable) }
@@ -264,7 +294,8 @@ fn Tracer.call(edit self, call: Call) -> Kind {
     _ = @give_up(name)
   }
 
-  @leave(mark)
+  @exits = outer
+  @leave(mark, call.kind)
   call.kind
 }
 
@@ -279,11 +310,11 @@ fn Tracer.argument(edit self, argument: Argument) -> Loan? {
     :borrow(:variable(name)) => Loan { variable: @find(name), site: name.site }
     :borrow_as(value, name) => Loan { variable: @bind(name, value), site: name.site }
     :borrow(value) => {
-      if @expr(value) is not :plain { fail Violation.leaked_temporary(value.site()) }
+      if @value(value) is not :plain { fail Violation.leaked_temporary(value.site()) }
       return none
     }
     :consume(value) => {
-      _ = @expr(value)
+      _ = @value(value)
       return none
     }
   }
@@ -292,7 +323,7 @@ fn Tracer.argument(edit self, argument: Argument) -> Loan? {
   loan
 }
 
-fn Tracer.branch(edit self, branch: Branch) -> Kind {
+fn Tracer.branch(edit self, branch: Branch) -> Kind? {
   claim if succeeds { @is_back_in(old self) }
   claim judge.judge_branch(branch, (old self).slots())
     == if succeeds { @yielding(result) } else { none }
@@ -301,14 +332,12 @@ fn Tracer.branch(edit self, branch: Branch) -> Kind {
   if @argument(branch.subject) is some(loan) { @record(:end_loan, loan.variable, loan.site) }
   prove @slots() == judge.judge_return(judge.judge_argument(branch.subject, (old self).slots()))
 
-  kind = if branch.arms is [only] { @block(only.body) } else { @fork(branch) }
-  @leave(mark)
+  kind = @fork(branch)
+  @leave(mark, kind)
   kind
 }
 
-// A lone arm doesn't come here, since the ledger goes over an arm's effect once for each fork
-// around it, and only a second arm would make the tree grow to match.
-fn Tracer.fork(edit self, branch: Branch) -> Kind {
+fn Tracer.fork(edit self, branch: Branch) -> Kind? {
   claim if succeeds { @is_back_in(old self) }
   claim judge.judge_arms(branch.arms, (old self).slots())
     == if succeeds { @yielding(result) } else { none }
@@ -328,12 +357,17 @@ fn Tracer.fork(edit self, branch: Branch) -> Kind {
         == yielded(seen(@past + lane.events, @scope.stack(), old @scope.variables), kinds[at])
     }
 
-    kinds.push(@block(arm.body))
+    ending = @block(arm.body)
+    if ending is some(kind) { kinds.push(kind) }
     proof growth_is_unseen(@past + @events, @scope.stack(), old @scope.variables, @scope.variables)
-    arms.push(Lane { label: arm.label, events: replace(edit @events, []) })
+    arms.push(Lane {
+      label: arm.label,
+      events: replace(edit @events, []),
+      rejoins: ending is not none,
+    })
   }
 
-  kind = kind_of_branch(kinds, branch.site)
+  kind = kind_of_branch(branch, kinds)
   spec fork = Fork { site: branch.site, arms }
   proof fork_is_seen(@past, fork, @scope.stack(), old @scope.variables, @scope.variables.size)
   proof growth_is_unseen(
@@ -347,4 +381,45 @@ fn Tracer.fork(edit self, branch: Branch) -> Kind {
   @events.push(:fork(Fork { site: branch.site, arms }))
   prove @past + @events == (old @past + old @events) + [:fork(fork)]
   kind
+}
+
+fn Tracer.looped(edit self, looped: Loop) -> Kind? {
+  exits.refuse_repeats(looped.variables)
+  kinds = @first_values(looped.variables)
+  before = replace(edit @events, [])
+  outer = @exits.enter_loop(kinds)
+  mark = @scope.enter()
+  for at, variable in looped.variables { _ = @declare(variable.name, kinds[at]) }
+  if @block(looped.body) is some(kind) { @leave_loop(kind, looped.body.result.site()) }
+  @leave(mark, none)
+  body = replace(edit @events, before)
+  @events.push(:loop(body))
+  @exits.leave_loop(outer)
+}
+
+fn Tracer.first_values(edit self, variables: [LoopVariable]) -> List<Kind> {
+  outer = @exits.seal()
+  var kinds = List<Kind>()
+  for variable in variables { kinds.push(@value(variable.first)) }
+  @exits = outer
+  kinds
+}
+
+fn Tracer.next_round(edit self, next: Continue) {
+  outer = @exits.seal()
+  var kinds = List<Kind>()
+  for value in next.values { kinds.push(@value(value)) }
+  @exits = outer
+  @exits.check_continue(kinds, next.site)
+  @events.push(:exit(:continue, next.site))
+}
+
+fn Tracer.leave_loop(edit self, kind: Kind, site: Site) {
+  @exits.add_break(kind, site)
+  @events.push(:exit(:break, site))
+}
+
+fn Tracer.leave_function(edit self, kind: Kind, site: Site) {
+  @exits.add_return(kind, site)
+  @events.push(:exit(:return, site))
 }

@@ -1,7 +1,7 @@
 // What can be wrong with a tree. Each type has a `describe`, whose closure puts a site into the
 // caller's own words, such as a line and a column.
 
-import ./tree { Hiders, Name, Site }
+import ./tree { Hiders, Kind, Name, Site }
 
 // The tree can't be worked on at all.
 pub type Malformed =
@@ -12,6 +12,13 @@ pub type Malformed =
   | temporary_used(Name)     // Only `without_annotations` minds, as it drops the temporary's name.
   | no_arms(branch: Site)
   | mixed_arms(branch: Site)  // Its result would need a release on some paths and not on others.
+  | mixed_results(Site)       // The same, for a loop or a function. It's the first that differs.
+  | duplicate_loop_variable(Name)
+  | outside_loop(exit: Site)
+  | jumps_out(exit: Site)  // Of a call's arguments, or the values of a loop or a `continue`.
+  | no_value(Site)         // It never yields, and its value is needed.
+  | wrong_count(continued_at: Site, wanted: Size, given: Size)
+  | wrong_kind(continued_at: Site, index: Size, wanted: Kind, given: Kind)
 
 // An uncopyable value is consumed while it's still needed. `needed_at` is its next use on some
 // path, which may be a loan that's still open, or else the declaration of a parameter that's only
@@ -47,6 +54,18 @@ pub fn Malformed.describe(self, locate: fn(Site) -> Text) -> Text {
       + "so it needs a 'let' to be used without annotations"
     :no_arms(branch) => "{locate(branch)}: this branch has no arms"
     :mixed_arms(branch) => "{locate(branch)}: one arm's result is plain, and another's is owned"
+    :mixed_results(site) =>
+      "{locate(site)}: of this result and an earlier one, " + "one is plain and the other is owned"
+    :duplicate_loop_variable(name) =>
+      "{locate(name.site)}: two of this loop's variables are called '{name.text}'"
+    :outside_loop(exit) => "{locate(exit)}: this exit isn't inside a loop"
+    :jumps_out(exit) => "{locate(exit)}: this exit would jump out of a call's arguments, "
+      + "or the values of a 'loop' or a 'continue'"
+    :no_value(site) => "{locate(site)}: a value is needed here, but this never yields one"
+    :wrong_count(site, wanted, given) =>
+      "{locate(site)}: this needs {wanted.with_noun("value", "values")}, but has {given}"
+    :wrong_kind(site, index, wanted, given) =>
+      "{locate(site)}: value {Int(index) + 1} is {given.name}, but its variable is {wanted.name}"
   }
 }
 

@@ -184,5 +184,8 @@ fn Resolver.branch(edit self, branch: Branch, stack: Stack) -> (Node, Kind) {
     kinds.push(kind)
   }
 
-  (:branch(branch.site, subject, arms), kind_of_branch(kinds, branch.site))
+  (
+    :branch(branch.site, subject, arms),
+    kind_of_branch(branch, kinds) else panic("every arm yields"),
+  )
 }

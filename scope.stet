@@ -3,7 +3,7 @@
 
 import ./namesakes { Namesakes }
 import ./problems { Malformed }
-import ./tree { Hiders, Kind, Name, Parameter, Site }
+import ./tree { Branch, Hiders, Kind, Name, Parameter, Site }
 
 pub data Variable { name: Name, kind: Kind, is_temporary: ProofOnly<Bool> = proof_only(false) }
 
@@ -117,9 +117,10 @@ pub fn Scope.enter(self) -> Size {
   @open.size
 }
 
-// Ends the variables that were declared since the mark.
-pub fn Scope.leave(edit self, mark: Size) {
+// Ends the variables that were declared since the mark, and returns them.
+pub fn Scope.leave(edit self, mark: Size) -> ignorable List<Size> {
   require mark <= @open.size
+  claim result == (old self).stack()[mark..]
   claim @stack() == (old self).stack()[..mark] and @variables == old @variables
 
   spec stack = @stack()
@@ -129,17 +130,27 @@ pub fn Scope.leave(edit self, mark: Size) {
 
     @names.close(@variables[variable].name.text)
   }
+
+  ended
 }
 
-// A branch's result may have come from any arm, so it's uncopyable if any arm's is.
-pub fn kind_of_branch(arms: [Kind], site: Site) -> Kind fails Malformed {
-  claim succeeds == (arms.size > 0 and every arm in arms { (arm is :plain) == (arms[0] is :plain) })
-  claim if succeeds {
-    arms.has(result) and (result is :uncopyable) == arms.has(:uncopyable)
-  }
+pub spec fn can_mix(kinds: [Kind]) -> Bool {
+  every kind in kinds { (kind is :plain) == (kinds[0] is :plain) }
+}
 
-  if arms.is_empty() { fail :no_arms(site) }
-  if arms.all(kind => kind is :plain) { return :plain }
-  if arms.has(:plain) { fail :mixed_arms(site) }
-  if arms.has(:uncopyable) { :uncopyable } else { :copyable }
+pub spec fn strictest(kinds: [Kind]) -> Kind? {
+  if kinds.has(:uncopyable) { :uncopyable } else { kinds.first() }
+}
+
+// A branch's result may have come from any arm that yields, so it's uncopyable if any such arm's
+// is. With no such arm, it has none.
+pub fn kind_of_branch(branch: Branch, yielded: [Kind]) -> Kind? fails Malformed {
+  claim succeeds == (branch.arms.size > 0 and can_mix(yielded))
+  claim if succeeds { result == strictest(yielded) }
+
+  if branch.arms.is_empty() { fail :no_arms(branch.site) }
+  if yielded.is_empty() { return none }
+  if yielded.all(kind => kind is :plain) { return :plain }
+  if yielded.has(:plain) { fail :mixed_arms(branch.site) }
+  if yielded.has(:uncopyable) { :uncopyable } else { :copyable }
 }

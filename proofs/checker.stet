@@ -34,8 +34,8 @@ spec fn seen(events: [Event], stack: [Size], variables: [Variable]) -> [Slot]? {
   stack.map(variable => slot_for(variable, variables, holds_in(events, variable)))
 }
 
-spec fn yielded(slots: [Slot]?, kind: Kind) -> judge.Yield? {
-  judge.Yield { slots: try slots, kind }
+spec fn yielded(slots: [Slot]?, kind: Kind?) -> judge.Yield? {
+  judge.Yield { slots: try slots, kind: try kind }
 }
 
 spec fn listed(loan: Loan?) -> [Loan] {
@@ -46,7 +46,7 @@ spec fn Tracer.holds(self, value: Int) -> Int { holds_in(@past + @events, value)
 
 spec fn Tracer.slots(self) -> [Slot]? { seen(@past + @events, @scope.stack(), @scope.variables) }
 
-spec fn Tracer.yielding(self, kind: Kind) -> judge.Yield? { yielded(@slots(), kind) }
+spec fn Tracer.yielding(self, kind: Kind?) -> judge.Yield? { yielded(@slots(), kind) }
 
 spec fn Tracer.position(self, variable: Int) -> Int { scope.position_in(@scope.stack(), variable) }
 

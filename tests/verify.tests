@@ -104,3 +104,62 @@ test "a release can reach a variable that's hidden" {
   expect verdict(`fn(x) { release x^1; move x }`)
     == "site 16: there's no variable 'x'^1 hidden here"
 }
+
+test "safe loops and exits pass" {
+  text = each(
+    `fn(x) { loop () { release x; f() } }`,
+    `fn(x) { return move x }`,
+    `fn(&x) { return copy x }`,
+    `fn(x) { loop () { continue() } }`,
+    `fn(x) { loop (a = move x) { let b = f(); loop () { continue() } } }`,
+    `fn(x: uncopyable) { loop (a = move x) { release a; continue(f()) } }`,
+    `fn(x) { f(&x, loop (a = copy x) { break move a }) [release x] }`,
+    `fn(x, c: plain) { loop () { match c { a => { continue() } b => { break move x } } } }`,
+    `fn(x, c: plain) { match match c { a => { return move x } b => { c } } { a => { move x } } }`,
+    `fn(x, c: plain) { loop () { break match c { a => { continue() } b => { move x } } } }`,
+    `fn(c: plain) { let n = match c { a => { return f() } b => { c } }; g(n, n) }`,
+  )
+
+  expect verdict(text) == "safe"
+}
+
+test "a round can't start with less than the first did, or with more" {
+  expect verdict(
+    `fn(x, c: plain) { loop () { match c { a => { release x; continue() } b => { move x } } } }`
+  ) == "site 56: 'x' has been given up, so the next round is without it"
+  expect verdict(`fn(x) { loop (a = move x) { continue(f()) } }`)
+    == "site 14: 'a' is never moved or released"
+}
+
+test "an exit can't leave a value behind" {
+  expect verdict(
+    `fn(x, c: plain) { let y = match c { a => { return f() } b => { f() } }; g(move x, move y) }`
+  ) == "site 3: 'x' is never moved or released"
+  expect verdict(`fn() { loop () { let y = f(); break g() } }`)
+    == "site 21: 'y' is never moved or released"
+  expect verdict(`fn() { match &f() as t { a => { return g() } } }`)
+    == "site 21: 't' is never moved or released"
+}
+
+test "paths that meet again have to hold the same values, even if they never end" {
+  expect verdict(`fn(x, c: plain) { loop () { match c { a => { break move x } b => { f() } } } }`)
+    == "site 45: 'x' is given up on this way out of the loop, but not on the one at site 28"
+  expect verdict(
+    `fn(x, c: plain) { let y = match c { a => { move x } b => { f() } }; loop () { continue() } }`
+  ) == "site 26: 'x' is given up in arm 'a' but not in 'b'"
+}
+
+test "an endless loop doesn't excuse a value that has outlasted its variable" {
+  expect verdict(`fn() { let a = { let y = f(); g() }; loop () { continue() } }`)
+    == "site 21: 'y' is never moved or released"
+  expect verdict(`fn() { let a = loop (y = f()) { g() }; loop () { continue() } }`)
+    == "site 21: 'y' is never moved or released"
+}
+
+test "a loop's variable keeps its first kind, and its result is uncopyable if any is" {
+  expect verdict(`fn() { loop (a = f(): uncopyable) { continue(g(copy a, move a)) } }`)
+    == "site 52: 'a' can't be copied"
+  expect verdict(
+    `fn(&c) { let y = loop () { match &c { a => { break g(): uncopyable } b => { f() } } }; copy y }`
+  ) == "site 92: 'y' can't be copied"
+}

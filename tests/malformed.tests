@@ -1,0 +1,73 @@
+// Loops and exits that have no meaning. Each tree is written with its `move`s, for the checker.
+import ownership { parse, verify }
+
+fn complaint(text: Str) -> Text {
+  verify(parse(text)) catch e { return "{e}" }
+  "accepted"
+}
+
+const jumps_out =
+  "this exit would jump out of a call's arguments, or the values of a 'loop' or a 'continue'"
+
+const no_value = "a value is needed here, but this never yields one"
+const mixed = "of this result and an earlier one, one is plain and the other is owned"
+
+test "break and continue need a loop" {
+  expect complaint(`fn(x) { break move x }`) == "site 8: this exit isn't inside a loop"
+  expect complaint(`fn() { let a = loop () { f() }; continue() }`)
+    == "site 32: this exit isn't inside a loop"
+}
+
+test "a loop's variables have distinct names, and only its body can see them" {
+  expect complaint(`fn() { loop (a = f(), a = g()) { h() } }`)
+    == "site 22: two of this loop's variables are called 'a'"
+  expect complaint(`fn() { loop (a = f(): plain, b = a) { h() } }`)
+    == "site 33: there's no variable 'a' here"
+  expect complaint(`fn() { let b = loop (a = f(): plain) { a }; a }`)
+    == "site 44: there's no variable 'a' here"
+}
+
+test "continue needs a value of the right kind for each variable" {
+  expect complaint(`fn(x) { loop (a = move x) { continue() } }`)
+    == "site 28: this needs 1 value, but has 0"
+  expect complaint(`fn() { loop (a = f()) { loop () { continue(g()) } } }`)
+    == "site 34: this needs 0 values, but has 1"
+  expect complaint(`fn(x) { loop (a = move x) { continue(open(): uncopyable) } }`)
+    == "site 28: value 1 is uncopyable, but its variable is copyable"
+  expect complaint(`fn() { loop (a = f(): plain, b = f(): plain) { continue(a, g()) } }`)
+    == "site 47: value 2 is copyable, but its variable is plain"
+  expect complaint(`fn() { loop (a = f(): uncopyable) { continue(g(): plain) } }`)
+    == "site 36: value 1 is plain, but its variable is uncopyable"
+}
+
+test "what never yields can't stand where a value is needed" {
+  expect complaint(`fn(x) { let a = return move x; move a }`) == "site 16: {no_value}"
+  expect complaint(`fn() { let a = match f() { a => { return g() } }; h() }`)
+    == "site 15: {no_value}"
+  expect complaint(`fn() { f(loop () { continue() }) }`) == "site 9: {no_value}"
+  expect complaint(`fn() { f(&loop () { continue() }) }`) == "site 10: {no_value}"
+  expect complaint(`fn() { match { return f() } { a => { g() } } }`) == "site 15: {no_value}"
+  expect complaint(`fn() { return return f() }`) == "site 14: {no_value}"
+  expect complaint(`fn() { loop () { break continue() } }`) == "site 23: {no_value}"
+  expect complaint(`fn() { loop (a = loop () { continue() }) { f() } }`) == "site 17: {no_value}"
+}
+
+test "an exit can't jump out of arguments or values" {
+  expect complaint(`fn(c: plain) { f(g(), match c { a => { return h() } b => { h() } }) }`)
+    == "site 39: {jumps_out}"
+  expect complaint(`fn(c: plain) { f(loop () { match c { a => { return h() } b => { h() } } }) }`)
+    == "site 44: {jumps_out}"
+  expect complaint(`fn() { loop () { loop (a = break f()) { g() } } }`) == "site 27: {jumps_out}"
+  expect complaint(`fn() { loop (a = f()) { continue(continue(g())) } }`) == "site 33: {jumps_out}"
+}
+
+test "the results of a loop or a function are all plain or all owned" {
+  expect complaint(`fn(x, c: plain) { match c { a => { return c } b => { move x } } }`)
+    == "site 18: {mixed}"
+  expect complaint(`fn(c: plain) { loop () { match c { a => { break c } b => { break f() } } } }`)
+    == "site 59: {mixed}"
+  expect complaint(`fn(c: plain) { loop () { match c { a => { break c } b => { f() } } } }`)
+    == "site 25: {mixed}"
+  expect complaint(`fn(c: plain) { loop () { match c { a => { return c } b => { f() } } } }`)
+    == "site 15: {mixed}"
+}
