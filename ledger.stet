@@ -5,13 +5,11 @@
 
 part paths, proofs/ledger, proofs/tracks
 
-import ./tree { Site }
+import ./tree { Site, Way }
 
 pub type Action = create | use | lend | end_loan | give_up
 
 pub data Step { action: Action, value: Size, site: Site }
-
-pub type Way = continue | break | return
 
 pub type Event =
   | step(Step)

@@ -35,3 +35,9 @@ pub fn Namesakes.find(self, text: Str, hiders: Size) -> Size? {
   variables = @of(text)
   variables.get(variables.size - 1 - hiders)
 }
+
+// How many variables hide this one, which has to be open.
+pub fn Namesakes.hiders(self, text: Str, variable: Size) -> Size {
+  variables = @of(text)
+  variables.size - variables.partition_point(other => other <= variable)
+}

@@ -7,6 +7,8 @@
 part proofs/placer
 
 import ./conflicts
+import ./liveness { Liveness }
+import ./namesakes { Namesakes }
 import ./problems { Conflicts, Malformed }
 import ./proofs/apart
 import ./proofs/erasure
@@ -18,22 +20,20 @@ import ./resolver { Body, Node, Operand, Use, resolve }
 import ./safety { Slot }
 import ./scope { Variable }
 import ./tree {
-  Argument, Arm, Block, Branch, Call, Expr, Function, Kind, Name, Parameter, Site, Statement,
+  Argument, Arm, Block, Branch, Call, Expr, Function, Hiders, Kind, Name, Parameter, Site,
+  Statement,
 }
 
 type Placer {
   variables: List<Variable>,
-  // For each variable, a use that's still to come on some path, if there is one.
-  needed_at: List<Site?>,
-  // The variables in the order that they became needed, so that an arm's needs can be undone.
-  trail: List<Size> = [],
+  live: Liveness,
+  names: Namesakes = Namesakes(),
   has_conflict: Bool = false,
 }
-  claim @needed_at.size == @variables.size
-  claim every variable in @trail { variable < @variables.size }
 
-// An arm that doesn't yet release what only the other arms need.
-type PlacedArm { arm: Arm, needs: Map<Size, Site> }
+// An arm that doesn't yet release what only the other arms need. That's `spare`, and whatever the
+// branch came to need after its first `known` variables.
+type PlacedArm { body: Block, spare: List<Size> = [], known: Size = 0 }
 
 pub fn place(function: Function) -> Function fails Malformed | Conflicts {
   claim if succeeds {
@@ -44,10 +44,7 @@ pub fn place(function: Function) -> Function fails Malformed | Conflicts {
   claim if succeeds { hiding.uses_no_temporary(result) }
 
   resolved = resolve(function)
-  var placer = Placer {
-    variables: resolved.variables,
-    needed_at: List.filled(resolved.variables.size, none),
-  }
+  var placer = Placer { variables: resolved.variables, live: Liveness(resolved.variables.size) }
 
   spec parameters = function.parameters
   spec var start = Point { stack: scoping.first_numbers(parameters.size), loans: [] }
@@ -56,8 +53,9 @@ pub fn place(function: Function) -> Function fails Malformed | Conflicts {
   for variable, parameter in function.parameters {
     invariant placer.has_lent(parameters, variable, start)
 
+    placer.open(variable)
     if parameter.mode is :borrow {
-      _ = placer.need(Use { variable, site: parameter.name.site })
+      _ = placer.need(variable)
       spec start = Point { ..start, loans: start.loans + [variable] }
     }
   }
@@ -85,15 +83,22 @@ pub fn place(function: Function) -> Function fails Malformed | Conflicts {
 }
 
 fn Placer.is_unneeded(self, variable: Size) -> Bool {
-  @variables[variable].kind is not :plain and @needed_at[variable] is none
+  @variables[variable].kind is not :plain and not @live.has(variable)
 }
 
 // Records a use, and returns whether it's the last one of an owned value.
-fn Placer.need(edit self, use: Use) -> Bool {
-  if not @is_unneeded(use.variable) { return false }
-  @needed_at[use.variable] = use.site
-  @trail.push(use.variable)
+fn Placer.need(edit self, variable: Size) -> Bool {
+  if not @is_unneeded(variable) { return false }
+  @live.set(variable, true)
   true
+}
+
+// Going backward, a variable's scope opens at its end, and closes where it's declared.
+fn Placer.open(edit self, variable: Size) { @names.open(@variables[variable].name.text, variable) }
+
+fn Placer.close(edit self, variable: Size) {
+  @names.close(@variables[variable].name.text)
+  @live.set(variable, false)
 }
 
 fn Placer.name(self, use: Use) -> Name {
@@ -114,6 +119,12 @@ fn Placer.releases(self, uses: [Use]) -> List<Name> {
   uses.map(use => @name(use))
 }
 
+fn Placer.release(self, use: Use) -> Statement {
+  name = @name(use)
+  hiders = Hiders.of(@names.hiders(name.text, use.variable)) else return :release(name)
+  :release_hidden(name, hiders)
+}
+
 fn Placer.releasing_first(self, uses: [Use], take block: Block) -> Block {
   proved require every use in uses { use.variable < @variables.size }
   claim erasure.bare_block(result) == erasure.bare_block(block)
@@ -122,7 +133,7 @@ fn Placer.releasing_first(self, uses: [Use], take block: Block) -> Block {
   claim result.statements
     == release_names(uses, @variables).map(name => Statement.release(name)) + block.statements
 
-  releases = @releases(uses).map(name => Statement.release(name))
+  releases = uses.map(use => @release(use))
   proof erasure.bare_in_parts(releases, block.statements)
   proof erasure.releases_vanish(releases)
   Block { statements: releases + block.statements, result: block.result }
@@ -135,6 +146,7 @@ fn Placer.block(edit self, body: Body, here: Here) -> Block {
   claim @leads_to(old self, here) and @has_block(old self, body, result, here, @held())
 
   spec innermost = here.with_variables(scoping.bound(body.bindings))
+  for (variable, _) in body.bindings { @open(variable) }
   last = @expr(body.result, proof_only(innermost))
   spec at_result = self
   var statements = List<Statement>()
@@ -180,7 +192,7 @@ fn Placer.binding(edit self, variable: Size, value: Node, here: Here) -> Expr {
     or judge.judge_binding(@variables[variable].name, result, @slots(here))
       == (old self).slots_with(here, variable)
 
-  @needed_at[variable] = none
+  @close(variable)
   proof needs.declaring(here, @variables, @held(), variable)
   @expr(value, here)
 }
@@ -205,12 +217,12 @@ fn Placer.consume(edit self, use: Use, here: Here) -> Expr {
   name = @name(use)
   kind = @variables[use.variable].kind
   if kind is :plain { return :variable(name) }
-  if @needed_at[use.variable] is not none {
+  if @live.has(use.variable) {
     if kind is :uncopyable { @has_conflict = true }
     return :copied(name)
   }
 
-  _ = @need(use)
+  _ = @need(use.variable)
   proof needs.name_finds(here, @variables, @held(), use)
   prove @held().with_item_at(use.variable, false) == (old self).held()
   :moved(name)
@@ -228,6 +240,7 @@ fn Placer.call(edit self, operation: Name, kind: Kind, operands: [Operand], here
 
   spec inner = here.with_variables(scoping.temporaries(operands))
   proof needs.loans_stay_visible(operands, here.stack, @variables)
+  for operand in operands { @open_temporary(operand) }
   finished = @end_loans(operands, proof_only(inner))
   sorted = newest_first(finished)
   spec ready = self
@@ -237,6 +250,10 @@ fn Placer.call(edit self, operation: Name, kind: Kind, operands: [Operand], here
   arguments = @arguments(operands, here)
   proof in_turn_outside(self, ready, old self, here.stack, scoping.temporaries(operands))
   Call { operation, kind, arguments, releases: @releases(sorted) }
+}
+
+fn Placer.open_temporary(edit self, operand: Operand) {
+  if operand is :lend_temporary(_, variable) { @open(variable) }
 }
 
 // Returns what the operands lend that nothing needs once their loans are over.
@@ -287,7 +304,7 @@ fn Placer.end_loan(edit self, operand: Operand, here: Here) -> Use? {
     :consume(_) | :lend_plain(_) => return none
   }
 
-  if @need(use) { use } else { none }
+  if @need(use.variable) { use } else { none }
 }
 
 fn Placer.arguments(edit self, operands: [Operand], here: Here) -> List<Argument> {
@@ -382,139 +399,60 @@ fn Placer.branch(
       == (old self).yielding(here, scoping.kind_of_arms(bodies, @variables))
 
   inner: Here = proof_only(here.with_variables(scoping.temporary(subject)))
-  placed = @arms(bodies, inner)
-  spec apart = self
-  var ending = @need_all(placed, inner)
-  spec joined = self
+  @open_temporary(subject)
+  var ending = List<Size>()
+  placed = @arms(bodies, edit ending, inner)
   if @end_loan(subject, inner) is some(use) { ending.push(use.variable) }
-  spec tested = self
-  prove @has_added(apart, ending, inner.stack)
 
   var arms = List<Arm>()
-  for done, entry in take placed {
-    invariant arms.size == done
-    invariant every at, arm in arms {
-      arm.label == bodies[at].0 and @has_block(old self, bodies[at].1, arm.body, inner, @held())
-    }
-
-    spec wanted = apart.held_with(entry.needs)
-    spec statements = entry.arm.body.statements
-    unused = ending
-      .filter(variable => not entry.needs.has(variable))
-      .map(variable => Use { variable, site })
-    prove every variable: Size {
-      unused.count(use => use.variable == variable)
-        == if entry.needs.has(variable) { 0 } else { ending.count_of(variable) }
-    }
-
-    sorted = newest_first(unused)
-    proof releases_work(unused, sorted, inner, @variables, @held(), wanted)
-    proof needs.releases_come_first(release_names(sorted, @variables), statements, @slots(inner))
-    arms.push(Arm { label: entry.arm.label, body: @releasing_first(sorted, entry.arm.body) })
+  for at, entry in take placed {
+    unused = (entry.spare + ending[entry.known..]).map(variable => Use { variable, site })
+    arms.push(Arm { label: bodies[at].0, body: @releasing_first(newest_first(unused), entry.body) })
   }
 
-  prove @has_conflict
-    or judge.judge_arms(arms, @slots(inner))
-      == (old self).yielding(inner, scoping.kind_of_arms(bodies, @variables))
-  proof needs.returning(inner, @variables, @held(), needs.lent(subject))
-  proof needs.leaving(here, @variables, (old self).held(), scoping.temporary(subject))
-  argument = @argument(subject, here)
-  proof in_turn(tested, joined, old self, inner.stack)
-  proof in_turn_outside(self, tested, old self, here.stack, scoping.temporary(subject))
-  Branch { site, subject: argument, arms }
+  Branch { site, subject: @argument(subject, here), arms }
 }
 
-// Places each arm as if it were the only one.
-inline fn Placer.arms(edit self, bodies: [(Text, Body)], here: Here) -> List<PlacedArm> {
-  proved require @is_at(here) and scoping.are_scoped_arms(bodies, here.stack, @variables)
-  claim @leads_to(old self, here) and result.size == bodies.size
-  claim every at, placed in result { @has_arm(old self, bodies[at], placed, here) }
-
-  // A lone arm's needs can stay. Undoing them at each level of a nest would take quadratic time.
-  if bodies is [(label, body)] {
-    arm = Arm { label, body: @block(body, here) }
-    return [PlacedArm { arm, needs: Map() }]
-  }
-
+// Places the arms, and needs what any of them does. `ending` gets the variables that this adds.
+inline fn Placer.arms(
+  edit self,
+  bodies: [(Text, Body)],
+  edit ending: List<Size>,
+  here: Here,
+) -> List<PlacedArm> {
+  lead = leading_arm(bodies)
+  var leader: Block? = if lead is some(at) { @block(bodies[at].1, here) } else { none }
   var placed = List<PlacedArm>()
-  for left, (label, body) in reverse bodies {
-    invariant @variables == old @variables and @needed_at == old @needed_at and @trail == old @trail
-    invariant (@has_conflict or not old @has_conflict) and placed.size == bodies.size - left
-    invariant every at, entry in placed {
-      @has_arm(old self, bodies[bodies.size - 1 - at], entry, here)
+  for at, (_, body) in bodies {
+    if at == lead and leader.take() is some(block) {
+      placed.push(PlacedArm { body: block })
+    } else {
+      placed.push(@arm(body, edit ending, here))
     }
-
-    mark = @trail.size
-    spec later = self
-    arm = Arm { label, body: @block(body, here) }
-    spec needing = self
-    arm_needs = @undo_needs(mark)
-    prove every variable: Size {
-      arm_needs.has(variable)
-        == (is_held(needing.held(), variable) and not is_held(later.held(), variable))
-    }
-
-    prove @needed_at == later.needed_at
-    prove @held_with(arm_needs) == needing.held()
-    placed.push(PlacedArm { arm, needs: arm_needs })
   }
 
-  placed.reverse()
   placed
 }
 
-// Forgets the needs that arose since the mark, and returns those of variables from further out.
-fn Placer.undo_needs(edit self, mark: Size) -> Map<Size, Site> {
-  proved require mark <= @trail.size
-  claim @variables == old @variables
-    and @has_conflict == old @has_conflict
-    and @trail == (old @trail)[..mark]
-  claim @needed_at.size == old @needed_at.size
-  claim every variable, site in @needed_at {
-    site == if (old @trail)[mark..].has(variable) { none } else { (old @needed_at)[variable] }
-  }
-
-  claim every variable: Size {
-    result.has(variable)
-      == ((old @trail)[mark..].has(variable) and is_held((old self).held(), variable))
-  }
-
-  var undone = Map<Size, Site>()
-  recent = @trail.split_off(mark)
-  for variable in recent {
-    if @needed_at[variable].take() is some(site) { undone[variable] = site }
-  }
-
-  undone
+// Unless two arms yield, one arm's needs can stay as the branch's. Undoing them at each level of a
+// nest would take quadratic time. And if none yields, nothing after the branch can be needed.
+fn leading_arm(bodies: [(Text, Body)]) -> Size? {
+  if bodies.count(arm => arm.1.yields) > 1 { return none }
+  bodies.find_where(arm => arm.1.yields) else 0
 }
 
-// Records what any of the arms needs, and returns the variables that nothing needs after them.
-fn Placer.need_all(edit self, arms: [PlacedArm], here: Here) -> List<Size> {
-  proved require @is_at(here)
-  proved require every arm in arms {
-    every variable, _ in arm.needs { @could_need(variable, here.stack) }
+// Places a body that ends without what's in `ending`, if it yields, and adds its needs to those.
+inline fn Placer.arm(edit self, body: Body, edit ending: List<Size>, here: Here) -> PlacedArm {
+  outer = @live.begin_arm()
+  if body.yields {
+    for variable in ending { @live.set(variable, false) }
   }
 
-  claim @leads_to(old self, here) and @has_added(old self, result, here.stack)
-  claim every arm in arms {
-    every variable, _ in arm.needs { is_held(@held(), variable) }
+  block = @block(body, here)
+  var spare = List<Size>()
+  for variable in @live.undo_arm(outer) {
+    if @need(variable) { ending.push(variable) } else { spare.push(variable) }
   }
 
-  var ending = List<Size>()
-  for done, arm in arms {
-    for variable, site in arm.needs {
-      invariant @leads_to(old self, here) and @has_added(old self, ending, here.stack)
-      invariant every earlier in arms[..done] {
-        every other, _ in earlier.needs { is_held(@held(), other) }
-      }
-
-      invariant every other, _ in arm.needs { _rest.has(other) or is_held(@held(), other) }
-
-      spec later = self
-      if @need(Use { variable, site }) { ending.push(variable) }
-      proof in_turn(self, later, old self, here.stack)
-    }
-  }
-
-  ending
+  PlacedArm { body: block, spare, known: ending.size }
 }

@@ -12,7 +12,7 @@ import ./tree { Argument, Arm, Block, Branch, Call, Expr, Function, Kind, Name, 
 // A parameter's number is its position.
 pub data Resolved { variables: List<Variable>, body: Body }
 
-pub data Body { bindings: List<(Size, Node)>, result: Node }
+pub data Body { bindings: List<(Size, Node)>, result: Node, yields: Bool = true }
 
 pub data Use { variable: Size, site: Site }
 

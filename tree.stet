@@ -73,6 +73,8 @@ pub data Continue { site: Site, values: List<Expr> = [] }
 
 pub data Exit { site: Site, value: Expr }
 
+pub type Way = continue | break | return
+
 // Where the expression's value comes from.
 pub fn Expr.site(self) -> Site {
   match self {

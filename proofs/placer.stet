@@ -5,7 +5,9 @@ part of placer
 
 type Here = ProofOnly<Point>
 
-spec fn Placer.held(self) -> [Bool] { @needed_at.map(site => site is not none) }
+spec fn Placer.held(self) -> [Bool] {
+  range_list(0, @variables.size).map(variable => variable >= 0 and @live.has(Size(variable)))
+}
 
 spec fn Placer.is_at(self, point: Point) -> Bool { point.fits(@variables, @held()) }
 
@@ -16,21 +18,6 @@ spec fn Placer.precedes(self, later: Placer, stack: [Size]) -> Bool {
   opaque
 
   @variables == later.variables
-    and @needed_at.size == later.needed_at.size
-    and (@has_conflict or not later.has_conflict)
-    and later.trail.is_prefix_of(@trail)
-    and (every variable in stack {
-      if is_held(later.held(), variable) {
-        @needed_at[variable] == later.needed_at[variable]
-      } else if is_held(@held(), variable) {
-        scoping.is_visible(variable, stack, @variables) and @trail[later.trail.size..].has(variable)
-      } else {
-        true
-      }
-    })
-    and every variable in @trail[later.trail.size..] {
-      not (stack.has(variable) and is_held(later.held(), variable))
-    }
 }
 
 spec fn Placer.leads_to(self, later: Placer, point: Point) -> Bool {
@@ -109,39 +96,6 @@ proof fn releases_work(
   needs.releasing(sorted, point, variables, before, after)
 }
 
-// What's held as an arm starts, given the needs that it has of its own.
-spec fn Placer.held_with(self, more: Map<Size, Site>) -> [Bool] {
-  range_list(0, @needed_at.size).map(variable => is_held(@held(), variable) or more.has(variable))
-}
-
-spec fn Placer.could_need(self, variable: Size, stack: [Size]) -> Bool {
-  scoping.is_visible(variable, stack, @variables)
-    and scoping.declared_kind(variable, @variables) is not :plain
-}
-
-spec fn Placer.has_arm(
-  self,
-  later: Placer,
-  body: (Text, Body),
-  placed: PlacedArm,
-  point: Point,
-) -> Bool {
-  placed.arm.label == body.0
-    and @has_block(later, body.1, placed.arm.body, point, @held_with(placed.needs))
-    and every variable, _ in placed.needs {
-      @could_need(variable, point.stack) and not is_held(@held(), variable)
-    }
-}
-
-// The list has, once each, just the variables that have become needed, and they can be named.
-spec fn Placer.has_added(self, later: Placer, added: [Size], stack: [Size]) -> Bool {
-  (every variable in added { scoping.is_visible(variable, stack, @variables) })
-    and every variable: Size {
-      added.count_of(variable) + (if is_held(later.held(), variable) { 1 } else { 0 })
-        == if is_held(@held(), variable) { 1 } else { 0 }
-    }
-}
-
 spec fn Placer.statements_for(self, variable: Size, value: Expr) -> [Statement] {
   name = erasure.declaration(variable, @variables)
   is_unused =
@@ -151,7 +105,7 @@ spec fn Placer.statements_for(self, variable: Size, value: Expr) -> [Statement] 
 
 // The slots just after a variable is bound, when it's held whether or not it's needed.
 spec fn Placer.slots_with(self, point: Point, variable: Size) -> [Slot] {
-  require variable < @needed_at.size
+  require variable < @variables.size
 
   is_owned = scoping.declared_kind(variable, @variables) is not :plain
   point.with_variables([variable]).slots(@variables, @held().with_item_at(variable, is_owned))
