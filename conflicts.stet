@@ -4,8 +4,9 @@
 // This goes against the order of evaluation, and lists the uses of uncopyable values as it meets
 // them. So those that lie ahead of any point are a few stretches of that list.
 
+import ./mentions { FirstUses }
 import ./problems { Conflict }
-import ./resolver { Body, Node, Operand, Resolved, Use }
+import ./resolver { Body, Node, Operand, Resolved, Rounds, Use }
 import ./scope { Variable }
 import ./tree { Name, Parameter, Site }
 
@@ -17,14 +18,25 @@ type Search {
   positions: Map<Size, List<Size>> = Map(),
   stretches: List<Stretch> = [],
   ahead: Ahead = Ahead {},
+  loops: List<OpenLoop> = [],
+  // For each variable, the sites of its loans that are open.
+  loans: Map<Size, List<Site>> = Map(),
   found: List<Conflict> = [],
 }
 
 // The uses in `sites[from..to]`, which another of the stretches may follow.
 type Stretch { from: Size, to: Size, then: Size? }
 
-// A stretch that's still growing.
-type Ahead { from: Size = 0, then: Size? = none }
+// A stretch that's still growing, and the ways that paths from here can leave the innermost loop.
+type Ahead {
+  from: Size = 0,
+  then: Size? = none,
+  can_continue: Bool = false,
+  can_break: Bool = false,
+}
+
+// What lies ahead of the loop's end is `after`, up to `sites[to]`.
+type OpenLoop { outer_uses: FirstUses, after: Ahead, to: Size }
 
 // Returns them in the order of the tree.
 pub fn find(parameters: [Parameter], resolved: Resolved) -> List<Conflict> {
@@ -35,6 +47,7 @@ pub fn find(parameters: [Parameter], resolved: Resolved) -> List<Conflict> {
 
 // allow(may-not-terminate): it goes only as deep as the caller's tree, as README.md says.
 fn Search.block(edit self, body: Body) {
+  if not body.yields { @ahead = Ahead { from: @sites.size } }
   @expr(body.result)
   for (_, value) in reverse body.bindings { @expr(value) }
 }
@@ -45,6 +58,16 @@ fn Search.expr(edit self, node: Node) {
     :call(_, _, operands) => @call(operands)
     :block(body) => @block(body)
     :branch(_, subject, arms) => @branch(subject, arms)
+    :loop(rounds) => @looped(rounds)
+    :continue(_, values) => {
+      @ahead.can_continue = true
+      for value in reverse values { @expr(value) }
+    }
+    :break(_, value) => {
+      @ahead.can_break = true
+      @expr(value)
+    }
+    :return(_, value) => @expr(value)
   }
 }
 
@@ -54,7 +77,14 @@ fn Search.call(edit self, operands: [Operand]) {
     if operand is :lend(use) { @note(use) }
   }
 
-  for operand in reverse operands { @operand(operand) }
+  for operand in operands {
+    if operand is :lend(use) { @loans.get_or_insert(use.variable, []).push(use.site) }
+  }
+
+  for operand in reverse operands {
+    if operand is :lend(use) { _ = @loans.get_or_insert(use.variable, []).pop() }
+    @operand(operand)
+  }
 }
 
 fn Search.operand(edit self, operand: Operand) {
@@ -67,13 +97,26 @@ fn Search.operand(edit self, operand: Operand) {
 fn Search.branch(edit self, subject: Operand, arms: [(Text, Body)]) {
   after = @ahead
   then = @end_stretch()
+  var joined = after
   for (_, body) in reverse arms {
-    @ahead = Ahead { from: @sites.size, then }
+    @ahead = Ahead { ..after, from: @sites.size, then }
     @block(body)
+    joined.can_continue = joined.can_continue or @ahead.can_continue
+    joined.can_break = joined.can_break or @ahead.can_break
   }
 
-  @ahead = after
+  @ahead = joined
   @operand(subject)
+}
+
+fn Search.looped(edit self, rounds: Rounds) {
+  after = @ahead
+  @loops.push(OpenLoop { outer_uses: rounds.outer_uses, after, to: @sites.size })
+  @ahead = Ahead { from: @sites.size, can_break: true }
+  @block(rounds.body)
+  _ = @loops.pop()
+  @ahead = after
+  for value in reverse rounds.firsts { @expr(value) }
 }
 
 // Returns the first stretch that lies ahead. An empty one is left out, so that a search from deep
@@ -97,26 +140,38 @@ fn Search.note(edit self, use: Use) {
 
 fn Search.consume(edit self, use: Use) {
   text = @uncopyable_name(use) else return
-  if @next_use(use.variable) is some(needed_at) {
-    @found.push(Conflict { consumed: Name { text, site: use.site }, needed_at })
+  if @next_use(use.variable) is some((needed_at, is_in_later_round)) {
+    @found.push(Conflict { consumed: Name { text, site: use.site }, needed_at, is_in_later_round })
   }
 
   @note(use)
 }
 
-fn Search.next_use(self, variable: Size) -> Site? {
+// Returns its site, and whether the path to it goes through a `continue`.
+fn Search.next_use(self, variable: Size) -> (Site, Bool)? {
   if @parameters.get(variable) is some(parameter) and parameter.mode is :borrow {
-    return parameter.name.site
+    return (parameter.name.site, false)
   }
 
-  @first_use(variable, Stretch { from: @ahead.from, to: @sites.size, then: @ahead.then })
+  var ahead = @ahead
+  if @first_use(variable, ahead, @sites.size) is some(site) { return (site, false) }
+  for open in reverse @loops {
+    first = open.outer_uses.get(variable) else break
+    if ahead.can_continue { return (first, true) }
+    if not ahead.can_break { break }
+    ahead = open.after
+    if @first_use(variable, ahead, open.to) is some(site) { return (site, false) }
+  }
+
+  // A loan stays open around an endless loop, though its call never returns.
+  (try (try @loans.get(variable)).last(), false)
 }
 
 // Some path gets to this use without passing another, since all that it passes is earlier in the
 // tree, and every part of a tree can be reached.
-fn Search.first_use(self, variable: Size, start: Stretch) -> Site? {
+fn Search.first_use(self, variable: Size, ahead: Ahead, to: Size) -> Site? {
   positions = try @positions.get(variable)
-  var stretch = start
+  var stretch = Stretch { from: ahead.from, to, then: ahead.then }
   loop {
     position = try positions[..positions.partition_point(at => at < stretch.to)].last()
     if position >= stretch.from { return @sites.get(position) }

@@ -16,18 +16,19 @@ import ./proofs/hiding
 import ./proofs/judge { Lending, Yield }
 import ./proofs/needs { Point, is_held }
 import ./proofs/scoping
-import ./resolver { Body, Node, Operand, Use, resolve }
+import ./resolver { Body, Node, Operand, Rounds, Use, resolve }
 import ./safety { Slot }
 import ./scope { Variable }
 import ./tree {
-  Argument, Arm, Block, Branch, Call, Expr, Function, Hiders, Kind, Name, Parameter, Site,
-  Statement,
+  Argument, Arm, Block, Branch, Call, Continue, Exit, Expr, Function, Hiders, Kind, Loop,
+  LoopVariable, Name, Parameter, Site, Statement,
 }
 
 type Placer {
   variables: List<Variable>,
   live: Liveness,
   names: Namesakes = Namesakes(),
+  loans: List<Size> = [],  // Those that are open here, including the caller's.
   has_conflict: Bool = false,
 }
 
@@ -56,10 +57,12 @@ pub fn place(function: Function) -> Function fails Malformed | Conflicts {
     placer.open(variable)
     if parameter.mode is :borrow {
       _ = placer.need(variable)
+      placer.loans.push(variable)
       spec start = Point { ..start, loans: start.loans + [variable] }
     }
   }
 
+  placer.live.mark_return()
   spec finished = placer
   body = placer.block(resolved.body, proof_only(start))
   if placer.has_conflict {
@@ -206,6 +209,19 @@ fn Placer.expr(edit self, node: Node, here: Here) -> Expr {
     :call(operation, kind, operands) => :call(@call(operation, kind, operands, here))
     :block(body) => :block(@block(body, here))
     :branch(site, subject, arms) => :branch(@branch(site, subject, arms, here))
+    :loop(rounds) => :loop(@looped(rounds, here))
+    :continue(site, values) => {
+      @live.take_exit(:continue)
+      :continue(Continue { site, values: @values(values, here) })
+    }
+    :break(site, value) => {
+      @live.take_exit(:break)
+      :break(Exit { site, value: @expr(value, here) })
+    }
+    :return(site, value) => {
+      @live.take_exit(:return)
+      :return(Exit { site, value: @expr(value, here) })
+    }
   }
 }
 
@@ -298,13 +314,16 @@ fn Placer.end_loan(edit self, operand: Operand, here: Here) -> Use? {
     @held() == (old self).held()
   }
 
-  use = match operand {
+  use = try @loan(operand)
+  if @need(use.variable) { use } else { none }
+}
+
+fn Placer.loan(self, operand: Operand) -> Use? {
+  match operand {
     :lend(use) => use
     :lend_temporary(_, variable) => Use { variable, site: @variables[variable].name.site }
-    :consume(_) | :lend_plain(_) => return none
+    :consume(_) | :lend_plain(_) => none
   }
-
-  if @need(use.variable) { use } else { none }
 }
 
 fn Placer.arguments(edit self, operands: [Operand], here: Here) -> List<Argument> {
@@ -318,6 +337,10 @@ fn Placer.arguments(edit self, operands: [Operand], here: Here) -> List<Argument
   claim @has_conflict
     or judge.judge_arguments(result, @lending(here, []))
       == (old self).lending(here.after_all(operands), needs.all_lent(operands))
+
+  for operand in operands {
+    if @loan(operand) is some(use) { @loans.push(use.variable) }
+  }
 
   var arguments = List<Argument>()
   for left, operand in reverse operands {
@@ -338,6 +361,7 @@ fn Placer.arguments(edit self, operands: [Operand], here: Here) -> List<Argument
 
     spec later = self
     proof one_more_operand(here, operands, left, @variables)
+    if @loan(operand) is not none { _ = @loans.pop() }
     arguments.push(@argument(operand, proof_only(point)))
     proof in_turn_outside(self, later, old self, point.stack, scoping.temporary(operand))
   }
@@ -455,4 +479,45 @@ inline fn Placer.arm(edit self, body: Body, edit ending: List<Size>, here: Here)
   }
 
   PlacedArm { body: block, spare, known: ending.size }
+}
+
+// A round starts with what's needed after the loop, its own variables, and the outer ones that its
+// body uses anywhere. That's known before the body is placed, so one pass over it is enough.
+fn Placer.looped(edit self, rounds: Rounds, here: Here) -> Loop {
+  // Nothing comes after an endless loop, but a loan that's open around it never ends.
+  if rounds.kind is none {
+    @live.take_exit(:return)
+    for variable in copy @loans { _ = @need(variable) }
+  }
+
+  var ending = List<Size>()
+  for variable, _ in rounds.outer_uses {
+    if @need(variable) { ending.push(variable) }
+  }
+
+  outer = @live.enter_loop(ending)
+  for variable in rounds.variables {
+    @open(variable)
+    if @need(variable) { ending.push(variable) }
+  }
+
+  placed = @arm(rounds.body, edit ending, here)
+  unused = placed.spare.map(variable => Use { variable, site: @variables[variable].name.site })
+  body = @releasing_first(newest_first(unused), placed.body)
+  for variable in reverse rounds.variables { @close(variable) }
+  @live.leave_loop(outer)
+
+  var variables = List<LoopVariable>()
+  for at, first in take @values(rounds.firsts, here) {
+    variables.push(LoopVariable { name: @variables[rounds.variables[at]].name, first })
+  }
+
+  Loop { site: rounds.site, variables, body }
+}
+
+fn Placer.values(edit self, nodes: [Node], here: Here) -> List<Expr> {
+  var values = List<Expr>()
+  for node in reverse nodes { values.push(@expr(node, here)) }
+  values.reverse()
+  values
 }

@@ -22,8 +22,8 @@ pub type Malformed =
 
 // An uncopyable value is consumed while it's still needed. `needed_at` is its next use on some
 // path, which may be a loan that's still open, or else the declaration of a parameter that's only
-// borrowed.
-pub data Conflict { consumed: Name, needed_at: Site }
+// borrowed. If that path goes through a `continue`, it may be the first use again.
+pub data Conflict { consumed: Name, needed_at: Site, is_in_later_round: Bool = false }
 
 // One for each copy that would be needed, in the order of the tree.
 pub data Conflicts { all: List<Conflict> }
@@ -72,6 +72,7 @@ pub fn Malformed.describe(self, locate: fn(Site) -> Text) -> Text {
 pub fn Conflict.describe(self, locate: fn(Site) -> Text) -> Text {
   "{locate(@consumed.site)}: '{@consumed.text}' can't be copied, "
     + "but it's consumed here and still needed at {locate(@needed_at)}"
+    + if @is_in_later_round { " in a later round" } else { "" }
 }
 
 // Each conflict gets a line.

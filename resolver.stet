@@ -3,16 +3,21 @@
 
 part proofs/resolver
 
+import ./exits { Exits }
+import ./mentions { FirstUses }
 import ./problems { Malformed }
 import ./proofs/erasure
 import ./proofs/scoping
 import ./scope { Scope, Variable, kind_of_branch }
-import ./tree { Argument, Arm, Block, Branch, Call, Expr, Function, Kind, Name, Site, Statement }
+import ./tree {
+  Argument, Arm, Block, Branch, Call, Continue, Expr, Function, Kind, Loop, LoopVariable, Name,
+  Site, Statement,
+}
 
 // A parameter's number is its position.
 pub data Resolved { variables: List<Variable>, body: Body }
 
-pub data Body { bindings: List<(Size, Node)>, result: Node, yields: Bool = true }
+pub data Body { bindings: List<(Size, Node)>, result: Node, yields: Bool }
 
 pub data Use { variable: Size, site: Site }
 
@@ -21,10 +26,23 @@ pub type Node =
   | call(operation: Name, kind: Kind, operands: List<Operand>)
   | block(Body)
   | branch(site: Site, subject: Operand, arms: List<(Text, Body)>)
+  | loop(Rounds)
+  | continue(site: Site, values: List<Node>)
+  | break(site: Site, value: Node)
+  | return(site: Site, value: Node)
+
+pub data Rounds {
+  site: Site,
+  variables: List<Size>,
+  firsts: List<Node>,
+  body: Body,
+  kind: Kind?,  // None if the loop never yields.
+  outer_uses: FirstUses,
+}
 
 pub type Operand = consume(Node) | lend(Use) | lend_plain(Node) | lend_temporary(Node, Size)
 
-type Resolver { scope: Scope, temporaries: List<Size> = [] }
+type Resolver { scope: Scope, exits: Exits = Exits(), temporaries: List<Size> = [] }
   claim scope.is_stack(@temporaries, @scope.variables.size)
   claim every variable in @scope.stack() { not @temporaries.has(variable) }
   claim every variable in @scope.variables { not variable.is_temporary }
@@ -37,7 +55,8 @@ pub fn resolve(function: Function) -> Resolved fails Malformed {
   claim if succeeds { scoping.is_scoped_function(function.parameters, result) }
 
   var resolver = Resolver { scope: Scope(function.parameters) }
-  (body, _) = resolver.block(function.body, proof_only(resolver.scope.stack()))
+  (body, ending) = resolver.block(function.body, proof_only(resolver.scope.stack()))
+  if ending is some(kind) { resolver.exits.add_return(kind, function.body.result.site()) }
   Resolved { variables: resolver.named_variables(), body }
 }
 
@@ -79,7 +98,8 @@ fn Resolver.named_variables(self) -> List<Variable> {
 
 fn next_number(number: Int) -> Int { number + 1 }
 
-fn Resolver.block(edit self, block: Block, stack: Stack) -> (Body, Kind) {
+// This and `expr` give no kind for what never yields.
+fn Resolver.block(edit self, block: Block, stack: Stack) -> (Body, Kind?) {
   proved require @is_at(stack)
   claim if succeeds {
     @is_back_in(old self) and @has_block(block, result.0, result.1, stack)
@@ -93,7 +113,7 @@ fn Resolver.block(edit self, block: Block, stack: Stack) -> (Body, Kind) {
 
     match statement {
       :bind(name, value) => {
-        (node, kind) = @expr(value, proof_only(stack + scoping.bound(bindings)))
+        (node, kind) = @value(value, proof_only(stack + scoping.bound(bindings)))
         bindings.push((@scope.declare(name, kind), node))
       }
       :release(name) | :release_hidden(name, _) => fail Malformed.already_annotated(name)
@@ -102,10 +122,10 @@ fn Resolver.block(edit self, block: Block, stack: Stack) -> (Body, Kind) {
 
   (last, kind) = @expr(block.result, proof_only(stack + scoping.bound(bindings)))
   @scope.leave(mark)
-  (Body { bindings, result: last }, kind)
+  (Body { bindings, result: last, yields: kind is not none }, kind)
 }
 
-fn Resolver.expr(edit self, expr: Expr, stack: Stack) -> (Node, Kind) {
+fn Resolver.expr(edit self, expr: Expr, stack: Stack) -> (Node, Kind?) {
   proved require @is_at(stack)
   claim if succeeds {
     @is_back_in(old self) and @has_expr(expr, result.0, result.1, stack)
@@ -123,8 +143,24 @@ fn Resolver.expr(edit self, expr: Expr, stack: Stack) -> (Node, Kind) {
       (:block(body), kind)
     }
     :branch(branch) => @branch(branch, stack)
-    :loop(_) | :continue(_) | :break(_) | :return(_) => panic("these can't be placed yet")
+    :loop(looped) => @looped(looped, stack)
+    :continue(next) => (@next_round(next, stack), none)
+    :break(exit) => {
+      (value, kind) = @value(exit.value, stack)
+      @exits.add_break(kind, exit.site)
+      (:break(exit.site, value), none)
+    }
+    :return(exit) => {
+      (value, kind) = @value(exit.value, stack)
+      @exits.add_return(kind, exit.site)
+      (:return(exit.site, value), none)
+    }
   }
+}
+
+inline fn Resolver.value(edit self, expr: Expr, stack: Stack) -> (Node, Kind) {
+  (node, kind) = @expr(expr, stack)
+  (node, kind else fail Malformed.no_value(expr.site()))
 }
 
 fn Resolver.call(edit self, call: Call, stack: Stack) -> Node {
@@ -133,6 +169,7 @@ fn Resolver.call(edit self, call: Call, stack: Stack) -> Node {
     @is_back_in(old self) and @has_expr(:call(call), result, call.kind, stack)
   }
 
+  outer = @exits.seal()
   var operands = List<Operand>()
   for done, argument in call.arguments {
     invariant @has_arguments(call.arguments[..done], operands, stack)
@@ -140,6 +177,7 @@ fn Resolver.call(edit self, call: Call, stack: Stack) -> Node {
     operands.push(@argument(argument, proof_only(stack + scoping.temporaries(operands))))
   }
 
+  @exits = outer
   if call.releases.first() is some(name) { fail Malformed.already_annotated(name) }
   :call(call.operation, call.kind, operands)
 }
@@ -153,10 +191,10 @@ fn Resolver.argument(edit self, argument: Argument, stack: Stack) -> Operand {
   claim if succeeds { @is_at(stack + scoping.temporary(result)) }
 
   match argument {
-    :consume(value) => :consume(@expr(value, stack).0)
+    :consume(value) => :consume(@value(value, stack).0)
     :borrow(:variable(name)) => :lend(Use { variable: @scope.find(name), site: name.site })
     :borrow(value) => {
-      (node, kind) = @expr(value, stack)
+      (node, kind) = @value(value, stack)
       if kind is :plain { return :lend_plain(node) }
       temporary = @scope.add_unnamed(value.site(), kind)
       @temporaries.push(temporary)
@@ -166,7 +204,7 @@ fn Resolver.argument(edit self, argument: Argument, stack: Stack) -> Operand {
   }
 }
 
-fn Resolver.branch(edit self, branch: Branch, stack: Stack) -> (Node, Kind) {
+fn Resolver.branch(edit self, branch: Branch, stack: Stack) -> (Node, Kind?) {
   proved require @is_at(stack)
   claim if succeeds {
     @is_back_in(old self) and @has_expr(:branch(branch), result.0, result.1, stack)
@@ -179,13 +217,63 @@ fn Resolver.branch(edit self, branch: Branch, stack: Stack) -> (Node, Kind) {
   for done, arm in branch.arms {
     invariant @is_back_in(tested) and @has_arms(branch.arms[..done], arms, kinds, inner)
 
-    (body, kind) = @block(arm.body, inner)
+    (body, ending) = @block(arm.body, inner)
     arms.push((arm.label, body))
+    if ending is some(kind) { kinds.push(kind) }
+  }
+
+  (:branch(branch.site, subject, arms), kind_of_branch(branch, kinds))
+}
+
+fn Resolver.looped(edit self, looped: Loop, stack: Stack) -> (Node, Kind?) {
+  exits.refuse_repeats(looped.variables)
+  (firsts, kinds) = @first_values(looped.variables, stack)
+  outer = @exits.enter_loop(kinds)
+  mark = @scope.enter()
+  var variables = List<Size>()
+  for at, variable in looped.variables { variables.push(@scope.declare(variable.name, kinds[at])) }
+  (body, ending) = @block(looped.body, proof_only(stack + variables))
+  if ending is some(kind) { @exits.add_break(kind, looped.body.result.site()) }
+  @scope.leave(mark)
+  kind = @exits.leave_loop(outer)
+  outer_uses = @outer_uses(body)
+  (:loop(Rounds { site: looped.site, variables, firsts, body, kind, outer_uses }), kind)
+}
+
+fn Resolver.outer_uses(self, body: Body) -> FirstUses {
+  var uses = FirstUses()
+  mentions.add_block(edit uses, body)
+  uses.retain((variable, _) => @scope.is_open(variable))
+  uses
+}
+
+fn Resolver.first_values(
+  edit self,
+  variables: [LoopVariable],
+  stack: Stack,
+) -> (List<Node>, List<Kind>) {
+  outer = @exits.seal()
+  var nodes = List<Node>(), kinds = List<Kind>()
+  for variable in variables {
+    (node, kind) = @value(variable.first, stack)
+    nodes.push(node)
     kinds.push(kind)
   }
 
-  (
-    :branch(branch.site, subject, arms),
-    kind_of_branch(branch, kinds) else panic("every arm yields"),
-  )
+  @exits = outer
+  (nodes, kinds)
+}
+
+fn Resolver.next_round(edit self, next: Continue, stack: Stack) -> Node {
+  outer = @exits.seal()
+  var nodes = List<Node>(), kinds = List<Kind>()
+  for value in next.values {
+    (node, kind) = @value(value, stack)
+    nodes.push(node)
+    kinds.push(kind)
+  }
+
+  @exits = outer
+  @exits.check_continue(kinds, next.site)
+  :continue(next.site, nodes)
 }

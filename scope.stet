@@ -108,6 +108,12 @@ pub fn Scope.find_hidden(self, name: Name, hiders: Hiders) -> Size fails Malform
 
 fn Scope.is_visible(self, name: Name) -> Bool { @names.find(name.text, 0) is not none }
 
+pub fn Scope.is_open(self, variable: Size) -> Bool {
+  claim result == @stack().has(variable)
+
+  @open.get(@open.partition_point(other => other < variable)) == variable
+}
+
 pub fn Scope.kind(self, variable: Size) -> Kind { @variables[variable].kind }
 
 // Returns a mark for `leave`.

@@ -39,7 +39,7 @@ spec fn Resolver.is_back_in(self, outer: Resolver) -> Bool {
   @is_inside(outer) and @scope.stack() == outer.scope.stack()
 }
 
-spec fn Resolver.has_block(self, block: Block, body: Body, kind: Kind, stack: [Size]) -> Bool {
+spec fn Resolver.has_block(self, block: Block, body: Body, kind: Kind?, stack: [Size]) -> Bool {
   every final: Naming {
     if @is_named_by(final) {
       erasure.source_block(body, final.variables) == block
@@ -67,7 +67,7 @@ spec fn Resolver.has_bindings(
   }
 }
 
-spec fn Resolver.has_expr(self, expr: Expr, node: Node, kind: Kind, stack: [Size]) -> Bool {
+spec fn Resolver.has_expr(self, expr: Expr, node: Node, kind: Kind?, stack: [Size]) -> Bool {
   every final: Naming {
     if @is_named_by(final) {
       erasure.source_expr(node, final.variables) == expr

@@ -39,6 +39,7 @@ pub spec fn is_scoped(node: Node, stack: [Size], variables: [Variable]) -> Bool 
     :call(_, _, operands) => are_scoped_operands(operands, stack, variables)
     :branch(_, subject, arms) => is_scoped_operand(subject, stack, variables)
       and are_scoped_arms(arms, stack + temporary(subject), variables)
+    :loop(_) | :continue(_, _) | :break(_, _) | :return(_, _) => false
   }
 }
 
@@ -110,6 +111,7 @@ pub spec fn kind_of(node: Node, variables: [Variable]) -> Kind {
     :call(_, kind, _) => kind
     :block(body) => kind_of(body.result, variables)
     :branch(_, _, arms) => kind_of_arms(arms, variables)
+    :loop(_) | :continue(_, _) | :break(_, _) | :return(_, _) => :plain
   }
 }
 

@@ -1,8 +1,15 @@
 // Loops and exits that have no meaning. Each tree is written with its `move`s, for the checker.
-import ownership { parse, verify }
+import ownership { parse, place, verify, without_annotations }
 
+// What the checker says, which has to be what `place` says of the bare tree.
 fn complaint(text: Str) -> Text {
-  verify(parse(text)) catch e { return "{e}" }
+  function = parse(text)
+  verify(function) catch refused {
+    _ = place(without_annotations(function)) catch e {
+      return if "{e}" == "{refused}" { "{e}" } else { "they differ: {e}" }
+    }
+  }
+
   "accepted"
 }
 
