@@ -9,7 +9,7 @@ fn compare(function: Function, choices: [Int], is_harmless: Bool) {
 
 test "the machine fails on just the paths where the model finds harm" {
   var harmless = 0, harmful = 0
-  for text in damaged_texts(seeds: 300) {
+  for text in damaged_texts(seeds: 300, has_loops: false) {
     function = parse(text)
     for run in try_every_path(function) {
       compare(function, run.choices, run.harms.is_empty())

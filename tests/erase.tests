@@ -107,8 +107,8 @@ fn Meanings.argument(edit self, argument: Argument) {
 }
 
 // A placed tree whose temporaries are spelled like its variables, so that each may hide the other.
-fn with_clashing_names(seed: Int) -> Function {
-  bare = random_function(seed)
+fn with_clashing_names(seed: Int, has_loops: Bool) -> Function {
+  bare = random_function(seed, has_loops: has_loops)
   var text = format(place(bare))
   for number in 1..10 {
     if format(bare).contains("t{number}") { continue }  // That's a variable.
@@ -119,9 +119,10 @@ fn with_clashing_names(seed: Int) -> Function {
 }
 
 test "every use keeps its meaning, or else the first use of a temporary is reported" {
+  has_loops = each(false, true)
   var kept = 0, refused = 0
   for seed in 0..2000 {
-    function = with_clashing_names(seed)
+    function = with_clashing_names(seed, has_loops)
     before = meanings(function)
     again = place(without_annotations(function)) catch e {
       first = before.keys().first_where(site => before[site]?.is_temporary == true)

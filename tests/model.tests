@@ -1,20 +1,43 @@
-// A slow model of what an annotated tree does, written from SPEC.md. It really runs the tree, once
-// for every path, on a heap of values. It uses nothing of the package's but its types.
-import ownership { Argument, Block, Expr, Function, Kind, Name, Site, Violation }
+// A slow model of what an annotated tree does, written from SPEC.md and README.md. It really runs
+// the tree, once for every path, on a heap of values. It uses nothing of the package's but its
+// types.
+import ownership { Argument, Block, Expr, Function, Kind, Loop, Name, Site, Violation }
 
 // A variable is known by the site of its declaration, and a value by the site that first made it.
 pub type Entry =
   | holding(variables: List<Site>, choices_made: Size)
   | used(variable: Site, at: Site)
   | copied(at: Site, origin: Site)
+  | continued
 
-// A run carries on after a harm, so that it lists all that a report could fairly name.
-pub data Run { choices: List<Int>, log: List<Entry>, arms: List<ArmRun>, harms: List<Harm> }
+// A run carries on after a harm, so that it lists all that a report could fairly name. If it's cut
+// short, `open_loans` has the variable and the site of each loan that it's inside.
+pub data Run {
+  choices: List<Int>,
+  log: List<Entry>,
+  meetings: List<Meeting>,
+  harms: List<Harm>,
+  is_cut_short: Bool,
+  open_loans: List<(Site, Site)>,
+}
 
-// The declarations of the variables that had their values as an arm began, and as it ended.
-pub data ArmRun { branch: Site, label: Text, held_before: List<Name>, held_after: List<Name> }
+// A path gets to where others may: the end of a branch or a loop, or the start of another round.
+// The names are the declarations of the variables that had their values as that branch or loop
+// began, and now.
+pub data Meeting { place: Site, way: Way, held_before: List<Name>, held_after: List<Name> }
 
-pub type Harm = violation(Violation) | unknown(Name) | destroyed_twice | dead_operand | left_alive
+pub type Way = arm(label: Text) | out(Site) | round(Site)
+
+type Jump = broke(Size, Site) | continued(List<Size>, Site) | returned(Size) | cut_short
+
+pub type Harm =
+  | violation(Violation)
+  | unknown(Name)
+  | destroyed_twice
+  | dead_operand
+  | left_alive
+  | stray_exit
+  | wrong_count
 
 type Value { kind: Kind, origin: Site, is_alive: Bool = true }
 
@@ -28,7 +51,11 @@ type Machine {
   heap: List<Value> = [],
   slots: List<Slot> = [],
   log: List<Entry> = [],
-  arms: List<ArmRun> = [],
+  meetings: List<Meeting> = [],
+  // A path is cut short as a loop goes round a second time. That's enough to get from any point in
+  // a first round to all that can follow it.
+  gone_round: Set<Site> = Set(),
+  is_cut_short: Bool = false,
   harms: List<Harm> = [],
 }
 
@@ -47,8 +74,9 @@ pub fn try_every_path(function: Function) -> List<Run> {
   loop {
     var machine = Machine { plan }
     machine.function(function)
-    Machine { choices, log, arms, harms, .. } = machine
-    runs.push(Run { choices, log, arms, harms })
+    Machine { choices, log, meetings, harms, is_cut_short, .. } = machine
+    open_loans = machine.slots.flat_map(slot => slot.loans.map(site => (slot.name.site, site)))
+    runs.push(Run { choices, log, meetings, harms, is_cut_short, open_loans })
 
     // The next path leaves this one at the last branch that has another arm.
     plan = machine.choices
@@ -67,7 +95,19 @@ fn Machine.function(edit self, function: Function) {
     if parameter.mode is :borrow { lent.push(@lend(parameter.name)) }
   }
 
-  @destroy(@block(function.body))
+  value = @block(function.body) catch jump {
+    match jump {
+      :returned(returned) => returned
+      :cut_short => {
+        @is_cut_short = true
+        return
+      }
+      else => return @harms.push(:stray_exit)
+    }
+  }
+
+  @destroy(value)
+  @end_variables(function.parameters.size)
   @operate(lent)
   for operand in lent {
     @destroy(operand.value)
@@ -75,7 +115,7 @@ fn Machine.function(edit self, function: Function) {
   }
 
   @end_variables(0)
-  if @heap.any(value => value.is_alive and value.kind is not :plain) { @harms.push(:left_alive) }
+  if @heap.any(made => made.is_alive and made.kind is not :plain) { @harms.push(:left_alive) }
 }
 
 fn Machine.report(edit self, violation: Violation) { @harms.push(:violation(violation)) }
@@ -125,8 +165,11 @@ fn Machine.end_variables(edit self, outer: Size) {
   @slots.truncate(outer)
 }
 
+// What's on loan has to be held, even if its call never returns.
 fn Machine.log_holdings(edit self) {
-  @log.push(:holding(@held().map(name => name.site), @choices.size))
+  lent = @slots.filter(slot => not slot.loans.is_empty()).map(slot => slot.name)
+  held = @held().filter(name => not lent.has(name))
+  @log.push(:holding(held.map(name => name.site), @choices.size))
 }
 
 fn Machine.log_use(edit self, name: Name) {
@@ -184,15 +227,55 @@ fn Machine.expr(edit self, expr: Expr) -> Size {
       @arm_counts.push(branch.arms.size)
       held_before = @held()
       chosen = @block(branch.arms[arm].body)
-      label = branch.arms[arm].label
-      @arms.push(ArmRun { branch: branch.site, label, held_before, held_after: @held() })
+      @meet(branch.site, :arm(branch.arms[arm].label), held_before)
       chosen
     }
-    :loop(_) | :continue(_) | :break(_) | :return(_) => panic("these aren't modeled yet")
+    :loop(looped) => @rounds(looped)
+    :continue(next) => fail Jump.continued(next.values.map(given => @expr(given)), next.site)
+    :break(exit) => fail Jump.broke(@expr(exit.value), exit.site)
+    :return(exit) => fail Jump.returned(@expr(exit.value))
   }
 
   @end_variables(outer)
   value
+}
+
+fn Machine.meet(edit self, place: Site, way: Way, held_before: List<Name>) {
+  @meetings.push(Meeting { place, way, held_before, held_after: @held() })
+}
+
+fn Machine.rounds(edit self, looped: Loop) -> Size {
+  var values = looped.variables.map(variable => @expr(variable.first))
+  outer = @slots.size
+  held_before = @held()
+  loop {
+    if values.size != looped.variables.size {
+      @harms.push(:wrong_count)
+      fail Jump.cut_short
+    }
+
+    for at, variable in looped.variables {
+      @slots.push(Slot { name: variable.name, value: values[at] })
+    }
+
+    ending = Jump.broke(@block(looped.body), made_at(looped.body.result)) catch jump { jump }
+    match ending {
+      :broke(value, site) => {
+        @end_variables(outer)
+        @meet(looped.site, :out(site), held_before)
+        return value
+      }
+      :continued(next, site) => {
+        @log_holdings()
+        @end_variables(outer)
+        @meet(looped.site, :round(site), held_before)
+        if not @gone_round.add(looped.site) { fail Jump.cut_short }
+        @log.push(:continued)
+        values = next
+      }
+      else => fail ending
+    }
+  }
 }
 
 type Loan { slot: Size, site: Site }

@@ -137,8 +137,13 @@ test "any tree reads back as itself, whatever its names and whether or not it ha
 }
 
 test "random functions read back as themselves, with their kinds and annotations" {
+  has_loops = each(false, true)
   for seed in 0..500 {
-    for function in [random_function(seed, has_uncopyables: true), place(random_function(seed))] {
+    annotated = place(random_function(seed, has_loops: has_loops))
+    for function in [
+      random_function(seed, has_uncopyables: true, has_loops: has_loops),
+      annotated,
+    ] {
       expect unsited(parse(format(function))) == unsited(function)
     }
   }

@@ -1,5 +1,5 @@
 // Makes placed trees that have had a slip or two made in them.
-import ownership { Conflicts, format, parse, place }
+import ownership { Conflicts, Malformed, format, parse, place }
 import random
 import ./random_trees { random_function }
 
@@ -34,8 +34,28 @@ const slips: List<(Text, Text)> = [
   ("&a", "&\{ move a }"),
 ]
 
-fn with_slip(text: Str, edit rng: random.Rng) -> Text {
-  (right, wrong) = slips[rng.below(slips.size)]
+const slips_in_loops: List<(Text, Text)> = [
+  ("^1", ""),
+  ("^1", "^2"),
+  ("release a;", "release a^1;"),
+  ("release b;", ""),
+  ("copy a", "move a"),
+  ("copy b", "move b"),
+  ("break ", "return "),
+  ("return ", "break "),
+  ("break ", ""),
+  ("return ", ""),
+  ("continue(", "f("),
+  ("continue(", "release a; continue("),
+  ("break ", "release a; break "),
+  ("break ", "release b; break "),
+  ("break move ", "break copy "),
+  ("break copy ", "break move "),
+]
+
+fn with_slip(text: Str, has_loops: Bool, edit rng: random.Rng) -> Text {
+  choices = if has_loops and rng.chance(0.5) { slips_in_loops } else { slips }
+  (right, wrong) = choices[rng.below(choices.size)]
   var places = List<Size>()
   for at in 0..text.size {
     if text[at..].starts_with(right) { places.push(at) }
@@ -46,23 +66,24 @@ fn with_slip(text: Str, edit rng: random.Rng) -> Text {
 }
 
 // A tree without uncopyable values, and its twin with them if that can be placed.
-fn originals(seed: Int) -> List<Text> {
-  copyable = format(place(random_function(seed)))
-  twin = place(random_function(seed, has_uncopyables: true)) catch Conflicts(_) {
-    return [copyable]
+fn originals(seed: Int, has_loops: Bool) -> List<Text> {
+  copyable = format(place(random_function(seed, has_loops: has_loops)))
+  twin = place(random_function(seed, has_uncopyables: true, has_loops: has_loops)) catch e {
+    if e is Conflicts(_) | Malformed(:wrong_kind(_, _, _, _)) { return [copyable] }
+    fail e
   }
 
   if format(twin).contains("uncopyable") { [copyable, format(twin)] } else { [copyable] }
 }
 
 // Each of these can be parsed.
-pub fn damaged_texts(seeds: Int) -> List<Text> {
+pub fn damaged_texts(seeds: Int, has_loops: Bool) -> List<Text> {
   var rng = random.new(1), texts = List<Text>()
   for seed in 0..seeds {
-    for original in originals(seed) {
+    for original in originals(seed, has_loops) {
       for _ in 0..12 {
-        var text = with_slip(original, edit rng)
-        if rng.chance(0.5) { text = with_slip(text, edit rng) }
+        var text = with_slip(original, has_loops, edit rng)
+        if rng.chance(0.5) { text = with_slip(text, has_loops, edit rng) }
         _ = parse(text) catch _ { continue }
         if text != original { texts.push(text) }
       }
