@@ -1,6 +1,6 @@
 // Places and writes out trees of the shapes that would show work that's quadratic or exponential,
 // or a stack that runs out too soon. Each takes under two seconds.
-import ownership { format, parse, place, verify, without_annotations }
+import ownership { Conflicts, format, parse, place, verify, without_annotations }
 
 const length = 100_000
 const depth = 30_000
@@ -42,7 +42,73 @@ fn nested_lone_arms() -> Text {
   "{text}g({arguments}x){"} }".repeat(depth)}"
 }
 
-fn try_shape(title: Str, body: Str) {
+// Joins a piece of text for each number below the count.
+fn each_of(count: Size, piece: fn(Int) -> Text) -> Text { List.filled_by(count, piece).join("") }
+
+fn with_values(count: Size, kind: Str, rest: Str) -> Text {
+  "{each_of(count, i => "let v{i} = f(): {kind}; ")}{rest}"
+}
+
+fn using_all(count: Size) -> Text { "g({each_of(count, i => "v{i}, ")}x)" }
+
+fn nested_loops(levels: Size) -> Text {
+  inner = `loop () { match poll(): plain { wait => { continue() } ready => { use(x) } } }`
+  closing = `; match r { again => { continue() } done => { ok() } } }`
+  "{`loop () { let r = `.repeat(levels)}{inner}{closing.repeat(levels)}"
+}
+
+// Each return is past one more variable that hides the value it releases.
+fn many_returns() -> Text {
+  guard = `let x = match f(&x) { a => { return f() } b => { f() } }; `
+  "let r = \{ {guard.repeat(length)}x }; g(r, x)"
+}
+
+// Many values are alive across many exits, which release none of them.
+fn many_exits() -> Text {
+  guard = `let _ = match &x { a => { continue() } b => { break f() } c => { f() } }; `
+  with_values(
+    length,
+    "copyable",
+    "let r = loop () \{ {guard.repeat(length)}f() }; {using_all(length)}",
+  )
+}
+
+fn many_loops() -> Text {
+  loops = each_of(
+    length,
+    i => "let _ = loop () \{ match &v{i} \{ a => \{ continue() } b => \{ f() } } }; ",
+  )
+  with_values(length, "copyable", loops + using_all(length))
+}
+
+// Each arm uses a value of its own, and only the way out gives them up.
+fn dispatch_loop() -> Text {
+  arms = each_of(length, i => "op => \{ continue(f(a, &v{i})) } ")
+  with_values(length, "uncopyable", "loop (a = x) \{ match &a \{ done => \{ a } {arms}} }")
+}
+
+fn dispatch_chain() -> Text {
+  chain = each_of(depth - 5, i => "match &v{i} \{ op => \{ continue() } other => \{ ")
+  with_values(depth - 5, "uncopyable", "loop () \{ {chain}x{"} }".repeat(depth - 5)} }")
+}
+
+fn try_conflicts() {
+  chain = each_of(depth - 5, i => "match &x \{ a => \{ f(v{i}) } b => \{ ")
+  body = "let r = {chain}f(){"} }".repeat(depth - 5)}; {using_all(depth - 5)}"
+  function = parse("fn(x) \{ {with_values(depth - 5, "uncopyable", body)} }", depth_limit: depth)
+  start = Clock.monotonic()
+  _ = place(function) catch Conflicts(found) {
+    elapsed = Clock.monotonic() - start
+    Console.print("a conflict at each level: {elapsed}")
+    if found.all.size != depth - 5 { panic("some conflicts are missing") }
+    if elapsed > 20s { panic("finding conflicts is far slower than it was") }
+    return
+  }
+
+  panic("the conflicts weren't reported")
+}
+
+fn try_shape(title: Str, body: Str, time_limit: Duration = 20s) {
   function = parse("fn(x) \{ {body} }", depth_limit: depth + 2)
   start = Clock.monotonic()
   annotated = place(function)
@@ -50,7 +116,7 @@ fn try_shape(title: Str, body: Str) {
   elapsed = Clock.monotonic() - start
   Console.print("{title}: {elapsed}, {body.size} bytes in and {text.size} out")
   if without_annotations(annotated) != function { panic("the program changed") }
-  if elapsed > 20s { panic("placing or writing is far slower than it was") }
+  if elapsed > time_limit { panic("placing or writing is far slower than it was") }
   if text.size > 20 * body.size { panic("the text has outgrown the tree") }
 
   read_back = parse(text, depth_limit: depth + 2)
@@ -67,4 +133,12 @@ fn main() {
   try_shape("nested blocks", nested_blocks())
   try_shape("an else-if chain", else_if_chain())
   try_shape("nested lone arms", nested_lone_arms())
+  try_shape("1,000 nested loops", nested_loops(1000), time_limit: 1s)
+  try_shape("nested loops", nested_loops(depth - 5))
+  try_shape("many returns", many_returns())
+  try_shape("many exits", many_exits())
+  try_shape("many loops", many_loops())
+  try_shape("a dispatch loop", dispatch_loop())
+  try_shape("a dispatch chain", dispatch_chain())
+  try_conflicts()
 }
