@@ -8,6 +8,7 @@
 
 part proofs/checker
 
+import hint
 import ./exits { Exits }
 import ./ledger { Action, Event, Fault, Fork, Lane, Step }
 import ./problems { Malformed, Violation }
@@ -16,7 +17,7 @@ import ./safety { Slot }
 import ./scope { Scope, Variable, kind_of_branch }
 import ./tree {
   Argument, Block, Branch, Call, Continue, Exit, Expr, Function, Hiders, Kind, Loop, LoopVariable,
-  Name, Parameter, Site,
+  Name, Parameter, Site, Way,
 }
 
 type Tracer {
@@ -153,6 +154,7 @@ fn Tracer.leave(edit self, mark: Size, kind: Kind?) {
   claim @scope.variables == old @scope.variables and @past == old @past
   claim @yielding(kind) == judge.judge_exit((old self).yielding(kind), mark)
 
+  hint.no_inline()
   ended = @scope.leave(mark)
   if kind is none { return }
   for variable in ended { @events.push(:end_scope(variable)) }
@@ -242,18 +244,9 @@ fn Tracer.expr(edit self, expr: Expr) -> Kind? {
     :block(block) => @block(block)
     :branch(branch) => @branch(branch)
     :loop(looped) => @looped(looped)
-    :continue(next) => {
-      @next_round(next)
-      none
-    }
-    :break(exit) => {
-      @leave_loop(@value(exit.value), exit.site)
-      none
-    }
-    :return(exit) => {
-      @leave_function(@value(exit.value), exit.site)
-      none
-    }
+    :continue(next) => @next_round(next)
+    :break(exit) => @exit(:break, exit)
+    :return(exit) => @exit(:return, exit)
   }
 }
 
@@ -328,6 +321,7 @@ fn Tracer.branch(edit self, branch: Branch) -> Kind? {
   claim judge.judge_branch(branch, (old self).slots())
     == if succeeds { @yielding(result) } else { none }
 
+  hint.no_inline()
   mark = @scope.enter()
   if @argument(branch.subject) is some(loan) { @record(:end_loan, loan.variable, loan.site) }
   prove @slots() == judge.judge_return(judge.judge_argument(branch.subject, (old self).slots()))
@@ -384,6 +378,7 @@ fn Tracer.fork(edit self, branch: Branch) -> Kind? {
 }
 
 fn Tracer.looped(edit self, looped: Loop) -> Kind? {
+  hint.no_inline()
   exits.refuse_repeats(looped.variables)
   kinds = @first_values(looped.variables)
   before = replace(edit @events, [])
@@ -405,13 +400,22 @@ fn Tracer.first_values(edit self, variables: [LoopVariable]) -> List<Kind> {
   kinds
 }
 
-fn Tracer.next_round(edit self, next: Continue) {
+fn Tracer.next_round(edit self, next: Continue) -> Kind? {
+  hint.no_inline()
   outer = @exits.seal()
   var kinds = List<Kind>()
   for value in next.values { kinds.push(@value(value)) }
   @exits = outer
   @exits.check_continue(kinds, next.site)
   @events.push(:exit(:continue, next.site))
+  none
+}
+
+fn Tracer.exit(edit self, way: Way, exit: Exit) -> Kind? {
+  hint.no_inline()
+  kind = @value(exit.value)
+  if way is :break { @leave_loop(kind, exit.site) } else { @leave_function(kind, exit.site) }
+  none
 }
 
 fn Tracer.leave_loop(edit self, kind: Kind, site: Site) {

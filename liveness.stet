@@ -7,8 +7,9 @@ import ./tree { Way }
 
 pub type Liveness {
   needed: List<Bool>,
-  in_arm: Changes = Set(),
-  to_return: Changes = Set(),
+  in_arm: Changes? = none,
+  at_return: List<Bool>,
+  to_return: Changes? = none,  // Most functions never ask for this, and so don't pay for it.
   round: Round? = none,
 }
 
@@ -17,7 +18,10 @@ pub type Changes = Set<Size>
 pub data Round { to_continue: Changes, to_break: Changes }
 
 pub fn Liveness.new(variable_count: Size) -> Liveness {
-  Liveness { needed: List.filled(variable_count, false) }
+  Liveness {
+    needed: List.filled(variable_count, false),
+    at_return: List.filled(variable_count, false),
+  }
 }
 
 pub fn Liveness.has(self, variable: Size) -> Bool { @needed.get(variable) == true }
@@ -28,8 +32,8 @@ pub fn Liveness.set(edit self, variable: Size, is_needed: Bool) {
 
 fn Liveness.flip(edit self, variable: Size) {
   @needed[variable] = not @needed[variable]
-  toggle(edit @in_arm, variable)
-  toggle(edit @to_return, variable)
+  if edit @in_arm is some(changes) { toggle(edit changes, variable) }
+  if edit @to_return is some(changes) { toggle(edit changes, variable) }
   if edit @round is some(round) {
     toggle(edit round.to_continue, variable)
     toggle(edit round.to_break, variable)
@@ -45,18 +49,21 @@ fn Liveness.flip_all(edit self, variables: [Size]) {
 }
 
 // Returns what `undo_arm` needs.
-pub fn Liveness.begin_arm(edit self) -> Changes { replace(edit @in_arm, Set()) }
+pub fn Liveness.begin_arm(edit self) -> Changes? { replace(edit @in_arm, Set()) }
 
 // Goes back to what was needed as the arm was begun, and returns the variables that this changes.
-pub fn Liveness.undo_arm(edit self, take outer: Changes) -> List<Size> {
-  changed = @in_arm.keys()
+pub fn Liveness.undo_arm(edit self, take outer: Changes?) -> List<Size> {
+  changed = (@in_arm.take() else Set()).into_list()
   @flip_all(changed)
   @in_arm = outer
   changed
 }
 
 // What's needed now is what a `return` will need.
-pub fn Liveness.mark_return(edit self) { @to_return.clear() }
+pub fn Liveness.mark_return(edit self) {
+  @at_return = @needed
+  @to_return = none
+}
 
 // What's needed now is what each round needs, and all but `added` is also needed after the loop.
 // Returns what `leave_loop` needs.
@@ -69,7 +76,17 @@ pub fn Liveness.leave_loop(edit self, take outer: Round?) { @round = outer }
 
 // Needs just what's needed where the exit leads.
 pub fn Liveness.take_exit(edit self, way: Way) {
-  if way is :return { return @flip_all(@to_return.keys()) }
+  if way is :return { return @take_return() }
   round = @round else return
   @flip_all(if way is :continue { round.to_continue.keys() } else { round.to_break.keys() })
+}
+
+fn Liveness.take_return(edit self) {
+  if @to_return.take() is some(changes) {
+    @flip_all(changes.into_list())
+  } else {
+    for variable, is_needed in copy @at_return { @set(variable, is_needed) }
+  }
+
+  @to_return = Set()
 }

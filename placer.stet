@@ -6,6 +6,7 @@
 
 part proofs/placer
 
+import hint
 import ./conflicts
 import ./liveness { Liveness }
 import ./namesakes { Namesakes }
@@ -25,7 +26,7 @@ import ./tree {
 }
 
 type Placer {
-  variables: List<Variable>,
+  variables: [Variable],
   live: Liveness,
   names: Namesakes = Namesakes(),
   loans: List<Size> = [],  // Those that are open here, including the caller's.
@@ -97,10 +98,13 @@ fn Placer.need(edit self, variable: Size) -> Bool {
 }
 
 // Going backward, a variable's scope opens at its end, and closes where it's declared.
-fn Placer.open(edit self, variable: Size) { @names.open(@variables[variable].name.text, variable) }
+fn Placer.open(edit self, variable: Size) {
+  hint.no_inline()
+  @names.open(variable, @variables[variable].name.text)
+}
 
 fn Placer.close(edit self, variable: Size) {
-  @names.close(@variables[variable].name.text)
+  @names.close(variable)
   @live.set(variable, false)
 }
 
@@ -124,7 +128,7 @@ fn Placer.releases(self, uses: [Use]) -> List<Name> {
 
 fn Placer.release(self, use: Use) -> Statement {
   name = @name(use)
-  hiders = Hiders.of(@names.hiders(name.text, use.variable)) else return :release(name)
+  hiders = Hiders.of(@names.hiders(use.variable)) else return :release(name)
   :release_hidden(name, hiders)
 }
 
@@ -136,6 +140,7 @@ fn Placer.releasing_first(self, uses: [Use], take block: Block) -> Block {
   claim result.statements
     == release_names(uses, @variables).map(name => Statement.release(name)) + block.statements
 
+  if uses.is_empty() { return block }
   releases = uses.map(use => @release(use))
   proof erasure.bare_in_parts(releases, block.statements)
   proof erasure.releases_vanish(releases)
@@ -209,19 +214,10 @@ fn Placer.expr(edit self, node: Node, here: Here) -> Expr {
     :call(operation, kind, operands) => :call(@call(operation, kind, operands, here))
     :block(body) => :block(@block(body, here))
     :branch(site, subject, arms) => :branch(@branch(site, subject, arms, here))
-    :loop(rounds) => :loop(@looped(rounds, here))
-    :continue(site, values) => {
-      @live.take_exit(:continue)
-      :continue(Continue { site, values: @values(values, here) })
-    }
-    :break(site, value) => {
-      @live.take_exit(:break)
-      :break(Exit { site, value: @expr(value, here) })
-    }
-    :return(site, value) => {
-      @live.take_exit(:return)
-      :return(Exit { site, value: @expr(value, here) })
-    }
+    :loop(rounds) => @looped(rounds, here)
+    :continue(site, values) => @next_round(site, values, here)
+    :break(site, value) => @leave_loop(site, value, here)
+    :return(site, value) => @leave_function(site, value, here)
   }
 }
 
@@ -483,7 +479,9 @@ inline fn Placer.arm(edit self, body: Body, edit ending: List<Size>, here: Here)
 
 // A round starts with what's needed after the loop, its own variables, and the outer ones that its
 // body uses anywhere. That's known before the body is placed, so one pass over it is enough.
-fn Placer.looped(edit self, rounds: Rounds, here: Here) -> Loop {
+fn Placer.looped(edit self, rounds: Rounds, here: Here) -> Expr {
+  hint.no_inline()
+
   // Nothing comes after an endless loop, but a loan that's open around it never ends.
   if rounds.kind is none {
     @live.take_exit(:return)
@@ -512,7 +510,25 @@ fn Placer.looped(edit self, rounds: Rounds, here: Here) -> Loop {
     variables.push(LoopVariable { name: @variables[rounds.variables[at]].name, first })
   }
 
-  Loop { site: rounds.site, variables, body }
+  :loop(Loop { site: rounds.site, variables, body })
+}
+
+fn Placer.next_round(edit self, site: Site, values: [Node], here: Here) -> Expr {
+  hint.no_inline()
+  @live.take_exit(:continue)
+  :continue(Continue { site, values: @values(values, here) })
+}
+
+fn Placer.leave_loop(edit self, site: Site, value: Node, here: Here) -> Expr {
+  hint.no_inline()
+  @live.take_exit(:break)
+  :break(Exit { site, value: @expr(value, here) })
+}
+
+fn Placer.leave_function(edit self, site: Site, value: Node, here: Here) -> Expr {
+  hint.no_inline()
+  @live.take_exit(:return)
+  :return(Exit { site, value: @expr(value, here) })
 }
 
 fn Placer.values(edit self, nodes: [Node], here: Here) -> List<Expr> {

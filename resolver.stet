@@ -3,6 +3,7 @@
 
 part proofs/resolver
 
+import hint
 import ./exits { Exits }
 import ./mentions { FirstUses }
 import ./problems { Malformed }
@@ -10,8 +11,8 @@ import ./proofs/erasure
 import ./proofs/scoping
 import ./scope { Scope, Variable, kind_of_branch }
 import ./tree {
-  Argument, Arm, Block, Branch, Call, Continue, Expr, Function, Kind, Loop, LoopVariable, Name,
-  Site, Statement,
+  Argument, Arm, Block, Branch, Call, Continue, Exit, Expr, Function, Kind, Loop, LoopVariable,
+  Name, Site, Statement,
 }
 
 // A parameter's number is its position.
@@ -65,7 +66,11 @@ fn Resolver.named_variables(self) -> List<Variable> {
   claim @is_named_by(Naming { variables: result })
 
   var variables = copy @scope.variables, number = 1
-  taken = Set.of(variables.map(variable => variable.name.text))
+  var taken = Set<Text>()
+  for variable in variables {
+    if variable.name.text.starts_with("t") { taken.add(variable.name.text) }
+  }
+
   for done, temporary in @temporaries {
     invariant variables.size == @scope.variables.size and number >= 1
     invariant every at, variable in @scope.variables {
@@ -144,17 +149,9 @@ fn Resolver.expr(edit self, expr: Expr, stack: Stack) -> (Node, Kind?) {
     }
     :branch(branch) => @branch(branch, stack)
     :loop(looped) => @looped(looped, stack)
-    :continue(next) => (@next_round(next, stack), none)
-    :break(exit) => {
-      (value, kind) = @value(exit.value, stack)
-      @exits.add_break(kind, exit.site)
-      (:break(exit.site, value), none)
-    }
-    :return(exit) => {
-      (value, kind) = @value(exit.value, stack)
-      @exits.add_return(kind, exit.site)
-      (:return(exit.site, value), none)
-    }
+    :continue(next) => @next_round(next, stack)
+    :break(exit) => @leave_loop(exit, stack)
+    :return(exit) => @leave_function(exit, stack)
   }
 }
 
@@ -210,6 +207,7 @@ fn Resolver.branch(edit self, branch: Branch, stack: Stack) -> (Node, Kind?) {
     @is_back_in(old self) and @has_expr(:branch(branch), result.0, result.1, stack)
   }
 
+  hint.no_inline()
   subject = @argument(branch.subject, stack)
   inner: Stack = proof_only(stack + scoping.temporary(subject))
   var arms = List<(Text, Body)>(), kinds = List<Kind>()
@@ -226,6 +224,7 @@ fn Resolver.branch(edit self, branch: Branch, stack: Stack) -> (Node, Kind?) {
 }
 
 fn Resolver.looped(edit self, looped: Loop, stack: Stack) -> (Node, Kind?) {
+  hint.no_inline()
   exits.refuse_repeats(looped.variables)
   (firsts, kinds) = @first_values(looped.variables, stack)
   outer = @exits.enter_loop(kinds)
@@ -264,7 +263,8 @@ fn Resolver.first_values(
   (nodes, kinds)
 }
 
-fn Resolver.next_round(edit self, next: Continue, stack: Stack) -> Node {
+fn Resolver.next_round(edit self, next: Continue, stack: Stack) -> (Node, Kind?) {
+  hint.no_inline()
   outer = @exits.seal()
   var nodes = List<Node>(), kinds = List<Kind>()
   for value in next.values {
@@ -275,5 +275,19 @@ fn Resolver.next_round(edit self, next: Continue, stack: Stack) -> Node {
 
   @exits = outer
   @exits.check_continue(kinds, next.site)
-  :continue(next.site, nodes)
+  (:continue(next.site, nodes), none)
+}
+
+fn Resolver.leave_loop(edit self, exit: Exit, stack: Stack) -> (Node, Kind?) {
+  hint.no_inline()
+  (value, kind) = @value(exit.value, stack)
+  @exits.add_break(kind, exit.site)
+  (:break(exit.site, value), none)
+}
+
+fn Resolver.leave_function(edit self, exit: Exit, stack: Stack) -> (Node, Kind?) {
+  hint.no_inline()
+  (value, kind) = @value(exit.value, stack)
+  @exits.add_return(kind, exit.site)
+  (:return(exit.site, value), none)
 }

@@ -83,7 +83,7 @@ pub fn Scope.declare(edit self, name: Name, kind: Kind) -> Size {
   variable = @variables.size
   @variables.push(Variable { name, kind })
   @open.push(variable)
-  @names.open(name.text, variable)
+  @names.open(variable, name.text)
   variable
 }
 
@@ -134,7 +134,7 @@ pub fn Scope.leave(edit self, mark: Size) -> ignorable List<Size> {
   for left, variable in reverse ended {
     invariant @names.lists(stack[..mark + left], @variables)
 
-    @names.close(@variables[variable].name.text)
+    @names.close(variable)
   }
 
   ended
