@@ -9,10 +9,11 @@
 part proofs/checker
 
 import hint
-import ./exits { Exits }
-import ./ledger { Action, Event, Fault, Fork, Lane, Step }
+import ./exits { Exits, Setting }
+import ./ledger { Action, Event, Fault, Fork, Lane, Step, Track, followed }
+import ./namesakes
 import ./problems { Malformed, Violation }
-import ./proofs/judge
+import ./proofs/judge { End, Flow, State, Yielded }
 import ./safety { Slot }
 import ./scope { Scope, Variable, kind_of_branch }
 import ./tree {
@@ -24,10 +25,10 @@ type Tracer {
   scope: Scope,
   exits: Exits = Exits(),
   events: List<Event> = [],
-  // Inside an arm or a loop, `events` has only its own. These are the ones that lead up to it.
-  past: ProofOnly<List<Event>> = proof_only([]),
+  // Inside an arm or a loop, `events` has only its own. This is what leads up to it.
+  past: ProofOnly<Past> = proof_only(:nothing),
+  outside: ProofOnly<List<Size>> = proof_only([]),  // The variables outside the innermost loop.
 }
-  claim spares_from(@past + @events, @scope.variables.size)
   claim ledger.stay_below(@events, @scope.variables.size)
 
 type Loan { variable: Size, site: Site }
@@ -37,6 +38,16 @@ pub fn verify(function: Function) fails Malformed | Violation {
 
   var tracer = Tracer { scope: Scope(function.parameters) }
   can_end = tracer.function(function)
+  prove every value: Size {
+    if value >= tracer.scope.variables.size { tracer.view().track(value).is_blank() }
+  } by {
+    ledger.stays_blank(tracer.events, tracer.scope.variables.size, value, ledger.untouched())
+  }
+
+  prove every value: Size {
+    tracer.view().track(value) == followed(tracer.events, value, ledger.untouched())
+  }
+
   ledger.audit(tracer.events, tracer.scope.variables.size, can_end) catch fault {
     fail explain(fault, tracer.scope)
   }
@@ -60,58 +71,66 @@ fn explain(fault: Fault, names: Scope) -> Violation {
 }
 
 fn Tracer.record(edit self, action: Action, variable: Size, site: Site) {
-  proved require @scope.stack().has(variable)
-  claim identical(@scope, old @scope) and @past == old @past
-  claim @slots() == after(action, @position(variable), (old self).slots())
+  proved require @is_tidy() and @scope.stack().has(variable)
+  claim identical(@scope, old @scope)
+    and identical(@exits, old @exits)
+    and @is_back_in(old self, true)
+  claim @state() == after(action, @position(variable), (old self).state())
   claim every value: Size {
-    @holds(value)
-      == if value == variable and @scope.kind(variable) is not :plain {
-        ledger.stepped(Step { action, value, site }, value, (old self).holds(value))
+    before = (old self).view().track(value)
+    @view().track(value)
+      == if @scope.kind(variable) is :plain {
+        before
       } else {
-        (old self).holds(value)
+        ledger.after(:step(Step { action, value: variable, site }), value, before)
       }
   }
 
+  proof slots_are_seen(@view())
   if @scope.kind(variable) is :plain { return }
-  spec before = @past + @events
+  proof step_is_seen(@view(), Step { action, value: variable, site })
+  proof event_is_tracked(@view(), :step(Step { action, value: variable, site }))
   @events.push(:step(Step { action, value: variable, site }))
-  prove @past + @events == before + [:step(Step { action, value: variable, site })]
-  proof step_is_seen(
-    before,
-    Step { action, value: variable, site },
-    @scope.stack(),
-    @scope.variables,
-  )
 }
 
 // A borrowed parameter is on loan for the whole body, and it's the caller who gives it up.
 // Returns whether any path gets to the end of the body.
 fn Tracer.function(edit self, function: Function) -> Bool {
-  proved require @scope.holds_just(function.parameters) and @past.size == 0 and @events.size == 0
-  claim @past.size == 0 or fails
+  proved require @scope.holds_just(function.parameters) and @exits.setting() == exits.fresh(false)
+  proved require @past is :nothing and @events.size == 0 and @outside.size == 0
+  claim @past is :nothing or fails
   claim if scope.have_distinct_names(function.parameters) {
-    judge.is_accepted(function) == (succeeds and every value: Size { @holds(value) == 0 })
+    judge.is_accepted(function)
+      == (succeeds and every value: Size { ledger.is_settled(@view().track(value), result) })
   }
 
   spec parameters = function.parameters
   for variable, parameter in function.parameters {
+    invariant @is_back_in(old self, true) and @view().has_entered(parameters, variable)
+    invariant identical(@scope, old @scope) and identical(@exits, old @exits)
+
     @record(:create, variable, parameter.name.site)
     if parameter.mode is :borrow { @record(:lend, variable, parameter.name.site) }
   }
 
-  proof entry_is_seen(@past + @events, @scope, parameters)
-  kind = @block(function.body) else return false
-  @exits.add_return(kind, function.body.result.site())
-  spec finished = self
-  proof exit_is_seen(@past + @events, @scope.stack(), @scope.variables, parameters)
+  proof entry_is_seen(@view(), @scope, parameters)
+  ending = @block(function.body)
+  proof soundness_is_seen(@view())
+  kind = ending else return false
+  spec finished = @view()
+  proof exit_is_seen(finished, parameters)
   for variable, parameter in function.parameters {
+    invariant @view().is_back_in(finished, true) and @view().setting == finished.setting
     invariant every value: Size {
-      (@holds(value) == 0)
-        == (finished.holds(value)
-          == if value < variable { holds_on_exit(parameters[value]) } else { 0 })
+      ledger.is_settled(@view().track(value), true)
+        == (finished.track(value).is_sound()
+          and finished.track(value).holds
+            == if value < variable { holds_on_exit(parameters[value]) } else { 0 })
     }
 
-    invariant every value: Size { value < variable or @holds(value) == finished.holds(value) }
+    invariant every value: Size {
+      value < variable or @view().track(value) == finished.track(value)
+    }
 
     if parameter.mode is :borrow {
       @record(:end_loan, variable, parameter.name.site)
@@ -119,20 +138,24 @@ fn Tracer.function(edit self, function: Function) -> Bool {
     }
   }
 
+  spec settled = @view()
+  @exits.add_return(kind, function.body.result.site())
+  prove every value: Size { @view().track(value) == settled.track(value) }
   true
 }
 
 // This and `expr` return none for what never yields.
 fn Tracer.block(edit self, block: Block) -> Kind? {
-  claim if succeeds { @is_back_in(old self) }
-  claim judge.judge_block(block, (old self).slots())
-    == if succeeds { @yielding(result) } else { none }
+  proved require @is_tidy()
+  claim if succeeds { @is_back_in(old self, result is not none) }
+  claim judge.judge_block(block, (old self).state())
+    == if succeeds { @ending(result) } else { none }
 
   mark = @scope.enter()
   for done, statement in block.statements {
     invariant @is_inside(old self)
-    invariant judge.judge_statements(block.statements, (old self).slots())
-      == judge.judge_statements(block.statements[done..], @slots())
+    invariant judge.judge_statements(block.statements, (old self).state())
+      == judge.judge_statements(block.statements[done..], @state())
 
     match statement {
       :bind(name, value) => _ = @bind(name, value)
@@ -149,40 +172,62 @@ fn Tracer.block(edit self, block: Block) -> Kind? {
 // An exit is checked where it stands, and an endless loop may hold its values forever. So only a
 // scope that yields has to have given up all of its own.
 fn Tracer.leave(edit self, mark: Size, kind: Kind?) {
-  proved require mark <= @scope.stack().size
-  claim @scope.stack() == (old self).scope.stack()[..mark]
-  claim @scope.variables == old @scope.variables and @past == old @past
-  claim @yielding(kind) == judge.judge_exit((old self).yielding(kind), mark)
+  proved require @view().is_tidy(kind is not none) and @outside.size <= mark <= @scope.stack().size
+  claim @view()
+    == View { ..(old self).view(), events: @events, stack: (old self).scope.stack()[..mark] }
+  claim @view().follows((old self).view()) and @view().is_tidy(kind is not none)
+  claim @ending(kind) == judge.judge_scope((old self).ending(kind), mark)
 
   hint.no_inline()
-  ended = @scope.leave(mark)
-  if kind is none { return }
-  for variable in ended { @events.push(:end_scope(variable)) }
+  variables = @scope.leave(mark)
+  if kind is not none {
+    for done, variable in variables {
+      invariant every value: Size {
+        @view().track(value) == ended((old self).view().track(value), variables[..done].has(value))
+      }
+
+      proof event_is_tracked(@view(), :end_scope(variable))
+      @events.push(:end_scope(variable))
+    }
+  }
+
+  proof leaving_is_seen((old self).view(), @view(), mark, kind)
 }
 
 inline fn Tracer.value(edit self, expr: Expr) -> Kind {
+  proved require @is_tidy()
+  claim if succeeds {
+    @is_back_in(old self, true) and judge.judge_expr(expr, (old self).state()) == @ending(result)
+  }
+
+  claim if fails and judge.judge_expr(expr, (old self).state()) is some(end) { end.kind is none }
+
   @expr(expr) else fail Malformed.no_value(expr.site())
 }
 
 fn Tracer.bind(edit self, name: Name, value: Expr) -> Size {
+  proved require @is_tidy()
   claim if succeeds {
     @is_inside(old self) and @scope.stack() == (old self).scope.stack() + [result]
   }
 
-  claim judge.judge_binding(name, value, (old self).slots())
-    == if succeeds { @slots() } else { none }
+  claim judge.judge_binding(name, value, (old self).state())
+    == if succeeds { @state() } else { none }
 
   @declare(name, @value(value))
 }
 
 fn Tracer.declare(edit self, name: Name, kind: Kind) -> Size {
-  proof declaring_is_seen(
-    @past + @events,
-    @scope.stack(),
-    @scope.variables,
-    @scope.variables.size,
-    Variable { name, kind },
-  )
+  proved require @is_tidy()
+  claim @is_inside(old self) and @scope.stack() == (old self).scope.stack() + [result]
+  claim @state()
+    == if (old self).state() is some(state) {
+      state.having(state.slots + [safety.new_slot(name, kind)])
+    } else {
+      none
+    }
+
+  proof declaring_is_seen(@view(), @scope.variables.size, Variable { name, kind })
   variable = @scope.declare(name, kind)
   @record(:create, variable, name.site)
   variable
@@ -190,22 +235,23 @@ fn Tracer.declare(edit self, name: Name, kind: Kind) -> Size {
 
 fn Tracer.find(self, name: Name) -> Size {
   claim if succeeds { @scope.stack().has(result) }
-  claim if @slots() is some(slots) {
+  claim if @state() is some(state) {
     if succeeds {
-      safety.position(slots, name) == @position(result)
-        and slots[@position(result)].kind == @scope.kind(result)
+      safety.position(state.slots, name) == @position(result)
+        and state.slots[@position(result)].kind == @scope.kind(result)
     } else {
-      safety.position(slots, name) fails
+      safety.position(state.slots, name) fails
     }
   }
 
+  proof slots_are_seen(@view())
   @scope.find(name)
 }
 
 fn Tracer.give_up(edit self, name: Name) -> Kind {
-  claim if succeeds { @is_back_in(old self) }
-  claim judge.judge_move(name, (old self).slots())
-    == if succeeds { @yielding(result) } else { none }
+  proved require @is_tidy()
+  claim if succeeds { @is_back_in(old self, true) }
+  claim judge.judge_move(name, (old self).state()) == if succeeds { @ending(result) } else { none }
 
   variable = @find(name)
   if @scope.kind(variable) is :plain { fail Violation.not_owned(name) }
@@ -214,19 +260,21 @@ fn Tracer.give_up(edit self, name: Name) -> Kind {
 }
 
 fn Tracer.release_hidden(edit self, name: Name, hiders: Hiders) {
-  claim if succeeds { @is_back_in(old self) }
-  claim judge.judge_statement(:release_hidden(name, hiders), (old self).slots())
-    == if succeeds { @slots() } else { none }
+  proved require @is_tidy()
+  claim if succeeds { @is_back_in(old self, true) }
+  claim judge.judge_statement(:release_hidden(name, hiders), (old self).state())
+    == if succeeds { @state() } else { none }
 
+  proof hidden_is_seen(@view(), name, hiders)
   variable = @scope.find_hidden(name, hiders)
   if @scope.kind(variable) is :plain { fail Violation.not_owned(name) }
   @record(:give_up, variable, name.site)
 }
 
 fn Tracer.expr(edit self, expr: Expr) -> Kind? {
-  claim if succeeds { @is_back_in(old self) }
-  claim judge.judge_expr(expr, (old self).slots())
-    == if succeeds { @yielding(result) } else { none }
+  proved require @is_tidy()
+  claim if succeeds { @is_back_in(old self, result is not none) }
+  claim judge.judge_expr(expr, (old self).state()) == if succeeds { @ending(result) } else { none }
 
   match expr {
     :variable(name) => {
@@ -251,17 +299,35 @@ fn Tracer.expr(edit self, expr: Expr) -> Kind? {
 }
 
 fn Tracer.call(edit self, call: Call) -> Kind {
-  claim if succeeds { @is_back_in(old self) }
-  claim judge.judge_call(call, (old self).slots())
-    == if succeeds { @yielding(result) } else { none }
+  proved require @is_tidy()
+  claim if succeeds { @is_back_in(old self, true) }
+  claim judge.judge_call(call, (old self).state()) == if succeeds { @ending(result) } else { none }
 
   mark = @scope.enter()
+  proof sealing_is_seen(@view())
   outer = @exits.seal()
+  @finish_call(call, @arguments(call.arguments))
+  proof unsealing_is_seen((old self).view(), @view())
+  @exits = outer
+  @leave(mark, call.kind)
+  call.kind
+}
+
+// Returns the loans that the arguments open.
+inline fn Tracer.arguments(edit self, arguments: [Argument]) -> List<Loan> {
+  proved require @is_tidy() and @exits.setting() == exits.fresh(true)
+  claim if succeeds {
+    @is_inside(old self) and every loan in result { @scope.stack().has(loan.variable) }
+  }
+
+  claim judge.judge_arguments(arguments, (old self).lending([]))
+    == if succeeds { @lending(result) } else { none }
+
   var loans = List<Loan>()
-  for done, argument in call.arguments {
+  for done, argument in arguments {
     invariant @is_inside(old self) and every loan in loans { @scope.stack().has(loan.variable) }
-    invariant judge.judge_arguments(call.arguments, (old self).lending([]))
-      == judge.judge_arguments(call.arguments[done..], @lending(loans))
+    invariant judge.judge_arguments(arguments, (old self).lending([]))
+      == judge.judge_arguments(arguments[done..], @lending(loans))
 
     spec before = self
     spec earlier = loans
@@ -269,34 +335,39 @@ fn Tracer.call(edit self, call: Call) -> Kind {
     prove @positions(earlier) == before.positions(earlier)
   }
 
-  spec ready = self
+  loans
+}
+
+fn Tracer.finish_call(edit self, call: Call, loans: [Loan]) {
+  proved require @is_tidy() and every loan in loans { @scope.stack().has(loan.variable) }
+  claim if succeeds { @is_back_in(old self, true) }
+  claim judge.judge_releases(call.releases, judge.judge_loans_end((old self).lending(loans)))
+    == if succeeds { @state() } else { none }
+
   for done, loan in loans {
-    invariant @is_back_in(ready)
-    invariant judge.judge_return(ready.lending(loans))
-      == judge.judge_return(@lending(loans[done..]))
+    invariant @is_back_in(old self, true)
+    invariant judge.judge_loans_end((old self).lending(loans))
+      == judge.judge_loans_end(@lending(loans[done..]))
 
     @record(:end_loan, loan.variable, loan.site)
   }
 
   spec returned = self
   for done, name in call.releases {
-    invariant @is_back_in(returned)
-    invariant judge.judge_releases(call.releases, returned.slots())
-      == judge.judge_releases(call.releases[done..], @slots())
+    invariant @is_back_in(old self, true)
+    invariant judge.judge_releases(call.releases, returned.state())
+      == judge.judge_releases(call.releases[done..], @state())
 
     _ = @give_up(name)
   }
-
-  @exits = outer
-  @leave(mark, call.kind)
-  call.kind
 }
 
 // Returns the loan that the argument opens, if it opens one.
 fn Tracer.argument(edit self, argument: Argument) -> Loan? {
+  proved require @is_tidy()
   claim if succeeds { @is_inside(old self) }
   claim if succeeds and result is some(loan) { @scope.stack().has(loan.variable) }
-  claim judge.judge_argument(argument, (old self).slots())
+  claim judge.judge_argument(argument, (old self).state())
     == if succeeds { @lending(listed(result)) } else { none }
 
   loan = match argument {
@@ -317,14 +388,15 @@ fn Tracer.argument(edit self, argument: Argument) -> Loan? {
 }
 
 fn Tracer.branch(edit self, branch: Branch) -> Kind? {
-  claim if succeeds { @is_back_in(old self) }
-  claim judge.judge_branch(branch, (old self).slots())
-    == if succeeds { @yielding(result) } else { none }
+  proved require @is_tidy()
+  claim if succeeds { @is_back_in(old self, result is not none) }
+  claim judge.judge_branch(branch, (old self).state())
+    == if succeeds { @ending(result) } else { none }
 
   hint.no_inline()
   mark = @scope.enter()
   if @argument(branch.subject) is some(loan) { @record(:end_loan, loan.variable, loan.site) }
-  prove @slots() == judge.judge_return(judge.judge_argument(branch.subject, (old self).slots()))
+  prove @state() == judge.judge_loans_end(judge.judge_argument(branch.subject, (old self).state()))
 
   kind = @fork(branch)
   @leave(mark, kind)
@@ -332,86 +404,177 @@ fn Tracer.branch(edit self, branch: Branch) -> Kind? {
 }
 
 fn Tracer.fork(edit self, branch: Branch) -> Kind? {
-  claim if succeeds { @is_back_in(old self) }
-  claim judge.judge_arms(branch.arms, (old self).slots())
-    == if succeeds { @yielding(result) } else { none }
+  proved require @is_tidy()
+  claim if succeeds { @is_back_in(old self, result is not none) }
+  claim judge.judge_fork(branch.arms, (old self).state())
+    == if succeeds { @ending(result) } else { none }
 
+  spec outer = @view()
+  proof fork_begins(outer)
   past = @past
-  @past = proof_only(@past + @events)
   before = replace(edit @events, [])
   var kinds = List<Kind>(), arms = List<Lane>()
+  @past = proof_only(:next_arm(past, before, arms))
   for done, arm in branch.arms {
-    invariant @past == past + before and @events.size == 0
-    invariant @scope.stack() == (old self).scope.stack()
-      and (old @scope.variables).is_prefix_of(@scope.variables)
-    invariant kinds.size == done and arms.size == done
+    invariant @view() == outer.at_next_arm(arms, @view()) and arms.size == done
+    invariant outer.has_arms(arms, kinds.size > 0, @view())
+    invariant outer.variables.is_prefix_of(@scope.variables)
+      and @exits.setting().is_like(outer.setting)
     invariant every lane in arms { ledger.stay_below(lane.events, @scope.variables.size) }
-    invariant every at, lane in arms {
-      judge.judge_block(branch.arms[at].body, (old self).slots())
-        == yielded(seen(@past + lane.events, @scope.stack(), old @scope.variables), kinds[at])
+    invariant if outer.state() is some(state) {
+      judge.judge_arms(branch.arms[..done], state) == outer.joining(arms, @view()).yielded(kinds)
+    }
+
+    spec start = @view()
+    proof arm_begins(outer, arms, kinds.size > 0, start)
+    prove if outer.state() is some(state) and judge.judge_block(arm.body, start.state()) is none {
+      judge.judge_arms(branch.arms, state) is none
+    } by {
+      if outer.state() is some(state) { judge.arm_is_refused(branch.arms, done, state) }
     }
 
     ending = @block(arm.body)
+    spec end = @view()
+    lane = Lane { label: arm.label, events: replace(edit @events, []), rejoins: ending is not none }
+    proof arm_ends(outer, arms, kinds, start, end, lane, ending)
     if ending is some(kind) { kinds.push(kind) }
-    proof growth_is_unseen(@past + @events, @scope.stack(), old @scope.variables, @scope.variables)
-    arms.push(Lane {
-      label: arm.label,
-      events: replace(edit @events, []),
-      rejoins: ending is not none,
-    })
+    arms.push(lane)
+    @past = proof_only(:next_arm(past, before, arms))
+    proof only_growth_counts(outer, arms, kinds.size > 0, end, @view())
   }
 
   kind = kind_of_branch(branch, kinds)
-  spec fork = Fork { site: branch.site, arms }
-  proof fork_is_seen(@past, fork, @scope.stack(), old @scope.variables, @scope.variables.size)
-  proof growth_is_unseen(
-    @past + [:fork(fork)],
-    @scope.stack(),
-    old @scope.variables,
-    @scope.variables,
-  )
+  proof arm_begins(outer, arms, kinds.size > 0, @view())
+  proof fork_ends(outer, Fork { site: branch.site, arms }, kinds.size > 0, @view())
   @past = past
   @events = before
   @events.push(:fork(Fork { site: branch.site, arms }))
-  prove @past + @events == (old @past + old @events) + [:fork(fork)]
   kind
 }
 
 fn Tracer.looped(edit self, looped: Loop) -> Kind? {
+  proved require @is_tidy()
+  claim if succeeds { @is_back_in(old self, result is not none) }
+  claim judge.judge_loop(looped, (old self).state())
+    == if succeeds { @ending(result) } else { none }
+
   hint.no_inline()
   exits.refuse_repeats(looped.variables)
   kinds = @first_values(looped.variables)
+  spec ready = @view()
+  proof loop_begins(ready, kinds)
+  past = @past
+  outside = replace(edit @outside, proof_only(@scope.stack()))
   before = replace(edit @events, [])
+  @past = proof_only(:round(past, before))
   outer = @exits.enter_loop(kinds)
-  mark = @scope.enter()
-  for at, variable in looped.variables { _ = @declare(variable.name, kinds[at]) }
-  if @block(looped.body) is some(kind) { @leave_loop(kind, looped.body.result.site()) }
-  @leave(mark, none)
+  @round(looped, kinds)
+  proof loop_ends(ready, kinds, @view())
+  @past = past
+  @outside = outside
   body = replace(edit @events, before)
   @events.push(:loop(body))
   @exits.leave_loop(outer)
 }
 
+inline fn Tracer.round(edit self, looped: Loop, kinds: [Kind]) {
+  proved require @is_tidy() and kinds.size == looped.variables.size
+  claim if succeeds { @is_back_in(old self, false) }
+  claim if (old self).state() is some(state) {
+    start = state.having(state.slots + safety.round_slots(looped.variables, kinds))
+    judge.judge_round_end(judge.judge_block(looped.body, start))
+      == if succeeds { @ending(none) } else { none }
+  }
+
+  mark = @scope.enter()
+  for at, variable in looped.variables {
+    invariant @is_inside(old self)
+    invariant if (old self).state() is some(state) {
+      @state() == state.having(state.slots + safety.round_slots(looped.variables, kinds)[..at])
+    }
+
+    _ = @declare(variable.name, kinds[at])
+  }
+
+  if @block(looped.body) is some(kind) { @leave_loop(kind, looped.body.result.site()) }
+  @leave(mark, none)
+}
+
 fn Tracer.first_values(edit self, variables: [LoopVariable]) -> List<Kind> {
+  proved require @is_tidy()
+  claim if succeeds {
+    @is_back_in(old self, true) and result.size == variables.size
+  }
+
+  claim (old self).has_values(
+    judge.judge_firsts(variables, (old self).no_values()),
+    if succeeds { @valued(result) } else { none },
+  )
+
+  proof sealing_is_seen(@view())
   outer = @exits.seal()
+  spec sealed = self
   var kinds = List<Kind>()
-  for variable in variables { kinds.push(@value(variable.first)) }
+  for done, variable in variables {
+    invariant @is_back_in(sealed, true) and kinds.size == done
+    invariant judge.judge_firsts(variables, sealed.valued([]))
+      == judge.judge_firsts(variables[done..], @valued(kinds))
+
+    kinds.push(@value(variable.first))
+  }
+
+  proof unsealing_is_seen((old self).view(), @view())
+  @exits = outer
+  kinds
+}
+
+fn Tracer.values(edit self, values: [Expr]) -> List<Kind> {
+  proved require @is_tidy()
+  claim if succeeds { @is_back_in(old self, true) }
+  claim (old self).has_values(
+    judge.judge_values(values, (old self).no_values()),
+    if succeeds { @valued(result) } else { none },
+  )
+
+  proof sealing_is_seen(@view())
+  outer = @exits.seal()
+  spec sealed = self
+  var kinds = List<Kind>()
+  for done, value in values {
+    invariant @is_back_in(sealed, true)
+    invariant judge.judge_values(values, sealed.valued([]))
+      == judge.judge_values(values[done..], @valued(kinds))
+
+    kinds.push(@value(value))
+  }
+
+  proof unsealing_is_seen((old self).view(), @view())
   @exits = outer
   kinds
 }
 
 fn Tracer.next_round(edit self, next: Continue) -> Kind? {
+  proved require @is_tidy()
+  claim if succeeds { result is none and @is_back_in(old self, false) }
+  claim judge.judge_expr(:continue(next), (old self).state())
+    == if succeeds { @ending(none) } else { none }
+
   hint.no_inline()
-  outer = @exits.seal()
-  var kinds = List<Kind>()
-  for value in next.values { kinds.push(@value(value)) }
-  @exits = outer
+  kinds = @values(next.values)
   @exits.check_continue(kinds, next.site)
+  proof continue_is_seen(@view(), kinds, next.site)
   @events.push(:exit(:continue, next.site))
   none
 }
 
 fn Tracer.exit(edit self, way: Way, exit: Exit) -> Kind? {
+  proved require @is_tidy()
+  claim if succeeds { result is none and @is_back_in(old self, false) }
+  claim judge.judge_expr(
+    if way is :break { :break(exit) } else { :return(exit) },
+    (old self).state(),
+  ) == if succeeds { @ending(none) } else { none }
+
   hint.no_inline()
   kind = @value(exit.value)
   if way is :break { @leave_loop(kind, exit.site) } else { @leave_function(kind, exit.site) }
@@ -419,11 +582,21 @@ fn Tracer.exit(edit self, way: Way, exit: Exit) -> Kind? {
 }
 
 fn Tracer.leave_loop(edit self, kind: Kind, site: Site) {
+  proved require @is_tidy()
+  claim if succeeds { @is_back_in(old self, false) }
+  claim judge.judge_break((old self).ending(kind)) == if succeeds { @ending(none) } else { none }
+
   @exits.add_break(kind, site)
+  proof break_is_seen((old self).view(), kind, @exits.setting(), site)
   @events.push(:exit(:break, site))
 }
 
 fn Tracer.leave_function(edit self, kind: Kind, site: Site) {
+  proved require @is_tidy()
+  claim if succeeds { @is_back_in(old self, false) }
+  claim judge.judge_return((old self).ending(kind)) == if succeeds { @ending(none) } else { none }
+
   @exits.add_return(kind, site)
+  proof return_is_seen((old self).view(), kind, @exits.setting(), site)
   @events.push(:exit(:return, site))
 }

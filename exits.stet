@@ -12,7 +12,7 @@ pub type Exits {
 }
 
 // The same, for claims. Each of its methods gives none if the tree would be malformed.
-pub spec data Setting { round: [Kind]?, is_sealed: Bool, breaks: Kind?, returns: Kind? }
+pub spec data Setting { round: List<Kind>?, is_sealed: Bool, breaks: Kind?, returns: Kind? }
 
 pub spec fn Exits.setting(self) -> Setting {
   Setting {
@@ -51,6 +51,14 @@ pub spec fn Setting.entering(self, kinds: [Kind]) -> Setting {
 
 pub spec fn Setting.leaving(self, inner: Setting) -> Setting {
   Setting { ..self, returns: inner.returns }
+}
+
+// No more has changed than the kinds of the results, and those only by exits that are allowed here.
+pub spec fn Setting.is_like(self, earlier: Setting) -> Bool {
+  @round == earlier.round
+    and @is_sealed == earlier.is_sealed
+    and (@round is not none or @breaks == earlier.breaks)
+    and (not @is_sealed or @returns == earlier.returns)
 }
 
 pub fn suits(kind: Kind, wanted: Kind) -> Bool {

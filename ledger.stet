@@ -210,6 +210,13 @@ fn Ledger.fork(edit self, fork: Fork, edit earlier: Holds) fails Fault {
   last = fork.arms.size - 1
   var first: Size? = none, common = Holds(), since = Map<Size, Site>()
   for index, arm in fork.arms {
+    invariant @holds == old @holds and identical(earlier, old earlier)
+    invariant differs_from(common, @holds) and every value, _ in since { value < @holds.size }
+    invariant if first is some(other) { other < index } else { index <= last }
+    invariant @has_forked(old self, fork.arms[..index], if first is none { none } else { common })
+
+    proof one_more_arm(fork.arms, index, old self)
+
     // With no other arm to match, this one needn't be undone. That keeps a nest of them linear.
     if index == last and first is none { return @follow(arm.events, edit earlier) }
 
@@ -230,6 +237,19 @@ fn Ledger.fork(edit self, fork: Fork, edit earlier: Holds) fails Fault {
 
 fn Ledger.compare(self, fork: Fork, first: Size, common: Holds, index: Size, effect: Holds)
     fails Fault {
+  proved require first < fork.arms.size and index < fork.arms.size
+  proved require differs_from(common, @holds) and differs_from(effect, @holds)
+  claim if fails fault {
+    fault.value() < @holds.size
+      and overlaid(@holds, common, fault.value()) != overlaid(@holds, effect, fault.value())
+  }
+
+  claim if succeeds {
+    every value in 0..@holds.size {
+      overlaid(@holds, common, value) == overlaid(@holds, effect, value)
+    }
+  }
+
   hint.no_inline()
   if difference(common, effect) is some(value) {
     fail @imbalance(value, fork, changed_in: first, unlike: index)

@@ -11,8 +11,8 @@ test "undoing an arm gives back its net changes, and leaves the outer arm's" {
   live.set(1, true)
   live.set(2, true)
   live.set(2, false)
-  expect live.undo_arm(inner).sorted() == [0, 1] and live.list() == [0]
-  expect live.undo_arm(outer) == [0] and live.list() == []
+  expect live.undo_arm(inner).keys().sorted() == [0, 1] and live.list() == [0]
+  expect live.undo_arm(outer).keys() == [0] and live.list() == []
 }
 
 test "each exit leads to what was needed there, in any order" {

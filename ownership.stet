@@ -12,7 +12,7 @@ import ./placer
 import ./printer
 import ./problems
 import ./proofs/hiding
-import ./proofs/judge
+import ./proofs/soundness
 import ./resolver
 import ./safety
 import ./tree
@@ -67,7 +67,7 @@ pub fn place(function: Function) -> Function fails Malformed | Conflicts {
 // safety is judged, so a needless copy or a late release passes.
 pub fn verify(function: Function) fails Malformed | Violation {
   claim if succeeds { safety.is_safe_on_every_path(function) } by {
-    judge.accepted_is_safe(function)
+    soundness.accepted_is_safe(function)
   }
 
   claim never panics except ["deep recursion", ledger.one_more_hold]

@@ -8,13 +8,15 @@ part proofs/placer
 
 import hint
 import ./conflicts
-import ./liveness { Liveness }
+import ./exits { Setting }
+import ./liveness { Changes, Goals, Liveness }
+import ./mentions
 import ./namesakes { Namesakes }
 import ./problems { Conflicts, Malformed }
 import ./proofs/apart
 import ./proofs/erasure
 import ./proofs/hiding
-import ./proofs/judge { Lending, Yield }
+import ./proofs/judge { End, Flow, Lending, State }
 import ./proofs/needs { Point, is_held }
 import ./proofs/scoping
 import ./resolver { Body, Node, Operand, Rounds, Use, resolve }
@@ -22,7 +24,7 @@ import ./safety { Slot }
 import ./scope { Variable }
 import ./tree {
   Argument, Arm, Block, Branch, Call, Continue, Exit, Expr, Function, Hiders, Kind, Loop,
-  LoopVariable, Name, Parameter, Site, Statement,
+  LoopVariable, Name, Parameter, Site, Statement, Way,
 }
 
 type Placer {
@@ -32,10 +34,11 @@ type Placer {
   loans: List<Size> = [],  // Those that are open here, including the caller's.
   has_conflict: Bool = false,
 }
+  claim @live.needed.size == @variables.size
 
 // An arm that doesn't yet release what only the other arms need. That's `spare`, and whatever the
 // branch came to need after its first `known` variables.
-type PlacedArm { body: Block, spare: List<Size> = [], known: Size = 0 }
+type PlacedArm { body: Block, spare: List<Size> = [], known: Size = 0, start: Held }
 
 pub fn place(function: Function) -> Function fails Malformed | Conflicts {
   claim if succeeds {
@@ -47,15 +50,16 @@ pub fn place(function: Function) -> Function fails Malformed | Conflicts {
 
   resolved = resolve(function)
   var placer = Placer { variables: resolved.variables, live: Liveness(resolved.variables.size) }
-
   spec parameters = function.parameters
   spec var start = Point { stack: scoping.first_numbers(parameters.size), loans: [] }
 
   // The caller still needs whatever it only lent.
   for variable, parameter in function.parameters {
-    invariant placer.has_lent(parameters, variable, start)
+    invariant placer.variables == resolved.variables
+      and placer.has_lent(parameters, variable, start)
+    invariant placer.has_open(start.stack[..variable])
 
-    placer.open(variable)
+    placer.open(variable, proof_only(start.stack[..variable]))
     if parameter.mode is :borrow {
       _ = placer.need(variable)
       placer.loans.push(variable)
@@ -65,21 +69,24 @@ pub fn place(function: Function) -> Function fails Malformed | Conflicts {
 
   placer.live.mark_return()
   spec finished = placer
-  body = placer.block(resolved.body, proof_only(start))
+  here: Here = proof_only(function_start(start))
+  body = placer.block(resolved.body, here)
   if placer.has_conflict {
     fail Conflicts { all: conflicts.find(function.parameters, resolved) }
   }
 
   var unused = List<Use>()
   for variable, parameter in function.parameters {
+    invariant placer.has_unneeded(unused, variable)
+
     if placer.is_unneeded(variable) { unused.push(Use { variable, site: parameter.name.site }) }
   }
 
-  sorted = newest_first(unused)
-  proof body_is_entered(placer, finished, parameters, start, unused, sorted, body.statements)
+  proof body_is_entered(placer, finished, parameters, start, unused)
+  owned: Held = proof_only(owned_parameters(parameters, resolved.variables))
   annotated = Function {
     parameters: function.parameters,
-    body: placer.releasing_first(sorted, body),
+    body: placer.releasing_first(unused, body, here, owned, proof_only(placer.held())),
   }
 
   proof apart.nothing_is_captured(annotated, placer.variables)
@@ -92,19 +99,40 @@ fn Placer.is_unneeded(self, variable: Size) -> Bool {
 
 // Records a use, and returns whether it's the last one of an owned value.
 fn Placer.need(edit self, variable: Size) -> Bool {
+  proved require variable < @variables.size
+  claim @has_only_new_needs(old self) and result == (old self).is_unneeded(variable)
+  claim @held()
+    == if result { (old self).held().with_item_at(variable, true) } else { (old self).held() }
+
   if not @is_unneeded(variable) { return false }
   @live.set(variable, true)
   true
 }
 
-// Going backward, a variable's scope opens at its end, and closes where it's declared.
-fn Placer.open(edit self, variable: Size) {
-  hint.no_inline()
-  @names.open(variable, @variables[variable].name.text)
+// The same, and if so it's added to `ending`.
+fn Placer.need_to_end(edit self, variable: Size, edit ending: List<Size>, base: Held) {
+  proved require variable < @variables.size and are_added(ending, base, @held())
+  claim @has_only_new_needs(old self) and are_added(ending, base, @held())
+  claim holds_also(@held(), (old self).held(), [variable], @variables)
+
+  if @need(variable) { ending.push(variable) }
 }
 
-fn Placer.close(edit self, variable: Size) {
-  @names.close(variable)
+// Going backward, a variable's scope opens at its end, and closes where it's declared.
+fn Placer.open(edit self, variable: Size, outer: ProofOnly<List<Size>>) {
+  proved require @has_open(outer) and variable < @variables.size
+  claim @has_open(outer + [variable]) and identical(self, Placer { ..old self, names: @names })
+
+  hint.no_inline()
+  @names.open(variable, @variables, outer)
+}
+
+fn Placer.close(edit self, variable: Size, outer: ProofOnly<List<Size>>) {
+  proved require @has_open(outer + [variable]) and variable < @variables.size
+  claim @has_open(outer) and @held() == (old self).held().with_item_at(variable, false)
+  claim @precedes(old self) and @loans == old @loans and @has_conflict == old @has_conflict
+
+  @names.close(variable, @variables, outer)
   @live.set(variable, false)
 }
 
@@ -126,22 +154,55 @@ fn Placer.releases(self, uses: [Use]) -> List<Name> {
   uses.map(use => @name(use))
 }
 
-fn Placer.release(self, use: Use) -> Statement {
+fn Placer.release(self, use: Use, stack: ProofOnly<List<Size>>) -> Statement {
+  proved require @has_open(stack)
+    and scope.is_stack(stack, @variables.size)
+    and stack.has(use.variable)
+  claim needs.is_release_of(result, use.variable, stack, @variables)
+
   name = @name(use)
-  hiders = Hiders.of(@names.hiders(use.variable)) else return :release(name)
+  hiders = Hiders.of(@names.hiders(use.variable, @variables, stack)) else return :release(name)
   :release_hidden(name, hiders)
 }
 
-fn Placer.releasing_first(self, uses: [Use], take block: Block) -> Block {
-  proved require every use in uses { use.variable < @variables.size }
+fn Placer.releasing_first(
+  self,
+  unused: [Use],
+  take block: Block,
+  here: Here,
+  before: Held,
+  after: Held,
+) -> Block {
+  proved require @has_open(here.point.stack)
+    and needs.can_release(unused, here.point, @variables, before, after)
   claim erasure.bare_block(result) == erasure.bare_block(block)
-  claim result.result == block.result
   claim apart.in_block(result, @variables) == apart.in_block(block, @variables)
-  claim result.statements
-    == release_names(uses, @variables).map(name => Statement.release(name)) + block.statements
+  claim judge.judge_block(result, @state_with(here, before))
+    == judge.judge_block(block, @state_with(here, after))
 
-  if uses.is_empty() { return block }
-  releases = uses.map(use => @release(use))
+  spec flow = here.flow(@variables, @live.goals())
+  if unused.is_empty() {
+    proof needs.releases_come_first(
+      [],
+      [],
+      block.statements,
+      here.point,
+      @variables,
+      before,
+      after,
+      flow,
+    )
+    return block
+  }
+
+  sorted = newest_first(unused)
+  prove needs.can_release(sorted, here.point, @variables, before, after)
+  prove every use in sorted { is_held(before, use.variable) }
+  stack: ProofOnly<List<Size>> = proof_only(here.point.stack)
+  releases = sorted.map(use => @release(use, stack))
+  proof needs.releases_come_first(
+    sorted, releases, block.statements, here.point, @variables, before, after, flow,
+  )
   proof erasure.bare_in_parts(releases, block.statements)
   proof erasure.releases_vanish(releases)
   Block { statements: releases + block.statements, result: block.result }
@@ -149,64 +210,87 @@ fn Placer.releasing_first(self, uses: [Use], take block: Block) -> Block {
 
 // allow(deep-input): it goes only as deep as the caller's tree, whose depth README.md covers.
 fn Placer.block(edit self, body: Body, here: Here) -> Block {
-  proved require @is_at(here) and scoping.is_scoped_block(body, here.stack, @variables)
+  proved require @is_at(here) and here.takes_block(body, @variables)
   claim terminates
-  claim @leads_to(old self, here) and @has_block(old self, body, result, here, @held())
+  claim @leads_to(old self, here) and @has_block(body, result, here, @held(), (old self).held())
 
-  spec innermost = here.with_variables(scoping.bound(body.bindings))
-  for (variable, _) in body.bindings { @open(variable) }
+  spec innermost = here.past_bindings(body.bindings, @variables)
+  proof suits_has_only_open(here, @variables, @live.goals())
+  @open_bindings(body.bindings, proof_only(here.point.stack))
   last = @expr(body.result, proof_only(innermost))
   spec at_result = self
   var statements = List<Statement>()
   for left, (variable, value) in reverse body.bindings {
-    spec point = here.with_variables(scoping.bound(body.bindings[..left]))
+    spec spot = here.past_bindings(body.bindings[..left], @variables)
 
-    invariant @leads_to(old self, point) and (@has_conflict or not at_result.has_conflict)
+    invariant @leads_to(at_result, spot)
+    invariant scoping.after_bindings(body.bindings[..left], here.setting, @variables) is not none
     invariant erasure.bare_statements(statements.reversed())
       == body.bindings[left..].map(binding => erasure.source_binding(binding, @variables))
     invariant every statement in statements { apart.in_statement(statement, @variables) }
     invariant @has_conflict
-      or judge.judge_statements(statements.reversed(), @slots(point)) == at_result.slots(innermost)
+      or judge.judge_statements(statements.reversed(), @state(spot)) == at_result.state(innermost)
 
     spec later = self
     spec rest = statements.reversed()
-    prove point.with_variables([variable])
-      == here.with_variables(scoping.bound(body.bindings[..left + 1]))
+    proof one_more_binding(here, body, left, @variables)
     name = copy @variables[variable].name
     if @is_unneeded(variable) { statements.push(:release(name)) }
-    placed = @binding(variable, value, proof_only(point))
-    proof in_turn_outside(self, later, old self, point.stack, [variable])
-    proof binding_in_front(later, point, variable, placed, rest, @slots(point))
+    placed = @binding(variable, value, proof_only(spot))
+    proof binding_in_front(
+      later,
+      spot.past(value, @variables),
+      variable,
+      placed,
+      rest,
+      @state(spot),
+    )
     spec front = later.statements_for(variable, placed)
     statements.push(:bind(name, placed))
     prove statements.reversed() == front + rest
   }
 
   statements.reverse()
-  proof needs.leaving(here, @variables, (old self).held(), scoping.bound(body.bindings))
+  prove here.past_bindings(body.bindings[..0], @variables) == here
+  proof needs.leaving(here.point, @variables, (old self).held(), scoping.bound(body.bindings))
   Block { statements, result: last }
+}
+
+fn Placer.open_bindings(edit self, bindings: [(Size, Node)], outer: ProofOnly<List<Size>>) {
+  proved require @has_open(outer)
+    and scope.is_stack(outer + scoping.bound(bindings), @variables.size)
+  claim @has_open(outer + scoping.bound(bindings))
+    and identical(self, Placer { ..old self, names: @names })
+
+  for done, (variable, _) in bindings {
+    invariant @has_open(outer + scoping.bound(bindings[..done]))
+      and identical(self, Placer { ..old self, names: @names })
+
+    prove (outer + scoping.bound(bindings))[outer.size + done] == variable
+    @open(variable, proof_only(outer + scoping.bound(bindings[..done])))
+  }
 }
 
 // Places the value that a variable starts with. Nothing before that can need the variable.
 fn Placer.binding(edit self, variable: Size, value: Node, here: Here) -> Expr {
-  proved require @is_at(here.with_variables([variable]))
-    and scoping.is_scoped(value, here.stack, @variables)
-  proved require scoping.declared_kind(variable, @variables) == scoping.kind_of(value, @variables)
-  proved require every loan in here.loans { here.stack.has(loan) }
+  proved require @admits(here.with_variables([variable])) and @knows(here)
+  proved require @has_open(here.point.stack + [variable]) and here.takes(value, @variables)
+  proved require scoping.kind_of(value, @variables) == scoping.declared_kind(variable, @variables)
   claim @leads_to(old self, here)
     and erasure.bare_expr(result) == erasure.source_expr(value, @variables)
   claim apart.in_expr(result, @variables)
   claim @has_conflict
-    or judge.judge_binding(@variables[variable].name, result, @slots(here))
-      == (old self).slots_with(here, variable)
+    or judge.judge_binding(@variables[variable].name, result, @state(here))
+      == (old self).state_binding(here.past(value, @variables), variable)
 
-  @close(variable)
-  proof needs.declaring(here, @variables, @held(), variable)
+  proof suits_has_only_open(here, @variables, @live.goals())
+  @close(variable, proof_only(here.point.stack))
+  proof needs.declaring(here.point, @variables, @held(), variable)
   @expr(value, here)
 }
 
 fn Placer.expr(edit self, node: Node, here: Here) -> Expr {
-  proved require @is_at(here) and scoping.is_scoped(node, here.stack, @variables)
+  proved require @is_at(here) and here.takes(node, @variables)
   claim @leads_to(old self, here) and @has_expr(old self, node, result, here)
 
   match node {
@@ -222,10 +306,10 @@ fn Placer.expr(edit self, node: Node, here: Here) -> Expr {
 }
 
 fn Placer.consume(edit self, use: Use, here: Here) -> Expr {
-  proved require @is_at(here) and scoping.is_usable(use.variable, here.stack, @variables)
+  proved require @is_at(here) and here.takes(:use(use), @variables)
   claim @leads_to(old self, here) and @has_expr(old self, :use(use), result, here)
 
-  proof needs.name_finds(here, @variables, @held(), use)
+  proof needs.name_finds(here.point, @variables, @held(), use)
   name = @name(use)
   kind = @variables[use.variable].kind
   if kind is :plain { return :variable(name) }
@@ -235,7 +319,8 @@ fn Placer.consume(edit self, use: Use, here: Here) -> Expr {
   }
 
   _ = @need(use.variable)
-  proof needs.name_finds(here, @variables, @held(), use)
+  proof needs.name_finds(here.point, @variables, @held(), use)
+  proof needs.giving_up(here.point, @variables, @held(), use)
   prove @held().with_item_at(use.variable, false) == (old self).held()
   :moved(name)
 }
@@ -243,52 +328,55 @@ fn Placer.consume(edit self, use: Use, here: Here) -> Expr {
 // The operation uses what it borrows only once all of its arguments are evaluated, so its loans
 // count as later than any use inside them. That's why f(&x, x) needs a copy.
 fn Placer.call(edit self, operation: Name, kind: Kind, operands: [Operand], here: Here) -> Call {
-  proved require @is_at(here) and scoping.are_scoped_operands(operands, here.stack, @variables)
+  proved require @is_at(here) and here.takes_operands(operands, @variables)
   claim @leads_to(old self, here) and result.operation == operation and result.kind == kind
   claim erasure.bare_call(result).arguments
     == operands.map(operand => erasure.source_argument(operand, @variables))
   claim every argument in result.arguments { apart.in_argument(argument, @variables) }
-  claim @has_conflict or judge.judge_call(result, @slots(here)) == (old self).yielding(here, kind)
+  claim @has_conflict
+    or judge.judge_call(result, @state(here)) == @ending_with(here, (old self).held(), kind)
 
   spec inner = here.with_variables(scoping.temporaries(operands))
-  proof needs.loans_stay_visible(operands, here.stack, @variables)
-  for operand in operands { @open_temporary(operand) }
-  finished = @end_loans(operands, proof_only(inner))
-  sorted = newest_first(finished)
-  spec ready = self
-  proof needs.returning(inner, @variables, @held(), needs.all_lent(operands))
-  proof releases_work(finished, sorted, inner, @variables, @held(), (old self).held())
-  proof needs.leaving(here, @variables, (old self).held(), scoping.temporaries(operands))
-  arguments = @arguments(operands, here)
-  proof in_turn_outside(self, ready, old self, here.stack, scoping.temporaries(operands))
+  proof suits_has_only_open(here, @variables, @live.goals())
+  proof needs.loans_stay_visible(operands, here.point.stack, @variables)
+  proof loans_are_not_banned(here, operands, @variables)
+  sorted = newest_first(@end_loans(operands, proof_only(inner)))
+  proof needs.returning(inner.point, @variables, @held(), needs.all_lent(operands))
+  proof needs.releasing(sorted, inner.point, @variables, @held(), (old self).held())
+  proof needs.leaving(here.point, @variables, (old self).held(), scoping.temporaries(operands))
+  arguments = @arguments(operands, proof_only(here.sealed()))
   Call { operation, kind, arguments, releases: @releases(sorted) }
-}
-
-fn Placer.open_temporary(edit self, operand: Operand) {
-  if operand is :lend_temporary(_, variable) { @open(variable) }
 }
 
 // Returns what the operands lend that nothing needs once their loans are over.
 fn Placer.end_loans(edit self, operands: [Operand], here: Here) -> List<Use> {
-  proved require @is_at(here)
+  proved require @admits(here)
   proved require every loan in needs.all_lent(operands) {
-    scoping.is_visible(loan, here.stack, @variables)
+    scoping.is_visible(loan, here.point.stack, @variables) and not here.banned.has(loan)
   }
 
-  claim @leads_to(old self, Point { ..here, loans: here.loans + needs.all_lent(operands) })
-  claim needs.can_release(result, here, @variables, @held(), (old self).held())
+  claim @has_only_new_needs(old self) and @admits(here)
+  claim Point { ..here.point, loans: here.point.loans + needs.all_lent(operands) }.fits(
+    @variables,
+    @held(),
+  )
+  claim needs.can_release(result, here.point, @variables, @held(), (old self).held())
+  claim every use in result {
+    scoping.is_visible(use.variable, here.point.stack, @variables)
+  }
 
   var finished = List<Use>()
   for left, operand in reverse operands {
-    invariant @leads_to(old self, here)
+    invariant @has_only_new_needs(old self) and @admits(here)
     invariant every loan in needs.all_lent(operands[left..]) { not @is_unneeded(loan) }
-    invariant needs.can_release(finished, here, @variables, @held(), (old self).held())
+    invariant needs.can_release(finished, here.point, @variables, @held(), (old self).held())
+    invariant every use in finished {
+      scoping.is_visible(use.variable, here.point.stack, @variables)
+    }
 
-    spec later = self
     prove operands[left..] == [operand] + operands[left + 1..]
     prove every loan in needs.lent(operand) { needs.all_lent(operands).has(loan) }
     if @end_loan(operand, here) is some(use) { finished.push(use) }
-    proof in_turn(self, later, old self, here.stack)
   }
 
   finished
@@ -296,12 +384,13 @@ fn Placer.end_loans(edit self, operands: [Operand], here: Here) -> List<Use> {
 
 // Returns what the operand lends, if nothing needs that once the loan is over.
 fn Placer.end_loan(edit self, operand: Operand, here: Here) -> Use? {
-  proved require @is_at(here)
+  proved require @admits(here)
   proved require every loan in needs.lent(operand) {
-    scoping.is_visible(loan, here.stack, @variables)
+    here.point.stack.has(loan) and not here.banned.has(loan)
   }
 
-  claim @leads_to(old self, here) and every loan in needs.lent(operand) { not @is_unneeded(loan) }
+  claim @has_only_new_needs(old self) and @admits(here)
+  claim every loan in needs.lent(operand) { not @is_unneeded(loan) }
   claim if result is some(use) {
     needs.lent(operand) == [use.variable]
       and (old self).is_unneeded(use.variable)
@@ -310,22 +399,18 @@ fn Placer.end_loan(edit self, operand: Operand, here: Here) -> Use? {
     @held() == (old self).held()
   }
 
-  use = try @loan(operand)
+  use = match operand {
+    :lend(use) => use
+    :lend_temporary(_, variable) => Use { variable, site: @variables[variable].name.site }
+    :consume(_) | :lend_plain(_) => return none
+  }
+
   if @need(use.variable) { use } else { none }
 }
 
-fn Placer.loan(self, operand: Operand) -> Use? {
-  match operand {
-    :lend(use) => use
-    :lend_temporary(_, variable) => Use { variable, site: @variables[variable].name.site }
-    :consume(_) | :lend_plain(_) => none
-  }
-}
-
 fn Placer.arguments(edit self, operands: [Operand], here: Here) -> List<Argument> {
-  proved require @is_at(here.after_all(operands))
-    and scoping.are_scoped_operands(operands, here.stack, @variables)
-  proved require every loan in here.loans { here.stack.has(loan) }
+  proved require @admits(here.after_all(operands)) and @knows(here) and @has_open(here.point.stack)
+  proved require here.takes_operands(operands, @variables) and here.setting == exits.fresh(true)
   claim @leads_to(old self, here)
   claim result.map(argument => erasure.bare_argument(argument))
     == operands.map(operand => erasure.source_argument(operand, @variables))
@@ -334,15 +419,16 @@ fn Placer.arguments(edit self, operands: [Operand], here: Here) -> List<Argument
     or judge.judge_arguments(result, @lending(here, []))
       == (old self).lending(here.after_all(operands), needs.all_lent(operands))
 
-  for operand in operands {
-    if @loan(operand) is some(use) { @loans.push(use.variable) }
-  }
-
+  @open_loans(operands, proof_only(here.point))
   var arguments = List<Argument>()
   for left, operand in reverse operands {
-    spec point = here.after_all(operands[..left])
+    spec spot = here.after_all(operands[..left])
 
-    invariant @leads_to(old self, point) and arguments.size == operands.size - left
+    invariant @precedes(old self)
+      and @admits(spot)
+      and @has_open(spot.point.stack)
+      and @loans == spot.point.loans
+    invariant arguments.size == operands.size - left
     invariant every at, argument in arguments {
       erasure.bare_argument(argument)
         == erasure.source_argument(operands[operands.size - 1 - at], @variables)
@@ -352,51 +438,83 @@ fn Placer.arguments(edit self, operands: [Operand], here: Here) -> List<Argument
     invariant @has_conflict
       or judge.judge_arguments(
         arguments.reversed(),
-        @lending(point, needs.all_lent(operands[..left])),
+        @lending(spot, needs.all_lent(operands[..left])),
       ) == (old self).lending(here.after_all(operands), needs.all_lent(operands))
 
-    spec later = self
-    proof one_more_operand(here, operands, left, @variables)
-    if @loan(operand) is not none { _ = @loans.pop() }
-    arguments.push(@argument(operand, proof_only(point)))
-    proof in_turn_outside(self, later, old self, point.stack, scoping.temporary(operand))
+    proof one_more_operand(here.point, operands, left, @variables)
+    proof suits_more_loans(here, spot.point, @variables, @live.goals())
+    prove spot.takes_operand(operand, @variables)
+    if operand is :lend(_) | :lend_temporary(_, _) { _ = @loans.pop() }
+    arguments.push(@argument(operand, proof_only(spot)))
   }
 
   arguments.reverse()
+  prove here.after_all(operands[..0]) == here
   arguments
 }
 
+fn Placer.open_loans(edit self, operands: [Operand], start: ProofOnly<Point>) {
+  proved require @has_open(start.stack) and @loans == start.loans
+  proved require scoping.are_scoped_operands(operands, start.stack, @variables)
+  claim @has_open(start.after_all(operands).stack) and @loans == start.after_all(operands).loans
+  claim identical(self, Placer { ..old self, names: @names, loans: @loans })
+
+  for done, operand in operands {
+    spec point = start.after_all(operands[..done])
+
+    invariant @has_open(point.stack) and @loans == point.loans
+    invariant identical(self, Placer { ..old self, names: @names, loans: @loans })
+
+    prove operands[..done + 1] == operands[..done] + [operand]
+    @open_temporary(operand, proof_only(point.stack))
+    match operand {
+      :lend(Use { variable, .. }) | :lend_temporary(_, variable) => @loans.push(variable)
+      :consume(_) | :lend_plain(_) => {}
+    }
+  }
+}
+
+fn Placer.open_temporary(edit self, operand: Operand, outer: ProofOnly<List<Size>>) {
+  proved require @has_open(outer) and scoping.is_scoped_operand(operand, outer, @variables)
+  claim @has_open(outer + scoping.temporary(operand))
+    and identical(self, Placer { ..old self, names: @names })
+
+  if operand is :lend_temporary(_, variable) { @open(variable, outer) }
+}
+
 fn Placer.argument(edit self, operand: Operand, here: Here) -> Argument {
-  proved require @is_at(here.after(operand))
-    and scoping.is_scoped_operand(operand, here.stack, @variables)
-  proved require every loan in here.loans { here.stack.has(loan) }
+  spec past = here.after(operand).at(scoping.after_operand(operand, here.setting, (old @variables)))
+
+  proved require @admits(here.after(operand)) and @knows(here)
+  proved require @has_open(here.after(operand).point.stack)
+    and here.takes_operand(operand, @variables)
   claim @leads_to(old self, here)
   claim erasure.bare_argument(result) == erasure.source_argument(operand, @variables)
   claim apart.in_argument(result, @variables)
   claim @has_conflict
-    or judge.judge_argument(result, @slots(here))
-      == (old self).lending(here.after(operand), needs.lent(operand))
+    or judge.judge_argument(result, @state(here)) == (old self).lending(past, needs.lent(operand))
 
+  prove needs.lent(operand).size > 0 or here.after(operand) == here
   match operand {
     :consume(value) => :consume(@expr(value, here))
     :lend(use) => {
-      proof needs.name_finds(here, @variables, @held(), use)
-      proof needs.lending(here, @variables, @held(), use.variable)
+      proof needs.name_finds(here.point, @variables, @held(), use)
+      proof needs.lending(here.point, @variables, @held(), use.variable)
       :borrow(:variable(@name(use)))
     }
     :lend_plain(value) => :borrow(@expr(value, here))
     :lend_temporary(value, variable) => {
-      proof needs.lending(here.with_variables([variable]), @variables, @held(), variable)
-      prove here.after(operand).loans[here.loans.size] == variable
+      proof needs.lending(here.point.with_variables([variable]), @variables, @held(), variable)
+      prove here.after(operand).point.loans[here.point.loans.size] == variable
       prove @held().with_item_at(variable, @variables[variable].kind is not :plain) == @held()
-      prove scope.position_in(here.stack + [variable], variable) == here.stack.size
+      prove scope.position_in(here.point.stack + [variable], variable) == here.point.stack.size
       :borrow_as(@binding(variable, value, here), @variables[variable].name)
     }
   }
 }
 
-// A value has to reach the branch if its subject or any arm needs it. If nothing after the branch
-// does, every arm has to give it up, and one that has no use for it releases it at once.
+// A value has to reach the branch if its subject or any arm needs it. An arm that has no path to a
+// use of it releases it at once.
 fn Placer.branch(
   edit self,
   site: Site,
@@ -404,32 +522,31 @@ fn Placer.branch(
   bodies: [(Text, Body)],
   here: Here,
 ) -> Branch {
-  proved require @is_at(here) and scoping.is_scoped_operand(subject, here.stack, @variables)
-  proved require scoping.are_scoped_arms(
-    bodies,
-    here.stack + scoping.temporary(subject),
-    @variables,
-  )
-  claim @leads_to(old self, here) and result.site == site
-  claim erasure.bare_argument(result.subject) == erasure.source_argument(subject, @variables)
-  claim erasure.bare_branch(result).arms == bodies.map(arm => erasure.source_arm(arm, @variables))
-  claim apart.in_branch(result, @variables)
-  claim @has_conflict
-    or judge.judge_branch(result, @slots(here))
-      == (old self).yielding(here, scoping.kind_of_arms(bodies, @variables))
+  proved require @is_at(here) and here.takes(:branch(site, subject, bodies), @variables)
+  claim @leads_to(old self, here)
+    and @has_expr(old self, :branch(site, subject, bodies), :branch(result), here)
 
-  inner: Here = proof_only(here.with_variables(scoping.temporary(subject)))
-  @open_temporary(subject)
+  inner: Here = proof_only(
+    here.with_variables(scoping.temporary(subject))
+      .at(scoping.after_operand(subject, here.setting, @variables))
+  )
+  prove here.takes_operand(subject, @variables) and inner.takes_arms(bodies, @variables)
+  proof suits_has_only_open(here, @variables, @live.goals())
+  proof loan_is_not_banned(here, subject, here.point.stack, @variables)
+  @open_temporary(subject, proof_only(here.point.stack))
   var ending = List<Size>()
   placed = @arms(bodies, edit ending, inner)
+  spec joined = self
+  spec known = ending
   if @end_loan(subject, inner) is some(use) { ending.push(use.variable) }
-
-  var arms = List<Arm>()
-  for at, entry in take placed {
-    unused = (entry.spare + ending[entry.known..]).map(variable => Use { variable, site })
-    arms.push(Arm { label: bodies[at].0, body: @releasing_first(newest_first(unused), entry.body) })
+  prove every entry in placed { entry.owes(ending, @held()) } by {
+    prove entry.spare + ending[entry.known..]
+      == (entry.spare + known[entry.known..]) + ending[known.size..]
   }
 
+  arms = @balanced(site, bodies, placed, ending, inner, proof_only((old self).held()))
+  proof needs.returning(inner.point, @variables, @held(), needs.lent(subject))
+  proof needs.leaving(here.point, @variables, (old self).held(), scoping.temporary(subject))
   Branch { site, subject: @argument(subject, here), arms }
 }
 
@@ -440,15 +557,44 @@ inline fn Placer.arms(
   edit ending: List<Size>,
   here: Here,
 ) -> List<PlacedArm> {
+  proved require @is_at(here) and here.takes_arms(bodies, @variables) and ending.size == 0
+  claim @leads_to(old self, here) and result.size == bodies.size
+  claim every at, placed in result {
+    @has_arm(bodies, at, placed, here, (old self).held()) and placed.owes(ending, @held())
+  }
+
   lead = leading_arm(bodies)
-  var leader: Block? = if lead is some(at) { @block(bodies[at].1, here) } else { none }
+  var leader: Block? = none
+  if lead is some(at) {
+    proof arm_is_taken(here, bodies, at, @variables)
+    leader = @block(bodies[at].1, proof_only(here.past_arms(bodies[..at], @variables)))
+  }
+
+  base: Held = proof_only(@held())
   var placed = List<PlacedArm>()
   for at, (_, body) in bodies {
-    if at == lead and leader.take() is some(block) {
-      placed.push(PlacedArm { body: block })
-    } else {
-      placed.push(@arm(body, edit ending, here))
+    invariant @leads_to(old self, here) and are_added(ending, base, @held()) and placed.size == at
+    invariant every earlier, entry in placed {
+      @has_arm(bodies, earlier, entry, here, (old self).held()) and entry.is_known(ending, base)
     }
+
+    invariant if lead is some(first) and at <= first {
+      leader is some(block)
+        and @has_arm(bodies, first, PlacedArm { body: block, start: base }, here, (old self).held())
+    }
+
+    proof arm_is_taken(here, bodies, at, @variables)
+    if at == lead and leader.take() is some(block) {
+      placed.push(PlacedArm { body: block, start: base })
+    } else {
+      placed.push(
+        @arm(body, edit ending, proof_only(here.past_arms(bodies[..at], @variables)), base)
+      )
+    }
+  }
+
+  prove every entry in placed { entry.owes(ending, @held()) } by {
+    known_is_owed(entry, ending, base, @held())
   }
 
   placed
@@ -457,83 +603,383 @@ inline fn Placer.arms(
 // Unless two arms yield, one arm's needs can stay as the branch's. Undoing them at each level of a
 // nest would take quadratic time. And if none yields, nothing after the branch can be needed.
 fn leading_arm(bodies: [(Text, Body)]) -> Size? {
-  if bodies.count(arm => arm.1.yields) > 1 { return none }
-  bodies.find_where(arm => arm.1.yields) else 0
+  claim if result is some(lead) {
+    lead < max(bodies.size, 1) and every at, arm in bodies { at == lead or not arm.1.yields }
+  }
+
+  first = bodies.find_where(arm => arm.1.yields) else return 0
+  if bodies[first + 1..].any(arm => arm.1.yields) { none } else { first }
 }
 
 // Places a body that ends without what's in `ending`, if it yields, and adds its needs to those.
-inline fn Placer.arm(edit self, body: Body, edit ending: List<Size>, here: Here) -> PlacedArm {
+inline fn Placer.arm(
+  edit self,
+  body: Body,
+  edit ending: List<Size>,
+  here: Here,
+  base: Held,
+) -> PlacedArm {
+  proved require @is_at(here) and here.takes_block(body, @variables)
+  proved require here.admits(@variables, base) and are_added(ending, base, @held())
+  claim @leads_to(old self, here) and @has_block(body, result.body, here, result.start, base)
+  claim (old ending).is_prefix_of(ending) and are_added(ending, base, @held())
+  claim here.point.fits(@variables, result.start)
+    and result.is_known(ending, base)
+    and result.known == ending.size
+
   outer = @live.begin_arm()
-  if body.yields {
-    for variable in ending { @live.set(variable, false) }
+  proof suits_any_arm(here, @variables, (old self).live.goals(), @live.goals())
+  if body.yields { @forget(ending, base) }
+  block = @block(body, here)
+  start: Held = proof_only(@held())
+  changes = @live.undo_arm(outer)
+  spare = @need_changes(changes, edit ending, here, base, start)
+  PlacedArm { body: block, spare, known: ending.size, start }
+}
+
+fn Placer.forget(edit self, variables: [Size], base: Held) {
+  proved require are_added(variables, base, @held())
+  claim @has_only_new_needs(old self) and @held() == base
+
+  for done, variable in variables {
+    invariant @has_only_new_needs(old self) and are_added(variables[done..], base, @held())
+
+    prove variables[done..] == [variable] + variables[done + 1..]
+    @live.set(variable, false)
+  }
+}
+
+// Needs those that an arm starts with, and returns the rest, which it's without.
+fn Placer.need_changes(
+  edit self,
+  changes: Changes,
+  edit ending: List<Size>,
+  here: Here,
+  base: Held,
+  start: Held,
+) -> List<Size> {
+  proved require @admits(here)
+    and here.admits(@variables, start)
+    and are_added(ending, base, @held())
+  proved require every variable: Size {
+    changes.has(variable) == (is_held(@held(), variable) != is_held(start, variable))
   }
 
-  block = @block(body, here)
+  claim @has_only_new_needs(old self) and @admits(here)
+  claim (old ending).is_prefix_of(ending) and are_added(ending, base, @held())
+  claim are_added(result, start, @held())
+
   var spare = List<Size>()
-  for variable in @live.undo_arm(outer) {
+  for variable in changes {
+    invariant @has_only_new_needs(old self)
+    invariant (old ending).is_prefix_of(ending) and are_added(ending, base, @held())
+    invariant every other: Size {
+      was_held = is_held((old self).held(), other)
+      is_done = changes.has(other) and not _rest.has(other)
+      is_held(@held(), other) == (was_held or is_done)
+        and spare.count_of(other) == if was_held and is_done { 1 } else { 0 }
+    }
+
     if @need(variable) { ending.push(variable) } else { spare.push(variable) }
   }
 
-  PlacedArm { body: block, spare, known: ending.size }
+  spare
+}
+
+// Has each arm begin by releasing what only the others need.
+fn Placer.balanced(
+  self,
+  site: Site,
+  bodies: [(Text, Body)],
+  take placed: List<PlacedArm>,
+  ending: [Size],
+  here: Here,
+  end: Held,
+) -> List<Arm> {
+  proved require @is_at(here) and here.takes_arms(bodies, @variables) and placed.size == bodies.size
+  proved require every at, entry in placed {
+    @has_arm(bodies, at, entry, here, end) and entry.owes(ending, @held())
+  }
+
+  claim result.map(arm => erasure.bare_arm(arm))
+    == bodies.map(arm => erasure.source_arm(arm, @variables))
+  claim every arm in result { apart.in_block(arm.body, @variables) }
+  claim @has_conflict or judge.judge_arms(result, @state(here)) == @joining(bodies, here, end)
+
+  hint.no_inline()
+  var arms = List<Arm>()
+  for at, entry in take placed {
+    invariant arms.size == at and every earlier, arm in arms {
+      erasure.bare_arm(arm) == erasure.source_arm(bodies[earlier], @variables)
+        and apart.in_block(arm.body, @variables)
+    }
+
+    invariant @has_conflict
+      or judge.judge_arms(arms, @state(here)) == @joining(bodies[..at], here, end)
+
+    proof arm_is_taken(here, bodies, at, @variables)
+    prove bodies[..at + 1][..at] == bodies[..at]
+    spot: Here = proof_only(here.past_arms(bodies[..at], @variables))
+    unused = @uses(entry.spare + ending[entry.known..], site)
+    body = @releasing_first(unused, entry.body, spot, proof_only(@held()), entry.start)
+    spec earlier = arms
+    arms.push(Arm { label: bodies[at].0, body })
+    prove arms[..at] == earlier
+  }
+
+  arms
+}
+
+// A use of each variable, at the site, or else at its own declaration.
+fn Placer.uses(self, variables: [Size], site: Site?) -> List<Use> {
+  proved require every variable in variables { variable < @variables.size }
+  claim every variable: Size {
+    result.count(use => use.variable == variable) == variables.count_of(variable)
+  }
+
+  variables.map(variable => Use { variable, site: site else @variables[variable].name.site })
 }
 
 // A round starts with what's needed after the loop, its own variables, and the outer ones that its
 // body uses anywhere. That's known before the body is placed, so one pass over it is enough.
 fn Placer.looped(edit self, rounds: Rounds, here: Here) -> Expr {
+  proved require @is_at(here) and here.takes(:loop(rounds), @variables)
+  claim @leads_to(old self, here) and @has_expr(old self, :loop(rounds), result, here)
+
   hint.no_inline()
-
-  // Nothing comes after an endless loop, but a loan that's open around it never ends.
-  if rounds.kind is none {
-    @live.take_exit(:return)
-    for variable in copy @loans { _ = @need(variable) }
-  }
-
-  var ending = List<Size>()
-  for variable, _ in rounds.outer_uses {
-    if @need(variable) { ending.push(variable) }
-  }
-
-  outer = @live.enter_loop(ending)
-  for variable in rounds.variables {
-    @open(variable)
-    if @need(variable) { ending.push(variable) }
-  }
-
-  placed = @arm(rounds.body, edit ending, here)
-  unused = placed.spare.map(variable => Use { variable, site: @variables[variable].name.site })
-  body = @releasing_first(newest_first(unused), placed.body)
-  for variable in reverse rounds.variables { @close(variable) }
-  @live.leave_loop(outer)
-
+  prove scoping.is_scoped_loop(rounds, here.point.stack, @variables)
+  if rounds.kind is none { @need_only_loans(here) }
+  exit: Held = proof_only(@held())
+  body = @round(rounds, @need_outer_uses(rounds, here), here, exit)
+  firsts = @values(rounds.firsts, here)
+  spec values = firsts
   var variables = List<LoopVariable>()
-  for at, first in take @values(rounds.firsts, here) {
+  for at, first in take firsts {
+    invariant variables.size == at and every earlier, variable in variables {
+      variable == LoopVariable {
+        name: erasure.declaration(rounds.variables[earlier], @variables),
+        first: values[earlier],
+      }
+    }
+
     variables.push(LoopVariable { name: @variables[rounds.variables[at]].name, first })
   }
 
-  :loop(Loop { site: rounds.site, variables, body })
+  looped = Loop { site: rounds.site, variables, body }
+  proof loop_is_judged(rounds, looped, values, @variables, here.point.stack, @slots(here))
+  :loop(looped)
+}
+
+// Nothing comes after an endless loop, but a loan that's open around it never ends.
+fn Placer.need_only_loans(edit self, here: Here) {
+  proved require @is_at(here)
+  claim @has_only_new_needs(old self) and @admits(here)
+
+  @live.take_exit(:return)
+  proof return_needs_loans(here, @variables, @live.goals())
+  spec lent = @held()
+  for at in 0..@loans.size {
+    invariant @has_only_new_needs(old self)
+      and holds_also(@held(), lent, here.point.loans[..at], @variables)
+
+    _ = @need(@loans[at])
+  }
+}
+
+// Returns the variables that this adds.
+fn Placer.need_outer_uses(edit self, rounds: Rounds, here: Here) -> List<Size> {
+  proved require @admits(here) and here.takes(:loop(rounds), @variables)
+  claim @has_only_new_needs(old self)
+    and @admits(here)
+    and holds_outer_uses(@held(), rounds, @variables)
+  claim are_added(result, (old self).held(), @held())
+
+  prove scoping.has_outer_uses(rounds, here.point.stack, @variables)
+  prove every variable, _ in rounds.outer_uses { not here.bans(variable, @variables) }
+  exit: Held = proof_only(@held())
+  var ending = List<Size>()
+  for variable, _ in rounds.outer_uses {
+    invariant @has_only_new_needs(old self) and @admits(here) and are_added(ending, exit, @held())
+    invariant every other, _ in rounds.outer_uses { _rest.has(other) or not @is_unneeded(other) }
+
+    @need_to_end(variable, edit ending, exit)
+  }
+
+  ending
+}
+
+// Places the loop's body. `ending` has what each round needs, and nothing after the loop does.
+inline fn Placer.round(
+  edit self,
+  rounds: Rounds,
+  take ending: List<Size>,
+  here: Here,
+  exit: Held,
+) -> Block {
+  proved require @is_at(here)
+    and here.takes(:loop(rounds), @variables)
+    and holds_outer_uses(@held(), rounds, @variables)
+  proved require here.point.fits(@variables, exit) and are_added(ending, exit, @held())
+  claim @leads_to(old self, here) and @held() == (old self).held()
+  claim @has_round(rounds, result, here, @held(), exit)
+
+  spec head = @held()
+  inner: Here = proof_only(here.in_loop(rounds, @variables, head))
+  prove scope.is_stack(here.point.stack + rounds.variables, @variables.size)
+  prove every variable in ending { is_held(head, variable) }
+  prove liveness.flipped(head, ending) == exit
+  outer = @live.enter_loop(ending)
+  var all = ending
+  @open_variables(rounds.variables, edit all, here, exit)
+  spec start = @held()
+  spec before = all
+  proof loop_is_entered(here, rounds, @variables, (old self).live.goals(), exit, head, start)
+  placed = @arm(rounds.body, edit all, inner, exit)
+  proof round_needs_no_more(here, rounds, @variables, exit, head, start, @held(), before, all)
+  proof known_is_owed(placed, all, exit, @held())
+  body = @releasing_first(
+    @uses(placed.spare, none),
+    placed.body,
+    inner,
+    proof_only(@held()),
+    placed.start,
+  )
+  spec entered = self
+  @close_variables(rounds.variables, here, proof_only(head))
+  @live.leave_loop(outer)
+  proof round_is_judged(entered, self, rounds, body, here, exit)
+  body
+}
+
+fn Placer.open_variables(
+  edit self,
+  numbers: [Size],
+  edit ending: List<Size>,
+  here: Here,
+  exit: Held,
+) {
+  proved require @has_open(here.point.stack) and are_added(ending, exit, @held())
+  proved require scope.is_stack(here.point.stack + numbers, @variables.size)
+  claim @precedes(old self) and @loans == old @loans and @has_open(here.point.stack + numbers)
+  claim are_added(ending, exit, @held())
+    and holds_also(@held(), (old self).held(), numbers, @variables)
+
+  for done, variable in numbers {
+    invariant @precedes(old self)
+      and @loans == old @loans
+      and @has_open(here.point.stack + numbers[..done])
+    invariant are_added(ending, exit, @held())
+      and holds_also(@held(), (old self).held(), numbers[..done], @variables)
+
+    prove (here.point.stack + numbers)[here.point.stack.size + done] == variable
+    @open(variable, proof_only(here.point.stack + numbers[..done]))
+    @need_to_end(variable, edit ending, exit)
+  }
+}
+
+fn Placer.close_variables(edit self, numbers: [Size], here: Here, head: Held) {
+  proved require @has_open(here.point.stack + numbers)
+    and holds_also(@held(), head, numbers, @variables)
+  proved require scope.is_stack(here.point.stack + numbers, @variables.size)
+    and here.point.fits(@variables, head)
+  claim @precedes(old self) and @loans == old @loans and @has_conflict == old @has_conflict
+  claim @has_open(here.point.stack) and @held() == head
+
+  for left, variable in reverse numbers {
+    invariant @precedes(old self) and @loans == old @loans and @has_conflict == old @has_conflict
+    invariant @has_open(here.point.stack + numbers[..left])
+      and holds_also(@held(), head, numbers[..left], @variables)
+
+    prove (here.point.stack + numbers)[here.point.stack.size + left] == variable
+    prove not (here.point.stack + numbers[..left]).has(variable)
+    @close(variable, proof_only(here.point.stack + numbers[..left]))
+  }
 }
 
 fn Placer.next_round(edit self, site: Site, values: [Node], here: Here) -> Expr {
+  proved require @is_at(here) and here.takes(:continue(site, values), @variables)
+  claim @leads_to(old self, here) and @has_expr(old self, :continue(site, values), result, here)
+
   hint.no_inline()
+  proof exit_is_admitted(here, :continue, @variables, @held(), @live.goals())
+  proof continuing(here, scoping.kinds_of(values, @variables), @variables, @live.goals())
   @live.take_exit(:continue)
   :continue(Continue { site, values: @values(values, here) })
 }
 
 fn Placer.leave_loop(edit self, site: Site, value: Node, here: Here) -> Expr {
+  proved require @is_at(here) and here.takes(:break(site, value), @variables)
+  claim @leads_to(old self, here) and @has_expr(old self, :break(site, value), result, here)
+
   hint.no_inline()
+  proof exit_is_admitted(here, :break, @variables, @held(), @live.goals())
+  proof breaking(
+    here.past(value, @variables),
+    scoping.kind_of(value, @variables) else :plain,
+    @variables,
+    @live.goals(),
+  )
   @live.take_exit(:break)
   :break(Exit { site, value: @expr(value, here) })
 }
 
 fn Placer.leave_function(edit self, site: Site, value: Node, here: Here) -> Expr {
+  proved require @is_at(here) and here.takes(:return(site, value), @variables)
+  claim @leads_to(old self, here) and @has_expr(old self, :return(site, value), result, here)
+
   hint.no_inline()
+  proof exit_is_admitted(here, :return, @variables, @held(), @live.goals())
+  proof returning(here, @variables, @live.goals())
   @live.take_exit(:return)
   :return(Exit { site, value: @expr(value, here) })
 }
 
 fn Placer.values(edit self, nodes: [Node], here: Here) -> List<Expr> {
+  spec kinds = scoping.kinds_of(nodes, (old @variables))
+  spec end = judge.Yielded { state: judge.starting((old self).slots(here), true), kinds }
+
+  proved require @is_at(here) and here.takes_values(nodes, @variables)
+  claim @leads_to(old self, here) and result.size == nodes.size
+  claim every at, value in result {
+    erasure.bare_expr(value) == erasure.source_expr(nodes[at], @variables)
+      and apart.in_expr(value, @variables)
+  }
+
+  claim @has_conflict or judge.judge_values(result, judge.no_values(@slots(here))) == end
+
   var values = List<Expr>()
-  for node in reverse nodes { values.push(@expr(node, here)) }
+  for left, node in reverse nodes {
+    invariant @leads_to(old self, here.sealed()) and values.size == nodes.size - left
+    invariant every at, value in values {
+      erasure.bare_expr(value) == erasure.source_expr(nodes[nodes.size - 1 - at], @variables)
+        and apart.in_expr(value, @variables)
+    }
+
+    invariant @has_conflict
+      or judge.judge_values(values.reversed(), judge.Yielded {
+        state: judge.starting(@slots(here), true),
+        kinds: kinds[..left],
+      }) == end
+
+    prove kinds[..left + 1] == kinds[..left] + [kinds[left]]
+    spec later = self
+    spec rest = values.reversed()
+    placed = @expr(node, proof_only(here.sealed()))
+    prove @has_conflict
+      or judge.judge_value(placed, judge.Yielded {
+        state: judge.starting(@slots(here), true),
+        kinds: kinds[..left],
+      })
+        == judge.Yielded {
+          state: judge.starting(later.slots(here), true),
+          kinds: kinds[..left + 1],
+        }
+
+    spec front = [placed]
+    values.push(placed)
+    prove values.reversed() == front + rest and values.reversed()[1..] == rest
+  }
+
   values.reverse()
   values
 }

@@ -4,7 +4,7 @@
 part proofs/resolver
 
 import hint
-import ./exits { Exits }
+import ./exits { Exits, Setting }
 import ./mentions { FirstUses }
 import ./problems { Malformed }
 import ./proofs/erasure
@@ -67,7 +67,11 @@ fn Resolver.named_variables(self) -> List<Variable> {
 
   var variables = copy @scope.variables, number = 1
   var taken = Set<Text>()
-  for variable in variables {
+  for done, variable in variables {
+    invariant every earlier in variables[..done] {
+      taken.has(earlier.name.text) or not earlier.name.text.starts_with("t")
+    }
+
     if variable.name.text.starts_with("t") { taken.add(variable.name.text) }
   }
 
@@ -107,14 +111,14 @@ fn next_number(number: Int) -> Int { number + 1 }
 fn Resolver.block(edit self, block: Block, stack: Stack) -> (Body, Kind?) {
   proved require @is_at(stack)
   claim if succeeds {
-    @is_back_in(old self) and @has_block(block, result.0, result.1, stack)
+    @is_back_in(old self) and @has_block(block, result.0, result.1, stack, @since(old self))
   }
 
   mark = @scope.enter()
   var bindings = List<(Size, Node)>()
   for done, statement in block.statements {
     invariant @is_inside(old self) and @is_at(stack + scoping.bound(bindings))
-    invariant @has_bindings(block.statements[..done], bindings, stack)
+    invariant @has_bindings(block.statements[..done], bindings, stack, @since(old self))
 
     match statement {
       :bind(name, value) => {
@@ -133,7 +137,7 @@ fn Resolver.block(edit self, block: Block, stack: Stack) -> (Body, Kind?) {
 fn Resolver.expr(edit self, expr: Expr, stack: Stack) -> (Node, Kind?) {
   proved require @is_at(stack)
   claim if succeeds {
-    @is_back_in(old self) and @has_expr(expr, result.0, result.1, stack)
+    @is_back_in(old self) and @has_expr(expr, result.0, result.1, stack, @since(old self))
   }
 
   match expr {
@@ -156,6 +160,11 @@ fn Resolver.expr(edit self, expr: Expr, stack: Stack) -> (Node, Kind?) {
 }
 
 inline fn Resolver.value(edit self, expr: Expr, stack: Stack) -> (Node, Kind) {
+  proved require @is_at(stack)
+  claim if succeeds {
+    @is_back_in(old self) and @has_expr(expr, result.0, result.1, stack, @since(old self))
+  }
+
   (node, kind) = @expr(expr, stack)
   (node, kind else fail Malformed.no_value(expr.site()))
 }
@@ -163,12 +172,14 @@ inline fn Resolver.value(edit self, expr: Expr, stack: Stack) -> (Node, Kind) {
 fn Resolver.call(edit self, call: Call, stack: Stack) -> Node {
   proved require @is_at(stack)
   claim if succeeds {
-    @is_back_in(old self) and @has_expr(:call(call), result, call.kind, stack)
+    @is_back_in(old self) and @has_expr(:call(call), result, call.kind, stack, @since(old self))
   }
 
   outer = @exits.seal()
+  spec sealed = self
   var operands = List<Operand>()
   for done, argument in call.arguments {
+    invariant @is_back_in(sealed) and @is_at(stack + scoping.temporaries(operands))
     invariant @has_arguments(call.arguments[..done], operands, stack)
 
     operands.push(@argument(argument, proof_only(stack + scoping.temporaries(operands))))
@@ -182,7 +193,7 @@ fn Resolver.call(edit self, call: Call, stack: Stack) -> Node {
 fn Resolver.argument(edit self, argument: Argument, stack: Stack) -> Operand {
   proved require @is_at(stack)
   claim if succeeds {
-    @is_back_in(old self) and @has_argument(argument, result, stack)
+    @is_back_in(old self) and @has_argument(argument, result, stack, @since(old self))
   }
 
   claim if succeeds { @is_at(stack + scoping.temporary(result)) }
@@ -204,7 +215,8 @@ fn Resolver.argument(edit self, argument: Argument, stack: Stack) -> Operand {
 fn Resolver.branch(edit self, branch: Branch, stack: Stack) -> (Node, Kind?) {
   proved require @is_at(stack)
   claim if succeeds {
-    @is_back_in(old self) and @has_expr(:branch(branch), result.0, result.1, stack)
+    @is_back_in(old self)
+      and @has_expr(:branch(branch), result.0, result.1, stack, @since(old self))
   }
 
   hint.no_inline()
@@ -213,7 +225,8 @@ fn Resolver.branch(edit self, branch: Branch, stack: Stack) -> (Node, Kind?) {
   var arms = List<(Text, Body)>(), kinds = List<Kind>()
   spec tested = self
   for done, arm in branch.arms {
-    invariant @is_back_in(tested) and @has_arms(branch.arms[..done], arms, kinds, inner)
+    invariant @is_back_in(tested)
+      and @has_arms(branch.arms[..done], arms, kinds, inner, @since(tested))
 
     (body, ending) = @block(arm.body, inner)
     arms.push((arm.label, body))
@@ -224,22 +237,75 @@ fn Resolver.branch(edit self, branch: Branch, stack: Stack) -> (Node, Kind?) {
 }
 
 fn Resolver.looped(edit self, looped: Loop, stack: Stack) -> (Node, Kind?) {
+  proved require @is_at(stack)
+  claim if succeeds {
+    @is_back_in(old self) and @has_expr(:loop(looped), result.0, result.1, stack, @since(old self))
+  }
+
   hint.no_inline()
   exits.refuse_repeats(looped.variables)
   (firsts, kinds) = @first_values(looped.variables, stack)
   outer = @exits.enter_loop(kinds)
+  (variables, body) = @round(looped, kinds, stack)
+  kind = @exits.leave_loop(outer)
+  rounds = Rounds {
+    site: looped.site,
+    variables,
+    firsts,
+    body,
+    kind,
+    outer_uses: @outer_uses(body),
+  }
+
+  prove every final: Naming {
+    if @is_named_by(final) {
+      erasure.source_loop(rounds, final.variables) == looped
+        and scoping.is_scoped_loop(rounds, stack, final.variables)
+        and scoping.declared_kinds(rounds.variables, final.variables) == kinds
+    }
+  } by {
+    loop_is_resolved(looped, rounds, kinds, stack, final.variables)
+    prove scoping.has_outer_uses(rounds, stack, final.variables)
+  }
+
+  (:loop(rounds), kind)
+}
+
+// Returns the numbers of the loop's variables, and its body.
+inline fn Resolver.round(
+  edit self,
+  looped: Loop,
+  kinds: [Kind],
+  stack: Stack,
+) -> (List<Size>, Body) {
+  proved require @is_at(stack) and kinds.size == looped.variables.size
+  claim if succeeds {
+    @is_back_in(old self)
+      and result.0.size == kinds.size
+      and @has_declared(looped.variables, result.0, kinds)
+      and @has_round(looped.body, result.1, stack + result.0, @since(old self))
+  }
+
   mark = @scope.enter()
   var variables = List<Size>()
-  for at, variable in looped.variables { variables.push(@scope.declare(variable.name, kinds[at])) }
+  for at, variable in looped.variables {
+    invariant @is_inside(old self) and @is_at(stack + variables) and identical(@exits, old @exits)
+    invariant variables.size == at and @has_declared(looped.variables, variables, kinds)
+
+    variables.push(@scope.declare(variable.name, kinds[at]))
+  }
+
   (body, ending) = @block(looped.body, proof_only(stack + variables))
   if ending is some(kind) { @exits.add_break(kind, looped.body.result.site()) }
   @scope.leave(mark)
-  kind = @exits.leave_loop(outer)
-  outer_uses = @outer_uses(body)
-  (:loop(Rounds { site: looped.site, variables, firsts, body, kind, outer_uses }), kind)
+  (variables, body)
 }
 
 fn Resolver.outer_uses(self, body: Body) -> FirstUses {
+  claim every variable: Size {
+    result.has(variable) == (mentions.in_block(body, variable) and @scope.stack().has(variable))
+  }
+
   var uses = FirstUses()
   mentions.add_block(edit uses, body)
   uses.retain((variable, _) => @scope.is_open(variable))
@@ -251,9 +317,20 @@ fn Resolver.first_values(
   variables: [LoopVariable],
   stack: Stack,
 ) -> (List<Node>, List<Kind>) {
+  proved require @is_at(stack)
+  claim if succeeds {
+    @is_back_in(old self)
+      and identical(@exits, old @exits)
+      and @has_values(first_values_of(variables), result.0, result.1, stack)
+  }
+
   outer = @exits.seal()
+  spec sealed = self
   var nodes = List<Node>(), kinds = List<Kind>()
-  for variable in variables {
+  for done, variable in variables {
+    invariant @is_back_in(sealed) and @is_at(stack)
+    invariant @has_values(first_values_of(variables)[..done], nodes, kinds, stack)
+
     (node, kind) = @value(variable.first, stack)
     nodes.push(node)
     kinds.push(kind)
@@ -264,10 +341,20 @@ fn Resolver.first_values(
 }
 
 fn Resolver.next_round(edit self, next: Continue, stack: Stack) -> (Node, Kind?) {
+  proved require @is_at(stack)
+  claim if succeeds {
+    @is_back_in(old self)
+      and @has_expr(:continue(next), result.0, result.1, stack, @since(old self))
+  }
+
   hint.no_inline()
   outer = @exits.seal()
+  spec sealed = self
   var nodes = List<Node>(), kinds = List<Kind>()
-  for value in next.values {
+  for done, value in next.values {
+    invariant @is_back_in(sealed) and @is_at(stack)
+    invariant @has_values(next.values[..done], nodes, kinds, stack)
+
     (node, kind) = @value(value, stack)
     nodes.push(node)
     kinds.push(kind)
@@ -275,10 +362,19 @@ fn Resolver.next_round(edit self, next: Continue, stack: Stack) -> (Node, Kind?)
 
   @exits = outer
   @exits.check_continue(kinds, next.site)
+  prove every final: Naming {
+    if @is_named_by(final) { scoping.kinds_of(nodes, final.variables) == kinds }
+  }
+
   (:continue(next.site, nodes), none)
 }
 
 fn Resolver.leave_loop(edit self, exit: Exit, stack: Stack) -> (Node, Kind?) {
+  proved require @is_at(stack)
+  claim if succeeds {
+    @is_back_in(old self) and @has_expr(:break(exit), result.0, result.1, stack, @since(old self))
+  }
+
   hint.no_inline()
   (value, kind) = @value(exit.value, stack)
   @exits.add_break(kind, exit.site)
@@ -286,6 +382,11 @@ fn Resolver.leave_loop(edit self, exit: Exit, stack: Stack) -> (Node, Kind?) {
 }
 
 fn Resolver.leave_function(edit self, exit: Exit, stack: Stack) -> (Node, Kind?) {
+  proved require @is_at(stack)
+  claim if succeeds {
+    @is_back_in(old self) and @has_expr(:return(exit), result.0, result.1, stack, @since(old self))
+  }
+
   hint.no_inline()
   (value, kind) = @value(exit.value, stack)
   @exits.add_return(kind, exit.site)

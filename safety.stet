@@ -5,7 +5,10 @@
 // A value on its way from an expression to what consumes it has no slot, since the shape of the
 // tree gives it just one consumer. The exception is a borrowed temporary that has no name.
 
-import ./tree { Argument, Block, Branch, Call, Expr, Function, Kind, Name, Parameter, Statement }
+import ./tree {
+  Argument, Block, Branch, Call, Expr, Function, Kind, Loop, LoopVariable, Name, Parameter,
+  Statement,
+}
 
 pub type Harm =
   | meaningless
@@ -19,17 +22,28 @@ pub type Harm =
 pub spec data Slot { name: Text, kind: Kind, is_held: Bool, loans: Int }
 
 // Each branch that's reached takes its arm from the front of the choices, so any path can be had.
-pub spec data Run { slots: [Slot], choices: [Int] }
+// A path may never end, so it's followed until some loop has run `rounds` rounds in a row.
+pub spec data Run { slots: List<Slot>, choices: List<Int>, rounds: Int }
+
+// The ways that a path can leave an expression without a value, and without harm.
+pub spec type Jump = broke(Run, Kind) | continued(Run, List<Kind>) | returned | cut_short
 
 pub spec fn is_safe_on_every_path(function: Function) -> Bool {
-  every choices: List<Size> { run_function(function, choices) succeeds }
+  every choices: List<Size> {
+    every rounds: Size { run_function(function, choices, rounds) succeeds }
+  }
 }
 
-pub spec fn run_function(function: Function, choices: [Int]) -> Kind fails Harm {
-  start = Run { slots: function.parameters.map(parameter => on_entry(parameter)), choices }
-  (end, kind) = run_block(function.body, start)
-  if not holds_just_loans(end.slots, function.parameters) { fail :leaked }
-  kind
+// Returns whether the path came to an end.
+pub spec fn run_function(function: Function, choices: [Int], rounds: Int) -> Bool fails Harm {
+  start = Run { slots: function.parameters.map(parameter => on_entry(parameter)), choices, rounds }
+  (end, _) = run_block(function.body, start) catch Jump(jump) {
+    if jump is :broke(_, _) | :continued(_, _) { fail Harm.meaningless }
+    return jump is :returned
+  }
+
+  if not holds_just_loans(end.slots, function.parameters) { fail Harm.leaked }
+  true
 }
 
 // A borrowed parameter is on loan from the caller for the whole body.
@@ -47,12 +61,12 @@ pub spec fn holds_just_loans(slots: [Slot], parameters: [Parameter]) -> Bool {
   }
 }
 
-pub spec fn run_block(block: Block, run: Run) -> (Run, Kind) fails Harm {
+pub spec fn run_block(block: Block, run: Run) -> (Run, Kind) fails Harm | Jump {
   (end, kind) = run_expr(block.result, run_statements(block.statements, run))
   (Run { ..end, slots: end_scope(end.slots, run.slots.size) }, kind)
 }
 
-pub spec fn run_statements(statements: [Statement], run: Run) -> Run fails Harm {
+pub spec fn run_statements(statements: [Statement], run: Run) -> Run fails Harm | Jump {
   if statements.size == 0 { return run }
   run_statements(statements[1..], match statements[0] {
     :bind(name, value) => run_binding(name, value, run)
@@ -61,16 +75,16 @@ pub spec fn run_statements(statements: [Statement], run: Run) -> Run fails Harm 
   })
 }
 
-pub spec fn run_binding(name: Name, value: Expr, run: Run) -> Run fails Harm {
+pub spec fn run_binding(name: Name, value: Expr, run: Run) -> Run fails Harm | Jump {
   (next, kind) = run_expr(value, run)
   Run { ..next, slots: next.slots + [new_slot(name, kind)] }
 }
 
 // Returns the kind of the value that this path yields.
-pub spec fn run_expr(expr: Expr, run: Run) -> (Run, Kind) fails Harm {
+pub spec fn run_expr(expr: Expr, run: Run) -> (Run, Kind) fails Harm | Jump {
   match expr {
     :variable(name) => {
-      if slot_of(run.slots, name).kind is not :plain { fail :two_owners }
+      if slot_of(run.slots, name).kind is not :plain { fail Harm.two_owners }
       (run, :plain)
     }
     :moved(name) => (Run { ..run, slots: give_up(run.slots, name) }, slot_of(run.slots, name).kind)
@@ -78,20 +92,89 @@ pub spec fn run_expr(expr: Expr, run: Run) -> (Run, Kind) fails Harm {
     :block(block) => run_block(block, run)
     :call(call) => (run_call(call, run), call.kind)
     :branch(branch) => run_branch(branch, run)
-    :loop(_) | :continue(_) | :break(_) | :return(_) => fail :meaningless
+    :loop(looped) => {
+      (ready, kinds) = run_firsts(looped.variables, run, [])
+      run_rounds(looped, ready, kinds, run.rounds)
+    }
+    :continue(next) => {
+      (ready, kinds) = run_values(next.values, run, [])
+      fail Jump.continued(ready, kinds)
+    }
+    :break(exit) => {
+      (ready, kind) = run_expr(exit.value, run)
+      fail Jump.broke(ready, kind)
+    }
+    :return(exit) => {
+      if not holds_only_lent(run_expr(exit.value, run).0.slots) { fail Harm.leaked }
+      fail Jump.returned
+    }
   }
 }
 
-pub spec fn run_call(call: Call, run: Run) -> Run fails Harm {
+// A `return` can't jump out of a call's arguments, so what's lent there is a borrowed parameter.
+pub spec fn holds_only_lent(slots: [Slot]) -> Bool {
+  every slot in slots { not slot.is_held or slot.loans > 0 }
+}
+
+// Each round gets the very values that were passed to it, and ends all of its own variables.
+pub spec fn run_rounds(looped: Loop, run: Run, kinds: [Kind], left: Int) -> (Run, Kind)
+    fails Harm | Jump {
+  if left <= 0 { fail Jump.cut_short }
+  if kinds.size != looped.variables.size { fail Harm.meaningless }
+  start = Run { ..run, slots: run.slots + round_slots(looped.variables, kinds) }
+  (end, kind) = run_block(looped.body, start) catch Jump(jump) {
+    match jump {
+      :broke(stopped, kind) => (stopped, kind)
+      :continued(stopped, next) => {
+        again = Run { ..stopped, slots: end_scope(stopped.slots, run.slots.size) }
+        return run_rounds(looped, again, next, left - 1)
+      }
+      :returned | :cut_short => fail jump
+    }
+  }
+
+  (Run { ..end, slots: end_scope(end.slots, run.slots.size) }, kind)
+}
+
+pub spec fn round_slots(variables: [LoopVariable], kinds: [Kind]) -> [Slot] {
+  range_list(0, min(variables.size, kinds.size)).map(at => new_slot(variables[at].name, kinds[at]))
+}
+
+pub spec fn run_firsts(variables: [LoopVariable], run: Run, kinds: [Kind]) -> (Run, [Kind])
+    fails Harm | Jump {
+  if variables.size == 0 { return (run, kinds) }
+  (next, kind) = run_operand(variables[0].first, run)
+  run_firsts(variables[1..], next, kinds + [kind])
+}
+
+pub spec fn run_values(values: [Expr], run: Run, kinds: [Kind]) -> (Run, [Kind]) fails Harm | Jump {
+  if values.size == 0 { return (run, kinds) }
+  (next, kind) = run_operand(values[0], run)
+  run_values(values[1..], next, kinds + [kind])
+}
+
+// An exit from here, or from a call's arguments, would drop the values that came before.
+pub spec fn run_operand(value: Expr, run: Run) -> (Run, Kind) fails Harm | Jump {
+  run_expr(value, run) catch Jump(:broke(_, _) | :continued(_, _) | :returned) {
+    fail Harm.meaningless
+  }
+}
+
+pub spec fn run_call(call: Call, run: Run) -> Run fails Harm | Jump {
   (ready, loans) = run_arguments(call.arguments, run, [])
   returned = give_up_all(end_loans(ready.slots, loans), call.releases)
   Run { ..ready, slots: end_scope(returned, run.slots.size) }
 }
 
-pub spec fn run_branch(branch: Branch, run: Run) -> (Run, Kind) fails Harm {
-  if branch.arms.size == 0 { fail :meaningless }
+pub spec fn run_branch(branch: Branch, run: Run) -> (Run, Kind) fails Harm | Jump {
+  if branch.arms.size == 0 { fail Harm.meaningless }
   (ready, loans) = run_argument(branch.subject, run)
-  tested = Run { slots: end_loans(ready.slots, loans), choices: later_choices(ready.choices) }
+  tested = Run {
+    ..ready,
+    slots: end_loans(ready.slots, loans),
+    choices: later_choices(ready.choices),
+  }
+
   (end, kind) = run_block(branch.arms[chosen(ready.choices, branch.arms.size)].body, tested)
   (Run { ..end, slots: end_scope(end.slots, run.slots.size) }, kind)
 }
@@ -106,13 +189,18 @@ pub spec fn later_choices(choices: [Int]) -> [Int] {
 
 // A loan is the position of the slot that's lent.
 pub spec fn run_arguments(arguments: [Argument], run: Run, loans: [Int]) -> (Run, [Int])
-    fails Harm {
+    fails Harm | Jump {
   if arguments.size == 0 { return (run, loans) }
-  (next, opened) = run_argument(arguments[0], run)
+  (next, opened) = run_argument(arguments[0], run) catch Jump(
+    :broke(_, _) | :continued(_, _) | :returned
+  ) {
+    fail Harm.meaningless
+  }
+
   run_arguments(arguments[1..], next, loans + opened)
 }
 
-pub spec fn run_argument(argument: Argument, run: Run) -> (Run, [Int]) fails Harm {
+pub spec fn run_argument(argument: Argument, run: Run) -> (Run, [Int]) fails Harm | Jump {
   match argument {
     :consume(value) => (run_expr(value, run).0, [])
     :borrow(:variable(name)) => {
@@ -121,7 +209,7 @@ pub spec fn run_argument(argument: Argument, run: Run) -> (Run, [Int]) fails Har
     }
     :borrow(value) => {
       (next, kind) = run_expr(value, run)
-      if kind is not :plain { fail :leaked }
+      if kind is not :plain { fail Harm.leaked }
       (next, [])
     }
     :borrow_as(value, name) => {

@@ -54,7 +54,7 @@ pub fn Scope.new(parameters: [Parameter]) -> Scope fails Malformed {
     invariant scope.holds_just(parameters[..done]) and have_distinct_names(parameters[..done])
 
     // The earlier one could never be named, and so never released.
-    if scope.is_visible(parameter.name) { fail :duplicate_parameter(parameter.name) }
+    if scope.innermost(parameter.name) is not none { fail :duplicate_parameter(parameter.name) }
     _ = scope.declare(parameter.name, parameter.kind)
   }
 
@@ -82,8 +82,9 @@ pub fn Scope.declare(edit self, name: Name, kind: Kind) -> Size {
 
   variable = @variables.size
   @variables.push(Variable { name, kind })
+  proof namesakes.lists_more(@names, @open, old @variables, @variables)
+  @names.open(variable, @variables, proof_only(@open))
   @open.push(variable)
-  @names.open(variable, name.text)
   variable
 }
 
@@ -93,20 +94,30 @@ pub fn Scope.add_unnamed(edit self, site: Site, kind: Kind) -> Size {
   claim @variables == old @variables + [Variable { name: Name { text: "", site }, kind }]
 
   @variables.push(Variable { name: Name { text: "", site }, kind })
+  proof namesakes.lists_more(@names, @open, old @variables, @variables)
   @variables.size - 1
 }
 
 pub fn Scope.find(self, name: Name) -> Size fails Malformed {
   claim means(name.text, if succeeds { result } else { none }, @stack(), @variables)
 
-  @names.find(name.text, 0) else fail :unknown_variable(name)
+  @innermost(name) else fail :unknown_variable(name)
 }
 
 pub fn Scope.find_hidden(self, name: Name, hiders: Hiders) -> Size fails Malformed {
-  @names.find(name.text, hiders) else fail :nothing_hidden(name, hiders)
+  claim namesakes.hidden_by(hiders, name.text, @stack(), @variables)
+    == if succeeds { result } else { none }
+
+  @names.find(name.text, hiders, @variables, proof_only(@open))
+    else fail :nothing_hidden(name, hiders)
 }
 
-fn Scope.is_visible(self, name: Name) -> Bool { @names.find(name.text, 0) is not none }
+fn Scope.innermost(self, name: Name) -> Size? {
+  claim means(name.text, result, @stack(), @variables)
+
+  proof namesakes.innermost_is_meant(name.text, @open, @variables)
+  @names.find(name.text, 0, @variables, proof_only(@open))
+}
 
 pub fn Scope.is_open(self, variable: Size) -> Bool {
   claim result == @stack().has(variable)
@@ -134,7 +145,7 @@ pub fn Scope.leave(edit self, mark: Size) -> ignorable List<Size> {
   for left, variable in reverse ended {
     invariant @names.lists(stack[..mark + left], @variables)
 
-    @names.close(variable)
+    @names.close(variable, @variables, proof_only(stack[..mark + left]))
   }
 
   ended

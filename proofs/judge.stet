@@ -1,312 +1,295 @@
 // The bridge between the code and the machine in safety.stet. The judge takes the machine's steps,
-// but goes through all the arms of a branch and has them end alike. The checker is proved to agree
-// with it, and the lemmas here show that what it accepts is safe on every path.
+// but goes through all the arms of a branch and just one round of a loop, and has paths that meet
+// be alike. The checker is proved to agree with it, and soundness.stet shows that what it accepts
+// is safe on every path.
 //
-// Its slots are none once anything has gone wrong.
+// Its state is none once anything has gone wrong.
 
+import ../exits { Setting, are_distinct, fresh }
 import ../safety {
-  Run, Slot, change_loans, run_call, run_branch, chosen, end_loans, end_scope, give_up, give_up_all,
-  give_up_hidden, holds_just_loans, is_safe_on_every_path, kind_of_copy, later_choices, lend,
-  new_slot, on_entry, position, run_argument, run_arguments, run_binding, run_block, run_expr,
-  run_function, run_statements, slot_of,
+  Slot, end_loans, end_scope, give_up, give_up_all, give_up_hidden, holds_just_loans,
+  holds_only_lent, kind_of_copy, lend, new_slot, on_entry, position, round_slots, slot_of,
 }
-import ../scope { have_distinct_names }
-import ../tree { Argument, Arm, Block, Branch, Call, Expr, Function, Kind, Name, Statement }
+import ../scope { can_mix, have_distinct_names, strictest }
+import ../tree {
+  Argument, Arm, Block, Branch, Call, Expr, Function, Kind, Loop, LoopVariable, Name, Statement,
+}
 
-pub spec data Yield { slots: [Slot], kind: Kind }
+// `head` has the slots outside the innermost loop as it began, and `met` has them at its breaks so
+// far. Each is empty if there's no such thing.
+pub spec data Flow { setting: Setting, head: [Slot], met: [Slot] }
 
-pub spec data Lending { slots: [Slot], loans: [Int] }
+pub spec data State { slots: [Slot], flow: Flow }
+
+// What never yields has no kind, and leaves no slots.
+pub spec data End { state: State, kind: Kind? }
+
+pub spec data Lending { state: State, loans: [Int] }
+
+// Some values, or the arms that yield.
+pub spec data Yielded { state: State, kinds: [Kind] }
+
+pub spec fn starting(slots: [Slot], is_sealed: Bool) -> State {
+  State { slots, flow: Flow { setting: fresh(is_sealed), head: [], met: [] } }
+}
+
+pub spec fn gone(flow: Flow) -> End { End { state: State { slots: [], flow }, kind: none } }
+
+pub spec fn State.having(self, slots: [Slot]) -> State { State { ..self, slots } }
 
 pub spec fn is_accepted(function: Function) -> Bool {
+  start = starting(function.parameters.map(parameter => on_entry(parameter)), false)
   have_distinct_names(function.parameters)
-    and judge_block(function.body, function.parameters.map(parameter => on_entry(parameter)))
-      is some(end)
-    and holds_just_loans(end.slots, function.parameters)
+    and judge_block(function.body, start) is some(end)
+    and if end.kind is some(kind) {
+      end.state.flow.setting.after_return(kind) is not none
+        and holds_just_loans(end.state.slots, function.parameters)
+    }
 }
 
-pub spec fn judge_block(block: Block, slots: [Slot]?) -> Yield? {
-  outer = try slots
-  judge_exit(judge_expr(block.result, judge_statements(block.statements, slots)), outer.size)
+pub spec fn judge_block(block: Block, state: State?) -> End? {
+  outer = try state
+  judge_scope(judge_expr(block.result, judge_statements(block.statements, state)), outer.slots.size)
 }
 
-pub spec fn judge_exit(inner: Yield?, count: Int) -> Yield? {
+// Ends all but the outermost `count` variables.
+pub spec fn judge_scope(inner: End?, count: Int) -> End? {
   end = try inner
-  Yield { slots: end_scope(end.slots, count), kind: end.kind } catch _ { none }
+  if end.kind is none { return end }
+  End { ..end, state: end.state.having(end_scope(end.state.slots, count)) } catch _ { none }
 }
 
-pub spec fn judge_statements(statements: [Statement], slots: [Slot]?) -> [Slot]? {
-  claim if slots is none { result is none }
+pub spec fn judge_statements(statements: [Statement], state: State?) -> State? {
+  claim if state is none { result is none }
 
-  if statements.size == 0 { return slots }
-  judge_statements(statements[1..], judge_statement(statements[0], slots))
+  if statements.size == 0 { return state }
+  judge_statements(statements[1..], judge_statement(statements[0], state))
 }
 
-pub spec fn judge_statement(statement: Statement, slots: [Slot]?) -> [Slot]? {
-  before = try slots
+pub spec fn judge_statement(statement: Statement, state: State?) -> State? {
+  before = try state
   match statement {
-    :bind(name, value) => judge_binding(name, value, slots)
-    :release(name) => give_up(before, name) catch _ { none }
-    :release_hidden(name, hiders) => give_up_hidden(before, name, hiders) catch _ { none }
+    :bind(name, value) => judge_binding(name, value, state)
+    :release(name) => before.having(give_up(before.slots, name)) catch _ { none }
+    :release_hidden(name, hiders) => before.having(
+      give_up_hidden(before.slots, name, hiders)
+    ) catch _ {
+      none
+    }
   }
 }
 
-pub spec fn judge_binding(name: Name, value: Expr, slots: [Slot]?) -> [Slot]? {
-  next = try judge_expr(value, slots)
-  next.slots + [new_slot(name, next.kind)]
+pub spec fn judge_binding(name: Name, value: Expr, state: State?) -> State? {
+  next = try judge_expr(value, state)
+  next.state.having(next.state.slots + [new_slot(name, try next.kind)])
 }
 
-pub spec fn judge_expr(expr: Expr, slots: [Slot]?) -> Yield? {
-  before = try slots
+pub spec fn judge_expr(expr: Expr, state: State?) -> End? {
+  before = try state
   match expr {
-    :variable(name) => if slot_of(before, name) returns slot and slot.kind is :plain {
-      Yield { slots: before, kind: :plain }
+    :variable(name) => if slot_of(before.slots, name) returns slot and slot.kind is :plain {
+      End { state: before, kind: :plain }
     } else {
       none
     }
-    :moved(name) => judge_move(name, slots)
-    :copied(name) => Yield { slots: before, kind: kind_of_copy(slot_of(before, name)) } catch _ {
+    :moved(name) => judge_move(name, state)
+    :copied(name) => End {
+      state: before,
+      kind: kind_of_copy(slot_of(before.slots, name)),
+    } catch _ {
       none
     }
-    :block(block) => judge_block(block, slots)
-    :call(call) => judge_call(call, slots)
-    :branch(branch) => judge_branch(branch, slots)
-    :loop(_) | :continue(_) | :break(_) | :return(_) => none
+    :block(block) => judge_block(block, state)
+    :call(call) => judge_call(call, state)
+    :branch(branch) => judge_branch(branch, state)
+    :loop(looped) => judge_loop(looped, state)
+    :continue(next) =>
+      judge_continue(judge_values(next.values, no_values(before.slots)), before.flow)
+    :break(exit) => judge_break(judge_expr(exit.value, state))
+    :return(exit) => judge_return(judge_expr(exit.value, state))
   }
 }
 
-pub spec fn judge_move(name: Name, slots: [Slot]?) -> Yield? {
-  before = try slots
-  Yield { slots: give_up(before, name), kind: slot_of(before, name).kind } catch _ { none }
+pub spec fn judge_move(name: Name, state: State?) -> End? {
+  before = try state
+  End {
+    state: before.having(give_up(before.slots, name)),
+    kind: slot_of(before.slots, name).kind,
+  } catch _ {
+    none
+  }
 }
 
-pub spec fn judge_call(call: Call, slots: [Slot]?) -> Yield? {
-  outer = try slots
-  ready = judge_arguments(call.arguments, Lending { slots: outer, loans: [] })
-  returned = try judge_releases(call.releases, judge_return(ready))
-  judge_exit(Yield { slots: returned, kind: call.kind }, outer.size)
+pub spec fn judge_call(call: Call, state: State?) -> End? {
+  outer = try state
+  ready = judge_arguments(call.arguments, Lending { state: starting(outer.slots, true), loans: [] })
+  returned = try judge_releases(call.releases, judge_loans_end(ready))
+  judge_scope(End { state: outer.having(returned.slots), kind: call.kind }, outer.slots.size)
 }
 
-pub spec fn judge_return(lending: Lending?) -> [Slot]? {
+pub spec fn judge_loans_end(lending: Lending?) -> State? {
   ready = try lending
-  end_loans(ready.slots, ready.loans) catch _ { none }
+  ready.state.having(end_loans(ready.state.slots, ready.loans)) catch _ { none }
 }
 
-pub spec fn judge_releases(names: [Name], slots: [Slot]?) -> [Slot]? {
-  give_up_all(try slots, names) catch _ { none }
+pub spec fn judge_releases(names: [Name], state: State?) -> State? {
+  before = try state
+  before.having(give_up_all(before.slots, names)) catch _ { none }
 }
 
 pub spec fn judge_arguments(arguments: [Argument], lending: Lending?) -> Lending? {
   before = try lending
   if arguments.size == 0 { return before }
-  next = try judge_argument(arguments[0], before.slots)
-  judge_arguments(arguments[1..], Lending { slots: next.slots, loans: before.loans + next.loans })
+  next = try judge_argument(arguments[0], starting(before.state.slots, true))
+  judge_arguments(arguments[1..], Lending {
+    state: starting(next.state.slots, true),
+    loans: before.loans + next.loans,
+  })
 }
 
-pub spec fn judge_argument(argument: Argument, slots: [Slot]?) -> Lending? {
-  before = try slots
+pub spec fn judge_argument(argument: Argument, state: State?) -> Lending? {
+  before = try state
   match argument {
-    :consume(value) => Lending { slots: (try judge_expr(value, slots)).slots, loans: [] }
-    :borrow(:variable(name)) => judge_loan(before, position(before, name)) catch _ { none }
+    :consume(value) => {
+      next = try judge_expr(value, state)
+      if next.kind is none { none } else { Lending { state: next.state, loans: [] } }
+    }
+    :borrow(:variable(name)) => judge_loan(before, position(before.slots, name)) catch _ { none }
     :borrow(value) => {
-      next = try judge_expr(value, slots)
-      if next.kind is :plain { Lending { slots: next.slots, loans: [] } } else { none }
+      next = try judge_expr(value, state)
+      if next.kind == :plain { Lending { state: next.state, loans: [] } } else { none }
     }
     :borrow_as(value, name) => {
-      next = try judge_binding(name, value, slots)
-      judge_loan(next, next.size - 1)
+      next = try judge_binding(name, value, state)
+      judge_loan(next, next.slots.size - 1)
     }
   }
 }
 
-pub spec fn judge_loan(slots: [Slot], at: Int) -> Lending? {
-  Lending { slots: lend(slots, at), loans: [at] } catch _ { none }
+pub spec fn judge_loan(state: State, at: Int) -> Lending? {
+  Lending { state: state.having(lend(state.slots, at)), loans: [at] } catch _ { none }
 }
 
-pub spec fn judge_branch(branch: Branch, slots: [Slot]?) -> Yield? {
-  outer = try slots
-  tested = judge_return(judge_argument(branch.subject, slots))
-  judge_exit(judge_arms(branch.arms, tested), outer.size)
+pub spec fn judge_branch(branch: Branch, state: State?) -> End? {
+  outer = try state
+  tested = judge_loans_end(judge_argument(branch.subject, state))
+  judge_scope(judge_fork(branch.arms, tested), outer.slots.size)
 }
 
-pub spec fn judge_arms(arms: [Arm], slots: [Slot]?) -> Yield? {
-  join(arms.map(arm => judge_block(arm.body, slots)))
-}
-
-pub spec fn join(ends: [Yield?]) -> Yield? {
-  if ends.size == 0 { return none }
-  first = try ends[0]
-  are_alike = every end in ends {
-    end is some(other)
-      and other.slots == first.slots
-      and (other.kind is :plain) == (first.kind is :plain)
+pub proof fn arm_is_refused(arms: [Arm], at: Int, state: State) {
+  require 0 <= at < arms.size
+  claim if judge_arms(arms, state) is not none {
+    judge_arms(arms[..at], state) is some(earlier)
+      and judge_block(arms[at].body, earlier.state.having(state.slots)) is not none
   }
 
-  if not are_alike { return none }
-  is_uncopyable = any end in ends { end is some(other) and other.kind is :uncopyable }
-  Yield { slots: first.slots, kind: if is_uncopyable { :uncopyable } else { first.kind } }
+  if at < arms.size - 1 { arm_is_refused(arms[..arms.size - 1], at, state) }
 }
 
-// The judge calls a value uncopyable if it's so on any path, so one path may find it copyable.
-spec fn allows(judged: Kind, actual: Kind) -> Bool {
-  actual == judged or (judged is :uncopyable and actual is :copyable)
+pub spec fn judge_fork(arms: [Arm], state: State?) -> End? {
+  joined = try judge_arms(arms, try state)
+  if arms.size == 0 or not can_mix(joined.kinds) { return none }
+  End { state: joined.state, kind: strictest(joined.kinds) }
 }
 
-spec fn covers(judged: [Slot], actual: [Slot]) -> Bool {
-  judged.size == actual.size and every at, slot in judged {
-    allows(slot.kind, actual[at].kind) and actual[at] == Slot { ..slot, kind: actual[at].kind }
-  }
+// Each arm starts with the same slots, but sees the exits of those before it.
+pub spec fn judge_arms(arms: [Arm], state: State) -> Yielded? {
+  if arms.size == 0 { return Yielded { state: state.having([]), kinds: [] } }
+  earlier = try judge_arms(arms[..arms.size - 1], state)
+  join(earlier, judge_block(arms[arms.size - 1].body, earlier.state.having(state.slots)))
 }
 
-proof fn releases_are_safe(slots: [Slot], actual: [Slot], names: [Name]) {
-  require covers(slots, actual)
-  claim if give_up_all(slots, names) returns end { covers(end, give_up_all(actual, names)) }
-
-  if names.size > 0 and give_up(slots, names[0]) returns next {
-    releases_are_safe(next, give_up(actual, names[0]), names[1..])
-  }
+pub spec fn join(earlier: Yielded, arm: End?) -> Yielded? {
+  end = try arm
+  kind = end.kind else return Yielded { ..earlier, state: end.state.having(earlier.state.slots) }
+  if earlier.kinds.size > 0 and end.state.slots != earlier.state.slots { return none }
+  Yielded { state: end.state, kinds: earlier.kinds + [kind] }
 }
 
-proof fn returning_is_safe(slots: [Slot], actual: [Slot], loans: [Int]) {
-  require covers(slots, actual)
-  claim if end_loans(slots, loans) returns end { covers(end, end_loans(actual, loans)) }
-
-  if loans.size > 0 and change_loans(slots, loans[0], -1) returns next {
-    returning_is_safe(next, change_loans(actual, loans[0], -1), loans[1..])
-  }
+pub spec fn no_values(slots: [Slot]) -> Yielded {
+  Yielded { state: starting(slots, true), kinds: [] }
 }
 
-proof fn block_is_safe(block: Block, slots: [Slot], run: Run) {
-  require covers(slots, run.slots)
-  claim if judge_block(block, slots) is some(end) {
-    run_block(block, run) returns (actual, kind)
-      and covers(end.slots, actual.slots)
-      and allows(end.kind, kind)
-  }
+pub spec fn judge_value(value: Expr, earlier: Yielded?) -> Yielded? {
+  before = try earlier
+  next = try judge_expr(value, starting(before.state.slots, true))
+  Yielded { state: starting(next.state.slots, true), kinds: before.kinds + [try next.kind] }
+}
 
-  statements_are_safe(block.statements, slots, run)
-  if judge_statements(block.statements, slots) is some(inner) {
-    expr_is_safe(block.result, inner, run_statements(block.statements, run))
+pub spec fn judge_values(values: [Expr], earlier: Yielded?) -> Yielded? {
+  claim if earlier is none { result is none }
+
+  if values.size == 0 {
+    earlier
+  } else {
+    judge_values(values[1..], judge_value(values[0], earlier))
   }
 }
 
-proof fn statements_are_safe(statements: [Statement], slots: [Slot], run: Run) {
-  require covers(slots, run.slots)
-  claim if judge_statements(statements, slots) is some(end) {
-    covers(end, run_statements(statements, run).slots)
+pub spec fn judge_firsts(variables: [LoopVariable], earlier: Yielded?) -> Yielded? {
+  claim if result is some(all) {
+    earlier is some(before) and all.kinds.size == before.kinds.size + variables.size
   }
 
-  if statements.size > 0 and judge_statement(statements[0], slots) is some(next) {
-    match statements[0] {
-      :bind(name, value) => {
-        expr_is_safe(value, slots, run)
-        statements_are_safe(statements[1..], next, run_binding(name, value, run))
-      }
-      :release(name) => {
-        statements_are_safe(statements[1..], next, Run { ..run, slots: give_up(run.slots, name) })
-      }
-      :release_hidden(name, hiders) => {}
-    }
+  if variables.size == 0 { return earlier }
+  judge_firsts(variables[1..], judge_value(variables[0].first, earlier))
+}
+
+pub spec fn judge_loop(looped: Loop, state: State?) -> End? {
+  outer = try state
+  if not are_distinct(looped.variables) { return none }
+  ready = try judge_firsts(looped.variables, no_values(outer.slots))
+  start = first_round(looped.variables, outer.having(ready.state.slots), ready.kinds)
+  after_loop(outer.flow, judge_round_end(judge_block(looped.body, start)))
+}
+
+pub spec fn first_round(variables: [LoopVariable], outer: State, kinds: [Kind]) -> State {
+  State {
+    slots: outer.slots + round_slots(variables, kinds),
+    flow: Flow { setting: outer.flow.setting.entering(kinds), head: outer.slots, met: [] },
   }
 }
 
-proof fn expr_is_safe(expr: Expr, slots: [Slot], run: Run) {
-  require covers(slots, run.slots)
-  claim if judge_expr(expr, slots) is some(end) {
-    run_expr(expr, run) returns (actual, kind)
-      and covers(end.slots, actual.slots)
-      and allows(end.kind, kind)
-  }
-
-  match expr {
-    :variable(name) | :copied(name) | :moved(name) => {}
-    :block(block) => block_is_safe(block, slots, run)
-    :call(call) => call_is_safe(call, slots, run)
-    :branch(branch) => branch_is_safe(branch, slots, run)
-    :loop(_) | :continue(_) | :break(_) | :return(_) => {}
-  }
+// The body's result counts as a `break`.
+pub spec fn judge_round_end(body: End?) -> End? {
+  if (try body).kind is none { body } else { judge_break(body) }
 }
 
-proof fn call_is_safe(call: Call, slots: [Slot], run: Run) {
-  require covers(slots, run.slots)
-  claim if judge_call(call, slots) is some(end) {
-    run_call(call, run) returns actual and covers(end.slots, actual.slots) and end.kind == call.kind
-  }
-
-  arguments_are_safe(call.arguments, slots, run, [])
-  if judge_arguments(call.arguments, Lending { slots, loans: [] }) is some(ready) {
-    actual = run_arguments(call.arguments, run, []).0.slots
-    returning_is_safe(ready.slots, actual, ready.loans)
-    if end_loans(ready.slots, ready.loans) returns returned {
-      releases_are_safe(returned, end_loans(actual, ready.loans), call.releases)
-    }
-  }
+pub spec fn after_loop(outer: Flow, round: End?) -> End? {
+  inner = (try round).state.flow
+  flow = Flow { ..outer, setting: outer.setting.leaving(inner.setting) }
+  End { state: State { slots: inner.met, flow }, kind: inner.setting.breaks }
 }
 
-proof fn arguments_are_safe(arguments: [Argument], slots: [Slot], run: Run, loans: [Int]) {
-  require covers(slots, run.slots)
-  claim if judge_arguments(arguments, Lending { slots, loans }) is some(end) {
-    run_arguments(arguments, run, loans) returns (actual, opened)
-      and covers(end.slots, actual.slots)
-      and end.loans == opened
-  }
-
-  if arguments.size > 0 and judge_argument(arguments[0], slots) is some(next) {
-    argument_is_safe(arguments[0], slots, run)
-    arguments_are_safe(
-      arguments[1..],
-      next.slots,
-      run_argument(arguments[0], run).0,
-      loans + next.loans,
-    )
-  }
+pub spec fn judge_continue(values: Yielded?, flow: Flow) -> End? {
+  ready = try values
+  is_ready = flow.setting.can_continue(ready.kinds)
+    and end_scope(ready.state.slots, flow.head.size) returns slots
+    and slots == flow.head
+  if is_ready { gone(flow) } else { none }
 }
 
-proof fn argument_is_safe(argument: Argument, slots: [Slot], run: Run) {
-  require covers(slots, run.slots)
-  claim if judge_argument(argument, slots) is some(end) {
-    run_argument(argument, run) returns (actual, opened)
-      and covers(end.slots, actual.slots)
-      and end.loans == opened
+pub spec fn judge_break(value: End?) -> End? {
+  ready = try value
+  flow = ready.state.flow
+  setting = try flow.setting.after_break(try ready.kind)
+  met = end_scope(ready.state.slots, flow.head.size) catch _ { return none }
+  is_alike = if flow.setting.breaks is none {
+    holds_no_more(met, flow.head)
+  } else {
+    met == flow.met
   }
 
-  match argument {
-    :consume(value) | :borrow(value) | :borrow_as(value, _) => expr_is_safe(value, slots, run)
-  }
+  if is_alike { gone(Flow { ..flow, setting, met }) } else { none }
 }
 
-proof fn branch_is_safe(branch: Branch, slots: [Slot], run: Run) {
-  require covers(slots, run.slots)
-  claim if judge_branch(branch, slots) is some(end) {
-    run_branch(branch, run) returns (actual, kind)
-      and covers(end.slots, actual.slots)
-      and allows(end.kind, kind)
-  }
-
-  argument_is_safe(branch.subject, slots, run)
-  if branch.arms.size > 0 and judge_argument(branch.subject, slots) is some(ready) {
-    actual = run_argument(branch.subject, run).0
-    returning_is_safe(ready.slots, actual.slots, ready.loans)
-    if end_loans(ready.slots, ready.loans) returns tested {
-      arm = chosen(actual.choices, branch.arms.size)
-      next = Run {
-        slots: end_loans(actual.slots, ready.loans),
-        choices: later_choices(actual.choices),
-      }
-
-      block_is_safe(branch.arms[arm].body, tested, next)
-      prove branch.arms.map(each_arm => judge_block(each_arm.body, tested))[arm]
-        == judge_block(branch.arms[arm].body, tested)
-    }
-  }
+// No tree can get a value back into a variable, but it's easier to ask for this than to prove it.
+pub spec fn holds_no_more(slots: [Slot], earlier: [Slot]) -> Bool {
+  slots.size == earlier.size and every at, slot in slots { not slot.is_held or earlier[at].is_held }
 }
 
-pub proof fn accepted_is_safe(function: Function) {
-  claim if is_accepted(function) { is_safe_on_every_path(function) }
-
-  slots = function.parameters.map(parameter => on_entry(parameter))
-  prove every choices: List<Size> {
-    if is_accepted(function) { run_function(function, choices) succeeds }
-  } by {
-    block_is_safe(function.body, slots, Run { slots, choices })
-  }
+pub spec fn judge_return(value: End?) -> End? {
+  ready = try value
+  setting = try ready.state.flow.setting.after_return(try ready.kind)
+  if holds_only_lent(ready.state.slots) { gone(Flow { ..ready.state.flow, setting }) } else { none }
 }

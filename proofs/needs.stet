@@ -1,11 +1,12 @@
 // How the placer's state looks to the judge: a variable is held just while it's still needed.
 
+import ../namesakes
 import ../resolver { Operand, Use }
 import ../safety { Slot }
 import ../scope { Variable, is_stack, position_in, text_of }
 import ../tree { Name, Statement }
 import ./erasure { mention }
-import ./judge
+import ./judge { Flow, State }
 import ./scoping { declared_kind, is_visible, temporaries, temporary }
 
 // A point in the tree: the variables that are open there, and one entry for each open loan.
@@ -153,7 +154,6 @@ pub spec fn can_release(
   point.fits(variables, before)
     and point.fits(variables, after)
     and are_difference(uses, before, after)
-    and every use in uses { is_visible(use.variable, point.stack, variables) }
 }
 
 pub proof fn releasing(
@@ -164,6 +164,7 @@ pub proof fn releasing(
   after: [Bool],
 ) {
   require can_release(uses, point, variables, before, after)
+  require every use in uses { is_visible(use.variable, point.stack, variables) }
   claim safety.give_up_all(point.slots(variables, before), uses.map(use => mention(use, variables)))
     == point.slots(variables, after)
 
@@ -175,13 +176,85 @@ pub proof fn releasing(
   releasing(uses[1..], point, variables, before.with_item_at(first, false), after)
 }
 
-pub proof fn releases_come_first(names: [Name], statements: [Statement], slots: [Slot]) {
-  claim judge.judge_statements(names.map(name => Statement.release(name)) + statements, slots)
-    == judge.judge_statements(statements, judge.judge_releases(names, slots))
-
-  if names.size > 0 and safety.give_up(slots, names[0]) returns next {
-    releases_come_first(names[1..], statements, next)
+// The statement releases the variable, whether or not its name is hidden.
+pub spec fn is_release_of(
+  statement: Statement,
+  variable: Size,
+  stack: [Size],
+  variables: [Variable],
+) -> Bool {
+  match statement {
+    :release(name) => namesakes.hidden_by(0, name.text, stack, variables) == variable
+    :release_hidden(name, hiders) =>
+      namesakes.hidden_by(hiders, name.text, stack, variables) == variable
+    :bind(_, _) => false
   }
+}
+
+proof fn release_works(
+  statement: Statement,
+  variable: Size,
+  point: Point,
+  variables: [Variable],
+  held: [Bool],
+  flow: Flow,
+) {
+  require is_release_of(statement, variable, point.stack, variables), point.fits(variables, held)
+  require is_held(held, variable), not point.loans.has(variable)
+  claim judge.judge_statement(statement, State { slots: point.slots(variables, held), flow })
+    == State { slots: point.slots(variables, held.with_item_at(variable, false)), flow }
+
+  slots = point.slots(variables, held)
+  match statement {
+    :release(name) => namesakes.machine_agrees(slots, name, 0, point.stack, variables)
+    :release_hidden(name, hiders) =>
+      namesakes.machine_agrees(slots, name, hiders, point.stack, variables)
+    :bind(_, _) => {}
+  }
+
+  at = position_in(point.stack, variable)
+  prove slots.with_item_at(at, Slot { ..slots[at], is_held: false })
+    == point.slots(variables, held.with_item_at(variable, false))
+}
+
+pub proof fn releases_come_first(
+  uses: [Use],
+  releases: [Statement],
+  rest: [Statement],
+  point: Point,
+  variables: [Variable],
+  before: [Bool],
+  after: [Bool],
+  flow: Flow,
+) {
+  require can_release(uses, point, variables, before, after), releases.size == uses.size
+  require every at, use in uses {
+    is_release_of(releases[at], use.variable, point.stack, variables)
+  }
+
+  claim judge.judge_statements(releases + rest, State {
+    slots: point.slots(variables, before),
+    flow,
+  }) == judge.judge_statements(rest, State { slots: point.slots(variables, after), flow })
+
+  if uses.size == 0 {
+    prove before == after
+    return
+  }
+
+  first = uses[0].variable
+  release_works(releases[0], first, point, variables, before, flow)
+  prove (releases + rest)[1..] == releases[1..] + rest
+  releases_come_first(
+    uses[1..],
+    releases[1..],
+    rest,
+    point,
+    variables,
+    before.with_item_at(first, false),
+    after,
+    flow,
+  )
 }
 
 // A name that's visible among more variables is still so among fewer.

@@ -30,6 +30,7 @@ spec fn Resolver.is_inside(self, outer: Resolver) -> Bool {
   outer.scope.stack().is_prefix_of(@scope.stack())
     and outer.temporaries.is_prefix_of(@temporaries)
     and outer.scope.variables.size <= @scope.variables.size
+    and @exits.setting().is_like(outer.exits.setting())
     and every final: Naming {
       if @is_named_by(final) { outer.is_named_by(final) }
     }
@@ -39,12 +40,27 @@ spec fn Resolver.is_back_in(self, outer: Resolver) -> Bool {
   @is_inside(outer) and @scope.stack() == outer.scope.stack()
 }
 
-spec fn Resolver.has_block(self, block: Block, body: Body, kind: Kind?, stack: [Size]) -> Bool {
+// How some part of the tree changed the setting.
+spec data Passage { before: Setting, after: Setting }
+
+spec fn Resolver.since(self, earlier: Resolver) -> Passage {
+  Passage { before: earlier.exits.setting(), after: @exits.setting() }
+}
+
+spec fn Resolver.has_block(
+  self,
+  block: Block,
+  body: Body,
+  kind: Kind?,
+  stack: [Size],
+  passage: Passage,
+) -> Bool {
   every final: Naming {
     if @is_named_by(final) {
       erasure.source_block(body, final.variables) == block
         and scoping.is_scoped_block(body, stack, final.variables)
         and scoping.kind_of(body.result, final.variables) == kind
+        and scoping.after_block(body, passage.before, final.variables) == passage.after
     }
   }
 }
@@ -54,34 +70,51 @@ spec fn Resolver.has_bindings(
   statements: [Statement],
   bindings: [(Size, Node)],
   stack: [Size],
+  passage: Passage,
 ) -> Bool {
   bindings.size == statements.size and every final: Naming {
     if @is_named_by(final) {
-      every at, binding in bindings {
-        erasure.source_binding(binding, final.variables) == statements[at]
-          and scoping.is_scoped(binding.1, stack + scoping.bound(bindings[..at]), final.variables)
-          and scoping.declared_kind(binding.0, final.variables)
-            == scoping.kind_of(binding.1, final.variables)
-      }
+      scoping.after_bindings(bindings, passage.before, final.variables) == passage.after
+        and every at, binding in bindings {
+          erasure.source_binding(binding, final.variables) == statements[at]
+            and scoping.is_scoped(binding.1, stack + scoping.bound(bindings[..at]), final.variables)
+            and scoping.kind_of(binding.1, final.variables)
+              == scoping.declared_kind(binding.0, final.variables)
+        }
     }
   }
 }
 
-spec fn Resolver.has_expr(self, expr: Expr, node: Node, kind: Kind?, stack: [Size]) -> Bool {
+spec fn Resolver.has_expr(
+  self,
+  expr: Expr,
+  node: Node,
+  kind: Kind?,
+  stack: [Size],
+  passage: Passage,
+) -> Bool {
   every final: Naming {
     if @is_named_by(final) {
       erasure.source_expr(node, final.variables) == expr
         and scoping.is_scoped(node, stack, final.variables)
         and scoping.kind_of(node, final.variables) == kind
+        and scoping.after(node, passage.before, final.variables) == passage.after
     }
   }
 }
 
-spec fn Resolver.has_argument(self, argument: Argument, operand: Operand, stack: [Size]) -> Bool {
+spec fn Resolver.has_argument(
+  self,
+  argument: Argument,
+  operand: Operand,
+  stack: [Size],
+  passage: Passage,
+) -> Bool {
   every final: Naming {
     if @is_named_by(final) {
       erasure.source_argument(operand, final.variables) == argument
         and scoping.is_scoped_operand(operand, stack, final.variables)
+        and scoping.after_operand(operand, passage.before, final.variables) == passage.after
     }
   }
 }
@@ -96,6 +129,7 @@ spec fn Resolver.has_arguments(
     if @is_named_by(final) {
       every at, operand in operands {
         erasure.source_argument(operand, final.variables) == arguments[at]
+          and scoping.after_operand(operand, exits.fresh(true), final.variables) is not none
           and scoping.is_scoped_operand(
             operand,
             stack + scoping.temporaries(operands[..at]),
@@ -112,16 +146,101 @@ spec fn Resolver.has_arms(
   arms: [(Text, Body)],
   kinds: [Kind],
   stack: [Size],
+  passage: Passage,
 ) -> Bool {
-  arms.size == given.size and kinds.size == given.size and every final: Naming {
+  arms.size == given.size and every final: Naming {
     if @is_named_by(final) {
-      every at, arm in arms {
-        erasure.source_arm(arm, final.variables) == given[at]
-          and scoping.is_scoped_block(arm.1, stack, final.variables)
-          and scoping.kind_of(arm.1.result, final.variables) == kinds[at]
+      scoping.yielded_kinds(arms, final.variables) == kinds
+        and scoping.after_arms(arms, passage.before, final.variables) == passage.after
+        and every at, arm in arms {
+          erasure.source_arm(arm, final.variables) == given[at]
+            and scoping.is_scoped_block(arm.1, stack, final.variables)
+        }
+    }
+  }
+}
+
+spec fn Resolver.has_values(
+  self,
+  given: [Expr],
+  nodes: [Node],
+  kinds: [Kind],
+  stack: [Size],
+) -> Bool {
+  nodes.size == given.size and kinds.size == given.size and every final: Naming {
+    if @is_named_by(final) {
+      every at, node in nodes {
+        erasure.source_expr(node, final.variables) == given[at]
+          and scoping.is_scoped(node, stack, final.variables)
+          and scoping.kind_of(node, final.variables) == kinds[at]
+          and scoping.after(node, exits.fresh(true), final.variables) is not none
       }
     }
   }
+}
+
+spec fn first_values_of(variables: [LoopVariable]) -> [Expr] {
+  variables.map(variable => variable.first)
+}
+
+spec fn Resolver.has_declared(self, given: [LoopVariable], numbers: [Size], kinds: [Kind]) -> Bool {
+  numbers.size <= given.size and numbers.size <= kinds.size and every final: Naming {
+    if @is_named_by(final) {
+      every at, number in numbers {
+        number < final.variables.size
+          and final.variables[number].name == given[at].name
+          and final.variables[number].kind == kinds[at]
+      }
+    }
+  }
+}
+
+spec fn Resolver.has_round(
+  self,
+  block: Block,
+  body: Body,
+  stack: [Size],
+  passage: Passage,
+) -> Bool {
+  every final: Naming {
+    if @is_named_by(final) {
+      ended = scoping.after_block(body, passage.before, final.variables)
+      erasure.source_block(body, final.variables) == block
+        and scope.is_stack(stack, final.variables.size)
+        and scoping.is_scoped_block(body, stack, final.variables)
+        and scoping.after_round(ended, scoping.kind_of(body.result, final.variables))
+          == passage.after
+    }
+  }
+}
+
+proof fn loop_is_resolved(
+  looped: Loop,
+  rounds: Rounds,
+  kinds: [Kind],
+  stack: [Size],
+  variables: [Variable],
+) {
+  require exits.are_distinct(looped.variables), rounds.site == looped.site
+  require rounds.variables.size == kinds.size,
+    rounds.firsts.size == kinds.size,
+    looped.variables.size == kinds.size
+  require erasure.source_block(rounds.body, variables) == looped.body
+  require every at, number in rounds.variables {
+    number < variables.size
+      and variables[number].name == looped.variables[at].name
+      and variables[number].kind == kinds[at]
+  }
+
+  require every at, node in rounds.firsts {
+    erasure.source_expr(node, variables) == looped.variables[at].first
+      and scoping.kind_of(node, variables) == kinds[at]
+  }
+
+  claim erasure.source_loop(rounds, variables) == looped
+  claim scoping.are_spelled_apart(rounds.variables, variables)
+  claim scoping.kinds_of(rounds.firsts, variables) == kinds
+  claim scoping.declared_kinds(rounds.variables, variables) == kinds
 }
 
 proof fn numbers_are_spelled_apart(first: Int, second: Int) {

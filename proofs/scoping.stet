@@ -1,14 +1,20 @@
 // What the placer needs of a resolved tree: that writing a variable's name where its number stands
-// would mean that variable, and that the kinds are right. A stack here has the temporaries in it
-// too, since they'll have names in the annotated tree.
+// would mean that variable, and that the kinds and exits are right. A stack here has the
+// temporaries in it too, since they'll have names in the annotated tree.
 
-import ../resolver { Body, Node, Operand, Resolved }
-import ../scope { Variable, is_stack, means, text_of }
+import ../exits { Setting, fresh }
+import ../mentions
+import ../resolver { Body, Node, Operand, Resolved, Rounds }
+import ../scope { Variable, can_mix, is_stack, means, strictest, text_of }
 import ../tree { Kind, Parameter }
 
 pub spec fn is_scoped_function(parameters: [Parameter], resolved: Resolved) -> Bool {
   are_declared_first(parameters, resolved.variables)
     and is_scoped_block(resolved.body, first_numbers(parameters.size), resolved.variables)
+    and after_block(resolved.body, fresh(false), resolved.variables) is some(setting)
+    and if kind_of(resolved.body.result, resolved.variables) is some(kind) {
+      setting.after_return(kind) is not none
+    }
 }
 
 pub spec fn are_declared_first(parameters: [Parameter], variables: [Variable]) -> Bool {
@@ -25,10 +31,11 @@ pub spec fn first_numbers(count: Size) -> [Size] {
 
 pub spec fn is_scoped_block(body: Body, stack: [Size], variables: [Variable]) -> Bool {
   is_stack(stack + bound(body.bindings), variables.size)
+    and body.yields == (kind_of(body.result, variables) is not none)
     and is_scoped(body.result, stack + bound(body.bindings), variables)
     and every at, binding in body.bindings {
       is_scoped(binding.1, stack + bound(body.bindings[..at]), variables)
-        and declared_kind(binding.0, variables) == kind_of(binding.1, variables)
+        and kind_of(binding.1, variables) == declared_kind(binding.0, variables)
     }
 }
 
@@ -39,37 +46,74 @@ pub spec fn is_scoped(node: Node, stack: [Size], variables: [Variable]) -> Bool 
     :call(_, _, operands) => are_scoped_operands(operands, stack, variables)
     :branch(_, subject, arms) => is_scoped_operand(subject, stack, variables)
       and are_scoped_arms(arms, stack + temporary(subject), variables)
-    :loop(_) | :continue(_, _) | :break(_, _) | :return(_, _) => false
+    :loop(rounds) => is_scoped_loop(rounds, stack, variables)
+    :continue(_, values) => are_scoped_values(values, stack, variables)
+    :break(_, value) | :return(_, value) => is_scoped(value, stack, variables)
+  }
+}
+
+pub spec fn is_scoped_loop(rounds: Rounds, stack: [Size], variables: [Variable]) -> Bool {
+  are_scoped_values(rounds.firsts, stack, variables)
+    and is_stack(stack + rounds.variables, variables.size)
+    and are_spelled_apart(rounds.variables, variables)
+    and kinds_of(rounds.firsts, variables) == declared_kinds(rounds.variables, variables)
+    and is_scoped_block(rounds.body, stack + rounds.variables, variables)
+    and has_outer_uses(rounds, stack, variables)
+}
+
+pub spec fn are_spelled_apart(numbers: [Size], variables: [Variable]) -> Bool {
+  every later in 0..numbers.size {
+    every earlier in 0..later {
+      text_of(numbers[earlier], variables) != text_of(numbers[later], variables)
+    }
+  }
+}
+
+pub spec fn has_outer_uses(rounds: Rounds, stack: [Size], variables: [Variable]) -> Bool {
+  (every variable, _ in rounds.outer_uses {
+    stack.has(variable) and not is_temporary(variable, variables)
+  })
+    and every variable in stack {
+      rounds.outer_uses.has(variable)
+        or is_temporary(variable, variables)
+        or not mentions.in_block(rounds.body, variable)
+    }
+}
+
+pub spec fn are_scoped_values(values: [Node], stack: [Size], variables: [Variable]) -> Bool {
+  every value in values {
+    is_scoped(value, stack, variables)
+      and kind_of(value, variables) is not none
+      and after(value, fresh(true), variables) is not none
   }
 }
 
 pub spec fn are_scoped_operands(operands: [Operand], stack: [Size], variables: [Variable]) -> Bool {
   every at, operand in operands {
     is_scoped_operand(operand, stack + temporaries(operands[..at]), variables)
+      and after_operand(operand, fresh(true), variables) is not none
   }
 }
 
 pub spec fn is_scoped_operand(operand: Operand, stack: [Size], variables: [Variable]) -> Bool {
   match operand {
-    :consume(node) => is_scoped(node, stack, variables)
+    :consume(node) => is_scoped(node, stack, variables) and kind_of(node, variables) is not none
     :lend(use) => is_usable(use.variable, stack, variables)
     :lend_plain(node) => is_scoped(node, stack, variables)
       and node is not :use(_)
-      and kind_of(node, variables) is :plain
+      and kind_of(node, variables) == :plain
     :lend_temporary(node, variable) => is_scoped(node, stack, variables)
       and is_stack(stack + [variable], variables.size)
       and has_own_name(variable, variables)
       and is_temporary(variable, variables)
-      and declared_kind(variable, variables) == kind_of(node, variables)
+      and kind_of(node, variables) == declared_kind(variable, variables)
   }
 }
 
 pub spec fn are_scoped_arms(arms: [(Text, Body)], stack: [Size], variables: [Variable]) -> Bool {
-  arms.size > 0 and every arm in arms {
-    is_scoped_block(arm.1, stack, variables)
-      and (kind_of(arm.1.result, variables) is :plain)
-        == (kind_of(arms[0].1.result, variables) is :plain)
-  }
+  arms.size > 0
+    and can_mix(yielded_kinds(arms, variables))
+    and every arm in arms { is_scoped_block(arm.1, stack, variables) }
 }
 
 pub spec fn is_visible(variable: Size, stack: [Size], variables: [Variable]) -> Bool {
@@ -105,17 +149,119 @@ pub spec fn declared_kind(variable: Int, variables: [Variable]) -> Kind {
   if 0 <= variable < variables.size { variables[variable].kind } else { :plain }
 }
 
-pub spec fn kind_of(node: Node, variables: [Variable]) -> Kind {
+pub spec fn declared_kinds(numbers: [Size], variables: [Variable]) -> [Kind] {
+  numbers.map(variable => declared_kind(variable, variables))
+}
+
+// This is none for what never yields.
+pub spec fn kind_of(node: Node, variables: [Variable]) -> Kind? {
   match node {
     :use(use) => declared_kind(use.variable, variables)
     :call(_, kind, _) => kind
     :block(body) => kind_of(body.result, variables)
-    :branch(_, _, arms) => kind_of_arms(arms, variables)
-    :loop(_) | :continue(_, _) | :break(_, _) | :return(_, _) => :plain
+    :branch(_, _, arms) => strictest(yielded_kinds(arms, variables))
+    :loop(rounds) => rounds.kind
+    :continue(_, _) | :break(_, _) | :return(_, _) => none
   }
 }
 
-pub spec fn kind_of_arms(arms: [(Text, Body)], variables: [Variable]) -> Kind {
-  if any arm in arms { kind_of(arm.1.result, variables) is :uncopyable } { return :uncopyable }
-  if arms.size > 0 { kind_of(arms[0].1.result, variables) } else { :plain }
+pub spec fn kinds_of(values: [Node], variables: [Variable]) -> [Kind] {
+  values.map(value => kind_of(value, variables) else :plain)
+}
+
+pub spec fn yielded_kinds(arms: [(Text, Body)], variables: [Variable]) -> [Kind] {
+  if arms.size == 0 { return [] }
+  earlier = yielded_kinds(arms[..arms.size - 1], variables)
+  if kind_of(arms[arms.size - 1].1.result, variables) is some(kind) {
+    earlier + [kind]
+  } else {
+    earlier
+  }
+}
+
+// The setting once a part's exits have been seen, or none if one of them isn't allowed.
+pub spec fn after(node: Node, setting: Setting?, variables: [Variable]) -> Setting? {
+  claim if result is some(later) { setting is some(earlier) and later.is_like(earlier) }
+
+  before = try setting
+  match node {
+    :use(_) | :call(_, _, _) => before
+    :block(body) => after_block(body, before, variables)
+    :branch(_, subject, arms) =>
+      after_arms(arms, after_operand(subject, before, variables), variables)
+    :loop(rounds) => {
+      start = before.entering(declared_kinds(rounds.variables, variables))
+      end = try after_round(
+        after_block(rounds.body, start, variables),
+        kind_of(rounds.body.result, variables),
+      )
+      if end.breaks == rounds.kind { before.leaving(end) } else { none }
+    }
+    :continue(_, values) => if before.can_continue(kinds_of(values, variables)) {
+      before
+    } else {
+      none
+    }
+    :break(_, value) =>
+      (try after(value, before, variables)).after_break(try kind_of(value, variables))
+    :return(_, value) =>
+      (try after(value, before, variables)).after_return(try kind_of(value, variables))
+  }
+}
+
+// The body's result counts as a `break`.
+pub spec fn after_round(body: Setting?, kind: Kind?) -> Setting? {
+  if kind is some(yielded) { (try body).after_break(yielded) } else { body }
+}
+
+pub spec fn after_block(body: Body, setting: Setting?, variables: [Variable]) -> Setting? {
+  claim if result is some(later) { setting is some(earlier) and later.is_like(earlier) }
+
+  after(body.result, after_bindings(body.bindings, setting, variables), variables)
+}
+
+pub spec fn after_bindings(
+  bindings: [(Size, Node)],
+  setting: Setting?,
+  variables: [Variable],
+) -> Setting? {
+  claim if result is some(later) { setting is some(earlier) and later.is_like(earlier) }
+
+  if bindings.size == 0 { return setting }
+  last = bindings.size - 1
+  after(bindings[last].1, after_bindings(bindings[..last], setting, variables), variables)
+}
+
+pub spec fn after_operand(operand: Operand, setting: Setting?, variables: [Variable]) -> Setting? {
+  claim if result is some(later) { setting is some(earlier) and later.is_like(earlier) }
+
+  match operand {
+    :lend(_) => setting
+    :consume(node) | :lend_plain(node) | :lend_temporary(node, _) => after(node, setting, variables)
+  }
+}
+
+pub spec fn after_arms(arms: [(Text, Body)], setting: Setting?, variables: [Variable]) -> Setting? {
+  claim if result is some(later) { setting is some(earlier) and later.is_like(earlier) }
+
+  if arms.size == 0 { return setting }
+  after_block(
+    arms[arms.size - 1].1,
+    after_arms(arms[..arms.size - 1], setting, variables),
+    variables,
+  )
+}
+
+pub proof fn earlier_arms_are_allowed(
+  arms: [(Text, Body)],
+  count: Int,
+  setting: Setting,
+  variables: [Variable],
+) {
+  require 0 <= count <= arms.size, after_arms(arms, setting, variables) is not none
+  claim after_arms(arms[..count], setting, variables) is not none
+
+  if count < arms.size {
+    earlier_arms_are_allowed(arms[..arms.size - 1], count, setting, variables)
+  }
 }

@@ -15,7 +15,7 @@ pub spec fn is_settled(end: Track, can_end: Bool) -> Bool {
   end.is_sound() and (end.holds == 0 or not can_end)
 }
 
-spec fn Track.broken_unless(self, is_right: Bool) -> Track {
+pub spec fn Track.broken_unless(self, is_right: Bool) -> Track {
   if is_right { self } else { Track { ..self, holds: broken } }
 }
 
@@ -35,7 +35,7 @@ pub spec fn after(event: Event, value: Int, track: Track) -> Track {
   claim if track.holds < 0 { result.holds < 0 }
 
   match event {
-    :step(step) => Track { ..track, holds: stepped(step, value, track.holds) }
+    :step(step) => track.with_holds(stepped(step, value, track.holds))
     :end_scope(ended) => Track {
       ..track,
       has_outlived: track.has_outlived or (ended == value and track.holds != 0),
@@ -79,6 +79,7 @@ pub spec fn Forked.joined(self) -> Track { @track.with_holds(@common else @track
 
 pub spec fn forked(arms: [Lane], value: Int, start: Track) -> Forked {
   claim if start.holds < 0 { result.track.holds < 0 }
+  claim if result.common is some(common) { common >= 0 or result.track.holds < 0 }
 
   if arms.size == 0 { return Forked { track: start, common: none } }
   earlier = forked(arms[..arms.size - 1], value, start)
@@ -114,6 +115,65 @@ proof fn straight_is_summed_up(events: [Event], value: Int, start: Track) {
   claim if is_straight(events) and start.holds >= broken {
     followed(events, value, start).holds == summary(events, value, start.holds)
   }
+
+  if events.size == 0 or not is_straight(events) or start.holds < broken { return }
+  earlier = events[..events.size - 1]
+  straight_is_summed_up(earlier, value, start)
+  if events[events.size - 1] is :fork(fork) {
+    straight_arms_agree(fork.arms, value, followed(earlier, value, start))
+  }
+}
+
+proof fn straight_arms_agree(arms: [Lane], value: Int, start: Track) {
+  require arms.size > 0, start.holds >= broken
+  require every arm in arms { arm.rejoins and is_straight(arm.events) }
+
+  spec first = summary(arms[0].events, value, start.holds)
+  spec do_agree = every arm in arms { summary(arm.events, value, start.holds) == first }
+  claim forked(arms, value, start).track.holds == if do_agree { first } else { broken }
+  claim forked(arms, value, start).common == first
+
+  last = arms.size - 1
+  straight_is_summed_up(
+    arms[last].events,
+    value,
+    forked(arms[..last], value, start).track.with_holds(start.holds),
+  )
+  if last > 0 { straight_arms_agree(arms[..last], value, start) }
+}
+
+pub spec fn Track.is_blank(self) -> Bool {
+  @holds == 0 and (@head else 0) == 0 and (@exit else 0) == 0 and not @has_outlived
+}
+
+// Nothing happens to a value that the events don't mention.
+pub proof fn stays_blank(events: [Event], count: Int, value: Int, start: Track) {
+  require stay_below(events, count), value >= count, start.is_blank()
+  claim followed(events, value, start).is_blank()
+
+  if events.size == 0 { return }
+  stays_blank(events[..events.size - 1], count, value, start)
+  before = followed(events[..events.size - 1], value, start)
+  match events[events.size - 1] {
+    :fork(fork) => fork_stays_blank(fork.arms, count, value, before)
+    :loop(body) => stays_blank(body, count, value, entering(before))
+    :step(_) | :end_scope(_) | :exit(_, _) => {}
+  }
+}
+
+proof fn fork_stays_blank(arms: [Lane], count: Int, value: Int, start: Track) {
+  require every arm in arms { stay_below(arm.events, count) }, value >= count, start.is_blank()
+  claim forked(arms, value, start).track.is_blank()
+    and (forked(arms, value, start).common else 0) == 0
+
+  if arms.size == 0 { return }
+  fork_stays_blank(arms[..arms.size - 1], count, value, start)
+  stays_blank(
+    arms[arms.size - 1].events,
+    count,
+    value,
+    forked(arms[..arms.size - 1], value, start).track,
+  )
 }
 
 spec fn differs_from(other: Holds, holds: [Size]) -> Bool {
@@ -148,4 +208,26 @@ spec fn Ledger.has_only_new_holds(self, before: Ledger) -> Bool {
 
 spec fn Ledger.is_broken_by(self, events: [Event], fault: Fault) -> Bool {
   fault.value() < @holds.size and followed(events, fault.value(), @track(fault.value())).holds < 0
+}
+
+// The arms have been followed and undone, and `common` is the effect of those that rejoin.
+spec fn Ledger.has_forked(self, before: Ledger, arms: [Lane], common: Holds?) -> Bool {
+  every value in 0..@holds.size {
+    end = forked(arms, value, before.track(value))
+    end.track.holds >= 0
+      and @track(value) == end.track.with_holds(@holds[value])
+      and end.common == if common is some(effect) { overlaid(@holds, effect, value) } else { none }
+  }
+}
+
+proof fn one_more_arm(arms: [Lane], at: Int, before: Ledger) {
+  require 0 <= at < arms.size
+  claim every value: Size {
+    start = before.track(value)
+    earlier = forked(arms[..at], value, start)
+    end = followed(arms[at].events, value, earlier.track.with_holds(start.holds))
+    forked(arms[..at + 1], value, start) == earlier.with_arm(end, arms[at].rejoins)
+  }
+
+  prove arms[..at + 1][..at] == arms[..at]
 }
