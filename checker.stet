@@ -562,7 +562,7 @@ fn Tracer.next_round(edit self, next: Continue) -> Kind? {
   hint.no_inline()
   kinds = @values(next.values)
   @exits.check_continue(kinds, next.site)
-  proof continue_is_seen(@view(), kinds, next.site)
+  proof continue_is_seen(@view(), kinds, :exit(:continue, next.site))
   @events.push(:exit(:continue, next.site))
   none
 }
@@ -587,7 +587,7 @@ fn Tracer.leave_loop(edit self, kind: Kind, site: Site) {
   claim judge.judge_break((old self).ending(kind)) == if succeeds { @ending(none) } else { none }
 
   @exits.add_break(kind, site)
-  proof break_is_seen((old self).view(), kind, @exits.setting(), site)
+  proof break_is_seen((old self).view(), kind, @exits.setting(), :exit(:break, site))
   @events.push(:exit(:break, site))
 }
 
@@ -597,6 +597,6 @@ fn Tracer.leave_function(edit self, kind: Kind, site: Site) {
   claim judge.judge_return((old self).ending(kind)) == if succeeds { @ending(none) } else { none }
 
   @exits.add_return(kind, site)
-  proof return_is_seen((old self).view(), kind, @exits.setting(), site)
+  proof return_is_seen((old self).view(), kind, @exits.setting(), :exit(:return, site))
   @events.push(:exit(:return, site))
 }

@@ -575,10 +575,11 @@ proof fn loop_scope_is_seen(view: View) {
   }
 }
 
-proof fn continue_is_seen(view: View, kinds: [Kind], site: Site) {
+proof fn continue_is_seen(view: View, kinds: [Kind], exit: Event) {
+  require exit is :exit(:continue, _)
   require view.is_tidy(true), view.setting.can_continue(kinds)
 
-  spec later = view.then(:exit(:continue, site))
+  spec later = view.then(exit)
   claim later.is_back_in(view, false)
   claim later.ending(none)
     == if view.state() is some(state) {
@@ -587,7 +588,7 @@ proof fn continue_is_seen(view: View, kinds: [Kind], site: Site) {
       none
     }
 
-  event_is_tracked(view, :exit(:continue, site))
+  event_is_tracked(view, exit)
   prove later.flow() == view.flow()
   if view.is_sound() {
     loop_scope_is_seen(view)
@@ -598,14 +599,15 @@ proof fn continue_is_seen(view: View, kinds: [Kind], site: Site) {
   }
 }
 
-proof fn break_is_seen(view: View, kind: Kind, setting: Setting, site: Site) {
+proof fn break_is_seen(view: View, kind: Kind, setting: Setting, exit: Event) {
+  require exit is :exit(:break, _)
   require view.is_tidy(true), view.setting.after_break(kind) == setting
 
-  spec later = View { ..view.then(:exit(:break, site)), setting }
+  spec later = View { ..view.then(exit), setting }
   claim later.is_back_in(view, false)
   claim later.ending(none) == judge.judge_break(view.ending(kind))
 
-  event_is_tracked(view, :exit(:break, site))
+  event_is_tracked(view, exit)
   prove every value: Size {
     later.track(value) == ledger.after_exit(:break, view.track(value))
   }
@@ -632,14 +634,15 @@ proof fn break_is_seen(view: View, kind: Kind, setting: Setting, site: Site) {
   }
 }
 
-proof fn return_is_seen(view: View, kind: Kind, setting: Setting, site: Site) {
+proof fn return_is_seen(view: View, kind: Kind, setting: Setting, exit: Event) {
+  require exit is :exit(:return, _)
   require view.is_tidy(true), view.setting.after_return(kind) == setting
 
-  spec later = View { ..view.then(:exit(:return, site)), setting }
+  spec later = View { ..view.then(exit), setting }
   claim later.is_back_in(view, false)
   claim later.ending(none) == judge.judge_return(view.ending(kind))
 
-  event_is_tracked(view, :exit(:return, site))
+  event_is_tracked(view, exit)
   prove every value: Size {
     later.track(value) == ledger.after_exit(:return, view.track(value))
   }

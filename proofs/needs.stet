@@ -41,6 +41,7 @@ pub spec fn is_held(held: [Bool], variable: Int) -> Bool {
 // Only open variables that own something are held, and all of those that are lent.
 pub spec fn Point.fits(self, variables: [Variable], held: [Bool]) -> Bool {
   held.size == variables.size
+    and held.size <= Size.max_items()
     and is_stack(@stack, variables.size)
     and (every variable in 0..held.size {
       if held[variable] {
