@@ -44,10 +44,6 @@ pub fn verify(function: Function) fails Malformed | Violation {
     ledger.stays_blank(tracer.events, tracer.scope.variables.size, value, ledger.untouched())
   }
 
-  prove every value: Size {
-    tracer.view().track(value) == followed(tracer.events, value, ledger.untouched())
-  }
-
   ledger.audit(tracer.events, tracer.scope.variables.size, can_end) catch fault {
     fail explain(fault, tracer.scope)
   }
@@ -86,10 +82,8 @@ fn Tracer.record(edit self, action: Action, variable: Size, site: Site) {
       }
   }
 
-  proof slots_are_seen(@view())
   if @scope.kind(variable) is :plain { return }
   proof step_is_seen(@view(), Step { action, value: variable, site })
-  proof event_is_tracked(@view(), :step(Step { action, value: variable, site }))
   @events.push(:step(Step { action, value: variable, site }))
 }
 
@@ -107,7 +101,6 @@ fn Tracer.function(edit self, function: Function) -> Bool {
   spec parameters = function.parameters
   for variable, parameter in function.parameters {
     invariant @is_back_in(old self, true) and @view().has_entered(parameters, variable)
-    invariant identical(@scope, old @scope) and identical(@exits, old @exits)
 
     @record(:create, variable, parameter.name.site)
     if parameter.mode is :borrow { @record(:lend, variable, parameter.name.site) }
@@ -186,7 +179,6 @@ fn Tracer.leave(edit self, mark: Size, kind: Kind?) {
         @view().track(value) == ended((old self).view().track(value), variables[..done].has(value))
       }
 
-      proof event_is_tracked(@view(), :end_scope(variable))
       @events.push(:end_scope(variable))
     }
   }
@@ -488,7 +480,6 @@ inline fn Tracer.round(edit self, looped: Loop, kinds: [Kind]) {
 
   mark = @scope.enter()
   for at, variable in looped.variables {
-    invariant @is_inside(old self)
     invariant if (old self).state() is some(state) {
       @state() == state.having(state.slots + safety.round_slots(looped.variables, kinds)[..at])
     }

@@ -128,7 +128,6 @@ pub fn refuse_repeats(variables: [LoopVariable]) fails Malformed {
 
   var seen = Set<Text>()
   for done, variable in variables {
-    invariant are_distinct(variables[..done])
     invariant every text: Text {
       seen.has(text) == any earlier in variables[..done] { earlier.name.text == text }
     }

@@ -211,7 +211,6 @@ fn Ledger.fork(edit self, fork: Fork, edit earlier: Holds) fails Fault {
   var first: Size? = none, common = Holds(), since = Map<Size, Site>()
   for index, arm in fork.arms {
     invariant @holds == old @holds and identical(earlier, old earlier)
-    invariant differs_from(common, @holds) and every value, _ in since { value < @holds.size }
     invariant if first is some(other) { other < index } else { index <= last }
     invariant @has_forked(old self, fork.arms[..index], if first is none { none } else { common })
 

@@ -121,7 +121,6 @@ fn Liveness.flip_all(edit self, changes: Changes) {
   claim changed(old @needed, changes) == @needed and @goals() == (old self).goals()
 
   for variable in changes {
-    invariant @needed.size == old @needed.size and @goals() == (old self).goals()
     invariant every at, is_needed in @needed {
       is_needed == ((old @needed)[at] != (changes.has(at) and not _rest.has(at)))
     }
@@ -198,7 +197,6 @@ fn Liveness.take_return(edit self) {
     @flip_all(changes)
   } else {
     for variable in 0..@needed.size {
-      invariant @goals() == (old self).goals() and @needed.size == old @needed.size
       invariant every earlier in 0..variable { @needed[earlier] == @at_return[earlier] }
 
       @set(variable, @at_return[variable])

@@ -181,22 +181,9 @@ fn Placer.releasing_first(
     == judge.judge_block(block, @state_with(here, after))
 
   spec flow = here.flow(@variables, @live.goals())
-  if unused.is_empty() {
-    proof needs.releases_come_first(
-      [],
-      [],
-      block.statements,
-      here.point,
-      @variables,
-      before,
-      after,
-      flow,
-    )
-    return block
-  }
+  if unused.is_empty() { return block }
 
   sorted = newest_first(unused)
-  prove needs.can_release(sorted, here.point, @variables, before, after)
   prove every use in sorted { is_held(before, use.variable) }
   stack: ProofOnly<List<Size>> = proof_only(here.point.stack)
   releases = sorted.map(use => @release(use, stack))
@@ -263,10 +250,6 @@ fn Placer.open_bindings(edit self, bindings: [(Size, Node)], outer: ProofOnly<Li
     and identical(self, Placer { ..old self, names: @names })
 
   for done, (variable, _) in bindings {
-    invariant @has_open(outer + scoping.bound(bindings[..done]))
-      and identical(self, Placer { ..old self, names: @names })
-
-    prove (outer + scoping.bound(bindings))[outer.size + done] == variable
     @open(variable, proof_only(outer + scoping.bound(bindings[..done])))
   }
 }
@@ -283,7 +266,6 @@ fn Placer.binding(edit self, variable: Size, value: Node, here: Here) -> Expr {
     or judge.judge_binding(@variables[variable].name, result, @state(here))
       == (old self).state_binding(here.past(value, @variables), variable)
 
-  proof suits_has_only_open(here, @variables, @live.goals())
   @close(variable, proof_only(here.point.stack))
   proof needs.declaring(here.point, @variables, @held(), variable)
   @expr(value, here)
@@ -367,14 +349,8 @@ fn Placer.end_loans(edit self, operands: [Operand], here: Here) -> List<Use> {
 
   var finished = List<Use>()
   for left, operand in reverse operands {
-    invariant @has_only_new_needs(old self) and @admits(here)
     invariant every loan in needs.all_lent(operands[left..]) { not @is_unneeded(loan) }
-    invariant needs.can_release(finished, here.point, @variables, @held(), (old self).held())
-    invariant every use in finished {
-      scoping.is_visible(use.variable, here.point.stack, @variables)
-    }
 
-    prove operands[left..] == [operand] + operands[left + 1..]
     prove every loan in needs.lent(operand) { needs.all_lent(operands).has(loan) }
     if @end_loan(operand, here) is some(use) { finished.push(use) }
   }
@@ -593,10 +569,6 @@ inline fn Placer.arms(
     }
   }
 
-  prove every entry in placed { entry.owes(ending, @held()) } by {
-    known_is_owed(entry, ending, base, @held())
-  }
-
   placed
 }
 
@@ -628,7 +600,6 @@ inline fn Placer.arm(
     and result.known == ending.size
 
   outer = @live.begin_arm()
-  proof suits_any_arm(here, @variables, (old self).live.goals(), @live.goals())
   if body.yields { @forget(ending, base) }
   block = @block(body, here)
   start: Held = proof_only(@held())
@@ -644,7 +615,6 @@ fn Placer.forget(edit self, variables: [Size], base: Held) {
   for done, variable in variables {
     invariant @has_only_new_needs(old self) and are_added(variables[done..], base, @held())
 
-    prove variables[done..] == [variable] + variables[done + 1..]
     @live.set(variable, false)
   }
 }
@@ -800,7 +770,6 @@ fn Placer.need_outer_uses(edit self, rounds: Rounds, here: Here) -> List<Size> {
   var ending = List<Size>()
   for variable, _ in rounds.outer_uses {
     invariant @has_only_new_needs(old self) and @admits(here) and are_added(ending, exit, @held())
-    invariant every other, _ in rounds.outer_uses { _rest.has(other) or not @is_unneeded(other) }
 
     @need_to_end(variable, edit ending, exit)
   }
@@ -825,7 +794,6 @@ inline fn Placer.round(
 
   spec head = @held()
   inner: Here = proof_only(here.in_loop(rounds, @variables, head))
-  prove scope.is_stack(here.point.stack + rounds.variables, @variables.size)
   prove every variable in ending { is_held(head, variable) }
   prove liveness.flipped(head, ending) == exit
   outer = @live.enter_loop(ending)
@@ -865,13 +833,9 @@ fn Placer.open_variables(
     and holds_also(@held(), (old self).held(), numbers, @variables)
 
   for done, variable in numbers {
-    invariant @precedes(old self)
-      and @loans == old @loans
-      and @has_open(here.point.stack + numbers[..done])
     invariant are_added(ending, exit, @held())
       and holds_also(@held(), (old self).held(), numbers[..done], @variables)
 
-    prove (here.point.stack + numbers)[here.point.stack.size + done] == variable
     @open(variable, proof_only(here.point.stack + numbers[..done]))
     @need_to_end(variable, edit ending, exit)
   }
@@ -886,12 +850,9 @@ fn Placer.close_variables(edit self, numbers: [Size], here: Here, head: Held) {
   claim @has_open(here.point.stack) and @held() == head
 
   for left, variable in reverse numbers {
-    invariant @precedes(old self) and @loans == old @loans and @has_conflict == old @has_conflict
     invariant @has_open(here.point.stack + numbers[..left])
       and holds_also(@held(), head, numbers[..left], @variables)
 
-    prove (here.point.stack + numbers)[here.point.stack.size + left] == variable
-    prove not (here.point.stack + numbers[..left]).has(variable)
     @close(variable, proof_only(here.point.stack + numbers[..left]))
   }
 }
@@ -928,7 +889,6 @@ fn Placer.leave_function(edit self, site: Site, value: Node, here: Here) -> Expr
   claim @leads_to(old self, here) and @has_expr(old self, :return(site, value), result, here)
 
   hint.no_inline()
-  proof exit_is_admitted(here, :return, @variables, @held(), @live.goals())
   proof returning(here, @variables, @live.goals())
   @live.take_exit(:return)
   :return(Exit { site, value: @expr(value, here) })
@@ -950,10 +910,6 @@ fn Placer.values(edit self, nodes: [Node], here: Here) -> List<Expr> {
   var values = List<Expr>()
   for left, node in reverse nodes {
     invariant @leads_to(old self, here.sealed()) and values.size == nodes.size - left
-    invariant every at, value in values {
-      erasure.bare_expr(value) == erasure.source_expr(nodes[nodes.size - 1 - at], @variables)
-        and apart.in_expr(value, @variables)
-    }
 
     invariant @has_conflict
       or judge.judge_values(values.reversed(), judge.Yielded {

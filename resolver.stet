@@ -75,27 +75,14 @@ fn Resolver.named_variables(self) -> List<Variable> {
     if variable.name.text.starts_with("t") { taken.add(variable.name.text) }
   }
 
-  for done, temporary in @temporaries {
-    invariant variables.size == @scope.variables.size and number >= 1
-    invariant every at, variable in @scope.variables {
-      variables[at].kind == variable.kind
-        and variables[at].is_temporary == @temporaries[..done].has(at)
-        and (@temporaries[..done].has(at) or variables[at] == variable)
-    }
-
-    invariant every named in @temporaries[..done] { scoping.has_own_name(named, variables) }
+  for temporary in @temporaries {
     invariant every variable in variables {
       every later: Int {
         later < number or variable.name.text != "t{later}" or taken.has(variable.name.text)
       }
     }
 
-    invariant every named in @temporaries[..done] { not taken.has(variables[named].name.text) }
-
     while taken.has("t{number}") { number = next_number(number) }
-    prove every later: Int { later == number or "t{later}" != "t{number}" } by {
-      numbers_are_spelled_apart(later, number)
-    }
 
     variables[temporary].name.text = "t{number}"
     variables[temporary].is_temporary = proof_only(true)
@@ -265,7 +252,6 @@ fn Resolver.looped(edit self, looped: Loop, stack: Stack) -> (Node, Kind?) {
     }
   } by {
     loop_is_resolved(looped, rounds, kinds, stack, final.variables)
-    prove scoping.has_outer_uses(rounds, stack, final.variables)
   }
 
   (:loop(rounds), kind)
@@ -289,7 +275,6 @@ inline fn Resolver.round(
   mark = @scope.enter()
   var variables = List<Size>()
   for at, variable in looped.variables {
-    invariant @is_inside(old self) and @is_at(stack + variables) and identical(@exits, old @exits)
     invariant variables.size == at and @has_declared(looped.variables, variables, kinds)
 
     variables.push(@scope.declare(variable.name, kinds[at]))
@@ -362,9 +347,6 @@ fn Resolver.next_round(edit self, next: Continue, stack: Stack) -> (Node, Kind?)
 
   @exits = outer
   @exits.check_continue(kinds, next.site)
-  prove every final: Naming {
-    if @is_named_by(final) { scoping.kinds_of(nodes, final.variables) == kinds }
-  }
 
   (:continue(next.site, nodes), none)
 }

@@ -82,7 +82,6 @@ pub fn Scope.declare(edit self, name: Name, kind: Kind) -> Size {
 
   variable = @variables.size
   @variables.push(Variable { name, kind })
-  proof namesakes.lists_more(@names, @open, old @variables, @variables)
   @names.open(variable, @variables, proof_only(@open))
   @open.push(variable)
   variable
@@ -94,7 +93,6 @@ pub fn Scope.add_unnamed(edit self, site: Site, kind: Kind) -> Size {
   claim @variables == old @variables + [Variable { name: Name { text: "", site }, kind }]
 
   @variables.push(Variable { name: Name { text: "", site }, kind })
-  proof namesakes.lists_more(@names, @open, old @variables, @variables)
   @variables.size - 1
 }
 
@@ -143,8 +141,6 @@ pub fn Scope.leave(edit self, mark: Size) -> ignorable List<Size> {
   spec stack = @stack()
   ended = @open.split_off(mark)
   for left, variable in reverse ended {
-    invariant @names.lists(stack[..mark + left], @variables)
-
     @names.close(variable, @variables, proof_only(stack[..mark + left]))
   }
 

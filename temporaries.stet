@@ -62,22 +62,14 @@ fn Search.values(edit self, values: [Expr]) fails Malformed {
   claim if succeeds { @is_like(old self) }
   claim succeeds == every text: Text { not hiding.values_use(values, text, (old @names).has(text)) }
 
-  for value in values {
-    invariant @is_like(old self)
-
-    @expr(value)
-  }
+  for value in values { @expr(value) }
 }
 
 fn Search.looped(edit self, looped: Loop) fails Malformed {
   claim if succeeds { @is_like(old self) }
   claim succeeds == every text: Text { not hiding.loop_uses(looped, text, (old @names).has(text)) }
 
-  for variable in looped.variables {
-    invariant @is_like(old self)
-
-    @expr(variable.first)
-  }
+  for variable in looped.variables { @expr(variable.first) }
 
   var hidden = List<Text>()
   for done, variable in looped.variables {
@@ -120,12 +112,7 @@ fn Search.branch(edit self, branch: Branch) fails Malformed {
     == every text: Text { not hiding.branch_uses(branch, text, (old @names).has(text)) }
 
   added = @argument(branch.subject)
-  spec tested = self
-  for arm in branch.arms {
-    invariant @is_like(tested)
-
-    @block(arm.body)
-  }
+  for arm in branch.arms { @block(arm.body) }
 
   if added is some(text) { @names.swap_remove(text) }
 }

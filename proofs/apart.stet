@@ -94,13 +94,9 @@ proof fn none_in_expr(expr: Expr, text: Text, is_temporary: Bool, variables: [Va
     }
     :branch(branch) => {
       in_arms = is_temporary or hiding.names(branch.subject, text)
-      prove every arm in branch.arms { not hiding.block_uses(arm.body, text, in_arms) } by {
-        none_in_block(arm.body, text, in_arms, variables)
-      }
+      prove every arm in branch.arms { not hiding.block_uses(arm.body, text, in_arms) }
     }
     :loop(looped) => {
-      in_body = is_temporary and not hiding.declares(looped.variables, text)
-      none_in_block(looped.body, text, in_body, variables)
       prove every variable in looped.variables {
         not hiding.expr_uses(variable.first, text, is_temporary)
       } by {

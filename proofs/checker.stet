@@ -284,7 +284,6 @@ proof fn declaring_is_seen(view: View, number: Size, variable: Variable) {
     == if view.state() is some(state) { state.having(state.slots + [slot]) } else { none }
 
   prove every value: Size { later.track(value) == view.track(value) }
-  prove later.flow() == view.flow()
 }
 
 // The later view has lost the variables from the mark on, and ended their scopes if it yields.
@@ -300,7 +299,6 @@ proof fn leaving_is_seen(view: View, later: View, mark: Int, kind: Kind?) {
   claim later.ending(kind) == judge.judge_scope(view.ending(kind), mark)
 
   prove later.flow() == view.flow()
-  prove later.slots() == view.slots()[..mark]
 }
 
 spec fn ended(track: Track, is_ended: Bool) -> Track {
@@ -314,8 +312,6 @@ proof fn sealing_is_seen(view: View) {
   claim view.sealed().is_tidy(true)
   claim view.sealed().state()
     == if view.state() is some(state) { judge.starting(state.slots, true) } else { none }
-
-  prove every value: Size { view.sealed().track(value) == view.track(value) }
 }
 
 proof fn stays_sealed(view: View) {
@@ -336,12 +332,6 @@ proof fn unsealing_is_seen(outer: View, inner: View) {
     } else {
       none
     }
-
-  prove every value: Size {
-    later.track(value) == inner.track(value) and outer.sealed().track(value) == outer.track(value)
-  }
-
-  prove later.flow() == outer.flow()
 }
 
 spec fn View.at_next_arm(self, arms: [Lane], now: View) -> View {
@@ -383,8 +373,6 @@ proof fn fork_begins(outer: View) {
   require outer.is_tidy(true)
   claim outer.has_arms([], false, outer)
   claim outer.joining([], outer).state() == outer.state()
-
-  prove every value: Size { outer.joining([], outer).track(value) == outer.track(value) }
 }
 
 proof fn arm_begins(outer: View, arms: [Lane], has_yielded: Bool, now: View) {
@@ -412,7 +400,6 @@ proof fn arm_begins(outer: View, arms: [Lane], has_yielded: Bool, now: View) {
   }
 
   prove start.flow() == joined.flow()
-  prove if joined.is_sound() { start.slots() == outer.slots() }
 }
 
 proof fn arm_ends(
@@ -497,9 +484,7 @@ proof fn fork_ends(outer: View, fork: Fork, has_yielded: Bool, now: View) {
   spec joined = outer.joining(fork.arms, now)
   claim later.is_tidy(has_yielded) and later.follows(outer) and later.state() == joined.state()
 
-  event_is_tracked(outer, :fork(fork))
   prove every value: Size { later.track(value) == joined.track(value) }
-  prove later.flow() == joined.flow() and later.slots() == joined.slots()
 }
 
 spec fn View.at_round(self, kinds: [Kind]) -> View {
@@ -517,13 +502,6 @@ proof fn loop_begins(outer: View, kinds: [Kind]) {
   claim outer.at_round(kinds).is_tidy(true)
   claim outer.at_round(kinds).state()
     == if outer.state() is some(state) { judge.first_round([], state, kinds) } else { none }
-
-  prove every value: Size {
-    outer.at_round(kinds).track(value) == ledger.entering(outer.track(value))
-  }
-
-  prove outer.at_round(kinds).head() == outer.slots()
-    and outer.at_round(kinds).slots() == outer.slots()
 }
 
 proof fn loop_ends(outer: View, kinds: [Kind], end: View) {
@@ -594,8 +572,6 @@ proof fn continue_is_seen(view: View, kinds: [Kind], exit: Event) {
     loop_scope_is_seen(view)
     prove later.is_sound()
       == every value: Size { view.track(value).head == view.track(value).holds }
-    prove later.is_sound()
-      == (safety.end_scope(view.slots(), view.outside.size) returns slots and slots == view.head())
   }
 }
 
@@ -642,7 +618,6 @@ proof fn return_is_seen(view: View, kind: Kind, setting: Setting, exit: Event) {
   claim later.is_back_in(view, false)
   claim later.ending(none) == judge.judge_return(view.ending(kind))
 
-  event_is_tracked(view, exit)
   prove every value: Size {
     later.track(value) == ledger.after_exit(:return, view.track(value))
   }
@@ -680,8 +655,6 @@ proof fn entry_is_seen(view: View, names: Scope, parameters: [Parameter]) {
     view.setting == exits.fresh(false)
   claim view.state()
     == judge.starting(parameters.map(parameter => safety.on_entry(parameter)), false)
-
-  prove view.slots() == parameters.map(parameter => safety.on_entry(parameter))
 }
 
 proof fn exit_is_seen(view: View, parameters: [Parameter]) {

@@ -46,17 +46,6 @@ pub proof fn spelled_is_stack(text: [u8], stack: [Size], variables: [Variable]) 
 pub proof fn innermost_is_meant(text: [u8], stack: [Size], variables: [Variable]) {
   require is_stack(stack, variables.size)
   claim means(text, hidden_by(0, text, stack, variables), stack, variables)
-
-  spelled_is_stack(text, stack, variables)
-}
-
-proof fn spelled_alike(text: [u8], stack: [Size], variables: [Variable], more: [Variable]) {
-  require variables.is_prefix_of(more), every variable in stack { variable < variables.size }
-  claim spelled(text, stack, more) == spelled(text, stack, variables)
-
-  if stack.size > 0 {
-    spelled_alike(text, stack[..stack.size - 1], variables, more)
-  }
 }
 
 pub proof fn lists_more(names: Namesakes, stack: [Size], variables: [Variable], more: [Variable]) {
@@ -65,8 +54,6 @@ pub proof fn lists_more(names: Namesakes, stack: [Size], variables: [Variable], 
 
   prove every text: Text {
     spelled(text, stack, more) == spelled(text, stack, variables)
-  } by {
-    spelled_alike(text, stack, variables, more)
   }
 }
 

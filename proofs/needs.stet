@@ -238,10 +238,7 @@ pub proof fn releases_come_first(
     flow,
   }) == judge.judge_statements(rest, State { slots: point.slots(variables, after), flow })
 
-  if uses.size == 0 {
-    prove before == after
-    return
-  }
+  if uses.size == 0 { return }
 
   first = uses[0].variable
   release_works(releases[0], first, point, variables, before, flow)

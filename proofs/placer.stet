@@ -90,11 +90,6 @@ proof fn suits_has_only_open(spot: Spot, variables: [Variable], goals: Goals) {
   claim every loan in spot.point.loans { spot.point.stack.has(loan) }
 }
 
-proof fn suits_any_arm(spot: Spot, variables: [Variable], goals: Goals, other: Goals) {
-  require spot.suits(variables, goals), other == Goals { ..goals, arm: other.arm }
-  claim spot.suits(variables, other)
-}
-
 proof fn return_needs_loans(spot: Spot, variables: [Variable], goals: Goals) {
   require spot.suits(variables, goals)
   claim every variable: Size {
@@ -289,8 +284,6 @@ spec fn PlacedArm.owes(self, ending: [Size], held: [Bool]) -> Bool {
 proof fn known_is_owed(arm: PlacedArm, ending: [Size], base: [Bool], held: [Bool]) {
   require arm.is_known(ending, base), are_added(ending, base, held), arm.start.size == held.size
   claim arm.owes(ending, held)
-
-  prove ending == ending[..arm.known] + ending[arm.known..]
 }
 
 proof fn arm_is_taken(spot: Spot, bodies: [(Text, Body)], at: Int, variables: [Variable]) {
@@ -302,7 +295,6 @@ proof fn arm_is_taken(spot: Spot, bodies: [(Text, Body)], at: Int, variables: [V
     == spot.past_arms(bodies[..at + 1], variables)
 
   scoping.earlier_arms_are_allowed(bodies, at + 1, spot.setting, variables)
-  prove bodies[..at + 1][..at] == bodies[..at]
 }
 
 // How the judge finds the arms so far, each of which ends with `end` if it yields.
@@ -371,9 +363,6 @@ proof fn one_more_binding(start: Spot, body: Body, at: Int, variables: [Variable
     == spot.past(value, variables).with_variables([variable])
   claim spot.takes(value, variables) and spot.setting.is_like(start.setting)
   claim scoping.kind_of(value, variables) == scoping.declared_kind(variable, variables)
-
-  prove body.bindings[..at + 1][..at] == body.bindings[..at]
-  prove scoping.bound(body.bindings[..at + 1]) == scoping.bound(body.bindings[..at]) + [variable]
 }
 
 proof fn one_more_operand(start: Point, operands: [Operand], at: Int, variables: [Variable]) {
@@ -434,17 +423,6 @@ proof fn exit_is_admitted(spot: Spot, way: Way, variables: [Variable], held: [Bo
   claim goals.at(way) is some(goal) and spot.admits(variables, goal)
 }
 
-proof fn loop_scope_ends(spot: Spot, variables: [Variable], goals: Goals, held: [Bool]) {
-  require spot.suits_loop(variables, goals), spot.outside.fits(variables, held)
-  require scope.is_stack(spot.point.stack, variables.size)
-  claim safety.end_scope(spot.point.slots(variables, held), spot.outside.stack.size)
-    == spot.outside.slots(variables, held)
-
-  inner = spot.point.stack[spot.outside.stack.size..]
-  prove spot.point == spot.outside.with_variables(inner)
-  needs.leaving(spot.outside, variables, held, inner)
-}
-
 proof fn continuing(spot: Spot, kinds: [Kind], variables: [Variable], goals: Goals) {
   require spot.suits(variables, goals),
     spot.setting.can_continue(kinds),
@@ -454,8 +432,6 @@ proof fn continuing(spot: Spot, kinds: [Kind], variables: [Variable], goals: Goa
   spec slots = spot.point.slots(variables, goals.at_continue else [])
   claim judge.judge_continue(judge.Yielded { state: judge.starting(slots, true), kinds }, flow)
     == judge.gone(flow)
-
-  loop_scope_ends(spot, variables, goals, goals.at_continue else [])
 }
 
 proof fn breaking(spot: Spot, kind: Kind, variables: [Variable], goals: Goals) {
@@ -470,9 +446,6 @@ proof fn breaking(spot: Spot, kind: Kind, variables: [Variable], goals: Goals) {
 
   claim judge.judge_break(End { state, kind })
     == judge.gone(spot.at(spot.setting.after_break(kind)).flow(variables, goals))
-
-  loop_scope_ends(spot, variables, goals, goals.at_break else [])
-  prove judge.holds_no_more(spot.outside.slots(variables, goals.at_break else []), state.flow.head)
 }
 
 proof fn returning(spot: Spot, variables: [Variable], goals: Goals) {
@@ -540,7 +513,6 @@ proof fn loop_is_entered(
   claim inner.admits(variables, start) and inner.admits(variables, exit)
 
   prove scoping.is_scoped_loop(rounds, spot.point.stack, variables)
-  prove inner.suits_loop(variables, Goals { ..goals, at_continue: head, at_break: exit })
 }
 
 // A round starts with all that isn't banned, so its body can't have added to that.
@@ -559,9 +531,6 @@ proof fn round_needs_no_more(
     holds_also(start, head, rounds.variables, variables)
   require are_added(before, exit, start), are_added(after, exit, held), before.is_prefix_of(after)
   claim held == start
-
-  prove after == before + after[before.size..]
-  prove every variable: Size { is_held(held, variable) == is_held(start, variable) }
 }
 
 proof fn round_starts(
@@ -578,12 +547,6 @@ proof fn round_starts(
   claim point.with_variables(numbers).slots(variables, start)
     == point.slots(variables, head)
       + safety.round_slots(given, scoping.declared_kinds(numbers, variables))
-
-  prove every variable in numbers {
-    not point.stack.has(variable) and point.loans.count_of(variable) == 0
-  }
-
-  prove point.slots(variables, start) == point.slots(variables, head)
 }
 
 // The judge takes one round of the loop from `head`, and comes out of it with `exit`.

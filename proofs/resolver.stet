@@ -242,7 +242,3 @@ proof fn loop_is_resolved(
   claim scoping.kinds_of(rounds.firsts, variables) == kinds
   claim scoping.declared_kinds(rounds.variables, variables) == kinds
 }
-
-proof fn numbers_are_spelled_apart(first: Int, second: Int) {
-  claim first == second or signed_decimal(first) != signed_decimal(second)
-}

@@ -78,7 +78,6 @@ proof fn expr_grows(expr: Expr, state: State) {
     :block(block) => block_grows(block, state)
     :break(exit) | :return(exit) => expr_grows(exit.value, state)
     :branch(branch) => {
-      argument_grows(branch.subject, state)
       if judge.judge_loans_end(judge_argument(branch.subject, state)) is some(tested) {
         arms_grow(branch.arms, tested)
       }
@@ -128,7 +127,6 @@ proof fn releases_are_safe(slots: [Slot], actual: [Slot], names: [Name]) {
   claim if give_up_all(slots, names) returns end { covers(end, give_up_all(actual, names)) }
 
   if names.size > 0 and give_up(slots, names[0]) returns next {
-    release_is_safe(slots, actual, names[0], 0)
     releases_are_safe(next, give_up(actual, names[0]), names[1..])
   }
 }
@@ -174,7 +172,6 @@ proof fn statements_are_safe(statements: [Statement], state: State, run: Run) {
         if run_binding(name, value, run) returns actual { statements_are_safe(rest, next, actual) }
       }
       :release(name) => {
-        release_is_safe(state.slots, run.slots, name, 0)
         statements_are_safe(rest, next, Run { ..run, slots: give_up(run.slots, name) })
       }
       :release_hidden(name, hiders) => {

@@ -228,6 +228,4 @@ proof fn one_more_arm(arms: [Lane], at: Int, before: Ledger) {
     end = followed(arms[at].events, value, earlier.track.with_holds(start.holds))
     forked(arms[..at + 1], value, start) == earlier.with_arm(end, arms[at].rejoins)
   }
-
-  prove arms[..at + 1][..at] == arms[..at]
 }
