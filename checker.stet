@@ -390,11 +390,14 @@ fn Tracer.branch(edit self, branch: Branch) -> Kind? {
   if @argument(branch.subject) is some(loan) { @record(:end_loan, loan.variable, loan.site) }
   prove @state() == judge.judge_loans_end(judge.judge_argument(branch.subject, (old self).state()))
 
-  kind = @fork(branch)
+  spec tested = @state()
+  kind = if branch.arms is [only] { @block(only.body) } else { @fork(branch) }
+  prove judge.judge_fork(branch.arms, tested) == @ending(kind)
   @leave(mark, kind)
   kind
 }
 
+// A lone arm doesn't come here, since it has no other to match.
 fn Tracer.fork(edit self, branch: Branch) -> Kind? {
   proved require @is_tidy()
   claim if succeeds { @is_back_in(old self, result is not none) }

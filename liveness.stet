@@ -187,7 +187,10 @@ pub fn Liveness.take_exit(edit self, way: Way) {
 
   if way is :return { return @take_return() }
   round = @round else return
-  @flip_all(copy if way is :continue { round.to_continue } else { round.to_break })
+
+  // A `copy` of the set would take time for all the room that it has ever needed.
+  variables = if way is :continue { round.to_continue.keys() } else { round.to_break.keys() }
+  @flip_all(Set.of(variables))
 }
 
 fn Liveness.take_return(edit self) {
