@@ -16,6 +16,7 @@ type Search {
   sites: List<Site> = [],
   // For each variable, where its uses are in `sites`.
   positions: Map<Size, List<Size>> = Map(),
+  // For each branch or loop around this point, from the outermost in, the uses that follow it.
   stretches: List<Stretch> = [],
   ahead: Ahead = Ahead {},
   loops: List<OpenLoop> = [],
@@ -24,19 +25,15 @@ type Search {
   found: List<Conflict> = [],
 }
 
-// The uses in `sites[from..to]`, which another of the stretches may follow.
-type Stretch { from: Size, to: Size, then: Size? }
+// The uses in `sites[from..to]`.
+type Stretch { from: Size, to: Size }
 
-// A stretch that's still growing, and the ways that paths from here can leave the innermost loop.
-type Ahead {
-  from: Size = 0,
-  then: Size? = none,
-  can_continue: Bool = false,
-  can_break: Bool = false,
-}
+// Paths from here get to the uses in `sites[from..]`, and then to those in `stretches[first..]`.
+// They may also leave the innermost loop.
+type Ahead { from: Size = 0, first: Size = 0, can_continue: Bool = false, can_break: Bool = false }
 
-// What lies ahead of the loop's end is `after`, up to `sites[to]`.
-type OpenLoop { outer_uses: FirstUses, after: Ahead, to: Size }
+// The loop is followed by `after`, whose stretches end at `stretch_count`.
+type OpenLoop { outer_uses: FirstUses, after: Ahead, stretch_count: Size }
 
 // Returns them in the order of the tree.
 pub fn find(parameters: [Parameter], resolved: Resolved) -> List<Conflict> {
@@ -47,7 +44,7 @@ pub fn find(parameters: [Parameter], resolved: Resolved) -> List<Conflict> {
 
 // allow(may-not-terminate): it goes only as deep as the caller's tree, as README.md says.
 fn Search.block(edit self, body: Body) {
-  if not body.yields { @ahead = Ahead { from: @sites.size } }
+  if not body.yields { @ahead = Ahead { from: @sites.size, first: @stretches.size } }
   @expr(body.result)
   for (_, value) in reverse body.bindings { @expr(value) }
 }
@@ -96,35 +93,34 @@ fn Search.operand(edit self, operand: Operand) {
 
 fn Search.branch(edit self, subject: Operand, arms: [(Text, Body)]) {
   after = @ahead
-  then = @end_stretch()
+  @end_stretch()
   var joined = after
   for (_, body) in reverse arms {
-    @ahead = Ahead { ..after, from: @sites.size, then }
+    @ahead = Ahead { ..after, from: @sites.size }
     @block(body)
     joined.can_continue = joined.can_continue or @ahead.can_continue
     joined.can_break = joined.can_break or @ahead.can_break
   }
 
+  _ = @stretches.pop()
   @ahead = joined
   @operand(subject)
 }
 
 fn Search.looped(edit self, rounds: Rounds) {
   after = @ahead
-  @loops.push(OpenLoop { outer_uses: rounds.outer_uses, after, to: @sites.size })
-  @ahead = Ahead { from: @sites.size, can_break: true }
+  @end_stretch()
+  @loops.push(OpenLoop { outer_uses: rounds.outer_uses, after, stretch_count: @stretches.size })
+  @ahead = Ahead { from: @sites.size, first: @stretches.size, can_break: true }
   @block(rounds.body)
   _ = @loops.pop()
+  _ = @stretches.pop()
   @ahead = after
   for value in reverse rounds.firsts { @expr(value) }
 }
 
-// Returns the first stretch that lies ahead. An empty one is left out, so that a search from deep
-// in an else-if chain doesn't take a step for each level.
-fn Search.end_stretch(edit self) -> Size? {
-  if @ahead.from == @sites.size { return @ahead.then }
-  @stretches.push(Stretch { from: @ahead.from, to: @sites.size, then: @ahead.then })
-  @stretches.size - 1
+fn Search.end_stretch(edit self) {
+  @stretches.push(Stretch { from: @ahead.from, to: @sites.size })
 }
 
 fn Search.uncopyable_name(self, use: Use) -> Str? {
@@ -139,11 +135,13 @@ fn Search.note(edit self, use: Use) {
 }
 
 fn Search.consume(edit self, use: Use) {
-  text = @uncopyable_name(use) else return
+  text = copy (@uncopyable_name(use) else return)
+  @end_stretch()
   if @next_use(use.variable) is some((needed_at, is_in_later_round)) {
     @found.push(Conflict { consumed: Name { text, site: use.site }, needed_at, is_in_later_round })
   }
 
+  _ = @stretches.pop()
   @note(use)
 }
 
@@ -154,13 +152,13 @@ fn Search.next_use(self, variable: Size) -> (Site, Bool)? {
   }
 
   var ahead = @ahead
-  if @first_use(variable, ahead, @sites.size) is some(site) { return (site, false) }
+  if @first_use(variable, ahead, @stretches.size) is some(site) { return (site, false) }
   for open in reverse @loops {
     first = open.outer_uses.get(variable) else break
     if ahead.can_continue { return (first, true) }
     if not ahead.can_break { break }
     ahead = open.after
-    if @first_use(variable, ahead, open.to) is some(site) { return (site, false) }
+    if @first_use(variable, ahead, open.stretch_count) is some(site) { return (site, false) }
   }
 
   // A loan stays open around an endless loop, though its call never returns.
@@ -169,12 +167,20 @@ fn Search.next_use(self, variable: Size) -> (Site, Bool)? {
 
 // Some path gets to this use without passing another, since all that it passes is earlier in the
 // tree, and every part of a tree can be reached.
-fn Search.first_use(self, variable: Size, ahead: Ahead, to: Size) -> Site? {
+fn Search.first_use(self, variable: Size, ahead: Ahead, stretch_count: Size) -> Site? {
   positions = try @positions.get(variable)
-  var stretch = Stretch { from: ahead.from, to, then: ahead.then }
-  loop {
-    position = try positions[..positions.partition_point(at => at < stretch.to)].last()
-    if position >= stretch.from { return @sites.get(position) }
-    stretch = try @stretches.get(try stretch.then)
+  var left = @stretches.first_items(stretch_count)
+  while left.size > ahead.first {
+    decreases left.size
+
+    nearest = left[left.size - 1]
+    position = try positions[..positions.partition_point(at => at < nearest.to)].last()
+    if position >= nearest.from { return @sites.get(position) }
+
+    // That use is further on, or in another arm.
+    further = left[..left.size - 1]
+    left = further[..further.partition_point(stretch => stretch.from <= position)]
   }
+
+  none
 }

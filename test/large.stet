@@ -92,9 +92,10 @@ fn dispatch_chain() -> Text {
   with_values(depth - 5, "uncopyable", "loop () \{ {chain}x{"} }".repeat(depth - 5)} }")
 }
 
+// Each level consumes a value that's next used at the very end, past other uses at every level.
 fn try_conflicts() {
-  chain = each_of(depth - 5, i => "match &x \{ a => \{ f(v{i}) } b => \{ ")
-  body = "let r = {chain}f(){"} }".repeat(depth - 5)}; {using_all(depth - 5)}"
+  opening = each_of(depth - 5, i => "match &x \{ a => \{ f(v{i}) } b => \{ let r = ")
+  body = "let r = {opening}f(){`; f(r, &v0) } }`.repeat(depth - 5)}; {using_all(depth - 5)}"
   function = parse("fn(x) \{ {with_values(depth - 5, "uncopyable", body)} }", depth_limit: depth)
   start = Clock.monotonic()
   _ = place(function) catch Conflicts(found) {
