@@ -14,10 +14,9 @@ fn jumps_out(function: Function) -> Bool {
   false
 }
 
-test "the machine fails on just the paths where the model finds harm" {
-  has_loops = each(false, true)
+fn compare_paths(seeds: Int, has_loops: Bool) {
   var harmless = 0, harmful = 0
-  for text in damaged_texts(seeds: 300, has_loops: has_loops) {
+  for text in damaged_texts(seeds, has_loops) {
     function = parse(text)
     if jumps_out(function) { continue }
     for run in try_every_path(function) {
@@ -29,5 +28,12 @@ test "the machine fails on just the paths where the model finds harm" {
     }
   }
 
-  expect harmless > 1000 and harmful > 1000
+  if harmless <= 1000 or harmful <= 1000 { panic("too few paths of one sort were compared") }
 }
+
+test "the machine fails on just the paths where the model finds harm" {
+  compare_paths(seeds: 300, has_loops: false)
+}
+
+// These have more paths each, and one test checks its claims on only so many calls.
+test "the same, with loops and exits" { compare_paths(seeds: 130, has_loops: true) }
