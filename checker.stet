@@ -8,7 +8,6 @@
 
 part proofs/checker
 
-import hint
 import ./exits { Exits, Setting }
 import ./ledger { Action, Event, Fault, Fork, Lane, Step, Track, followed }
 import ./namesakes
@@ -171,7 +170,6 @@ fn Tracer.leave(edit self, mark: Size, kind: Kind?) {
   claim @view().follows((old self).view()) and @view().is_tidy(kind is not none)
   claim @ending(kind) == judge.judge_scope((old self).ending(kind), mark)
 
-  hint.no_inline()
   variables = @scope.leave(mark)
   if kind is not none {
     for done, variable in variables {
@@ -385,7 +383,6 @@ fn Tracer.branch(edit self, branch: Branch) -> Kind? {
   claim judge.judge_branch(branch, (old self).state())
     == if succeeds { @ending(result) } else { none }
 
-  hint.no_inline()
   mark = @scope.enter()
   if @argument(branch.subject) is some(loan) { @record(:end_loan, loan.variable, loan.site) }
   prove @state() == judge.judge_loans_end(judge.judge_argument(branch.subject, (old self).state()))
@@ -453,7 +450,6 @@ fn Tracer.looped(edit self, looped: Loop) -> Kind? {
   claim judge.judge_loop(looped, (old self).state())
     == if succeeds { @ending(result) } else { none }
 
-  hint.no_inline()
   exits.refuse_repeats(looped.variables)
   kinds = @first_values(looped.variables)
   spec ready = @view()
@@ -553,7 +549,6 @@ fn Tracer.next_round(edit self, next: Continue) -> Kind? {
   claim judge.judge_expr(:continue(next), (old self).state())
     == if succeeds { @ending(none) } else { none }
 
-  hint.no_inline()
   kinds = @values(next.values)
   @exits.check_continue(kinds, next.site)
   proof continue_is_seen(@view(), kinds, :exit(:continue, next.site))
@@ -569,7 +564,6 @@ fn Tracer.exit(edit self, way: Way, exit: Exit) -> Kind? {
     (old self).state(),
   ) == if succeeds { @ending(none) } else { none }
 
-  hint.no_inline()
   kind = @value(exit.value)
   if way is :break { @leave_loop(kind, exit.site) } else { @leave_function(kind, exit.site) }
   none

@@ -1,6 +1,5 @@
 // Takes the annotations off a tree.
 
-import hint
 import ./problems { Malformed }
 import ./proofs/erasure
 import ./proofs/hiding
@@ -57,7 +56,6 @@ fn bare_expr(expr: Expr) -> Expr {
 fn bare_loop(looped: Loop) -> Loop {
   claim result == erasure.bare_loop(looped)
 
-  hint.no_inline()
   variables =
     looped.variables.map(given => LoopVariable { name: given.name, first: bare_expr(given.first) })
   Loop { site: looped.site, variables, body: bare_block(looped.body) }
@@ -66,14 +64,12 @@ fn bare_loop(looped: Loop) -> Loop {
 fn bare_continue(next: Continue) -> Continue {
   claim result == erasure.bare_continue(next)
 
-  hint.no_inline()
   Continue { site: next.site, values: next.values.map(bare_expr) }
 }
 
 fn bare_exit(exit: Exit) -> Exit {
   claim result == erasure.bare_exit(exit)
 
-  hint.no_inline()
   Exit { site: exit.site, value: bare_expr(exit.value) }
 }
 

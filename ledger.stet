@@ -5,7 +5,6 @@
 
 part paths, proofs/ledger, proofs/tracks
 
-import hint
 import ./tree { Site, Way }
 
 pub type Action = create | use | lend | end_loan | give_up
@@ -206,7 +205,6 @@ fn Ledger.fork(edit self, fork: Fork, edit earlier: Holds) fails Fault {
       and after_fork(fork, fault.value(), (old self).track(fault.value())).holds < 0
   }
 
-  hint.no_inline()
   last = fork.arms.size - 1
   var first: Size? = none, common = Holds(), since = Map<Size, Site>()
   for index, arm in fork.arms {
@@ -249,7 +247,6 @@ fn Ledger.compare(self, fork: Fork, first: Size, common: Holds, index: Size, eff
     }
   }
 
-  hint.no_inline()
   if difference(common, effect) is some(value) {
     fail @imbalance(value, fork, changed_in: first, unlike: index)
   }
@@ -275,7 +272,6 @@ fn Ledger.repeat(edit self, body: [Event], edit earlier: Holds) fails Fault {
       and after_loop(body, fault.value(), (old self).track(fault.value())).holds < 0
   }
 
-  hint.no_inline()
   outer = replace(edit @round, Round {})
   _ = @effect_of(body)
   if replace(edit @round, outer) is some(round) and round.first_break is some(first) {
@@ -294,7 +290,6 @@ fn Ledger.exit(edit self, way: Way, site: Site) fails Fault {
     fault.value() < @holds.size and after_exit(way, (old self).track(fault.value())).holds < 0
   }
 
-  hint.no_inline()
   match way {
     // No exit leaves a call's arguments, so what's still lent here is a borrowed parameter.
     :return => if @unlent > 0 and @holds.find(1) is some(value) { fail :leaked(value) }

@@ -6,7 +6,6 @@
 
 part proofs/placer
 
-import hint
 import ./conflicts
 import ./exits { Setting }
 import ./liveness { Changes, Goals, Liveness }
@@ -123,7 +122,6 @@ fn Placer.open(edit self, variable: Size, outer: ProofOnly<List<Size>>) {
   proved require @has_open(outer) and variable < @variables.size
   claim @has_open(outer + [variable]) and identical(self, Placer { ..old self, names: @names })
 
-  hint.no_inline()
   @names.open(variable, @variables, outer)
 }
 
@@ -676,7 +674,6 @@ fn Placer.balanced(
   claim every arm in result { apart.in_block(arm.body, @variables) }
   claim @has_conflict or judge.judge_arms(result, @state(here)) == @joining(bodies, here, end)
 
-  hint.no_inline()
   var arms = List<Arm>()
   for at, entry in take placed {
     invariant arms.size == at and every earlier, arm in arms {
@@ -716,7 +713,6 @@ fn Placer.looped(edit self, rounds: Rounds, here: Here) -> Expr {
   proved require @is_at(here) and here.takes(:loop(rounds), @variables)
   claim @leads_to(old self, here) and @has_expr(old self, :loop(rounds), result, here)
 
-  hint.no_inline()
   prove scoping.is_scoped_loop(rounds, here.point.stack, @variables)
   if rounds.kind is none { @need_only_loans(here) }
   exit: Held = proof_only(@held())
@@ -861,7 +857,6 @@ fn Placer.next_round(edit self, site: Site, values: [Node], here: Here) -> Expr 
   proved require @is_at(here) and here.takes(:continue(site, values), @variables)
   claim @leads_to(old self, here) and @has_expr(old self, :continue(site, values), result, here)
 
-  hint.no_inline()
   proof exit_is_admitted(here, :continue, @variables, @held(), @live.goals())
   proof continuing(here, scoping.kinds_of(values, @variables), @variables, @live.goals())
   @live.take_exit(:continue)
@@ -872,7 +867,6 @@ fn Placer.leave_loop(edit self, site: Site, value: Node, here: Here) -> Expr {
   proved require @is_at(here) and here.takes(:break(site, value), @variables)
   claim @leads_to(old self, here) and @has_expr(old self, :break(site, value), result, here)
 
-  hint.no_inline()
   proof exit_is_admitted(here, :break, @variables, @held(), @live.goals())
   proof breaking(
     here.past(value, @variables),
@@ -888,7 +882,6 @@ fn Placer.leave_function(edit self, site: Site, value: Node, here: Here) -> Expr
   proved require @is_at(here) and here.takes(:return(site, value), @variables)
   claim @leads_to(old self, here) and @has_expr(old self, :return(site, value), result, here)
 
-  hint.no_inline()
   proof returning(here, @variables, @live.goals())
   @live.take_exit(:return)
   :return(Exit { site, value: @expr(value, here) })

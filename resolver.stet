@@ -3,7 +3,6 @@
 
 part proofs/resolver
 
-import hint
 import ./exits { Exits, Setting }
 import ./mentions { FirstUses }
 import ./problems { Malformed }
@@ -206,7 +205,6 @@ fn Resolver.branch(edit self, branch: Branch, stack: Stack) -> (Node, Kind?) {
       and @has_expr(:branch(branch), result.0, result.1, stack, @since(old self))
   }
 
-  hint.no_inline()
   subject = @argument(branch.subject, stack)
   inner: Stack = proof_only(stack + scoping.temporary(subject))
   var arms = List<(Text, Body)>(), kinds = List<Kind>()
@@ -229,7 +227,6 @@ fn Resolver.looped(edit self, looped: Loop, stack: Stack) -> (Node, Kind?) {
     @is_back_in(old self) and @has_expr(:loop(looped), result.0, result.1, stack, @since(old self))
   }
 
-  hint.no_inline()
   exits.refuse_repeats(looped.variables)
   (firsts, kinds) = @first_values(looped.variables, stack)
   outer = @exits.enter_loop(kinds)
@@ -332,7 +329,6 @@ fn Resolver.next_round(edit self, next: Continue, stack: Stack) -> (Node, Kind?)
       and @has_expr(:continue(next), result.0, result.1, stack, @since(old self))
   }
 
-  hint.no_inline()
   outer = @exits.seal()
   spec sealed = self
   var nodes = List<Node>(), kinds = List<Kind>()
@@ -357,7 +353,6 @@ fn Resolver.leave_loop(edit self, exit: Exit, stack: Stack) -> (Node, Kind?) {
     @is_back_in(old self) and @has_expr(:break(exit), result.0, result.1, stack, @since(old self))
   }
 
-  hint.no_inline()
   (value, kind) = @value(exit.value, stack)
   @exits.add_break(kind, exit.site)
   (:break(exit.site, value), none)
@@ -369,7 +364,6 @@ fn Resolver.leave_function(edit self, exit: Exit, stack: Stack) -> (Node, Kind?)
     @is_back_in(old self) and @has_expr(:return(exit), result.0, result.1, stack, @since(old self))
   }
 
-  hint.no_inline()
   (value, kind) = @value(exit.value, stack)
   @exits.add_return(kind, exit.site)
   (:return(exit.site, value), none)
