@@ -25,8 +25,8 @@
 - Only a bare variable is lent in place. A borrowed block, branch or loop yields a value of its own,
   so `f(&{ x })` moves or copies `x`.
 - `let y = x` consumes `x`, even if `y` is never used. Arguments are never reordered to save a copy.
-- The result of a branch, a loop or a function is uncopyable if any that it may have is. A branch with
-  no arms is refused.
+- The result of a branch, a loop or a function is uncopyable if any that it may have is. A branch
+  with no arms is refused.
 - An exit may stand inside a branch's subject, or inside the value of a `break` or a `return`, so
   long as some path through that part yields a value.
 - A conflict's second use is the next one on some path from the first. A variable is used where it's
@@ -45,5 +45,5 @@
 - `verify` judges safety alone, so a needless copy or a late release passes. It refuses a move or a
   release of a plain value, and an owned variable that's consumed with neither `move` nor `copy`.
 - A value that outlasts its variable is leaked, even if an endless loop follows.
-- `verify` reports one fault. A malformed part, or an annotation that doesn't suit a value's kind, is
-  reported ahead of any value that's leaked or wrongly given up, even an earlier one.
+- `verify` reports one fault. A malformed part, or an annotation that doesn't suit a value's kind,
+  is reported ahead of any value that's leaked or wrongly given up, even an earlier one.

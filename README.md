@@ -1,8 +1,9 @@
 # ownership
 
 A package for compilers and dataflow tools that have no garbage collector. Give it a tree of
-bindings, calls and branches, and it marks where each owned value is moved, copied or released. A
-separate checker verifies any annotated tree, including one that you wrote by hand.
+bindings, calls, branches, loops and early exits, and it marks where each owned value is moved,
+copied or released. A separate checker verifies any annotated tree, including one that you wrote by
+hand.
 
 Add it to your program with `stet add DIR local/ownership`, where DIR is this folder.
 
@@ -43,7 +44,8 @@ fn(file: uncopyable, fallback) {
 ```
 
 The text is only a convenience. A compiler builds and reads the tree as records, which
-[tree.stet](tree.stet) defines, and [demo/main.stet](demo/main.stet) builds this same function that way.
+[tree.stet](tree.stet) defines, and [demo/main.stet](demo/main.stet) builds this same function that
+way.
 
 | Call | What it does |
 |-|-|
@@ -60,6 +62,9 @@ Their `describe` method takes a function that puts a site into words, and gives 
 2:17: 'socket' can't be copied, but it's consumed here and still needed at 3:12
 ```
 
+The second site is the value's next use on some path. If that path goes through a `continue`, the
+conflict has `is_in_later_round` set, and its line ends "in a later round".
+
 ## Trees
 
 A parameter or a call's result is `copyable`, `uncopyable` or `plain`. A plain value, such as a
@@ -72,27 +77,80 @@ evaluated from left to right, and a loan lasts until its operation returns.
 | `{ let x = …; … }` | A block: bindings, and then its result. A name may hide an earlier one. |
 | `f(a, &b): uncopyable` | A call that consumes `a` and borrows `b`. A constant is a call with no arguments. |
 | `match &a { yes => { … } no => { … } }` | A branch, with one or more arms. Without `&` it consumes its subject. |
-| `'+'(a, b)`, `// …` | A name that isn't a plain word, and a comment. |
+| `loop (a = x, b = y) { … }` | A loop. It consumes its variables' first values, which fix their kinds. The body's result ends it. |
+| `continue(p, q)` | An exit that consumes a value for each variable of the innermost loop, and starts its next round. |
+| `break e`, `return e` | Exits that end the innermost loop, or the function, with a value. |
+| `'+'(a, b)`, `'loop'`, `// …` | Names that aren't plain words or are reserved, and a comment. |
 | `move x`, `copy x` | Annotation: how a variable is consumed. |
 | `release x;` | Annotation: a release in a block. |
+| `release x^1;` | Annotation: the same, of the `x` that one nearer `x` hides. `x^2` is the next one out. |
 | `f(&x, &y) [release y, x]` | Annotation: releases as a call returns. |
 | `f(&g() as t1) [release t1]` | Annotation: a name for a borrowed temporary, to release it by. |
 
+## Loops and exits
+
+A value is needed while some path onward uses it, later rounds included. So a value from outside a
+loop is copied where another round may need it, and moved where none can. An arm that leaves starts
+by releasing what it no longer needs:
+
+```
+fn(file: uncopyable, sep) {
+  loop (out = empty()) {
+    let line = read(&file);
+    match &line {
+      end => { release line; release sep; release file; move out }
+      text => { continue(append(move out, copy sep, move line)) }
+    }
+  }
+}
+```
+
+An exit never yields a value where it stands, and nor does a block, branch or loop that no path
+completes. Such an arm doesn't count toward its branch's kind. These are `Malformed`:
+
+- `break` or `continue` outside a loop, or two variables of one loop with the same name.
+- A `continue` with the wrong number or kind of values. A copyable value will do for an uncopyable
+  variable.
+- Something that never yields, where its value is needed, as in `let a = return x`.
+- An exit that would jump out of a call's arguments, or the values of a `loop` or a `continue`. A
+  whole loop may stand there.
+
+A loop may be endless, and an outer value that it holds forever isn't leaked. But `verify` requires
+paths that meet again to hold the same values: after a branch, after a loop and as each round
+starts.
+
+## Limits
+
+- A loan ends with its call, so no result refers to an argument. There are no patterns.
+- The results of a branch, a loop or a function are all plain or all owned. An arm that aborts can
+  `return`, which leaves it out of its branch's kind.
+- Parameters' names must differ, even `_`.
+- Operations and variables have separate names, so a temporary may be spelled like an operation, as
+  in `f(&g() as t1, t1())`. A back end with one namespace for both has to keep them apart.
+- A block may be any length, but nesting uses the stack. 30,000 levels are tested for each of the
+  five calls, and somewhere past 50,000 a native program panics. `parse` refuses more than 1,000
+  levels unless you raise its `depth_limit`.
+
 ## Size
 
-Time and memory grow with the size of the annotated tree, and not with its number of paths. A
-function of 200,000 bindings and 100,000 branches is placed and verified in about a second. `format`
-indents by at most 32 levels, so its text stays in proportion too. A block may be any length, but
-nesting uses the stack: 30,000 levels are tested for each of the five calls, and somewhere past
-50,000 a native program panics. `parse` refuses more than 1,000 levels unless you raise its
-`depth_limit`.
+Time and memory grow with the size of the annotated tree, and not with its number of paths or
+rounds. A function of 200,000 bindings and 100,000 branches is placed and verified in about a
+second, and 1,000 nested loops in a few milliseconds. `format` indents by at most 32 levels, so its
+text stays in proportion too.
+
+Loops add one cost, which only shows if the nesting and the number of values are both in the
+thousands. Each loop takes time for each outer value that's used inside it, and an endless one for
+each loan that's open around it. And where a branch's only arm that yields comes before one that
+doesn't, `verify` takes time for each outer value that the first gives up.
 
 ## What's proved, and what's tested
 
 A path through a tree is *safe* if each owned value is consumed or released exactly once, is never
-used afterward and isn't given up while it's borrowed, and nothing uncopyable is copied.
-[safety.stet](safety.stet) says that exactly, as a small machine that runs one path. It finds names
-and kinds for itself, and calls none of the package's code.
+used afterward and isn't given up while it's borrowed, and nothing uncopyable is copied. That covers
+any number of rounds and every exit, and a round has to give up all of its own values before the
+next starts. A path that never ends may keep what's still in scope. [safety.stet](safety.stet) says
+that exactly, as a small machine that runs one path. It finds names and kinds for itself, and calls
+none of the package's code.
 
 **Proved,** for every tree. The claims are in [ownership.stet](ownership.stet).
 
@@ -102,28 +160,31 @@ and kinds for itself, and calls none of the package's code.
   name that `place` gives a temporary hides a variable that you use.
 - `without_annotations` refuses just the trees that use a temporary's name for more than a release.
 - `place` and `verify` don't panic, unless the tree is too deep for the stack, or so large that
-  memory or a counter runs out. `place` still runs `verify` on its answer, and that check can't fail.
+  memory or a counter runs out. `place` still runs `verify` on its answer, and that check can't
+  fail.
 
 **Where the proofs stop.** They don't say that a call ends, or when `place` has to succeed. `verify`
 is proved to accept just the trees that pass the one-pass rules in
-[proofs/judge.stet](proofs/judge.stet), but not that those rules let every safe tree through. A value
-that passes straight from an expression to its consumer is taken to be consumed once, since the tree
-gives it nowhere else to go.
+[proofs/judge.stet](proofs/judge.stet), but not that those rules let every safe tree through. A
+value that passes straight from an expression to its consumer is taken to be consumed once, since
+the tree gives it nowhere else to go.
 
 **Only tested:**
 
-- That `verify` refuses only what's unsafe or malformed, and that its report names the right value
-  and sites.
+- That `verify` refuses only what's unsafe or malformed, or has paths that meet with different
+  values, and that its report names the right value and sites.
+- That both calls refuse each malformed use of a loop or an exit that's listed above.
 - That `place` refuses only what's malformed or would need a copy of something uncopyable, and that
-  it reports each such copy with both uses.
+  it reports each such copy with its next use, and whether that's in a later round.
 - That `place` makes no needless copy or late release, and the order and sites of its releases.
 - Which use `without_annotations` reports, and that each name keeps its meaning when it succeeds.
 - `parse`, `format`, the wording of reports, and all that "Size" says.
 
-Besides examples, the tests run every path of 2,000 random functions in an independent model. They
-compare that model with `verify`'s verdicts and reports on over 10,000 damaged trees, with and without
+Besides examples, the tests run every path of 4,000 random functions in an independent model, which
+goes through up to two rounds of a loop. Half of them may have loops and exits. The tests compare
+that model with `verify`'s verdicts and reports on over 20,000 damaged trees, with and without
 uncopyable values, and with the machine in safety.stet on a sample of those.
 
 **To change the code,** start from the judge, which goes through a tree once and is proved to accept
-only what's safe. The checker is proved to agree with it, and the placer to satisfy it. The terms and
-lemmas are in proofs/, and `stet doc FILE --code` prints a file without its proofs.
+only what's safe. The checker is proved to agree with it, and the placer to satisfy it. The terms
+and lemmas are in proofs/, and `stet doc FILE --code` prints a file without its proofs.

@@ -1,5 +1,5 @@
 // Places the annotations. It goes through the tree against the order of evaluation, so the first
-// use that it meets of a variable is that variable's last.
+// use that it meets of a variable is that variable's last, unless a later round needs it too.
 //
 // The claims are in the terms of proofs/placer.stet, and each `here` is only for them. To read the
 // code alone, run `stet doc placer.stet --code`.
