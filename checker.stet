@@ -25,7 +25,7 @@ type Tracer {
   exits: Exits = Exits(),
   events: List<Event> = [],
   // Inside an arm or a loop, `events` has only its own. This is what leads up to it.
-  past: ProofOnly<Past> = proof_only(:nothing),
+  past: ProofOnly<Past>,
   outside: ProofOnly<List<Size>> = proof_only([]),  // The variables outside the innermost loop.
 }
   claim ledger.stay_below(@events, @scope.variables.size)
@@ -35,15 +35,21 @@ type Loan { variable: Size, site: Site }
 pub fn verify(function: Function) fails Malformed | Violation {
   claim succeeds == judge.is_accepted(function)
 
-  var tracer = Tracer { scope: Scope(function.parameters) }
+  borrowed = function.parameters.map(parameter => parameter.mode is :borrow)
+  var tracer = Tracer { scope: Scope(function.parameters), past: proof_only(:start(borrowed)) }
   can_end = tracer.function(function)
   prove every value: Size {
     if value >= tracer.scope.variables.size { tracer.view().track(value).is_blank() }
   } by {
-    ledger.stays_blank(tracer.events, tracer.scope.variables.size, value, ledger.untouched())
+    ledger.stays_blank(
+      tracer.events,
+      tracer.scope.variables.size,
+      value,
+      ledger.untouched(value, borrowed),
+    )
   }
 
-  ledger.audit(tracer.events, tracer.scope.variables.size, can_end) catch fault {
+  ledger.audit(tracer.events, tracer.scope.variables.size, can_end, borrowed) catch fault {
     fail explain(fault, tracer.scope)
   }
 }
@@ -90,8 +96,10 @@ fn Tracer.record(edit self, action: Action, variable: Size, site: Site) {
 // Returns whether any path gets to the end of the body.
 fn Tracer.function(edit self, function: Function) -> Bool {
   proved require @scope.holds_just(function.parameters) and @exits.setting() == exits.fresh(false)
-  proved require @past is :nothing and @events.size == 0 and @outside.size == 0
-  claim @past is :nothing or fails
+  proved require @past == :start(borrowed_of(function.parameters))
+    and @events.size == 0
+    and @outside.size == 0
+  claim @past == old @past or fails
   claim if scope.have_distinct_names(function.parameters) {
     judge.is_accepted(function)
       == (succeeds and every value: Size { ledger.is_settled(@view().track(value), result) })

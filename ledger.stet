@@ -44,11 +44,12 @@ pub fn Fault.value(self) -> Size {
 type Ledger {
   holds: List<Size>,
   since: List<Site>,
-  unlent: Int = 0,  // How many values a `return` would leak.
+  borrowed: List<Bool>,  // Which of the first values are the caller's.
+  owed: Int = 0,         // How many values a `return` would leak.
   outlived: Set<Size> = Set(),
   round: Round? = none,
 } where holds.size == since.size
-  claim @unlent == @holds.count_of(1)
+  claim @owed == owed_count(@holds, @borrowed)
   claim every value in @outlived { value < @holds.size }
   claim if @round is some(round) { round.fits(@holds) }
 
@@ -61,12 +62,15 @@ type Break { site: Site, holds: Holds, since: Map<Size, Site> }
 // A number of holds for each of some values.
 type Holds = Map<Size, Size>
 
-// `can_end` says whether any path gets to the end of the events.
+// `can_end` says whether any path gets to the end of the events, and `borrowed` which of the first
+// values a `return` leaves to the caller.
 // If this were `pub`, each program that adds the package would have to prove the `require` again.
-internal fn audit(events: [Event], value_count: Size, can_end: Bool = true) fails Fault {
+internal fn audit(events: [Event], value_count: Size, can_end: Bool = true, borrowed: [Bool] = [])
+    fails Fault {
   proved require stay_below(events, value_count)
-  claim succeeds
-    == every value in 0..value_count { is_settled(followed(events, value, untouched()), can_end) }
+  claim succeeds == every value in 0..value_count {
+    is_settled(followed(events, value, untouched(value, borrowed)), can_end)
+  }
 
   claim if fails fault { fault.value() < value_count }
   claim if succeeds and can_end and is_straight(events) {
@@ -79,12 +83,17 @@ internal fn audit(events: [Event], value_count: Size, can_end: Bool = true) fail
     any route: Route { not is_safe(path(events, route), fault.value()) }
   } by {
     if fails fault {
-      straight_is_summed_up(events, fault.value(), untouched())
+      straight_is_summed_up(events, fault.value(), untouched(fault.value(), borrowed))
       unbalanced_is_unsafe(events, fault.value())
     }
   }
 
-  var ledger = Ledger { holds: List.filled(value_count, 0), since: List.filled(value_count, 0) }
+  var ledger = Ledger {
+    holds: List.filled(value_count, 0),
+    since: List.filled(value_count, 0),
+    borrowed,
+  }
+
   var earlier = Holds()
   ledger.follow(events, edit earlier)
   if can_end and ledger.holds.find_where(holds => holds != 0) is some(value) { fail :leaked(value) }
@@ -94,7 +103,7 @@ internal fn audit(events: [Event], value_count: Size, can_end: Bool = true) fail
       if can_end and is_straight(events) { is_safe(path(events, route), value) }
     }
   } by {
-    straight_is_summed_up(events, value, untouched())
+    straight_is_summed_up(events, value, untouched(value, borrowed))
     balanced_is_safe(events, route, value)
   }
 }
@@ -173,8 +182,11 @@ fn Ledger.write(edit self, value: Size, holds: Size) {
   claim @has_only_new_holds(old self) and @holds == (old @holds).with_item_at(value, holds)
 
   before = replace(edit @holds[value], holds)
-  if before == 1 { @unlent -= 1 }
-  if holds == 1 { @unlent += 1 }
+  if @borrowed.get(value) != true {
+    if before > 0 { @owed -= 1 }
+    if holds > 0 { @owed += 1 }
+  }
+
   if edit @round is some(round) {
     keep_up(edit round.head, value, before, holds)
     if edit round.first_break is some(first) { keep_up(edit first.holds, value, before, holds) }
@@ -280,6 +292,8 @@ fn Ledger.repeat(edit self, body: [Event], edit earlier: Holds) fails Fault {
   }
 }
 
+// An exit ends the loans of the calls that it leaves. So it only matters which values are there,
+// and those that are have the loans again that they had as the loop began.
 fn Ledger.exit(edit self, way: Way, site: Site) fails Fault {
   claim @holds == old @holds
   claim if succeeds {
@@ -291,11 +305,15 @@ fn Ledger.exit(edit self, way: Way, site: Site) fails Fault {
   }
 
   match way {
-    // No exit leaves a call's arguments, so what's still lent here is a borrowed parameter.
-    :return => if @unlent > 0 and @holds.find(1) is some(value) { fail :leaked(value) }
+    :return => if @owed > 0 {
+      for value, holds in @holds {
+        if holds > 0 and @borrowed.get(value) != true { fail :leaked(value) }
+      }
+    }
     :continue => if @round is some(round) {
       for value, holds in round.head {
-        fail if holds == 0 { :leaked(value) } else { :missing(value, site) }
+        if holds == 0 { fail :leaked(value) }
+        if @holds[value] == 0 { fail :missing(value, site) }
       }
     }
     :break => @leave_loop(site)
@@ -311,17 +329,21 @@ fn Ledger.leave_loop(edit self, site: Site) fails Fault {
         fail :uneven_exits(value, given_up_by: first.site, kept_by: site)
       }
 
-      fail :uneven_exits(value, given_up_by: site, kept_by: first.site)
+      if @holds[value] == 0 {
+        fail :uneven_exits(value, given_up_by: site, kept_by: first.site)
+      }
     }
 
     return
   }
 
+  var unlent = Holds()
   for value, holds in round.head {
     if holds == 0 { fail :leaked(value) }
+    if @holds[value] > 0 { unlent[value] = holds }
   }
 
-  first = Break { site, holds: Holds(), since: @sites_of(round.head) }
+  first = Break { site, holds: unlent, since: @sites_of(round.head) }
   if edit @round is some(open) { open.first_break = first }
 }
 

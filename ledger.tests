@@ -62,11 +62,34 @@ fn staying(take events: List<Event>) -> Lane { Lane { label: "stays", events } }
 
 fn one_of(take arms: List<Lane>) -> Event { :fork(Fork { site: 50, arms }) }
 
-test "a return has to give up all that isn't lent, and needn't match the arms that stay" {
+test "a return has to give up all that isn't the caller's, and needn't match the arms that stay" {
   guard = one_of([leaving([at(2, :give_up), :exit(:return, 3)]), staying([])])
   expect fault_of([at(1, :create), guard, at(4, :give_up)]) is none
   expect fault_of([at(1, :create, 1), at(1, :create), guard]) == :leaked(1)
-  audit([at(1, :create), at(2, :lend), :exit(:return, 3)], 1, can_end: false)
+
+  lent = [at(1, :create), at(2, :lend), :exit(:return, 3)]
+  audit(lent, 1, can_end: false, borrowed: [true])
+  expect audit(lent, 1, can_end: false) fails :leaked(0)
+}
+
+// A call that borrows value 0, and has an argument that may leave this way.
+fn lending_past(way: Way) -> List<Event> {
+  [at(2, :lend), one_of([leaving([:exit(way, 3)]), staying([])]), at(2, :end_loan)]
+}
+
+test "an exit ends the loans that began in its loop, and no others" {
+  round: Event = :loop(lending_past(each(Way.continue, Way.break)) + [:exit(:break, 4)])
+  expect fault_of([at(1, :create), round, at(5, :give_up)]) is none
+  expect fault_of([at(1, :create), at(0, :lend), round, at(5, :give_up)])
+    == refused(5, :give_up, 2, 0)
+}
+
+test "a value that's lent as an exit leaves is still there" {
+  gives_up = [at(4, :give_up), :exit(:break, 5)]
+  round = lending_past(each(Way.continue, Way.break)) + gives_up
+  expect fault_of([:loop([at(1, :create)] + round)]) == :leaked(0)
+  expect fault_of([at(1, :create), :loop(lending_past(:break) + gives_up)])
+    == :uneven_exits(0, 5, 3)
 }
 
 test "a round has to end with what it began with" {

@@ -2,10 +2,10 @@
 
 part of checker
 
-// What leads up to a list of events. Each case has the events before a loop or a fork, and their
-// own past. The last two also have the fork's arms so far.
+// What leads up to a list of events. The first case says which parameters are borrowed. The others
+// have the events before a loop or a fork, and their own past, and the last two the arms so far.
 spec type Past =
-  | nothing
+  | start(List<Bool>)
   | round(Past, List<Event>)
   | next_arm(Past, List<Event>, List<Lane>)
   | joined(Past, List<Event>, List<Lane>)
@@ -22,7 +22,7 @@ spec data View {
 
 spec fn track_after(past: Past, value: Int) -> Track {
   match past {
-    :nothing => ledger.untouched()
+    :start(borrowed) => ledger.untouched(value, borrowed)
     :round(earlier, events) => ledger.entering(followed(events, value, track_after(earlier, value)))
     :next_arm(earlier, events, arms) => {
       start = followed(events, value, track_after(earlier, value))
@@ -626,6 +626,10 @@ proof fn return_is_seen(view: View, kind: Kind, setting: Setting, exit: Event) {
   prove if view.is_sound() { later.is_sound() == safety.holds_only_lent(view.slots()) }
 }
 
+spec fn borrowed_of(parameters: [Parameter]) -> [Bool] {
+  parameters.map(parameter => parameter.mode is :borrow)
+}
+
 spec fn holds_on_entry(parameter: Parameter) -> Int {
   if parameter.kind is :plain { 0 } else if parameter.mode is :borrow { 2 } else { 1 }
 }
@@ -638,7 +642,7 @@ spec fn holds_on_exit(parameter: Parameter) -> Int {
 spec fn View.has_entered(self, parameters: [Parameter], count: Int) -> Bool {
   every value: Size {
     @track(value) == Track {
-      ..ledger.untouched(),
+      ..ledger.untouched(value, borrowed_of(parameters)),
       holds: if value < min(count, parameters.size) {
         holds_on_entry(parameters[value])
       } else {

@@ -2,11 +2,12 @@
 
 part of ledger
 
-// `head` and `exit` are the holds as the innermost loop began, and at its first `break` so far.
-pub spec data Track { holds: Int, head: Int?, exit: Int?, has_outlived: Bool }
+// `head` and `exit` are the holds as the innermost loop began, and after its first `break` so far.
+pub spec data Track { holds: Int, head: Int?, exit: Int?, has_outlived: Bool, is_borrowed: Bool }
 
-pub spec fn untouched() -> Track {
-  Track { holds: 0, head: none, exit: none, has_outlived: false }
+pub spec fn untouched(value: Int, borrowed: [Bool]) -> Track {
+  is_borrowed = borrowed.get(value) == true
+  Track { holds: 0, head: none, exit: none, has_outlived: false, is_borrowed }
 }
 
 pub spec fn Track.is_sound(self) -> Bool { @holds >= 0 and not @has_outlived }
@@ -47,11 +48,22 @@ pub spec fn after(event: Event, value: Int, track: Track) -> Track {
 }
 
 pub spec fn after_exit(way: Way, track: Track) -> Track {
-  if way is :return { return track.broken_unless(track.holds != 1) }
+  if way is :return {
+    return track.broken_unless(track.holds == 0 or track.is_borrowed)
+  }
+
   head = track.head else return track
-  if way is :continue { return track.broken_unless(track.holds == head) }
-  if track.exit is some(exit) { return track.broken_unless(track.holds == exit) }
-  Track { ..track, exit: track.holds }.broken_unless(head != 0 or track.holds == 0)
+  if way is :continue {
+    return track.broken_unless((track.holds == 0) == (head == 0))
+  }
+
+  if track.exit is some(exit) {
+    return track.broken_unless((track.holds == 0) == (exit == 0))
+  }
+
+  Track { ..track, exit: if track.holds == 0 { 0 } else { head } }.broken_unless(
+    head != 0 or track.holds == 0
+  )
 }
 
 pub spec fn entering(track: Track) -> Track { Track { ..track, head: track.holds, exit: none } }
@@ -197,7 +209,12 @@ spec fn Ledger.track(self, value: Size) -> Track {
       none
     },
     has_outlived: @outlived.has(value),
+    is_borrowed: @borrowed.get(value) == true,
   }
+}
+
+spec fn owed_count(holds: [Size], borrowed: [Bool]) -> Int {
+  range_list(0, holds.size).count(value => holds.get(value) != 0 and borrowed.get(value) != true)
 }
 
 spec fn Ledger.has_only_new_holds(self, before: Ledger) -> Bool {
