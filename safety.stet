@@ -3,7 +3,8 @@
 // and they call none of the package's code, so they find names and kinds for themselves.
 //
 // A value on its way from an expression to what consumes it has no slot, since the shape of the
-// tree gives it just one consumer. The exception is a borrowed temporary that has no name.
+// tree gives it just one consumer. The exceptions are a borrowed temporary that has no name, and a
+// value that's still waiting for its consumer when an exit leaves from a later argument.
 
 import ./tree {
   Argument, Block, Branch, Call, Expr, Function, Kind, Loop, LoopVariable, Name, Parameter,
@@ -19,7 +20,13 @@ pub type Harm =
   | uncopyable_copied
 
 // A variable. It's held while it owns a value, which a plain one never does.
-pub spec data Slot { name: Text, kind: Kind, is_held: Bool, loans: Int }
+pub spec data Slot {
+  name: Text,
+  kind: Kind,
+  is_held: Bool,
+  loans: Int,
+  is_borrowed: Bool,  // It's a parameter that the caller keeps.
+}
 
 // Each branch that's reached takes its arm from the front of the choices, so any path can be had.
 // A path may never end, so it's followed until some loop has run `rounds` rounds in a row.
@@ -52,7 +59,11 @@ pub spec fn is_lent(parameter: Parameter) -> Bool {
 }
 
 pub spec fn on_entry(parameter: Parameter) -> Slot {
-  Slot { ..new_slot(parameter.name, parameter.kind), loans: if is_lent(parameter) { 1 } else { 0 } }
+  Slot {
+    ..new_slot(parameter.name, parameter.kind),
+    loans: if is_lent(parameter) { 1 } else { 0 },
+    is_borrowed: parameter.mode is :borrow,
+  }
 }
 
 pub spec fn holds_just_loans(slots: [Slot], parameters: [Parameter]) -> Bool {
@@ -105,15 +116,14 @@ pub spec fn run_expr(expr: Expr, run: Run) -> (Run, Kind) fails Harm | Jump {
       fail Jump.broke(ready, kind)
     }
     :return(exit) => {
-      if not holds_only_lent(run_expr(exit.value, run).0.slots) { fail Harm.leaked }
+      if not holds_only_borrowed(run_expr(exit.value, run).0.slots) { fail Harm.leaked }
       fail Jump.returned
     }
   }
 }
 
-// A `return` can't jump out of a call's arguments, so what's lent there is a borrowed parameter.
-pub spec fn holds_only_lent(slots: [Slot]) -> Bool {
-  every slot in slots { not slot.is_held or slot.loans > 0 }
+pub spec fn holds_only_borrowed(slots: [Slot]) -> Bool {
+  every slot in slots { not slot.is_held or slot.is_borrowed }
 }
 
 // Each round gets the very values that were passed to it, and ends all of its own variables.
@@ -126,14 +136,22 @@ pub spec fn run_rounds(looped: Loop, run: Run, kinds: [Kind], left: Int) -> (Run
     match jump {
       :broke(stopped, kind) => (stopped, kind)
       :continued(stopped, next) => {
-        again = Run { ..stopped, slots: end_scope(stopped.slots, run.slots.size) }
+        again = Run { ..stopped, slots: unwound(stopped.slots, run.slots) }
         return run_rounds(looped, again, next, left - 1)
       }
       :returned | :cut_short => fail jump
     }
   }
 
-  (Run { ..end, slots: end_scope(end.slots, run.slots.size) }, kind)
+  (Run { ..end, slots: unwound(end.slots, run.slots) }, kind)
+}
+
+// A round ends its own variables, and the loans of any calls that it has left. So the loans that
+// remain are those that were open at the loop's head.
+pub spec fn unwound(slots: [Slot], head: [Slot]) -> [Slot] fails Harm {
+  outer = end_scope(slots, head.size)
+  range_list(0, head.size)
+    .map(at => Slot { ..outer[at], loans: if outer[at].is_held { head[at].loans } else { 0 } })
 }
 
 pub spec fn round_slots(variables: [LoopVariable], kinds: [Kind]) -> [Slot] {
@@ -143,25 +161,30 @@ pub spec fn round_slots(variables: [LoopVariable], kinds: [Kind]) -> [Slot] {
 pub spec fn run_firsts(variables: [LoopVariable], run: Run, kinds: [Kind]) -> (Run, [Kind])
     fails Harm | Jump {
   if variables.size == 0 { return (run, kinds) }
-  (next, kind) = run_operand(variables[0].first, run)
+  (next, kind) = run_operand(variables[0].first, run, kinds)
   run_firsts(variables[1..], next, kinds + [kind])
 }
 
 pub spec fn run_values(values: [Expr], run: Run, kinds: [Kind]) -> (Run, [Kind]) fails Harm | Jump {
   if values.size == 0 { return (run, kinds) }
-  (next, kind) = run_operand(values[0], run)
+  (next, kind) = run_operand(values[0], run, kinds)
   run_values(values[1..], next, kinds + [kind])
 }
 
-// An exit from here, or from a call's arguments, would drop the values that came before.
-pub spec fn run_operand(value: Expr, run: Run) -> (Run, Kind) fails Harm | Jump {
-  run_expr(value, run) catch Jump(:broke(_, _) | :continued(_, _) | :returned) {
-    fail Harm.meaningless
+// `waiting` has the kinds of the earlier values, which are yet to be consumed.
+pub spec fn run_operand(value: Expr, run: Run, waiting: [Kind]) -> (Run, Kind) fails Harm | Jump {
+  run_expr(value, run) catch Jump(jump) {
+    if drops_a_value(jump, waiting) { fail Harm.leaked }
+    fail jump
   }
 }
 
+pub spec fn drops_a_value(jump: Jump, waiting: [Kind]) -> Bool {
+  jump is not :cut_short and any kind in waiting { kind is not :plain }
+}
+
 pub spec fn run_call(call: Call, run: Run) -> Run fails Harm | Jump {
-  (ready, loans) = run_arguments(call.arguments, run, [])
+  (ready, loans) = run_arguments(call.arguments, run, [], [])
   returned = give_up_all(end_loans(ready.slots, loans), call.releases)
   Run { ..ready, slots: end_scope(returned, run.slots.size) }
 }
@@ -188,16 +211,24 @@ pub spec fn later_choices(choices: [Int]) -> [Int] {
 }
 
 // A loan is the position of the slot that's lent.
-pub spec fn run_arguments(arguments: [Argument], run: Run, loans: [Int]) -> (Run, [Int])
-    fails Harm | Jump {
+pub spec fn run_arguments(
+  arguments: [Argument],
+  run: Run,
+  loans: [Int],
+  waiting: [Kind],
+) -> (Run, [Int]) fails Harm | Jump {
   if arguments.size == 0 { return (run, loans) }
-  (next, opened) = run_argument(arguments[0], run) catch Jump(
-    :broke(_, _) | :continued(_, _) | :returned
-  ) {
-    fail Harm.meaningless
+  if arguments[0] is :consume(value) {
+    (next, kind) = run_operand(value, run, waiting)
+    return run_arguments(arguments[1..], next, loans, waiting + [kind])
   }
 
-  run_arguments(arguments[1..], next, loans + opened)
+  (next, opened) = run_argument(arguments[0], run) catch Jump(jump) {
+    if drops_a_value(jump, waiting) { fail Harm.leaked }
+    fail jump
+  }
+
+  run_arguments(arguments[1..], next, loans + opened, waiting)
 }
 
 pub spec fn run_argument(argument: Argument, run: Run) -> (Run, [Int]) fails Harm | Jump {
@@ -220,7 +251,7 @@ pub spec fn run_argument(argument: Argument, run: Run) -> (Run, [Int]) fails Har
 }
 
 pub spec fn new_slot(name: Name, kind: Kind) -> Slot {
-  Slot { name: name.text, kind, is_held: kind is not :plain, loans: 0 }
+  Slot { name: name.text, kind, is_held: kind is not :plain, loans: 0, is_borrowed: false }
 }
 
 pub spec fn position(slots: [Slot], name: Name) -> Int fails Harm {

@@ -5,7 +5,12 @@ import ./namesakes { Namesakes }
 import ./problems { Malformed }
 import ./tree { Branch, Hiders, Kind, Name, Parameter, Site }
 
-pub data Variable { name: Name, kind: Kind, is_temporary: ProofOnly<Bool> = proof_only(false) }
+pub data Variable {
+  name: Name,
+  kind: Kind,
+  is_temporary: ProofOnly<Bool> = proof_only(false),
+  is_borrowed: Bool = false,  // It's a parameter that the caller keeps.
+}
 
 pub type Scope {
   // Every variable so far, by its number, including those that are no longer visible.
@@ -33,6 +38,10 @@ pub spec fn text_of(variable: Int, variables: [Variable]) -> [u8] {
   if 0 <= variable < variables.size { variables[variable].name.text } else { [] }
 }
 
+pub spec fn is_borrowed(variable: Int, variables: [Variable]) -> Bool {
+  0 <= variable < variables.size and variables[variable].is_borrowed
+}
+
 // A name means the latest variable in the stack that's spelled that way, if there is one.
 pub spec fn means(text: [u8], meaning: Size?, stack: [Size], variables: [Variable]) -> Bool {
   if meaning is some(variable) {
@@ -55,7 +64,7 @@ pub fn Scope.new(parameters: [Parameter]) -> Scope fails Malformed {
 
     // The earlier one could never be named, and so never released.
     if scope.innermost(parameter.name) is not none { fail :duplicate_parameter(parameter.name) }
-    _ = scope.declare(parameter.name, parameter.kind)
+    _ = scope.declare(parameter.name, parameter.kind, parameter.mode is :borrow)
   }
 
   scope
@@ -71,17 +80,20 @@ pub spec fn Scope.holds_just(self, parameters: [Parameter]) -> Bool {
   @variables.size == parameters.size
     and @stack().size == parameters.size
     and every at, parameter in parameters {
-      @stack()[at] == at
-        and @variables[at] == Variable { name: parameter.name, kind: parameter.kind }
+      @stack()[at] == at and @variables[at] == variable_for(parameter)
     }
 }
 
-pub fn Scope.declare(edit self, name: Name, kind: Kind) -> Size {
+pub spec fn variable_for(parameter: Parameter) -> Variable {
+  Variable { name: parameter.name, kind: parameter.kind, is_borrowed: parameter.mode is :borrow }
+}
+
+pub fn Scope.declare(edit self, name: Name, kind: Kind, is_borrowed: Bool = false) -> Size {
   claim result == old @variables.size and @stack() == (old self).stack() + [result]
-  claim @variables == old @variables + [Variable { name, kind }]
+  claim @variables == old @variables + [Variable { name, kind, is_borrowed }]
 
   variable = @variables.size
-  @variables.push(Variable { name, kind })
+  @variables.push(Variable { name, kind, is_borrowed })
   @names.open(variable, @variables, proof_only(@open))
   @open.push(variable)
   variable

@@ -49,6 +49,7 @@ spec fn slot_for(variable: Int, variables: [Variable], holds: Int) -> Slot {
     kind: if 0 <= variable < variables.size { variables[variable].kind } else { :plain },
     is_held: holds > 0,
     loans: max(holds - 1, 0),
+    is_borrowed: scope.is_borrowed(variable, variables),
   }
 }
 
@@ -278,7 +279,7 @@ proof fn declaring_is_seen(view: View, number: Size, variable: Variable) {
   require view.is_tidy(true), number == view.variables.size
 
   spec later = View { ..view, stack: view.stack + [number], variables: view.variables + [variable] }
-  spec slot = Slot { name: variable.name.text, kind: variable.kind, is_held: false, loans: 0 }
+  spec slot = Slot { ..safety.new_slot(variable.name, variable.kind), is_held: false }
   claim later.is_inside(view) and later.is_tidy(true)
   claim later.state()
     == if view.state() is some(state) { state.having(state.slots + [slot]) } else { none }
@@ -623,7 +624,7 @@ proof fn return_is_seen(view: View, kind: Kind, setting: Setting, exit: Event) {
   }
 
   prove later.flow() == Flow { ..view.flow(), setting }
-  prove if view.is_sound() { later.is_sound() == safety.holds_only_lent(view.slots()) }
+  prove if view.is_sound() { later.is_sound() == safety.holds_only_borrowed(view.slots()) }
 }
 
 spec fn borrowed_of(parameters: [Parameter]) -> [Bool] {

@@ -8,7 +8,7 @@
 import ../exits { Setting, are_distinct, fresh }
 import ../safety {
   Slot, end_loans, end_scope, give_up, give_up_all, give_up_hidden, holds_just_loans,
-  holds_only_lent, kind_of_copy, lend, new_slot, on_entry, position, round_slots, slot_of,
+  holds_only_borrowed, kind_of_copy, lend, new_slot, on_entry, position, round_slots, slot_of,
 }
 import ../scope { can_mix, have_distinct_names, strictest }
 import ../tree {
@@ -291,5 +291,9 @@ pub spec fn holds_no_more(slots: [Slot], earlier: [Slot]) -> Bool {
 pub spec fn judge_return(value: End?) -> End? {
   ready = try value
   setting = try ready.state.flow.setting.after_return(try ready.kind)
-  if holds_only_lent(ready.state.slots) { gone(Flow { ..ready.state.flow, setting }) } else { none }
+  if holds_only_borrowed(ready.state.slots) {
+    gone(Flow { ..ready.state.flow, setting })
+  } else {
+    none
+  }
 }

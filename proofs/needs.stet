@@ -61,6 +61,7 @@ pub spec fn slot_for(variable: Size, loans: [Size], variables: [Variable], held:
     kind,
     is_held: is_held(held, variable),
     loans: if kind is :plain { 0 } else { loans.count_of(variable) },
+    is_borrowed: scope.is_borrowed(variable, variables),
   }
 }
 

@@ -450,7 +450,7 @@ proof fn breaking(spot: Spot, kind: Kind, variables: [Variable], goals: Goals) {
 
 proof fn returning(spot: Spot, variables: [Variable], goals: Goals) {
   require spot.suits(variables, goals)
-  claim safety.holds_only_lent(spot.point.slots(variables, goals.at_return))
+  claim safety.holds_only_borrowed(spot.point.slots(variables, goals.at_return))
 }
 
 proof fn firsts_are_values(variables: [LoopVariable], values: [Expr], earlier: judge.Yielded?) {

@@ -20,9 +20,7 @@ pub spec fn is_scoped_function(parameters: [Parameter], resolved: Resolved) -> B
 pub spec fn are_declared_first(parameters: [Parameter], variables: [Variable]) -> Bool {
   scope.have_distinct_names(parameters)
     and parameters.size <= variables.size
-    and every at, parameter in parameters {
-      variables[at] == Variable { name: parameter.name, kind: parameter.kind }
-    }
+    and every at, parameter in parameters { variables[at] == scope.variable_for(parameter) }
 }
 
 pub spec fn first_numbers(count: Size) -> [Size] {

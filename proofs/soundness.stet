@@ -229,7 +229,7 @@ proof fn call_is_safe(call: Call, state: State, run: Run) {
   start = Lending { state: starting(state.slots, true), loans: [] }
   arguments_are_safe(call.arguments, start, run)
   if judge_arguments(call.arguments, start) is some(ready)
-      and run_arguments(call.arguments, run, []) returns (actual, _) {
+      and run_arguments(call.arguments, run, [], []) returns (actual, _) {
     returning_is_safe(ready.state.slots, actual.slots, ready.loans)
     if end_loans(ready.state.slots, ready.loans) returns returned {
       releases_are_safe(returned, end_loans(actual.slots, ready.loans), call.releases)
@@ -240,10 +240,10 @@ proof fn call_is_safe(call: Call, state: State, run: Run) {
 proof fn arguments_are_safe(arguments: [Argument], start: Lending, run: Run) {
   require covers(start.state.slots, run.slots)
   claim if judge_arguments(arguments, start) is some(end) {
-    (run_arguments(arguments, run, start.loans) returns (actual, opened)
+    (run_arguments(arguments, run, start.loans, []) returns (actual, opened)
         and covers(end.state.slots, actual.slots)
         and end.loans == opened)
-      or run_arguments(arguments, run, start.loans) fails Jump(:cut_short)
+      or run_arguments(arguments, run, start.loans, []) fails Jump(:cut_short)
   }
 
   state = starting(start.state.slots, true)
@@ -328,8 +328,9 @@ spec fn has_values(judged: Yielded, run: Run, kinds: [Kind]) -> Bool {
 proof fn value_is_safe(value: Expr, earlier: Yielded, run: Run, kinds: [Kind]) {
   require has_values(earlier, run, kinds)
   claim if judge_value(value, earlier) is some(end) {
-    (run_operand(value, run) returns (actual, kind) and has_values(end, actual, kinds + [kind]))
-      or run_operand(value, run) fails Jump(:cut_short)
+    (run_operand(value, run, kinds) returns (actual, kind)
+        and has_values(end, actual, kinds + [kind]))
+      or run_operand(value, run, kinds) fails Jump(:cut_short)
   }
 
   expr_is_safe(value, starting(earlier.state.slots, true), run)
@@ -345,7 +346,7 @@ proof fn values_are_safe(values: [Expr], earlier: Yielded, run: Run, kinds: [Kin
 
   if values.size > 0 and judge_value(values[0], earlier) is some(next) {
     value_is_safe(values[0], earlier, run, kinds)
-    if run_operand(values[0], run) returns (actual, kind) {
+    if run_operand(values[0], run, kinds) returns (actual, kind) {
       values_are_safe(values[1..], next, actual, kinds + [kind])
     }
   }
@@ -360,7 +361,7 @@ proof fn firsts_are_safe(variables: [LoopVariable], earlier: Yielded, run: Run, 
 
   if variables.size > 0 and judge_value(variables[0].first, earlier) is some(next) {
     value_is_safe(variables[0].first, earlier, run, kinds)
-    if run_operand(variables[0].first, run) returns (actual, kind) {
+    if run_operand(variables[0].first, run, kinds) returns (actual, kind) {
       firsts_are_safe(variables[1..], next, actual, kinds + [kind])
     }
   }

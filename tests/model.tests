@@ -28,13 +28,21 @@ pub data Meeting { place: Site, way: Way, held_before: List<Name>, held_after: L
 
 pub type Way = arm(label: Text) | out(Site) | round(Site)
 
-type Jump = broke(Size, Site) | continued(List<Size>, Site) | returned(Size) | cut_short
+type Jump = broke(Size, Site) | continued(List<Size>, Site) | returned(Size, Site) | cut_short
+
+fn Jump.site(self) -> Site? {
+  match self {
+    :broke(_, site) | :continued(_, site) | :returned(_, site) => site
+    :cut_short => none
+  }
+}
 
 pub type Harm =
   | violation(Violation)
   | unknown(Name)
   | destroyed_twice
   | dead_operand
+  | dropped_operand(exit: Site)
   | left_alive
   | stray_exit
   | wrong_count
@@ -97,7 +105,7 @@ fn Machine.function(edit self, function: Function) {
 
   value = @block(function.body) catch jump {
     match jump {
-      :returned(returned) => returned
+      :returned(returned, _) => returned
       :cut_short => {
         @is_cut_short = true
         return
@@ -215,7 +223,7 @@ fn Machine.expr(edit self, expr: Expr) -> Size {
       @make(kind, origin)
     }
     :call(call) => {
-      @operate(call.arguments.map(argument => @operand(argument)))
+      @operate(@operands(call.arguments))
       for name in call.releases { @destroy(@give_up(name)) }
       @make(call.kind, call.operation.site)
     }
@@ -231,9 +239,9 @@ fn Machine.expr(edit self, expr: Expr) -> Size {
       chosen
     }
     :loop(looped) => @rounds(looped)
-    :continue(next) => fail Jump.continued(next.values.map(given => @expr(given)), next.site)
+    :continue(next) => fail Jump.continued(@values(next.values), next.site)
     :break(exit) => fail Jump.broke(@expr(exit.value), exit.site)
-    :return(exit) => fail Jump.returned(@expr(exit.value))
+    :return(exit) => fail Jump.returned(@expr(exit.value), exit.site)
   }
 
   @end_variables(outer)
@@ -245,7 +253,7 @@ fn Machine.meet(edit self, place: Site, way: Way, held_before: List<Name>) {
 }
 
 fn Machine.rounds(edit self, looped: Loop) -> Size {
-  var values = looped.variables.map(variable => @expr(variable.first))
+  var values = @values(looped.variables.map(variable => variable.first))
   outer = @slots.size
   held_before = @held()
   loop {
@@ -287,6 +295,30 @@ fn Machine.lend(edit self, name: Name) -> Operand {
   @slots[slot].loans.push(name.site)
   @log.push(:used(@slots[slot].name.site, name.site))
   Operand { value: @slots[slot].value, loan: Loan { slot, site: name.site } }
+}
+
+fn Machine.values(edit self, values: [Expr]) -> List<Size> {
+  @operands(values.map(value => Argument.consume(value))).map(operand => operand.value)
+}
+
+fn Machine.operands(edit self, arguments: [Argument]) -> List<Operand> {
+  var operands = List<Operand>()
+  for argument in arguments {
+    operands.push(@operand(argument) catch jump {
+      if jump.site() is some(exit) { @abandon(operands, exit) }
+      fail jump
+    })
+  }
+
+  operands
+}
+
+// What these were for never starts, so nothing consumes them, and their loans are over.
+fn Machine.abandon(edit self, operands: [Operand], exit: Site) {
+  for operand in operands {
+    if operand.is_consumed and not @is_plain(operand.value) { @harms.push(:dropped_operand(exit)) }
+    if operand.loan is some(loan) { _ = @slots[loan.slot].loans.pop() }
+  }
 }
 
 fn Machine.operand(edit self, argument: Argument) -> Operand {
