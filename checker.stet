@@ -2,7 +2,7 @@
 // evaluation, and has the ledger audit that. It uses nothing of the code that places annotations.
 //
 // A value that's passing from an expression to whatever consumes it isn't listed, since the shape
-// of the tree gives it exactly one consumer.
+// of the tree gives it exactly one consumer, and exits.stet refuses an exit that would skip that.
 //
 // Each method claims to do just what the judge does, in the terms of proofs/checker.stet.
 
@@ -95,7 +95,7 @@ fn Tracer.record(edit self, action: Action, variable: Size, site: Site) {
 // A borrowed parameter is on loan for the whole body, and it's the caller who gives it up.
 // Returns whether any path gets to the end of the body.
 fn Tracer.function(edit self, function: Function) -> Bool {
-  proved require @scope.holds_just(function.parameters) and @exits.setting() == exits.fresh(false)
+  proved require @scope.holds_just(function.parameters) and @exits.setting() == exits.fresh()
   proved require @past == :start(borrowed_of(function.parameters))
     and @events.size == 0
     and @outside.size == 0
@@ -203,6 +203,16 @@ inline fn Tracer.value(edit self, expr: Expr) -> Kind {
   @expr(expr) else fail Malformed.no_value(expr.site())
 }
 
+// The same, for one that waits to be consumed until the rest of its list is evaluated.
+inline fn Tracer.waiting_value(edit self, expr: Expr) -> Kind {
+  proved require @is_tidy()
+  claim if succeeds { @is_back_in(old self, true) }
+
+  kind = @value(expr)
+  @exits.add_waiting(kind)
+  kind
+}
+
 fn Tracer.bind(edit self, name: Name, value: Expr) -> Size {
   proved require @is_tidy()
   claim if succeeds {
@@ -302,18 +312,16 @@ fn Tracer.call(edit self, call: Call) -> Kind {
   claim judge.judge_call(call, (old self).state()) == if succeeds { @ending(result) } else { none }
 
   mark = @scope.enter()
-  proof sealing_is_seen(@view())
-  outer = @exits.seal()
+  seal = @exits.seal
   @finish_call(call, @arguments(call.arguments))
-  proof unsealing_is_seen((old self).view(), @view())
-  @exits = outer
+  @exits.put_back(seal)
   @leave(mark, call.kind)
   call.kind
 }
 
 // Returns the loans that the arguments open.
 inline fn Tracer.arguments(edit self, arguments: [Argument]) -> List<Loan> {
-  proved require @is_tidy() and @exits.setting() == exits.fresh(true)
+  proved require @is_tidy()
   claim if succeeds {
     @is_inside(old self) and every loan in result { @scope.stack().has(loan.variable) }
   }
@@ -329,7 +337,12 @@ inline fn Tracer.arguments(edit self, arguments: [Argument]) -> List<Loan> {
 
     spec before = self
     spec earlier = loans
-    if @argument(argument) is some(loan) { loans.push(loan) }
+    if argument is :consume(value) {
+      _ = @waiting_value(value)
+    } else if @argument(argument) is some(loan) {
+      loans.push(loan)
+    }
+
     prove @positions(earlier) == before.positions(earlier)
   }
 
@@ -509,20 +522,17 @@ fn Tracer.first_values(edit self, variables: [LoopVariable]) -> List<Kind> {
     if succeeds { @valued(result) } else { none },
   )
 
-  proof sealing_is_seen(@view())
-  outer = @exits.seal()
-  spec sealed = self
+  seal = @exits.seal
   var kinds = List<Kind>()
   for done, variable in variables {
-    invariant @is_back_in(sealed, true) and kinds.size == done
-    invariant judge.judge_firsts(variables, sealed.valued([]))
+    invariant @is_back_in(old self, true) and kinds.size == done
+    invariant judge.judge_firsts(variables, (old self).valued([]))
       == judge.judge_firsts(variables[done..], @valued(kinds))
 
-    kinds.push(@value(variable.first))
+    kinds.push(@waiting_value(variable.first))
   }
 
-  proof unsealing_is_seen((old self).view(), @view())
-  @exits = outer
+  @exits.put_back(seal)
   kinds
 }
 
@@ -534,20 +544,17 @@ fn Tracer.values(edit self, values: [Expr]) -> List<Kind> {
     if succeeds { @valued(result) } else { none },
   )
 
-  proof sealing_is_seen(@view())
-  outer = @exits.seal()
-  spec sealed = self
+  seal = @exits.seal
   var kinds = List<Kind>()
   for done, value in values {
-    invariant @is_back_in(sealed, true)
-    invariant judge.judge_values(values, sealed.valued([]))
+    invariant @is_back_in(old self, true)
+    invariant judge.judge_values(values, (old self).valued([]))
       == judge.judge_values(values[done..], @valued(kinds))
 
-    kinds.push(@value(value))
+    kinds.push(@waiting_value(value))
   }
 
-  proof unsealing_is_seen((old self).view(), @view())
-  @exits = outer
+  @exits.put_back(seal)
   kinds
 }
 

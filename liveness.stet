@@ -181,6 +181,33 @@ internal fn Liveness.leave_loop(edit self, take outer: Round?) {
   @round = outer
 }
 
+// Whether taking the exit would change the need for a variable that has any loans.
+internal fn Liveness.changes_lent(self, way: Way, loan_counts: [Size]) -> Bool {
+  proved require loan_counts.size == @needed.size
+  claim if @goals().at(way) is some(goal) {
+    result
+      == any variable, count in loan_counts { count > 0 and goal[variable] != @needed[variable] }
+  }
+
+  if way is :return {
+    if @to_return is some(changes) { return has_lent(changes, loan_counts) }
+    for variable, count in loan_counts {
+      if count > 0 and @at_return[variable] != @needed[variable] { return true }
+    }
+
+    return false
+  }
+
+  round = @round else return false
+  has_lent(if way is :continue { round.to_continue } else { round.to_break }, loan_counts)
+}
+
+fn has_lent(changes: Changes, loan_counts: [Size]) -> Bool {
+  proved require are_below(changes, loan_counts.size)
+
+  changes.any(variable => loan_counts[variable] > 0)
+}
+
 // Needs just what's needed where the exit leads.
 pub fn Liveness.take_exit(edit self, way: Way) {
   claim @goals() == (old self).goals() and if @goals().at(way) is some(goal) { @needed == goal }

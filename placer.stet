@@ -30,10 +30,15 @@ type Placer {
   variables: [Variable],
   live: Liveness,
   names: Namesakes = Namesakes(),
-  loans: List<Size> = [],  // Those that are open here, including the caller's.
+  loans: List<Size> = [],   // Those that are open here, including the caller's.
+  loan_counts: List<Size>,  // How many of those each variable has.
   has_conflict: Bool = false,
+  jumps_out: Site? = none,  // An exit that would have to release something that's lent.
 }
-  claim @live.needed.size == @variables.size
+  claim @live.needed.size == @variables.size and @loan_counts.size == @variables.size
+  claim every variable: Size {
+    (@loan_counts.get(variable) else 0) == @loans.count_of(variable)
+  }
 
 // An arm that doesn't yet release what only the other arms need. That's `spare`, and whatever the
 // branch came to need after its first `known` variables.
@@ -48,7 +53,12 @@ pub fn place(function: Function) -> Function fails Malformed | Conflicts {
   claim if succeeds { hiding.uses_no_temporary(result) }
 
   resolved = resolve(function)
-  var placer = Placer { variables: resolved.variables, live: Liveness(resolved.variables.size) }
+  var placer = Placer {
+    variables: resolved.variables,
+    live: Liveness(resolved.variables.size),
+    loan_counts: List.filled(resolved.variables.size, 0),
+  }
+
   spec parameters = function.parameters
   spec var start = Point { stack: scoping.first_numbers(parameters.size), loans: [] }
 
@@ -61,7 +71,7 @@ pub fn place(function: Function) -> Function fails Malformed | Conflicts {
     placer.open(variable, proof_only(start.stack[..variable]))
     if parameter.mode is :borrow {
       _ = placer.need(variable)
-      placer.loans.push(variable)
+      placer.push_loan(variable)
       spec start = Point { ..start, loans: start.loans + [variable] }
     }
   }
@@ -70,6 +80,7 @@ pub fn place(function: Function) -> Function fails Malformed | Conflicts {
   spec finished = placer
   here: Here = proof_only(function_start(start))
   body = placer.block(resolved.body, here)
+  if placer.jumps_out is some(site) { fail Malformed.jumps_out(site) }
   if placer.has_conflict {
     fail Conflicts { all: conflicts.find(function.parameters, resolved) }
   }
@@ -132,6 +143,17 @@ fn Placer.close(edit self, variable: Size, outer: ProofOnly<List<Size>>) {
 
   @names.close(variable, @variables, outer)
   @live.set(variable, false)
+}
+
+fn Placer.push_loan(edit self, variable: Size) {
+  proved require variable < @variables.size
+
+  @loans.push(variable)
+  @loan_counts[variable] += 1
+}
+
+fn Placer.pop_loan(edit self) {
+  if @loans.pop() is some(variable) { @loan_counts[variable] -= 1 }
 }
 
 fn Placer.name(self, use: Use) -> Name {
@@ -384,7 +406,8 @@ fn Placer.end_loan(edit self, operand: Operand, here: Here) -> Use? {
 
 fn Placer.arguments(edit self, operands: [Operand], here: Here) -> List<Argument> {
   proved require @admits(here.after_all(operands)) and @knows(here) and @has_open(here.point.stack)
-  proved require here.takes_operands(operands, @variables) and here.setting == exits.fresh(true)
+  proved require here.takes_operands(operands, @variables)
+    and here.setting == exits.fresh().sealed(:against_all)
   claim @leads_to(old self, here)
   claim result.map(argument => erasure.bare_argument(argument))
     == operands.map(operand => erasure.source_argument(operand, @variables))
@@ -418,7 +441,7 @@ fn Placer.arguments(edit self, operands: [Operand], here: Here) -> List<Argument
     proof one_more_operand(here.point, operands, left, @variables)
     proof suits_more_loans(here, spot.point, @variables, @live.goals())
     prove spot.takes_operand(operand, @variables)
-    if operand is :lend(_) | :lend_temporary(_, _) { _ = @loans.pop() }
+    if operand is :lend(_) | :lend_temporary(_, _) { @pop_loan() }
     arguments.push(@argument(operand, proof_only(spot)))
   }
 
@@ -442,7 +465,7 @@ fn Placer.open_loans(edit self, operands: [Operand], start: ProofOnly<Point>) {
     prove operands[..done + 1] == operands[..done] + [operand]
     @open_temporary(operand, proof_only(point.stack))
     match operand {
-      :lend(Use { variable, .. }) | :lend_temporary(_, variable) => @loans.push(variable)
+      :lend(Use { variable, .. }) | :lend_temporary(_, variable) => @push_loan(variable)
       :consume(_) | :lend_plain(_) => {}
     }
   }
@@ -853,13 +876,20 @@ fn Placer.close_variables(edit self, numbers: [Size], here: Here, head: Held) {
   }
 }
 
+// Needs just what's needed where the exit leads. A loan lasts until the exit, so what's lent here
+// can't be released on the way, and has to be needed there too.
+fn Placer.take_exit(edit self, way: Way, site: Site) {
+  if @jumps_out is not none { return }
+  if @live.changes_lent(way, @loan_counts) { @jumps_out = site } else { @live.take_exit(way) }
+}
+
 fn Placer.next_round(edit self, site: Site, values: [Node], here: Here) -> Expr {
   proved require @is_at(here) and here.takes(:continue(site, values), @variables)
   claim @leads_to(old self, here) and @has_expr(old self, :continue(site, values), result, here)
 
   proof exit_is_admitted(here, :continue, @variables, @held(), @live.goals())
   proof continuing(here, scoping.kinds_of(values, @variables), @variables, @live.goals())
-  @live.take_exit(:continue)
+  @take_exit(:continue, site)
   :continue(Continue { site, values: @values(values, here) })
 }
 
@@ -874,7 +904,7 @@ fn Placer.leave_loop(edit self, site: Site, value: Node, here: Here) -> Expr {
     @variables,
     @live.goals(),
   )
-  @live.take_exit(:break)
+  @take_exit(:break, site)
   :break(Exit { site, value: @expr(value, here) })
 }
 
@@ -883,7 +913,7 @@ fn Placer.leave_function(edit self, site: Site, value: Node, here: Here) -> Expr
   claim @leads_to(old self, here) and @has_expr(old self, :return(site, value), result, here)
 
   proof returning(here, @variables, @live.goals())
-  @live.take_exit(:return)
+  @take_exit(:return, site)
   :return(Exit { site, value: @expr(value, here) })
 }
 

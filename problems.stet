@@ -15,7 +15,7 @@ pub type Malformed =
   | mixed_results(Site)       // The same, for a loop or a function. It's the first that differs.
   | duplicate_loop_variable(Name)
   | outside_loop(exit: Site)
-  | jumps_out(exit: Site)  // Of a call's arguments, or the values of a loop or a `continue`.
+  | jumps_out(exit: Site)  // Past an earlier argument or value, which it would have to release.
   | no_value(Site)         // It never yields, and its value is needed.
   | wrong_count(continued_at: Site, wanted: Size, given: Size)
   | wrong_kind(continued_at: Site, index: Size, wanted: Kind, given: Kind)
@@ -59,8 +59,9 @@ pub fn Malformed.describe(self, locate: fn(Site) -> Text) -> Text {
     :duplicate_loop_variable(name) =>
       "{locate(name.site)}: two of this loop's variables are called '{name.text}'"
     :outside_loop(exit) => "{locate(exit)}: this exit isn't inside a loop"
-    :jumps_out(exit) => "{locate(exit)}: this exit would jump out of a call's arguments, "
-      + "or the values of a 'loop' or a 'continue'"
+    :jumps_out(exit) =>
+      "{locate(exit)}: this exit would leave behind an earlier argument or value, "
+        + "which can't be released here"
     :no_value(site) => "{locate(site)}: a value is needed here, but this never yields one"
     :wrong_count(site, wanted, given) =>
       "{locate(site)}: this needs {wanted.with_noun("value", "values")}, but has {given}"

@@ -155,23 +155,41 @@ inline fn Resolver.value(edit self, expr: Expr, stack: Stack) -> (Node, Kind) {
   (node, kind else fail Malformed.no_value(expr.site()))
 }
 
+// The same, for one that waits to be consumed until the rest of its list is evaluated.
+inline fn Resolver.waiting_value(edit self, expr: Expr, stack: Stack) -> (Node, Kind) {
+  proved require @is_at(stack)
+  claim if succeeds {
+    @is_back_in(old self) and @has_expr(expr, result.0, result.1, stack, @since(old self))
+  }
+
+  (node, kind) = @value(expr, stack)
+  @exits.add_waiting(kind)
+  (node, kind)
+}
+
 fn Resolver.call(edit self, call: Call, stack: Stack) -> Node {
   proved require @is_at(stack)
   claim if succeeds {
     @is_back_in(old self) and @has_expr(:call(call), result, call.kind, stack, @since(old self))
   }
 
-  outer = @exits.seal()
-  spec sealed = self
+  seal = @exits.seal
   var operands = List<Operand>()
   for done, argument in call.arguments {
-    invariant @is_back_in(sealed) and @is_at(stack + scoping.temporaries(operands))
+    invariant @is_back_in(old self) and @is_at(stack + scoping.temporaries(operands))
     invariant @has_arguments(call.arguments[..done], operands, stack)
 
-    operands.push(@argument(argument, proof_only(stack + scoping.temporaries(operands))))
+    inner: Stack = proof_only(stack + scoping.temporaries(operands))
+    operands.push(
+      if argument is :consume(value) {
+        :consume(@waiting_value(value, inner).0)
+      } else {
+        @argument(argument, inner)
+      }
+    )
   }
 
-  @exits = outer
+  @exits.put_back(seal)
   if call.releases.first() is some(name) { fail Malformed.already_annotated(name) }
   :call(call.operation, call.kind, operands)
 }
@@ -301,24 +319,21 @@ fn Resolver.first_values(
 ) -> (List<Node>, List<Kind>) {
   proved require @is_at(stack)
   claim if succeeds {
-    @is_back_in(old self)
-      and identical(@exits, old @exits)
-      and @has_values(first_values_of(variables), result.0, result.1, stack)
+    @is_back_in(old self) and @has_values(first_values_of(variables), result.0, result.1, stack)
   }
 
-  outer = @exits.seal()
-  spec sealed = self
+  seal = @exits.seal
   var nodes = List<Node>(), kinds = List<Kind>()
   for done, variable in variables {
-    invariant @is_back_in(sealed) and @is_at(stack)
+    invariant @is_back_in(old self) and @is_at(stack)
     invariant @has_values(first_values_of(variables)[..done], nodes, kinds, stack)
 
-    (node, kind) = @value(variable.first, stack)
+    (node, kind) = @waiting_value(variable.first, stack)
     nodes.push(node)
     kinds.push(kind)
   }
 
-  @exits = outer
+  @exits.put_back(seal)
   (nodes, kinds)
 }
 
@@ -329,19 +344,18 @@ fn Resolver.next_round(edit self, next: Continue, stack: Stack) -> (Node, Kind?)
       and @has_expr(:continue(next), result.0, result.1, stack, @since(old self))
   }
 
-  outer = @exits.seal()
-  spec sealed = self
+  seal = @exits.seal
   var nodes = List<Node>(), kinds = List<Kind>()
   for done, value in next.values {
-    invariant @is_back_in(sealed) and @is_at(stack)
+    invariant @is_back_in(old self) and @is_at(stack)
     invariant @has_values(next.values[..done], nodes, kinds, stack)
 
-    (node, kind) = @value(value, stack)
+    (node, kind) = @waiting_value(value, stack)
     nodes.push(node)
     kinds.push(kind)
   }
 
-  @exits = outer
+  @exits.put_back(seal)
   @exits.check_continue(kinds, next.site)
 
   (:continue(next.site, nodes), none)

@@ -50,7 +50,8 @@ pub data Call {
   releases: List<Name> = [],  // An annotation. These are released as the operation returns.
 }
 
-// A loan lasts from when its argument is evaluated until the operation returns.
+// A loan lasts from when its argument is evaluated until the operation returns, or an exit leaves
+// the call.
 pub type Argument =
   | consume(Expr)
   | borrow(Expr)  // A variable is lent where it is. Any other expression makes a temporary.

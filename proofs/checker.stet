@@ -306,7 +306,7 @@ spec fn ended(track: Track, is_ended: Bool) -> Track {
   Track { ..track, has_outlived: track.has_outlived or (is_ended and track.holds != 0) }
 }
 
-spec fn View.sealed(self) -> View { View { ..self, setting: exits.fresh(true) } }
+spec fn View.sealed(self) -> View { View { ..self, setting: exits.fresh().sealed(:against_all) } }
 
 proof fn sealing_is_seen(view: View) {
   require view.is_tidy(true)
@@ -317,7 +317,7 @@ proof fn sealing_is_seen(view: View) {
 
 proof fn stays_sealed(view: View) {
   about view.state()
-  claim if view.state() is some(state) and view.setting == exits.fresh(true) {
+  claim if view.state() is some(state) and view.setting == exits.fresh().sealed(:against_all) {
     state == judge.starting(state.slots, true)
   }
 }
@@ -657,7 +657,7 @@ proof fn entry_is_seen(view: View, names: Scope, parameters: [Parameter]) {
   require names.holds_just(parameters), view.has_entered(parameters, parameters.size)
   require view.stack == names.stack(),
     view.variables == names.variables,
-    view.setting == exits.fresh(false)
+    view.setting == exits.fresh()
   claim view.state()
     == judge.starting(parameters.map(parameter => safety.on_entry(parameter)), false)
 }

@@ -30,7 +30,14 @@ pub spec data Lending { state: State, loans: [Int] }
 pub spec data Yielded { state: State, kinds: [Kind] }
 
 pub spec fn starting(slots: [Slot], is_sealed: Bool) -> State {
-  State { slots, flow: Flow { setting: fresh(is_sealed), head: [], met: [] } }
+  State {
+    slots,
+    flow: Flow {
+      setting: fresh().sealed(if is_sealed { :against_all } else { :open }),
+      head: [],
+      met: [],
+    },
+  }
 }
 
 pub spec fn gone(flow: Flow) -> End { End { state: State { slots: [], flow }, kind: none } }

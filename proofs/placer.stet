@@ -24,7 +24,7 @@ spec fn Spot.after_all(self, operands: [Operand]) -> Spot {
 
 spec fn Spot.at(self, setting: Setting?) -> Spot { Spot { ..self, setting: setting else @setting } }
 
-spec fn Spot.sealed(self) -> Spot { @at(exits.fresh(true)) }
+spec fn Spot.sealed(self) -> Spot { @at(exits.fresh().sealed(:against_all)) }
 
 spec fn Spot.past(self, node: Node, variables: [Variable]) -> Spot {
   @at(scoping.after(node, @setting, variables))
@@ -55,7 +55,7 @@ spec fn Spot.suits(self, variables: [Variable], goals: Goals) -> Bool {
         @point.loans.has(variable) and scoping.declared_kind(variable, variables) is not :plain
       }
     })
-    and (@setting.is_sealed or every loan in @point.loans {
+    and (@setting.seal is not :open or every loan in @point.loans {
       scoping.declared_kind(loan, variables) is :plain or is_held(goals.at_return, loan)
     })
     and if @setting.round is none { @setting.breaks is none } else { @suits_loop(variables, goals) }
@@ -79,7 +79,8 @@ proof fn suits_further_in(spot: Spot, inner: Spot, variables: [Variable], goals:
       and inner.banned == spot.banned
       and spot.point.stack.is_prefix_of(inner.point.stack)
       and inner.point.loans == spot.point.loans
-      and (inner.setting.is_like(spot.setting) or inner.setting == exits.fresh(true)) {
+      and (inner.setting.is_like(spot.setting)
+        or inner.setting == exits.fresh().sealed(:against_all)) {
     inner.suits(variables, goals)
   }
 }
@@ -382,7 +383,7 @@ proof fn one_more_operand(start: Point, operands: [Operand], at: Int, variables:
 }
 
 proof fn suits_more_loans(spot: Spot, inner: Point, variables: [Variable], goals: Goals) {
-  require spot.suits(variables, goals), spot.setting == exits.fresh(true)
+  require spot.suits(variables, goals), spot.setting == exits.fresh().sealed(:against_all)
   require spot.point.stack.is_prefix_of(inner.stack), spot.point.loans.is_prefix_of(inner.loans)
   require every loan in inner.loans[spot.point.loans.size..] { inner.stack.has(loan) }
   claim Spot { ..spot, point: inner }.suits(variables, goals)
@@ -419,7 +420,7 @@ proof fn exit_is_admitted(spot: Spot, way: Way, variables: [Variable], held: [Bo
   require spot.admits(variables, held),
     spot.suits(variables, goals),
     goals.at_return.size == held.size
-  require if way is :return { not spot.setting.is_sealed } else { spot.setting.round is not none }
+  require if way is :return { spot.setting.seal is :open } else { spot.setting.round is not none }
   claim goals.at(way) is some(goal) and spot.admits(variables, goal)
 }
 
@@ -644,7 +645,7 @@ spec fn Placer.has_lent(self, parameters: [Parameter], count: Int, start: Point)
 }
 
 spec fn function_start(start: Point) -> Spot {
-  Spot { point: start, setting: exits.fresh(false), outside: start, banned: [] }
+  Spot { point: start, setting: exits.fresh(), outside: start, banned: [] }
 }
 
 // The uses name, once each, the owned variables below `count` that nothing needs.

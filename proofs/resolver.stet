@@ -129,7 +129,8 @@ spec fn Resolver.has_arguments(
     if @is_named_by(final) {
       every at, operand in operands {
         erasure.source_argument(operand, final.variables) == arguments[at]
-          and scoping.after_operand(operand, exits.fresh(true), final.variables) is not none
+          and scoping.after_operand(operand, exits.fresh().sealed(:against_all), final.variables)
+            is not none
           and scoping.is_scoped_operand(
             operand,
             stack + scoping.temporaries(operands[..at]),
@@ -173,7 +174,7 @@ spec fn Resolver.has_values(
         erasure.source_expr(node, final.variables) == given[at]
           and scoping.is_scoped(node, stack, final.variables)
           and scoping.kind_of(node, final.variables) == kinds[at]
-          and scoping.after(node, exits.fresh(true), final.variables) is not none
+          and scoping.after(node, exits.fresh().sealed(:against_all), final.variables) is not none
       }
     }
   }

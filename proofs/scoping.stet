@@ -11,7 +11,7 @@ import ../tree { Kind, Parameter }
 pub spec fn is_scoped_function(parameters: [Parameter], resolved: Resolved) -> Bool {
   are_declared_first(parameters, resolved.variables)
     and is_scoped_block(resolved.body, first_numbers(parameters.size), resolved.variables)
-    and after_block(resolved.body, fresh(false), resolved.variables) is some(setting)
+    and after_block(resolved.body, fresh(), resolved.variables) is some(setting)
     and if kind_of(resolved.body.result, resolved.variables) is some(kind) {
       setting.after_return(kind) is not none
     }
@@ -82,14 +82,14 @@ pub spec fn are_scoped_values(values: [Node], stack: [Size], variables: [Variabl
   every value in values {
     is_scoped(value, stack, variables)
       and kind_of(value, variables) is not none
-      and after(value, fresh(true), variables) is not none
+      and after(value, fresh().sealed(:against_all), variables) is not none
   }
 }
 
 pub spec fn are_scoped_operands(operands: [Operand], stack: [Size], variables: [Variable]) -> Bool {
   every at, operand in operands {
     is_scoped_operand(operand, stack + temporaries(operands[..at]), variables)
-      and after_operand(operand, fresh(true), variables) is not none
+      and after_operand(operand, fresh().sealed(:against_all), variables) is not none
   }
 }
 

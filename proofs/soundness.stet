@@ -39,7 +39,7 @@ spec fn allows(flow: Flow, jump: Jump) -> Bool {
     :continued(run, kinds) => flow.setting.can_continue(kinds)
       and end_scope(run.slots, flow.head.size) returns slots
       and covers(flow.head, slots)
-    :returned => not flow.setting.is_sealed
+    :returned => flow.setting.seal is :open
     :cut_short => true
   }
 }
@@ -48,7 +48,7 @@ spec fn allows(flow: Flow, jump: Jump) -> Bool {
 spec fn grows(flow: Flow, later: Flow) -> Bool {
   later.head == flow.head
     and later.setting.round == flow.setting.round
-    and later.setting.is_sealed == flow.setting.is_sealed
+    and later.setting.seal == flow.setting.seal
     and if flow.setting.breaks is some(kind) {
       later.met == flow.met and later.setting.breaks is some(wider) and suits(kind, wider)
     }

@@ -14,7 +14,7 @@ fn complaint(text: Str) -> Text {
 }
 
 const jumps_out =
-  "this exit would jump out of a call's arguments, or the values of a 'loop' or a 'continue'"
+  "this exit would leave behind an earlier argument or value, which can't be released here"
 
 const no_value = "a value is needed here, but this never yields one"
 const mixed = "of this result and an earlier one, one is plain and the other is owned"
@@ -23,6 +23,11 @@ test "break and continue need a loop" {
   expect complaint(`fn(x) { break move x }`) == "site 8: this exit isn't inside a loop"
   expect complaint(`fn() { let a = loop () { f() }; continue() }`)
     == "site 32: this exit isn't inside a loop"
+  expect complaint(
+    `fn(c: plain) { loop (a = match c { a => { break f() } b => { f() } }) { move a } }`
+  ) == "site 42: this exit isn't inside a loop"
+  expect complaint(`fn(c: plain) { f(g(), match c { a => { continue() } b => { f() } }) }`)
+    == "site 39: this exit isn't inside a loop"
 }
 
 test "a loop's variables have distinct names, and only its body can see them" {
@@ -57,15 +62,36 @@ test "what never yields can't stand where a value is needed" {
   expect complaint(`fn() { return return f() }`) == "site 14: {no_value}"
   expect complaint(`fn() { loop () { break continue() } }`) == "site 23: {no_value}"
   expect complaint(`fn() { loop (a = loop () { continue() }) { f() } }`) == "site 17: {no_value}"
+  expect complaint(`fn(x) { f(return move x) }`) == "site 10: {no_value}"
+  expect complaint(`fn() { loop () { loop (a = break f()) { g() } } }`) == "site 27: {no_value}"
+  expect complaint(`fn() { loop (a = f()) { continue(continue(g())) } }`) == "site 33: {no_value}"
 }
 
-test "an exit can't jump out of arguments or values" {
+test "an exit can't jump past an owned value that's waiting to be consumed" {
   expect complaint(`fn(c: plain) { f(g(), match c { a => { return h() } b => { h() } }) }`)
     == "site 39: {jumps_out}"
-  expect complaint(`fn(c: plain) { f(loop () { match c { a => { return h() } b => { h() } } }) }`)
-    == "site 44: {jumps_out}"
-  expect complaint(`fn() { loop () { loop (a = break f()) { g() } } }`) == "site 27: {jumps_out}"
-  expect complaint(`fn() { loop (a = f()) { continue(continue(g())) } }`) == "site 33: {jumps_out}"
+
+  exit = each("return h()", "break h()", "continue(h(), h())")
+  (opening, closing) = each(
+    ("f(copy x, ", ")"),
+    ("f(g(): uncopyable, c, &", " as t) [release t]"),
+    ("f(g(), k(c, ", "))"),
+    ("loop (m = g(), n = ", ") \{ k(move m, move n) }"),
+    ("continue(g(), ", ")"),
+  )
+
+  before = `fn(&x, c: plain) { loop (p = g(), q = g()) { release p; release q; `
+    + opening
+    + `match c { a => { `
+  expect complaint(before + exit + ` } b => { h() } }` + closing + ` } }`)
+    == "site {before.size}: {jumps_out}"
+}
+
+test "a loop that's after such a value may be left, though not by a return" {
+  start = `fn(c: plain) { f(g(), loop () { k(match c { a => { `
+  end = ` } b => { h() } }) }) }`
+  expect complaint(start + each("break h()", "continue()") + end) == "accepted"
+  expect complaint(start + "return h()" + end) == "site {start.size}: {jumps_out}"
 }
 
 test "the results of a loop or a function are all plain or all owned" {
@@ -77,4 +103,9 @@ test "the results of a loop or a function are all plain or all owned" {
     == "site 25: {mixed}"
   expect complaint(`fn(c: plain) { loop () { match c { a => { return c } b => { f() } } } }`)
     == "site 15: {mixed}"
+  expect complaint(`fn(c: plain) { f(match c { a => { return c } b => { g() } }) }`)
+    == "site 15: {mixed}"
+  expect complaint(
+    `fn(c: plain) { loop () { loop (n = match c { a => { break c } b => { c } }) { f() } } }`
+  ) == "site 25: {mixed}"
 }
