@@ -1,5 +1,6 @@
 // The proofs are only as good as the machine, so this runs it beside the tests' own model.
 import ./ownership { parse }
+import ./tests/random_trees { Sort }
 import ./tests/slips { damaged_texts }
 import ./tests/model { try_every_path }
 
@@ -8,9 +9,9 @@ fn compare(function: Function, choices: [Int], is_harmless: Bool) {
   tested claim (run_function(function, choices, 2) succeeds) == is_harmless
 }
 
-fn compare_paths(seeds: Int, has_loops: Bool) {
+fn compare_paths(seeds: Int, sort: Sort) {
   var harmless = 0, harmful = 0
-  for text in damaged_texts(seeds, has_loops) {
+  for text in damaged_texts(seeds, sort) {
     function = parse(text)
     for run in try_every_path(function) {
       // The machine may follow such a path further than the model did.
@@ -25,11 +26,13 @@ fn compare_paths(seeds: Int, has_loops: Bool) {
 }
 
 test "the machine fails on just the paths where the model finds harm" {
-  compare_paths(seeds: 300, has_loops: false)
+  compare_paths(seeds: 300, sort: :branches)
 }
 
 // These have more paths each, and one test checks its claims on only so many calls.
-test "the same, with loops and exits" { compare_paths(seeds: 130, has_loops: true) }
+test "the same, with loops and exits" { compare_paths(seeds: 130, sort: :loops) }
+
+test "the same, with exits in arguments" { compare_paths(seeds: 100, sort: :exits_in_arguments) }
 
 test "an exit from an argument does harm just if it drops a value or gives up one that's lent" {
   (is_harmless, earlier, exit, after) = each(

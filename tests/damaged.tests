@@ -1,5 +1,6 @@
 // Compares the checker with the model, on placed trees that have had a slip or two made in them.
 import ownership { Function, Malformed, Name, Site, Violation, parse, verify }
+import ./random_trees { Sort }
 import ./slips { damaged_texts }
 import ./model { Meeting, Run, Way, try_every_path }
 
@@ -80,7 +81,8 @@ fn confirmed_verdict(function: Function) -> Text? {
       // These are refused whatever their paths do.
       Malformed(:mixed_arms(_) | :duplicate_parameter(_)) => return "meaningless"
       Malformed(:mixed_results(_) | :wrong_kind(_, _, _, _)) => return "meaningless"
-      Malformed(:jumps_out(_) | :no_value(_)) => return "meaningless"
+      Malformed(:no_value(_)) => return "meaningless"
+      Malformed(:jumps_out(exit)) if harms.has(:dropped_operand(exit)) => return "meaningless"
       Malformed(:outside_loop(_)) if harms.has(:stray_exit) => return "meaningless"
       Malformed(:duplicate_loop_variable(_)) => return "meaningless"
       Malformed(:unknown_variable(name) | :nothing_hidden(name, _)) if harms.has(:unknown(name)) =>
@@ -98,9 +100,9 @@ fn confirmed_verdict(function: Function) -> Text? {
 test "a damaged tree passes if every path is safe, and else the report is true of some path" {
   set_time_limit(120s)
 
-  has_loops = each(false, true)
+  sort = each(Sort.all)
   var verdicts = Map<Text, Int>(), safe_with_uncopyables = 0
-  for text in damaged_texts(seeds, has_loops) {
+  for text in damaged_texts(seeds, sort) {
     verdict = confirmed_verdict(parse(text)) else panic("the model disagrees about:\n{text}")
     verdicts.increment(verdict)
     if verdict == "safe" and text.contains("uncopyable") { safe_with_uncopyables += 1 }
@@ -110,7 +112,7 @@ test "a damaged tree passes if every path is safe, and else the report is true o
 
   // The eight kinds of violation and the three other verdicts all came up often, and with loops so
   // did their own two.
-  expect verdicts.size == if has_loops { 13 } else { 11 }
+  expect verdicts.size == if sort is not :branches { 13 } else { 11 }
   expect verdicts.all((_, count) => count >= 50)
   expect verdicts["safe"] > seeds / 4 and safe_with_uncopyables > seeds / 4
   expect verdicts.values().sum() - verdicts["safe"] - verdicts["meaningless"] > seeds

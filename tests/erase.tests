@@ -2,7 +2,7 @@
 import ownership {
   Argument, Block, Expr, Function, Name, Site, format, parse, place, verify, without_annotations,
 }
-import ./random_trees { random_function }
+import ./random_trees { Sort, random_function, usable_seeds }
 
 // A safe tree once it's placed afresh, on one line, or why it can't be.
 fn placed_again(text: Str) -> Text {
@@ -107,8 +107,8 @@ fn Meanings.argument(edit self, argument: Argument) {
 }
 
 // A placed tree whose temporaries are spelled like its variables, so that each may hide the other.
-fn with_clashing_names(seed: Int, has_loops: Bool) -> Function {
-  bare = random_function(seed, has_loops: has_loops)
+fn with_clashing_names(seed: Int, sort: Sort) -> Function {
+  bare = random_function(seed, sort: sort)
   var text = format(place(bare))
   for number in 1..10 {
     if format(bare).contains("t{number}") { continue }  // That's a variable.
@@ -119,10 +119,10 @@ fn with_clashing_names(seed: Int, has_loops: Bool) -> Function {
 }
 
 test "every use keeps its meaning, or else the first use of a temporary is reported" {
-  has_loops = each(false, true)
+  sort = each(Sort.all)
   var kept = 0, refused = 0
-  for seed in 0..2000 {
-    function = with_clashing_names(seed, has_loops)
+  for seed in usable_seeds(2000, sort) {
+    function = with_clashing_names(seed, sort)
     before = meanings(function)
     again = place(without_annotations(function)) catch e {
       first = before.keys().first_where(site => before[site]?.is_temporary == true)

@@ -9,6 +9,9 @@ pub type Entry =
   | used(variable: Site, at: Site)
   | copied(at: Site, origin: Site)
   | continued
+  | declared(Site)
+  // The exit has ended the variable's last loan.
+  | unlent(variable: Site, exit: Site, choices_made: Size)
 
 // A run carries on after a harm, so that it lists all that a report could fairly name. If it's cut
 // short, `open_loans` has the variable and the site of each loan that it's inside.
@@ -186,11 +189,16 @@ fn Machine.log_use(edit self, name: Name) {
   @log.push(:used(@slots[slot].name.site, name.site))
 }
 
+fn Machine.declare(edit self, name: Name, value: Size) {
+  @slots.push(Slot { name, value })
+  @log.push(:declared(name.site))
+}
+
 fn Machine.block(edit self, block: Block) -> Size {
   outer = @slots.size
   for statement in block.statements {
     match statement {
-      :bind(name, value) => @slots.push(Slot { name, value: @expr(value) })
+      :bind(name, value) => @declare(name, @expr(value))
       :release(name) => @destroy(@give_up(name))
       :release_hidden(name, hiders) => @destroy(@give_up(name, hiders))
     }
@@ -206,7 +214,11 @@ fn Machine.expr(edit self, expr: Expr) -> Size {
   value = match expr {
     :variable(name) => {
       slot = @reach(name)
-      if not @is_plain(@slots[slot].value) { @report(:unmarked(name)) }
+      if not @is_plain(@slots[slot].value) {
+        @report(:unmarked(name))
+        @log_use(name)
+      }
+
       @slots[slot].value
     }
     :moved(name) => {
@@ -262,9 +274,7 @@ fn Machine.rounds(edit self, looped: Loop) -> Size {
       fail Jump.cut_short
     }
 
-    for at, variable in looped.variables {
-      @slots.push(Slot { name: variable.name, value: values[at] })
-    }
+    for at, variable in looped.variables { @declare(variable.name, values[at]) }
 
     ending = Jump.broke(@block(looped.body), made_at(looped.body.result)) catch jump { jump }
     match ending {
@@ -316,8 +326,16 @@ fn Machine.operands(edit self, arguments: [Argument]) -> List<Operand> {
 // What these were for never starts, so nothing consumes them, and their loans are over.
 fn Machine.abandon(edit self, operands: [Operand], exit: Site) {
   for operand in operands {
-    if operand.is_consumed and not @is_plain(operand.value) { @harms.push(:dropped_operand(exit)) }
-    if operand.loan is some(loan) { _ = @slots[loan.slot].loans.pop() }
+    loan = operand.loan else {
+      if not @is_plain(operand.value) { @harms.push(:dropped_operand(exit)) }
+      continue
+    }
+
+    _ = @slots[loan.slot].loans.pop()
+    slot = @slots[loan.slot]
+    if slot.loans.is_empty() and not @is_plain(operand.value) {
+      @log.push(:unlent(slot.name.site, exit, @choices.size))
+    }
   }
 }
 
@@ -331,7 +349,7 @@ fn Machine.operand(edit self, argument: Argument) -> Operand {
       Operand { value: temporary }
     }
     :borrow_as(value, name) => {
-      @slots.push(Slot { name, value: @expr(value) })
+      @declare(name, @expr(value))
       @lend(name)
     }
   }

@@ -2,7 +2,7 @@ import ownership {
   Argument, Arm, Block, Branch, Call, Continue, Exit, Expr, Function, Loop, LoopVariable, Name,
   Parameter, ParseError, Statement, format, parse, place,
 }
-import ./random_trees { random_function }
+import ./random_trees { Sort, random_function, usable_seeds }
 
 fn complaint(text: Str, depth_limit: Size = 1000) -> Text {
   _ = parse(text, depth_limit) catch e { return "{e.offset}: {e.message}" }
@@ -137,13 +137,10 @@ test "any tree reads back as itself, whatever its names and whether or not it ha
 }
 
 test "random functions read back as themselves, with their kinds and annotations" {
-  has_loops = each(false, true)
-  for seed in 0..500 {
-    annotated = place(random_function(seed, has_loops: has_loops))
-    for function in [
-      random_function(seed, has_uncopyables: true, has_loops: has_loops),
-      annotated,
-    ] {
+  sort = each(Sort.all)
+  for seed in usable_seeds(500, sort) {
+    annotated = place(random_function(seed, sort: sort))
+    for function in [random_function(seed, has_uncopyables: true, sort: sort), annotated] {
       expect unsited(parse(format(function))) == unsited(function)
     }
   }

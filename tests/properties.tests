@@ -2,23 +2,23 @@
 import ownership {
   Conflict, Conflicts, Function, Malformed, Site, format, parse, place, verify, without_annotations,
 }
-import ./model { Entry, Run, run_every_path }
-import ./random_trees { makes_uncopyable, random_function }
+import ./model { Entry, Run, run_every_path, try_every_path }
+import ./random_trees { Sort, makes_uncopyable, random_function, refused_exit, usable_seeds }
 
 const seeds = 2000
 
 test "annotating doesn't change the program" {
-  has_loops = each(false, true)
-  for seed in 0..seeds {
-    function = random_function(seed, has_loops: has_loops)
+  sort = each(Sort.all)
+  for seed in usable_seeds(seeds, sort) {
+    function = random_function(seed, sort: sort)
     expect without_annotations(place(function)) == function
   }
 }
 
 test "an annotated tree can be written, read back and verified" {
-  has_loops = each(false, true)
-  for seed in 0..seeds {
-    text = format(place(random_function(seed, has_loops: has_loops)))
+  sort = each(Sort.all)
+  for seed in usable_seeds(seeds, sort) {
+    text = format(place(random_function(seed, sort: sort)))
     expect format(parse(text)) == text
     verify(parse(text))
   }
@@ -27,14 +27,15 @@ test "an annotated tree can be written, read back and verified" {
 // A point in the log of each path that begins with these choices.
 type Point = (List<Int>, Size)
 
-// The variables that some path uses after each point where it logs what's held.
+// The variables that some path uses after each point where it logs what's held or no longer lent.
 fn needs(runs: [Run]) -> Map<Point, Set<Site>> {
   var needed = Map<Point, Set<Site>>()
   for run in runs {
     var later = Set<Site>()
     for point, entry in reverse run.log {
       if entry is :used(variable, _) { later.add(variable) }
-      :holding(_, choices_made) = entry else continue
+      if entry is :declared(variable) { later.swap_remove(variable) }
+      :holding(_, choices_made) | :unlent(_, _, choices_made) = entry else continue
       needed.get_or_insert((copy run.choices[..choices_made], point), Set()).add_all(later)
     }
   }
@@ -63,9 +64,9 @@ fn is_wasteful(runs: [Run]) -> Bool {
 test "every path is safe, and none holds a value that can't be needed again" {
   set_time_limit(120s)
 
-  has_loops = each(false, true)
-  for seed in 0..seeds {
-    expect not is_wasteful(run_every_path(place(random_function(seed, has_loops: has_loops))))
+  sort = each(Sort.all)
+  for seed in usable_seeds(seeds, sort) {
+    expect not is_wasteful(run_every_path(place(random_function(seed, sort: sort))))
   }
 }
 
@@ -79,6 +80,47 @@ test "the model notices waste" {
   )
 
   expect is_wasteful(run_every_path(parse(text)))
+}
+
+// The exits of a bare tree that no annotations could make safe and free of waste. Each drops an
+// earlier value, or leaves one that was lent until then and that no path needs again.
+fn stranding_exits(runs: [Run]) -> Set<Site> {
+  needed = needs(runs)
+  var exits = Set<Site>()
+  for run in runs {
+    for harm in run.harms {
+      if harm is :dropped_operand(exit) { exits.add(exit) }
+    }
+
+    for point, entry in run.log {
+      if entry is :continued { break }
+
+      :unlent(variable, exit, choices_made) = entry else continue
+      if not needed[(copy run.choices[..choices_made], point)].has(variable) { exits.add(exit) }
+    }
+  }
+
+  exits
+}
+
+test "an exit is refused only if it would leak a value or release one that's lent" {
+  set_time_limit(120s)
+
+  var refused = 0, past_loans = 0
+  for seed in 0..2 * seeds {
+    function = random_function(seed, sort: :exits_in_arguments)
+    runs = try_every_path(function)
+    exits = stranding_exits(runs)
+    if refused_exit(function) is some(exit) {
+      expect exits.has(exit)
+      refused += 1
+    } else {
+      expect exits.size == 0
+      if runs.any(run => run.log.any(entry => entry is :unlent(_, _, _))) { past_loans += 1 }
+    }
+  }
+
+  expect seeds / 4 < refused < seeds and past_loans > 100
 }
 
 fn conflicts_in(function: Function) -> List<Conflict> {
@@ -115,16 +157,16 @@ fn shows_conflict(run: Run, conflict: Conflict, lent: [Site]) -> Bool {
 test "the conflicts are just the copies that an uncopyable value would reach" {
   set_time_limit(120s)
 
-  has_loops = each(false, true)
+  sort = each(Sort.all)
   var refused = 0, malformed = 0, later = 0
-  for seed in 0..seeds {
-    runs = run_every_path(place(random_function(seed, has_loops: has_loops)))
+  for seed in usable_seeds(seeds, sort) {
+    runs = run_every_path(place(random_function(seed, sort: sort)))
     var expected = Set<Site>()
     for entry in runs.flat_map(run => run.log) {
       if entry is :copied(at, origin) and makes_uncopyable(origin) { expected.add(at) }
     }
 
-    function = random_function(seed, has_uncopyables: true, has_loops: has_loops)
+    function = random_function(seed, has_uncopyables: true, sort: sort)
     lent = function.parameters.filter(given => given.mode is :borrow).map(given => given.name.site)
     conflicts = conflicts_in(function) catch Malformed(:wrong_kind(_, _, :copyable, :uncopyable)) {
       malformed += 1
@@ -138,5 +180,9 @@ test "the conflicts are just the copies that an uncopyable value would reach" {
   }
 
   expect seeds / 5 < refused < seeds * 4 / 5
-  expect if has_loops { malformed < seeds / 10 and later > 50 } else { malformed + later == 0 }
+  expect if sort is not :branches {
+    malformed < seeds / 10 and later > 50
+  } else {
+    malformed + later == 0
+  }
 }

@@ -2,17 +2,20 @@
 // hidden, and every site in one is different.
 import ownership {
   Argument, Arm, Block, Branch, Call, Continue, Exit, Expr, Function, Kind, Loop, LoopVariable,
-  Name, Parameter, Statement,
+  Malformed, Name, Parameter, Site, Statement, place,
 }
 import random
 
 // `t1` is also what a temporary would be called.
 const spellings: List<Text> = ["a", "b", "c", "t1"]
 
+// Each sort of tree may have all that the one before it has.
+pub type Sort = branches | loops | exits_in_arguments
+
 type Maker {
   rng: random.Rng,
   has_uncopyables: Bool,
-  has_loops: Bool,
+  sort: Sort,
   sites: Int = 0,
   branches_left: Int,
   loops_left: Int = 3,
@@ -33,17 +36,18 @@ type Visible = Map<Text, Bool>
 pub fn makes_uncopyable(site: Int) -> Bool { site % 5 == 1 }
 
 // The same seed gives the same tree with or without uncopyables, apart from the kinds. With both
-// those and loops, it may be malformed, by giving a copyable loop variable an uncopyable value.
+// those and loops, it may be malformed, by giving a copyable loop variable an uncopyable value. And
+// an exit in an argument may leave an earlier one behind.
 pub fn random_function(
   seed: Int,
   has_uncopyables: Bool = false,
-  has_loops: Bool = false,
+  sort: Sort = :branches,
 ) -> Function {
   // Each round multiplies the paths that the model has to run.
-  branches_left = if has_loops { 4 } else { 5 }
-  var maker = Maker { rng: random.new(seed), has_uncopyables, has_loops, branches_left }
+  branches_left = if sort is :branches { 5 } else { 4 }
+  var maker = Maker { rng: random.new(seed), has_uncopyables, sort, branches_left }
   var parameters = List<Parameter>(), visible = Visible()
-  for text in spellings[..maker.rng.below(4)] {
+  for text in spellings[..if sort is :exits_in_arguments { 3 } else { maker.rng.below(4) }] {
     is_plain = maker.rng.chance(0.15)
     parameters.push(Parameter {
       name: maker.name(text),
@@ -55,6 +59,25 @@ pub fn random_function(
   }
 
   Function { parameters, body: maker.block(visible, false, 1 + maker.rng.below(4), :nothing) }
+}
+
+// The first seeds whose trees have no exit that `place` refuses. A test checks those refusals.
+pub fn usable_seeds(count: Int, sort: Sort) -> List<Int> {
+  var seeds = List<Int>(), seed = 0
+  while seeds.size < count {
+    if sort is not :exits_in_arguments or refused_exit(random_function(seed, sort: sort)) is none {
+      seeds.push(seed)
+    }
+
+    seed += 1
+  }
+
+  seeds
+}
+
+pub fn refused_exit(function: Function) -> Site? {
+  _ = place(function) catch Malformed(:jumps_out(site)) { return site }
+  none
 }
 
 fn Maker.name(edit self, text: Str) -> Name {
@@ -88,7 +111,14 @@ fn Maker.expr(
   depth: Int,
   duty: Duty = :yield,
 ) -> Expr {
-  if @has_loops and @loop_or_exit(visible, is_plain, depth, duty) is some(expr) { return expr }
+  if @sort is not :branches and @loop_or_exit(visible, is_plain, depth, duty) is some(expr) {
+    return expr
+  }
+
+  if @sort is :exits_in_arguments and depth > 0 and @branches_left > 0 and @rng.chance(0.4) {
+    return @call_with_exits(visible, is_plain, depth)
+  }
+
   roll = @rng.below(10)
   suitable = visible.keys().filter(text => visible[text] == is_plain)
   if (roll < 4 or depth == 0) and @rng.choice(suitable) is some(text) {
@@ -101,7 +131,21 @@ fn Maker.expr(
   }
 
   count = if depth == 0 { 0 } else { @rng.below(4) }
-  arguments = @sealed(count, (edit maker, _) => maker.argument(visible, depth - 1))
+  arguments = @operands(count, (edit maker, _) => maker.argument(visible, depth - 1))
+  :call(Call { operation: @name("f"), kind: @kind(is_plain), arguments })
+}
+
+// A call that has a branch for an argument, often after a loan and in a loop. Few would by chance.
+fn Maker.call_with_exits(edit self, visible: Visible, is_plain: Bool, depth: Int) -> Expr {
+  if @round is none and @loops_left > 0 and @rng.chance(0.7) {
+    return @looped(visible, is_plain, depth, :yield)
+  }
+
+  var arguments =
+    List.filled_by(@rng.below(3), _ => Argument.borrow(:variable(@name(spellings[@rng.below(3)]))))
+  branch = @branch(visible, @rng.chance(0.3), depth, :yield)
+  arguments.push(if @rng.chance(0.5) { :borrow(branch) } else { :consume(branch) })
+  if @rng.chance(0.5) { arguments.push(@argument(visible, 0)) }
   :call(Call { operation: @name("f"), kind: @kind(is_plain), arguments })
 }
 
@@ -110,7 +154,7 @@ fn Maker.branch(edit self, visible: Visible, is_plain: Bool, depth: Int, duty: D
   site = @name("match").site
   subject = @argument(visible, depth - 1)
   count = 1 + @rng.below(3)
-  bound = if @has_loops { @rng.below(count) } else { 0 }
+  bound = if @sort is :branches { 0 } else { @rng.below(count) }
   arms = List.filled_by(count, index => Arm {
     label: "{index}",
     body: @block(visible, is_plain, depth - 1, if index == bound { duty } else { :nothing }),
@@ -119,10 +163,15 @@ fn Maker.branch(edit self, visible: Visible, is_plain: Bool, depth: Int, duty: D
   :branch(Branch { site, subject, arms })
 }
 
-// Makes some items that no exit jumps out of.
-fn Maker.sealed<T>(edit self, count: Size, make: fn(edit Maker, Size) -> T) -> List<T> {
-  round = @round.take()
-  can_return = replace(edit @can_return, false)
+// Makes a call's arguments, or the values of a loop or a `continue`.
+fn Maker.operands<T>(edit self, count: Size, make: fn(edit Maker, Size) -> T) -> List<T> {
+  round = copy @round
+  can_return = @can_return
+  if @sort is not :exits_in_arguments {
+    @round = none
+    @can_return = false
+  }
+
   var items = List<T>()
   for at in 0..count { items.push(make(edit self, at)) }
   @round = round
@@ -153,7 +202,7 @@ fn Maker.loop_or_exit(
 
   round = try copy @round
   if roll < 9 and duty is :nothing {
-    values = @sealed(
+    values = @operands(
       round.variables.size,
       (edit maker, at) => maker.expr(visible, round.variables[at], inner),
     )
@@ -170,7 +219,7 @@ fn Maker.looped(edit self, outer: Visible, is_plain: Bool, depth: Int, duty: Dut
   var texts = copy spellings
   @rng.shuffle(edit texts)
   are_plain = List.filled_by(@rng.below(3), _ => @rng.chance(0.15))
-  variables = @sealed(are_plain.size, (edit maker, at) => LoopVariable {
+  variables = @operands(are_plain.size, (edit maker, at) => LoopVariable {
     name: maker.name(texts[at]),
     first: maker.expr(outer, are_plain[at], depth - 1),
   })

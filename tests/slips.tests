@@ -1,7 +1,7 @@
 // Makes placed trees that have had a slip or two made in them.
 import ownership { Conflicts, Malformed, format, parse, place }
 import random
-import ./random_trees { random_function }
+import ./random_trees { Sort, random_function, usable_seeds }
 
 // Slips that someone might make by hand. Some leave a tree safe, as do some pairs.
 const slips: List<(Text, Text)> = [
@@ -53,8 +53,8 @@ const slips_in_loops: List<(Text, Text)> = [
   ("break copy ", "break move "),
 ]
 
-fn with_slip(text: Str, has_loops: Bool, edit rng: random.Rng) -> Text {
-  choices = if has_loops and rng.chance(0.5) { slips_in_loops } else { slips }
+fn with_slip(text: Str, sort: Sort, edit rng: random.Rng) -> Text {
+  choices = if sort is not :branches and rng.chance(0.5) { slips_in_loops } else { slips }
   (right, wrong) = choices[rng.below(choices.size)]
   var places = List<Size>()
   for at in 0..text.size {
@@ -66,9 +66,9 @@ fn with_slip(text: Str, has_loops: Bool, edit rng: random.Rng) -> Text {
 }
 
 // A tree without uncopyable values, and its twin with them if that can be placed.
-fn originals(seed: Int, has_loops: Bool) -> List<Text> {
-  copyable = format(place(random_function(seed, has_loops: has_loops)))
-  twin = place(random_function(seed, has_uncopyables: true, has_loops: has_loops)) catch e {
+fn originals(seed: Int, sort: Sort) -> List<Text> {
+  copyable = format(place(random_function(seed, sort: sort)))
+  twin = place(random_function(seed, has_uncopyables: true, sort: sort)) catch e {
     if e is Conflicts(_) | Malformed(:wrong_kind(_, _, _, _)) { return [copyable] }
     fail e
   }
@@ -77,13 +77,13 @@ fn originals(seed: Int, has_loops: Bool) -> List<Text> {
 }
 
 // Each of these can be parsed.
-pub fn damaged_texts(seeds: Int, has_loops: Bool) -> List<Text> {
+pub fn damaged_texts(seeds: Int, sort: Sort) -> List<Text> {
   var rng = random.new(1), texts = List<Text>()
-  for seed in 0..seeds {
-    for original in originals(seed, has_loops) {
+  for seed in usable_seeds(seeds, sort) {
+    for original in originals(seed, sort) {
       for _ in 0..12 {
-        var text = with_slip(original, has_loops, edit rng)
-        if rng.chance(0.5) { text = with_slip(text, has_loops, edit rng) }
+        var text = with_slip(original, sort, edit rng)
+        if rng.chance(0.5) { text = with_slip(text, sort, edit rng) }
         _ = parse(text) catch _ { continue }
         if text != original { texts.push(text) }
       }
