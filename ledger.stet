@@ -53,11 +53,15 @@ type Ledger {
   claim every value in @outlived { value < @holds.size }
   claim if @round is some(round) { round.fits(@holds) }
 
-// The innermost loop's other states. Each is kept as just the holds that differ from the present
-// ones, so an exit is checked at once, however many values there are.
-type Round { head: Holds = Holds(), first_break: Break? = none }
+// The innermost loop's other states.
+type Round { head: Other = Other {}, first_break: Break? = none }
 
-type Break { site: Site, holds: Holds, since: Map<Size, Site> }
+type Break { site: Site, after: Other, since: Map<Size, Site> }
+
+// A state that's kept as just the holds that differ from the present ones, with a count of the
+// values that only one of the two has. So an exit is checked at once, however many values there
+// are.
+type Other { holds: Holds = Holds(), unmatched: Int = 0 }
 
 // A number of holds for each of some values.
 type Holds = Map<Size, Size>
@@ -189,14 +193,16 @@ fn Ledger.write(edit self, value: Size, holds: Size) {
 
   if edit @round is some(round) {
     keep_up(edit round.head, value, before, holds)
-    if edit round.first_break is some(first) { keep_up(edit first.holds, value, before, holds) }
+    if edit round.first_break is some(first) { keep_up(edit first.after, value, before, holds) }
   }
 }
 
 // Keeps another state the same while the present one changes.
-fn keep_up(edit other: Holds, value: Size, before: Size, after: Size) {
-  holds = other.get(value) else before
-  if holds == after { _ = other.swap_remove(value) } else { other[value] = holds }
+fn keep_up(edit other: Other, value: Size, before: Size, after: Size) {
+  holds = other.holds.get(value) else before
+  if holds == after { _ = other.holds.swap_remove(value) } else { other.holds[value] = holds }
+  if (holds == 0) != (before == 0) { other.unmatched -= 1 }
+  if (holds == 0) != (after == 0) { other.unmatched += 1 }
 }
 
 // What follows a fork is the same for all the arms that rejoin, so it can only be right for all of
@@ -287,7 +293,7 @@ fn Ledger.repeat(edit self, body: [Event], edit earlier: Holds) fails Fault {
   outer = replace(edit @round, Round {})
   _ = @effect_of(body)
   if replace(edit @round, outer) is some(round) and round.first_break is some(first) {
-    @apply(first.holds, edit earlier)
+    @apply(first.after.holds, edit earlier)
     @put_back(first.since)
   }
 }
@@ -310,11 +316,8 @@ fn Ledger.exit(edit self, way: Way, site: Site) fails Fault {
         if holds > 0 and @borrowed.get(value) != true { fail :leaked(value) }
       }
     }
-    :continue => if @round is some(round) {
-      for value, holds in round.head {
-        if holds == 0 { fail :leaked(value) }
-        if @holds[value] == 0 { fail :missing(value, site) }
-      }
+    :continue => if @round is some(round) and @unmatched(round.head) is some(value) {
+      fail if @holds[value] > 0 { :leaked(value) } else { :missing(value, site) }
     }
     :break => @leave_loop(site)
   }
@@ -323,28 +326,40 @@ fn Ledger.exit(edit self, way: Way, site: Site) fails Fault {
 fn Ledger.leave_loop(edit self, site: Site) fails Fault {
   round = @round else return
   if round.first_break is some(first) {
-    for value, holds in first.holds {
-      if round.head.get(value) == 0 { fail :leaked(value) }
-      if holds == 0 {
-        fail :uneven_exits(value, given_up_by: first.site, kept_by: site)
-      }
-
-      if @holds[value] == 0 {
-        fail :uneven_exits(value, given_up_by: site, kept_by: first.site)
-      }
+    value = @unmatched(first.after) else return
+    if round.head.holds.get(value) == 0 { fail :leaked(value) }
+    if @holds[value] > 0 {
+      fail :uneven_exits(value, given_up_by: first.site, kept_by: site)
     }
 
-    return
+    fail :uneven_exits(value, given_up_by: site, kept_by: first.site)
   }
 
   var unlent = Holds()
-  for value, holds in round.head {
+  for value, holds in round.head.holds {
     if holds == 0 { fail :leaked(value) }
     if @holds[value] > 0 { unlent[value] = holds }
   }
 
-  first = Break { site, holds: unlent, since: @sites_of(round.head) }
+  first = Break { site, after: Other { holds: unlent }, since: @sites_of(round.head.holds) }
   if edit @round is some(open) { open.first_break = first }
+}
+
+// Returns a value that only one of the present state and the other has.
+fn Ledger.unmatched(self, other: Other) -> Size? {
+  proved require other.fits(@holds)
+  claim if result is some(value) {
+    value < @holds.size and other.is_unmatched(value, @holds)
+  } else {
+    every value in 0..@holds.size { not other.is_unmatched(value, @holds) }
+  }
+
+  if other.unmatched == 0 { return none }
+  for value, holds in other.holds {
+    if (holds == 0) != (@holds[value] == 0) { return value }
+  }
+
+  none
 }
 
 // A path that leaves may overwrite these, and a later report mustn't name a site on that path.

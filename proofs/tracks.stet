@@ -192,19 +192,29 @@ spec fn differs_from(other: Holds, holds: [Size]) -> Bool {
   every value, count in other { value < holds.size and count != holds[value] }
 }
 
+spec fn Other.is_unmatched(self, value: Int, holds: [Size]) -> Bool {
+  0 <= value < min(holds.size, Size.largest())
+    and (overlaid(holds, @holds, Size(value)) == 0) != (holds[value] == 0)
+}
+
+spec fn Other.fits(self, holds: [Size]) -> Bool {
+  differs_from(@holds, holds)
+    and @unmatched == range_list(0, holds.size).count(value => @is_unmatched(value, holds))
+}
+
 spec fn Round.fits(self, holds: [Size]) -> Bool {
-  differs_from(@head, holds)
+  @head.fits(holds)
     and if @first_break is some(first) {
-      differs_from(first.holds, holds) and every value, _ in first.since { value < holds.size }
+      first.after.fits(holds) and every value, _ in first.since { value < holds.size }
     }
 }
 
 spec fn Ledger.track(self, value: Size) -> Track {
   Track {
     holds: @holds.get(value) else 0,
-    head: if @round is some(round) { overlaid(@holds, round.head, value) } else { none },
+    head: if @round is some(round) { overlaid(@holds, round.head.holds, value) } else { none },
     exit: if @round is some(round) and round.first_break is some(first) {
-      overlaid(@holds, first.holds, value)
+      overlaid(@holds, first.after.holds, value)
     } else {
       none
     },

@@ -92,6 +92,26 @@ fn dispatch_chain() -> Text {
   with_values(depth - 5, "uncopyable", "loop () \{ {chain}x{"} }".repeat(depth - 5)} }")
 }
 
+// Each level's call has a loan open, and an exit in its last argument.
+fn exits_in_nested_calls() -> Text {
+  levels = depth / 2 - 5
+  opening = each_of(levels, i => "f(&v{i}, match &x \{ a => \{ continue() } b => \{ ")
+  body = "loop () \{ {opening}f(){"} })".repeat(levels)} }"
+  with_values(levels, "copyable", "let r = {body}; {using_all(levels)}")
+}
+
+// Each exit ends all of one call's loans.
+fn exits_past_many_loans() -> Text {
+  loans = each_of(length, i => "&v{i}, ")
+  arms = `a => { continue() } b => { break f() } `.repeat(length / 2)
+  body = "loop () \{ f({loans}match &x \{ {arms}c => \{ f() } }) }"
+  with_values(length, "copyable", "let r = {body}; {using_all(length)}")
+}
+
+fn returns_in_many_arguments() -> Text {
+  "f({`match &x { a => { return x } b => { n(): plain } }, `.repeat(length)}x)"
+}
+
 // Each level consumes a value that's next used at the very end, past other uses at every level.
 fn try_conflicts() {
   opening = each_of(depth - 5, i => "match &x \{ a => \{ f(v{i}) } b => \{ let r = ")
@@ -141,5 +161,8 @@ fn main() {
   try_shape("many loops", many_loops())
   try_shape("a dispatch loop", dispatch_loop())
   try_shape("a dispatch chain", dispatch_chain())
+  try_shape("exits in nested calls", exits_in_nested_calls())
+  try_shape("exits past many loans", exits_past_many_loans())
+  try_shape("returns in many arguments", returns_in_many_arguments())
   try_conflicts()
 }
