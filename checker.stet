@@ -8,7 +8,7 @@
 
 part proofs/checker
 
-import ./exits { Exits, Setting }
+import ./exits { Exits, Seal, Setting }
 import ./ledger { Action, Event, Fault, Fork, Lane, Step, Track, followed }
 import ./namesakes
 import ./problems { Malformed, Violation }
@@ -207,8 +207,11 @@ inline fn Tracer.value(edit self, expr: Expr) -> Kind {
 inline fn Tracer.waiting_value(edit self, expr: Expr) -> Kind {
   proved require @is_tidy()
   claim if succeeds { @is_back_in(old self, true) }
+  claim judge.judge_waiting(expr, (old self).state())
+    == if succeeds { @ending(result) } else { none }
 
   kind = @value(expr)
+  proof sealing_is_seen(@view(), @exits.setting().waiting(kind).seal)
   @exits.add_waiting(kind)
   kind
 }
@@ -314,6 +317,7 @@ fn Tracer.call(edit self, call: Call) -> Kind {
   mark = @scope.enter()
   seal = @exits.seal
   @finish_call(call, @arguments(call.arguments))
+  proof sealing_is_seen(@view(), seal)
   @exits.put_back(seal)
   @leave(mark, call.kind)
   call.kind
@@ -518,7 +522,7 @@ fn Tracer.first_values(edit self, variables: [LoopVariable]) -> List<Kind> {
   }
 
   claim (old self).has_values(
-    judge.judge_firsts(variables, (old self).no_values()),
+    judge.judge_firsts(variables, (old self).valued([])),
     if succeeds { @valued(result) } else { none },
   )
 
@@ -532,6 +536,7 @@ fn Tracer.first_values(edit self, variables: [LoopVariable]) -> List<Kind> {
     kinds.push(@waiting_value(variable.first))
   }
 
+  proof sealing_is_seen(@view(), seal)
   @exits.put_back(seal)
   kinds
 }
@@ -540,7 +545,7 @@ fn Tracer.values(edit self, values: [Expr]) -> List<Kind> {
   proved require @is_tidy()
   claim if succeeds { @is_back_in(old self, true) }
   claim (old self).has_values(
-    judge.judge_values(values, (old self).no_values()),
+    judge.judge_values(values, (old self).valued([])),
     if succeeds { @valued(result) } else { none },
   )
 
@@ -554,6 +559,7 @@ fn Tracer.values(edit self, values: [Expr]) -> List<Kind> {
     kinds.push(@waiting_value(value))
   }
 
+  proof sealing_is_seen(@view(), seal)
   @exits.put_back(seal)
   kinds
 }

@@ -185,6 +185,7 @@ fn Ledger.write(edit self, value: Size, holds: Size) {
   proved require value < @holds.size
   claim @has_only_new_holds(old self) and @holds == (old @holds).with_item_at(value, holds)
 
+  spec earlier = @holds
   before = replace(edit @holds[value], holds)
   if @borrowed.get(value) != true {
     if before > 0 { @owed -= 1 }
@@ -192,17 +193,31 @@ fn Ledger.write(edit self, value: Size, holds: Size) {
   }
 
   if edit @round is some(round) {
-    keep_up(edit round.head, value, before, holds)
-    if edit round.first_break is some(first) { keep_up(edit first.after, value, before, holds) }
+    keep_up(edit round.head, value, before, holds, proof_only(earlier))
+    if edit round.first_break is some(first) {
+      keep_up(edit first.after, value, before, holds, proof_only(earlier))
+    }
   }
 }
 
 // Keeps another state the same while the present one changes.
-fn keep_up(edit other: Other, value: Size, before: Size, after: Size) {
+fn keep_up(edit other: Other, value: Size, before: Size, after: Size, all: ProofOnly<List<Size>>) {
+  proved require value < all.size <= Size.max_items() and all[value] == before and other.fits(all)
+
+  spec later = all.with_item_at(value, after)
+  claim other.fits(later)
+  claim every at: Size {
+    overlaid(later, other.holds, at) == overlaid(all, (old other).holds, at)
+  }
+
+  spec earlier = other
   holds = other.holds.get(value) else before
   if holds == after { _ = other.holds.swap_remove(value) } else { other.holds[value] = holds }
   if (holds == 0) != (before == 0) { other.unmatched -= 1 }
   if (holds == 0) != (after == 0) { other.unmatched += 1 }
+  prove earlier.is_unmatched(value, all) == ((holds == 0) != (before == 0))
+  prove other.is_unmatched(value, later) == ((holds == 0) != (after == 0))
+  proof one_more_difference(earlier, other, all, later, value)
 }
 
 // What follows a fork is the same for all the arms that rejoin, so it can only be right for all of
@@ -337,11 +352,19 @@ fn Ledger.leave_loop(edit self, site: Site) fails Fault {
 
   var unlent = Holds()
   for value, holds in round.head.holds {
+    invariant every other: Size {
+      is_done = round.head.holds.has(other) and not _rest.has(other)
+      unlent.get(other)
+          == if is_done and @holds.get(other) != 0 { round.head.holds.get(other) } else { none }
+        and not (is_done and round.head.holds.get(other) == 0)
+    }
+
     if holds == 0 { fail :leaked(value) }
     if @holds[value] > 0 { unlent[value] = holds }
   }
 
   first = Break { site, after: Other { holds: unlent }, since: @sites_of(round.head.holds) }
+  proof count_range(range_list(0, @holds.size), value => first.after.is_unmatched(value, @holds))
   if edit @round is some(open) { open.first_break = first }
 }
 

@@ -139,7 +139,7 @@ fn Placer.open(edit self, variable: Size, outer: ProofOnly<List<Size>>) {
 fn Placer.close(edit self, variable: Size, outer: ProofOnly<List<Size>>) {
   proved require @has_open(outer + [variable]) and variable < @variables.size
   claim @has_open(outer) and @held() == (old self).held().with_item_at(variable, false)
-  claim @precedes(old self) and @loans == old @loans and @has_conflict == old @has_conflict
+  claim @precedes(old self) and @loans == old @loans and @is_refused() == (old self).is_refused()
 
   @names.close(variable, @variables, outer)
   @live.set(variable, false)
@@ -147,12 +147,15 @@ fn Placer.close(edit self, variable: Size, outer: ProofOnly<List<Size>>) {
 
 fn Placer.push_loan(edit self, variable: Size) {
   proved require variable < @variables.size
+  claim @loans == old @loans + [variable] and @has_only_new_loans(old self)
 
   @loans.push(variable)
   @loan_counts[variable] += 1
 }
 
 fn Placer.pop_loan(edit self) {
+  claim @loans == (old @loans)[..max(old @loans.size - 1, 0)] and @has_only_new_loans(old self)
+
   if @loans.pop() is some(variable) { @loan_counts[variable] -= 1 }
 }
 
@@ -235,7 +238,7 @@ fn Placer.block(edit self, body: Body, here: Here) -> Block {
     invariant erasure.bare_statements(statements.reversed())
       == body.bindings[left..].map(binding => erasure.source_binding(binding, @variables))
     invariant every statement in statements { apart.in_statement(statement, @variables) }
-    invariant @has_conflict
+    invariant @is_refused()
       or judge.judge_statements(statements.reversed(), @state(spot)) == at_result.state(innermost)
 
     spec later = self
@@ -279,10 +282,11 @@ fn Placer.binding(edit self, variable: Size, value: Node, here: Here) -> Expr {
   proved require @admits(here.with_variables([variable])) and @knows(here)
   proved require @has_open(here.point.stack + [variable]) and here.takes(value, @variables)
   proved require scoping.kind_of(value, @variables) == scoping.declared_kind(variable, @variables)
+  proved require not scope.is_borrowed(variable, @variables)
   claim @leads_to(old self, here)
     and erasure.bare_expr(result) == erasure.source_expr(value, @variables)
   claim apart.in_expr(result, @variables)
-  claim @has_conflict
+  claim @is_refused()
     or judge.judge_binding(@variables[variable].name, result, @state(here))
       == (old self).state_binding(here.past(value, @variables), variable)
 
@@ -335,8 +339,12 @@ fn Placer.call(edit self, operation: Name, kind: Kind, operands: [Operand], here
   claim erasure.bare_call(result).arguments
     == operands.map(operand => erasure.source_argument(operand, @variables))
   claim every argument in result.arguments { apart.in_argument(argument, @variables) }
-  claim @has_conflict
-    or judge.judge_call(result, @state(here)) == @ending_with(here, (old self).held(), kind)
+  claim @is_refused()
+    or judge.judge_call(result, @state(here)) == @ending_with(
+      here.past(:call(operation, kind, operands), @variables),
+      (old self).held(),
+      kind,
+    )
 
   spec inner = here.with_variables(scoping.temporaries(operands))
   proof suits_has_only_open(here, @variables, @live.goals())
@@ -346,7 +354,7 @@ fn Placer.call(edit self, operation: Name, kind: Kind, operands: [Operand], here
   proof needs.returning(inner.point, @variables, @held(), needs.all_lent(operands))
   proof needs.releasing(sorted, inner.point, @variables, @held(), (old self).held())
   proof needs.leaving(here.point, @variables, (old self).held(), scoping.temporaries(operands))
-  arguments = @arguments(operands, proof_only(here.sealed()))
+  arguments = @arguments(operands, here)
   Call { operation, kind, arguments, releases: @releases(sorted) }
 }
 
@@ -407,20 +415,20 @@ fn Placer.end_loan(edit self, operand: Operand, here: Here) -> Use? {
 fn Placer.arguments(edit self, operands: [Operand], here: Here) -> List<Argument> {
   proved require @admits(here.after_all(operands)) and @knows(here) and @has_open(here.point.stack)
   proved require here.takes_operands(operands, @variables)
-    and here.setting == exits.fresh().sealed(:against_all)
   claim @leads_to(old self, here)
   claim result.map(argument => erasure.bare_argument(argument))
     == operands.map(operand => erasure.source_argument(operand, @variables))
   claim every argument in result { apart.in_argument(argument, @variables) }
-  claim @has_conflict
+  claim @is_refused()
     or judge.judge_arguments(result, @lending(here, []))
-      == (old self).lending(here.after_all(operands), needs.all_lent(operands))
+      == (old self).lending(here.past_operands(operands, @variables), needs.all_lent(operands))
 
   @open_loans(operands, proof_only(here.point))
   var arguments = List<Argument>()
   for left, operand in reverse operands {
-    spec spot = here.after_all(operands[..left])
+    spec spot = here.past_operands(operands[..left], @variables)
 
+    invariant scoping.after_operands(operands[..left], here.setting, @variables) is not none
     invariant @precedes(old self)
       and @admits(spot)
       and @has_open(spot.point.stack)
@@ -432,21 +440,22 @@ fn Placer.arguments(edit self, operands: [Operand], here: Here) -> List<Argument
     }
 
     invariant every argument in arguments { apart.in_argument(argument, @variables) }
-    invariant @has_conflict
+    invariant @is_refused()
       or judge.judge_arguments(
         arguments.reversed(),
         @lending(spot, needs.all_lent(operands[..left])),
-      ) == (old self).lending(here.after_all(operands), needs.all_lent(operands))
+      ) == (old self).lending(here.past_operands(operands, @variables), needs.all_lent(operands))
 
+    prove operands[..left + 1][..left] == operands[..left]
     proof one_more_operand(here.point, operands, left, @variables)
-    proof suits_more_loans(here, spot.point, @variables, @live.goals())
+    proof suits_more_loans(here, spot, @variables, @live.goals())
     prove spot.takes_operand(operand, @variables)
     if operand is :lend(_) | :lend_temporary(_, _) { @pop_loan() }
     arguments.push(@argument(operand, proof_only(spot)))
   }
 
   arguments.reverse()
-  prove here.after_all(operands[..0]) == here
+  prove here.past_operands(operands[..0], @variables) == here
   arguments
 }
 
@@ -454,13 +463,23 @@ fn Placer.open_loans(edit self, operands: [Operand], start: ProofOnly<Point>) {
   proved require @has_open(start.stack) and @loans == start.loans
   proved require scoping.are_scoped_operands(operands, start.stack, @variables)
   claim @has_open(start.after_all(operands).stack) and @loans == start.after_all(operands).loans
-  claim identical(self, Placer { ..old self, names: @names, loans: @loans })
+  claim identical(self, Placer {
+    ..old self,
+    names: @names,
+    loans: @loans,
+    loan_counts: @loan_counts,
+  })
 
   for done, operand in operands {
     spec point = start.after_all(operands[..done])
 
     invariant @has_open(point.stack) and @loans == point.loans
-    invariant identical(self, Placer { ..old self, names: @names, loans: @loans })
+    invariant identical(self, Placer {
+      ..old self,
+      names: @names,
+      loans: @loans,
+      loan_counts: @loan_counts,
+    })
 
     prove operands[..done + 1] == operands[..done] + [operand]
     @open_temporary(operand, proof_only(point.stack))
@@ -488,8 +507,13 @@ fn Placer.argument(edit self, operand: Operand, here: Here) -> Argument {
   claim @leads_to(old self, here)
   claim erasure.bare_argument(result) == erasure.source_argument(operand, @variables)
   claim apart.in_argument(result, @variables)
-  claim @has_conflict
+  claim @is_refused()
     or judge.judge_argument(result, @state(here)) == (old self).lending(past, needs.lent(operand))
+  claim @is_refused()
+    or judge.judge_listed(result, @state(here)) == (old self).lending(
+      here.after(operand).at(scoping.after_listed(operand, here.setting, @variables)),
+      needs.lent(operand),
+    )
 
   prove needs.lent(operand).size > 0 or here.after(operand) == here
   match operand {
@@ -695,7 +719,7 @@ fn Placer.balanced(
   claim result.map(arm => erasure.bare_arm(arm))
     == bodies.map(arm => erasure.source_arm(arm, @variables))
   claim every arm in result { apart.in_block(arm.body, @variables) }
-  claim @has_conflict or judge.judge_arms(result, @state(here)) == @joining(bodies, here, end)
+  claim @is_refused() or judge.judge_arms(result, @state(here)) == @joining(bodies, here, end)
 
   var arms = List<Arm>()
   for at, entry in take placed {
@@ -704,7 +728,7 @@ fn Placer.balanced(
         and apart.in_block(arm.body, @variables)
     }
 
-    invariant @has_conflict
+    invariant @is_refused()
       or judge.judge_arms(arms, @state(here)) == @joining(bodies[..at], here, end)
 
     proof arm_is_taken(here, bodies, at, @variables)
@@ -737,9 +761,11 @@ fn Placer.looped(edit self, rounds: Rounds, here: Here) -> Expr {
   claim @leads_to(old self, here) and @has_expr(old self, :loop(rounds), result, here)
 
   prove scoping.is_scoped_loop(rounds, here.point.stack, @variables)
-  if rounds.kind is none { @need_only_loans(here) }
+  ready: Here = proof_only(here.past_list(rounds.firsts, @variables))
+  prove ready.takes_rounds(rounds, @variables) and here.takes_values(rounds.firsts, @variables)
+  if rounds.kind is none { @need_only_loans(ready) }
   exit: Held = proof_only(@held())
-  body = @round(rounds, @need_outer_uses(rounds, here), here, exit)
+  body = @round(rounds, @need_outer_uses(rounds, ready), ready, exit)
   firsts = @values(rounds.firsts, here)
   spec values = firsts
   var variables = List<LoopVariable>()
@@ -755,7 +781,7 @@ fn Placer.looped(edit self, rounds: Rounds, here: Here) -> Expr {
   }
 
   looped = Loop { site: rounds.site, variables, body }
-  proof loop_is_judged(rounds, looped, values, @variables, here.point.stack, @slots(here))
+  proof loop_is_judged(rounds, looped, values, @variables, here.point.stack, @state(here))
   :loop(looped)
 }
 
@@ -777,7 +803,7 @@ fn Placer.need_only_loans(edit self, here: Here) {
 
 // Returns the variables that this adds.
 fn Placer.need_outer_uses(edit self, rounds: Rounds, here: Here) -> List<Size> {
-  proved require @admits(here) and here.takes(:loop(rounds), @variables)
+  proved require @admits(here) and here.takes_rounds(rounds, @variables)
   claim @has_only_new_needs(old self)
     and @admits(here)
     and holds_outer_uses(@held(), rounds, @variables)
@@ -805,7 +831,7 @@ inline fn Placer.round(
   exit: Held,
 ) -> Block {
   proved require @is_at(here)
-    and here.takes(:loop(rounds), @variables)
+    and here.takes_rounds(rounds, @variables)
     and holds_outer_uses(@held(), rounds, @variables)
   proved require here.point.fits(@variables, exit) and are_added(ending, exit, @held())
   claim @leads_to(old self, here) and @held() == (old self).held()
@@ -865,7 +891,7 @@ fn Placer.close_variables(edit self, numbers: [Size], here: Here, head: Held) {
     and holds_also(@held(), head, numbers, @variables)
   proved require scope.is_stack(here.point.stack + numbers, @variables.size)
     and here.point.fits(@variables, head)
-  claim @precedes(old self) and @loans == old @loans and @has_conflict == old @has_conflict
+  claim @precedes(old self) and @loans == old @loans and @is_refused() == (old self).is_refused()
   claim @has_open(here.point.stack) and @held() == head
 
   for left, variable in reverse numbers {
@@ -878,7 +904,11 @@ fn Placer.close_variables(edit self, numbers: [Size], here: Here, head: Held) {
 
 // Needs just what's needed where the exit leads. A loan lasts until the exit, so what's lent here
 // can't be released on the way, and has to be needed there too.
-fn Placer.take_exit(edit self, way: Way, site: Site) {
+fn Placer.take_exit(edit self, way: Way, site: Site, here: Here) {
+  proved require @is_at(here) and (way is :return or here.setting.round is not none)
+  claim @leads_to(old self, here) and (@is_refused() or @live.goals().at(way) == @held())
+
+  proof exit_is_admitted(here, way, @variables, @held(), @live.goals())
   if @jumps_out is not none { return }
   if @live.changes_lent(way, @loan_counts) { @jumps_out = site } else { @live.take_exit(way) }
 }
@@ -887,9 +917,13 @@ fn Placer.next_round(edit self, site: Site, values: [Node], here: Here) -> Expr 
   proved require @is_at(here) and here.takes(:continue(site, values), @variables)
   claim @leads_to(old self, here) and @has_expr(old self, :continue(site, values), result, here)
 
-  proof exit_is_admitted(here, :continue, @variables, @held(), @live.goals())
-  proof continuing(here, scoping.kinds_of(values, @variables), @variables, @live.goals())
-  @take_exit(:continue, site)
+  proof continuing(
+    here.past_list(values, @variables),
+    scoping.kinds_of(values, @variables),
+    @variables,
+    @live.goals(),
+  )
+  @take_exit(:continue, site, here)
   :continue(Continue { site, values: @values(values, here) })
 }
 
@@ -897,14 +931,13 @@ fn Placer.leave_loop(edit self, site: Site, value: Node, here: Here) -> Expr {
   proved require @is_at(here) and here.takes(:break(site, value), @variables)
   claim @leads_to(old self, here) and @has_expr(old self, :break(site, value), result, here)
 
-  proof exit_is_admitted(here, :break, @variables, @held(), @live.goals())
   proof breaking(
     here.past(value, @variables),
     scoping.kind_of(value, @variables) else :plain,
     @variables,
     @live.goals(),
   )
-  @take_exit(:break, site)
+  @take_exit(:break, site, here)
   :break(Exit { site, value: @expr(value, here) })
 }
 
@@ -913,13 +946,16 @@ fn Placer.leave_function(edit self, site: Site, value: Node, here: Here) -> Expr
   claim @leads_to(old self, here) and @has_expr(old self, :return(site, value), result, here)
 
   proof returning(here, @variables, @live.goals())
-  @take_exit(:return, site)
+  @take_exit(:return, site, here)
   :return(Exit { site, value: @expr(value, here) })
 }
 
 fn Placer.values(edit self, nodes: [Node], here: Here) -> List<Expr> {
   spec kinds = scoping.kinds_of(nodes, (old @variables))
-  spec end = judge.Yielded { state: judge.starting((old self).slots(here), true), kinds }
+  spec end = judge.Yielded {
+    state: (old self).state(here.past_values(nodes, (old @variables))),
+    kinds,
+  }
 
   proved require @is_at(here) and here.takes_values(nodes, @variables)
   claim @leads_to(old self, here) and result.size == nodes.size
@@ -928,31 +964,28 @@ fn Placer.values(edit self, nodes: [Node], here: Here) -> List<Expr> {
       and apart.in_expr(value, @variables)
   }
 
-  claim @has_conflict or judge.judge_values(result, judge.no_values(@slots(here))) == end
+  claim @is_refused() or judge.judge_values(result, judge.no_values(@state(here))) == end
 
   var values = List<Expr>()
   for left, node in reverse nodes {
-    invariant @leads_to(old self, here.sealed()) and values.size == nodes.size - left
+    spec spot = here.past_values(nodes[..left], @variables)
 
-    invariant @has_conflict
+    invariant @leads_to(old self, here) and values.size == nodes.size - left
+    invariant scoping.after_values(nodes[..left], here.setting, @variables) is not none
+    invariant @is_refused()
       or judge.judge_values(values.reversed(), judge.Yielded {
-        state: judge.starting(@slots(here), true),
+        state: @state(spot),
         kinds: kinds[..left],
       }) == end
 
     prove kinds[..left + 1] == kinds[..left] + [kinds[left]]
-    spec later = self
+    prove nodes[..left + 1][..left] == nodes[..left]
+    spec later = @state(here.past_values(nodes[..left + 1], @variables))
     spec rest = values.reversed()
-    placed = @expr(node, proof_only(here.sealed()))
-    prove @has_conflict
-      or judge.judge_value(placed, judge.Yielded {
-        state: judge.starting(@slots(here), true),
-        kinds: kinds[..left],
-      })
-        == judge.Yielded {
-          state: judge.starting(later.slots(here), true),
-          kinds: kinds[..left + 1],
-        }
+    placed = @expr(node, proof_only(spot))
+    prove @is_refused()
+      or judge.judge_value(placed, judge.Yielded { state: @state(spot), kinds: kinds[..left] })
+        == judge.Yielded { state: later, kinds: kinds[..left + 1] }
 
     spec front = [placed]
     values.push(placed)
@@ -960,5 +993,6 @@ fn Placer.values(edit self, nodes: [Node], here: Here) -> List<Expr> {
   }
 
   values.reverse()
+  prove here.past_values(nodes[..0], @variables) == here
   values
 }

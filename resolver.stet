@@ -159,7 +159,7 @@ inline fn Resolver.value(edit self, expr: Expr, stack: Stack) -> (Node, Kind) {
 inline fn Resolver.waiting_value(edit self, expr: Expr, stack: Stack) -> (Node, Kind) {
   proved require @is_at(stack)
   claim if succeeds {
-    @is_back_in(old self) and @has_expr(expr, result.0, result.1, stack, @since(old self))
+    @is_back_in(old self) and @has_waiting(expr, result.0, result.1, stack, @since(old self))
   }
 
   (node, kind) = @value(expr, stack)
@@ -177,7 +177,7 @@ fn Resolver.call(edit self, call: Call, stack: Stack) -> Node {
   var operands = List<Operand>()
   for done, argument in call.arguments {
     invariant @is_back_in(old self) and @is_at(stack + scoping.temporaries(operands))
-    invariant @has_arguments(call.arguments[..done], operands, stack)
+    invariant @has_arguments(call.arguments[..done], operands, stack, @since(old self))
 
     inner: Stack = proof_only(stack + scoping.temporaries(operands))
     operands.push(
@@ -319,7 +319,9 @@ fn Resolver.first_values(
 ) -> (List<Node>, List<Kind>) {
   proved require @is_at(stack)
   claim if succeeds {
-    @is_back_in(old self) and @has_values(first_values_of(variables), result.0, result.1, stack)
+    @is_back_in(old self)
+      and @has_values(first_values_of(variables), result.0, result.1, stack)
+      and @is_past_list(result.0, old self)
   }
 
   seal = @exits.seal
@@ -327,6 +329,7 @@ fn Resolver.first_values(
   for done, variable in variables {
     invariant @is_back_in(old self) and @is_at(stack)
     invariant @has_values(first_values_of(variables)[..done], nodes, kinds, stack)
+    invariant @is_past_values(nodes, old self)
 
     (node, kind) = @waiting_value(variable.first, stack)
     nodes.push(node)
@@ -349,6 +352,7 @@ fn Resolver.next_round(edit self, next: Continue, stack: Stack) -> (Node, Kind?)
   for done, value in next.values {
     invariant @is_back_in(old self) and @is_at(stack)
     invariant @has_values(next.values[..done], nodes, kinds, stack)
+    invariant @is_past_values(nodes, old self)
 
     (node, kind) = @waiting_value(value, stack)
     nodes.push(node)

@@ -99,7 +99,7 @@ spec fn suits_loop(track: Track, is_outside: Bool, has_breaks: Bool) -> Bool {
   track.head is some(head)
     and (track.exit is not none) == has_breaks
     and head >= 0
-    and exit >= 0
+    and (exit == 0 or exit == head)
     and (is_outside or (head == 0 and exit == 0))
 }
 
@@ -115,6 +115,7 @@ spec fn View.is_tidy(self, is_reached: Bool) -> Bool {
       track = @track(value)
       if track.is_sound() {
         (not is_reached or @stack.has(value) or track.holds == 0)
+          and track.is_borrowed == scope.is_borrowed(value, @variables)
           and (@setting.round is none
             or suits_loop(track, @outside.has(value), @setting.breaks is not none))
       }
@@ -202,16 +203,9 @@ spec fn Tracer.lending(self, loans: [Loan]) -> judge.Lending? {
 
 spec fn Tracer.valued(self, kinds: [Kind]) -> Yielded? { Yielded { state: try @state(), kinds } }
 
-spec fn Tracer.no_values(self) -> Yielded? { judge.no_values((try @state()).slots) }
-
-// The judge's values are the ones that were traced from here, once the seal is off again.
+// The judge's values are the ones that were traced from here, once the seal is back as it was.
 spec fn Tracer.has_values(self, judged: Yielded?, traced: Yielded?) -> Bool {
-  traced
-    == if @state() is some(state) and judged is some(values) {
-      Yielded { ..values, state: state.having(values.state.slots) }
-    } else {
-      none
-    }
+  traced == if @state() is some(state) { judge.completed(judged, state) } else { none }
 }
 
 // What one of the ledger's actions does to a slot.
@@ -276,7 +270,7 @@ proof fn hidden_is_seen(view: View, name: Name, hiders: Size) {
 }
 
 proof fn declaring_is_seen(view: View, number: Size, variable: Variable) {
-  require view.is_tidy(true), number == view.variables.size
+  require view.is_tidy(true), number == view.variables.size, not variable.is_borrowed
 
   spec later = View { ..view, stack: view.stack + [number], variables: view.variables + [variable] }
   spec slot = Slot { ..safety.new_slot(variable.name, variable.kind), is_held: false }
@@ -306,33 +300,14 @@ spec fn ended(track: Track, is_ended: Bool) -> Track {
   Track { ..track, has_outlived: track.has_outlived or (is_ended and track.holds != 0) }
 }
 
-spec fn View.sealed(self) -> View { View { ..self, setting: exits.fresh().sealed(:against_all) } }
-
-proof fn sealing_is_seen(view: View) {
+proof fn sealing_is_seen(view: View, seal: Seal) {
   require view.is_tidy(true)
-  claim view.sealed().is_tidy(true)
-  claim view.sealed().state()
-    == if view.state() is some(state) { judge.starting(state.slots, true) } else { none }
-}
 
-proof fn stays_sealed(view: View) {
-  about view.state()
-  claim if view.state() is some(state) and view.setting == exits.fresh().sealed(:against_all) {
-    state == judge.starting(state.slots, true)
-  }
-}
+  spec later = View { ..view, setting: view.setting.sealed(seal) }
+  claim later.is_back_in(view, true)
+  claim later.state() == if view.state() is some(state) { state.sealed(seal) } else { none }
 
-proof fn unsealing_is_seen(outer: View, inner: View) {
-  require outer.is_tidy(true), inner.is_inside(outer.sealed()), inner.is_tidy(true)
-
-  spec later = View { ..inner, setting: outer.setting }
-  claim later.is_inside(outer) and later.is_tidy(true)
-  claim later.state()
-    == if outer.state() is some(before) and inner.state() is some(state) {
-      before.having(state.slots)
-    } else {
-      none
-    }
+  prove every value: Size { later.track(value) == view.track(value) }
 }
 
 spec fn View.at_next_arm(self, arms: [Lane], now: View) -> View {
@@ -541,15 +516,20 @@ proof fn loop_ends(outer: View, kinds: [Kind], end: View) {
   prove if end.is_sound() and end.setting.breaks is not none { later.slots() == end.met() }
 }
 
+// The holds that a value outside the loop has once a path has left the round.
+spec fn unwound_holds(track: Track) -> Int {
+  if track.holds == 0 { 0 } else { max(track.head else 0, 1) }
+}
+
 // Ending the loop's variables gives the slots outside it, unless one of them is still held.
 proof fn loop_scope_is_seen(view: View) {
   require view.is_tidy(true), view.is_sound()
 
   spec is_clear = every value: Size { view.outside.has(value) or view.track(value).holds == 0 }
-  claim (safety.end_scope(view.slots(), view.outside.size) succeeds) == is_clear
-  claim if safety.end_scope(view.slots(), view.outside.size) returns slots {
+  claim (safety.unwound(view.slots(), view.head()) succeeds) == is_clear
+  claim if safety.unwound(view.slots(), view.head()) returns slots {
     slots == view.outside.map(
-      variable => slot_for(variable, view.variables, view.track(variable).holds)
+      variable => slot_for(variable, view.variables, unwound_holds(view.track(variable)))
     )
   }
 }
@@ -562,7 +542,7 @@ proof fn continue_is_seen(view: View, kinds: [Kind], exit: Event) {
   claim later.is_back_in(view, false)
   claim later.ending(none)
     == if view.state() is some(state) {
-      judge.judge_continue(Yielded { state: judge.starting(state.slots, true), kinds }, state.flow)
+      judge.judge_continue(Yielded { state, kinds })
     } else {
       none
     }
@@ -572,7 +552,7 @@ proof fn continue_is_seen(view: View, kinds: [Kind], exit: Event) {
   if view.is_sound() {
     loop_scope_is_seen(view)
     prove later.is_sound()
-      == every value: Size { view.track(value).head == view.track(value).holds }
+      == every value: Size { view.track(value).head == unwound_holds(view.track(value)) }
   }
 }
 
@@ -596,18 +576,16 @@ proof fn break_is_seen(view: View, kind: Kind, setting: Setting, exit: Event) {
       prove later.is_sound()
         == every value: Size { view.track(value).head != 0 or view.track(value).holds == 0 }
       prove later.is_sound()
-        == (safety.end_scope(view.slots(), view.outside.size) returns slots
+        == (safety.unwound(view.slots(), view.head()) returns slots
           and judge.holds_no_more(slots, view.head()))
     } else {
       prove later.is_sound()
-        == every value: Size { view.track(value).exit == view.track(value).holds }
+        == every value: Size { view.track(value).exit == unwound_holds(view.track(value)) }
       prove later.is_sound()
-        == (safety.end_scope(view.slots(), view.outside.size) returns slots and slots == view.met())
+        == (safety.unwound(view.slots(), view.head()) returns slots and slots == view.met())
     }
 
-    prove if later.is_sound() {
-      safety.end_scope(view.slots(), view.outside.size) == later.met()
-    }
+    prove if later.is_sound() { safety.unwound(view.slots(), view.head()) == later.met() }
   }
 }
 
@@ -658,8 +636,7 @@ proof fn entry_is_seen(view: View, names: Scope, parameters: [Parameter]) {
   require view.stack == names.stack(),
     view.variables == names.variables,
     view.setting == exits.fresh()
-  claim view.state()
-    == judge.starting(parameters.map(parameter => safety.on_entry(parameter)), false)
+  claim view.state() == judge.starting(parameters.map(parameter => safety.on_entry(parameter)))
 }
 
 proof fn exit_is_seen(view: View, parameters: [Parameter]) {

@@ -5,18 +5,19 @@
 //
 // Its state is none once anything has gone wrong.
 
-import ../exits { Setting, are_distinct, fresh }
+import ../exits { Seal, Setting, are_distinct, fresh }
 import ../safety {
   Slot, end_loans, end_scope, give_up, give_up_all, give_up_hidden, holds_just_loans,
   holds_only_borrowed, kind_of_copy, lend, new_slot, on_entry, position, round_slots, slot_of,
+  unwound,
 }
 import ../scope { can_mix, have_distinct_names, strictest }
 import ../tree {
   Argument, Arm, Block, Branch, Call, Expr, Function, Kind, Loop, LoopVariable, Name, Statement,
 }
 
-// `head` has the slots outside the innermost loop as it began, and `met` has them at its breaks so
-// far. Each is empty if there's no such thing.
+// `head` has the slots outside the innermost loop as it began, and `met` has them after its breaks
+// so far. Each is empty if there's no such thing.
 pub spec data Flow { setting: Setting, head: [Slot], met: [Slot] }
 
 pub spec data State { slots: [Slot], flow: Flow }
@@ -29,23 +30,24 @@ pub spec data Lending { state: State, loans: [Int] }
 // Some values, or the arms that yield.
 pub spec data Yielded { state: State, kinds: [Kind] }
 
-pub spec fn starting(slots: [Slot], is_sealed: Bool) -> State {
-  State {
-    slots,
-    flow: Flow {
-      setting: fresh().sealed(if is_sealed { :against_all } else { :open }),
-      head: [],
-      met: [],
-    },
-  }
+pub spec fn starting(slots: [Slot]) -> State {
+  State { slots, flow: Flow { setting: fresh(), head: [], met: [] } }
 }
 
 pub spec fn gone(flow: Flow) -> End { End { state: State { slots: [], flow }, kind: none } }
 
 pub spec fn State.having(self, slots: [Slot]) -> State { State { ..self, slots } }
 
+pub spec fn Flow.sealed(self, seal: Seal) -> Flow {
+  Flow { ..self, setting: @setting.sealed(seal) }
+}
+
+pub spec fn State.sealed(self, seal: Seal) -> State { State { ..self, flow: @flow.sealed(seal) } }
+
+pub spec fn State.seal(self) -> Seal { @flow.setting.seal }
+
 pub spec fn is_accepted(function: Function) -> Bool {
-  start = starting(function.parameters.map(parameter => on_entry(parameter)), false)
+  start = starting(function.parameters.map(parameter => on_entry(parameter)))
   have_distinct_names(function.parameters)
     and judge_block(function.body, start) is some(end)
     and if end.kind is some(kind) {
@@ -111,7 +113,7 @@ pub spec fn judge_expr(expr: Expr, state: State?) -> End? {
     :branch(branch) => judge_branch(branch, state)
     :loop(looped) => judge_loop(looped, state)
     :continue(next) =>
-      judge_continue(judge_values(next.values, no_values(before.slots)), before.flow)
+      judge_continue(completed(judge_values(next.values, no_values(before)), before))
     :break(exit) => judge_break(judge_expr(exit.value, state))
     :return(exit) => judge_return(judge_expr(exit.value, state))
   }
@@ -129,9 +131,9 @@ pub spec fn judge_move(name: Name, state: State?) -> End? {
 
 pub spec fn judge_call(call: Call, state: State?) -> End? {
   outer = try state
-  ready = judge_arguments(call.arguments, Lending { state: starting(outer.slots, true), loans: [] })
+  ready = judge_arguments(call.arguments, Lending { state: outer, loans: [] })
   returned = try judge_releases(call.releases, judge_loans_end(ready))
-  judge_scope(End { state: outer.having(returned.slots), kind: call.kind }, outer.slots.size)
+  judge_scope(End { state: returned.sealed(outer.seal()), kind: call.kind }, outer.slots.size)
 }
 
 pub spec fn judge_loans_end(lending: Lending?) -> State? {
@@ -147,11 +149,19 @@ pub spec fn judge_releases(names: [Name], state: State?) -> State? {
 pub spec fn judge_arguments(arguments: [Argument], lending: Lending?) -> Lending? {
   before = try lending
   if arguments.size == 0 { return before }
-  next = try judge_argument(arguments[0], starting(before.state.slots, true))
-  judge_arguments(arguments[1..], Lending {
-    state: starting(next.state.slots, true),
-    loans: before.loans + next.loans,
-  })
+  next = try judge_listed(arguments[0], before.state)
+  judge_arguments(arguments[1..], Lending { state: next.state, loans: before.loans + next.loans })
+}
+
+// A call's argument waits if it's consumed, which a branch's subject doesn't.
+pub spec fn judge_listed(argument: Argument, state: State?) -> Lending? {
+  :consume(value) = argument else return judge_argument(argument, state)
+  Lending { state: (try judge_waiting(value, state)).state, loans: [] }
+}
+
+pub spec fn judge_waiting(value: Expr, state: State?) -> End? {
+  next = try judge_expr(value, state)
+  End { ..next, state: next.state.sealed(next.state.flow.setting.waiting(try next.kind).seal) }
 }
 
 pub spec fn judge_argument(argument: Argument, state: State?) -> Lending? {
@@ -213,14 +223,18 @@ pub spec fn join(earlier: Yielded, arm: End?) -> Yielded? {
   Yielded { state: end.state, kinds: earlier.kinds + [kind] }
 }
 
-pub spec fn no_values(slots: [Slot]) -> Yielded {
-  Yielded { state: starting(slots, true), kinds: [] }
+pub spec fn no_values(state: State) -> Yielded { Yielded { state, kinds: [] } }
+
+// Once a list is complete, none of its values is waiting any more.
+pub spec fn completed(values: Yielded?, outer: State) -> Yielded? {
+  ready = try values
+  Yielded { ..ready, state: ready.state.sealed(outer.seal()) }
 }
 
 pub spec fn judge_value(value: Expr, earlier: Yielded?) -> Yielded? {
   before = try earlier
-  next = try judge_expr(value, starting(before.state.slots, true))
-  Yielded { state: starting(next.state.slots, true), kinds: before.kinds + [try next.kind] }
+  next = try judge_waiting(value, before.state)
+  Yielded { state: next.state, kinds: before.kinds + [try next.kind] }
 }
 
 pub spec fn judge_values(values: [Expr], earlier: Yielded?) -> Yielded? {
@@ -245,9 +259,9 @@ pub spec fn judge_firsts(variables: [LoopVariable], earlier: Yielded?) -> Yielde
 pub spec fn judge_loop(looped: Loop, state: State?) -> End? {
   outer = try state
   if not are_distinct(looped.variables) { return none }
-  ready = try judge_firsts(looped.variables, no_values(outer.slots))
-  start = first_round(looped.variables, outer.having(ready.state.slots), ready.kinds)
-  after_loop(outer.flow, judge_round_end(judge_block(looped.body, start)))
+  ready = try completed(judge_firsts(looped.variables, no_values(outer)), outer)
+  start = first_round(looped.variables, ready.state, ready.kinds)
+  after_loop(ready.state.flow, judge_round_end(judge_block(looped.body, start)))
 }
 
 pub spec fn first_round(variables: [LoopVariable], outer: State, kinds: [Kind]) -> State {
@@ -268,10 +282,11 @@ pub spec fn after_loop(outer: Flow, round: End?) -> End? {
   End { state: State { slots: inner.met, flow }, kind: inner.setting.breaks }
 }
 
-pub spec fn judge_continue(values: Yielded?, flow: Flow) -> End? {
+pub spec fn judge_continue(values: Yielded?) -> End? {
   ready = try values
+  flow = ready.state.flow
   is_ready = flow.setting.can_continue(ready.kinds)
-    and end_scope(ready.state.slots, flow.head.size) returns slots
+    and unwound(ready.state.slots, flow.head) returns slots
     and slots == flow.head
   if is_ready { gone(flow) } else { none }
 }
@@ -280,7 +295,7 @@ pub spec fn judge_break(value: End?) -> End? {
   ready = try value
   flow = ready.state.flow
   setting = try flow.setting.after_break(try ready.kind)
-  met = end_scope(ready.state.slots, flow.head.size) catch _ { return none }
+  met = unwound(ready.state.slots, flow.head) catch _ { return none }
   is_alike = if flow.setting.breaks is none {
     holds_no_more(met, flow.head)
   } else {

@@ -124,6 +124,7 @@ pub proof fn returning(point: Point, variables: [Variable], held: [Bool], loans:
 
 pub proof fn declaring(point: Point, variables: [Variable], held: [Bool], variable: Size) {
   require point.fits(variables, held), is_stack(point.stack + [variable], variables.size)
+  require not scope.is_borrowed(variable, variables)
 
   spec name = variables[variable].name
   spec kind = variables[variable].kind
@@ -136,6 +137,19 @@ pub proof fn leaving(point: Point, variables: [Variable], held: [Bool], inner: [
   require point.fits(variables, held), is_stack(point.stack + inner, variables.size)
   claim safety.end_scope(point.with_variables(inner).slots(variables, held), point.stack.size)
     == point.slots(variables, held)
+}
+
+pub proof fn unwinding(
+  point: Point,
+  outside: Point,
+  variables: [Variable],
+  held: [Bool],
+  head: [Bool],
+) {
+  require outside.fits(variables, held), outside.stack.is_prefix_of(point.stack)
+  require is_stack(point.stack, variables.size)
+  claim safety.unwound(point.slots(variables, held), outside.slots(variables, head))
+    == outside.slots(variables, held)
 }
 
 // The uses name, once each, just the variables that are held before and not after.

@@ -24,14 +24,24 @@ spec fn Spot.after_all(self, operands: [Operand]) -> Spot {
 
 spec fn Spot.at(self, setting: Setting?) -> Spot { Spot { ..self, setting: setting else @setting } }
 
-spec fn Spot.sealed(self) -> Spot { @at(exits.fresh().sealed(:against_all)) }
-
 spec fn Spot.past(self, node: Node, variables: [Variable]) -> Spot {
   @at(scoping.after(node, @setting, variables))
 }
 
 spec fn Spot.past_bindings(self, bindings: [(Size, Node)], variables: [Variable]) -> Spot {
   @with_variables(scoping.bound(bindings)).at(scoping.after_bindings(bindings, @setting, variables))
+}
+
+spec fn Spot.past_operands(self, operands: [Operand], variables: [Variable]) -> Spot {
+  @after_all(operands).at(scoping.after_operands(operands, @setting, variables))
+}
+
+spec fn Spot.past_values(self, values: [Node], variables: [Variable]) -> Spot {
+  @at(scoping.after_values(values, @setting, variables))
+}
+
+spec fn Spot.past_list(self, values: [Node], variables: [Variable]) -> Spot {
+  @at(scoping.after_list(values, @setting, variables))
 }
 
 spec fn Spot.past_arms(self, arms: [(Text, Body)], variables: [Variable]) -> Spot {
@@ -52,11 +62,10 @@ spec fn Spot.suits(self, variables: [Variable], goals: Goals) -> Bool {
     and (every loan in @point.loans { @point.stack.has(loan) })
     and (every variable: Size {
       if is_held(goals.at_return, variable) {
-        @point.loans.has(variable) and scoping.declared_kind(variable, variables) is not :plain
+        @point.loans.has(variable)
+          and scoping.declared_kind(variable, variables) is not :plain
+          and scope.is_borrowed(variable, variables)
       }
-    })
-    and (@setting.seal is not :open or every loan in @point.loans {
-      scoping.declared_kind(loan, variables) is :plain or is_held(goals.at_return, loan)
     })
     and if @setting.round is none { @setting.breaks is none } else { @suits_loop(variables, goals) }
 }
@@ -65,7 +74,6 @@ spec fn Spot.suits_loop(self, variables: [Variable], goals: Goals) -> Bool {
   goals.at_continue is some(head)
     and goals.at_break is some(exit)
     and @outside.stack.is_prefix_of(@point.stack)
-    and @outside.loans == @point.loans
     and @outside.fits(variables, head)
     and @outside.fits(variables, exit)
     and (every variable: Size { is_held(head, variable) or not is_held(exit, variable) })
@@ -79,8 +87,7 @@ proof fn suits_further_in(spot: Spot, inner: Spot, variables: [Variable], goals:
       and inner.banned == spot.banned
       and spot.point.stack.is_prefix_of(inner.point.stack)
       and inner.point.loans == spot.point.loans
-      and (inner.setting.is_like(spot.setting)
-        or inner.setting == exits.fresh().sealed(:against_all)) {
+      and inner.setting.is_like(spot.setting) {
     inner.suits(variables, goals)
   }
 }
@@ -146,15 +153,28 @@ spec fn Spot.takes_operand(self, operand: Operand, variables: [Variable]) -> Boo
 }
 
 spec fn Spot.takes_operands(self, operands: [Operand], variables: [Variable]) -> Bool {
-  scoping.are_scoped_operands(operands, @point.stack, variables) and every variable: Size {
-    not (@bans(variable, variables) and mentions.in_operands(operands, variable))
-  }
+  scoping.are_scoped_operands(operands, @point.stack, variables)
+    and scoping.after_operands(operands, @setting, variables) is not none
+    and every variable: Size {
+      not (@bans(variable, variables) and mentions.in_operands(operands, variable))
+    }
 }
 
 spec fn Spot.takes_values(self, values: [Node], variables: [Variable]) -> Bool {
-  scoping.are_scoped_values(values, @point.stack, variables) and every variable: Size {
-    not (@bans(variable, variables) and mentions.in_values(values, variable))
-  }
+  scoping.are_scoped_values(values, @point.stack, variables)
+    and scoping.after_values(values, @setting, variables) is not none
+    and every variable: Size {
+      not (@bans(variable, variables) and mentions.in_values(values, variable))
+    }
+}
+
+// The spot is after the loop's first values.
+spec fn Spot.takes_rounds(self, rounds: Rounds, variables: [Variable]) -> Bool {
+  scoping.is_scoped_loop(rounds, @point.stack, variables)
+    and scoping.after_loop(rounds, @setting, variables) is not none
+    and every variable: Size {
+      not (@bans(variable, variables) and rounds.outer_uses.has(variable))
+    }
 }
 
 spec fn Spot.takes_arms(self, arms: [(Text, Body)], variables: [Variable]) -> Bool {
@@ -164,6 +184,8 @@ spec fn Spot.takes_arms(self, arms: [(Text, Body)], variables: [Variable]) -> Bo
       not (@bans(variable, variables) and mentions.in_arms(arms, variable))
     }
 }
+
+spec fn Placer.is_refused(self) -> Bool { @has_conflict or @jumps_out is not none }
 
 spec fn Placer.held(self) -> [Bool] { @live.needed }
 
@@ -179,8 +201,6 @@ spec fn Placer.is_at(self, spot: Spot) -> Bool {
   @admits(spot) and @knows(spot) and @has_open(spot.point.stack)
 }
 
-spec fn Placer.slots(self, spot: Spot) -> [Slot] { spot.point.slots(@variables, @held()) }
-
 spec fn Placer.state_with(self, spot: Spot, held: [Bool]) -> State {
   State { slots: spot.point.slots(@variables, held), flow: spot.flow(@variables, @live.goals()) }
 }
@@ -194,7 +214,7 @@ spec fn Placer.ending_with(self, spot: Spot, held: [Bool], kind: Kind?) -> End {
 
 spec fn Placer.precedes(self, later: Placer) -> Bool {
   @variables == later.variables
-    and (@has_conflict or not later.has_conflict)
+    and (@is_refused() or not later.is_refused())
     and @live.goals() == later.live.goals()
 }
 
@@ -204,6 +224,10 @@ spec fn Placer.leads_to(self, later: Placer, spot: Spot) -> Bool {
 
 spec fn Placer.has_only_new_needs(self, later: Placer) -> Bool {
   identical(self, Placer { ..later, live: @live }) and @live.goals() == later.live.goals()
+}
+
+spec fn Placer.has_only_new_loans(self, later: Placer) -> Bool {
+  identical(self, Placer { ..later, loans: @loans, loan_counts: @loan_counts })
 }
 
 // The block is the body with annotations, which get it from `start` to `end`.
@@ -218,7 +242,7 @@ spec fn Placer.has_block(
   past = spot.at(scoping.after_block(body, spot.setting, @variables))
   erasure.bare_block(block) == erasure.source_block(body, @variables)
     and apart.in_block(block, @variables)
-    and (@has_conflict
+    and (@is_refused()
       or judge.judge_block(block, @state_with(spot, start))
         == @ending_with(past, end, scoping.kind_of(body.result, @variables)))
 }
@@ -226,7 +250,7 @@ spec fn Placer.has_block(
 spec fn Placer.has_expr(self, later: Placer, node: Node, expr: Expr, spot: Spot) -> Bool {
   erasure.bare_expr(expr) == erasure.source_expr(node, @variables)
     and apart.in_expr(expr, @variables)
-    and (@has_conflict
+    and (@is_refused()
       or judge.judge_expr(expr, @state(spot)) == @ending_with(
         spot.past(node, @variables),
         later.held(),
@@ -364,6 +388,7 @@ proof fn one_more_binding(start: Spot, body: Body, at: Int, variables: [Variable
     == spot.past(value, variables).with_variables([variable])
   claim spot.takes(value, variables) and spot.setting.is_like(start.setting)
   claim scoping.kind_of(value, variables) == scoping.declared_kind(variable, variables)
+  claim not scope.is_borrowed(variable, variables)
 }
 
 proof fn one_more_operand(start: Point, operands: [Operand], at: Int, variables: [Variable]) {
@@ -382,11 +407,13 @@ proof fn one_more_operand(start: Point, operands: [Operand], at: Int, variables:
   needs.loans_stay_visible(operands[..at], start.stack, variables)
 }
 
-proof fn suits_more_loans(spot: Spot, inner: Point, variables: [Variable], goals: Goals) {
-  require spot.suits(variables, goals), spot.setting == exits.fresh().sealed(:against_all)
-  require spot.point.stack.is_prefix_of(inner.stack), spot.point.loans.is_prefix_of(inner.loans)
-  require every loan in inner.loans[spot.point.loans.size..] { inner.stack.has(loan) }
-  claim Spot { ..spot, point: inner }.suits(variables, goals)
+proof fn suits_more_loans(spot: Spot, inner: Spot, variables: [Variable], goals: Goals) {
+  require spot.suits(variables, goals), inner.setting.is_like(spot.setting)
+  require inner.outside == spot.outside, inner.banned == spot.banned
+  require spot.point.stack.is_prefix_of(inner.point.stack),
+    spot.point.loans.is_prefix_of(inner.point.loans)
+  require every loan in inner.point.loans[spot.point.loans.size..] { inner.point.stack.has(loan) }
+  claim inner.suits(variables, goals)
 }
 
 proof fn loan_is_not_banned(spot: Spot, operand: Operand, stack: [Size], variables: [Variable]) {
@@ -420,8 +447,12 @@ proof fn exit_is_admitted(spot: Spot, way: Way, variables: [Variable], held: [Bo
   require spot.admits(variables, held),
     spot.suits(variables, goals),
     goals.at_return.size == held.size
-  require if way is :return { spot.setting.seal is :open } else { spot.setting.round is not none }
-  claim goals.at(way) is some(goal) and spot.admits(variables, goal)
+  require way is :return or spot.setting.round is not none
+  claim goals.at(way) is some(goal)
+    and goal.size == held.size
+    and if every loan in spot.point.loans { is_held(goal, loan) == is_held(held, loan) } {
+      spot.admits(variables, goal)
+    }
 }
 
 proof fn continuing(spot: Spot, kinds: [Kind], variables: [Variable], goals: Goals) {
@@ -429,10 +460,11 @@ proof fn continuing(spot: Spot, kinds: [Kind], variables: [Variable], goals: Goa
     spot.setting.can_continue(kinds),
     scope.is_stack(spot.point.stack, variables.size)
 
-  spec flow = spot.flow(variables, goals)
-  spec slots = spot.point.slots(variables, goals.at_continue else [])
-  claim judge.judge_continue(judge.Yielded { state: judge.starting(slots, true), kinds }, flow)
-    == judge.gone(flow)
+  spec head = goals.at_continue else []
+  spec state = State { slots: spot.point.slots(variables, head), flow: spot.flow(variables, goals) }
+  claim judge.judge_continue(judge.Yielded { state, kinds }) == judge.gone(state.flow)
+
+  needs.unwinding(spot.point, spot.outside, variables, head, head)
 }
 
 proof fn breaking(spot: Spot, kind: Kind, variables: [Variable], goals: Goals) {
@@ -447,6 +479,14 @@ proof fn breaking(spot: Spot, kind: Kind, variables: [Variable], goals: Goals) {
 
   claim judge.judge_break(End { state, kind })
     == judge.gone(spot.at(spot.setting.after_break(kind)).flow(variables, goals))
+
+  needs.unwinding(
+    spot.point,
+    spot.outside,
+    variables,
+    goals.at_break else [],
+    goals.at_continue else [],
+  )
 }
 
 proof fn returning(spot: Spot, variables: [Variable], goals: Goals) {
@@ -501,7 +541,7 @@ proof fn loop_is_entered(
   head: [Bool],
   start: [Bool],
 ) {
-  require spot.takes(:loop(rounds), variables), spot.suits(variables, goals)
+  require spot.takes_rounds(rounds, variables), spot.suits(variables, goals)
   require spot.point.fits(variables, exit),
     spot.point.fits(variables, head),
     holds_outer_uses(head, rounds, variables)
@@ -544,6 +584,7 @@ proof fn round_starts(
 ) {
   require point.fits(variables, head), scope.is_stack(point.stack + numbers, variables.size)
   require holds_also(start, head, numbers, variables), given.size == numbers.size
+  require every number in numbers { not scope.is_borrowed(number, variables) }
   require every at, number in numbers { given[at].name == erasure.declaration(number, variables) }
   claim point.with_variables(numbers).slots(variables, start)
     == point.slots(variables, head)
@@ -565,9 +606,12 @@ spec fn Placer.has_round(
   end = judge.judge_round_end(judge.judge_block(block, judge.first_round(given, outer, kinds)))
   erasure.bare_block(block) == erasure.source_block(rounds.body, @variables)
     and apart.in_block(block, @variables)
-    and (@has_conflict
-      or judge.after_loop(outer.flow, end)
-        == @ending_with(spot.past(:loop(rounds), @variables), exit, rounds.kind))
+    and (@is_refused()
+      or judge.after_loop(outer.flow, end) == @ending_with(
+        spot.at(scoping.after_loop(rounds, spot.setting, @variables)),
+        exit,
+        rounds.kind,
+      ))
 }
 
 proof fn round_is_judged(
@@ -582,9 +626,9 @@ proof fn round_is_judged(
   spec head = outer.held()
   spec body = spot.in_loop(rounds, variables, head)
 
-  require inner.variables == variables, inner.has_conflict == outer.has_conflict
+  require inner.variables == variables, inner.is_refused() == outer.is_refused()
   require inner.live.goals().at_continue == head, inner.live.goals().at_break == exit
-  require spot.takes(:loop(rounds), variables), spot.point.fits(variables, head)
+  require spot.takes_rounds(rounds, variables), spot.point.fits(variables, head)
   require body.suits(variables, inner.live.goals()),
     holds_also(inner.held(), head, rounds.variables, variables)
   require inner.has_block(rounds.body, block, body, inner.held(), exit)
@@ -611,7 +655,7 @@ proof fn loop_is_judged(
   firsts: [Expr],
   variables: [Variable],
   stack: [Size],
-  slots: [Slot],
+  state: State,
 ) {
   require scoping.is_scoped_loop(rounds, stack, variables)
   require looped.variables.size == firsts.size, firsts.size == rounds.firsts.size
@@ -626,10 +670,10 @@ proof fn loop_is_judged(
   spec kinds = scoping.declared_kinds(rounds.variables, variables)
   claim erasure.bare_loop(looped).variables == given and exits.are_distinct(looped.variables)
   claim safety.round_slots(looped.variables, kinds) == safety.round_slots(given, kinds)
-  claim judge.judge_firsts(looped.variables, judge.no_values(slots))
-    == judge.judge_values(firsts, judge.no_values(slots))
+  claim judge.judge_firsts(looped.variables, judge.no_values(state))
+    == judge.judge_values(firsts, judge.no_values(state))
 
-  firsts_are_values(looped.variables, firsts, judge.no_values(slots))
+  firsts_are_values(looped.variables, firsts, judge.no_values(state))
 }
 
 // Of the first `count` parameters, the borrowed ones are on loan and needed, and nothing else is.

@@ -14,6 +14,7 @@ spec fn Resolver.is_named_by(self, final: Naming) -> Bool {
     and (every temporary in @temporaries { scoping.has_own_name(temporary, final.variables) })
     and every number, variable in @scope.variables {
       final.variables[number].kind == variable.kind
+        and final.variables[number].is_borrowed == variable.is_borrowed
         and final.variables[number].is_temporary == @temporaries.has(number)
         and (@temporaries.has(number) or final.variables[number] == variable)
     }
@@ -80,6 +81,7 @@ spec fn Resolver.has_bindings(
             and scoping.is_scoped(binding.1, stack + scoping.bound(bindings[..at]), final.variables)
             and scoping.kind_of(binding.1, final.variables)
               == scoping.declared_kind(binding.0, final.variables)
+            and not scope.is_borrowed(binding.0, final.variables)
         }
     }
   }
@@ -99,6 +101,24 @@ spec fn Resolver.has_expr(
         and scoping.is_scoped(node, stack, final.variables)
         and scoping.kind_of(node, final.variables) == kind
         and scoping.after(node, passage.before, final.variables) == passage.after
+    }
+  }
+}
+
+spec fn Resolver.has_waiting(
+  self,
+  expr: Expr,
+  node: Node,
+  kind: Kind,
+  stack: [Size],
+  passage: Passage,
+) -> Bool {
+  every final: Naming {
+    if @is_named_by(final) {
+      erasure.source_expr(node, final.variables) == expr
+        and scoping.is_scoped(node, stack, final.variables)
+        and scoping.kind_of(node, final.variables) == kind
+        and scoping.after_waiting(node, passage.before, final.variables) == passage.after
     }
   }
 }
@@ -124,19 +144,19 @@ spec fn Resolver.has_arguments(
   arguments: [Argument],
   operands: [Operand],
   stack: [Size],
+  passage: Passage,
 ) -> Bool {
   operands.size == arguments.size and every final: Naming {
     if @is_named_by(final) {
-      every at, operand in operands {
-        erasure.source_argument(operand, final.variables) == arguments[at]
-          and scoping.after_operand(operand, exits.fresh().sealed(:against_all), final.variables)
-            is not none
-          and scoping.is_scoped_operand(
-            operand,
-            stack + scoping.temporaries(operands[..at]),
-            final.variables,
-          )
-      }
+      scoping.after_operands(operands, passage.before, final.variables) == passage.after
+        and every at, operand in operands {
+          erasure.source_argument(operand, final.variables) == arguments[at]
+            and scoping.is_scoped_operand(
+              operand,
+              stack + scoping.temporaries(operands[..at]),
+              final.variables,
+            )
+        }
     }
   }
 }
@@ -174,8 +194,23 @@ spec fn Resolver.has_values(
         erasure.source_expr(node, final.variables) == given[at]
           and scoping.is_scoped(node, stack, final.variables)
           and scoping.kind_of(node, final.variables) == kinds[at]
-          and scoping.after(node, exits.fresh().sealed(:against_all), final.variables) is not none
       }
+    }
+  }
+}
+
+spec fn Resolver.is_past_values(self, nodes: [Node], earlier: Resolver) -> Bool {
+  every final: Naming {
+    if @is_named_by(final) {
+      scoping.after_values(nodes, earlier.exits.setting(), final.variables) == @exits.setting()
+    }
+  }
+}
+
+spec fn Resolver.is_past_list(self, nodes: [Node], earlier: Resolver) -> Bool {
+  every final: Naming {
+    if @is_named_by(final) {
+      scoping.after_list(nodes, earlier.exits.setting(), final.variables) == @exits.setting()
     }
   }
 }
@@ -191,6 +226,7 @@ spec fn Resolver.has_declared(self, given: [LoopVariable], numbers: [Size], kind
         number < final.variables.size
           and final.variables[number].name == given[at].name
           and final.variables[number].kind == kinds[at]
+          and not final.variables[number].is_borrowed
       }
     }
   }

@@ -5,7 +5,7 @@
 import ../exits { Setting, fresh }
 import ../mentions
 import ../resolver { Body, Node, Operand, Resolved, Rounds }
-import ../scope { Variable, can_mix, is_stack, means, strictest, text_of }
+import ../scope { Variable, can_mix, is_borrowed, is_stack, means, strictest, text_of }
 import ../tree { Kind, Parameter }
 
 pub spec fn is_scoped_function(parameters: [Parameter], resolved: Resolved) -> Bool {
@@ -34,6 +34,7 @@ pub spec fn is_scoped_block(body: Body, stack: [Size], variables: [Variable]) ->
     and every at, binding in body.bindings {
       is_scoped(binding.1, stack + bound(body.bindings[..at]), variables)
         and kind_of(binding.1, variables) == declared_kind(binding.0, variables)
+        and not is_borrowed(binding.0, variables)
     }
 }
 
@@ -54,6 +55,7 @@ pub spec fn is_scoped_loop(rounds: Rounds, stack: [Size], variables: [Variable])
   are_scoped_values(rounds.firsts, stack, variables)
     and is_stack(stack + rounds.variables, variables.size)
     and are_spelled_apart(rounds.variables, variables)
+    and (every variable in rounds.variables { not is_borrowed(variable, variables) })
     and kinds_of(rounds.firsts, variables) == declared_kinds(rounds.variables, variables)
     and is_scoped_block(rounds.body, stack + rounds.variables, variables)
     and has_outer_uses(rounds, stack, variables)
@@ -80,16 +82,13 @@ pub spec fn has_outer_uses(rounds: Rounds, stack: [Size], variables: [Variable])
 
 pub spec fn are_scoped_values(values: [Node], stack: [Size], variables: [Variable]) -> Bool {
   every value in values {
-    is_scoped(value, stack, variables)
-      and kind_of(value, variables) is not none
-      and after(value, fresh().sealed(:against_all), variables) is not none
+    is_scoped(value, stack, variables) and kind_of(value, variables) is not none
   }
 }
 
 pub spec fn are_scoped_operands(operands: [Operand], stack: [Size], variables: [Variable]) -> Bool {
   every at, operand in operands {
     is_scoped_operand(operand, stack + temporaries(operands[..at]), variables)
-      and after_operand(operand, fresh().sealed(:against_all), variables) is not none
   }
 }
 
@@ -104,6 +103,7 @@ pub spec fn is_scoped_operand(operand: Operand, stack: [Size], variables: [Varia
       and is_stack(stack + [variable], variables.size)
       and has_own_name(variable, variables)
       and is_temporary(variable, variables)
+      and not is_borrowed(variable, variables)
       and kind_of(node, variables) == declared_kind(variable, variables)
   }
 }
@@ -183,28 +183,34 @@ pub spec fn after(node: Node, setting: Setting?, variables: [Variable]) -> Setti
 
   before = try setting
   match node {
-    :use(_) | :call(_, _, _) => before
+    :use(_) => before
+    :call(_, _, operands) => (try after_operands(operands, before, variables)).sealed(before.seal)
     :block(body) => after_block(body, before, variables)
     :branch(_, subject, arms) =>
       after_arms(arms, after_operand(subject, before, variables), variables)
-    :loop(rounds) => {
-      start = before.entering(declared_kinds(rounds.variables, variables))
-      end = try after_round(
-        after_block(rounds.body, start, variables),
-        kind_of(rounds.body.result, variables),
-      )
-      if end.breaks == rounds.kind { before.leaving(end) } else { none }
-    }
-    :continue(_, values) => if before.can_continue(kinds_of(values, variables)) {
-      before
-    } else {
-      none
+    :loop(rounds) => after_loop(rounds, after_list(rounds.firsts, before, variables), variables)
+    :continue(_, values) => {
+      ready = try after_list(values, before, variables)
+      if ready.can_continue(kinds_of(values, variables)) { ready } else { none }
     }
     :break(_, value) =>
       (try after(value, before, variables)).after_break(try kind_of(value, variables))
     :return(_, value) =>
       (try after(value, before, variables)).after_return(try kind_of(value, variables))
   }
+}
+
+// This starts after the loop's first values.
+pub spec fn after_loop(rounds: Rounds, setting: Setting?, variables: [Variable]) -> Setting? {
+  claim if result is some(later) { setting is some(earlier) and later.is_like(earlier) }
+
+  before = try setting
+  start = before.entering(declared_kinds(rounds.variables, variables))
+  end = try after_round(
+    after_block(rounds.body, start, variables),
+    kind_of(rounds.body.result, variables),
+  )
+  if end.breaks == rounds.kind { before.leaving(end) } else { none }
 }
 
 // The body's result counts as a `break`.
@@ -228,6 +234,47 @@ pub spec fn after_bindings(
   if bindings.size == 0 { return setting }
   last = bindings.size - 1
   after(bindings[last].1, after_bindings(bindings[..last], setting, variables), variables)
+}
+
+pub spec fn after_waiting(node: Node, setting: Setting?, variables: [Variable]) -> Setting? {
+  claim if result is some(later) { setting is some(earlier) and later.is_like(earlier) }
+
+  (try after(node, setting, variables)).waiting(try kind_of(node, variables))
+}
+
+// After these values, they're still waiting.
+pub spec fn after_values(values: [Node], setting: Setting?, variables: [Variable]) -> Setting? {
+  claim if result is some(later) { setting is some(earlier) and later.is_like(earlier) }
+
+  if values.size == 0 { return setting }
+  last = values.size - 1
+  after_waiting(values[last], after_values(values[..last], setting, variables), variables)
+}
+
+// After the whole list, they no longer are.
+pub spec fn after_list(values: [Node], setting: Setting?, variables: [Variable]) -> Setting? {
+  claim if result is some(later) { setting is some(earlier) and later.is_like(earlier) }
+
+  (try after_values(values, setting, variables)).sealed((try setting).seal)
+}
+
+pub spec fn after_operands(
+  operands: [Operand],
+  setting: Setting?,
+  variables: [Variable],
+) -> Setting? {
+  claim if result is some(later) { setting is some(earlier) and later.is_like(earlier) }
+
+  if operands.size == 0 { return setting }
+  last = operands.size - 1
+  after_listed(operands[last], after_operands(operands[..last], setting, variables), variables)
+}
+
+pub spec fn after_listed(operand: Operand, setting: Setting?, variables: [Variable]) -> Setting? {
+  claim if result is some(later) { setting is some(earlier) and later.is_like(earlier) }
+
+  if operand is :consume(node) { return after_waiting(node, setting, variables) }
+  after_operand(operand, setting, variables)
 }
 
 pub spec fn after_operand(operand: Operand, setting: Setting?, variables: [Variable]) -> Setting? {

@@ -6,16 +6,16 @@ import ../safety {
   Harm, Jump, Run, Slot, change_loans, chosen, end_loans, end_scope, give_up, give_up_all,
   give_up_hidden, hidden_position, is_safe_on_every_path, later_choices, on_entry, position,
   round_slots, run_argument, run_arguments, run_binding, run_block, run_branch, run_call, run_expr,
-  run_firsts, run_function, run_operand, run_rounds, run_statements, run_values,
+  run_firsts, run_function, run_operand, run_rounds, run_statements, run_values, unwound,
 }
 import ../tree {
   Argument, Arm, Block, Branch, Call, Expr, Function, Kind, Loop, LoopVariable, Name, Statement,
 }
 import ./judge {
-  End, Flow, Lending, State, Yielded, after_loop, first_round, is_accepted, judge_argument,
-  judge_arguments, judge_arms, judge_binding, judge_block, judge_branch, judge_call, judge_expr,
-  judge_firsts, judge_loop, judge_round_end, judge_statement, judge_statements, judge_value,
-  judge_values, no_values, starting,
+  End, Flow, Lending, State, Yielded, after_loop, completed, first_round, is_accepted,
+  judge_argument, judge_arguments, judge_arms, judge_binding, judge_block, judge_branch, judge_call,
+  judge_expr, judge_firsts, judge_listed, judge_loop, judge_round_end, judge_statement,
+  judge_statements, judge_value, judge_values, no_values, starting,
 }
 
 // The judge calls a value uncopyable if it's so on any path, so one path may find it copyable.
@@ -32,16 +32,22 @@ spec fn yields(end: End, run: Run, kind: Kind) -> Bool {
 spec fn allows(flow: Flow, jump: Jump) -> Bool {
   match jump {
     :broke(run, kind) => flow.setting.round is not none
+      and flow.setting.seal is not :against_all
       and flow.setting.breaks is some(judged)
       and suits(kind, judged)
-      and end_scope(run.slots, flow.head.size) returns slots
+      and unwound(run.slots, flow.head) returns slots
       and covers(flow.met, slots)
     :continued(run, kinds) => flow.setting.can_continue(kinds)
-      and end_scope(run.slots, flow.head.size) returns slots
+      and unwound(run.slots, flow.head) returns slots
       and covers(flow.head, slots)
     :returned => flow.setting.seal is :open
     :cut_short => true
   }
+}
+
+// Nothing can jump past an owned value that's waiting.
+spec fn guards(state: State, waiting: [Kind]) -> Bool {
+  state.seal() is :against_all or every kind in waiting { kind is :plain }
 }
 
 // The later flow allows each jump that the earlier one does.
@@ -74,10 +80,14 @@ proof fn expr_grows(expr: Expr, state: State) {
   claim if judge_expr(expr, state) is some(end) { grows(state.flow, end.state.flow) }
 
   match expr {
-    :variable(_) | :moved(_) | :copied(_) | :call(_) | :loop(_) | :continue(_) => {}
+    :variable(_) | :moved(_) | :copied(_) => {}
+    :call(call) => arguments_grow(call.arguments, Lending { state, loans: [] })
+    :loop(looped) => firsts_grow(looped.variables, no_values(state))
+    :continue(next) => values_grow(next.values, no_values(state))
     :block(block) => block_grows(block, state)
     :break(exit) | :return(exit) => expr_grows(exit.value, state)
     :branch(branch) => {
+      argument_grows(branch.subject, state)
       if judge.judge_loans_end(judge_argument(branch.subject, state)) is some(tested) {
         arms_grow(branch.arms, tested)
       }
@@ -90,6 +100,39 @@ proof fn argument_grows(argument: Argument, state: State) {
 
   match argument {
     :consume(value) | :borrow(value) | :borrow_as(value, _) => expr_grows(value, state)
+  }
+}
+
+proof fn arguments_grow(arguments: [Argument], start: Lending) {
+  claim if judge_arguments(arguments, start) is some(end) {
+    grows(start.state.flow, end.state.flow.sealed(start.state.seal()))
+  }
+
+  if arguments.size > 0 and judge_listed(arguments[0], start.state) is some(next) {
+    argument_grows(arguments[0], start.state)
+    arguments_grow(arguments[1..], Lending { state: next.state, loans: start.loans + next.loans })
+  }
+}
+
+proof fn values_grow(values: [Expr], earlier: Yielded) {
+  claim if judge_values(values, earlier) is some(end) {
+    grows(earlier.state.flow, end.state.flow.sealed(earlier.state.seal()))
+  }
+
+  if values.size > 0 and judge_value(values[0], earlier) is some(next) {
+    expr_grows(values[0], earlier.state)
+    values_grow(values[1..], next)
+  }
+}
+
+proof fn firsts_grow(variables: [LoopVariable], earlier: Yielded) {
+  claim if judge_firsts(variables, earlier) is some(end) {
+    grows(earlier.state.flow, end.state.flow.sealed(earlier.state.seal()))
+  }
+
+  if variables.size > 0 and judge_value(variables[0].first, earlier) is some(next) {
+    expr_grows(variables[0].first, earlier.state)
+    firsts_grow(variables[1..], next)
   }
 }
 
@@ -138,6 +181,16 @@ proof fn returning_is_safe(slots: [Slot], actual: [Slot], loans: [Int]) {
   if loans.size > 0 and change_loans(slots, loans[0], -1) returns next {
     returning_is_safe(next, change_loans(actual, loans[0], -1), loans[1..])
   }
+}
+
+proof fn unwinding_is_safe(slots: [Slot], actual: [Slot], head: [Slot]) {
+  require covers(slots, actual)
+  claim if unwound(slots, head) returns end { covers(end, unwound(actual, head)) }
+}
+
+proof fn heads_agree(slots: [Slot], head: [Slot], actual: [Slot]) {
+  require covers(head, actual)
+  claim if unwound(slots, head) returns end { unwound(slots, actual) == end }
 }
 
 proof fn block_is_safe(block: Block, state: State, run: Run) {
@@ -201,21 +254,26 @@ proof fn expr_is_safe(expr: Expr, state: State, run: Run) {
     :call(call) => call_is_safe(call, state, run)
     :branch(branch) => branch_is_safe(branch, state, run)
     :loop(looped) => {
-      firsts_are_safe(looped.variables, no_values(state.slots), run, [])
-      if judge_firsts(looped.variables, no_values(state.slots)) is some(ready)
+      firsts_are_safe(looped.variables, no_values(state), run, [])
+      if completed(judge_firsts(looped.variables, no_values(state)), state) is some(ready)
           and run_firsts(looped.variables, run, []) returns (actual, kinds) {
-        rounds_are_safe(
-          looped,
-          state.having(ready.state.slots),
-          ready.kinds,
-          actual,
-          kinds,
-          run.rounds,
-        )
+        rounds_are_safe(looped, ready.state, ready.kinds, actual, kinds, run.rounds)
       }
     }
-    :continue(next) => values_are_safe(next.values, no_values(state.slots), run, [])
-    :break(exit) | :return(exit) => expr_is_safe(exit.value, state, run)
+    :continue(next) => {
+      values_are_safe(next.values, no_values(state), run, [])
+      if judge_values(next.values, no_values(state)) is some(ready)
+          and run_values(next.values, run, []) returns (actual, _) {
+        unwinding_is_safe(ready.state.slots, actual.slots, ready.state.flow.head)
+      }
+    }
+    :break(exit) | :return(exit) => {
+      expr_is_safe(exit.value, state, run)
+      if judge_expr(exit.value, state) is some(ready)
+          and run_expr(exit.value, run) returns (actual, _) {
+        unwinding_is_safe(ready.state.slots, actual.slots, ready.state.flow.head)
+      }
+    }
   }
 }
 
@@ -223,11 +281,11 @@ proof fn call_is_safe(call: Call, state: State, run: Run) {
   require covers(state.slots, run.slots)
   claim if judge_call(call, state) is some(end) {
     (run_call(call, run) returns actual and yields(end, actual, call.kind))
-      or run_call(call, run) fails Jump(:cut_short)
+      or (run_call(call, run) fails Jump(jump) and allows(end.state.flow, jump))
   }
 
-  start = Lending { state: starting(state.slots, true), loans: [] }
-  arguments_are_safe(call.arguments, start, run)
+  start = Lending { state, loans: [] }
+  arguments_are_safe(call.arguments, start, run, [])
   if judge_arguments(call.arguments, start) is some(ready)
       and run_arguments(call.arguments, run, [], []) returns (actual, _) {
     returning_is_safe(ready.state.slots, actual.slots, ready.loans)
@@ -237,22 +295,30 @@ proof fn call_is_safe(call: Call, state: State, run: Run) {
   }
 }
 
-proof fn arguments_are_safe(arguments: [Argument], start: Lending, run: Run) {
-  require covers(start.state.slots, run.slots)
+proof fn arguments_are_safe(arguments: [Argument], start: Lending, run: Run, waiting: [Kind]) {
+  require covers(start.state.slots, run.slots), guards(start.state, waiting)
   claim if judge_arguments(arguments, start) is some(end) {
-    (run_arguments(arguments, run, start.loans, []) returns (actual, opened)
+    (run_arguments(arguments, run, start.loans, waiting) returns (actual, opened)
         and covers(end.state.slots, actual.slots)
         and end.loans == opened)
-      or run_arguments(arguments, run, start.loans, []) fails Jump(:cut_short)
+      or (run_arguments(arguments, run, start.loans, waiting) fails Jump(jump)
+        and allows(end.state.flow.sealed(start.state.seal()), jump))
   }
 
-  state = starting(start.state.slots, true)
-  if arguments.size > 0 and judge_argument(arguments[0], state) is some(next) {
-    argument_is_safe(arguments[0], state, run)
-    argument_grows(arguments[0], state)
-    if run_argument(arguments[0], run) returns (actual, _) {
-      lending = Lending { state: starting(next.state.slots, true), loans: start.loans + next.loans }
-      arguments_are_safe(arguments[1..], lending, actual)
+  if arguments.size > 0 and judge_listed(arguments[0], start.state) is some(next) {
+    lending = Lending { state: next.state, loans: start.loans + next.loans }
+    argument_grows(arguments[0], start.state)
+    arguments_grow(arguments[1..], lending)
+    if arguments[0] is :consume(value) {
+      expr_is_safe(value, start.state, run)
+      if run_expr(value, run) returns (actual, kind) {
+        arguments_are_safe(arguments[1..], lending, actual, waiting + [kind])
+      }
+    } else {
+      argument_is_safe(arguments[0], start.state, run)
+      if run_argument(arguments[0], run) returns (actual, _) {
+        arguments_are_safe(arguments[1..], lending, actual, waiting)
+      }
     }
   }
 }
@@ -322,7 +388,9 @@ proof fn arm_is_safe(arms: [Arm], at: Int, state: State, run: Run) {
 }
 
 spec fn has_values(judged: Yielded, run: Run, kinds: [Kind]) -> Bool {
-  covers(judged.state.slots, run.slots) and all_suit(kinds, judged.kinds)
+  covers(judged.state.slots, run.slots)
+    and all_suit(kinds, judged.kinds)
+    and guards(judged.state, kinds)
 }
 
 proof fn value_is_safe(value: Expr, earlier: Yielded, run: Run, kinds: [Kind]) {
@@ -330,22 +398,26 @@ proof fn value_is_safe(value: Expr, earlier: Yielded, run: Run, kinds: [Kind]) {
   claim if judge_value(value, earlier) is some(end) {
     (run_operand(value, run, kinds) returns (actual, kind)
         and has_values(end, actual, kinds + [kind]))
-      or run_operand(value, run, kinds) fails Jump(:cut_short)
+      or (run_operand(value, run, kinds) fails Jump(jump)
+        and allows(end.state.flow.sealed(earlier.state.seal()), jump))
   }
 
-  expr_is_safe(value, starting(earlier.state.slots, true), run)
-  expr_grows(value, starting(earlier.state.slots, true))
+  expr_is_safe(value, earlier.state, run)
+  expr_grows(value, earlier.state)
 }
 
 proof fn values_are_safe(values: [Expr], earlier: Yielded, run: Run, kinds: [Kind]) {
   require has_values(earlier, run, kinds)
   claim if judge_values(values, earlier) is some(end) {
     (run_values(values, run, kinds) returns (actual, all) and has_values(end, actual, all))
-      or run_values(values, run, kinds) fails Jump(:cut_short)
+      or (run_values(values, run, kinds) fails Jump(jump)
+        and allows(end.state.flow.sealed(earlier.state.seal()), jump))
   }
 
   if values.size > 0 and judge_value(values[0], earlier) is some(next) {
     value_is_safe(values[0], earlier, run, kinds)
+    expr_grows(values[0], earlier.state)
+    values_grow(values[1..], next)
     if run_operand(values[0], run, kinds) returns (actual, kind) {
       values_are_safe(values[1..], next, actual, kinds + [kind])
     }
@@ -356,11 +428,14 @@ proof fn firsts_are_safe(variables: [LoopVariable], earlier: Yielded, run: Run, 
   require has_values(earlier, run, kinds)
   claim if judge_firsts(variables, earlier) is some(end) {
     (run_firsts(variables, run, kinds) returns (actual, all) and has_values(end, actual, all))
-      or run_firsts(variables, run, kinds) fails Jump(:cut_short)
+      or (run_firsts(variables, run, kinds) fails Jump(jump)
+        and allows(end.state.flow.sealed(earlier.state.seal()), jump))
   }
 
   if variables.size > 0 and judge_value(variables[0].first, earlier) is some(next) {
     value_is_safe(variables[0].first, earlier, run, kinds)
+    expr_grows(variables[0].first, earlier.state)
+    firsts_grow(variables[1..], next)
     if run_operand(variables[0].first, run, kinds) returns (actual, kind) {
       firsts_are_safe(variables[1..], next, actual, kinds + [kind])
     }
@@ -391,8 +466,19 @@ proof fn rounds_are_safe(
     round = Run { ..run, slots: run.slots + round_slots(looped.variables, kinds) }
     block_is_safe(looped.body, start, round)
     block_grows(looped.body, start)
+    if run_block(looped.body, round) returns (actual, _)
+        and judge_block(looped.body, start) is some(end) {
+      unwinding_is_safe(end.state.slots, actual.slots, outer.slots)
+      heads_agree(actual.slots, outer.slots, run.slots)
+    }
+
+    if run_block(looped.body, round) fails Jump(:broke(stopped, _)) {
+      heads_agree(stopped.slots, outer.slots, run.slots)
+    }
+
     if run_block(looped.body, round) fails Jump(:continued(stopped, next)) {
-      again = Run { ..stopped, slots: end_scope(stopped.slots, run.slots.size) }
+      heads_agree(stopped.slots, outer.slots, run.slots)
+      again = Run { ..stopped, slots: unwound(stopped.slots, run.slots) }
       rounds_are_safe(looped, outer, judged, again, next, left - 1)
     }
   }
@@ -401,7 +487,7 @@ proof fn rounds_are_safe(
 pub proof fn accepted_is_safe(function: Function) {
   claim if is_accepted(function) { is_safe_on_every_path(function) }
 
-  start = starting(function.parameters.map(parameter => on_entry(parameter)), false)
+  start = starting(function.parameters.map(parameter => on_entry(parameter)))
   block_grows(function.body, start)
   prove every choices: List<Size> {
     every rounds: Size {

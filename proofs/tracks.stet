@@ -198,8 +198,37 @@ spec fn Other.is_unmatched(self, value: Int, holds: [Size]) -> Bool {
 }
 
 spec fn Other.fits(self, holds: [Size]) -> Bool {
-  differs_from(@holds, holds)
-    and @unmatched == range_list(0, holds.size).count(value => @is_unmatched(value, holds))
+  differs_from(@holds, holds) and @unmatched == @unmatched_count(holds)
+}
+
+spec fn Other.unmatched_count(self, holds: [Size]) -> Int {
+  claim 0 <= result <= holds.size
+
+  range_list(0, holds.size).count(value => @is_unmatched(value, holds))
+}
+
+proof fn one_more_difference(
+  before: Other,
+  after: Other,
+  earlier: [Size],
+  later: [Size],
+  value: Int,
+) {
+  require 0 <= value < earlier.size, later.size == earlier.size
+  require every at in 0..earlier.size {
+    at == value or before.is_unmatched(at, earlier) == after.is_unmatched(at, later)
+  }
+
+  spec values = range_list(0, earlier.size)
+  claim before.unmatched_count(earlier) - Int(before.is_unmatched(value, earlier))
+    == after.unmatched_count(later) - Int(after.is_unmatched(value, later))
+
+  count_differs_at(
+    values,
+    value,
+    at => before.is_unmatched(at, earlier),
+    at => after.is_unmatched(at, later),
+  )
 }
 
 spec fn Round.fits(self, holds: [Size]) -> Bool {
