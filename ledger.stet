@@ -215,8 +215,6 @@ fn keep_up(edit other: Other, value: Size, before: Size, after: Size, all: Proof
   if holds == after { _ = other.holds.swap_remove(value) } else { other.holds[value] = holds }
   if (holds == 0) != (before == 0) { other.unmatched -= 1 }
   if (holds == 0) != (after == 0) { other.unmatched += 1 }
-  prove earlier.is_unmatched(value, all) == ((holds == 0) != (before == 0))
-  prove other.is_unmatched(value, later) == ((holds == 0) != (after == 0))
   proof one_more_difference(earlier, other, all, later, value)
 }
 

@@ -839,7 +839,6 @@ inline fn Placer.round(
 
   spec head = @held()
   inner: Here = proof_only(here.in_loop(rounds, @variables, head))
-  prove every variable in ending { is_held(head, variable) }
   prove liveness.flipped(head, ending) == exit
   outer = @live.enter_loop(ending)
   var all = ending
@@ -849,7 +848,6 @@ inline fn Placer.round(
   proof loop_is_entered(here, rounds, @variables, (old self).live.goals(), exit, head, start)
   placed = @arm(rounds.body, edit all, inner, exit)
   proof round_needs_no_more(here, rounds, @variables, exit, head, start, @held(), before, all)
-  proof known_is_owed(placed, all, exit, @held())
   body = @releasing_first(
     @uses(placed.spare, none),
     placed.body,

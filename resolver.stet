@@ -326,9 +326,7 @@ fn Resolver.first_values(
 
   seal = @exits.seal
   var nodes = List<Node>(), kinds = List<Kind>()
-  for done, variable in variables {
-    invariant @is_back_in(old self) and @is_at(stack)
-    invariant @has_values(first_values_of(variables)[..done], nodes, kinds, stack)
+  for variable in variables {
     invariant @is_past_values(nodes, old self)
 
     (node, kind) = @waiting_value(variable.first, stack)
@@ -350,7 +348,6 @@ fn Resolver.next_round(edit self, next: Continue, stack: Stack) -> (Node, Kind?)
   seal = @exits.seal
   var nodes = List<Node>(), kinds = List<Kind>()
   for done, value in next.values {
-    invariant @is_back_in(old self) and @is_at(stack)
     invariant @has_values(next.values[..done], nodes, kinds, stack)
     invariant @is_past_values(nodes, old self)
 

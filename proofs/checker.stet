@@ -277,8 +277,6 @@ proof fn declaring_is_seen(view: View, number: Size, variable: Variable) {
   claim later.is_inside(view) and later.is_tidy(true)
   claim later.state()
     == if view.state() is some(state) { state.having(state.slots + [slot]) } else { none }
-
-  prove every value: Size { later.track(value) == view.track(value) }
 }
 
 // The later view has lost the variables from the mark on, and ended their scopes if it yields.
@@ -306,8 +304,6 @@ proof fn sealing_is_seen(view: View, seal: Seal) {
   spec later = View { ..view, setting: view.setting.sealed(seal) }
   claim later.is_back_in(view, true)
   claim later.state() == if view.state() is some(state) { state.sealed(seal) } else { none }
-
-  prove every value: Size { later.track(value) == view.track(value) }
 }
 
 spec fn View.at_next_arm(self, arms: [Lane], now: View) -> View {
@@ -601,7 +597,6 @@ proof fn return_is_seen(view: View, kind: Kind, setting: Setting, exit: Event) {
     later.track(value) == ledger.after_exit(:return, view.track(value))
   }
 
-  prove later.flow() == Flow { ..view.flow(), setting }
   prove if view.is_sound() { later.is_sound() == safety.holds_only_borrowed(view.slots()) }
 }
 

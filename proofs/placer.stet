@@ -306,11 +306,6 @@ spec fn PlacedArm.owes(self, ending: [Size], held: [Bool]) -> Bool {
   @known <= ending.size and are_added(@spare + ending[@known..], @start, held)
 }
 
-proof fn known_is_owed(arm: PlacedArm, ending: [Size], base: [Bool], held: [Bool]) {
-  require arm.is_known(ending, base), are_added(ending, base, held), arm.start.size == held.size
-  claim arm.owes(ending, held)
-}
-
 proof fn arm_is_taken(spot: Spot, bodies: [(Text, Body)], at: Int, variables: [Variable]) {
   require spot.takes_arms(bodies, variables), 0 <= at < bodies.size
 
@@ -463,8 +458,6 @@ proof fn continuing(spot: Spot, kinds: [Kind], variables: [Variable], goals: Goa
   spec head = goals.at_continue else []
   spec state = State { slots: spot.point.slots(variables, head), flow: spot.flow(variables, goals) }
   claim judge.judge_continue(judge.Yielded { state, kinds }) == judge.gone(state.flow)
-
-  needs.unwinding(spot.point, spot.outside, variables, head, head)
 }
 
 proof fn breaking(spot: Spot, kind: Kind, variables: [Variable], goals: Goals) {
@@ -552,8 +545,6 @@ proof fn loop_is_entered(
   claim inner.suits(variables, Goals { ..goals, at_continue: head, at_break: exit })
   claim inner.takes_block(rounds.body, variables)
   claim inner.admits(variables, start) and inner.admits(variables, exit)
-
-  prove scoping.is_scoped_loop(rounds, spot.point.stack, variables)
 }
 
 // A round starts with all that isn't banned, so its body can't have added to that.

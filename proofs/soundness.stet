@@ -87,7 +87,6 @@ proof fn expr_grows(expr: Expr, state: State) {
     :block(block) => block_grows(block, state)
     :break(exit) | :return(exit) => expr_grows(exit.value, state)
     :branch(branch) => {
-      argument_grows(branch.subject, state)
       if judge.judge_loans_end(judge_argument(branch.subject, state)) is some(tested) {
         arms_grow(branch.arms, tested)
       }
@@ -246,10 +245,7 @@ proof fn expr_is_safe(expr: Expr, state: State, run: Run) {
   }
 
   match expr {
-    :variable(name) | :copied(name) | :moved(name) => {
-      names_agree(state.slots, run.slots, name, 0)
-      release_is_safe(state.slots, run.slots, name, 0)
-    }
+    :variable(name) | :copied(name) | :moved(name) => {}
     :block(block) => block_is_safe(block, state, run)
     :call(call) => call_is_safe(call, state, run)
     :branch(branch) => branch_is_safe(branch, state, run)
@@ -267,13 +263,7 @@ proof fn expr_is_safe(expr: Expr, state: State, run: Run) {
         unwinding_is_safe(ready.state.slots, actual.slots, ready.state.flow.head)
       }
     }
-    :break(exit) | :return(exit) => {
-      expr_is_safe(exit.value, state, run)
-      if judge_expr(exit.value, state) is some(ready)
-          and run_expr(exit.value, run) returns (actual, _) {
-        unwinding_is_safe(ready.state.slots, actual.slots, ready.state.flow.head)
-      }
-    }
+    :break(exit) | :return(exit) => { expr_is_safe(exit.value, state, run) }
   }
 }
 
@@ -472,12 +462,7 @@ proof fn rounds_are_safe(
       heads_agree(actual.slots, outer.slots, run.slots)
     }
 
-    if run_block(looped.body, round) fails Jump(:broke(stopped, _)) {
-      heads_agree(stopped.slots, outer.slots, run.slots)
-    }
-
     if run_block(looped.body, round) fails Jump(:continued(stopped, next)) {
-      heads_agree(stopped.slots, outer.slots, run.slots)
       again = Run { ..stopped, slots: unwound(stopped.slots, run.slots) }
       rounds_are_safe(looped, outer, judged, again, next, left - 1)
     }
