@@ -312,7 +312,7 @@ fn Ledger.repeat(edit self, body: [Event], edit earlier: Holds) fails Fault {
 }
 
 // An exit ends the loans of the calls that it leaves. So it only matters which values are there,
-// and those that are have the loans again that they had as the loop began.
+// and each of those goes back to the loans that it had as the loop began.
 fn Ledger.exit(edit self, way: Way, site: Site) fails Fault {
   claim @holds == old @holds
   claim if succeeds {

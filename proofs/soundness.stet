@@ -245,7 +245,7 @@ proof fn expr_is_safe(expr: Expr, state: State, run: Run) {
   }
 
   match expr {
-    :variable(name) | :copied(name) | :moved(name) => {}
+    :variable(_) | :copied(_) | :moved(_) => {}
     :block(block) => block_is_safe(block, state, run)
     :call(call) => call_is_safe(call, state, run)
     :branch(branch) => branch_is_safe(branch, state, run)
@@ -263,7 +263,7 @@ proof fn expr_is_safe(expr: Expr, state: State, run: Run) {
         unwinding_is_safe(ready.state.slots, actual.slots, ready.state.flow.head)
       }
     }
-    :break(exit) | :return(exit) => { expr_is_safe(exit.value, state, run) }
+    :break(exit) | :return(exit) => expr_is_safe(exit.value, state, run)
   }
 }
 
