@@ -4,8 +4,8 @@
 - **How should an exit give up what an earlier argument holds?** The ticket lets an exit leave any
   argument, but in these two cases that would break rule 1 or 3. So for now they're still refused.
   - In `f(g(), match c { a => { return h() } … })`, nothing would consume the result of `g()`, and
-    it has no name to be released by. The same goes for `f(x, …)`, and for the values of a `loop` or
-    a `continue`. Allowing it would take a new annotation that names such a value.
+    it has no name to be released by. The same goes for `f(x, …)`, and for the values of a `loop`
+    or a `continue`. Allowing it would take a new annotation that names such a value.
   - In `f(&x, match c { a => { return h() } … })`, the arm would have to release `x` while it's
     lent. Allowing it would take releases that run as an exit leaves, or else a rule that a loan is
     over once its call can't start, which is the opposite of the rule for endless loops.
@@ -32,15 +32,11 @@
   with no arms is refused.
 - An exit may stand inside a branch's subject, or inside the value of a `break` or a `return`, so
   long as some path through that part yields a value.
-- So may it inside a call's arguments, or the values of a `loop` or a `continue`. A path that leaves
-  skips the rest of them, and their operation, loop or round. A loop's first values are outside it.
-- An exit is malformed if it leaves such a list after an owned value, other than a loan.
-- An exit ends the loans of the calls that it leaves, once its own values are evaluated. `place`
-  refuses it as malformed unless each owned value on loan is a borrowed parameter, or is still
-  needed where the exit leads. If there are several such exits, any one may be named.
-- A value stays lent even if its call can never return. So `f(&x, loop () { … })` keeps `x` in an arm
-  that goes into an endless loop, and a conflict there names the loan. A borrowed parameter is kept
-  in the same way.
+- An exit ends the loans of the calls that it leaves only once its own values are evaluated. If
+  several exits would each have to release something that's lent, `place` may name any one of them.
+- A value stays lent even if its call can never return. So `f(&x, loop () { … })` keeps `x` in an
+  arm that goes into an endless loop, and a conflict there names the loan. A borrowed parameter is
+  kept in the same way.
 - A conflict's second use is the next one on some path from the first. A variable is used where it's
   lent, and again as that call returns. For a borrowed parameter, it's always the declaration. All
   conflicts are reported, in the tree's order.

@@ -69,7 +69,8 @@ conflict has `is_in_later_round` set, and its line ends "in a later round".
 
 A parameter or a call's result is `copyable`, `uncopyable` or `plain`. A plain value, such as a
 number, has no owner and gets no annotations. Variables take the kind of their value. Arguments are
-evaluated from left to right, and a loan lasts until its operation returns.
+evaluated from left to right, and a loan lasts until its operation returns or an exit leaves the
+call.
 
 | Notation | Meaning |
 |-|-|
@@ -105,6 +106,21 @@ fn(file: uncopyable, sep) {
 }
 ```
 
+An exit may also leave from inside a call's arguments, or the values of a `loop` or a `continue`.
+The later ones aren't evaluated then, and the operation, loop or round doesn't start. A loop's first
+values are outside it, so a `break` or `continue` there belongs to the loop around it. This is
+`pair(parse(src)?, name)`:
+
+```
+fn(src, name) {
+  let r = parse(move src);
+  pair(match &r {
+    err => { release name; return fail(move r) }
+    ok => { unwrap(move r) }
+  }, move name)
+}
+```
+
 An exit never yields a value where it stands, and nor does a block, branch or loop that no path
 completes. Such an arm doesn't count toward its branch's kind. These are `Malformed`:
 
@@ -112,8 +128,15 @@ completes. Such an arm doesn't count toward its branch's kind. These are `Malfor
 - A `continue` with the wrong number or kind of values. A copyable value will do for an uncopyable
   variable.
 - Something that never yields, where its value is needed, as in `let a = return x`.
-- An exit that would jump out of a call's arguments, or the values of a `loop` or a `continue`. A
-  whole loop may stand there.
+- An exit that leaves a list of arguments or values after an owned one that's to be consumed, as in
+  `pair(name, parse(src)?)`. That value would leak, since it has no name to be released by.
+- For `place`, an exit that leaves a call while it borrows an owned value, as in
+  `write(&file, parse(src)?)`, unless that's a borrowed parameter or is still needed where the exit
+  leads. It would have to be released while it's lent. `verify` reports that, or the leak, as a
+  `Violation`.
+
+In those last two cases, bind the part that has the exit with a `let` first, along with any earlier
+argument that has to be evaluated before it.
 
 A loop may be endless, and an outer value that it holds forever isn't leaked. But `verify` requires
 paths that meet again to hold the same values: after a branch, after a loop and as each round
@@ -148,9 +171,10 @@ doesn't, `verify` takes time for each outer value that the first gives up.
 A path through a tree is *safe* if each owned value is consumed or released exactly once, is never
 used afterward and isn't given up while it's borrowed, and nothing uncopyable is copied. That covers
 any number of rounds and every exit, and a round has to give up all of its own values before the
-next starts. A path that never ends may keep what's still in scope. [safety.stet](safety.stet) says
-that exactly, as a small machine that runs one path. It finds names and kinds for itself, and calls
-none of the package's code.
+next starts. An exit from an argument mustn't drop an earlier one that's owned. A path that never
+ends may keep what's still in scope. [safety.stet](safety.stet) says that exactly, as a small
+machine that runs one path. It finds names and kinds for itself, and calls none of the package's
+code.
 
 **Proved,** for every tree. The claims are in [ownership.stet](ownership.stet).
 
@@ -166,24 +190,26 @@ none of the package's code.
 **Where the proofs stop.** They don't say that a call ends, or when `place` has to succeed. `verify`
 is proved to accept just the trees that pass the one-pass rules in
 [proofs/judge.stet](proofs/judge.stet), but not that those rules let every safe tree through. A
-value that passes straight from an expression to its consumer is taken to be consumed once, since
-the tree gives it nowhere else to go.
+value that passes straight from an expression to its consumer is taken to be consumed once unless
+an exit comes between them, since the tree gives it nowhere else to go.
 
 **Only tested:**
 
 - That `verify` refuses only what's unsafe or malformed, or has paths that meet with different
   values, and that its report names the right value and sites.
-- That both calls refuse each malformed use of a loop or an exit that's listed above.
+- That each malformed use of a loop or an exit that's listed above is refused as such, and that an
+  exit from an argument is refused only where it would leak a value or release one that's lent.
 - That `place` refuses only what's malformed or would need a copy of something uncopyable, and that
   it reports each such copy with its next use, and whether that's in a later round.
 - That `place` makes no needless copy or late release, and the order and sites of its releases.
 - Which use `without_annotations` reports, and that each name keeps its meaning when it succeeds.
 - `parse`, `format`, the wording of reports, and all that "Size" says.
 
-Besides examples, the tests run every path of 4,000 random functions in an independent model, which
-goes through up to two rounds of a loop. Half of them may have loops and exits. The tests compare
-that model with `verify`'s verdicts and reports on over 20,000 damaged trees, with and without
-uncopyable values, and with the machine in safety.stet on a sample of those.
+Besides examples, the tests run every path of 6,000 random functions in an independent model, which
+goes through up to two rounds of a loop. Two thirds of them may have loops and exits, and one third
+exits in arguments. The tests compare that model with `verify`'s verdicts and reports on over 30,000
+damaged trees, with and without uncopyable values, and with the machine in safety.stet on a sample
+of those.
 
 **To change the code,** start from the judge, which goes through a tree once and is proved to accept
 only what's safe. The checker is proved to agree with it, and the placer to satisfy it. The terms
