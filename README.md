@@ -168,30 +168,36 @@ doesn't, `verify` takes time for each outer value that the first gives up.
 
 ## What's proved, and what's tested
 
-A path through a tree is *safe* if each owned value is consumed or released exactly once, is never
-used afterward and isn't given up while it's borrowed, and nothing uncopyable is copied. That covers
-any number of rounds and every exit, and a round has to give up all of its own values before the
-next starts. An exit from an argument mustn't drop an earlier one that's owned. A path that never
-ends may keep what's still in scope. [safety.stet](safety.stet) says that exactly, as a small
-machine that runs one path. It finds names and kinds for itself, and calls none of the package's
-code.
+A path through a tree is *safe* if, through any number of rounds and whichever way it leaves:
+
+- Each owned value is consumed or released exactly once, and is never used afterward. A path that
+  never ends may keep a value forever, but not past the end of its variable's scope.
+- Nothing is moved or released while it's borrowed.
+- Nothing uncopyable is copied.
+- Each round gives up all of its own values before the next starts.
+- No exit leaves behind an earlier argument or value that's owned and not yet consumed.
+
+[safety.stet](safety.stet) says that exactly, as a small machine that runs one path and calls none
+of the package's code.
 
 **Proved,** for every tree. The claims are in [ownership.stet](ownership.stet).
 
 - A tree that `verify` accepts is safe on every path.
 - A tree that `place` returns is safe on every path, and `verify` accepts it.
-- Taking the annotations off that tree gives back the one that you passed, sites included, and no
-  name that `place` gives a temporary hides a variable that you use.
+- Taking the annotations off that tree gives back the one that you passed, sites included.
+- No name that `place` gives a temporary hides a variable that you use.
 - `without_annotations` refuses just the trees that use a temporary's name for more than a release.
 - `place` and `verify` don't panic, unless the tree is too deep for the stack, or so large that
-  memory or a counter runs out. `place` still runs `verify` on its answer, and that check can't
-  fail.
+  memory or a counter runs out.
 
-**Where the proofs stop.** They don't say that a call ends, or when `place` has to succeed. `verify`
-is proved to accept just the trees that pass the one-pass rules in
-[proofs/judge.stet](proofs/judge.stet), but not that those rules let every safe tree through. A
-value that passes straight from an expression to its consumer is taken to be consumed once unless
-an exit comes between them, since the tree gives it nowhere else to go.
+**Where the proofs stop.**
+
+- They don't say that `place` accepts every tree that it should, or that `verify` accepts every safe
+  one. `verify` is proved to follow the rules in [proofs/judge.stet](proofs/judge.stet) exactly, but
+  those could be too strict.
+- They don't say that any of these functions finishes, or how soon.
+- They assume that a value with no name, such as the result of `g()` in `f(g())`, is consumed just
+  once if `f` runs. The tree gives it nowhere else to go.
 
 **Only tested:**
 
@@ -211,6 +217,7 @@ exits in arguments. The tests compare that model with `verify`'s verdicts and re
 damaged trees, with and without uncopyable values, and with the machine in safety.stet on a sample
 of those.
 
-**To change the code,** start from the judge, which goes through a tree once and is proved to accept
-only what's safe. The checker is proved to agree with it, and the placer to satisfy it. The terms
-and lemmas are in proofs/, and `stet doc FILE --code` prints a file without its proofs.
+**To change the code,** start from the judge in proofs/judge.stet, which goes through a tree once
+and is proved to accept only what's safe. The checker is proved to agree with it, and the placer to
+satisfy it. The terms and lemmas are in proofs/, and `stet doc FILE --code` prints a file without
+its proofs.
