@@ -1,14 +1,7 @@
 # Notes
 
 ## Open questions
-- **How should an exit give up what an earlier argument holds?** The ticket lets an exit leave any
-  argument, but in these two cases that would break rule 1 or 3. So for now they're still refused.
-  - In `f(g(), match c { a => { return h() } … })`, nothing would consume the result of `g()`, and
-    it has no name to be released by. The same goes for `f(x, …)`, and for the values of a `loop`
-    or a `continue`. Allowing it would take a new annotation that names such a value.
-  - In `f(&x, match c { a => { return h() } … })`, the arm would have to release `x` while it's
-    lent. Allowing it would take releases that run as an exit leaves, or else a rule that a loan is
-    over once its call can't start, which is the opposite of the rule for endless loops.
+None.
 
 ## Rules that must always hold
 1. Whichever arms run, however many rounds run and whichever way a path leaves, each owned value is

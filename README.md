@@ -147,6 +147,8 @@ starts.
 - A loan ends with its call, so no result refers to an argument. There are no patterns.
 - The results of a branch, a loop or a function are all plain or all owned. An arm that aborts can
   `return`, which leaves it out of its branch's kind.
+- An exit can't follow an owned value that waits to be consumed, or leave a call if that would
+  release a value that the call borrows. Bind that part with `let` first, as "Loops and exits" says.
 - Parameters' names must differ, even `_`.
 - Operations and variables have separate names, so a temporary may be spelled like an operation, as
   in `f(&g() as t1, t1())`. A back end with one namespace for both has to keep them apart.
