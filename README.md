@@ -152,9 +152,16 @@ starts.
 - Parameters' names must differ, even `_`.
 - Operations and variables have separate names, so a temporary may be spelled like an operation, as
   in `f(&g() as t1, t1())`. A back end with one namespace for both has to keep them apart.
-- A block may be any length, but nesting uses the stack. 30,000 levels are tested for each of the
-  five calls, and somewhere past 50,000 a native program panics. `parse` refuses more than 1,000
-  levels unless you raise its `depth_limit`.
+- A block may be any length, but nesting uses the stack. So `parse` refuses more than 400 levels
+  unless you raise its `depth_limit`, and every call holds that many on every target. A tree that's
+  built from records meets no limit, and one that's too deep causes a panic. With the worst shapes,
+  and little else on the stack, the targets hold about this much:
+
+  | Target | Levels |
+  |-|-|
+  | A native program | 50,000, of which 30,000 are tested |
+  | JavaScript, in Node | 850 |
+  | Wasm | 550 |
 
 ## Size
 

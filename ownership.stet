@@ -88,7 +88,8 @@ pub fn without_annotations(function: Function) -> Function fails Malformed {
 pub fn format(function: Function) -> Text { printer.format(function) }
 
 // Reads a tree that's written as `format` writes it, with or without annotations. Each site is a
-// byte offset in the text. The limit keeps deeply nested text from overflowing the stack.
-pub fn parse(text: Str, depth_limit: Size = 1000) -> Function fails ParseError {
+// byte offset in the text. The limit keeps deeply nested text from overflowing the stack, here or
+// in the other calls. Its default suits every target, and Wasm's stack holds little more.
+pub fn parse(text: Str, depth_limit: Size = 400) -> Function fails ParseError {
   parser.parse(text, depth_limit)
 }
