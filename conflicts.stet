@@ -4,7 +4,6 @@
 // This goes against the order of evaluation, and lists the uses of uncopyable values as it meets
 // them. So those that lie ahead of any point are a few stretches of that list.
 
-import ./mentions { FirstUses }
 import ./problems { Conflict }
 import ./resolver { Body, Node, Operand, Resolved, Rounds, Use }
 import ./scope { Variable }
@@ -33,7 +32,16 @@ type Stretch { from: Size, to: Size }
 type Ahead { from: Size = 0, first: Size = 0, can_continue: Bool = false, can_break: Bool = false }
 
 // The loop is followed by `after`, whose stretches end at `stretch_count`.
-type OpenLoop { outer_uses: FirstUses, after: Ahead, stretch_count: Size }
+type OpenLoop {
+  outer_count: Size,
+  after: Ahead,
+  stretch_count: Size,
+  // The conflicts that go round this loop, as their variables and their places in `found`.
+  waiting: List<(Size, Size)> = [],
+}
+
+// Where a value is needed next. A loop is given by its place in `loops`.
+type Need = at(Site) | in_next_round(Size)
 
 // Returns them in the order of the tree.
 pub fn find(parameters: [Parameter], resolved: Resolved) -> List<Conflict> {
@@ -110,13 +118,27 @@ fn Search.branch(edit self, subject: Operand, arms: [(Text, Body)]) {
 fn Search.looped(edit self, rounds: Rounds) {
   after = @ahead
   @end_stretch()
-  @loops.push(OpenLoop { outer_uses: rounds.outer_uses, after, stretch_count: @stretches.size })
+  @loops.push(OpenLoop { outer_count: rounds.outer_count, after, stretch_count: @stretches.size })
   @ahead = Ahead { from: @sites.size, first: @stretches.size, can_break: true }
   @block(rounds.body)
-  _ = @loops.pop()
+  @close_loop()
   _ = @stretches.pop()
   @ahead = after
   for value in reverse rounds.firsts { @expr(value) }
+}
+
+// The search has got to the start of a round, so the use that it noted last is that round's first.
+fn Search.close_loop(edit self) {
+  open = @loops.pop() else return
+  for (variable, index) in open.waiting {
+    if @last_noted(variable) is some(site) and edit @found.get(index) is some(conflict) {
+      conflict.needed_at = site
+    }
+  }
+}
+
+fn Search.last_noted(self, variable: Size) -> Site? {
+  @sites.get(try (try @positions.get(variable)).last())
 }
 
 fn Search.end_stretch(edit self) {
@@ -137,32 +159,39 @@ fn Search.note(edit self, use: Use) {
 fn Search.consume(edit self, use: Use) {
   text = copy (@uncopyable_name(use) else return)
   @end_stretch()
-  if @next_use(use.variable) is some((needed_at, is_in_later_round)) {
-    @found.push(Conflict { consumed: Name { text, site: use.site }, needed_at, is_in_later_round })
+  if @next_use(use.variable) is some(need) {
+    consumed = Name { text, site: use.site }
+    match need {
+      :at(needed_at) => @found.push(Conflict { consumed, needed_at })
+      // The next round has this use again, unless `close_loop` finds one before it.
+      :in_next_round(level) => {
+        @loops[level].waiting.push((use.variable, @found.size))
+        @found.push(Conflict { consumed, needed_at: use.site, is_in_later_round: true })
+      }
+    }
   }
 
   _ = @stretches.pop()
   @note(use)
 }
 
-// Returns its site, and whether the path to it goes through a `continue`.
-fn Search.next_use(self, variable: Size) -> (Site, Bool)? {
+fn Search.next_use(self, variable: Size) -> Need? {
   if @parameters.get(variable) is some(parameter) and parameter.mode is :borrow {
-    return (parameter.name.site, false)
+    return :at(parameter.name.site)
   }
 
   var ahead = @ahead
-  if @first_use(variable, ahead, @stretches.size) is some(site) { return (site, false) }
-  for open in reverse @loops {
-    first = open.outer_uses.get(variable) else break
-    if ahead.can_continue { return (first, true) }
+  if @first_use(variable, ahead, @stretches.size) is some(site) { return :at(site) }
+  for level, open in reverse @loops {
+    if variable >= open.outer_count { break }
+    if ahead.can_continue { return :in_next_round(level) }
     if not ahead.can_break { break }
     ahead = open.after
-    if @first_use(variable, ahead, open.stretch_count) is some(site) { return (site, false) }
+    if @first_use(variable, ahead, open.stretch_count) is some(site) { return :at(site) }
   }
 
   // A loan stays open around an endless loop, though its call never returns.
-  (try (try @loans.get(variable)).last(), false)
+  :at(try (try @loans.get(variable)).last())
 }
 
 // Some path gets to this use without passing another, since all that it passes is earlier in the

@@ -1,97 +1,130 @@
-// Lists the variables that a loop's body uses, which each of its rounds needs as it starts.
+// Lists the outer variables that a loop's body uses, which each of its rounds needs as it starts.
+//
+// In a nest of loops, it would take quadratic memory to keep a list for each, and quadratic time to
+// search all of each one's body. So a loop keeps its list as a summary only if that halves the work
+// of a search. Then the summaries together stay in proportion to the tree, and a search to its
+// answer.
 
-import ./resolver { Body, Node, Operand, Use }
-import ./tree { Site }
+import ./resolver { Body, Node, Operand, Rounds }
 
-// Each variable's first use, in the order of evaluation.
-pub type FirstUses = Map<Size, Site>
+// The variables that were found, with repeats, and how many expressions that took.
+type Search { found: List<Size> = [], visited: Int = 0 }
+
+// The list may have repeats.
+pub fn outer_uses(rounds: Rounds) -> List<Size> {
+  claim every variable: Size { result.has(variable) == is_outer_use(rounds, variable) }
+
+  var search = Search {}
+  search.round(rounds)
+  search.found.filter(variable => variable < rounds.outer_count)
+}
+
+// Returns the outer variables that a loop's body uses, if that list is worth keeping.
+pub fn summary(body: Body, outer_count: Size) -> List<Size>? {
+  claim if result is some(uses) {
+    every variable: Size {
+      uses.has(variable) == (variable < outer_count and in_block(body, variable))
+    }
+  }
+
+  var search = Search {}
+  search.block(body)
+  uses = Set.of(search.found.filter(variable => variable < outer_count))
+  work = search.visited.saturating_add(search.found.size)
+  if work >= 2 * uses.size { uses.keys() } else { none }
+}
 
 // allow(may-not-terminate): it goes only as deep as the caller's tree, as README.md says.
-pub fn add_block(edit uses: FirstUses, body: Body) {
+fn Search.block(edit self, body: Body) {
   claim every variable: Size {
-    uses.has(variable) == ((old uses).has(variable) or in_block(body, variable))
+    @found.has(variable) == ((old @found).has(variable) or in_block(body, variable))
   }
 
   for done, (_, value) in body.bindings {
     invariant every variable: Size {
-      uses.has(variable)
-        == ((old uses).has(variable) or in_bindings(body.bindings[..done], variable))
+      @found.has(variable)
+        == ((old @found).has(variable) or in_bindings(body.bindings[..done], variable))
     }
 
-    add_expr(edit uses, value)
+    @expr(value)
   }
 
-  add_expr(edit uses, body.result)
+  @expr(body.result)
 }
 
-fn add_expr(edit uses: FirstUses, node: Node) {
+fn Search.expr(edit self, node: Node) {
   claim every variable: Size {
-    uses.has(variable) == ((old uses).has(variable) or in_expr(node, variable))
+    @found.has(variable) == ((old @found).has(variable) or in_expr(node, variable))
   }
 
+  // This only has to tell a long search from a short one.
+  @visited = @visited.saturating_add(1)
   match node {
-    :use(use) => add(edit uses, use.variable, use.site)
-    :call(_, _, operands) => add_operands(edit uses, operands)
-    :block(body) => add_block(edit uses, body)
+    :use(use) => @found.push(use.variable)
+    :call(_, _, operands) => @operands(operands)
+    :block(body) => @block(body)
     :branch(_, subject, arms) => {
-      add_operand(edit uses, subject)
-      add_arms(edit uses, arms)
+      @operand(subject)
+      @arms(arms)
     }
-    // An inner loop's body has been gone through already.
     :loop(rounds) => {
-      add_values(edit uses, rounds.firsts)
-      add_all(edit uses, rounds.outer_uses)
+      @values(rounds.firsts)
+      @round(rounds)
     }
-    :continue(_, values) => add_values(edit uses, values)
-    :break(_, value) | :return(_, value) => add_expr(edit uses, value)
+    :continue(_, values) => @values(values)
+    :break(_, value) | :return(_, value) => @expr(value)
   }
 }
 
-fn add_values(edit uses: FirstUses, values: [Node]) {
+fn Search.round(edit self, rounds: Rounds) {
   claim every variable: Size {
-    uses.has(variable) == ((old uses).has(variable) or in_values(values, variable))
+    @found.has(variable) == ((old @found).has(variable) or in_round(rounds, variable))
   }
 
-  for value in values { add_expr(edit uses, value) }
+  if rounds.summary is some(uses) { @found.extend(uses) } else { @block(rounds.body) }
 }
 
-fn add_arms(edit uses: FirstUses, arms: [(Text, Body)]) {
+fn Search.values(edit self, values: [Node]) {
   claim every variable: Size {
-    uses.has(variable) == ((old uses).has(variable) or in_arms(arms, variable))
+    @found.has(variable) == ((old @found).has(variable) or in_values(values, variable))
   }
 
-  for (_, body) in arms { add_block(edit uses, body) }
+  for value in values { @expr(value) }
 }
 
-fn add_operands(edit uses: FirstUses, operands: [Operand]) {
+fn Search.arms(edit self, arms: [(Text, Body)]) {
   claim every variable: Size {
-    uses.has(variable) == ((old uses).has(variable) or in_operands(operands, variable))
+    @found.has(variable) == ((old @found).has(variable) or in_arms(arms, variable))
   }
 
-  for operand in operands { add_operand(edit uses, operand) }
+  for (_, body) in arms { @block(body) }
 }
 
-fn add_operand(edit uses: FirstUses, operand: Operand) {
+fn Search.operands(edit self, operands: [Operand]) {
   claim every variable: Size {
-    uses.has(variable) == ((old uses).has(variable) or in_operand(operand, variable))
+    @found.has(variable) == ((old @found).has(variable) or in_operands(operands, variable))
+  }
+
+  for operand in operands { @operand(operand) }
+}
+
+fn Search.operand(edit self, operand: Operand) {
+  claim every variable: Size {
+    @found.has(variable) == ((old @found).has(variable) or in_operand(operand, variable))
   }
 
   match operand {
-    :lend(use) => add(edit uses, use.variable, use.site)
-    :consume(value) | :lend_plain(value) | :lend_temporary(value, _) => add_expr(edit uses, value)
+    :lend(use) => @found.push(use.variable)
+    :consume(value) | :lend_plain(value) | :lend_temporary(value, _) => @expr(value)
   }
 }
 
-fn add_all(edit uses: FirstUses, more: FirstUses) {
-  claim every variable: Size {
-    uses.has(variable) == ((old uses).has(variable) or more.has(variable))
-  }
-
-  for variable, site in more { add(edit uses, variable, site) }
+pub spec fn is_outer_use(rounds: Rounds, variable: Size) -> Bool {
+  variable < rounds.outer_count and in_round(rounds, variable)
 }
 
-fn add(edit uses: FirstUses, variable: Size, site: Site) {
-  if not uses.has(variable) { uses[variable] = site }
+pub spec fn in_round(rounds: Rounds, variable: Size) -> Bool {
+  if rounds.summary is some(uses) { uses.has(variable) } else { in_block(rounds.body, variable) }
 }
 
 pub spec fn in_block(body: Body, variable: Size) -> Bool {
@@ -108,7 +141,7 @@ pub spec fn in_expr(node: Node, variable: Size) -> Bool {
     :call(_, _, operands) => in_operands(operands, variable)
     :block(body) => in_block(body, variable)
     :branch(_, subject, arms) => in_operand(subject, variable) or in_arms(arms, variable)
-    :loop(rounds) => in_values(rounds.firsts, variable) or rounds.outer_uses.has(variable)
+    :loop(rounds) => in_values(rounds.firsts, variable) or in_round(rounds, variable)
     :continue(_, values) => in_values(values, variable)
     :break(_, value) | :return(_, value) => in_expr(value, variable)
   }

@@ -810,10 +810,11 @@ fn Placer.need_outer_uses(edit self, rounds: Rounds, here: Here) -> List<Size> {
   claim are_added(result, (old self).held(), @held())
 
   prove scoping.has_outer_uses(rounds, here.point.stack, @variables)
-  prove every variable, _ in rounds.outer_uses { not here.bans(variable, @variables) }
+  uses = mentions.outer_uses(rounds)
+  prove every variable in uses { not here.bans(variable, @variables) }
   exit: Held = proof_only(@held())
   var ending = List<Size>()
-  for variable, _ in rounds.outer_uses {
+  for variable in uses {
     invariant @has_only_new_needs(old self) and @admits(here) and are_added(ending, exit, @held())
 
     @need_to_end(variable, edit ending, exit)

@@ -4,7 +4,7 @@
 part proofs/resolver
 
 import ./exits { Exits, Setting }
-import ./mentions { FirstUses }
+import ./mentions
 import ./problems { Malformed }
 import ./proofs/erasure
 import ./proofs/scoping
@@ -37,7 +37,9 @@ pub data Rounds {
   firsts: List<Node>,
   body: Body,
   kind: Kind?,  // None if the loop never yields.
-  outer_uses: FirstUses,
+  // Of the variables that the body uses, those numbered below this are from outside the loop.
+  outer_count: Size,
+  summary: List<Size>?,  // Those variables, if mentions.stet finds them worth keeping.
 }
 
 pub type Operand = consume(Node) | lend(Use) | lend_plain(Node) | lend_temporary(Node, Size)
@@ -247,6 +249,7 @@ fn Resolver.looped(edit self, looped: Loop, stack: Stack) -> (Node, Kind?) {
 
   exits.refuse_repeats(looped.variables)
   (firsts, kinds) = @first_values(looped.variables, stack)
+  outer_count = @scope.open_limit()
   outer = @exits.enter_loop(kinds)
   (variables, body) = @round(looped, kinds, stack)
   kind = @exits.leave_loop(outer)
@@ -256,7 +259,8 @@ fn Resolver.looped(edit self, looped: Loop, stack: Stack) -> (Node, Kind?) {
     firsts,
     body,
     kind,
-    outer_uses: @outer_uses(body),
+    outer_count,
+    summary: mentions.summary(body, outer_count),
   }
 
   prove every final: Naming {
@@ -267,6 +271,7 @@ fn Resolver.looped(edit self, looped: Loop, stack: Stack) -> (Node, Kind?) {
     }
   } by {
     loop_is_resolved(looped, rounds, kinds, stack, final.variables)
+    outer_uses_are_found(rounds, stack, final.variables)
   }
 
   (:loop(rounds), kind)
@@ -299,17 +304,6 @@ inline fn Resolver.round(
   if ending is some(kind) { @exits.add_break(kind, looped.body.result.site()) }
   @scope.leave(mark)
   (variables, body)
-}
-
-fn Resolver.outer_uses(self, body: Body) -> FirstUses {
-  claim every variable: Size {
-    result.has(variable) == (mentions.in_block(body, variable) and @scope.stack().has(variable))
-  }
-
-  var uses = FirstUses()
-  mentions.add_block(edit uses, body)
-  uses.retain((variable, _) => @scope.is_open(variable))
-  uses
 }
 
 fn Resolver.first_values(

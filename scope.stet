@@ -129,10 +129,12 @@ fn Scope.innermost(self, name: Name) -> Size? {
   @names.find(name.text, 0, @variables, proof_only(@open))
 }
 
-pub fn Scope.is_open(self, variable: Size) -> Bool {
-  claim result == @stack().has(variable)
+// The lowest number that's above those of all the open variables.
+pub fn Scope.open_limit(self) -> Size {
+  claim every variable in @stack() { variable < result }
+  claim result == 0 or @stack().has(result - 1)
 
-  @open.get(@open.partition_point(other => other < variable)) == variable
+  if @open.last() is some(innermost) { innermost + 1 } else { 0 }
 }
 
 pub fn Scope.kind(self, variable: Size) -> Kind { @variables[variable].kind }

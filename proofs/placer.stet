@@ -173,7 +173,7 @@ spec fn Spot.takes_rounds(self, rounds: Rounds, variables: [Variable]) -> Bool {
   scoping.is_scoped_loop(rounds, @point.stack, variables)
     and scoping.after_loop(rounds, @setting, variables) is not none
     and every variable: Size {
-      not (@bans(variable, variables) and rounds.outer_uses.has(variable))
+      not (@bans(variable, variables) and mentions.is_outer_use(rounds, variable))
     }
 }
 
@@ -520,8 +520,10 @@ spec fn holds_also(held: [Bool], head: [Bool], more: [Size], variables: [Variabl
 }
 
 spec fn holds_outer_uses(held: [Bool], rounds: Rounds, variables: [Variable]) -> Bool {
-  every variable, _ in rounds.outer_uses {
-    scoping.declared_kind(variable, variables) is :plain or is_held(held, variable)
+  every variable: Size {
+    if mentions.is_outer_use(rounds, variable) {
+      scoping.declared_kind(variable, variables) is :plain or is_held(held, variable)
+    }
   }
 }
 

@@ -279,3 +279,29 @@ proof fn loop_is_resolved(
   claim scoping.kinds_of(rounds.firsts, variables) == kinds
   claim scoping.declared_kinds(rounds.variables, variables) == kinds
 }
+
+proof fn outer_uses_are_found(rounds: Rounds, stack: [Size], variables: [Variable]) {
+  require scope.is_stack(stack + rounds.variables, variables.size)
+  require scoping.is_scoped_block(rounds.body, stack + rounds.variables, variables)
+  require rounds.outer_count == 0 or stack.has(rounds.outer_count - 1)
+  require every variable in stack {
+    variable < rounds.outer_count or scoping.is_temporary(variable, variables)
+  }
+
+  require if rounds.summary is some(uses) {
+    every variable: Size {
+      uses.has(variable)
+        == (variable < rounds.outer_count and mentions.in_block(rounds.body, variable))
+    }
+  }
+
+  claim scoping.has_outer_uses(rounds, stack, variables)
+
+  prove every variable: Size {
+    if mentions.in_block(rounds.body, variable) {
+      scoping.is_open_or_inner(variable, stack, variables)
+    }
+  } by {
+    scoping.block_mentions(rounds.body, variable, stack + rounds.variables, variables)
+  }
+}

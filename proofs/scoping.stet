@@ -59,6 +59,9 @@ pub spec fn is_scoped_loop(rounds: Rounds, stack: [Size], variables: [Variable])
     and kinds_of(rounds.firsts, variables) == declared_kinds(rounds.variables, variables)
     and is_scoped_block(rounds.body, stack + rounds.variables, variables)
     and has_outer_uses(rounds, stack, variables)
+    and if rounds.summary is some(uses) {
+      every variable in uses { variable < rounds.outer_count }
+    }
 }
 
 pub spec fn are_spelled_apart(numbers: [Size], variables: [Variable]) -> Bool {
@@ -70,14 +73,85 @@ pub spec fn are_spelled_apart(numbers: [Size], variables: [Variable]) -> Bool {
 }
 
 pub spec fn has_outer_uses(rounds: Rounds, stack: [Size], variables: [Variable]) -> Bool {
-  (every variable, _ in rounds.outer_uses {
-    stack.has(variable) and not is_temporary(variable, variables)
+  (every variable: Size {
+    if mentions.is_outer_use(rounds, variable) {
+      stack.has(variable) and not is_temporary(variable, variables)
+    }
   })
     and every variable in stack {
-      rounds.outer_uses.has(variable)
+      mentions.is_outer_use(rounds, variable)
         or is_temporary(variable, variables)
         or not mentions.in_block(rounds.body, variable)
     }
+}
+
+// It's in the stack, or else it was declared further in.
+pub spec fn is_open_or_inner(variable: Size, stack: [Size], variables: [Variable]) -> Bool {
+  not is_temporary(variable, variables)
+    and (stack.has(variable) or every other in stack { other < variable })
+}
+
+pub proof fn block_mentions(body: Body, variable: Size, stack: [Size], variables: [Variable]) {
+  require is_scoped_block(body, stack, variables)
+  claim if mentions.in_block(body, variable) { is_open_or_inner(variable, stack, variables) }
+
+  expr_mentions(body.result, variable, stack + bound(body.bindings), variables)
+  prove every at, binding in body.bindings {
+    if mentions.in_expr(binding.1, variable) { is_open_or_inner(variable, stack, variables) }
+  } by {
+    expr_mentions(binding.1, variable, stack + bound(body.bindings[..at]), variables)
+  }
+}
+
+proof fn expr_mentions(node: Node, variable: Size, stack: [Size], variables: [Variable]) {
+  require is_scoped(node, stack, variables)
+  claim if mentions.in_expr(node, variable) { is_open_or_inner(variable, stack, variables) }
+
+  match node {
+    :use(_) => {}
+    :block(body) => block_mentions(body, variable, stack, variables)
+    :call(_, _, operands) => {
+      prove every at, operand in operands {
+        if mentions.in_operand(operand, variable) { is_open_or_inner(variable, stack, variables) }
+      } by {
+        operand_mentions(operand, variable, stack + temporaries(operands[..at]), variables)
+      }
+    }
+    :branch(_, subject, arms) => {
+      operand_mentions(subject, variable, stack, variables)
+      prove every arm in arms {
+        if mentions.in_block(arm.1, variable) { is_open_or_inner(variable, stack, variables) }
+      } by {
+        block_mentions(arm.1, variable, stack + temporary(subject), variables)
+      }
+    }
+    :loop(rounds) => {
+      values_mention(rounds.firsts, variable, stack, variables)
+      block_mentions(rounds.body, variable, stack + rounds.variables, variables)
+    }
+    :continue(_, values) => values_mention(values, variable, stack, variables)
+    :break(_, value) | :return(_, value) => expr_mentions(value, variable, stack, variables)
+  }
+}
+
+proof fn values_mention(values: [Node], variable: Size, stack: [Size], variables: [Variable]) {
+  require are_scoped_values(values, stack, variables)
+  claim if mentions.in_values(values, variable) { is_open_or_inner(variable, stack, variables) }
+
+  prove every value in values {
+    if mentions.in_expr(value, variable) { is_open_or_inner(variable, stack, variables) }
+  } by {
+    expr_mentions(value, variable, stack, variables)
+  }
+}
+
+proof fn operand_mentions(operand: Operand, variable: Size, stack: [Size], variables: [Variable]) {
+  require is_scoped_operand(operand, stack, variables)
+  claim if mentions.in_operand(operand, variable) { is_open_or_inner(variable, stack, variables) }
+
+  if operand is :consume(node) | :lend_plain(node) | :lend_temporary(node, _) {
+    expr_mentions(node, variable, stack, variables)
+  }
 }
 
 pub spec fn are_scoped_values(values: [Node], stack: [Size], variables: [Variable]) -> Bool {
