@@ -2,6 +2,9 @@
 //
 // It also knows what's needed where each exit leads, and where the present arm ends. Each of those
 // is kept as just the variables that differ, so going there takes time only for what changes.
+//
+// Each arm and loop of a nest sets some of those aside. They only differ where the tree declares,
+// moves or releases a value, so together they take no more memory than the annotated tree does.
 
 import ./tree { Way }
 
@@ -17,7 +20,11 @@ pub type Liveness {
   claim round_is_below(@round, @needed.size)
   claim @to_return is none or changed(@needed, @to_return) == @at_return
 
-pub type Changes = Set<Size>
+// `room` is the most variables that the set has had since it last gave back its memory.
+pub data Changes { variables: Set<Size> = Set(), room: Size = 0 }
+
+// A set this small isn't worth shrinking.
+const small_room = 64
 
 pub data Round { to_continue: Changes, to_break: Changes }
 
@@ -32,16 +39,17 @@ pub spec fn Liveness.goals(self) -> Goals {
   Goals {
     arm: changed(@needed, @in_arm),
     at_return: @at_return,
-    at_continue: none,
-    at_break: none,
-  }.in_round(@needed, @round)
+    at_continue: changed(@needed, @round?.to_continue),
+    at_break: changed(@needed, @round?.to_break),
+  }
 }
 
-pub spec fn Goals.in_round(self, needed: [Bool], round: Round?) -> Goals {
+// The goals around the innermost loop, given the round that it set aside.
+pub spec fn Goals.outside(self, round: Round?) -> Goals {
   Goals {
     ..self,
-    at_continue: changed(needed, round?.to_continue),
-    at_break: changed(needed, round?.to_break),
+    at_continue: changed(@at_continue else [], round?.to_continue),
+    at_break: changed(@at_break else [], round?.to_break),
   }
 }
 
@@ -54,7 +62,7 @@ pub spec fn Goals.at(self, way: Way) -> [Bool]? {
 }
 
 pub spec fn changed(needed: [Bool], changes: Changes?) -> [Bool]? {
-  variables = try changes
+  variables = (try changes).variables
   range_list(0, needed.size)
     .map(at => needed[at] != (at <= Size.largest() and variables.has(Size(at))))
 }
@@ -64,7 +72,7 @@ pub spec fn flipped(needed: [Bool], variables: [Size]) -> [Bool] {
 }
 
 pub spec fn are_below(changes: Changes?, count: Int) -> Bool {
-  if changes is some(variables) {
+  if changes?.variables is some(variables) {
     every variable in variables { variable < count }
   } else {
     true
@@ -97,32 +105,55 @@ fn Liveness.flip(edit self, variable: Size) {
   claim @needed == (old @needed).with_item_at(variable, not (old @needed)[variable])
   claim @goals() == (old self).goals()
 
-  if edit @in_arm is some(changes) { toggle(edit changes, variable, @needed) }
-  if edit @to_return is some(changes) { toggle(edit changes, variable, @needed) }
+  if edit @in_arm is some(changes) { toggle(edit changes, variable) }
+  if edit @to_return is some(changes) { toggle(edit changes, variable) }
   if edit @round is some(round) {
-    toggle(edit round.to_continue, variable, @needed)
-    toggle(edit round.to_break, variable, @needed)
+    toggle(edit round.to_continue, variable)
+    toggle(edit round.to_break, variable)
   }
 
   @needed[variable] = not @needed[variable]
 }
 
-fn toggle(edit changes: Changes, variable: Size, needed: [Bool]) {
-  proved require variable < needed.size and are_below(changes, needed.size)
-  claim are_below(changes, needed.size)
-  claim changed(needed.with_item_at(variable, not needed[variable]), changes)
-    == changed(needed, old changes)
+fn toggle(edit changes: Changes, variable: Size) {
+  claim every other: Size {
+    changes.variables.has(other) == ((old changes).variables.has(other) != (other == variable))
+  }
 
-  if not changes.add(variable) { changes.swap_remove(variable) }
+  if changes.variables.add(variable) { return }
+  changes.room = max(changes.room, changes.variables.size)
+  changes.variables.swap_remove(variable)
+  if changes.room > max(4 * changes.variables.size, small_room) {
+    changes.variables.shrink_to_fit()
+    changes.room = changes.variables.size
+  }
+}
+
+// Has the changes lead to the same needs as before, but from where `step` leads.
+fn toggle_all(edit changes: Changes, step: Changes) {
+  claim every variable: Size {
+    changes.variables.has(variable)
+      == ((old changes).variables.has(variable) != step.variables.has(variable))
+  }
+
+  for variable in step.variables {
+    invariant every other: Size {
+      changes.variables.has(other)
+        == ((old changes).variables.has(other)
+          != (step.variables.has(other) and not _rest.has(other)))
+    }
+
+    toggle(edit changes, variable)
+  }
 }
 
 fn Liveness.flip_all(edit self, changes: Changes) {
   proved require are_below(changes, @needed.size)
   claim changed(old @needed, changes) == @needed and @goals() == (old self).goals()
 
-  for variable in changes {
+  for variable in changes.variables {
     invariant every at, is_needed in @needed {
-      is_needed == ((old @needed)[at] != (changes.has(at) and not _rest.has(at)))
+      is_needed == ((old @needed)[at] != (changes.variables.has(at) and not _rest.has(at)))
     }
 
     @flip(variable)
@@ -134,11 +165,11 @@ pub fn Liveness.begin_arm(edit self) -> Changes? {
   claim @needed == old @needed and @goals() == Goals { ..(old self).goals(), arm: @needed }
   claim are_below(result, @needed.size) and changed(@needed, result) == (old self).goals().arm
 
-  replace(edit @in_arm, Set())
+  replace(edit @in_arm, Changes {})
 }
 
 // Goes back to what was needed as the arm was begun, and returns the variables that this changes.
-internal fn Liveness.undo_arm(edit self, take outer: Changes?) -> Changes {
+internal fn Liveness.undo_arm(edit self, take outer: Changes?) -> Set<Size> {
   proved require @goals().arm is not none and are_below(outer, @needed.size)
   claim (old self).goals().arm == @needed and @needed.size == old @needed.size
   claim @goals() == Goals { ..(old self).goals(), arm: changed(@needed, old outer) }
@@ -146,10 +177,10 @@ internal fn Liveness.undo_arm(edit self, take outer: Changes?) -> Changes {
     result.has(variable) == (@has(variable) != (old self).has(variable))
   }
 
-  changes = @in_arm.take() else Set()
+  changes = @in_arm.take() else Changes {}
   @flip_all(changes)
   @in_arm = outer
-  changes
+  changes.variables
 }
 
 // What's needed now is what a `return` will need.
@@ -161,22 +192,30 @@ pub fn Liveness.mark_return(edit self) {
 }
 
 // What's needed now is what each round needs, and all but `added` is also needed after the loop.
-// Returns what `leave_loop` needs.
-internal fn Liveness.enter_loop(edit self, added: [Size]) -> Round? {
+// Returns what `leave_loop` needs. That has the way to the outer loop's `break` from this one's, as
+// the way from here would have all that the innermost loop of a nest uses, again at each level.
+internal fn Liveness.enter_loop(edit self, take added: List<Size>) -> Round? {
   proved require every variable in added { variable < @needed.size }
   claim @needed == old @needed
   claim @goals()
-    == Goals { ..(old self).goals(), at_continue: @needed, at_break: flipped(@needed, added) }
-  claim round_is_below(result, @needed.size)
-    and @goals().in_round(@needed, result) == (old self).goals()
+    == Goals { ..(old self).goals(), at_continue: @needed, at_break: flipped(@needed, old added) }
+  claim round_is_below(result, @needed.size) and @goals().outside(result) == (old self).goals()
 
-  replace(edit @round, Round { to_continue: Set(), to_break: Set.of(added) })
+  to_break = Changes { variables: Set.of(added) }
+  var outer = @round.take()
+  if edit outer is some(round) { toggle_all(edit round.to_break, to_break) }
+  @round = Round { to_continue: Changes {}, to_break }
+  outer
 }
 
 // What's needed has to be as it was at `enter_loop`.
 internal fn Liveness.leave_loop(edit self, take outer: Round?) {
-  proved require round_is_below(outer, @needed.size)
-  claim @needed == old @needed and @goals() == (old self).goals().in_round(@needed, old outer)
+  proved require round_is_below(outer, @needed.size) and @goals().at_continue == @needed
+  claim @needed == old @needed and @goals() == (old self).goals().outside(old outer)
+
+  if @round is some(inner) and edit outer is some(round) {
+    toggle_all(edit round.to_break, inner.to_break)
+  }
 
   @round = outer
 }
@@ -205,7 +244,7 @@ internal fn Liveness.changes_lent(self, way: Way, loan_counts: [Size]) -> Bool {
 fn has_lent(changes: Changes, loan_counts: [Size]) -> Bool {
   proved require are_below(changes, loan_counts.size)
 
-  changes.any(variable => loan_counts[variable] > 0)
+  changes.variables.any(variable => loan_counts[variable] > 0)
 }
 
 // Needs just what's needed where the exit leads.
@@ -216,8 +255,13 @@ pub fn Liveness.take_exit(edit self, way: Way) {
   round = @round else return
 
   // A `copy` of the set would take time for all the room that it has ever needed.
-  variables = if way is :continue { round.to_continue.keys() } else { round.to_break.keys() }
-  @flip_all(Set.of(variables))
+  variables = if way is :continue {
+    round.to_continue.variables.keys()
+  } else {
+    round.to_break.variables.keys()
+  }
+
+  @flip_all(Changes { variables: Set.of(variables) })
 }
 
 fn Liveness.take_return(edit self) {
@@ -233,5 +277,5 @@ fn Liveness.take_return(edit self) {
     }
   }
 
-  @to_return = Set()
+  @to_return = Changes {}
 }

@@ -8,7 +8,7 @@ part proofs/placer
 
 import ./conflicts
 import ./exits { Setting }
-import ./liveness { Changes, Goals, Liveness }
+import ./liveness { Goals, Liveness }
 import ./mentions
 import ./namesakes { Namesakes }
 import ./problems { Conflicts, Malformed }
@@ -117,15 +117,6 @@ fn Placer.need(edit self, variable: Size) -> Bool {
   if not @is_unneeded(variable) { return false }
   @live.set(variable, true)
   true
-}
-
-// The same, and if so it's added to `ending`.
-fn Placer.need_to_end(edit self, variable: Size, edit ending: List<Size>, base: Held) {
-  proved require variable < @variables.size and are_added(ending, base, @held())
-  claim @has_only_new_needs(old self) and are_added(ending, base, @held())
-  claim holds_also(@held(), (old self).held(), [variable], @variables)
-
-  if @need(variable) { ending.push(variable) }
 }
 
 // Going backward, a variable's scope opens at its end, and closes where it's declared.
@@ -667,7 +658,7 @@ fn Placer.forget(edit self, variables: [Size], base: Held) {
 // Needs those that an arm starts with, and returns the rest, which it's without.
 fn Placer.need_changes(
   edit self,
-  changes: Changes,
+  changes: Set<Size>,
   edit ending: List<Size>,
   here: Here,
   base: Held,
@@ -763,7 +754,14 @@ fn Placer.looped(edit self, rounds: Rounds, here: Here) -> Expr {
   prove scoping.is_scoped_loop(rounds, here.point.stack, @variables)
   ready: Here = proof_only(here.past_list(rounds.firsts, @variables))
   prove ready.takes_rounds(rounds, @variables) and here.takes_values(rounds.firsts, @variables)
-  if rounds.kind is none { @need_only_loans(ready) }
+
+  // No `break` leaves an endless loop, so its end may as well need what its rounds do. That leaves
+  // no difference to keep.
+  if rounds.kind is none {
+    @need_only_loans(ready)
+    _ = @need_outer_uses(rounds, ready)
+  }
+
   exit: Held = proof_only(@held())
   body = @round(rounds, @need_outer_uses(rounds, ready), ready, exit)
   firsts = @values(rounds.firsts, here)
@@ -817,7 +815,7 @@ fn Placer.need_outer_uses(edit self, rounds: Rounds, here: Here) -> List<Size> {
   for variable in uses {
     invariant @has_only_new_needs(old self) and @admits(here) and are_added(ending, exit, @held())
 
-    @need_to_end(variable, edit ending, exit)
+    if @need(variable) { ending.push(variable) }
   }
 
   ending
@@ -842,13 +840,10 @@ inline fn Placer.round(
   inner: Here = proof_only(here.in_loop(rounds, @variables, head))
   prove liveness.flipped(head, ending) == exit
   outer = @live.enter_loop(ending)
-  var all = ending
-  @open_variables(rounds.variables, edit all, here, exit)
+  @open_variables(rounds.variables, here)
   spec start = @held()
-  spec before = all
   proof loop_is_entered(here, rounds, @variables, (old self).live.goals(), exit, head, start)
-  placed = @arm(rounds.body, edit all, inner, exit)
-  proof round_needs_no_more(here, rounds, @variables, exit, head, start, @held(), before, all)
+  placed = @round_body(rounds.body, inner, exit)
   body = @releasing_first(
     @uses(placed.spare, none),
     placed.body,
@@ -863,25 +858,40 @@ inline fn Placer.round(
   body
 }
 
-fn Placer.open_variables(
-  edit self,
-  numbers: [Size],
-  edit ending: List<Size>,
-  here: Here,
-  exit: Held,
-) {
-  proved require @has_open(here.point.stack) and are_added(ending, exit, @held())
+// A round starts with all that its body could need, so any difference is what the body is without.
+inline fn Placer.round_body(edit self, body: Body, here: Here, exit: Held) -> PlacedArm {
+  proved require @is_at(here) and here.takes_block(body, @variables)
+  proved require here.admits(@variables, exit) and @live.goals().at_break == exit
+  proved require here.admits_no_more(@variables, @held())
+  claim @leads_to(old self, here) and @has_block(body, result.body, here, result.start, exit)
+  claim @held() == (old self).held() and are_added(result.spare, result.start, @held())
+  claim here.point.fits(@variables, result.start)
+
+  outer = @live.begin_arm()
+  if body.yields { @live.take_exit(:break) }
+  block = @block(body, here)
+  start: Held = proof_only(@held())
+  changes = @live.undo_arm(outer)
+  spare = changes.keys()
+  prove every variable: Size { is_held(@held(), variable) or not is_held(start, variable) }
+  prove every variable: Size {
+    spare.count_of(variable) == if changes.has(variable) { 1 } else { 0 }
+  }
+
+  PlacedArm { body: block, spare, start }
+}
+
+fn Placer.open_variables(edit self, numbers: [Size], here: Here) {
+  proved require @has_open(here.point.stack)
   proved require scope.is_stack(here.point.stack + numbers, @variables.size)
   claim @precedes(old self) and @loans == old @loans and @has_open(here.point.stack + numbers)
-  claim are_added(ending, exit, @held())
-    and holds_also(@held(), (old self).held(), numbers, @variables)
+  claim holds_also(@held(), (old self).held(), numbers, @variables)
 
   for done, variable in numbers {
-    invariant are_added(ending, exit, @held())
-      and holds_also(@held(), (old self).held(), numbers[..done], @variables)
+    invariant holds_also(@held(), (old self).held(), numbers[..done], @variables)
 
     @open(variable, proof_only(here.point.stack + numbers[..done]))
-    @need_to_end(variable, edit ending, exit)
+    _ = @need(variable)
   }
 }
 

@@ -52,6 +52,15 @@ spec fn Spot.admits(self, variables: [Variable], held: [Bool]) -> Bool {
   @point.fits(variables, held) and every variable in @banned { not is_held(held, variable) }
 }
 
+// Every owned variable that's open here is held, unless it's banned.
+spec fn Spot.admits_no_more(self, variables: [Variable], held: [Bool]) -> Bool {
+  every variable in @point.stack {
+    is_held(held, variable)
+      or @banned.has(variable)
+      or scoping.declared_kind(variable, variables) is :plain
+  }
+}
+
 // Each exit that's allowed here leads to needs that fit.
 spec fn Spot.suits(self, variables: [Variable], goals: Goals) -> Bool {
   opaque
@@ -547,24 +556,7 @@ proof fn loop_is_entered(
   claim inner.suits(variables, Goals { ..goals, at_continue: head, at_break: exit })
   claim inner.takes_block(rounds.body, variables)
   claim inner.admits(variables, start) and inner.admits(variables, exit)
-}
-
-// A round starts with all that isn't banned, so its body can't have added to that.
-proof fn round_needs_no_more(
-  spot: Spot,
-  rounds: Rounds,
-  variables: [Variable],
-  exit: [Bool],
-  head: [Bool],
-  start: [Bool],
-  held: [Bool],
-  before: [Size],
-  after: [Size],
-) {
-  require spot.in_loop(rounds, variables, head).admits(variables, held),
-    holds_also(start, head, rounds.variables, variables)
-  require are_added(before, exit, start), are_added(after, exit, held), before.is_prefix_of(after)
-  claim held == start
+  claim inner.admits_no_more(variables, start)
 }
 
 proof fn round_starts(

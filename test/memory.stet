@@ -1,7 +1,7 @@
 // Memory has to grow with the size of the annotated tree, and not with its depth times its values.
-import ownership { format, parse, place, verify }
+// `place` runs the checker too, so this covers both.
+import ownership { format, parse, place }
 import tasks
-import unix { Process }
 
 const depth = 990
 const value_count = 10_000
@@ -15,15 +15,25 @@ fn loops_around_call(kind: Str, annotation: Str = "") -> Text {
   "fn({all_values(after: kind)}) \{ {opening}g({all_values(annotation)}){" }".repeat(depth)} }"
 }
 
-fn try_loops_around_call(kind: Str, annotation: Str) {
-  annotated = place(parse(loops_around_call(kind), depth_limit: 1000))
-  expected = parse(loops_around_call(kind, annotation), depth_limit: 1000)
-  verify(expected)
-  if format(annotated) != format(expected) { panic("the annotations are wrong") }
+// The limit is less than a list of the values at each level would take.
+fn fits(title: Str, work: fn()) -> Bool {
+  tasks.isolated(limits: tasks.Limits { memory: 20 << 20 }, work) catch tasks.StopReport(report) {
+    Console.print("{title}: {report}")
+    return false
+  }
 
-  :ok(_, _, peak) = Process.resource_usage() else panic("the memory can't be measured")
-  Console.print("loops around values{kind}: a peak of {peak / 1_000_000} MB")
-  if peak > 150_000_000 { panic("nested loops take too much memory") }
+  true
+}
+
+fn placed(text: Str) -> Text {
+  format(place(parse(text, depth_limit: 1000))) catch e { panic("{e}") }
+}
+
+fn loops_around_call_fit(kind: Str, annotation: Str) -> Bool {
+  expected = format(parse(loops_around_call(kind, annotation), depth_limit: 1000))
+  fits("loops around values{kind}", () => {
+    if placed(loops_around_call(kind)) != expected { panic("the annotations are wrong") }
+  })
 }
 
 // The ways for one loop to hold the next that need no annotation for each value, as the text before
@@ -39,30 +49,16 @@ const nestings: List<(Text, Text)> = [
   (`loop () { let r = loop () { match c { a => { k() } b => { `, ` } } }; continue() }`),
 ]
 
-fn fits(nesting: (Text, Text), innermost: Str) -> Bool {
+fn nest_fits(nesting: (Text, Text), innermost: Str) -> Bool {
   body = "{nesting.0.repeat(depth / 3)}{innermost}{nesting.1.repeat(depth / 3)}"
-  function = parse("fn(c: plain, {all_values()}) \{ {body} }", depth_limit: 1000)
-
-  // That's less than a list of the values at each level would take. `place` runs the checker too.
-  tasks.isolated(limits: tasks.Limits { memory: 20 << 20 }, () => {
-    _ = place(function)
-  }) catch tasks.StopReport(report) {
-    Console.print("{nesting.0}…{nesting.1}: {report}")
-    return false
-  }
-
-  true
-}
-
-fn try_nestings() {
-  call = "g({all_values()})"
-  results =
-    nestings.map(nesting => fits(nesting, call)) + [fits((`loop () { `, ` }`), "return {call}")]
-  if results.has(false) { panic("some nested loops take too much memory") }
+  fits("{nesting.0}…{nesting.1}", () => { _ = placed("fn(c: plain, {all_values()}) \{ {body} }") })
 }
 
 fn main() {
-  try_nestings()
-  try_loops_around_call(": plain", "")
-  try_loops_around_call(": copyable", "move ")
+  call = "g({all_values()})"
+  var results = nestings.map(nesting => nest_fits(nesting, call))
+  results.push(nest_fits((`loop () { `, ` }`), "return {call}"))
+  results.push(loops_around_call_fit(": plain", ""))
+  results.push(loops_around_call_fit(": copyable", "move "))
+  if results.has(false) { panic("some nested loops weren't placed within the limit") }
 }
