@@ -1,0 +1,62 @@
+// Times pairs of deep trees that should take about as long as each other.
+import ownership { Function, parse, place }
+import unix { Process }
+
+const depth = 30_000
+
+// This counts only time on the processor, so that a busy machine doesn't fail a test.
+fn time_used() -> Duration {
+  :ok(user, system, _) = Process.resource_usage() else panic("the time can't be measured")
+  Duration.from_ms((user + system) / 1000)
+}
+
+// Returns how long the work took, and what it failed with, if anything.
+fn timed<E: Shown>(work: fn() fails E) -> (Duration, Text) {
+  start = time_used()
+  var report = ""
+  work() catch e { report = "{e}" }
+  (time_used() - start, report)
+}
+
+fn keeps_pace(title: Str, time: Duration, usual: Duration) -> Bool {
+  is_in_time = time <= usual * 4 + 200ms
+  Console.print("{if is_in_time { "ok" } else { "TOO SLOW" }}: {title}: {time} against {usual}")
+  is_in_time
+}
+
+fn read(text: Str) -> Function { parse(text, depth_limit: depth + 10) }
+
+// The function is timed against its twin whose values can all be copied.
+fn conflicts_keep_pace(title: Str, text: Str, expected: Str) -> Bool {
+  function = read(text)
+  twin = read(text.replace("uncopyable", "copyable"))
+  (usual, refusal) = timed(() => { _ = place(twin) })
+  (time, report) = timed(() => { _ = place(function) })
+  if refusal != "" { panic("{title}: the twin was refused: {refusal}") }
+  if report != expected { panic("{title}: the report is wrong: {report}") }
+  keeps_pace(title, time, usual)
+}
+
+fn conflict(name: Str, consumed: Int, needed: Int) -> Text {
+  "site {consumed}: '{name}' can't be copied, but it's consumed here and still needed at site {needed}"
+}
+
+fn first_arms(levels: Size, innermost: Str) -> Text {
+  `fn(c: plain, u: uncopyable) { let z = f(u); `
+    + "{`match c { a => { `.repeat(levels)}{innermost}{` } b => { f(u) } }`.repeat(levels)} }"
+}
+
+fn many_arms(count: Size) -> Text { "match c \{ {`a => { f(u) } `.repeat(count)}}" }
+
+fn main() {
+  var results: List<Bool> = [
+    conflicts_keep_pace("first arms", first_arms(depth, "f()"), conflict("u", 40, 510_059)),
+    conflicts_keep_pace(
+      "many arms",
+      first_arms(990, many_arms(100_000)),
+      conflict("u", 40, 16_893),
+    ),
+  ]
+
+  if results.has(false) { panic("some trees take far longer than their twins") }
+}
