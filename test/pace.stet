@@ -48,6 +48,11 @@ fn first_arms(levels: Size, innermost: Str) -> Text {
 
 fn many_arms(count: Size) -> Text { "match c \{ {`a => { f(u) } `.repeat(count)}}" }
 
+fn nested_loops() -> Text {
+  `fn(c: plain, u: uncopyable, w: uncopyable) { let z = f(w, w); `
+    + "{`loop () { `.repeat(depth)}{many_arms(depth)}{" }".repeat(depth)} }"
+}
+
 fn main() {
   var results: List<Bool> = [
     conflicts_keep_pace("first arms", first_arms(depth, "f()"), conflict("u", 40, 510_059)),
@@ -56,6 +61,7 @@ fn main() {
       first_arms(990, many_arms(100_000)),
       conflict("u", 40, 16_893),
     ),
+    conflicts_keep_pace("nested loops", nested_loops(), conflict("w", 55, 58)),
   ]
 
   if results.has(false) { panic("some trees take far longer than their twins") }
