@@ -27,13 +27,17 @@ fn keeps_pace(title: Str, time: Duration, usual: Duration) -> Bool {
 fn read(text: Str) -> Function { parse(text, depth_limit: depth + 10) }
 
 // The function is timed against its twin whose values can all be copied.
-fn conflicts_keep_pace(title: Str, text: Str, expected: Str) -> Bool {
+fn conflicts_keep_pace(title: Str, text: Str, expected: Str, is_alone: Bool = true) -> Bool {
   function = read(text)
   twin = read(text.replace("uncopyable", "copyable"))
   (usual, refusal) = timed(() => { _ = place(twin) })
   (time, report) = timed(() => { _ = place(function) })
   if refusal != "" { panic("{title}: the twin was refused: {refusal}") }
-  if report != expected { panic("{title}: the report is wrong: {report}") }
+  (first, others) = report.cut('\n')
+  if first != expected or (is_alone and others is not none) {
+    panic("{title}: the report is wrong: {report}")
+  }
+
   keeps_pace(title, time, usual)
 }
 
@@ -53,6 +57,25 @@ fn nested_loops() -> Text {
     + "{`loop () { `.repeat(depth)}{many_arms(depth)}{" }".repeat(depth)} }"
 }
 
+// Ways to nest, as the text before the next level and after it. They put a use of `u` on the paths
+// from that level, or in another arm, or where a `break` skips it.
+const nestings: List<(Text, Text)> = [
+  (`match c { a => { `, ` } b => { f(u) } }`),
+  (`match c { a => { f(u) } b => { `, ` } d => { return f(u) } }`),
+  (`loop () { `, ` }`),
+  (`loop () { let r = match c { a => { k() } b => { break `, ` } }; f(u) }`),
+  (`loop () { match c { a => { continue() } b => { `, ` } } }`),
+  (`loop () { let r = `, `; match c { a => { continue() } b => { r } } }`),
+  (`{ let r = `, `; f(r, u) }`),
+]
+
+fn nest_keeps_pace(outer: (Text, Text), inner: (Text, Text)) -> Bool {
+  (opening, closing) = (outer.0 + inner.0, inner.1 + outer.1)
+  text = `fn(c: plain, u: uncopyable, w: uncopyable) { let z = f(w, w); `
+    + "{opening.repeat(3000)}{many_arms(6000)}{closing.repeat(3000)} }"
+  conflicts_keep_pace("{opening}…{closing}", text, conflict("w", 55, 58), is_alone: false)
+}
+
 fn main() {
   var results: List<Bool> = [
     conflicts_keep_pace("first arms", first_arms(depth, "f()"), conflict("u", 40, 510_059)),
@@ -63,6 +86,10 @@ fn main() {
     ),
     conflicts_keep_pace("nested loops", nested_loops(), conflict("w", 55, 58)),
   ]
+
+  for at, outer in nestings {
+    for inner in nestings[at..] { results.push(nest_keeps_pace(outer, inner)) }
+  }
 
   if results.has(false) { panic("some trees take far longer than their twins") }
 }
