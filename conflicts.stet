@@ -24,18 +24,27 @@ type Search {
   found: List<Conflict> = [],
 }
 
-// The uses in `sites[from..to]`.
-type Stretch { from: Size, to: Size }
+// The uses in `sites[from..to]`. `known` has what `first_use` found for each variable that it has
+// followed past this stretch, so that none takes the same long way out of a nest twice.
+type Stretch { from: Size, to: Size, known: Map<Size, UseAhead?> = Map() }
+
+type UseAhead { site: Site, stretch: Size }
 
 // Paths from here get to the uses in `sites[from..]`, and then to those in `stretches[first..]`.
 // They may also leave the innermost loop.
 type Ahead { from: Size = 0, first: Size = 0, can_continue: Bool = false, can_break: Bool = false }
 
-// The loop is followed by `after`, whose stretches end at `stretch_count`.
+// How far the search for a next use goes. It follows each `break` outward, as far as
+// `stretches[first]`, and then into a loop's next round if there's a way to one.
+type Reach { first: Size, next_round: Size? = none }
+
+// The loop is followed by `after`, whose stretches end at `stretch_count`, and `reach` is from
+// there.
 type OpenLoop {
   outer_count: Size,
   after: Ahead,
   stretch_count: Size,
+  reach: Reach,
   // The conflicts that go round this loop, as their variables and their places in `found`.
   waiting: List<(Size, Size)> = [],
 }
@@ -118,7 +127,13 @@ fn Search.branch(edit self, subject: Operand, arms: [(Text, Body)]) {
 fn Search.looped(edit self, rounds: Rounds) {
   after = @ahead
   @end_stretch()
-  @loops.push(OpenLoop { outer_count: rounds.outer_count, after, stretch_count: @stretches.size })
+  @loops.push(OpenLoop {
+    outer_count: rounds.outer_count,
+    after,
+    stretch_count: @stretches.size,
+    reach: @reach(),
+  })
+
   @ahead = Ahead { from: @sites.size, first: @stretches.size, can_break: true }
   @block(rounds.body)
   @close_loop()
@@ -175,41 +190,74 @@ fn Search.consume(edit self, use: Use) {
   @note(use)
 }
 
-fn Search.next_use(self, variable: Size) -> Need? {
+fn Search.next_use(edit self, variable: Size) -> Need? {
   if @parameters.get(variable) is some(parameter) and parameter.mode is :borrow {
     return :at(parameter.name.site)
   }
 
-  var ahead = @ahead
-  if @first_use(variable, ahead, @stretches.size) is some(site) { return :at(site) }
-  for level, open in reverse @loops {
-    if variable >= open.outer_count { break }
-    if ahead.can_continue { return :in_next_round(level) }
-    if not ahead.can_break { break }
-    ahead = open.after
-    if @first_use(variable, ahead, open.stretch_count) is some(site) { return :at(site) }
+  reach = @reach()
+  if @first_use(variable) is some(next) and next.stretch >= reach.first { return :at(next.site) }
+  if reach.next_round is some(level)
+      and @loops.get(level) is some(open)
+      and variable < open.outer_count {
+    return :in_next_round(level)
   }
 
   // A loan stays open around an endless loop, though its call never returns.
   :at(try (try @loans.get(variable)).last())
 }
 
-// Some path gets to this use without passing another, since all that it passes is earlier in the
-// tree, and every part of a tree can be reached.
-fn Search.first_use(self, variable: Size, ahead: Ahead, stretch_count: Size) -> Site? {
+fn Search.reach(self) -> Reach {
+  if @ahead.can_continue {
+    return Reach { first: @ahead.first, next_round: Size.of(@loops.size - 1) }
+  }
+
+  if @ahead.can_break and @loops.last() is some(open) { return open.reach }
+  Reach { first: @ahead.first }
+}
+
+// The nearest use ahead, if each loop around this point could be left. Some path gets to it without
+// passing another, since all that it passes is earlier in the tree, and every part of a tree can be
+// reached.
+fn Search.first_use(edit self, variable: Size) -> UseAhead? {
+  var passed = List<Size>()
+  next = @look_outward(variable, edit passed)
+  for index in passed {
+    if edit @stretches.get(index) is some(stretch) { stretch.known[variable] = next }
+  }
+
+  next
+}
+
+// `passed` gets the stretches that were tried in vain.
+fn Search.look_outward(self, variable: Size, edit passed: List<Size>) -> UseAhead? {
   positions = try @positions.get(variable)
-  var left = @stretches.first_items(stretch_count)
-  while left.size > ahead.first {
+  var left = @stretches[..]
+  while left.size > 0 {
     decreases left.size
 
-    nearest = left[left.size - 1]
+    index = left.size - 1
+    nearest = left[index]
+    if nearest.known.get(variable) is some(next) { return next }
     position = try positions[..positions.partition_point(at => at < nearest.to)].last()
-    if position >= nearest.from { return @sites.get(position) }
+    if position >= nearest.from {
+      return UseAhead { site: try @sites.get(position), stretch: index }
+    }
 
-    // That use is further on, or in another arm.
-    further = left[..left.size - 1]
-    left = further[..further.partition_point(stretch => stretch.from <= position)]
+    // That use is further on, or in another arm, or where a `break` skips it.
+    passed.push(index)
+    further = left[..index]
+    left =
+      further.first_items(@unskipped(further.partition_point(stretch => stretch.from <= position)))
   }
 
   none
+}
+
+// Of so many stretches from the outermost in, returns how many are left without any at the end that
+// paths from here skip, as they leave a loop.
+fn Search.unskipped(self, count: Size) -> Size {
+  level = @loops.partition_point(open => open.stretch_count < count)
+  ahead = @loops.get(level)?.after else @ahead
+  if count > ahead.first { count } else { @loops.get(level - 1)?.stretch_count else 0 }
 }
