@@ -1,5 +1,5 @@
 // Times pairs of deep trees that should take about as long as each other.
-import ownership { Function, parse, place }
+import ownership { Function, format, parse, place, verify }
 import unix { Process }
 
 const depth = 30_000
@@ -76,6 +76,39 @@ fn nest_keeps_pace(outer: (Text, Text), inner: (Text, Text)) -> Bool {
   conflicts_keep_pace("{opening}…{closing}", text, conflict("w", 55, 58), is_alone: false)
 }
 
+fn each_value(count: Size, piece: fn(Int) -> Text) -> Text { List.filled_by(count, piece).join("") }
+
+// A loop that lends some values, and then has as many nested branches. The innermost may begin with
+// the releases that `place` should add.
+fn guarded(count: Size, nesting: (Text, Text), is_annotated: Bool) -> Text {
+  releases = if is_annotated { each_value(count, i => "release v{count - 1 - i}; ") } else { "" }
+  "fn(c: plain{each_value(count, i => ", v{i}")}) \{ loop () \{ "
+    + "let k = g({each_value(count, i => "&v{i}, ").trim_suffix(", ")}): plain; "
+    + "{nesting.0.repeat(count)}{releases}f(){nesting.1.repeat(count)} } }"
+}
+
+// Each branch has these arms before and after the one that the next is in.
+fn between(before: Str, after: Str) -> (Text, Text) {
+  ("match c \{ {before} b => \{ ", " } {after} }")
+}
+
+fn time_to_place(count: Size, nesting: (Text, Text)) -> Duration {
+  function = read(guarded(count, nesting, false))
+  expected = read(guarded(count, nesting, true))
+  start = time_used()
+  annotated = place(function)
+  verify(expected)
+  time = time_used() - start
+  if format(annotated) != format(expected) { panic("the annotations are wrong") }
+  time
+}
+
+fn placing_keeps_pace() -> Bool {
+  arm = `a => { continue() }`
+  time = time_to_place(15_000, between("", arm))
+  keeps_pace("a continue in each last arm", time, time_to_place(15_000, between(arm, "")))
+}
+
 fn main() {
   var results: List<Bool> = [
     conflicts_keep_pace("first arms", first_arms(depth, "f()"), conflict("u", 40, 510_059)),
@@ -85,6 +118,7 @@ fn main() {
       conflict("u", 40, 16_893),
     ),
     conflicts_keep_pace("nested loops", nested_loops(), conflict("w", 55, 58)),
+    placing_keeps_pace(),
   ]
 
   for at, outer in nestings {
