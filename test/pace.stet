@@ -109,6 +109,28 @@ fn placing_keeps_pace() -> Bool {
   keeps_pace("a continue in each last arm", time, time_to_place(15_000, between(arm, "")))
 }
 
+// Arms that never yield, and that may keep all of the values.
+const leaving_arms: List<Text> = [
+  `a => { continue() }`,
+  `a => { loop () { continue() } }`,
+  `a => { match c { a => { continue() } b => { continue() } } }`,
+]
+
+fn time_to_verify(text: Str) -> Duration {
+  function = read(text)
+  (time, report) = timed(() => verify(function))
+  if report != "" { panic("the verdict is wrong: {report}") }
+  time
+}
+
+// The arm that yields is timed as the first of three and in the middle, against being the last.
+fn checking_keeps_pace(arm: Str) -> List<Bool> {
+  usual = time_to_verify(guarded(5000, between("{arm} {arm}", ""), true))
+  [between("", "{arm} {arm}"), between(arm, arm)].map(nesting => {
+    keeps_pace("{nesting.0}…{nesting.1}", time_to_verify(guarded(5000, nesting, true)), usual)
+  })
+}
+
 fn main() {
   var results: List<Bool> = [
     conflicts_keep_pace("first arms", first_arms(depth, "f()"), conflict("u", 40, 510_059)),
@@ -124,6 +146,8 @@ fn main() {
   for at, outer in nestings {
     for inner in nestings[at..] { results.push(nest_keeps_pace(outer, inner)) }
   }
+
+  for arm in leaving_arms { results.append(checking_keeps_pace(arm)) }
 
   if results.has(false) { panic("some trees take far longer than their twins") }
 }
