@@ -3,7 +3,7 @@
 //
 // A value's state is the number of holds on it: one for its owner, and one for each loan.
 
-part paths, proofs/ledger, proofs/tracks
+part paths, proofs/ledger, proofs/order, proofs/tracks
 
 import ./tree { Site, Way }
 
@@ -41,7 +41,12 @@ pub fn Fault.value(self) -> Size {
   }
 }
 
+// The order in which to follow a fork's arms. It makes no difference to the verdict, but it does to
+// which fault is found, and so a report goes by the written order.
+type Order = written | quickest
+
 type Ledger {
+  order: Order,
   holds: List<Size>,
   since: List<Site>,
   borrowed: List<Bool>,  // Which of the first values are the caller's.
@@ -92,15 +97,12 @@ internal fn audit(events: [Event], value_count: Size, can_end: Bool = true, borr
     }
   }
 
-  var ledger = Ledger {
-    holds: List.filled(value_count, 0),
-    since: List.filled(value_count, 0),
-    borrowed,
+  var ledger = tally(events, value_count, borrowed, :quickest) catch fault {
+    fail first_fault(events, value_count, borrowed, fault)
   }
 
-  var earlier = Holds()
-  ledger.follow(events, edit earlier)
   if can_end and ledger.holds.find_where(holds => holds != 0) is some(value) { fail :leaked(value) }
+  if ledger.outlived.size > 1 { ledger = tally(events, value_count, borrowed, :written) }
   for value in ledger.outlived { fail :outlived(value) }
   prove every value in 0..value_count {
     every route: Route {
@@ -110,6 +112,39 @@ internal fn audit(events: [Event], value_count: Size, can_end: Bool = true, borr
     straight_is_summed_up(events, value, untouched(value, borrowed))
     balanced_is_safe(events, route, value)
   }
+}
+
+// Returns the ledger as it is after all of the events.
+fn tally(events: [Event], value_count: Size, borrowed: [Bool], order: Order) -> Ledger fails Fault {
+  proved require stay_below(events, value_count)
+  claim if succeeds {
+    result.holds.size == value_count and every value in 0..value_count {
+      result.track(value) == followed(events, value, untouched(value, borrowed))
+    }
+  }
+
+  claim if fails fault { is_fault_of(events, value_count, borrowed, fault) }
+
+  var ledger = Ledger {
+    order,
+    holds: List.filled(value_count, 0),
+    since: List.filled(value_count, 0),
+    borrowed,
+  }
+
+  var earlier = Holds()
+  ledger.follow(events, edit earlier)
+  ledger
+}
+
+// Returns the fault that the written order comes to first, given that there is one.
+fn first_fault(events: [Event], value_count: Size, borrowed: [Bool], found: Fault) -> Fault {
+  proved require stay_below(events, value_count)
+    and is_fault_of(events, value_count, borrowed, found)
+  claim is_fault_of(events, value_count, borrowed, result)
+
+  _ = tally(events, value_count, borrowed, :written) catch first { return first }
+  found
 }
 
 // Returns the holds that there are after an action, or none if the action isn't allowed.
@@ -218,8 +253,6 @@ fn keep_up(edit other: Other, value: Size, before: Size, after: Size, all: Proof
   proof one_more_difference(earlier, other, all, later, value)
 }
 
-// What follows a fork is the same for all the arms that rejoin, so it can only be right for all of
-// them if they have the same effect.
 fn Ledger.fork(edit self, fork: Fork, edit earlier: Holds) fails Fault {
   proved require has_keys_below(earlier, @holds.size)
   proved require every arm in fork.arms { stay_below(arm.events, @holds.size) }
@@ -236,23 +269,66 @@ fn Ledger.fork(edit self, fork: Fork, edit earlier: Holds) fails Fault {
       and after_fork(fork, fault.value(), (old self).track(fault.value())).holds < 0
   }
 
-  last = fork.arms.size - 1
+  // An arm has to be undone if another is followed after it, and redone if it rejoins. In a nest,
+  // that takes quadratic time. So it's quickest to begin with the arms after the last that rejoins.
+  count = if @order is :quickest and fork.arms.find_last_where(arm => arm.rejoins) is some(last) {
+    last + 1
+  } else {
+    fork.arms.size
+  }
+
+  proof leaving_arms_can_lead(fork.arms, count, self)
+  @leave_by(fork.arms[count..])
+  @join(fork.site, fork.arms[..count], edit earlier)
+}
+
+// Follows and undoes arms that don't rejoin.
+inline fn Ledger.leave_by(edit self, arms: [Lane]) fails Fault {
+  proved require every arm in arms { stay_below(arm.events, @holds.size) and not arm.rejoins }
+  claim @holds.size == old @holds.size
+  claim if succeeds { @holds == old @holds and @has_forked(old self, arms, none) }
+  claim if fails fault { (old self).is_broken_in(arms, fault) }
+
+  for index, arm in arms {
+    invariant @holds == old @holds and @has_forked(old self, arms[..index], none)
+
+    proof one_more_arm(arms, index, old self)
+    _ = @effect_of(arm.events)
+  }
+}
+
+// What follows a fork is the same for all the arms that rejoin, so it can only be right for all of
+// them if they have the same effect.
+inline fn Ledger.join(edit self, site: Site, arms: [Lane], edit earlier: Holds) fails Fault {
+  proved require arms.size > 0 and has_keys_below(earlier, @holds.size)
+  proved require every arm in arms { stay_below(arm.events, @holds.size) }
+  claim @holds.size == old @holds.size and has_keys_below(earlier, @holds.size)
+  claim if succeeds { can_undo(old @holds, old earlier, @holds, earlier) }
+  claim if succeeds {
+    every value in 0..@holds.size {
+      @track(value) == forked(arms, value, (old self).track(value)).joined()
+    }
+  }
+
+  claim if fails fault { (old self).is_broken_in(arms, fault) }
+
+  last = arms.size - 1
   var first: Size? = none, common = Holds(), since = Map<Size, Site>()
-  for index, arm in fork.arms {
+  for index, arm in arms {
     invariant @holds == old @holds and identical(earlier, old earlier)
     invariant if first is some(other) { other < index } else { index <= last }
-    invariant @has_forked(old self, fork.arms[..index], if first is none { none } else { common })
+    invariant @has_forked(old self, arms[..index], if first is none { none } else { common })
 
-    proof one_more_arm(fork.arms, index, old self)
+    proof one_more_arm(arms, index, old self)
 
     // With no other arm to match, this one needn't be undone. That keeps a nest of them linear.
     if index == last and first is none { return @follow(arm.events, edit earlier) }
 
     effect = @effect_of(arm.events)
     if not arm.rejoins { continue }
-    if not fork.arms[last].rejoins { since = @sites_of(effect) }
+    if not arms[last].rejoins { since = @sites_of(effect) }
     if first is some(other) {
-      @compare(fork, other, common, index, effect)
+      @compare(site, arms, other, common, index, effect)
     } else {
       first = index
       common = effect
@@ -263,9 +339,16 @@ fn Ledger.fork(edit self, fork: Fork, edit earlier: Holds) fails Fault {
   @put_back(since)
 }
 
-fn Ledger.compare(self, fork: Fork, first: Size, common: Holds, index: Size, effect: Holds)
-    fails Fault {
-  proved require first < fork.arms.size and index < fork.arms.size
+fn Ledger.compare(
+  self,
+  site: Site,
+  arms: [Lane],
+  first: Size,
+  common: Holds,
+  index: Size,
+  effect: Holds,
+) fails Fault {
+  proved require first < arms.size and index < arms.size
   proved require differs_from(common, @holds) and differs_from(effect, @holds)
   claim if fails fault {
     fault.value() < @holds.size
@@ -279,11 +362,11 @@ fn Ledger.compare(self, fork: Fork, first: Size, common: Holds, index: Size, eff
   }
 
   if difference(common, effect) is some(value) {
-    fail @imbalance(value, fork, changed_in: first, unlike: index)
+    fail @imbalance(value, site, changed_in: arms[first], unlike: arms[index])
   }
 
   if difference(effect, common) is some(value) {
-    fail @imbalance(value, fork, changed_in: index, unlike: first)
+    fail @imbalance(value, site, changed_in: arms[index], unlike: arms[first])
   }
 }
 
@@ -456,8 +539,8 @@ fn difference(effect: Holds, other: Holds) -> Size? {
   none
 }
 
-fn Ledger.imbalance(self, value: Size, fork: Fork, changed_in: Size, unlike: Size) -> Fault {
+fn Ledger.imbalance(self, value: Size, fork: Site, changed_in: Lane, unlike: Lane) -> Fault {
   // With no holds before the fork, the value is one that an arm created.
   if @holds[value] == 0 { return :leaked(value) }
-  :uneven(value, fork.site, fork.arms[changed_in].label, fork.arms[unlike].label)
+  :uneven(value, fork, changed_in.label, unlike.label)
 }

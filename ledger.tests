@@ -128,3 +128,24 @@ test "an endless loop may hold a value, but not one whose scope has ended" {
   audit([at(1, :create), forever], 1, can_end: false)
   expect audit([at(1, :create), :end_scope(0), forever], 1, can_end: false) fails :outlived(0)
 }
+
+test "faults are reported in the written order, though an arm that leaves is followed first" {
+  twice = staying([at(2, :give_up), at(3, :give_up)])
+  expect fault_of([at(1, :create), one_of([twice, leaving([:exit(:return, 4)])])])
+    == refused(3, :give_up, 0, 2)
+
+  may_break = staying([one_of([leaving([at(2, :give_up), :exit(:break, 3)]), staying([])])])
+  round: List<Event> = [
+    one_of([may_break, leaving([at(4, :give_up), :exit(:break, 5)])]),
+    :exit(:continue, 6),
+  ]
+  expect fault_of([at(1, :create), :loop(round), at(7, :use)]) == refused(7, :use, 0, 2)
+
+  forever: Event = :loop([:exit(:continue, 3)])
+  outliving = one_of([
+    staying([at(1, :create), :end_scope(0)]),
+    leaving([at(2, :create, 1), :end_scope(1), forever]),
+  ])
+
+  expect audit([outliving, forever], 2, can_end: false) fails :outlived(0)
+}

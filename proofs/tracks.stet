@@ -266,6 +266,15 @@ spec fn Ledger.is_broken_by(self, events: [Event], fault: Fault) -> Bool {
   fault.value() < @holds.size and followed(events, fault.value(), @track(fault.value())).holds < 0
 }
 
+spec fn Ledger.is_broken_in(self, arms: [Lane], fault: Fault) -> Bool {
+  fault.value() < @holds.size and forked(arms, fault.value(), @track(fault.value())).track.holds < 0
+}
+
+spec fn is_fault_of(events: [Event], value_count: Int, borrowed: [Bool], fault: Fault) -> Bool {
+  value = fault.value()
+  value < value_count and followed(events, value, untouched(value, borrowed)).holds < 0
+}
+
 // The arms have been followed and undone, and `common` is the effect of those that rejoin.
 spec fn Ledger.has_forked(self, before: Ledger, arms: [Lane], common: Holds?) -> Bool {
   every value in 0..@holds.size {
