@@ -1,3 +1,5 @@
+import random
+
 fn at(site: Site, action: Action, value: Size = 0) -> Event { :step(Step { action, value, site }) }
 
 fn either(take left: List<Event>, take right: List<Event>) -> Event {
@@ -148,4 +150,37 @@ test "faults are reported in the written order, though an arm that leaves is fol
   ])
 
   expect audit([outliving, forever], 2, can_end: false) fails :outlived(0)
+}
+
+// Each site is drawn too, so that a report shows which event it came from.
+fn random_events(edit rng: random.Rng, depth: Int) -> List<Event> {
+  List.filled_by(rng.below(3), _ => match rng.below(if depth > 0 { 6 } else { 2 }) {
+    0 => at(rng.below(1000), :use, rng.below(3))
+    1 => at(rng.below(1000), :give_up, rng.below(3))
+    2 => :loop(random_events(edit rng, depth - 1) + [:exit(:break, rng.below(1000))])
+    else => one_of(List.filled_by(2 + rng.below(2), _ => random_arm(edit rng, depth - 1)))
+  })
+}
+
+fn random_arm(edit rng: random.Rng, depth: Int) -> Lane {
+  events = random_events(edit rng, depth)
+  if rng.chance(0.5) { return staying(events) }
+  leaving(events + [:exit(if rng.chance(0.5) { :break } else { :continue }, rng.below(1000))])
+}
+
+test "a report is the one that following every value in the written order gives" {
+  var rng = random.new(1), differing = 0
+  for _ in 0..25_000 {
+    events = List.filled_by(3, value => at(0, :create, value))
+      + [:loop(random_events(edit rng, 2))]
+      + random_events(edit rng, 0)
+    var written: Fault? = none, quickest: Fault? = none, reported: Fault? = none
+    _ = tally(events, 3, [], :written) catch fault { written = fault }
+    _ = tally(events, 3, [], :quickest) catch fault { quickest = fault }
+    audit(events, 3, can_end: false) catch fault { reported = fault }
+    expect reported == written
+    if quickest != written { differing += 1 }
+  }
+
+  expect differing > 1000
 }

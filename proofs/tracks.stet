@@ -294,3 +294,36 @@ proof fn one_more_arm(arms: [Lane], at: Int, before: Ledger) {
     forked(arms[..at + 1], value, start) == earlier.with_arm(end, arms[at].rejoins)
   }
 }
+
+// The sifted events do just the same to a value that's kept, and nothing to any other.
+spec fn Sieve.gives(self, events: [Event], kept: [Event]) -> Bool {
+  (every count: Int { stay_below(kept, count) or not stay_below(events, count) })
+    and every value: Size {
+      every start: Track {
+        if @keeps(value) {
+          followed(kept, value, start) == followed(events, value, start)
+        } else {
+          followed(kept, value, start).is_blank() or not start.is_blank()
+        }
+      }
+    }
+}
+
+spec fn Sieve.gives_arms(self, arms: [Lane], kept: [Lane]) -> Bool {
+  kept.size == arms.size
+    and (every at, arm in kept {
+      every count: Int {
+        stay_below(arm.events, count) or not stay_below(arms[at].events, count)
+      }
+    })
+    and every value: Size {
+      every start: Track {
+        end = forked(kept, value, start)
+        if @keeps(value) {
+          end == forked(arms, value, start)
+        } else {
+          (end.track.is_blank() and (end.common else 0) == 0) or not start.is_blank()
+        }
+      }
+    }
+}

@@ -131,6 +131,23 @@ fn checking_keeps_pace(arm: Str) -> List<Bool> {
   })
 }
 
+// The outermost `continue` is without one value. It may come after all the other branches.
+fn time_to_refuse(nesting: (Text, Text), is_last: Bool) -> Duration {
+  arms = guarded(15_000, nesting, true).split_text("continue()").list()
+  at = if is_last { arms.size - 1 } else { 1 }
+  function =
+    read("{arms[..at].join("continue()")}release v7; continue(){arms[at..].join("continue()")}")
+  (time, report) = timed(() => verify(function))
+  if not report.contains("'v7' has been given up") { panic("the verdict is wrong: {report}") }
+  time
+}
+
+fn refusing_keeps_pace() -> Bool {
+  arm = `a => { continue() }`
+  time = time_to_refuse(between("", arm), is_last: true)
+  keeps_pace("a slip in the last arm", time, time_to_refuse(between(arm, ""), is_last: false))
+}
+
 fn main() {
   var results: List<Bool> = [
     conflicts_keep_pace("first arms", first_arms(depth, "f()"), conflict("u", 40, 510_059)),
@@ -141,6 +158,7 @@ fn main() {
     ),
     conflicts_keep_pace("nested loops", nested_loops(), conflict("w", 55, 58)),
     placing_keeps_pace(),
+    refusing_keeps_pace(),
   ]
 
   for at, outer in nestings {
