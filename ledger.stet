@@ -301,7 +301,8 @@ fn keep_up(edit other: Other, value: Size, before: Size, after: Size, all: Proof
   proof one_more_difference(earlier, other, all, later, value)
 }
 
-fn Ledger.fork(edit self, fork: Fork, edit earlier: Holds) fails Fault {
+// This and `join` are inline so that a nest of forks takes less stack.
+inline fn Ledger.fork(edit self, fork: Fork, edit earlier: Holds) fails Fault {
   proved require has_keys_below(earlier, @holds.size)
   proved require every arm in fork.arms { stay_below(arm.events, @holds.size) }
   claim @holds.size == old @holds.size and has_keys_below(earlier, @holds.size)
@@ -331,7 +332,7 @@ fn Ledger.fork(edit self, fork: Fork, edit earlier: Holds) fails Fault {
 }
 
 // Follows and undoes arms that don't rejoin.
-inline fn Ledger.leave_by(edit self, arms: [Lane]) fails Fault {
+fn Ledger.leave_by(edit self, arms: [Lane]) fails Fault {
   proved require every arm in arms { stay_below(arm.events, @holds.size) and not arm.rejoins }
   claim @holds.size == old @holds.size
   claim if succeeds { @holds == old @holds and @has_forked(old self, arms, none) }
