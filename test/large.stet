@@ -1,6 +1,6 @@
 // Places and writes out trees of the shapes that would show work that's quadratic or exponential,
 // or a stack that runs out too soon. Each takes under two seconds.
-import ownership { Conflicts, format, parse, place, verify, without_annotations }
+import ownership { Conflicts, Function, format, parse, place, verify, without_annotations }
 
 const length = 100_000
 const depth = 30_000
@@ -129,6 +129,18 @@ fn try_conflicts() {
   panic("the conflicts weren't reported")
 }
 
+fn chain_of_cases(arm: Str, last: Str) -> Function {
+  opening = "match c \{ a => \{ {arm} } b => \{ ".repeat(depth)
+  parse("fn(c: plain, x) \{ {opening}{last}{" } }".repeat(depth)} }", depth_limit: depth + 1)
+}
+
+fn try_annotations() {
+  if format(place(chain_of_cases("k()", "x")))
+      != format(chain_of_cases("release x; k()", "move x")) {
+    panic("a deep chain isn't annotated as a short one is")
+  }
+}
+
 fn try_shape(title: Str, body: Str, time_limit: Duration = 20s) {
   function = parse("fn(x) \{ {body} }", depth_limit: depth + 2)
   start = Clock.monotonic()
@@ -165,4 +177,5 @@ fn main() {
   try_shape("exits past many loans", exits_past_many_loans())
   try_shape("returns in many arguments", returns_in_many_arguments())
   try_conflicts()
+  try_annotations()
 }

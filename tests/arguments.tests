@@ -161,3 +161,8 @@ test "a conflict's next use may be where the exit leads" {
     `fn(x: uncopyable, c: plain) { h(loop () { f(&x, match c { a => { break x } b => { g() } }) }, x) }`
   ) == "site 71: 'x' can't be copied, but it's consumed here and still needed at site 94"
 }
+
+expect placed(
+  `fn(name, r) { pair(name, match &r { err => { return fail(r) } ok => { unwrap(r) } }) }`
+)
+  == "site 45: this exit would leave behind an earlier argument or value, which can't be released here"
