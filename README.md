@@ -170,10 +170,16 @@ rounds. A function of 200,000 bindings and 100,000 branches is placed and verifi
 second, and 1,000 nested loops in a few milliseconds. `format` indents by at most 32 levels, so its
 text stays in proportion too.
 
-Loops add one cost, which only shows if the nesting and the number of values are both in the
-thousands. Each loop takes time for each outer value that's used inside it, and an endless one for
-each loan that's open around it. And where a branch's only arm that yields comes before one that
-doesn't, `verify` takes time for each outer value that the first gives up.
+Reporting conflicts takes about as long as placing would without them, and the order of a branch's
+arms makes little difference to the time. Two costs in time remain, which only show if the nesting
+and the number of values are both in the thousands:
+
+- Each loop takes time for each outer value that's used inside it, and an endless one for each loan
+  that's open around it. 990 loops around 10,000 values take about two seconds, and under 30 MB.
+- `verify` may be slow to refuse a tree that has faults in more than one value. It then goes through
+  the arms as they're written, to report the first fault. Where a branch's only arm that yields
+  comes before one that doesn't, that takes time for each outer value that the first gives up.
+  `place` never pays this, and nor does a tree that's accepted or has just one value at fault.
 
 ## What's proved, and what's tested
 
@@ -219,6 +225,7 @@ of the package's code.
 - That `place` makes no needless copy or late release, and the order and sites of its releases.
 - Which use `without_annotations` reports, and that each name keeps its meaning when it succeeds.
 - `parse`, `format`, the wording of reports, and all that "Size" says.
+- That the default `depth_limit` fits the stack, in test builds for native code, JavaScript and Wasm.
 
 Besides examples, the tests run every path of 6,000 random functions in an independent model, which
 goes through up to two rounds of a loop. Two thirds of them may have loops and exits, and one third

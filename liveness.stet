@@ -254,7 +254,7 @@ pub fn Liveness.take_exit(edit self, way: Way) {
   if way is :return { return @take_return() }
   round = @round else return
 
-  // A `copy` of the set would take time for all the room that it has ever needed.
+  // A `copy` of the set would take time for its spare room too.
   variables = if way is :continue {
     round.to_continue.variables.keys()
   } else {
