@@ -109,7 +109,6 @@ internal fn audit(events: [Event], value_count: Size, can_end: Bool = true, borr
       if can_end and is_straight(events) { is_safe(path(events, route), value) }
     }
   } by {
-    straight_is_summed_up(events, value, untouched(value, borrowed))
     balanced_is_safe(events, route, value)
   }
 }

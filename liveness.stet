@@ -136,15 +136,7 @@ fn toggle_all(edit changes: Changes, step: Changes) {
       == ((old changes).variables.has(variable) != step.variables.has(variable))
   }
 
-  for variable in step.variables {
-    invariant every other: Size {
-      changes.variables.has(other)
-        == ((old changes).variables.has(other)
-          != (step.variables.has(other) and not _rest.has(other)))
-    }
-
-    toggle(edit changes, variable)
-  }
+  for variable in step.variables { toggle(edit changes, variable) }
 }
 
 fn Liveness.flip_all(edit self, changes: Changes) {

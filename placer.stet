@@ -66,7 +66,6 @@ pub fn place(function: Function) -> Function fails Malformed | Conflicts {
   for variable, parameter in function.parameters {
     invariant placer.variables == resolved.variables
       and placer.has_lent(parameters, variable, start)
-    invariant placer.has_open(start.stack[..variable])
 
     placer.open(variable, proof_only(start.stack[..variable]))
     if parameter.mode is :borrow {
@@ -807,9 +806,7 @@ fn Placer.need_outer_uses(edit self, rounds: Rounds, here: Here) -> List<Size> {
     and holds_outer_uses(@held(), rounds, @variables)
   claim are_added(result, (old self).held(), @held())
 
-  prove scoping.has_outer_uses(rounds, here.point.stack, @variables)
   uses = mentions.outer_uses(rounds)
-  prove every variable in uses { not here.bans(variable, @variables) }
   exit: Held = proof_only(@held())
   var ending = List<Size>()
   for variable in uses {

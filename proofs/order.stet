@@ -110,8 +110,6 @@ proof fn forked_in_parts(arms: [Lane], count: Int, value: Int, start: Track) {
     .is_like(Forked { track: rest.track, common: forked(arms[..count], value, start).common })
 
   last = arms.size - 1
-  prove arms[count..][..last - count] == arms[..last][count..]
-    and arms[..last][..count] == arms[..count]
   if count < last { forked_in_parts(arms[..last], count, value, start) }
 }
 
@@ -128,7 +126,6 @@ proof fn arms_can_swap(arms: [Lane], count: Int, value: Int, start: Track) {
   arms_bring_news(front, value, start)
   arms_bring_news(back, value, start)
   (early, late) = (forked(front, value, start).track, forked(back, value, start).track)
-  prove forked(front, value, start).common is not none
   prove early.holds < 0 or past_arms(front, value, start) == start.hearing(early.news_since(start))
   prove late.holds < 0 or past_arms(back, value, start) == start.hearing(late.news_since(start))
   news_can_wait_for_arms(back, value, start, early.news_since(start))

@@ -96,6 +96,8 @@ pub proof fn block_mentions(body: Body, variable: Size, stack: [Size], variables
   claim if mentions.in_block(body, variable) { is_open_or_inner(variable, stack, variables) }
 
   expr_mentions(body.result, variable, stack + bound(body.bindings), variables)
+
+  // A binding's value sees the stack and the earlier bindings, whose numbers are higher.
   prove every at, binding in body.bindings {
     if mentions.in_expr(binding.1, variable) { is_open_or_inner(variable, stack, variables) }
   } by {
