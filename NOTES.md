@@ -1,8 +1,5 @@
 # Notes
 
-## Open questions
-None.
-
 ## Rules that must always hold
 1. Whichever arms run, however many rounds run and whichever way a path leaves, each owned value is
    consumed or released exactly once. An endless loop may hold an outer value forever.
@@ -18,35 +15,37 @@ None.
 8. No round starts with anything left over from the last, or without something that it needs.
 
 ## Other rules
+
+### What a tree means
 - Only a bare variable is lent in place. A borrowed block, branch or loop yields a value of its own,
   so `f(&{ x })` moves or copies `x`.
-- `let y = x` consumes `x`, even if `y` is never used. Arguments are never reordered to save a copy.
-- The result of a branch, a loop or a function is uncopyable if any that it may have is. A branch
-  with no arms is refused.
-- An exit may stand inside a branch's subject, or inside the value of a `break` or a `return`, so
-  long as some path through that part yields a value.
-- An exit ends the loans of the calls that it leaves only once its own values are evaluated. If
-  several exits would each have to release something that's lent, `place` may name any one of them.
+- `let y = x` consumes `x`, even if `y` is never used.
+- The result of a branch, a loop or a function is uncopyable if any that it may have is. A branch's
+  kinds are compared after all of its arms, and a loop's at each `break`.
+- An exit may stand inside a branch's subject, or inside the value of a `break` or a `return`. It
+  ends the loans of the calls that it leaves only once its own values are evaluated.
 - A value stays lent even if its call can never return. So `f(&x, loop () { … })` keeps `x` in an
-  arm that goes into an endless loop, and a conflict there names the loan. A borrowed parameter is
-  kept in the same way.
-- A conflict's second use is the next one on some path from the first. A variable is used where it's
-  lent, and again as that call returns. For a borrowed parameter, it's always the declaration. All
-  conflicts are reported, in the tree's order.
-- Where paths differ, the next use is the first one further on in the same round, or else the first
-  in the next round, or else the first after the loop.
-- A value that's never used is released right after its binding, or as the function or the loop's
-  body starts.
-- Values that are released at the same point go in the reverse of the order they were declared.
-- A release that `place` adds has the site of the loan, declaration or branch that it follows.
-- Temporaries are named `t1`, `t2` and so on, skipping any name that the function declares.
+  arm that goes into an endless loop. A borrowed parameter is kept in the same way.
 - `x^1` counts every variable called `x` whose scope is open, even a plain one or one that was given
   up. `x^0` is refused, and so is a `^` anywhere but in a block's `release`.
+
+### What `place` adds
+- A value that's never used is released right after its binding, or as the function or the loop's
+  body starts.
+- Values that are released at the same point go in the reverse of the order they were declared. Each
+  release has the site of the loan, declaration or branch that it follows.
+- Temporaries are named `t1`, `t2` and so on, skipping any name that the function declares.
+
+### What's refused, and what's reported
 - `place` refuses a tree that already has annotations.
-- `without_annotations` refuses `match &f() as t { a => { move t } }`, at the first use of `t`. It
-  doesn't rewrite the temporary as a `let`.
+- If several exits would each have to release something that's lent, `place` may name any of them.
+- All conflicts are reported, in the tree's order. A conflict's next use is the first one further on
+  in the same round, or else the first in the next round, or else the first after the loop, or else
+  a loan that's open around an endless loop. A variable is used where it's lent, and again as that
+  call returns. For a borrowed parameter, the next use is always the declaration.
+- `without_annotations` reports the first use of a temporary's name that isn't a release.
 - `verify` judges safety alone, so a needless copy or a late release passes. It refuses a move or a
   release of a plain value, and an owned variable that's consumed with neither `move` nor `copy`.
-- A value that outlasts its variable is leaked, even if an endless loop follows.
 - `verify` reports one fault. A malformed part, or an annotation that doesn't suit a value's kind,
-  is reported ahead of any value that's leaked or wrongly given up, even an earlier one.
+  is reported ahead of any value that's leaked or wrongly given up, even an earlier one. Of several
+  such values, it names the first that it finds by taking the arms as they're written.
