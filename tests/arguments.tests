@@ -1,26 +1,10 @@
 // Exits from inside a call's arguments, and from the values of a loop or a `continue`.
-import ownership { Function, format, parse, place, verify, without_annotations }
-
-fn one_line(function: Function) -> Text {
-  format(function).lines().map(line => line.trim()).join(" ")
-}
-
-// The annotated tree on one line, or why there is none.
-fn placed(text: Str) -> Text {
-  annotated = place(parse(text)) catch e { return "{e}" }
-  if without_annotations(annotated) != parse(text) { panic("the program changed") }
-  one_line(annotated)
-}
+import ownership { format, parse, without_annotations }
+import ./helpers { one_line, placed, verdict }
 
 // Whether the tree gets just these annotations once they're taken off.
 fn is_placed_so(text: Str) -> Bool {
   placed(format(without_annotations(parse(text)))) == one_line(parse(text))
-}
-
-fn verdict(text: Str) -> Text {
-  function = parse(text)
-  verify(function) catch e { return "{e}" }
-  "safe"
 }
 
 test "passing an error up" {

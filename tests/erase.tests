@@ -2,6 +2,7 @@
 import ownership {
   Argument, Block, Expr, Function, Name, Site, format, parse, place, verify, without_annotations,
 }
+import ./helpers { one_line }
 import ./random_trees { Sort, random_function, usable_seeds }
 
 // A safe tree once it's placed afresh, on one line, or why it can't be.
@@ -9,7 +10,7 @@ fn placed_again(text: Str) -> Text {
   function = parse(text)
   verify(function)
   annotated = place(without_annotations(function)) catch e { return "{e}" }
-  format(annotated).lines().map(line => line.trim()).join(" ")
+  one_line(annotated)
 }
 
 test "a temporary that's used by name never turns into another variable" {
@@ -30,7 +31,7 @@ test "a temporary may share its name with a variable that's used elsewhere" {
 
 fn stripped(text: Str) -> Text {
   bare = without_annotations(parse(text)) catch e { return "{e}" }
-  format(bare).lines().map(line => line.trim()).join(" ")
+  one_line(bare)
 }
 
 test "loops and exits lose their annotations, and a loop's variable may hide a temporary" {

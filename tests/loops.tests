@@ -1,11 +1,6 @@
 // Placing loops and exits.
-import ownership { Conflict, Conflicts, Name, format, parse, place }
-
-// The annotated tree on one line, or why there is none.
-fn placed(text: Str) -> Text {
-  annotated = place(parse(text)) catch e { return "{e}" }
-  format(annotated).lines().map(line => line.trim()).join(" ")
-}
+import ownership { format, parse, place }
+import ./helpers { conflicts, placed }
 
 test "an arm that gives up releases what it no longer needs, and doesn't conflict" {
   expect placed(`
@@ -133,14 +128,6 @@ test "a conflict says if its second use is in a later round" {
   )
     == "site 43: 'job' can't be copied, but it's consumed here and still needed at site 43 "
       + "in a later round"
-}
-
-fn conflicts(text: Str) -> List<(Int, Int, Bool)> {
-  _ = place(parse(text)) catch Conflicts(found) {
-    return found.all.map(one => (one.consumed.site, one.needed_at, one.is_in_later_round))
-  }
-
-  []
 }
 
 test "the second use is on a path from the first" {

@@ -1,11 +1,6 @@
-import ownership { Conflicts, Name, format, parse, place }
-
-// The annotated tree on one line, or why there is none.
-fn placed(text: Str) -> Text {
-  function = parse(text)
-  annotated = place(function) catch e { return "{e}" }
-  format(annotated).lines().map(line => line.trim()).join(" ")
-}
+// Placing bindings, calls and branches.
+import ownership { Name, parse, place }
+import ./helpers { conflicts, placed }
 
 test "the last use is a move, and earlier ones are copies" {
   expect placed(`fn(x) { x }`) == `fn(x) { move x }`
@@ -102,15 +97,6 @@ test "a tree that's annotated already, or has no meaning, is refused" {
     == "site 18: one arm's result is plain, and another's is owned"
 }
 
-// The two sites of each conflict.
-fn conflicts(text: Str) -> List<(Int, Int)> {
-  _ = place(parse(text)) catch Conflicts(found) {
-    return found.all.map(conflict => (conflict.consumed.site, conflict.needed_at))
-  }
-
-  []
-}
-
 test "an uncopyable value may be lent often, and consumed once in each arm" {
   expect conflicts(`fn(x: uncopyable) { f(g(&x, &x), match &x { a => { x } b => { h(x) } }) }`)
     == []
@@ -120,25 +106,25 @@ test "an uncopyable value that would need a copy is reported with both uses" {
   expect placed(`fn(x: uncopyable) { f(x, x) }`)
     == "site 22: 'x' can't be copied, but it's consumed here and still needed at site 25"
 
-  expect conflicts(`fn(x: uncopyable) { f(x, g(&x)) }`) == [(22, 28)]
-  expect conflicts(`fn(x: uncopyable) { f(&x, g(x)) }`) == [(28, 23)]
-  expect conflicts(`fn(&x: uncopyable) { x }`) == [(21, 4)]
-  expect conflicts(`fn() { let x = f(): uncopyable; let y = x; g(y, y) }`) == [(45, 48)]
+  expect conflicts(`fn(x: uncopyable) { f(x, g(&x)) }`) == [(22, 28, false)]
+  expect conflicts(`fn(x: uncopyable) { f(&x, g(x)) }`) == [(28, 23, false)]
+  expect conflicts(`fn(&x: uncopyable) { x }`) == [(21, 4, false)]
+  expect conflicts(`fn() { let x = f(): uncopyable; let y = x; g(y, y) }`) == [(45, 48, false)]
 }
 
 test "every conflict is reported, in order, with a use on its own path" {
-  expect conflicts(`fn(x: uncopyable) { f(x, x, x) }`) == [(22, 25), (25, 28)]
+  expect conflicts(`fn(x: uncopyable) { f(x, x, x) }`) == [(22, 25, false), (25, 28, false)]
   expect conflicts(`fn(x: uncopyable) { match &x { a => { f(x, x) } b => { g(x, x) } } }`)
-    == [(40, 43), (57, 60)]
+    == [(40, 43, false), (57, 60, false)]
 
-  expect conflicts(`fn(x: uncopyable) { match x { a => { f() } b => { x } } }`) == [(26, 50)]
+  expect conflicts(`fn(x: uncopyable) { match x { a => { f() } b => { x } } }`) == [(26, 50, false)]
 }
 
 test "the second use is the next one, and an open loan is one as its call returns" {
   expect placed(`fn(s: uncopyable) { let a = f(s); let b = g(&s); h(&s) }`)
     == "site 30: 's' can't be copied, but it's consumed here and still needed at site 45"
 
-  expect conflicts(`fn(x: uncopyable) { f(g(&x, x, x), &x) }`) == [(28, 31), (31, 25)]
-  expect conflicts(`fn(x: uncopyable) { f(x, &x, g(&x)) }`) == [(22, 26)]
-  expect conflicts(`fn(&x: uncopyable) { f(x, x) }`) == [(23, 4), (26, 4)]
+  expect conflicts(`fn(x: uncopyable) { f(g(&x, x, x), &x) }`) == [(28, 31, false), (31, 25, false)]
+  expect conflicts(`fn(x: uncopyable) { f(x, &x, g(&x)) }`) == [(22, 26, false)]
+  expect conflicts(`fn(&x: uncopyable) { f(x, x) }`) == [(23, 4, false), (26, 4, false)]
 }

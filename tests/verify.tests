@@ -1,11 +1,5 @@
 // Trees that were annotated by hand. The numbers in the messages are byte offsets.
-import ownership { parse, verify }
-
-fn verdict(text: Str) -> Text {
-  function = parse(text)
-  verify(function) catch e { return "{e}" }
-  "safe"
-}
+import ./helpers { verdict }
 
 test "safe trees pass, even if they're wasteful" {
   text = each(
