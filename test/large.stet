@@ -1,6 +1,7 @@
 // Places and writes out trees of the shapes that would show work that's quadratic or exponential,
 // or a stack that runs out too soon. Each takes under two seconds.
 import ownership { Conflicts, Function, format, parse, place, verify, without_annotations }
+import /tests/shapes { each_of, else_if_chain, function_of, nested_loops }
 
 const length = 100_000
 const depth = 30_000
@@ -27,10 +28,6 @@ fn nested_temporaries() -> Text { "{"f(&g(), ".repeat(depth)}x{")".repeat(depth)
 
 fn nested_blocks() -> Text { "{`{ let x = f(&x); `.repeat(depth)}x{" }".repeat(depth)}" }
 
-fn else_if_chain() -> Text {
-  "{`match &x { a => { f() } b => { `.repeat(depth)}x{"} }".repeat(depth)}"
-}
-
 // Each level makes a value that lives until the innermost call.
 fn nested_lone_arms() -> Text {
   var text = "", arguments = ""
@@ -42,20 +39,11 @@ fn nested_lone_arms() -> Text {
   "{text}g({arguments}x){"} }".repeat(depth)}"
 }
 
-// Joins a piece of text for each number below the count.
-fn each_of(count: Size, piece: fn(Int) -> Text) -> Text { List.filled_by(count, piece).join("") }
-
 fn with_values(count: Size, kind: Str, rest: Str) -> Text {
   "{each_of(count, i => "let v{i} = f(): {kind}; ")}{rest}"
 }
 
 fn using_all(count: Size) -> Text { "g({each_of(count, i => "v{i}, ")}x)" }
-
-fn nested_loops(levels: Size) -> Text {
-  inner = `loop () { match poll(): plain { wait => { continue() } ready => { use(x) } } }`
-  closing = `; match r { again => { continue() } done => { ok() } } }`
-  "{`loop () { let r = `.repeat(levels)}{inner}{closing.repeat(levels)}"
-}
 
 // Each return is past one more variable that hides the value it releases.
 fn many_returns() -> Text {
@@ -116,7 +104,7 @@ fn returns_in_many_arguments() -> Text {
 fn try_conflicts() {
   opening = each_of(depth - 5, i => "match &x \{ a => \{ f(v{i}) } b => \{ let r = ")
   body = "let r = {opening}f(){`; f(r, &v0) } }`.repeat(depth - 5)}; {using_all(depth - 5)}"
-  function = parse("fn(x) \{ {with_values(depth - 5, "uncopyable", body)} }", depth_limit: depth)
+  function = parse(function_of("x", with_values(depth - 5, "uncopyable", body)), depth_limit: depth)
   start = Clock.monotonic()
   _ = place(function) catch Conflicts(found) {
     elapsed = Clock.monotonic() - start
@@ -130,8 +118,7 @@ fn try_conflicts() {
 }
 
 fn chain_of_cases(arm: Str, last: Str) -> Function {
-  opening = "match c \{ a => \{ {arm} } b => \{ ".repeat(depth)
-  parse("fn(c: plain, x) \{ {opening}{last}{" } }".repeat(depth)} }", depth_limit: depth + 1)
+  parse(function_of("c: plain, x", else_if_chain(depth, "c", arm, last)), depth_limit: depth + 1)
 }
 
 fn try_annotations() {
@@ -142,7 +129,7 @@ fn try_annotations() {
 }
 
 fn try_shape(title: Str, body: Str, time_limit: Duration = 20s) {
-  function = parse("fn(x) \{ {body} }", depth_limit: depth + 2)
+  function = parse(function_of("x", body), depth_limit: depth + 2)
   start = Clock.monotonic()
   annotated = place(function)
   text = format(annotated)
@@ -164,7 +151,7 @@ fn main() {
   try_shape("nested calls", nested_calls())
   try_shape("nested temporaries", nested_temporaries())
   try_shape("nested blocks", nested_blocks())
-  try_shape("an else-if chain", else_if_chain())
+  try_shape("an else-if chain", else_if_chain(depth, "&x", "f()", "x"))
   try_shape("nested lone arms", nested_lone_arms())
   try_shape("1,000 nested loops", nested_loops(1000), time_limit: 1s)
   try_shape("nested loops", nested_loops(depth - 5))

@@ -25,14 +25,14 @@ fn fits(title: Str, work: fn()) -> Bool {
   true
 }
 
-fn placed(text: Str) -> Text {
+fn annotated_text(text: Str) -> Text {
   format(place(parse(text, depth_limit: 1000))) catch e { panic("{e}") }
 }
 
 fn loops_around_call_fit(kind: Str, annotation: Str) -> Bool {
   expected = format(parse(loops_around_call(kind, annotation), depth_limit: 1000))
   fits("loops around values{kind}", () => {
-    if placed(loops_around_call(kind)) != expected { panic("the annotations are wrong") }
+    if annotated_text(loops_around_call(kind)) != expected { panic("the annotations are wrong") }
   })
 }
 
@@ -51,7 +51,9 @@ const nestings: List<(Text, Text)> = [
 
 fn nest_fits(nesting: (Text, Text), innermost: Str) -> Bool {
   body = "{nesting.0.repeat(depth / 3)}{innermost}{nesting.1.repeat(depth / 3)}"
-  fits("{nesting.0}…{nesting.1}", () => { _ = placed("fn(c: plain, {all_values()}) \{ {body} }") })
+  fits("{nesting.0}…{nesting.1}", () => {
+    _ = annotated_text("fn(c: plain, {all_values()}) \{ {body} }")
+  })
 }
 
 fn main() {

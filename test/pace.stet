@@ -1,6 +1,7 @@
 // Times pairs of deep trees that should take about as long as each other.
 import ownership { Function, format, parse, place, verify }
 import unix { Process }
+import /tests/shapes { each_of }
 
 const depth = 30_000
 
@@ -52,7 +53,7 @@ fn first_arms(levels: Size, innermost: Str) -> Text {
 
 fn many_arms(count: Size) -> Text { "match c \{ {`a => { f(u) } `.repeat(count)}}" }
 
-fn nested_loops() -> Text {
+fn loops_around_arms() -> Text {
   `fn(c: plain, u: uncopyable, w: uncopyable) { let z = f(w, w); `
     + "{`loop () { `.repeat(depth)}{many_arms(depth)}{" }".repeat(depth)} }"
 }
@@ -76,14 +77,12 @@ fn nest_keeps_pace(outer: (Text, Text), inner: (Text, Text)) -> Bool {
   conflicts_keep_pace("{opening}…{closing}", text, conflict("w", 55, 58), is_alone: false)
 }
 
-fn each_value(count: Size, piece: fn(Int) -> Text) -> Text { List.filled_by(count, piece).join("") }
-
 // A loop that lends some values, and then has as many nested branches. The innermost may begin with
 // the releases that `place` should add.
 fn guarded(count: Size, nesting: (Text, Text), is_annotated: Bool) -> Text {
-  releases = if is_annotated { each_value(count, i => "release v{count - 1 - i}; ") } else { "" }
-  "fn(c: plain{each_value(count, i => ", v{i}")}) \{ loop () \{ "
-    + "let k = g({each_value(count, i => "&v{i}, ").trim_suffix(", ")}): plain; "
+  releases = if is_annotated { each_of(count, i => "release v{count - 1 - i}; ") } else { "" }
+  "fn(c: plain{each_of(count, i => ", v{i}")}) \{ loop () \{ "
+    + "let k = g({each_of(count, i => "&v{i}, ").trim_suffix(", ")}): plain; "
     + "{nesting.0.repeat(count)}{releases}f(){nesting.1.repeat(count)} } }"
 }
 
@@ -156,7 +155,7 @@ fn main() {
       first_arms(990, many_arms(100_000)),
       conflict("u", 40, 16_893),
     ),
-    conflicts_keep_pace("nested loops", nested_loops(), conflict("w", 55, 58)),
+    conflicts_keep_pace("nested loops", loops_around_arms(), conflict("w", 55, 58)),
     placing_keeps_pace(),
     refusing_keeps_pace(),
   ]

@@ -4,20 +4,18 @@ import ownership {
   Conflicts, Function, Malformed, ParseError, Violation, format, parse, place, verify,
   without_annotations,
 }
-
-fn else_if_chain(cases: Size, arm: Str, last: Str) -> Text {
-  opening = "match c \{ a => \{ {arm} } b => \{ "
-  "fn(c: plain, x) \{ {opening.repeat(cases)}{last}{" } }".repeat(cases)} }"
-}
+import ./shapes { else_if_chain, function_of }
 
 test "a long else-if chain is placed, or else refused as too deep" {
   cases: Size = each(300, 800, 900, 990)
-  function = parse(else_if_chain(cases, "k()", "x")) catch ParseError(e) {
+  bare = function_of("c: plain, x", else_if_chain(cases, "c", "k()", "x"))
+  annotated = function_of("c: plain, x", else_if_chain(cases, "c", "release x; k()", "move x"))
+  function = parse(bare) catch ParseError(e) {
     expect cases > 300 and e.message == "expressions are nested deeper than depth_limit"
     return
   }
 
-  expect format(place(function)) == format(parse(else_if_chain(cases, "release x; k()", "move x")))
+  expect format(place(function)) == format(parse(annotated))
 }
 
 // Each place where one expression can stand in another, as the text before it and after it. Arms

@@ -1,6 +1,7 @@
 // Placing loops and exits.
 import ownership { format, parse, place }
 import ./helpers { conflicts, placed }
+import ./shapes { function_of, nested_loops }
 
 test "an arm that gives up releases what it no longer needs, and doesn't conflict" {
   expect placed(`
@@ -80,19 +81,13 @@ test "a loop's variables may swap, and one that's unused is released as the body
       + `more => { continue(move b, move a, blank()) } } } }`
 }
 
-fn nested_loops(depth: Size) -> Text {
-  inner = `loop () { match poll(): plain { wait => { continue() } ready => { use(x) } } }`
-  closing = `; match r { again => { continue() } done => { ok() } } }`
-  "fn(x) \{ {`loop () { let r = `.repeat(depth)}{inner}{closing.repeat(depth)} }"
-}
-
 test "an outer loop's next round needs what an inner loop uses" {
-  expect placed(nested_loops(1))
+  expect placed(function_of("x", nested_loops(1)))
     == `fn(x) { loop () { let r = loop () { match poll(): plain { `
       + `wait => { continue() } ready => { use(copy x) } } }; `
       + `match move r { again => { continue() } done => { release x; ok() } } } }`
 
-  text = format(place(parse(nested_loops(1000), depth_limit: 1010)))
+  text = format(place(parse(function_of("x", nested_loops(1000)), depth_limit: 1010)))
   expect text.count("release") == 1 and text.count("copy x") == 1
   expect text.ends_with("release x;\n        ok()\n      }\n    }\n  }\n}")
 }

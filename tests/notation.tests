@@ -3,6 +3,7 @@ import ownership {
   Parameter, ParseError, Statement, format, parse, place,
 }
 import ./random_trees { Sort, random_function, usable_seeds }
+import ./shapes { else_if_chain, function_of }
 
 fn complaint(text: Str, depth_limit: Size = 1000) -> Text {
   _ = parse(text, depth_limit) catch e { return "{e.offset}: {e.message}" }
@@ -180,15 +181,14 @@ test "damaged text is refused, or reads as a tree that can be written and read a
   expect format(parse(format(function))) == format(function)
 }
 
-fn else_if_chain(levels: Size) -> Function {
-  opening = `match &x { a => { f() } b => { `
-  parse("fn(x) \{ {opening.repeat(levels)}x{"} }".repeat(levels)} }")
+fn written_chain(cases: Size) -> Text {
+  format(parse(function_of("x", else_if_chain(cases, "&x", "f()", "x"))))
 }
 
 test "indentation stops at 32 levels, so the text grows in step with the tree" {
-  lines = format(else_if_chain(100)).lines().map(line => line.size - line.trim_start().size)
+  lines = written_chain(100).lines().map(line => line.size - line.trim_start().size)
   expect lines.max() == 64
 
-  sizes = [100, 200, 300].map(levels => format(else_if_chain(levels)).size)
+  sizes = [100, 200, 300].map(cases => written_chain(cases).size)
   expect sizes[2] - sizes[1] == sizes[1] - sizes[0]
 }
