@@ -106,6 +106,24 @@ test "an endless loop keeps only what it uses" {
       + `release reply; continue() } }`
 }
 
+test "a loop with unused variables, and arms that never end, go round and yield" {
+  expect placed(`
+    fn(x, y, z, c: plain) {
+      let r = loop (u = f(), v = g()) {
+        match c {
+          a => { loop () { let w = h(&y); continue() } }
+          b => { continue(f(), g()) }
+          d => { k(x) }
+        }
+      };
+      m(r, z)
+    }
+    `)
+    == `fn(x, y, z, c: plain) { let r = loop (u = f(), v = g()) { release v; release u; match c { `
+      + `a => { release z; release x; loop () { let w = h(&y); release w; continue() } } `
+      + `b => { continue(f(), g()) } d => { release y; k(move x) } } }; m(move r, move z) }`
+}
+
 const maybe_forever =
   `loop () { match n(): plain { a => { g() } b => { loop () { continue() } } } }`
 
@@ -137,6 +155,17 @@ test "the second use is on a path from the first" {
   expect conflicts(`fn(&x: uncopyable) { loop () { let a = f(x); continue() } }`)
     == [(41, 4, false)]
   expect conflicts(`fn() { loop (x = f(): uncopyable) { continue(g(x)) } }`) == []
+}
+
+test "the next use is in the same round, or else in the next, or else after the loop" {
+  same_round = `fn(x: uncopyable, c: plain) { let r = loop () { let a = f(&x); let b = g(x); `
+    + `match c { p => { break k() } q => { continue() } s => { h(&x) } } }; m(r, x) }`
+  next_round = same_round.replace("h(&x)", "h()")
+  after_loop = next_round.replace("continue()", "k()")
+  start = "site 73: 'x' can't be copied, but it's consumed here and still needed"
+  expect placed(same_round) == "{start} at site 136"
+  expect placed(next_round) == "{start} at site 59 in a later round"
+  expect placed(after_loop) == "{start} at site 142"
 }
 
 test "a conflict with a loan whose call never returns names that loan" {

@@ -109,3 +109,11 @@ test "the results of a loop or a function are all plain or all owned" {
     `fn(c: plain) { loop () { loop (n = match c { a => { break c } b => { c } }) { f() } } }`
   ) == "site 25: {mixed}"
 }
+
+test "a branch's kinds are compared after all of its arms, and a loop's at each break" {
+  expect complaint(`fn(c: plain) { match c { a => { c } b => { f() } d => { y } } }`)
+    == "site 56: there's no variable 'y' here"
+  expect complaint(
+    `fn(c: plain) { loop () { match c { a => { break c } b => { break f() } d => { y } } } }`
+  ) == "site 59: {mixed}"
+}

@@ -5,8 +5,12 @@ import ownership {
 import ./random_trees { Sort, random_function, usable_seeds }
 import ./shapes { else_if_chain, function_of }
 
-fn complaint(text: Str, depth_limit: Size = 1000) -> Text {
-  _ = parse(text, depth_limit) catch e { return "{e.offset}: {e.message}" }
+// Without a limit, this leaves `parse` to use its own default.
+fn complaint(text: Str, depth_limit: Size? = none) -> Text {
+  _ = (if depth_limit is some(limit) { parse(text, limit) } else { parse(text) }) catch e {
+    return "{e.offset}: {e.message}"
+  }
+
   "accepted"
 }
 
@@ -167,6 +171,12 @@ expect complaint(`fn() { loop () { loop (a = a) { a } } }`, 2)
 
 expect complaint(`fn() { f(g(a)) }`, 3) == "accepted"
 expect complaint(`fn() { f(g(a)) }`, 2) == "11: expressions are nested deeper than depth_limit"
+
+test "the default depth limit is exactly 400" {
+  texts = [399, 400].map(n => function_of("x", "{`{ `.repeat(n)}x{" }".repeat(n)}"))
+  expect complaint(texts[0]) == "accepted"
+  expect complaint(texts[1]) == "808: expressions are nested deeper than depth_limit"
+}
 
 test "damaged text is refused, or reads as a tree that can be written and read again" (
   at: u8,

@@ -157,3 +157,17 @@ test "a loop's variable keeps its first kind, and its result is uncopyable if an
     `fn(&c) { let y = loop () { match &c { a => { break g(): uncopyable } b => { f() } } }; copy y }`
   ) == "site 92: 'y' can't be copied"
 }
+
+test "of two values at fault, the first as written is named, though a later arm leaves" {
+  expect verdict(
+    `fn(x, y, c: plain) { match c { a => { f(move x, move x, move y) } `
+      + `b => { return g(move y, move y, move x) } } }`
+  ) == "site 53: 'x' was already moved or released at site 45"
+}
+
+test "so is the first of two that outlast their variables before endless loops" {
+  expect verdict(
+    `fn(c: plain) { let r = match c { a => { let x = f(); g() } `
+      + `b => { let z = { let y = f(); g() }; loop () { continue() } } }; loop () { continue() } }`
+  ) == "site 44: 'x' is never moved or released"
+}
