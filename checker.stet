@@ -303,7 +303,7 @@ fn Tracer.expr(edit self, expr: Expr) -> Kind? {
     :block(block) => @block(block)
     :branch(branch) => @branch(branch)
     :loop(looped) => @looped(looped)
-    :continue(next) => @next_round(next)
+    :continue(next) => @continue_expr(next)
     :break(exit) => @exit(:break, exit)
     :return(exit) => @exit(:return, exit)
   }
@@ -483,14 +483,14 @@ fn Tracer.looped(edit self, looped: Loop) -> Kind? {
   outside = replace(edit @outside, proof_only(@scope.stack()))
   before = replace(edit @events, [])
   @past = proof_only(:round(past, before))
-  outer = @exits.enter_loop(kinds)
+  outer = @exits.begin_loop(kinds)
   @round(looped, kinds)
   proof loop_ends(ready, kinds, @view())
   @past = past
   @outside = outside
   body = replace(edit @events, before)
   @events.push(:loop(body))
-  @exits.leave_loop(outer)
+  @exits.end_loop(outer)
 }
 
 inline fn Tracer.round(edit self, looped: Loop, kinds: [Kind]) {
@@ -511,7 +511,7 @@ inline fn Tracer.round(edit self, looped: Loop, kinds: [Kind]) {
     _ = @declare(variable.name, kinds[at])
   }
 
-  if @block(looped.body) is some(kind) { @leave_loop(kind, looped.body.result.site()) }
+  if @block(looped.body) is some(kind) { @record_break(kind, looped.body.result.site()) }
   @leave(mark, none)
 }
 
@@ -564,7 +564,7 @@ fn Tracer.values(edit self, values: [Expr]) -> List<Kind> {
   kinds
 }
 
-fn Tracer.next_round(edit self, next: Continue) -> Kind? {
+fn Tracer.continue_expr(edit self, next: Continue) -> Kind? {
   proved require @is_tidy()
   claim if succeeds { result is none and @is_back_in(old self, false) }
   claim judge.judge_expr(:continue(next), (old self).state())
@@ -586,11 +586,11 @@ fn Tracer.exit(edit self, way: Way, exit: Exit) -> Kind? {
   ) == if succeeds { @ending(none) } else { none }
 
   kind = @value(exit.value)
-  if way is :break { @leave_loop(kind, exit.site) } else { @leave_function(kind, exit.site) }
+  if way is :break { @record_break(kind, exit.site) } else { @record_return(kind, exit.site) }
   none
 }
 
-fn Tracer.leave_loop(edit self, kind: Kind, site: Site) {
+fn Tracer.record_break(edit self, kind: Kind, site: Site) {
   proved require @is_tidy()
   claim if succeeds { @is_back_in(old self, false) }
   claim judge.judge_break((old self).ending(kind)) == if succeeds { @ending(none) } else { none }
@@ -600,7 +600,7 @@ fn Tracer.leave_loop(edit self, kind: Kind, site: Site) {
   @events.push(:exit(:break, site))
 }
 
-fn Tracer.leave_function(edit self, kind: Kind, site: Site) {
+fn Tracer.record_return(edit self, kind: Kind, site: Site) {
   proved require @is_tidy()
   claim if succeeds { @is_back_in(old self, false) }
   claim judge.judge_return((old self).ending(kind)) == if succeeds { @ending(none) } else { none }

@@ -92,13 +92,13 @@ pub fn Exits.add_waiting(edit self, kind: Kind) {
 
 pub fn Exits.put_back(edit self, seal: Seal) { @seal = seal }
 
-// Returns what `leave_loop` needs.
-pub fn Exits.enter_loop(edit self, take kinds: List<Kind>) -> Exits {
+// Returns what `end_loop` needs.
+pub fn Exits.begin_loop(edit self, take kinds: List<Kind>) -> Exits {
   replace(edit self, Exits { round: kinds, seal: @seal.in_loop(), returns: @returns })
 }
 
 // Returns the loop's kind, or none if it never yields.
-pub fn Exits.leave_loop(edit self, take outer: Exits) -> Kind? {
+pub fn Exits.end_loop(edit self, take outer: Exits) -> Kind? {
   replace(edit self, Exits { ..outer, returns: @returns }).breaks
 }
 

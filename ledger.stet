@@ -463,11 +463,11 @@ fn Ledger.exit(edit self, way: Way, site: Site) fails Fault {
     :continue => if @round is some(round) and @unmatched(round.head) is some(value) {
       fail if @holds[value] > 0 { :leaked(value) } else { :missing(value, site) }
     }
-    :break => @leave_loop(site)
+    :break => @follow_break(site)
   }
 }
 
-fn Ledger.leave_loop(edit self, site: Site) fails Fault {
+fn Ledger.follow_break(edit self, site: Site) fails Fault {
   round = @round else return
   if round.first_break is some(first) {
     value = @unmatched(first.after) else return

@@ -184,9 +184,9 @@ pub fn Liveness.mark_return(edit self) {
 }
 
 // What's needed now is what each round needs, and all but `added` is also needed after the loop.
-// Returns what `leave_loop` needs. That has the way to the outer loop's `break` from this one's, as
+// Returns what `end_loop` needs. That has the way to the outer loop's `break` from this one's, as
 // the way from here would have all that the innermost loop of a nest uses, again at each level.
-internal fn Liveness.enter_loop(edit self, take added: List<Size>) -> Round? {
+internal fn Liveness.begin_loop(edit self, take added: List<Size>) -> Round? {
   proved require every variable in added { variable < @needed.size }
   claim @needed == old @needed
   claim @goals()
@@ -200,8 +200,8 @@ internal fn Liveness.enter_loop(edit self, take added: List<Size>) -> Round? {
   outer
 }
 
-// What's needed has to be as it was at `enter_loop`.
-internal fn Liveness.leave_loop(edit self, take outer: Round?) {
+// What's needed has to be as it was at `begin_loop`.
+internal fn Liveness.end_loop(edit self, take outer: Round?) {
   proved require round_is_below(outer, @needed.size) and @goals().at_continue == @needed
   claim @needed == old @needed and @goals() == (old self).goals().outside(old outer)
 

@@ -21,7 +21,7 @@ test "each exit leads to what was needed there, in any order" {
   live.mark_return()
   live.set(1, true)
   live.set(2, true)
-  _ = live.enter_loop([2])
+  _ = live.begin_loop([2])
   live.take_exit(each(Way.all))
   live.set(3, true)
   way = each(Way.all)

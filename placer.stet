@@ -295,9 +295,9 @@ fn Placer.expr(edit self, node: Node, here: Here) -> Expr {
     :block(body) => :block(@block(body, here))
     :branch(site, subject, arms) => :branch(@branch(site, subject, arms, here))
     :loop(rounds) => @looped(rounds, here)
-    :continue(site, values) => @next_round(site, values, here)
-    :break(site, value) => @leave_loop(site, value, here)
-    :return(site, value) => @leave_function(site, value, here)
+    :continue(site, values) => @continue_expr(site, values, here)
+    :break(site, value) => @break_expr(site, value, here)
+    :return(site, value) => @return_expr(site, value, here)
   }
 }
 
@@ -836,7 +836,7 @@ inline fn Placer.round(
   spec head = @held()
   inner: Here = proof_only(here.in_loop(rounds, @variables, head))
   prove liveness.flipped(head, ending) == exit
-  outer = @live.enter_loop(ending)
+  outer = @live.begin_loop(ending)
   @open_variables(rounds.variables, here)
   spec start = @held()
   proof loop_is_entered(here, rounds, @variables, (old self).live.goals(), exit, head, start)
@@ -850,7 +850,7 @@ inline fn Placer.round(
   )
   spec entered = self
   @close_variables(rounds.variables, here, proof_only(head))
-  @live.leave_loop(outer)
+  @live.end_loop(outer)
   proof round_is_judged(entered, self, rounds, body, here, exit)
   body
 }
@@ -919,7 +919,7 @@ fn Placer.take_exit(edit self, way: Way, site: Site, here: Here) {
   if @live.changes_lent(way, @loan_counts) { @jumps_out = site } else { @live.take_exit(way) }
 }
 
-fn Placer.next_round(edit self, site: Site, values: [Node], here: Here) -> Expr {
+fn Placer.continue_expr(edit self, site: Site, values: [Node], here: Here) -> Expr {
   proved require @is_at(here) and here.takes(:continue(site, values), @variables)
   claim @leads_to(old self, here) and @has_expr(old self, :continue(site, values), result, here)
 
@@ -933,7 +933,7 @@ fn Placer.next_round(edit self, site: Site, values: [Node], here: Here) -> Expr 
   :continue(Continue { site, values: @values(values, here) })
 }
 
-fn Placer.leave_loop(edit self, site: Site, value: Node, here: Here) -> Expr {
+fn Placer.break_expr(edit self, site: Site, value: Node, here: Here) -> Expr {
   proved require @is_at(here) and here.takes(:break(site, value), @variables)
   claim @leads_to(old self, here) and @has_expr(old self, :break(site, value), result, here)
 
@@ -947,7 +947,7 @@ fn Placer.leave_loop(edit self, site: Site, value: Node, here: Here) -> Expr {
   :break(Exit { site, value: @expr(value, here) })
 }
 
-fn Placer.leave_function(edit self, site: Site, value: Node, here: Here) -> Expr {
+fn Placer.return_expr(edit self, site: Site, value: Node, here: Here) -> Expr {
   proved require @is_at(here) and here.takes(:return(site, value), @variables)
   claim @leads_to(old self, here) and @has_expr(old self, :return(site, value), result, here)
 

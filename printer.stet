@@ -78,7 +78,7 @@ fn Printer.expr(edit self, expr: Expr) {
     :block(block) => @block(block)
     :branch(branch) => @branch(branch)
     :loop(looped) => @looped(looped)
-    :continue(next) => @next_round(next.values)
+    :continue(next) => @continue_expr(next.values)
     :break(exit) => @exit("break ", exit.value)
     :return(exit) => @exit("return ", exit.value)
   }
@@ -136,7 +136,7 @@ fn Printer.looped(edit self, looped: Loop) {
   @block(looped.body)
 }
 
-fn Printer.next_round(edit self, values: [Expr]) {
+fn Printer.continue_expr(edit self, values: [Expr]) {
   @out.add("continue(")
   for index, value in values {
     if index > 0 { @out.add(", ") }

@@ -141,9 +141,9 @@ fn Resolver.expr(edit self, expr: Expr, stack: Stack) -> (Node, Kind?) {
     }
     :branch(branch) => @branch(branch, stack)
     :loop(looped) => @looped(looped, stack)
-    :continue(next) => @next_round(next, stack)
-    :break(exit) => @leave_loop(exit, stack)
-    :return(exit) => @leave_function(exit, stack)
+    :continue(next) => @continue_expr(next, stack)
+    :break(exit) => @break_expr(exit, stack)
+    :return(exit) => @return_expr(exit, stack)
   }
 }
 
@@ -250,9 +250,9 @@ fn Resolver.looped(edit self, looped: Loop, stack: Stack) -> (Node, Kind?) {
   exits.refuse_repeats(looped.variables)
   (firsts, kinds) = @first_values(looped.variables, stack)
   outer_count = @scope.open_limit()
-  outer = @exits.enter_loop(kinds)
+  outer = @exits.begin_loop(kinds)
   (variables, body) = @round(looped, kinds, stack)
-  kind = @exits.leave_loop(outer)
+  kind = @exits.end_loop(outer)
   rounds = Rounds {
     site: looped.site,
     variables,
@@ -332,7 +332,7 @@ fn Resolver.first_values(
   (nodes, kinds)
 }
 
-fn Resolver.next_round(edit self, next: Continue, stack: Stack) -> (Node, Kind?) {
+fn Resolver.continue_expr(edit self, next: Continue, stack: Stack) -> (Node, Kind?) {
   proved require @is_at(stack)
   claim if succeeds {
     @is_back_in(old self)
@@ -356,7 +356,7 @@ fn Resolver.next_round(edit self, next: Continue, stack: Stack) -> (Node, Kind?)
   (:continue(next.site, nodes), none)
 }
 
-fn Resolver.leave_loop(edit self, exit: Exit, stack: Stack) -> (Node, Kind?) {
+fn Resolver.break_expr(edit self, exit: Exit, stack: Stack) -> (Node, Kind?) {
   proved require @is_at(stack)
   claim if succeeds {
     @is_back_in(old self) and @has_expr(:break(exit), result.0, result.1, stack, @since(old self))
@@ -367,7 +367,7 @@ fn Resolver.leave_loop(edit self, exit: Exit, stack: Stack) -> (Node, Kind?) {
   (:break(exit.site, value), none)
 }
 
-fn Resolver.leave_function(edit self, exit: Exit, stack: Stack) -> (Node, Kind?) {
+fn Resolver.return_expr(edit self, exit: Exit, stack: Stack) -> (Node, Kind?) {
   proved require @is_at(stack)
   claim if succeeds {
     @is_back_in(old self) and @has_expr(:return(exit), result.0, result.1, stack, @since(old self))
