@@ -5,11 +5,11 @@
 // them. So those that lie ahead of any point are a few stretches of that list.
 
 import ./problems { Conflict }
-import ./resolver { Body, Node, Operand, Resolved, Rounds, Use }
+import ./resolver { Body, Node, Operand, Resolved, ResolvedLoop, Use }
 import ./scope { Variable }
 import ./tree { Name, Parameter, Site }
 
-type Search {
+type ConflictFinder {
   parameters: [Parameter],
   variables: [Variable],
   sites: List<Site> = [],
@@ -54,25 +54,25 @@ type Need = at(Site) | in_next_round(Size)
 
 // Returns them in the order of the tree.
 pub fn find(parameters: [Parameter], resolved: Resolved) -> List<Conflict> {
-  var search = Search { parameters, variables: resolved.variables }
-  search.block(resolved.body)
-  search.found.reversed()
+  var finder = ConflictFinder { parameters, variables: resolved.variables }
+  finder.block(resolved.body)
+  finder.found.reversed()
 }
 
 // allow(may-not-terminate): it goes only as deep as the caller's tree, as README.md says.
-fn Search.block(edit self, body: Body) {
+fn ConflictFinder.block(edit self, body: Body) {
   if not body.yields { @ahead = Ahead { from: @sites.size, first: @stretches.size } }
   @expr(body.result)
   for (_, value) in reverse body.bindings { @expr(value) }
 }
 
-fn Search.expr(edit self, node: Node) {
+fn ConflictFinder.expr(edit self, node: Node) {
   match node {
     :use(use) => @consume(use)
     :call(_, _, operands) => @call(operands)
     :block(body) => @block(body)
     :branch(_, subject, arms) => @branch(subject, arms)
-    :loop(rounds) => @looped(rounds)
+    :loop(looped) => @looped(looped)
     :continue(_, values) => {
       @ahead.can_continue = true
       for value in reverse values { @expr(value) }
@@ -85,7 +85,7 @@ fn Search.expr(edit self, node: Node) {
   }
 }
 
-fn Search.call(edit self, operands: [Operand]) {
+fn ConflictFinder.call(edit self, operands: [Operand]) {
   // A loan is also a use as its call returns.
   for operand in reverse operands {
     if operand is :lend(use) { @note(use) }
@@ -101,14 +101,14 @@ fn Search.call(edit self, operands: [Operand]) {
   }
 }
 
-fn Search.operand(edit self, operand: Operand) {
+fn ConflictFinder.operand(edit self, operand: Operand) {
   match operand {
     :lend(use) => @note(use)
     :consume(value) | :lend_plain(value) | :lend_temporary(value, _) => @expr(value)
   }
 }
 
-fn Search.branch(edit self, subject: Operand, arms: [(Text, Body)]) {
+fn ConflictFinder.branch(edit self, subject: Operand, arms: [(Text, Body)]) {
   after = @ahead
   @end_stretch()
   var joined = after
@@ -124,26 +124,26 @@ fn Search.branch(edit self, subject: Operand, arms: [(Text, Body)]) {
   @operand(subject)
 }
 
-fn Search.looped(edit self, rounds: Rounds) {
+fn ConflictFinder.looped(edit self, looped: ResolvedLoop) {
   after = @ahead
   @end_stretch()
   @loops.push(OpenLoop {
-    outer_count: rounds.outer_count,
+    outer_count: looped.outer_count,
     after,
     stretch_count: @stretches.size,
     reach: @reach(),
   })
 
   @ahead = Ahead { from: @sites.size, first: @stretches.size, can_break: true }
-  @block(rounds.body)
+  @block(looped.body)
   @close_loop()
   _ = @stretches.pop()
   @ahead = after
-  for value in reverse rounds.firsts { @expr(value) }
+  for value in reverse looped.firsts { @expr(value) }
 }
 
 // The search has got to the start of a round, so the use that it noted last is that round's first.
-fn Search.close_loop(edit self) {
+fn ConflictFinder.close_loop(edit self) {
   open = @loops.pop() else return
   for (variable, index) in open.waiting {
     if @last_noted(variable) is some(site) and edit @found.get(index) is some(conflict) {
@@ -152,26 +152,26 @@ fn Search.close_loop(edit self) {
   }
 }
 
-fn Search.last_noted(self, variable: Size) -> Site? {
+fn ConflictFinder.last_noted(self, variable: Size) -> Site? {
   @sites.get(try (try @positions.get(variable)).last())
 }
 
-fn Search.end_stretch(edit self) {
+fn ConflictFinder.end_stretch(edit self) {
   @stretches.push(Stretch { from: @ahead.from, to: @sites.size })
 }
 
-fn Search.uncopyable_name(self, use: Use) -> Str? {
+fn ConflictFinder.uncopyable_name(self, use: Use) -> Str? {
   variable = try @variables.get(use.variable)
   if variable.kind is :uncopyable { variable.name.text } else { none }
 }
 
-fn Search.note(edit self, use: Use) {
+fn ConflictFinder.note(edit self, use: Use) {
   if @uncopyable_name(use) is none { return }
   @positions.get_or_insert(use.variable, []).push(@sites.size)
   @sites.push(use.site)
 }
 
-fn Search.consume(edit self, use: Use) {
+fn ConflictFinder.consume(edit self, use: Use) {
   text = copy (@uncopyable_name(use) else return)
   @end_stretch()
   if @next_use(use.variable) is some(need) {
@@ -190,7 +190,7 @@ fn Search.consume(edit self, use: Use) {
   @note(use)
 }
 
-fn Search.next_use(edit self, variable: Size) -> Need? {
+fn ConflictFinder.next_use(edit self, variable: Size) -> Need? {
   if @parameters.get(variable) is some(parameter) and parameter.mode is :borrow {
     return :at(parameter.name.site)
   }
@@ -207,7 +207,7 @@ fn Search.next_use(edit self, variable: Size) -> Need? {
   :at(try (try @loans.get(variable)).last())
 }
 
-fn Search.reach(self) -> Reach {
+fn ConflictFinder.reach(self) -> Reach {
   if @ahead.can_continue {
     return Reach { first: @ahead.first, next_round: Size.of(@loops.size - 1) }
   }
@@ -219,7 +219,7 @@ fn Search.reach(self) -> Reach {
 // The nearest use ahead, if each loop around this point could be left. Some path gets to it without
 // passing another, since all that it passes is earlier in the tree, and every part of a tree can be
 // reached.
-fn Search.first_use(edit self, variable: Size) -> UseAhead? {
+fn ConflictFinder.first_use(edit self, variable: Size) -> UseAhead? {
   var passed = List<Size>()
   next = @look_outward(variable, edit passed)
   for index in passed {
@@ -230,7 +230,7 @@ fn Search.first_use(edit self, variable: Size) -> UseAhead? {
 }
 
 // `passed` gets the stretches that were tried in vain.
-fn Search.look_outward(self, variable: Size, edit passed: List<Size>) -> UseAhead? {
+fn ConflictFinder.look_outward(self, variable: Size, edit passed: List<Size>) -> UseAhead? {
   positions = try @positions.get(variable)
   var left = @stretches[..]
   while left.size > 0 {
@@ -256,7 +256,7 @@ fn Search.look_outward(self, variable: Size, edit passed: List<Size>) -> UseAhea
 
 // Of so many stretches from the outermost in, returns how many are left without any at the end that
 // paths from here skip, as they leave a loop.
-fn Search.unskipped(self, count: Size) -> Size {
+fn ConflictFinder.unskipped(self, count: Size) -> Size {
   level = @loops.partition_point(open => open.stretch_count < count)
   ahead = @loops.get(level)?.after else @ahead
   if count > ahead.first { count } else { @loops.get(level - 1)?.stretch_count else 0 }

@@ -3,7 +3,7 @@
 import ./problems { Malformed }
 import ./proofs/erasure
 import ./proofs/hiding
-import ./temporaries
+import ./temporary_uses
 import ./tree {
   Argument, Arm, Block, Branch, Call, Continue, Exit, Expr, Function, Loop, LoopVariable, Statement,
 }
@@ -15,7 +15,7 @@ pub fn without_annotations(function: Function) -> Function fails Malformed {
 
   claim succeeds == hiding.uses_no_temporary(function)
 
-  temporaries.refuse_uses(function)
+  temporary_uses.refuse_uses(function)
   Function { parameters: function.parameters, body: bare_block(function.body) }
 }
 

@@ -52,14 +52,15 @@ type Ledger {
   borrowed: List<Bool>,  // Which of the first values are the caller's.
   owed: Int = 0,         // How many values a `return` would leak.
   outlived: Set<Size> = Set(),
-  round: Round? = none,
+  in_loop: LoopStates? = none,
 } where holds.size == since.size
   claim @owed == owed_count(@holds, @borrowed)
   claim every value in @outlived { value < @holds.size }
-  claim if @round is some(round) { round.fits(@holds) }
+  claim if @in_loop is some(states) { states.fits(@holds) }
 
-// The innermost loop's other states.
-type Round { head: Other = Other {}, first_break: Break? = none }
+// The states that the innermost loop's exits have to match: the one that it began with, and the one
+// after its first `break`.
+type LoopStates { head: Other = Other {}, first_break: Break? = none }
 
 type Break { site: Site, after: Other, since: Map<Size, Site> }
 
@@ -274,9 +275,9 @@ fn Ledger.write(edit self, value: Size, holds: Size) {
     if holds > 0 { @owed += 1 }
   }
 
-  if edit @round is some(round) {
-    keep_up(edit round.head, value, before, holds, proof_only(earlier))
-    if edit round.first_break is some(first) {
+  if edit @in_loop is some(states) {
+    keep_up(edit states.head, value, before, holds, proof_only(earlier))
+    if edit states.first_break is some(first) {
       keep_up(edit first.after, value, before, holds, proof_only(earlier))
     }
   }
@@ -434,9 +435,9 @@ fn Ledger.repeat(edit self, body: [Event], edit earlier: Holds) fails Fault {
       and after_loop(body, fault.value(), (old self).track(fault.value())).holds < 0
   }
 
-  outer = replace(edit @round, Round {})
+  outer = replace(edit @in_loop, LoopStates {})
   _ = @effect_of(body)
-  if replace(edit @round, outer) is some(round) and round.first_break is some(first) {
+  if replace(edit @in_loop, outer) is some(states) and states.first_break is some(first) {
     @apply(first.after.holds, edit earlier)
     @put_back(first.since)
   }
@@ -460,7 +461,7 @@ fn Ledger.exit(edit self, way: Way, site: Site) fails Fault {
         if holds > 0 and @borrowed.get(value) != true { fail :leaked(value) }
       }
     }
-    :continue => if @round is some(round) and @unmatched(round.head) is some(value) {
+    :continue => if @in_loop is some(states) and @unmatched(states.head) is some(value) {
       fail if @holds[value] > 0 { :leaked(value) } else { :missing(value, site) }
     }
     :break => @follow_break(site)
@@ -468,10 +469,10 @@ fn Ledger.exit(edit self, way: Way, site: Site) fails Fault {
 }
 
 fn Ledger.follow_break(edit self, site: Site) fails Fault {
-  round = @round else return
-  if round.first_break is some(first) {
+  states = @in_loop else return
+  if states.first_break is some(first) {
     value = @unmatched(first.after) else return
-    if round.head.holds.get(value) == 0 { fail :leaked(value) }
+    if states.head.holds.get(value) == 0 { fail :leaked(value) }
     if @holds[value] > 0 {
       fail :uneven_exits(value, given_up_by: first.site, kept_by: site)
     }
@@ -480,21 +481,21 @@ fn Ledger.follow_break(edit self, site: Site) fails Fault {
   }
 
   var unlent = Holds()
-  for value, holds in round.head.holds {
+  for value, holds in states.head.holds {
     invariant every other: Size {
-      is_done = round.head.holds.has(other) and not _rest.has(other)
+      is_done = states.head.holds.has(other) and not _rest.has(other)
       unlent.get(other)
-          == if is_done and @holds.get(other) != 0 { round.head.holds.get(other) } else { none }
-        and not (is_done and round.head.holds.get(other) == 0)
+          == if is_done and @holds.get(other) != 0 { states.head.holds.get(other) } else { none }
+        and not (is_done and states.head.holds.get(other) == 0)
     }
 
     if holds == 0 { fail :leaked(value) }
     if @holds[value] > 0 { unlent[value] = holds }
   }
 
-  first = Break { site, after: Other { holds: unlent }, since: @sites_of(round.head.holds) }
+  first = Break { site, after: Other { holds: unlent }, since: @sites_of(states.head.holds) }
   proof count_range(range_list(0, @holds.size), value => first.after.is_unmatched(value, @holds))
-  if edit @round is some(open) { open.first_break = first }
+  if edit @in_loop is some(open) { open.first_break = first }
 }
 
 // Returns a value that only one of the present state and the other has.
@@ -527,7 +528,7 @@ fn Ledger.sites_of(self, values: Holds) -> Map<Size, Site> {
 fn Ledger.put_back(edit self, sites: Map<Size, Site>) {
   proved require every value, _ in sites { value < @holds.size }
   claim @holds == old @holds
-    and identical(@round, old @round)
+    and identical(@in_loop, old @in_loop)
     and identical(@outlived, old @outlived)
 
   for value, site in sites { @since[value] = site }

@@ -13,11 +13,11 @@ pub type Liveness {
   in_arm: Changes? = none,
   at_return: List<Bool>,
   to_return: Changes? = none,  // Most functions never ask for this, and so don't pay for it.
-  round: Round? = none,
+  in_loop: LoopExits? = none,
 }
   claim @at_return.size == @needed.size
   claim are_below(@in_arm, @needed.size) and are_below(@to_return, @needed.size)
-  claim round_is_below(@round, @needed.size)
+  claim exits_are_below(@in_loop, @needed.size)
   claim @to_return is none or changed(@needed, @to_return) == @at_return
 
 // `room` is the most variables that the set has had since it last gave back its memory.
@@ -26,7 +26,7 @@ pub data Changes { variables: Set<Size> = Set(), room: Size = 0 }
 // A set this small isn't worth shrinking.
 const small_room = 64
 
-pub data Round { to_continue: Changes, to_break: Changes }
+pub data LoopExits { to_continue: Changes, to_break: Changes }
 
 // What's needed at each of those other points, if there is one.
 pub spec data Goals { arm: [Bool]?, at_return: [Bool], at_continue: [Bool]?, at_break: [Bool]? }
@@ -39,17 +39,17 @@ pub spec fn Liveness.goals(self) -> Goals {
   Goals {
     arm: changed(@needed, @in_arm),
     at_return: @at_return,
-    at_continue: changed(@needed, @round?.to_continue),
-    at_break: changed(@needed, @round?.to_break),
+    at_continue: changed(@needed, @in_loop?.to_continue),
+    at_break: changed(@needed, @in_loop?.to_break),
   }
 }
 
-// The goals around the innermost loop, given the round that it set aside.
-pub spec fn Goals.outside(self, round: Round?) -> Goals {
+// The goals around the innermost loop, given the exits that it set aside.
+pub spec fn Goals.outside(self, exits: LoopExits?) -> Goals {
   Goals {
     ..self,
-    at_continue: changed(@at_continue else [], round?.to_continue),
-    at_break: changed(@at_break else [], round?.to_break),
+    at_continue: changed(@at_continue else [], exits?.to_continue),
+    at_break: changed(@at_break else [], exits?.to_break),
   }
 }
 
@@ -79,8 +79,8 @@ pub spec fn are_below(changes: Changes?, count: Int) -> Bool {
   }
 }
 
-pub spec fn round_is_below(round: Round?, count: Int) -> Bool {
-  are_below(round?.to_continue, count) and are_below(round?.to_break, count)
+pub spec fn exits_are_below(exits: LoopExits?, count: Int) -> Bool {
+  are_below(exits?.to_continue, count) and are_below(exits?.to_break, count)
 }
 
 pub fn Liveness.new(variable_count: Size) -> Liveness {
@@ -107,9 +107,9 @@ fn Liveness.flip(edit self, variable: Size) {
 
   if edit @in_arm is some(changes) { toggle(edit changes, variable) }
   if edit @to_return is some(changes) { toggle(edit changes, variable) }
-  if edit @round is some(round) {
-    toggle(edit round.to_continue, variable)
-    toggle(edit round.to_break, variable)
+  if edit @in_loop is some(exits) {
+    toggle(edit exits.to_continue, variable)
+    toggle(edit exits.to_break, variable)
   }
 
   @needed[variable] = not @needed[variable]
@@ -186,30 +186,30 @@ pub fn Liveness.mark_return(edit self) {
 // What's needed now is what each round needs, and all but `added` is also needed after the loop.
 // Returns what `end_loop` needs. That has the way to the outer loop's `break` from this one's, as
 // the way from here would have all that the innermost loop of a nest uses, again at each level.
-internal fn Liveness.begin_loop(edit self, take added: List<Size>) -> Round? {
+internal fn Liveness.begin_loop(edit self, take added: List<Size>) -> LoopExits? {
   proved require every variable in added { variable < @needed.size }
   claim @needed == old @needed
   claim @goals()
     == Goals { ..(old self).goals(), at_continue: @needed, at_break: flipped(@needed, old added) }
-  claim round_is_below(result, @needed.size) and @goals().outside(result) == (old self).goals()
+  claim exits_are_below(result, @needed.size) and @goals().outside(result) == (old self).goals()
 
   to_break = Changes { variables: Set.of(added) }
-  var outer = @round.take()
-  if edit outer is some(round) { toggle_all(edit round.to_break, to_break) }
-  @round = Round { to_continue: Changes {}, to_break }
+  var outer = @in_loop.take()
+  if edit outer is some(exits) { toggle_all(edit exits.to_break, to_break) }
+  @in_loop = LoopExits { to_continue: Changes {}, to_break }
   outer
 }
 
 // What's needed has to be as it was at `begin_loop`.
-internal fn Liveness.end_loop(edit self, take outer: Round?) {
-  proved require round_is_below(outer, @needed.size) and @goals().at_continue == @needed
+internal fn Liveness.end_loop(edit self, take outer: LoopExits?) {
+  proved require exits_are_below(outer, @needed.size) and @goals().at_continue == @needed
   claim @needed == old @needed and @goals() == (old self).goals().outside(old outer)
 
-  if @round is some(inner) and edit outer is some(round) {
-    toggle_all(edit round.to_break, inner.to_break)
+  if @in_loop is some(inner) and edit outer is some(exits) {
+    toggle_all(edit exits.to_break, inner.to_break)
   }
 
-  @round = outer
+  @in_loop = outer
 }
 
 // Whether taking the exit would change the need for a variable that has any loans.
@@ -229,8 +229,8 @@ internal fn Liveness.changes_lent(self, way: Way, loan_counts: [Size]) -> Bool {
     return false
   }
 
-  round = @round else return false
-  has_lent(if way is :continue { round.to_continue } else { round.to_break }, loan_counts)
+  exits = @in_loop else return false
+  has_lent(if way is :continue { exits.to_continue } else { exits.to_break }, loan_counts)
 }
 
 fn has_lent(changes: Changes, loan_counts: [Size]) -> Bool {
@@ -244,13 +244,13 @@ pub fn Liveness.take_exit(edit self, way: Way) {
   claim @goals() == (old self).goals() and if @goals().at(way) is some(goal) { @needed == goal }
 
   if way is :return { return @take_return() }
-  round = @round else return
+  exits = @in_loop else return
 
   // A `copy` of the set would take time for its spare room too.
   variables = if way is :continue {
-    round.to_continue.variables.keys()
+    exits.to_continue.variables.keys()
   } else {
-    round.to_break.variables.keys()
+    exits.to_break.variables.keys()
   }
 
   @flip_all(Changes { variables: Set.of(variables) })

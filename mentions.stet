@@ -5,18 +5,18 @@
 // of a search. Then the summaries together stay in proportion to the tree, and a search to its
 // answer.
 
-import ./resolver { Body, Node, Operand, Rounds }
+import ./resolver { Body, Node, Operand, ResolvedLoop }
 
 // The variables that were found, with repeats, and how many expressions that took.
-type Search { found: List<Size> = [], visited: Int = 0 }
+type Mentions { found: List<Size> = [], visited: Int = 0 }
 
 // The list may have repeats.
-pub fn outer_uses(rounds: Rounds) -> List<Size> {
-  claim every variable: Size { result.has(variable) == is_outer_use(rounds, variable) }
+pub fn outer_uses(looped: ResolvedLoop) -> List<Size> {
+  claim every variable: Size { result.has(variable) == is_outer_use(looped, variable) }
 
-  var search = Search {}
-  search.round(rounds)
-  search.found.filter(variable => variable < rounds.outer_count)
+  var mentions = Mentions {}
+  mentions.round(looped)
+  mentions.found.filter(variable => variable < looped.outer_count)
 }
 
 // Returns the outer variables that a loop's body uses, if that list is worth keeping.
@@ -27,15 +27,15 @@ pub fn summary(body: Body, outer_count: Size) -> List<Size>? {
     }
   }
 
-  var search = Search {}
-  search.block(body)
-  uses = Set.of(search.found.filter(variable => variable < outer_count))
-  work = search.visited.saturating_add(search.found.size)
+  var mentions = Mentions {}
+  mentions.block(body)
+  uses = Set.of(mentions.found.filter(variable => variable < outer_count))
+  work = mentions.visited.saturating_add(mentions.found.size)
   if work >= 2 * uses.size { uses.keys() } else { none }
 }
 
 // allow(may-not-terminate): it goes only as deep as the caller's tree, as README.md says.
-fn Search.block(edit self, body: Body) {
+fn Mentions.block(edit self, body: Body) {
   claim every variable: Size {
     @found.has(variable) == ((old @found).has(variable) or in_block(body, variable))
   }
@@ -52,7 +52,7 @@ fn Search.block(edit self, body: Body) {
   @expr(body.result)
 }
 
-fn Search.expr(edit self, node: Node) {
+fn Mentions.expr(edit self, node: Node) {
   claim every variable: Size {
     @found.has(variable) == ((old @found).has(variable) or in_expr(node, variable))
   }
@@ -67,24 +67,24 @@ fn Search.expr(edit self, node: Node) {
       @operand(subject)
       @arms(arms)
     }
-    :loop(rounds) => {
-      @values(rounds.firsts)
-      @round(rounds)
+    :loop(looped) => {
+      @values(looped.firsts)
+      @round(looped)
     }
     :continue(_, values) => @values(values)
     :break(_, value) | :return(_, value) => @expr(value)
   }
 }
 
-fn Search.round(edit self, rounds: Rounds) {
+fn Mentions.round(edit self, looped: ResolvedLoop) {
   claim every variable: Size {
-    @found.has(variable) == ((old @found).has(variable) or in_round(rounds, variable))
+    @found.has(variable) == ((old @found).has(variable) or in_round(looped, variable))
   }
 
-  if rounds.summary is some(uses) { @found.extend(uses) } else { @block(rounds.body) }
+  if looped.summary is some(uses) { @found.extend(uses) } else { @block(looped.body) }
 }
 
-fn Search.values(edit self, values: [Node]) {
+fn Mentions.values(edit self, values: [Node]) {
   claim every variable: Size {
     @found.has(variable) == ((old @found).has(variable) or in_values(values, variable))
   }
@@ -92,7 +92,7 @@ fn Search.values(edit self, values: [Node]) {
   for value in values { @expr(value) }
 }
 
-fn Search.arms(edit self, arms: [(Text, Body)]) {
+fn Mentions.arms(edit self, arms: [(Text, Body)]) {
   claim every variable: Size {
     @found.has(variable) == ((old @found).has(variable) or in_arms(arms, variable))
   }
@@ -100,7 +100,7 @@ fn Search.arms(edit self, arms: [(Text, Body)]) {
   for (_, body) in arms { @block(body) }
 }
 
-fn Search.operands(edit self, operands: [Operand]) {
+fn Mentions.operands(edit self, operands: [Operand]) {
   claim every variable: Size {
     @found.has(variable) == ((old @found).has(variable) or in_operands(operands, variable))
   }
@@ -108,7 +108,7 @@ fn Search.operands(edit self, operands: [Operand]) {
   for operand in operands { @operand(operand) }
 }
 
-fn Search.operand(edit self, operand: Operand) {
+fn Mentions.operand(edit self, operand: Operand) {
   claim every variable: Size {
     @found.has(variable) == ((old @found).has(variable) or in_operand(operand, variable))
   }
@@ -119,12 +119,12 @@ fn Search.operand(edit self, operand: Operand) {
   }
 }
 
-pub spec fn is_outer_use(rounds: Rounds, variable: Size) -> Bool {
-  variable < rounds.outer_count and in_round(rounds, variable)
+pub spec fn is_outer_use(looped: ResolvedLoop, variable: Size) -> Bool {
+  variable < looped.outer_count and in_round(looped, variable)
 }
 
-pub spec fn in_round(rounds: Rounds, variable: Size) -> Bool {
-  if rounds.summary is some(uses) { uses.has(variable) } else { in_block(rounds.body, variable) }
+pub spec fn in_round(looped: ResolvedLoop, variable: Size) -> Bool {
+  if looped.summary is some(uses) { uses.has(variable) } else { in_block(looped.body, variable) }
 }
 
 pub spec fn in_block(body: Body, variable: Size) -> Bool {
@@ -141,7 +141,7 @@ pub spec fn in_expr(node: Node, variable: Size) -> Bool {
     :call(_, _, operands) => in_operands(operands, variable)
     :block(body) => in_block(body, variable)
     :branch(_, subject, arms) => in_operand(subject, variable) or in_arms(arms, variable)
-    :loop(rounds) => in_values(rounds.firsts, variable) or in_round(rounds, variable)
+    :loop(looped) => in_values(looped.firsts, variable) or in_round(looped, variable)
     :continue(_, values) => in_values(values, variable)
     :break(_, value) | :return(_, value) => in_expr(value, variable)
   }

@@ -18,7 +18,7 @@ import ./proofs/hiding
 import ./proofs/judge { End, Flow, Lending, State }
 import ./proofs/needs { Point, is_held }
 import ./proofs/scoping
-import ./resolver { Body, Node, Operand, Rounds, Use, resolve }
+import ./resolver { Body, Node, Operand, ResolvedLoop, Use, resolve }
 import ./safety { Slot }
 import ./scope { Variable }
 import ./tree {
@@ -294,7 +294,7 @@ fn Placer.expr(edit self, node: Node, here: Here) -> Expr {
     :call(operation, kind, operands) => :call(@call(operation, kind, operands, here))
     :block(body) => :block(@block(body, here))
     :branch(site, subject, arms) => :branch(@branch(site, subject, arms, here))
-    :loop(rounds) => @looped(rounds, here)
+    :loop(looped) => @looped(looped, here)
     :continue(site, values) => @continue_expr(site, values, here)
     :break(site, value) => @break_expr(site, value, here)
     :return(site, value) => @return_expr(site, value, here)
@@ -746,40 +746,40 @@ fn Placer.uses(self, variables: [Size], site: Site?) -> List<Use> {
 
 // A round starts with what's needed after the loop, its own variables, and the outer ones that its
 // body uses anywhere. That's known before the body is placed, so one pass over it is enough.
-fn Placer.looped(edit self, rounds: Rounds, here: Here) -> Expr {
-  proved require @is_at(here) and here.takes(:loop(rounds), @variables)
-  claim @leads_to(old self, here) and @has_expr(old self, :loop(rounds), result, here)
+fn Placer.looped(edit self, looped: ResolvedLoop, here: Here) -> Expr {
+  proved require @is_at(here) and here.takes(:loop(looped), @variables)
+  claim @leads_to(old self, here) and @has_expr(old self, :loop(looped), result, here)
 
-  prove scoping.is_scoped_loop(rounds, here.point.stack, @variables)
-  ready: Here = proof_only(here.past_list(rounds.firsts, @variables))
-  prove ready.takes_rounds(rounds, @variables) and here.takes_values(rounds.firsts, @variables)
+  prove scoping.is_scoped_loop(looped, here.point.stack, @variables)
+  ready: Here = proof_only(here.past_list(looped.firsts, @variables))
+  prove ready.takes_loop(looped, @variables) and here.takes_values(looped.firsts, @variables)
 
   // No `break` leaves an endless loop, so its end may as well need what its rounds do. That leaves
   // no difference to keep.
-  if rounds.kind is none {
+  if looped.kind is none {
     @need_only_loans(ready)
-    _ = @need_outer_uses(rounds, ready)
+    _ = @need_outer_uses(looped, ready)
   }
 
   exit: Held = proof_only(@held())
-  body = @round(rounds, @need_outer_uses(rounds, ready), ready, exit)
-  firsts = @values(rounds.firsts, here)
+  body = @round(looped, @need_outer_uses(looped, ready), ready, exit)
+  firsts = @values(looped.firsts, here)
   spec values = firsts
   var variables = List<LoopVariable>()
   for at, first in take firsts {
     invariant variables.size == at and every earlier, variable in variables {
       variable == LoopVariable {
-        name: erasure.declaration(rounds.variables[earlier], @variables),
+        name: erasure.declaration(looped.variables[earlier], @variables),
         first: values[earlier],
       }
     }
 
-    variables.push(LoopVariable { name: @variables[rounds.variables[at]].name, first })
+    variables.push(LoopVariable { name: @variables[looped.variables[at]].name, first })
   }
 
-  looped = Loop { site: rounds.site, variables, body }
-  proof loop_is_judged(rounds, looped, values, @variables, here.point.stack, @state(here))
-  :loop(looped)
+  placed = Loop { site: looped.site, variables, body }
+  proof loop_is_judged(looped, placed, values, @variables, here.point.stack, @state(here))
+  :loop(placed)
 }
 
 // Nothing comes after an endless loop, but a loan that's open around it never ends.
@@ -799,14 +799,14 @@ fn Placer.need_only_loans(edit self, here: Here) {
 }
 
 // Returns the variables that this adds.
-fn Placer.need_outer_uses(edit self, rounds: Rounds, here: Here) -> List<Size> {
-  proved require @admits(here) and here.takes_rounds(rounds, @variables)
+fn Placer.need_outer_uses(edit self, looped: ResolvedLoop, here: Here) -> List<Size> {
+  proved require @admits(here) and here.takes_loop(looped, @variables)
   claim @has_only_new_needs(old self)
     and @admits(here)
-    and holds_outer_uses(@held(), rounds, @variables)
+    and holds_outer_uses(@held(), looped, @variables)
   claim are_added(result, (old self).held(), @held())
 
-  uses = mentions.outer_uses(rounds)
+  uses = mentions.outer_uses(looped)
   exit: Held = proof_only(@held())
   var ending = List<Size>()
   for variable in uses {
@@ -821,26 +821,26 @@ fn Placer.need_outer_uses(edit self, rounds: Rounds, here: Here) -> List<Size> {
 // Places the loop's body. `ending` has what each round needs, and nothing after the loop does.
 inline fn Placer.round(
   edit self,
-  rounds: Rounds,
+  looped: ResolvedLoop,
   take ending: List<Size>,
   here: Here,
   exit: Held,
 ) -> Block {
   proved require @is_at(here)
-    and here.takes_rounds(rounds, @variables)
-    and holds_outer_uses(@held(), rounds, @variables)
+    and here.takes_loop(looped, @variables)
+    and holds_outer_uses(@held(), looped, @variables)
   proved require here.point.fits(@variables, exit) and are_added(ending, exit, @held())
   claim @leads_to(old self, here) and @held() == (old self).held()
-  claim @has_round(rounds, result, here, @held(), exit)
+  claim @has_round(looped, result, here, @held(), exit)
 
   spec head = @held()
-  inner: Here = proof_only(here.in_loop(rounds, @variables, head))
+  inner: Here = proof_only(here.in_loop(looped, @variables, head))
   prove liveness.flipped(head, ending) == exit
   outer = @live.begin_loop(ending)
-  @open_variables(rounds.variables, here)
+  @open_variables(looped.variables, here)
   spec start = @held()
-  proof loop_is_entered(here, rounds, @variables, (old self).live.goals(), exit, head, start)
-  placed = @round_body(rounds.body, inner, exit)
+  proof loop_is_entered(here, looped, @variables, (old self).live.goals(), exit, head, start)
+  placed = @round_body(looped.body, inner, exit)
   body = @releasing_first(
     @uses(placed.spare, none),
     placed.body,
@@ -849,9 +849,9 @@ inline fn Placer.round(
     placed.start,
   )
   spec entered = self
-  @close_variables(rounds.variables, here, proof_only(head))
+  @close_variables(looped.variables, here, proof_only(head))
   @live.end_loop(outer)
-  proof round_is_judged(entered, self, rounds, body, here, exit)
+  proof round_is_judged(entered, self, looped, body, here, exit)
   body
 }
 

@@ -26,12 +26,13 @@ pub type Node =
   | call(operation: Name, kind: Kind, operands: List<Operand>)
   | block(Body)
   | branch(site: Site, subject: Operand, arms: List<(Text, Body)>)
-  | loop(Rounds)
+  | loop(ResolvedLoop)
   | continue(site: Site, values: List<Node>)
   | break(site: Site, value: Node)
   | return(site: Site, value: Node)
 
-pub data Rounds {
+// `firsts` has the first value for each of the variables.
+pub data ResolvedLoop {
   site: Site,
   variables: List<Size>,
   firsts: List<Node>,
@@ -253,7 +254,7 @@ fn Resolver.looped(edit self, looped: Loop, stack: Stack) -> (Node, Kind?) {
   outer = @exits.begin_loop(kinds)
   (variables, body) = @round(looped, kinds, stack)
   kind = @exits.end_loop(outer)
-  rounds = Rounds {
+  resolved = ResolvedLoop {
     site: looped.site,
     variables,
     firsts,
@@ -265,16 +266,16 @@ fn Resolver.looped(edit self, looped: Loop, stack: Stack) -> (Node, Kind?) {
 
   prove every final: Naming {
     if @is_named_by(final) {
-      erasure.source_loop(rounds, final.variables) == looped
-        and scoping.is_scoped_loop(rounds, stack, final.variables)
-        and scoping.declared_kinds(rounds.variables, final.variables) == kinds
+      erasure.source_loop(resolved, final.variables) == looped
+        and scoping.is_scoped_loop(resolved, stack, final.variables)
+        and scoping.declared_kinds(resolved.variables, final.variables) == kinds
     }
   } by {
-    loop_is_resolved(looped, rounds, kinds, stack, final.variables)
-    outer_uses_are_found(rounds, stack, final.variables)
+    loop_is_resolved(looped, resolved, kinds, stack, final.variables)
+    outer_uses_are_found(resolved, stack, final.variables)
   }
 
-  (:loop(rounds), kind)
+  (:loop(resolved), kind)
 }
 
 // Returns the numbers of the loop's variables, and its body.

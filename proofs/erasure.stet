@@ -1,7 +1,7 @@
 // Why placing changes nothing but annotations. The resolver's tree is proved to have the given one
 // as its `source`, and the placer's tree to be that source once it's `bare`.
 
-import ../resolver { Body, Node, Operand, Rounds, Use }
+import ../resolver { Body, Node, Operand, ResolvedLoop, Use }
 import ../scope { Variable }
 import ../tree {
   Argument, Arm, Block, Branch, Call, Continue, Exit, Expr, Loop, LoopVariable, Name, Statement,
@@ -119,7 +119,7 @@ pub spec fn source_expr(node: Node, variables: [Variable]) -> Expr {
       subject: source_argument(subject, variables),
       arms: arms.map(arm => source_arm(arm, variables)),
     })
-    :loop(rounds) => :loop(source_loop(rounds, variables))
+    :loop(looped) => :loop(source_loop(looped, variables))
     :continue(site, values) =>
       :continue(Continue { site, values: values.map(value => source_expr(value, variables)) })
     :break(site, value) => :break(Exit { site, value: source_expr(value, variables) })
@@ -127,15 +127,15 @@ pub spec fn source_expr(node: Node, variables: [Variable]) -> Expr {
   }
 }
 
-pub spec fn source_loop(rounds: Rounds, variables: [Variable]) -> Loop {
-  firsts = rounds.firsts.map(value => source_expr(value, variables))
+pub spec fn source_loop(looped: ResolvedLoop, variables: [Variable]) -> Loop {
+  firsts = looped.firsts.map(value => source_expr(value, variables))
   Loop {
-    site: rounds.site,
+    site: looped.site,
     variables: range_list(0, firsts.size).map(at => LoopVariable {
-      name: declaration(rounds.variables.get(at) else 0, variables),
+      name: declaration(looped.variables.get(at) else 0, variables),
       first: firsts[at],
     }),
-    body: source_block(rounds.body, variables),
+    body: source_block(looped.body, variables),
   }
 }
 

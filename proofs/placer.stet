@@ -178,11 +178,11 @@ spec fn Spot.takes_values(self, values: [Node], variables: [Variable]) -> Bool {
 }
 
 // The spot is after the loop's first values.
-spec fn Spot.takes_rounds(self, rounds: Rounds, variables: [Variable]) -> Bool {
-  scoping.is_scoped_loop(rounds, @point.stack, variables)
-    and scoping.after_loop(rounds, @setting, variables) is not none
+spec fn Spot.takes_loop(self, looped: ResolvedLoop, variables: [Variable]) -> Bool {
+  scoping.is_scoped_loop(looped, @point.stack, variables)
+    and scoping.after_loop(looped, @setting, variables) is not none
     and every variable: Size {
-      not (@bans(variable, variables) and mentions.is_outer_use(rounds, variable))
+      not (@bans(variable, variables) and mentions.is_outer_use(looped, variable))
     }
 }
 
@@ -507,10 +507,10 @@ proof fn firsts_are_values(variables: [LoopVariable], values: [Expr], earlier: j
 }
 
 // Where a loop's body starts, if `head` is what's needed outside its own variables.
-spec fn Spot.in_loop(self, rounds: Rounds, variables: [Variable], head: [Bool]) -> Spot {
+spec fn Spot.in_loop(self, looped: ResolvedLoop, variables: [Variable], head: [Bool]) -> Spot {
   Spot {
-    point: @point.with_variables(rounds.variables),
-    setting: @setting.entering(scoping.declared_kinds(rounds.variables, variables)),
+    point: @point.with_variables(looped.variables),
+    setting: @setting.entering(scoping.declared_kinds(looped.variables, variables)),
     outside: @point,
     banned: @point.stack.filter(
       variable => scoping.declared_kind(variable, variables) is not :plain
@@ -528,9 +528,9 @@ spec fn holds_also(held: [Bool], head: [Bool], more: [Size], variables: [Variabl
   }
 }
 
-spec fn holds_outer_uses(held: [Bool], rounds: Rounds, variables: [Variable]) -> Bool {
+spec fn holds_outer_uses(held: [Bool], looped: ResolvedLoop, variables: [Variable]) -> Bool {
   every variable: Size {
-    if mentions.is_outer_use(rounds, variable) {
+    if mentions.is_outer_use(looped, variable) {
       scoping.declared_kind(variable, variables) is :plain or is_held(held, variable)
     }
   }
@@ -538,23 +538,23 @@ spec fn holds_outer_uses(held: [Bool], rounds: Rounds, variables: [Variable]) ->
 
 proof fn loop_is_entered(
   spot: Spot,
-  rounds: Rounds,
+  looped: ResolvedLoop,
   variables: [Variable],
   goals: Goals,
   exit: [Bool],
   head: [Bool],
   start: [Bool],
 ) {
-  require spot.takes_rounds(rounds, variables), spot.suits(variables, goals)
+  require spot.takes_loop(looped, variables), spot.suits(variables, goals)
   require spot.point.fits(variables, exit),
     spot.point.fits(variables, head),
-    holds_outer_uses(head, rounds, variables)
+    holds_outer_uses(head, looped, variables)
   require every variable: Size { is_held(head, variable) or not is_held(exit, variable) }
-  require holds_also(start, head, rounds.variables, variables)
+  require holds_also(start, head, looped.variables, variables)
 
-  spec inner = spot.in_loop(rounds, variables, head)
+  spec inner = spot.in_loop(looped, variables, head)
   claim inner.suits(variables, Goals { ..goals, at_continue: head, at_break: exit })
-  claim inner.takes_block(rounds.body, variables)
+  claim inner.takes_block(looped.body, variables)
   claim inner.admits(variables, start) and inner.admits(variables, exit)
   claim inner.admits_no_more(variables, start)
 }
@@ -579,86 +579,86 @@ proof fn round_starts(
 // The judge takes one round of the loop from `head`, and comes out of it with `exit`.
 spec fn Placer.has_round(
   self,
-  rounds: Rounds,
+  looped: ResolvedLoop,
   block: Block,
   spot: Spot,
   head: [Bool],
   exit: [Bool],
 ) -> Bool {
-  kinds = scoping.declared_kinds(rounds.variables, @variables)
-  given = erasure.source_loop(rounds, @variables).variables
+  kinds = scoping.declared_kinds(looped.variables, @variables)
+  given = erasure.source_loop(looped, @variables).variables
   outer = @state_with(spot, head)
   end = judge.judge_round_end(judge.judge_block(block, judge.first_round(given, outer, kinds)))
-  erasure.bare_block(block) == erasure.source_block(rounds.body, @variables)
+  erasure.bare_block(block) == erasure.source_block(looped.body, @variables)
     and apart.in_block(block, @variables)
     and (@is_refused()
       or judge.after_loop(outer.flow, end) == @ending_with(
-        spot.at(scoping.after_loop(rounds, spot.setting, @variables)),
+        spot.at(scoping.after_loop(looped, spot.setting, @variables)),
         exit,
-        rounds.kind,
+        looped.kind,
       ))
 }
 
 proof fn round_is_judged(
   inner: Placer,
   outer: Placer,
-  rounds: Rounds,
+  looped: ResolvedLoop,
   block: Block,
   spot: Spot,
   exit: [Bool],
 ) {
   spec variables = outer.variables
   spec head = outer.held()
-  spec body = spot.in_loop(rounds, variables, head)
+  spec body = spot.in_loop(looped, variables, head)
 
   require inner.variables == variables, inner.is_refused() == outer.is_refused()
   require inner.live.goals().at_continue == head, inner.live.goals().at_break == exit
-  require spot.takes_rounds(rounds, variables), spot.point.fits(variables, head)
+  require spot.takes_loop(looped, variables), spot.point.fits(variables, head)
   require body.suits(variables, inner.live.goals()),
-    holds_also(inner.held(), head, rounds.variables, variables)
-  require inner.has_block(rounds.body, block, body, inner.held(), exit)
+    holds_also(inner.held(), head, looped.variables, variables)
+  require inner.has_block(looped.body, block, body, inner.held(), exit)
 
-  claim outer.has_round(rounds, block, spot, head, exit)
+  claim outer.has_round(looped, block, spot, head, exit)
 
-  prove scoping.is_scoped_loop(rounds, spot.point.stack, variables)
-  given = erasure.source_loop(rounds, variables).variables
-  round_starts(spot.point, rounds.variables, given, variables, head, inner.held())
+  prove scoping.is_scoped_loop(looped, spot.point.stack, variables)
+  given = erasure.source_loop(looped, variables).variables
+  round_starts(spot.point, looped.variables, given, variables, head, inner.held())
   prove judge.first_round(
     given,
     outer.state(spot),
-    scoping.declared_kinds(rounds.variables, variables),
+    scoping.declared_kinds(looped.variables, variables),
   ) == inner.state(body)
-  past = body.at(scoping.after_block(rounds.body, body.setting, variables))
-  if scoping.kind_of(rounds.body.result, variables) is some(kind) {
+  past = body.at(scoping.after_block(looped.body, body.setting, variables))
+  if scoping.kind_of(looped.body.result, variables) is some(kind) {
     breaking(past, kind, variables, inner.live.goals())
   }
 }
 
 proof fn loop_is_judged(
-  rounds: Rounds,
-  looped: Loop,
+  looped: ResolvedLoop,
+  placed: Loop,
   firsts: [Expr],
   variables: [Variable],
   stack: [Size],
   state: State,
 ) {
-  require scoping.is_scoped_loop(rounds, stack, variables)
-  require looped.variables.size == firsts.size, firsts.size == rounds.firsts.size
-  require every at, variable in looped.variables {
+  require scoping.is_scoped_loop(looped, stack, variables)
+  require placed.variables.size == firsts.size, firsts.size == looped.firsts.size
+  require every at, variable in placed.variables {
     variable == LoopVariable {
-      name: erasure.declaration(rounds.variables[at], variables),
+      name: erasure.declaration(looped.variables[at], variables),
       first: firsts[at],
-    } and erasure.bare_expr(firsts[at]) == erasure.source_expr(rounds.firsts[at], variables)
+    } and erasure.bare_expr(firsts[at]) == erasure.source_expr(looped.firsts[at], variables)
   }
 
-  spec given = erasure.source_loop(rounds, variables).variables
-  spec kinds = scoping.declared_kinds(rounds.variables, variables)
-  claim erasure.bare_loop(looped).variables == given and exits.are_distinct(looped.variables)
-  claim safety.round_slots(looped.variables, kinds) == safety.round_slots(given, kinds)
-  claim judge.judge_firsts(looped.variables, judge.no_values(state))
+  spec given = erasure.source_loop(looped, variables).variables
+  spec kinds = scoping.declared_kinds(looped.variables, variables)
+  claim erasure.bare_loop(placed).variables == given and exits.are_distinct(placed.variables)
+  claim safety.round_slots(placed.variables, kinds) == safety.round_slots(given, kinds)
+  claim judge.judge_firsts(placed.variables, judge.no_values(state))
     == judge.judge_values(firsts, judge.no_values(state))
 
-  firsts_are_values(looped.variables, firsts, judge.no_values(state))
+  firsts_are_values(placed.variables, firsts, judge.no_values(state))
 }
 
 // Of the first `count` parameters, the borrowed ones are on loan and needed, and nothing else is.

@@ -253,55 +253,55 @@ spec fn Resolver.has_round(
 
 proof fn loop_is_resolved(
   looped: Loop,
-  rounds: Rounds,
+  resolved: ResolvedLoop,
   kinds: [Kind],
   stack: [Size],
   variables: [Variable],
 ) {
-  require exits.are_distinct(looped.variables), rounds.site == looped.site
-  require rounds.variables.size == kinds.size,
-    rounds.firsts.size == kinds.size,
+  require exits.are_distinct(looped.variables), resolved.site == looped.site
+  require resolved.variables.size == kinds.size,
+    resolved.firsts.size == kinds.size,
     looped.variables.size == kinds.size
-  require erasure.source_block(rounds.body, variables) == looped.body
-  require every at, number in rounds.variables {
+  require erasure.source_block(resolved.body, variables) == looped.body
+  require every at, number in resolved.variables {
     number < variables.size
       and variables[number].name == looped.variables[at].name
       and variables[number].kind == kinds[at]
   }
 
-  require every at, node in rounds.firsts {
+  require every at, node in resolved.firsts {
     erasure.source_expr(node, variables) == looped.variables[at].first
       and scoping.kind_of(node, variables) == kinds[at]
   }
 
-  claim erasure.source_loop(rounds, variables) == looped
-  claim scoping.are_spelled_apart(rounds.variables, variables)
-  claim scoping.kinds_of(rounds.firsts, variables) == kinds
-  claim scoping.declared_kinds(rounds.variables, variables) == kinds
+  claim erasure.source_loop(resolved, variables) == looped
+  claim scoping.are_spelled_apart(resolved.variables, variables)
+  claim scoping.kinds_of(resolved.firsts, variables) == kinds
+  claim scoping.declared_kinds(resolved.variables, variables) == kinds
 }
 
-proof fn outer_uses_are_found(rounds: Rounds, stack: [Size], variables: [Variable]) {
-  require scope.is_stack(stack + rounds.variables, variables.size)
-  require scoping.is_scoped_block(rounds.body, stack + rounds.variables, variables)
-  require rounds.outer_count == 0 or stack.has(rounds.outer_count - 1)
+proof fn outer_uses_are_found(looped: ResolvedLoop, stack: [Size], variables: [Variable]) {
+  require scope.is_stack(stack + looped.variables, variables.size)
+  require scoping.is_scoped_block(looped.body, stack + looped.variables, variables)
+  require looped.outer_count == 0 or stack.has(looped.outer_count - 1)
   require every variable in stack {
-    variable < rounds.outer_count or scoping.is_temporary(variable, variables)
+    variable < looped.outer_count or scoping.is_temporary(variable, variables)
   }
 
-  require if rounds.summary is some(uses) {
+  require if looped.summary is some(uses) {
     every variable: Size {
       uses.has(variable)
-        == (variable < rounds.outer_count and mentions.in_block(rounds.body, variable))
+        == (variable < looped.outer_count and mentions.in_block(looped.body, variable))
     }
   }
 
-  claim scoping.has_outer_uses(rounds, stack, variables)
+  claim scoping.has_outer_uses(looped, stack, variables)
 
   prove every variable: Size {
-    if mentions.in_block(rounds.body, variable) {
+    if mentions.in_block(looped.body, variable) {
       scoping.is_open_or_inner(variable, stack, variables)
     }
   } by {
-    scoping.block_mentions(rounds.body, variable, stack + rounds.variables, variables)
+    scoping.block_mentions(looped.body, variable, stack + looped.variables, variables)
   }
 }

@@ -4,7 +4,7 @@
 
 import ../exits { Setting, fresh }
 import ../mentions
-import ../resolver { Body, Node, Operand, Resolved, Rounds }
+import ../resolver { Body, Node, Operand, Resolved, ResolvedLoop }
 import ../scope { Variable, can_mix, is_borrowed, is_stack, means, strictest, text_of }
 import ../tree { Kind, Parameter }
 
@@ -45,22 +45,22 @@ pub spec fn is_scoped(node: Node, stack: [Size], variables: [Variable]) -> Bool 
     :call(_, _, operands) => are_scoped_operands(operands, stack, variables)
     :branch(_, subject, arms) => is_scoped_operand(subject, stack, variables)
       and are_scoped_arms(arms, stack + temporary(subject), variables)
-    :loop(rounds) => is_scoped_loop(rounds, stack, variables)
+    :loop(looped) => is_scoped_loop(looped, stack, variables)
     :continue(_, values) => are_scoped_values(values, stack, variables)
     :break(_, value) | :return(_, value) => is_scoped(value, stack, variables)
   }
 }
 
-pub spec fn is_scoped_loop(rounds: Rounds, stack: [Size], variables: [Variable]) -> Bool {
-  are_scoped_values(rounds.firsts, stack, variables)
-    and is_stack(stack + rounds.variables, variables.size)
-    and are_spelled_apart(rounds.variables, variables)
-    and (every variable in rounds.variables { not is_borrowed(variable, variables) })
-    and kinds_of(rounds.firsts, variables) == declared_kinds(rounds.variables, variables)
-    and is_scoped_block(rounds.body, stack + rounds.variables, variables)
-    and has_outer_uses(rounds, stack, variables)
-    and if rounds.summary is some(uses) {
-      every variable in uses { variable < rounds.outer_count }
+pub spec fn is_scoped_loop(looped: ResolvedLoop, stack: [Size], variables: [Variable]) -> Bool {
+  are_scoped_values(looped.firsts, stack, variables)
+    and is_stack(stack + looped.variables, variables.size)
+    and are_spelled_apart(looped.variables, variables)
+    and (every variable in looped.variables { not is_borrowed(variable, variables) })
+    and kinds_of(looped.firsts, variables) == declared_kinds(looped.variables, variables)
+    and is_scoped_block(looped.body, stack + looped.variables, variables)
+    and has_outer_uses(looped, stack, variables)
+    and if looped.summary is some(uses) {
+      every variable in uses { variable < looped.outer_count }
     }
 }
 
@@ -72,16 +72,16 @@ pub spec fn are_spelled_apart(numbers: [Size], variables: [Variable]) -> Bool {
   }
 }
 
-pub spec fn has_outer_uses(rounds: Rounds, stack: [Size], variables: [Variable]) -> Bool {
+pub spec fn has_outer_uses(looped: ResolvedLoop, stack: [Size], variables: [Variable]) -> Bool {
   (every variable: Size {
-    if mentions.is_outer_use(rounds, variable) {
+    if mentions.is_outer_use(looped, variable) {
       stack.has(variable) and not is_temporary(variable, variables)
     }
   })
     and every variable in stack {
-      mentions.is_outer_use(rounds, variable)
+      mentions.is_outer_use(looped, variable)
         or is_temporary(variable, variables)
-        or not mentions.in_block(rounds.body, variable)
+        or not mentions.in_block(looped.body, variable)
     }
 }
 
@@ -127,9 +127,9 @@ proof fn expr_mentions(node: Node, variable: Size, stack: [Size], variables: [Va
         block_mentions(arm.1, variable, stack + temporary(subject), variables)
       }
     }
-    :loop(rounds) => {
-      values_mention(rounds.firsts, variable, stack, variables)
-      block_mentions(rounds.body, variable, stack + rounds.variables, variables)
+    :loop(looped) => {
+      values_mention(looped.firsts, variable, stack, variables)
+      block_mentions(looped.body, variable, stack + looped.variables, variables)
     }
     :continue(_, values) => values_mention(values, variable, stack, variables)
     :break(_, value) | :return(_, value) => expr_mentions(value, variable, stack, variables)
@@ -234,7 +234,7 @@ pub spec fn kind_of(node: Node, variables: [Variable]) -> Kind? {
     :call(_, kind, _) => kind
     :block(body) => kind_of(body.result, variables)
     :branch(_, _, arms) => strictest(yielded_kinds(arms, variables))
-    :loop(rounds) => rounds.kind
+    :loop(looped) => looped.kind
     :continue(_, _) | :break(_, _) | :return(_, _) => none
   }
 }
@@ -264,7 +264,7 @@ pub spec fn after(node: Node, setting: Setting?, variables: [Variable]) -> Setti
     :block(body) => after_block(body, before, variables)
     :branch(_, subject, arms) =>
       after_arms(arms, after_operand(subject, before, variables), variables)
-    :loop(rounds) => after_loop(rounds, after_list(rounds.firsts, before, variables), variables)
+    :loop(looped) => after_loop(looped, after_list(looped.firsts, before, variables), variables)
     :continue(_, values) => {
       ready = try after_list(values, before, variables)
       if ready.can_continue(kinds_of(values, variables)) { ready } else { none }
@@ -277,16 +277,16 @@ pub spec fn after(node: Node, setting: Setting?, variables: [Variable]) -> Setti
 }
 
 // This starts after the loop's first values.
-pub spec fn after_loop(rounds: Rounds, setting: Setting?, variables: [Variable]) -> Setting? {
+pub spec fn after_loop(looped: ResolvedLoop, setting: Setting?, variables: [Variable]) -> Setting? {
   claim if result is some(later) { setting is some(earlier) and later.is_like(earlier) }
 
   before = try setting
-  start = before.entering(declared_kinds(rounds.variables, variables))
+  start = before.entering(declared_kinds(looped.variables, variables))
   end = try after_round(
-    after_block(rounds.body, start, variables),
-    kind_of(rounds.body.result, variables),
+    after_block(looped.body, start, variables),
+    kind_of(looped.body.result, variables),
   )
-  if end.breaks == rounds.kind { before.leaving(end) } else { none }
+  if end.breaks == looped.kind { before.leaving(end) } else { none }
 }
 
 // The body's result counts as a `break`.

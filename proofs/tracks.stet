@@ -231,7 +231,7 @@ proof fn one_more_difference(
   )
 }
 
-spec fn Round.fits(self, holds: [Size]) -> Bool {
+spec fn LoopStates.fits(self, holds: [Size]) -> Bool {
   @head.fits(holds)
     and if @first_break is some(first) {
       first.after.fits(holds) and every value, _ in first.since { value < holds.size }
@@ -241,8 +241,8 @@ spec fn Round.fits(self, holds: [Size]) -> Bool {
 spec fn Ledger.track(self, value: Size) -> Track {
   Track {
     holds: @holds.get(value) else 0,
-    head: if @round is some(round) { overlaid(@holds, round.head.holds, value) } else { none },
-    exit: if @round is some(round) and round.first_break is some(first) {
+    head: if @in_loop is some(states) { overlaid(@holds, states.head.holds, value) } else { none },
+    exit: if @in_loop is some(states) and states.first_break is some(first) {
       overlaid(@holds, first.after.holds, value)
     } else {
       none

@@ -19,12 +19,12 @@ type Maker {
   sites: Int = 0,
   branches_left: Int,
   loops_left: Int = 3,
-  round: Round? = none,
+  in_loop: LoopShape? = none,
   can_return: Bool = true,
 }
 
 // Whether each of the innermost loop's variables is plain, and whether its result is.
-type Round { variables: List<Bool>, is_plain: Bool }
+type LoopShape { variables: List<Bool>, is_plain: Bool }
 
 // What some path through an expression has to do.
 type Duty = yield | yield_or_break | nothing
@@ -137,7 +137,7 @@ fn Maker.expr(
 
 // A call that has a branch for an argument, often after a loan and in a loop. Few would by chance.
 fn Maker.call_with_exits(edit self, visible: Visible, is_plain: Bool, depth: Int) -> Expr {
-  if @round is none and @loops_left > 0 and @rng.chance(0.7) {
+  if @in_loop is none and @loops_left > 0 and @rng.chance(0.7) {
     return @looped(visible, is_plain, depth, :yield)
   }
 
@@ -165,16 +165,16 @@ fn Maker.branch(edit self, visible: Visible, is_plain: Bool, depth: Int, duty: D
 
 // Makes a call's arguments, or the values of a loop or a `continue`.
 fn Maker.operands<T>(edit self, count: Size, make: fn(edit Maker, Size) -> T) -> List<T> {
-  round = copy @round
+  in_loop = copy @in_loop
   can_return = @can_return
   if @sort is not :exits_in_arguments {
-    @round = none
+    @in_loop = none
     @can_return = false
   }
 
   var items = List<T>()
   for at in 0..count { items.push(make(edit self, at)) }
-  @round = round
+  @in_loop = in_loop
   @can_return = can_return
   items
 }
@@ -200,17 +200,17 @@ fn Maker.loop_or_exit(
     return :return(Exit { site, value: @expr(visible, false, inner) })
   }
 
-  round = try copy @round
+  in_loop = try copy @in_loop
   if roll < 9 and duty is :nothing {
     values = @operands(
-      round.variables.size,
-      (edit maker, at) => maker.expr(visible, round.variables[at], inner),
+      in_loop.variables.size,
+      (edit maker, at) => maker.expr(visible, in_loop.variables[at], inner),
     )
     return :continue(Continue { site, values })
   }
 
   if @rng.chance(0.5) { return none }
-  :break(Exit { site, value: @expr(visible, round.is_plain, inner) })
+  :break(Exit { site, value: @expr(visible, in_loop.is_plain, inner) })
 }
 
 fn Maker.looped(edit self, outer: Visible, is_plain: Bool, depth: Int, duty: Duty) -> Expr {
@@ -226,9 +226,9 @@ fn Maker.looped(edit self, outer: Visible, is_plain: Bool, depth: Int, duty: Dut
 
   var visible = copy outer
   for at, variable in variables { visible[variable.name.text] = are_plain[at] }
-  round = replace(edit @round, Round { variables: are_plain, is_plain })
+  in_loop = replace(edit @in_loop, LoopShape { variables: are_plain, is_plain })
   body = @block(visible, is_plain, depth, if duty is :nothing { duty } else { :yield_or_break })
-  @round = round
+  @in_loop = in_loop
   :loop(Loop { site, variables, body })
 }
 

@@ -6,17 +6,17 @@ import ./proofs/hiding
 import ./tree { Argument, Block, Branch, Call, Expr, Function, Loop }
 
 // The names that mean a temporary at this point in the tree.
-type Search { names: Set<Text> = Set() }
+type UseCheck { names: Set<Text> = Set() }
 
 // Fails at the first such use.
 pub fn refuse_uses(function: Function) fails Malformed {
   claim succeeds == hiding.uses_no_temporary(function)
 
-  var search = Search {}
-  search.block(function.body)
+  var check = UseCheck {}
+  check.block(function.body)
 }
 
-fn Search.block(edit self, block: Block) fails Malformed {
+fn UseCheck.block(edit self, block: Block) fails Malformed {
   claim if succeeds { @is_like(old self) }
   claim succeeds == every text: Text { not hiding.block_uses(block, text, (old @names).has(text)) }
 
@@ -41,7 +41,7 @@ fn Search.block(edit self, block: Block) fails Malformed {
   @names.extend(hidden)
 }
 
-fn Search.expr(edit self, expr: Expr) fails Malformed {
+fn UseCheck.expr(edit self, expr: Expr) fails Malformed {
   claim if succeeds { @is_like(old self) }
   claim succeeds == every text: Text { not hiding.expr_uses(expr, text, (old @names).has(text)) }
 
@@ -58,14 +58,14 @@ fn Search.expr(edit self, expr: Expr) fails Malformed {
   }
 }
 
-fn Search.values(edit self, values: [Expr]) fails Malformed {
+fn UseCheck.values(edit self, values: [Expr]) fails Malformed {
   claim if succeeds { @is_like(old self) }
   claim succeeds == every text: Text { not hiding.values_use(values, text, (old @names).has(text)) }
 
   for value in values { @expr(value) }
 }
 
-fn Search.looped(edit self, looped: Loop) fails Malformed {
+fn UseCheck.looped(edit self, looped: Loop) fails Malformed {
   claim if succeeds { @is_like(old self) }
   claim succeeds == every text: Text { not hiding.loop_uses(looped, text, (old @names).has(text)) }
 
@@ -86,7 +86,7 @@ fn Search.looped(edit self, looped: Loop) fails Malformed {
   @names.extend(hidden)
 }
 
-fn Search.call(edit self, call: Call) fails Malformed {
+fn UseCheck.call(edit self, call: Call) fails Malformed {
   claim if succeeds { @is_like(old self) }
   claim succeeds == every text: Text {
     not hiding.arguments_use(call.arguments, text, (old @names).has(text))
@@ -106,7 +106,7 @@ fn Search.call(edit self, call: Call) fails Malformed {
   for text in added { @names.swap_remove(text) }
 }
 
-fn Search.branch(edit self, branch: Branch) fails Malformed {
+fn UseCheck.branch(edit self, branch: Branch) fails Malformed {
   claim if succeeds { @is_like(old self) }
   claim succeeds
     == every text: Text { not hiding.branch_uses(branch, text, (old @names).has(text)) }
@@ -118,7 +118,7 @@ fn Search.branch(edit self, branch: Branch) fails Malformed {
 }
 
 // Returns the name that the argument adds, if it adds one.
-fn Search.argument(edit self, argument: Argument) -> Text? fails Malformed {
+fn UseCheck.argument(edit self, argument: Argument) -> Text? fails Malformed {
   claim if succeeds {
     every text: Text {
       @names.has(text) == ((old @names).has(text) or hiding.names(argument, text))
@@ -142,6 +142,6 @@ fn Search.argument(edit self, argument: Argument) -> Text? fails Malformed {
   }
 }
 
-spec fn Search.is_like(self, other: Search) -> Bool {
+spec fn UseCheck.is_like(self, other: UseCheck) -> Bool {
   every text: Text { @names.has(text) == other.names.has(text) }
 }
