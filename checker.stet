@@ -13,8 +13,9 @@ import ./ledger { Action, Event, Fault, Fork, Lane, Step, Track, followed }
 import ./namesakes
 import ./problems { Malformed, Violation }
 import ./proofs/judge { End, Flow, State, Yielded }
+import ./results { kind_of_branch }
 import ./safety { Slot }
-import ./scope { Scope, Variable, kind_of_branch }
+import ./scope { Scope, Variable }
 import ./tree {
   Argument, Block, Branch, Call, Continue, Exit, Expr, Function, Hiders, Kind, Loop, LoopVariable,
   Name, Parameter, Site, Way,

@@ -2,6 +2,7 @@
 // and the checker both rely on this, as they do on scope.stet.
 
 import ./problems { Malformed }
+import ./results { combined, suits }
 import ./tree { Kind, LoopVariable, Site }
 
 pub type Exits {
@@ -71,16 +72,6 @@ pub spec fn Setting.leaving(self, inner: Setting) -> Setting {
 // The loop is the same, and there's been no `break` if there's none.
 pub spec fn Setting.is_like(self, earlier: Setting) -> Bool {
   @round == earlier.round and (@round is not none or @breaks == earlier.breaks)
-}
-
-pub fn suits(kind: Kind, wanted: Kind) -> Bool {
-  kind == wanted or (kind is :copyable and wanted is :uncopyable)
-}
-
-// Results combine as a branch's arms do. This is none if one is plain and the other is owned.
-pub fn combined(earlier: Kind?, kind: Kind) -> Kind? {
-  other = earlier else return kind
-  if suits(kind, other) { other } else if suits(other, kind) { kind } else { none }
 }
 
 pub fn Exits.new() -> Exits { Exits {} }

@@ -8,7 +8,8 @@ import ./mentions
 import ./problems { Malformed }
 import ./proofs/erasure
 import ./proofs/scoping
-import ./scope { Scope, Variable, kind_of_branch }
+import ./results { kind_of_branch }
+import ./scope { Scope, Variable }
 import ./tree {
   Argument, Arm, Block, Branch, Call, Continue, Exit, Expr, Function, Kind, Loop, LoopVariable,
   Name, Site, Statement,

@@ -160,24 +160,3 @@ pub fn Scope.leave(edit self, mark: Size) -> ignorable List<Size> {
 
   ended
 }
-
-pub spec fn can_mix(kinds: [Kind]) -> Bool {
-  every kind in kinds { (kind is :plain) == (kinds[0] is :plain) }
-}
-
-pub spec fn strictest(kinds: [Kind]) -> Kind? {
-  if kinds.has(:uncopyable) { :uncopyable } else { kinds.first() }
-}
-
-// A branch's result may have come from any arm that yields, so it's uncopyable if any such arm's
-// is. With no such arm, it has none.
-pub fn kind_of_branch(branch: Branch, yielded: [Kind]) -> Kind? fails Malformed {
-  claim succeeds == (branch.arms.size > 0 and can_mix(yielded))
-  claim if succeeds { result == strictest(yielded) }
-
-  if branch.arms.is_empty() { fail :no_arms(branch.site) }
-  if yielded.is_empty() { return none }
-  if yielded.all(kind => kind is :plain) { return :plain }
-  if yielded.has(:plain) { fail :mixed_arms(branch.site) }
-  if yielded.has(:uncopyable) { :uncopyable } else { :copyable }
-}

@@ -6,12 +6,13 @@
 // Its state is none once anything has gone wrong.
 
 import ../exits { Seal, Setting, are_distinct, fresh }
+import ../results { can_mix, strictest }
 import ../safety {
   Slot, end_loans, end_scope, give_up, give_up_all, give_up_hidden, holds_just_loans,
   holds_only_borrowed, kind_of_copy, lend, new_slot, on_entry, position, round_slots, slot_of,
   unwound,
 }
-import ../scope { can_mix, have_distinct_names, strictest }
+import ../scope { have_distinct_names }
 import ../tree {
   Argument, Arm, Block, Branch, Call, Expr, Function, Kind, Loop, LoopVariable, Name, Statement,
 }

@@ -5,7 +5,8 @@
 import ../exits { Setting, fresh }
 import ../mentions
 import ../resolver { Body, Node, Operand, Resolved, ResolvedLoop }
-import ../scope { Variable, can_mix, is_borrowed, is_stack, means, strictest, text_of }
+import ../results { can_mix, strictest }
+import ../scope { Variable, is_borrowed, is_stack, means, text_of }
 import ../tree { Kind, Parameter }
 
 pub spec fn is_scoped_function(parameters: [Parameter], resolved: Resolved) -> Bool {

@@ -1,7 +1,8 @@
 // Why what the judge accepts is safe on every path. Wherever a path goes, the machine's slots are
 // those that the judge had there, and each jump is one that the judge has allowed for.
 
-import ../exits { all_suit, suits }
+import ../exits { all_suit }
+import ../results { suits }
 import ../safety {
   Harm, Jump, Run, Slot, change_loans, chosen, end_loans, end_scope, give_up, give_up_all,
   give_up_hidden, hidden_position, is_safe_on_every_path, later_choices, on_entry, position,
