@@ -477,7 +477,12 @@ fn Tracer.looped(edit self, looped: Loop) -> Kind? {
     == if succeeds { @ending(result) } else { none }
 
   exits.refuse_repeats(looped.variables)
-  kinds = @first_values(looped.variables)
+  proof judge.firsts_are_values(
+    looped.variables,
+    looped.variables.map(variable => variable.first),
+    @valued([]),
+  )
+  kinds = @values(looped.variables, variable => variable.first)
   spec ready = @view()
   proof loop_begins(ready, kinds)
   past = @past
@@ -516,35 +521,13 @@ inline fn Tracer.round(edit self, looped: Loop, kinds: [Kind]) {
   @leave(mark, none)
 }
 
-fn Tracer.first_values(edit self, variables: [LoopVariable]) -> List<Kind> {
+// Traces the values of a loop or a `continue`. It takes a closure, since making a list of a loop's
+// first values would copy them, and again at each level of a nest.
+fn Tracer.values<T>(edit self, items: [T], value_of: pure fn(T) -> read Expr) -> List<Kind> {
+  spec values = items.map(item => value_of(item))
+
   proved require @is_tidy()
-  claim if succeeds {
-    @is_back_in(old self, true) and result.size == variables.size
-  }
-
-  claim (old self).has_values(
-    judge.judge_firsts(variables, (old self).valued([])),
-    if succeeds { @valued(result) } else { none },
-  )
-
-  seal = @exits.seal
-  var kinds = List<Kind>()
-  for done, variable in variables {
-    invariant @is_back_in(old self, true) and kinds.size == done
-    invariant judge.judge_firsts(variables, (old self).valued([]))
-      == judge.judge_firsts(variables[done..], @valued(kinds))
-
-    kinds.push(@waiting_value(variable.first))
-  }
-
-  proof sealing_is_seen(@view(), seal)
-  @exits.put_back(seal)
-  kinds
-}
-
-fn Tracer.values(edit self, values: [Expr]) -> List<Kind> {
-  proved require @is_tidy()
-  claim if succeeds { @is_back_in(old self, true) }
+  claim if succeeds { @is_back_in(old self, true) and result.size == items.size }
   claim (old self).has_values(
     judge.judge_values(values, (old self).valued([])),
     if succeeds { @valued(result) } else { none },
@@ -552,12 +535,12 @@ fn Tracer.values(edit self, values: [Expr]) -> List<Kind> {
 
   seal = @exits.seal
   var kinds = List<Kind>()
-  for done, value in values {
-    invariant @is_back_in(old self, true)
+  for done, item in items {
+    invariant @is_back_in(old self, true) and kinds.size == done
     invariant judge.judge_values(values, (old self).valued([]))
       == judge.judge_values(values[done..], @valued(kinds))
 
-    kinds.push(@waiting_value(value))
+    kinds.push(@waiting_value(value_of(item)))
   }
 
   proof sealing_is_seen(@view(), seal)
@@ -571,7 +554,7 @@ fn Tracer.continue_expr(edit self, next: Continue) -> Kind? {
   claim judge.judge_expr(:continue(next), (old self).state())
     == if succeeds { @ending(none) } else { none }
 
-  kinds = @values(next.values)
+  kinds = @values(next.values, value => value)
   @exits.check_continue(kinds, next.site)
   proof continue_is_seen(@view(), kinds, :exit(:continue, next.site))
   @events.push(:exit(:continue, next.site))

@@ -250,7 +250,7 @@ fn Resolver.looped(edit self, looped: Loop, stack: Stack) -> (Node, Kind?) {
   }
 
   exits.refuse_repeats(looped.variables)
-  (firsts, kinds) = @first_values(looped.variables, stack)
+  (firsts, kinds) = @values(looped.variables, stack, variable => variable.first)
   outer_count = @scope.open_limit()
   outer = @exits.begin_loop(kinds)
   (variables, body) = @round(looped, kinds, stack)
@@ -308,24 +308,29 @@ inline fn Resolver.round(
   (variables, body)
 }
 
-fn Resolver.first_values(
+// Resolves the values of a loop or a `continue`. It takes a closure, since making a list of a
+// loop's first values would copy them, and again at each level of a nest.
+fn Resolver.values<T>(
   edit self,
-  variables: [LoopVariable],
+  items: [T],
   stack: Stack,
+  value_of: pure fn(T) -> read Expr,
 ) -> (List<Node>, List<Kind>) {
+  spec values = items.map(item => value_of(item))
+
   proved require @is_at(stack)
   claim if succeeds {
     @is_back_in(old self)
-      and @has_values(first_values_of(variables), result.0, result.1, stack)
+      and @has_values(values, result.0, result.1, stack)
       and @is_past_list(result.0, old self)
   }
 
   seal = @exits.seal
   var nodes = List<Node>(), kinds = List<Kind>()
-  for variable in variables {
-    invariant @is_past_values(nodes, old self)
+  for done, item in items {
+    invariant @has_values(values[..done], nodes, kinds, stack) and @is_past_values(nodes, old self)
 
-    (node, kind) = @waiting_value(variable.first, stack)
+    (node, kind) = @waiting_value(value_of(item), stack)
     nodes.push(node)
     kinds.push(kind)
   }
@@ -341,20 +346,8 @@ fn Resolver.continue_expr(edit self, next: Continue, stack: Stack) -> (Node, Kin
       and @has_expr(:continue(next), result.0, result.1, stack, @since(old self))
   }
 
-  seal = @exits.seal
-  var nodes = List<Node>(), kinds = List<Kind>()
-  for done, value in next.values {
-    invariant @has_values(next.values[..done], nodes, kinds, stack)
-    invariant @is_past_values(nodes, old self)
-
-    (node, kind) = @waiting_value(value, stack)
-    nodes.push(node)
-    kinds.push(kind)
-  }
-
-  @exits.put_back(seal)
+  (nodes, kinds) = @values(next.values, stack, value => value)
   @exits.check_continue(kinds, next.site)
-
   (:continue(next.site, nodes), none)
 }
 

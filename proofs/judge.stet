@@ -257,6 +257,16 @@ pub spec fn judge_firsts(variables: [LoopVariable], earlier: Yielded?) -> Yielde
   judge_firsts(variables[1..], judge_value(variables[0].first, earlier))
 }
 
+pub proof fn firsts_are_values(variables: [LoopVariable], values: [Expr], earlier: Yielded?) {
+  require variables.size == values.size,
+    every at, variable in variables { variable.first == values[at] }
+  claim judge_firsts(variables, earlier) == judge_values(values, earlier)
+
+  if values.size > 0 {
+    firsts_are_values(variables[1..], values[1..], judge_value(values[0], earlier))
+  }
+}
+
 pub spec fn judge_loop(looped: Loop, state: State?) -> End? {
   outer = try state
   if not are_distinct(looped.variables) { return none }

@@ -496,16 +496,6 @@ proof fn returning(spot: Spot, variables: [Variable], goals: Goals) {
   claim safety.holds_only_borrowed(spot.point.slots(variables, goals.at_return))
 }
 
-proof fn firsts_are_values(variables: [LoopVariable], values: [Expr], earlier: judge.Yielded?) {
-  require variables.size == values.size,
-    every at, variable in variables { variable.first == values[at] }
-  claim judge.judge_firsts(variables, earlier) == judge.judge_values(values, earlier)
-
-  if values.size > 0 {
-    firsts_are_values(variables[1..], values[1..], judge.judge_value(values[0], earlier))
-  }
-}
-
 // Where a loop's body starts, if `head` is what's needed outside its own variables.
 spec fn Spot.in_loop(self, looped: ResolvedLoop, variables: [Variable], head: [Bool]) -> Spot {
   Spot {
@@ -658,7 +648,7 @@ proof fn loop_is_judged(
   claim judge.judge_firsts(placed.variables, judge.no_values(state))
     == judge.judge_values(firsts, judge.no_values(state))
 
-  firsts_are_values(placed.variables, firsts, judge.no_values(state))
+  judge.firsts_are_values(placed.variables, firsts, judge.no_values(state))
 }
 
 // Of the first `count` parameters, the borrowed ones are on loan and needed, and nothing else is.

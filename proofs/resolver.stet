@@ -215,10 +215,6 @@ spec fn Resolver.is_past_list(self, nodes: [Node], earlier: Resolver) -> Bool {
   }
 }
 
-spec fn first_values_of(variables: [LoopVariable]) -> [Expr] {
-  variables.map(variable => variable.first)
-}
-
 spec fn Resolver.has_declared(self, given: [LoopVariable], numbers: [Size], kinds: [Kind]) -> Bool {
   numbers.size <= given.size and numbers.size <= kinds.size and every final: Naming {
     if @is_named_by(final) {
