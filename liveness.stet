@@ -12,13 +12,17 @@ pub type Liveness {
   pub readonly needed: List<Bool>,
   in_arm: Changes? = none,
   at_return: List<Bool>,
-  to_return: Changes? = none,  // Most functions never ask for this, and so don't pay for it.
-  in_loop: LoopExits? = none,
+  // The changes that lead to each exit, by its `Way`. Those for `continue` and `break` are kept
+  // inside a loop. Most functions have no `return`, so its are kept only once one has been taken.
+  to_exit: [Changes?; 3] = [none, none, none],
 }
-  claim @at_return.size == @needed.size
-  claim are_below(@in_arm, @needed.size) and are_below(@to_return, @needed.size)
-  claim exits_are_below(@in_loop, @needed.size)
-  claim @to_return is none or changed(@needed, @to_return) == @at_return
+  claim @at_return.size == @needed.size and are_below(@in_arm, @needed.size)
+  claim every changes in @to_exit { are_below(changes, @needed.size) }
+  claim @to_exit[by_return] is none or changed(@needed, @to_exit[by_return]) == @at_return
+
+const by_continue = Int(Way.continue)
+const by_break = Int(Way.break)
+const by_return = Int(Way.return)
 
 // `room` is the most variables that the set has had since it last gave back its memory.
 pub data Changes { variables: Set<Size> = Set(), room: Size = 0 }
@@ -26,7 +30,8 @@ pub data Changes { variables: Set<Size> = Set(), room: Size = 0 }
 // A set this small isn't worth shrinking.
 const small_room = 64
 
-pub data LoopExits { to_continue: Changes, to_break: Changes }
+// The changes that lead to a loop's exits, while a loop inside it has set them aside.
+pub data LoopExits { to_continue: Changes?, to_break: Changes? }
 
 // What's needed at each of those other points, if there is one.
 pub spec data Goals { arm: [Bool]?, at_return: [Bool], at_continue: [Bool]?, at_break: [Bool]? }
@@ -39,17 +44,17 @@ pub spec fn Liveness.goals(self) -> Goals {
   Goals {
     arm: changed(@needed, @in_arm),
     at_return: @at_return,
-    at_continue: changed(@needed, @in_loop?.to_continue),
-    at_break: changed(@needed, @in_loop?.to_break),
+    at_continue: changed(@needed, @to_exit[by_continue]),
+    at_break: changed(@needed, @to_exit[by_break]),
   }
 }
 
 // The goals around the innermost loop, given the exits that it set aside.
-pub spec fn Goals.outside(self, exits: LoopExits?) -> Goals {
+pub spec fn Goals.outside(self, exits: LoopExits) -> Goals {
   Goals {
     ..self,
-    at_continue: changed(@at_continue else [], exits?.to_continue),
-    at_break: changed(@at_break else [], exits?.to_break),
+    at_continue: changed(@at_continue else [], exits.to_continue),
+    at_break: changed(@at_break else [], exits.to_break),
   }
 }
 
@@ -71,6 +76,13 @@ pub spec fn flipped(needed: [Bool], variables: [Size]) -> [Bool] {
   range_list(0, needed.size).map(at => needed[at] != any variable in variables { variable == at })
 }
 
+// The list has, once each, just the variables that are needed in only one of the two.
+pub spec fn differ_in(first: [Bool], second: [Bool], variables: [Size]) -> Bool {
+  first.size == second.size and every variable: Size {
+    variables.count_of(variable) == if first.get(variable) != second.get(variable) { 1 } else { 0 }
+  }
+}
+
 pub spec fn are_below(changes: Changes?, count: Int) -> Bool {
   if changes?.variables is some(variables) {
     every variable in variables { variable < count }
@@ -79,8 +91,8 @@ pub spec fn are_below(changes: Changes?, count: Int) -> Bool {
   }
 }
 
-pub spec fn exits_are_below(exits: LoopExits?, count: Int) -> Bool {
-  are_below(exits?.to_continue, count) and are_below(exits?.to_break, count)
+pub spec fn exits_are_below(exits: LoopExits, count: Int) -> Bool {
+  are_below(exits.to_continue, count) and are_below(exits.to_break, count)
 }
 
 pub fn Liveness.new(variable_count: Size) -> Liveness {
@@ -106,10 +118,8 @@ fn Liveness.flip(edit self, variable: Size) {
   claim @goals() == (old self).goals()
 
   if edit @in_arm is some(changes) { toggle(edit changes, variable) }
-  if edit @to_return is some(changes) { toggle(edit changes, variable) }
-  if edit @in_loop is some(exits) {
-    toggle(edit exits.to_continue, variable)
-    toggle(edit exits.to_break, variable)
+  for edit kept in @to_exit {
+    if edit kept is some(changes) { toggle(edit changes, variable) }
   }
 
   @needed[variable] = not @needed[variable]
@@ -139,19 +149,6 @@ fn toggle_all(edit changes: Changes, step: Changes) {
   for variable in step.variables { toggle(edit changes, variable) }
 }
 
-fn Liveness.flip_all(edit self, changes: Changes) {
-  proved require are_below(changes, @needed.size)
-  claim changed(old @needed, changes) == @needed and @goals() == (old self).goals()
-
-  for variable in changes.variables {
-    invariant every at, is_needed in @needed {
-      is_needed == ((old @needed)[at] != (changes.variables.has(at) and not _rest.has(at)))
-    }
-
-    @flip(variable)
-  }
-}
-
 // Returns what `undo_arm` needs.
 pub fn Liveness.begin_arm(edit self) -> Changes? {
   claim @needed == old @needed and @goals() == Goals { ..(old self).goals(), arm: @needed }
@@ -170,7 +167,14 @@ internal fn Liveness.undo_arm(edit self, take outer: Changes?) -> Set<Size> {
   }
 
   changes = @in_arm.take() else Changes {}
-  @flip_all(changes)
+  for variable in changes.variables {
+    invariant every at, is_needed in @needed {
+      is_needed == ((old @needed)[at] != (changes.variables.has(at) and not _rest.has(at)))
+    }
+
+    @flip(variable)
+  }
+
   @in_arm = outer
   changes.variables
 }
@@ -180,13 +184,13 @@ pub fn Liveness.mark_return(edit self) {
   claim @needed == old @needed and @goals().at_return == @needed
 
   @at_return = @needed
-  @to_return = none
+  @to_exit[by_return] = none
 }
 
 // What's needed now is what each round needs, and all but `added` is also needed after the loop.
 // Returns what `end_loop` needs. That has the way to the outer loop's `break` from this one's, as
 // the way from here would have all that the innermost loop of a nest uses, again at each level.
-internal fn Liveness.begin_loop(edit self, take added: List<Size>) -> LoopExits? {
+internal fn Liveness.begin_loop(edit self, take added: List<Size>) -> LoopExits {
   proved require every variable in added { variable < @needed.size }
   claim @needed == old @needed
   claim @goals()
@@ -194,80 +198,75 @@ internal fn Liveness.begin_loop(edit self, take added: List<Size>) -> LoopExits?
   claim exits_are_below(result, @needed.size) and @goals().outside(result) == (old self).goals()
 
   to_break = Changes { variables: Set.of(added) }
-  var outer = @in_loop.take()
-  if edit outer is some(exits) { toggle_all(edit exits.to_break, to_break) }
-  @in_loop = LoopExits { to_continue: Changes {}, to_break }
+  var outer = LoopExits {
+    to_continue: replace(edit @to_exit[by_continue], Changes {}),
+    to_break: @to_exit[by_break].take(),
+  }
+
+  if edit outer.to_break is some(changes) { toggle_all(edit changes, to_break) }
+  @to_exit[by_break] = to_break
   outer
 }
 
 // What's needed has to be as it was at `begin_loop`.
-internal fn Liveness.end_loop(edit self, take outer: LoopExits?) {
+internal fn Liveness.end_loop(edit self, take outer: LoopExits) {
   proved require exits_are_below(outer, @needed.size) and @goals().at_continue == @needed
+  proved require @goals().at_break is not none
   claim @needed == old @needed and @goals() == (old self).goals().outside(old outer)
 
-  if @in_loop is some(inner) and edit outer is some(exits) {
-    toggle_all(edit exits.to_break, inner.to_break)
+  if @to_exit[by_break] is some(inner) and edit outer.to_break is some(changes) {
+    toggle_all(edit changes, inner)
   }
 
-  @in_loop = outer
+  @to_exit[by_continue] = take outer.to_continue
+  @to_exit[by_break] = take outer.to_break
 }
 
-// Whether taking the exit would change the need for a variable that has any loans.
-internal fn Liveness.changes_lent(self, way: Way, loan_counts: [Size]) -> Bool {
-  proved require loan_counts.size == @needed.size
-  claim if @goals().at(way) is some(goal) {
-    result
-      == any variable, count in loan_counts { count > 0 and goal[variable] != @needed[variable] }
+// Returns the variables that are needed either here or where the exit leads, but not both.
+internal fn Liveness.changes_to(self, way: Way) -> List<Size> {
+  proved require @goals().at(way) is not none
+  claim @goals().at(way) is some(goal) and differ_in(@needed, goal, result)
+
+  if @to_exit[Int(way)] is some(changes) {
+    proof keys_are_the_changes(@needed, changes)
+    return changes.variables.keys()
   }
 
-  if way is :return {
-    if @to_return is some(changes) { return has_lent(changes, loan_counts) }
-    for variable, count in loan_counts {
-      if count > 0 and @at_return[variable] != @needed[variable] { return true }
-    }
+  // This is the first `return`.
+  var differing = List<Size>()
+  for variable, is_needed in @needed {
+    invariant differ_in(@needed[..variable], @at_return[..variable], differing)
 
-    return false
+    if is_needed != @at_return[variable] { differing.push(variable) }
   }
 
-  exits = @in_loop else return false
-  has_lent(if way is :continue { exits.to_continue } else { exits.to_break }, loan_counts)
+  differing
 }
 
-fn has_lent(changes: Changes, loan_counts: [Size]) -> Bool {
-  proved require are_below(changes, loan_counts.size)
+proof fn keys_are_the_changes(needed: [Bool], changes: Changes) {
+  require are_below(changes, needed.size)
+  claim changed(needed, changes) is some(goal) and differ_in(needed, goal, changes.variables.keys())
 
-  changes.variables.any(variable => loan_counts[variable] > 0)
+  prove every variable: Size {
+    changes.variables.keys().count_of(variable)
+      == if changes.variables.has(variable) { 1 } else { 0 }
+  }
 }
 
 // Needs just what's needed where the exit leads.
-pub fn Liveness.take_exit(edit self, way: Way) {
-  claim @goals() == (old self).goals() and if @goals().at(way) is some(goal) { @needed == goal }
+internal fn Liveness.take_exit(edit self, way: Way) {
+  proved require @goals().at(way) is not none
+  claim @goals() == (old self).goals() and @goals().at(way) == @needed
 
-  if way is :return { return @take_return() }
-  exits = @in_loop else return
+  changes = @changes_to(way)
 
-  // A `copy` of the set would take time for its spare room too.
-  variables = if way is :continue {
-    exits.to_continue.variables.keys()
-  } else {
-    exits.to_break.variables.keys()
+  // This exit's own changes will all be undone, so the flips needn't keep them up.
+  @to_exit[Int(way)] = none
+  for done, variable in changes {
+    invariant differ_in(old @needed, @needed, changes[..done])
+
+    @flip(variable)
   }
 
-  @flip_all(Changes { variables: Set.of(variables) })
-}
-
-fn Liveness.take_return(edit self) {
-  claim @goals() == (old self).goals() and @needed == @goals().at_return
-
-  if @to_return.take() is some(changes) {
-    @flip_all(changes)
-  } else {
-    for variable in 0..@needed.size {
-      invariant every earlier in 0..variable { @needed[earlier] == @at_return[earlier] }
-
-      @set(variable, @at_return[variable])
-    }
-  }
-
-  @to_return = Changes {}
+  @to_exit[Int(way)] = Changes {}
 }

@@ -32,3 +32,20 @@ test "each exit leads to what was needed there, in any order" {
     :continue => [0, 1, 2][..]
   }
 }
+
+test "the changes to each exit are those that taking it makes" {
+  var live = Liveness(4)
+  live.set(0, true)
+  live.mark_return()
+  live.set(1, true)
+  live.set(2, true)
+  _ = live.begin_loop([2])
+  live.set(0, false)
+  live.set(3, true)
+  (way, changes) =
+    each((Way.return, [0, 1, 2, 3][..]), (Way.break, [0, 2, 3][..]), (Way.continue, [0, 3][..]))
+
+  expect live.changes_to(way).sorted() == changes and live.list() == [1, 2, 3]
+  live.take_exit(way)
+  expect live.changes_to(way).is_empty()
+}

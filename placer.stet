@@ -916,7 +916,8 @@ fn Placer.take_exit(edit self, way: Way, site: Site, here: Here) {
 
   proof exit_is_admitted(here, way, @variables, @held(), @live.goals())
   if @jumps_out is not none { return }
-  if @live.changes_lent(way, @loan_counts) { @jumps_out = site } else { @live.take_exit(way) }
+  is_lent = @live.changes_to(way).any(variable => @loan_counts[variable] > 0)
+  if is_lent { @jumps_out = site } else { @live.take_exit(way) }
 }
 
 fn Placer.continue_expr(edit self, site: Site, values: [Node], here: Here) -> Expr {
