@@ -1,13 +1,20 @@
-// Places a branch's arms, and has each begin by releasing what only the others need.
+// Places a branch. A value has to reach it if its subject or any arm needs it, and an arm that has
+// no path to a use of that value releases it at once.
+//
+// The arms are placed one at a time. `arm_needs` lists the variables that they come to need, and
+// that nothing after the branch does. It only grows, so its size marks how far it has got. A
+// subject that's lent may add one more, since the arms have to release it.
 
 part of placer
 
-// An arm that doesn't yet release what only the other arms need. That's `spare`, and whatever the
-// branch came to need after its first `known` variables.
-type PlacedArm { body: Block, spare: List<Size> = [], known: Size = 0, start: Held }
+// An arm that doesn't yet release what only the other arms need.
+type PlacedArm {
+  body: Block,
+  spare: List<Size> = [],  // What the branch already needed, and this arm doesn't.
+  known: Size = 0,         // The size of `arm_needs` after this arm, which needs none of the rest.
+  start: Held,
+}
 
-// A value has to reach the branch if its subject or any arm needs it. An arm that has no path to a
-// use of it releases it at once.
 fn Placer.branch(
   edit self,
   site: Site,
@@ -27,33 +34,34 @@ fn Placer.branch(
   proof suits_has_only_open(here, @variables, @live.goals())
   proof loan_is_not_banned(here, subject, here.point.stack, @variables)
   @open_temporary(subject, proof_only(here.point.stack))
-  var ending = List<Size>()
-  placed = @arms(bodies, edit ending, inner)
+  var arm_needs = List<Size>()
+  placed = @arms(bodies, edit arm_needs, inner)
   spec joined = self
-  spec known = ending
-  if @end_loan(subject, inner) is some(use) { ending.push(use.variable) }
-  prove every entry in placed { entry.owes(ending, @held()) } by {
-    prove entry.spare + ending[entry.known..]
-      == (entry.spare + known[entry.known..]) + ending[known.size..]
+  spec known = arm_needs
+  if @end_loan(subject, inner) is some(use) { arm_needs.push(use.variable) }
+  prove every entry in placed { entry.owes(arm_needs, @held()) } by {
+    prove entry.spare + arm_needs[entry.known..]
+      == (entry.spare + known[entry.known..]) + arm_needs[known.size..]
   }
 
-  arms = @balanced(site, bodies, placed, ending, inner, proof_only((old self).held()))
+  arms = @balanced(site, bodies, placed, arm_needs, inner, proof_only((old self).held()))
   proof needs.returning(inner.point, @variables, @held(), needs.lent(subject))
   proof needs.leaving(here.point, @variables, (old self).held(), scoping.temporary(subject))
   Branch { site, subject: @argument(subject, here), arms }
 }
 
-// Places the arms, and needs what any of them does. `ending` gets the variables that this adds.
+// Places the arms, and needs what any of them does. What the leading arm needs stays out of
+// `arm_needs`, as no other arm yields and has to forget it.
 inline fn Placer.arms(
   edit self,
   bodies: [(Text, Body)],
-  edit ending: List<Size>,
+  edit arm_needs: List<Size>,
   here: Here,
 ) -> List<PlacedArm> {
-  proved require @is_at(here) and here.takes_arms(bodies, @variables) and ending.size == 0
+  proved require @is_at(here) and here.takes_arms(bodies, @variables) and arm_needs.size == 0
   claim @leads_to(old self, here) and result.size == bodies.size
   claim every at, placed in result {
-    @has_arm(bodies, at, placed, here, (old self).held()) and placed.owes(ending, @held())
+    @has_arm(bodies, at, placed, here, (old self).held()) and placed.owes(arm_needs, @held())
   }
 
   lead = leading_arm(bodies)
@@ -66,9 +74,11 @@ inline fn Placer.arms(
   base: Held = proof_only(@held())
   var placed = List<PlacedArm>()
   for at, (_, body) in bodies {
-    invariant @leads_to(old self, here) and are_added(ending, base, @held()) and placed.size == at
+    invariant @leads_to(old self, here)
+      and are_added(arm_needs, base, @held())
+      and placed.size == at
     invariant every earlier, entry in placed {
-      @has_arm(bodies, earlier, entry, here, (old self).held()) and entry.is_known(ending, base)
+      @has_arm(bodies, earlier, entry, here, (old self).held()) and entry.is_known(arm_needs, base)
     }
 
     invariant if lead is some(first) and at <= first {
@@ -81,7 +91,7 @@ inline fn Placer.arms(
       placed.push(PlacedArm { body: block, start: base })
     } else {
       placed.push(
-        @arm(body, edit ending, proof_only(here.past_arms(bodies[..at], @variables)), base)
+        @arm(body, edit arm_needs, proof_only(here.past_arms(bodies[..at], @variables)), base)
       )
     }
   }
@@ -100,29 +110,30 @@ fn leading_arm(bodies: [(Text, Body)]) -> Size? {
   if bodies[first + 1..].any(arm => arm.1.yields) { none } else { first }
 }
 
-// Places a body that ends without what's in `ending`, if it yields, and adds its needs to those.
+// Places one arm, and adds its needs to the branch's. If it yields, it's followed by what comes
+// after the branch, so it doesn't end with what the other arms need.
 inline fn Placer.arm(
   edit self,
   body: Body,
-  edit ending: List<Size>,
+  edit arm_needs: List<Size>,
   here: Here,
   base: Held,
 ) -> PlacedArm {
   proved require @is_at(here) and here.takes_block(body, @variables)
-  proved require here.admits(@variables, base) and are_added(ending, base, @held())
+  proved require here.admits(@variables, base) and are_added(arm_needs, base, @held())
   claim @leads_to(old self, here) and @has_block(body, result.body, here, result.start, base)
-  claim (old ending).is_prefix_of(ending) and are_added(ending, base, @held())
+  claim (old arm_needs).is_prefix_of(arm_needs) and are_added(arm_needs, base, @held())
   claim here.point.fits(@variables, result.start)
-    and result.is_known(ending, base)
-    and result.known == ending.size
+    and result.is_known(arm_needs, base)
+    and result.known == arm_needs.size
 
   outer = @live.begin_arm()
-  if body.yields { @forget(ending, base) }
+  if body.yields { @forget(arm_needs, base) }
   block = @block(body, here)
   start: Held = proof_only(@held())
   changes = @live.undo_arm(outer)
-  spare = @need_changes(changes, edit ending, here, base, start)
-  PlacedArm { body: block, spare, known: ending.size, start }
+  spare = @need_changes(changes, edit arm_needs, here, base, start)
+  PlacedArm { body: block, spare, known: arm_needs.size, start }
 }
 
 fn Placer.forget(edit self, variables: [Size], base: Held) {
@@ -136,30 +147,31 @@ fn Placer.forget(edit self, variables: [Size], base: Held) {
   }
 }
 
-// Needs those that an arm starts with, and returns the rest, which it's without.
+// `changes` has the variables that only one of an arm and its branch needs. This has the branch
+// need the arm's, and returns the others.
 fn Placer.need_changes(
   edit self,
   changes: Set<Size>,
-  edit ending: List<Size>,
+  edit arm_needs: List<Size>,
   here: Here,
   base: Held,
   start: Held,
 ) -> List<Size> {
   proved require @admits(here)
     and here.admits(@variables, start)
-    and are_added(ending, base, @held())
+    and are_added(arm_needs, base, @held())
   proved require every variable: Size {
     changes.has(variable) == (is_held(@held(), variable) != is_held(start, variable))
   }
 
   claim @has_only_new_needs(old self) and @admits(here)
-  claim (old ending).is_prefix_of(ending) and are_added(ending, base, @held())
+  claim (old arm_needs).is_prefix_of(arm_needs) and are_added(arm_needs, base, @held())
   claim are_added(result, start, @held())
 
   var spare = List<Size>()
   for variable in changes {
     invariant @has_only_new_needs(old self)
-    invariant (old ending).is_prefix_of(ending) and are_added(ending, base, @held())
+    invariant (old arm_needs).is_prefix_of(arm_needs) and are_added(arm_needs, base, @held())
     invariant every other: Size {
       was_held = is_held((old self).held(), other)
       is_done = changes.has(other) and not _rest.has(other)
@@ -167,7 +179,7 @@ fn Placer.need_changes(
         and spare.count_of(other) == if was_held and is_done { 1 } else { 0 }
     }
 
-    if @need(variable) { ending.push(variable) } else { spare.push(variable) }
+    if @need(variable) { arm_needs.push(variable) } else { spare.push(variable) }
   }
 
   spare
@@ -179,13 +191,13 @@ fn Placer.balanced(
   site: Site,
   bodies: [(Text, Body)],
   take placed: List<PlacedArm>,
-  ending: [Size],
+  arm_needs: [Size],
   here: Here,
   end: Held,
 ) -> List<Arm> {
   proved require @is_at(here) and here.takes_arms(bodies, @variables) and placed.size == bodies.size
   proved require every at, entry in placed {
-    @has_arm(bodies, at, entry, here, end) and entry.owes(ending, @held())
+    @has_arm(bodies, at, entry, here, end) and entry.owes(arm_needs, @held())
   }
 
   claim result.map(arm => erasure.bare_arm(arm))
@@ -206,7 +218,7 @@ fn Placer.balanced(
     proof arm_is_taken(here, bodies, at, @variables)
     prove bodies[..at + 1][..at] == bodies[..at]
     spot: Here = proof_only(here.past_arms(bodies[..at], @variables))
-    unused = @uses(entry.spare + ending[entry.known..], site)
+    unused = @uses(entry.spare + arm_needs[entry.known..], site)
     body = @releasing_first(unused, entry.body, spot, proof_only(@held()), entry.start)
     spec earlier = arms
     arms.push(Arm { label: bodies[at].0, body })

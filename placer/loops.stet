@@ -1,9 +1,9 @@
-// Places a loop, in one pass over its body.
+// Places a loop. Each round starts with what's needed after the loop, the outer variables that its
+// body uses anywhere, and the loop's own. That's known before the body is placed, so one pass over
+// it is enough.
 
 part of placer
 
-// A round starts with what's needed after the loop, its own variables, and the outer ones that its
-// body uses anywhere. That's known before the body is placed, so one pass over it is enough.
 fn Placer.looped(edit self, looped: ResolvedLoop, here: Here) -> Expr {
   proved require @is_at(here) and here.takes(:loop(looped), @variables)
   claim @leads_to(old self, here) and @has_expr(old self, :loop(looped), result, here)
@@ -20,7 +20,8 @@ fn Placer.looped(edit self, looped: ResolvedLoop, here: Here) -> Expr {
   }
 
   exit: Held = proof_only(@held())
-  body = @round(looped, @need_outer_uses(looped, ready), ready, exit)
+  round_needs = @need_outer_uses(looped, ready)
+  body = @round(looped, round_needs, ready, exit)
   firsts = @values(looped.firsts, here)
   spec values = firsts
   var variables = List<LoopVariable>()
@@ -64,48 +65,55 @@ fn Placer.need_outer_uses(edit self, looped: ResolvedLoop, here: Here) -> List<S
     and holds_outer_uses(@held(), looped, @variables)
   claim are_added(result, (old self).held(), @held())
 
-  uses = mentions.outer_uses(looped)
-  exit: Held = proof_only(@held())
-  var ending = List<Size>()
-  for variable in uses {
-    invariant @has_only_new_needs(old self) and @admits(here) and are_added(ending, exit, @held())
-
-    if @need(variable) { ending.push(variable) }
-  }
-
-  ending
+  @need_all(mentions.outer_uses(looped))
 }
 
-// Places the loop's body. `ending` has what each round needs, and nothing after the loop does.
+// Returns those that weren't needed yet.
+fn Placer.need_all(edit self, variables: [Size]) -> List<Size> {
+  proved require every variable in variables { variable < @variables.size }
+  claim @has_only_new_needs(old self) and are_added(result, (old self).held(), @held())
+  claim holds_also(@held(), (old self).held(), variables, @variables)
+
+  var added = List<Size>()
+  for done, variable in variables {
+    invariant @has_only_new_needs(old self) and are_added(added, (old self).held(), @held())
+    invariant holds_also(@held(), (old self).held(), variables[..done], @variables)
+
+    if @need(variable) { added.push(variable) }
+  }
+
+  added
+}
+
+// Places the loop's body. `round_needs` has the outer variables that it uses, and that nothing
+// after the loop does. It's taken, so that a nest of loops doesn't hold such a list at each level.
 inline fn Placer.round(
   edit self,
   looped: ResolvedLoop,
-  take ending: List<Size>,
+  take round_needs: List<Size>,
   here: Here,
   exit: Held,
 ) -> Block {
   proved require @is_at(here)
     and here.takes_loop(looped, @variables)
     and holds_outer_uses(@held(), looped, @variables)
-  proved require here.point.fits(@variables, exit) and are_added(ending, exit, @held())
+  proved require here.point.fits(@variables, exit) and are_added(round_needs, exit, @held())
   claim @leads_to(old self, here) and @held() == (old self).held()
   claim @has_round(looped, result, here, @held(), exit)
 
   spec head = @held()
   inner: Here = proof_only(here.in_loop(looped, @variables, head))
-  prove liveness.flipped(head, ending) == exit
-  outer = @live.begin_loop(ending)
+  prove liveness.flipped(head, round_needs) == exit
+  outer = @live.begin_loop(round_needs)
   @open_variables(looped.variables, here)
-  spec start = @held()
-  proof loop_is_entered(here, looped, @variables, (old self).live.goals(), exit, head, start)
-  placed = @round_body(looped.body, inner, exit)
-  body = @releasing_first(
-    @uses(placed.spare, none),
-    placed.body,
-    inner,
-    proof_only(@held()),
-    placed.start,
-  )
+  proof loop_is_entered(here, looped, @variables, (old self).live.goals(), exit, head)
+
+  // The body's result leaves the loop as a `break` does.
+  if looped.body.yields { @live.take_exit(:break) }
+  block = @block(looped.body, inner)
+  start: Held = proof_only(@held())
+  unused = @need_round_start(looped, here)
+  body = @releasing_first(@uses(unused, none), block, inner, proof_only(@held()), start)
   spec entered = self
   @close_variables(looped.variables, here, proof_only(head))
   @live.end_loop(outer)
@@ -113,40 +121,28 @@ inline fn Placer.round(
   body
 }
 
-// A round starts with all that its body could need, so any difference is what the body is without.
-inline fn Placer.round_body(edit self, body: Body, here: Here, exit: Held) -> PlacedArm {
-  proved require @is_at(here) and here.takes_block(body, @variables)
-  proved require here.admits(@variables, exit) and @live.goals().at_break == exit
-  proved require here.admits_no_more(@variables, @held())
-  claim @leads_to(old self, here) and @has_block(body, result.body, here, result.start, exit)
-  claim @held() == (old self).held() and are_added(result.spare, result.start, @held())
-  claim here.point.fits(@variables, result.start)
+// A round starts with what a `continue` leads to, and the loop's own variables. Returns those that
+// the body doesn't need, which it has to begin by releasing.
+fn Placer.need_round_start(edit self, looped: ResolvedLoop, here: Here) -> List<Size> {
+  spec head = (old self).live.goals().at_continue else []
+  spec inner = here.in_loop(looped, (old @variables), head)
 
-  outer = @live.begin_arm()
-  if body.yields { @live.take_exit(:break) }
-  block = @block(body, here)
-  start: Held = proof_only(@held())
-  changes = @live.undo_arm(outer)
-  spare = changes.keys()
-  prove every variable: Size { is_held(@held(), variable) or not is_held(start, variable) }
-  prove every variable: Size {
-    spare.count_of(variable) == if changes.has(variable) { 1 } else { 0 }
-  }
+  proved require @live.goals().at_continue is not none and @admits(inner)
+  proved require here.point.fits(@variables, head)
+  claim @has_only_new_needs(old self) and are_added(result, (old self).held(), @held())
+  claim holds_also(@held(), head, looped.variables, @variables) and @admits(inner)
 
-  PlacedArm { body: block, spare, start }
+  @need_all(@live.changes_to(:continue) + looped.variables)
 }
 
 fn Placer.open_variables(edit self, numbers: [Size], here: Here) {
   proved require @has_open(here.point.stack)
   proved require scope.is_stack(here.point.stack + numbers, @variables.size)
-  claim @precedes(old self) and @loans == old @loans and @has_open(here.point.stack + numbers)
-  claim holds_also(@held(), (old self).held(), numbers, @variables)
+  claim @has_open(here.point.stack + numbers)
+    and identical(self, Placer { ..old self, names: @names })
 
   for done, variable in numbers {
-    invariant holds_also(@held(), (old self).held(), numbers[..done], @variables)
-
     @open(variable, proof_only(here.point.stack + numbers[..done]))
-    _ = @need(variable)
   }
 }
 

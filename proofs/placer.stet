@@ -52,15 +52,6 @@ spec fn Spot.admits(self, variables: [Variable], held: [Bool]) -> Bool {
   @point.fits(variables, held) and every variable in @banned { not is_held(held, variable) }
 }
 
-// Every owned variable that's open here is held, unless it's banned.
-spec fn Spot.admits_no_more(self, variables: [Variable], held: [Bool]) -> Bool {
-  every variable in @point.stack {
-    is_held(held, variable)
-      or @banned.has(variable)
-      or scoping.declared_kind(variable, variables) is :plain
-  }
-}
-
 // Each exit that's allowed here leads to needs that fit.
 spec fn Spot.suits(self, variables: [Variable], goals: Goals) -> Bool {
   opaque
@@ -284,10 +275,10 @@ spec fn are_added(added: [Size], base: [Bool], held: [Bool]) -> Bool {
 }
 
 // With its spare variables, the arm starts with what the branch needed once it was placed.
-spec fn PlacedArm.is_known(self, ending: [Size], base: [Bool]) -> Bool {
-  @known <= ending.size and every variable: Size {
+spec fn PlacedArm.is_known(self, arm_needs: [Size], base: [Bool]) -> Bool {
+  @known <= arm_needs.size and every variable: Size {
     @spare.count_of(variable) + (if is_held(@start, variable) { 1 } else { 0 })
-      == ending[..@known].count_of(variable) + if is_held(base, variable) { 1 } else { 0 }
+      == arm_needs[..@known].count_of(variable) + if is_held(base, variable) { 1 } else { 0 }
   }
 }
 
@@ -311,8 +302,8 @@ spec fn Placer.has_arm(
 }
 
 // What the arm has to release takes the branch's needs to its own.
-spec fn PlacedArm.owes(self, ending: [Size], held: [Bool]) -> Bool {
-  @known <= ending.size and are_added(@spare + ending[@known..], @start, held)
+spec fn PlacedArm.owes(self, arm_needs: [Size], held: [Bool]) -> Bool {
+  @known <= arm_needs.size and are_added(@spare + arm_needs[@known..], @start, held)
 }
 
 proof fn arm_is_taken(spot: Spot, bodies: [(Text, Body)], at: Int, variables: [Variable]) {
@@ -533,20 +524,17 @@ proof fn loop_is_entered(
   goals: Goals,
   exit: [Bool],
   head: [Bool],
-  start: [Bool],
 ) {
   require spot.takes_loop(looped, variables), spot.suits(variables, goals)
   require spot.point.fits(variables, exit),
     spot.point.fits(variables, head),
     holds_outer_uses(head, looped, variables)
   require every variable: Size { is_held(head, variable) or not is_held(exit, variable) }
-  require holds_also(start, head, looped.variables, variables)
 
   spec inner = spot.in_loop(looped, variables, head)
   claim inner.suits(variables, Goals { ..goals, at_continue: head, at_break: exit })
   claim inner.takes_block(looped.body, variables)
-  claim inner.admits(variables, start) and inner.admits(variables, exit)
-  claim inner.admits_no_more(variables, start)
+  claim inner.admits(variables, head) and inner.admits(variables, exit)
 }
 
 proof fn round_starts(
