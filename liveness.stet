@@ -118,10 +118,9 @@ fn Liveness.flip(edit self, variable: Size) {
   claim @goals() == (old self).goals()
 
   if edit @in_arm is some(changes) { toggle(edit changes, variable) }
-  for edit kept in @to_exit {
-    if edit kept is some(changes) { toggle(edit changes, variable) }
-  }
-
+  if edit @to_exit[by_continue] is some(changes) { toggle(edit changes, variable) }
+  if edit @to_exit[by_break] is some(changes) { toggle(edit changes, variable) }
+  if edit @to_exit[by_return] is some(changes) { toggle(edit changes, variable) }
   @needed[variable] = not @needed[variable]
 }
 
@@ -258,7 +257,13 @@ internal fn Liveness.take_exit(edit self, way: Way) {
   proved require @goals().at(way) is not none
   claim @goals() == (old self).goals() and @goals().at(way) == @needed
 
-  changes = @changes_to(way)
+  @take_exit_with(way, @changes_to(way))
+}
+
+// The same, for a caller that has already asked for the exit's changes.
+internal fn Liveness.take_exit_with(edit self, way: Way, changes: [Size]) {
+  proved require @goals().at(way) is some(goal) and differ_in(@needed, goal, changes)
+  claim @goals() == (old self).goals() and @goals().at(way) == @needed
 
   // This exit's own changes will all be undone, so the flips needn't keep them up.
   @to_exit[Int(way)] = none

@@ -47,6 +47,7 @@ fn Placer.take_exit(edit self, way: Way, site: Site, here: Here) {
 
   proof exit_is_admitted(here, way, @variables, @held(), @live.goals())
   if @jumps_out is not none { return }
-  is_lent = @live.changes_to(way).any(variable => @loan_counts[variable] > 0)
-  if is_lent { @jumps_out = site } else { @live.take_exit(way) }
+  changes = @live.changes_to(way)
+  is_lent = changes.any(variable => @loan_counts[variable] > 0)
+  if is_lent { @jumps_out = site } else { @live.take_exit_with(way, changes) }
 }
