@@ -2,8 +2,10 @@
 // values, and it decides whether that's safe on every path without trying the paths one by one.
 //
 // A value's state is the number of holds on it: one for its owner, and one for each loan.
+//
+// This file reaches the verdict. If there are several faults, ledger/reports.stet chooses one.
 
-part paths, proofs/ledger, proofs/order, proofs/tracks
+part ledger/reports, paths, proofs/ledger, proofs/order, proofs/tracks
 
 import ./tree { Site, Way }
 
@@ -41,10 +43,6 @@ pub fn Fault.value(self) -> Size {
   }
 }
 
-// The order in which to follow a fork's arms. It makes no difference to the verdict, but it does to
-// which fault is found, and so a report goes by the written order.
-type Order = written | quickest
-
 type Ledger {
   order: Order,
   holds: List<Size>,
@@ -78,17 +76,16 @@ type Holds = Map<Size, Size>
 internal fn audit(events: [Event], value_count: Size, can_end: Bool = true, borrowed: [Bool] = [])
     fails Fault {
   proved require stay_below(events, value_count)
+
+  // The verdict is that of following each value by itself, which checker.stet ties to the judge.
   claim succeeds == every value in 0..value_count {
     is_settled(followed(events, value, untouched(value, borrowed)), can_end)
   }
 
   claim if fails fault { fault.value() < value_count }
-  claim if succeeds and can_end and is_straight(events) {
-    every value in 0..value_count {
-      every route: Route { is_safe(path(events, route), value) }
-    }
-  }
 
+  // Without loops or exits, a fault that's reported is real: some path is unsafe for its value.
+  // Those paths have no scopes, so this leaves out a value that outlives one.
   claim if fails fault and fault is not :outlived(_) and is_straight(events) {
     any route: Route { not is_safe(path(events, route), fault.value()) }
   } by {
@@ -98,19 +95,13 @@ internal fn audit(events: [Event], value_count: Size, can_end: Bool = true, borr
     }
   }
 
-  var ledger = tally(events, value_count, borrowed, :quickest) catch fault {
+  ledger = tally(events, value_count, borrowed, :quickest) catch fault {
     fail first_fault(events, value_count, borrowed, fault)
   }
 
   if can_end and ledger.holds.find_where(holds => holds != 0) is some(value) { fail :leaked(value) }
-  if ledger.outlived.size > 1 { ledger = tally(events, value_count, borrowed, :written) }
-  for value in ledger.outlived { fail :outlived(value) }
-  prove every value in 0..value_count {
-    every route: Route {
-      if can_end and is_straight(events) { is_safe(path(events, route), value) }
-    }
-  } by {
-    balanced_is_safe(events, route, value)
+  if not ledger.outlived.is_empty() {
+    fail :outlived(first_outlived(events, value_count, borrowed, ledger.outlived))
   }
 }
 
@@ -135,64 +126,6 @@ fn tally(events: [Event], value_count: Size, borrowed: [Bool], order: Order) -> 
   var earlier = Holds()
   ledger.follow(events, edit earlier)
   ledger
-}
-
-// Returns the fault that the written order comes to first, given that there is one. That order is
-// only slow with many values. So if just one is at fault, the others are left out. If several are,
-// the others can affect which of them is named.
-fn first_fault(events: [Event], value_count: Size, borrowed: [Bool], found: Fault) -> Fault {
-  proved require stay_below(events, value_count)
-    and is_fault_of(events, value_count, borrowed, found)
-  claim is_fault_of(events, value_count, borrowed, result)
-
-  var suspects = sifted(events, :only(found.value()))
-  _ = tally(sifted(events, :all_but(found.value())), value_count, borrowed, :quickest) catch _ {
-    suspects = copy events
-  }
-
-  _ = tally(suspects, value_count, borrowed, :written) catch first { return first }
-  found
-}
-
-type Sieve = only(Size) | all_but(Size)
-
-fn Sieve.keeps(self, value: Size) -> Bool {
-  match self {
-    :only(chosen) => value == chosen
-    :all_but(chosen) => value != chosen
-  }
-}
-
-// Returns the events without the steps of the values that aren't kept.
-fn sifted(events: [Event], sieve: Sieve) -> List<Event> {
-  claim sieve.gives(events, result)
-
-  var kept = List<Event>()
-  for done, event in events {
-    invariant sieve.gives(events[..done], kept)
-
-    match event {
-      :step(step) => if sieve.keeps(step.value) { kept.push(event) }
-      :fork(fork) => kept.push(:fork(Fork { site: fork.site, arms: sifted_arms(fork.arms, sieve) }))
-      :loop(body) => kept.push(:loop(sifted(body, sieve)))
-      :end_scope(_) | :exit(_, _) => kept.push(event)
-    }
-  }
-
-  kept
-}
-
-fn sifted_arms(arms: [Lane], sieve: Sieve) -> List<Lane> {
-  claim sieve.gives_arms(arms, result)
-
-  var kept = List<Lane>()
-  for done, arm in arms {
-    invariant sieve.gives_arms(arms[..done], kept)
-
-    kept.push(Lane { label: arm.label, events: sifted(arm.events, sieve), rejoins: arm.rejoins })
-  }
-
-  kept
 }
 
 // Returns the holds that there are after an action, or none if the action isn't allowed.
@@ -300,6 +233,10 @@ fn keep_up(edit other: Other, value: Size, before: Size, after: Size, all: Proof
   if (holds == 0) != (after == 0) { other.unmatched += 1 }
   proof one_more_difference(earlier, other, all, later, value)
 }
+
+// The order in which to follow a fork's arms. It makes no difference to the verdict, but it does to
+// which fault is found first.
+type Order = written | quickest
 
 // This and `join` are inline so that a nest of forks takes less stack.
 inline fn Ledger.fork(edit self, fork: Fork, edit earlier: Holds) fails Fault {

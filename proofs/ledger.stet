@@ -87,13 +87,6 @@ proof fn every_path_agrees(events: [Event], route: Route, value: Int, holds: Int
   }
 }
 
-proof fn balanced_is_safe(events: [Event], route: Route, value: Int) {
-  claim if summary(events, value, 0) == 0 { is_safe(path(events, route), value) }
-
-  every_path_agrees(events, route, value, 0)
-  replay_counts(path(events, route), value)
-}
-
 spec fn net_change(steps: [Step], value: Int) -> Int {
   owners(steps, value) + open_loans(steps, value)
 }
