@@ -5,7 +5,7 @@
 //
 // This file reaches the verdict. If there are several faults, ledger/reports.stet chooses one.
 
-part ledger/reports, paths, proofs/ledger, proofs/order, proofs/tracks
+part ledger/reports, proofs/ledger, proofs/order, proofs/real_faults, proofs/tracks
 
 import ./tree { Site, Way }
 

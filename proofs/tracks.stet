@@ -123,37 +123,6 @@ proof fn fork_stays_broken(arms: [Lane], done: Int, value: Int, start: Track) {
   if 0 <= done < arms.size { fork_stays_broken(arms[..arms.size - 1], done, value, start) }
 }
 
-proof fn straight_is_summed_up(events: [Event], value: Int, start: Track) {
-  claim if is_straight(events) and start.holds >= broken {
-    followed(events, value, start).holds == summary(events, value, start.holds)
-  }
-
-  if events.size == 0 or not is_straight(events) or start.holds < broken { return }
-  earlier = events[..events.size - 1]
-  straight_is_summed_up(earlier, value, start)
-  if events[events.size - 1] is :fork(fork) {
-    straight_arms_agree(fork.arms, value, followed(earlier, value, start))
-  }
-}
-
-proof fn straight_arms_agree(arms: [Lane], value: Int, start: Track) {
-  require arms.size > 0, start.holds >= broken
-  require every arm in arms { arm.rejoins and is_straight(arm.events) }
-
-  spec first = summary(arms[0].events, value, start.holds)
-  spec do_agree = every arm in arms { summary(arm.events, value, start.holds) == first }
-  claim forked(arms, value, start).track.holds == if do_agree { first } else { broken }
-  claim forked(arms, value, start).common == first
-
-  last = arms.size - 1
-  straight_is_summed_up(
-    arms[last].events,
-    value,
-    forked(arms[..last], value, start).track.with_holds(start.holds),
-  )
-  if last > 0 { straight_arms_agree(arms[..last], value, start) }
-}
-
 pub spec fn Track.is_blank(self) -> Bool {
   @holds == 0 and (@head else 0) == 0 and (@exit else 0) == 0 and not @has_outlived
 }
