@@ -168,6 +168,20 @@ test "the next use is in the same round, or else in the next, or else after the 
   expect placed(after_loop) == "{start} at site 142"
 }
 
+// The comment at the top of conflicts.stet goes through these.
+test "the next use is never in another arm, or where an exit skips it" {
+  text = `fn(x: uncopyable, c: plain) { let r = loop () { `
+    + `let a = match c { p => { break f(x) } q => { g(x) } }; h(a, x) }; m(r, x) }`
+  expect conflicts(text) == [(81, 119, false), (95, 108, false), (108, 119, false)]
+  expect conflicts(text.replace("break f(x)", "let b = f(x); continue()"))
+    == [(83, 83, true), (109, 122, false), (122, 133, false)]
+}
+
+test "conflicts are in the tree's order, though one that goes round is settled later" {
+  expect conflicts(`fn(x: uncopyable) { loop () { let a = f(x); let b = g(x); continue() } }`)
+    == [(40, 54, false), (54, 40, true)]
+}
+
 test "a conflict with a loan whose call never returns names that loan" {
   inside = maybe_forever.replace(`b => { `, `b => { let y = h(x); `)
   expect conflicts("fn(x: uncopyable) \{ f(&x, {inside}, k(&x)) }") == [(85, 23, false)]
