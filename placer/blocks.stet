@@ -11,7 +11,10 @@ fn Placer.block(edit self, body: Body, here: Here) -> Block {
   spec innermost = here.past_bindings(body.bindings, @variables)
   proof suits_has_only_open(here, @variables, @live.goals())
   @open_bindings(body.bindings, proof_only(here.point.stack))
-  last = @expr(body.result, proof_only(innermost))
+
+  // The block is filled in where it is, since building it at the end takes more stack at each
+  // level.
+  var block = Block { result: @expr(body.result, proof_only(innermost)) }
   spec at_result = self
   var statements = List<Statement>()
   for left, (variable, value) in reverse body.bindings {
@@ -47,7 +50,8 @@ fn Placer.block(edit self, body: Body, here: Here) -> Block {
   statements.reverse()
   prove here.past_bindings(body.bindings[..0], @variables) == here
   proof needs.leaving(here.point, @variables, (old self).held(), scoping.bound(body.bindings))
-  Block { statements, result: last }
+  block.statements = statements
+  block
 }
 
 fn Placer.open_bindings(edit self, bindings: [(Size, Node)], outer: ProofOnly<List<Size>>) {
