@@ -1,11 +1,22 @@
 # ownership
 
-A package for compilers and dataflow tools that have no garbage collector. Give it a tree of
-bindings, calls, branches, loops and early exits, and it marks where each owned value is moved,
-copied or released. A separate checker verifies any annotated tree, including one that you wrote by
-hand.
+This package is for compilers and dataflow tools that have no garbage collector, and so have to give
+up every value exactly once. You give it a function as a tree of bindings, calls, branches, loops
+and early exits. It marks where each owned value is moved, copied or released. A separate checker
+verifies any annotated tree, including one that you wrote by hand.
 
-Add it to your program with `stet add DIR local/ownership`, where DIR is this folder.
+## Using it
+
+Make a program and add the package to it. DIR is the path of this folder.
+
+```sh
+stet new compiler tool empty
+cd compiler
+stet add DIR local/ownership
+```
+
+Put this in src/main.stet, and run it with `stet run`. In the function that it annotates, `&` marks
+an argument that's only borrowed, and the others are consumed.
 
 ```stet
 import local/ownership
@@ -43,16 +54,21 @@ fn(file: uncopyable, fallback) {
 }
 ```
 
-The text is only a convenience. A compiler builds and reads the tree as records, which
+The file is released as soon as it has been read. Each arm releases the value that only the other
+needs, and `concat` gets a copy of `text` because another use follows.
+
+This notation is only a convenience. A compiler builds and reads the tree as records, which
 [tree.stet](tree.stet) defines, and [demo/main.stet](demo/main.stet) builds this same function that
 way.
 
+There are five calls:
+
 | Call | What it does |
 |-|-|
-| `place(function)` | Returns the annotated tree. It fails with `Conflicts` if uncopyable values would need copies. |
-| `verify(function)` | Checks an annotated tree along every path, and fails with a `Violation` if any is unsafe. |
-| `without_annotations(function)` | Returns the bare tree, to place again after you've changed it. It fails with `Malformed` if a temporary's name is used for more than a release. |
-| `parse(text)`, `format(function)` | Read and write the notation below. |
+| `place(function)` | It returns the annotated tree, or fails with `Conflicts` if uncopyable values would need copies. |
+| `verify(function)` | It checks an annotated tree along every path, and fails with a `Violation` if any is unsafe. |
+| `without_annotations(function)` | It returns the bare tree, to place again after you've changed it. It fails with `Malformed` if a temporary's name is used for more than a release. |
+| `parse(text)`, `format(function)` | They read and write the notation that "Trees" describes. |
 
 `place` and `verify` fail with `Malformed` for such things as an unknown variable. Every name in a
 tree carries a *site*, a number of your choosing, and [failures](problems.stet) hand those back.
@@ -64,6 +80,61 @@ Their `describe` method takes a function that puts a site into words, and gives 
 
 The second site is the value's next use on some path. If that path goes through a `continue`, the
 conflict has `is_in_later_round` set, and its line ends "in a later round".
+
+## What's proved, and what's tested
+
+A path through a tree is *safe* if, through any number of rounds and whichever way it leaves:
+
+- Each owned value is consumed or released exactly once, and is never used afterward. A path that
+  never ends may keep a value forever, but not past the end of its variable's scope.
+- Nothing is moved or released while it's borrowed.
+- Nothing uncopyable is copied.
+- Each round gives up all of its own values before the next starts.
+- No exit leaves behind an earlier argument or value that's owned and not yet consumed.
+
+[safety.stet](safety.stet) says that exactly, as a small machine that runs one path and calls none
+of the package's code.
+
+**These are proved** for every tree, by the claims in [ownership.stet](ownership.stet).
+
+- A tree that `verify` accepts is safe on every path.
+- A tree that `place` returns is safe on every path, and `verify` accepts it.
+- Taking the annotations off that tree gives back the one that you passed, sites included.
+- No name that `place` gives a temporary hides a variable that you use.
+- `without_annotations` refuses just the trees that use a temporary's name for more than a release.
+- `place` and `verify` don't panic, unless the tree is too deep for the stack, or so large that
+  memory or a counter runs out.
+
+**The proofs stop short of three things.**
+
+- They don't say that `place` accepts every tree that it should, or that `verify` accepts every safe
+  one. `verify` is proved to follow the rules in [proofs/judge.stet](proofs/judge.stet) exactly, but
+  those could be too strict.
+- They don't say that any of these functions finishes, or how soon.
+- They assume that a value with no name, such as the result of `g()` in `f(g())`, is consumed just
+  once if `f` runs. The tree gives it nowhere else to go.
+
+**These are only tested.**
+
+- `verify` refuses only what's unsafe or malformed, or has paths that meet with different values.
+  Its report names the right value and sites.
+- Each malformed use of a loop or an exit that "Loops and exits" lists is refused as such. An exit
+  from an argument is refused only where it would leak a value or release one that's lent.
+- `place` refuses only what's malformed or would need a copy of something uncopyable. It reports
+  each such copy with its next use, and says whether that's in a later round.
+- `place` makes no needless copy or late release, and its releases have the order and the sites that
+  [NOTES.md](NOTES.md) gives.
+- `without_annotations` reports the first use of a temporary, and each name keeps its meaning when
+  it succeeds.
+- `parse` reads back what `format` writes, reports are worded as shown, and time and memory are as
+  "Size" says.
+- The default `depth_limit` fits the stack, in test builds for native code, JavaScript and Wasm.
+
+Besides examples, the tests run every path of 6,000 random functions in an independent model, which
+goes through up to two rounds of a loop. Two thirds of them may have loops and exits, and one third
+exits in arguments. The tests compare that model with `verify`'s verdicts and reports on over 30,000
+damaged trees, with and without uncopyable values, and with the machine in safety.stet on a sample
+of those.
 
 ## Trees
 
@@ -181,59 +252,30 @@ and the number of values are both in the thousands:
   comes before one that doesn't, that takes time for each outer value that the first gives up.
   `place` never pays this, and nor does a tree that's accepted or has just one value at fault.
 
-## What's proved, and what's tested
+## Changing the package
 
-A path through a tree is *safe* if, through any number of rounds and whichever way it leaves:
+[NOTES.md](NOTES.md) has the rules that a change has to keep. [ownership.stet](ownership.stet) is
+the only public module, and its calls lead to these files:
 
-- Each owned value is consumed or released exactly once, and is never used afterward. A path that
-  never ends may keep a value forever, but not past the end of its variable's scope.
-- Nothing is moved or released while it's borrowed.
-- Nothing uncopyable is copied.
-- Each round gives up all of its own values before the next starts.
-- No exit leaves behind an earlier argument or value that's owned and not yet consumed.
+- `place` begins in resolver.stet, which numbers the variables. Then placer.stet and its parts in
+  placer/ go backward through the tree, with liveness.stet to track what's still needed. If there's
+  a conflict, conflicts.stet finds both of its uses.
+- `verify` begins in checker.stet, which lists what happens to each value. ledger.stet reaches the
+  verdict on that list, and ledger/reports.stet chooses which fault to report.
+- Those two share only the rules on names, exits and kinds, in scope.stet, exits.stet and
+  results.stet. The checker must never use the code that places annotations.
 
-[safety.stet](safety.stet) says that exactly, as a small machine that runs one path and calls none
-of the package's code.
+To follow the proofs, start from proofs/judge.stet. The judge goes through a tree once, and is
+proved to accept only what's safe. The checker is proved to agree with it, and the placer to satisfy
+it. The judge, safety.stet and tests/model.tests are there to check the code, so don't merge them
+with it. `stet doc FILE --code` prints a file without its proofs.
 
-**Proved,** for every tree. The claims are in [ownership.stet](ownership.stet).
+A test goes in one of three places:
 
-- A tree that `verify` accepts is safe on every path.
-- A tree that `place` returns is safe on every path, and `verify` accepts it.
-- Taking the annotations off that tree gives back the one that you passed, sites included.
-- No name that `place` gives a temporary hides a variable that you use.
-- `without_annotations` refuses just the trees that use a temporary's name for more than a release.
-- `place` and `verify` don't panic, unless the tree is too deep for the stack, or so large that
-  memory or a counter runs out.
+- A test of the public calls goes in tests/. The helpers that those tests share are in
+  tests/helpers.tests, and tests/shapes.stet builds deep trees for them and for the scripts.
+- A test of one module's private code goes beside that module, as ledger.tests does.
+- A script goes in test/, which is where `stet test --scripts` looks. Scripts check what a test
+  can't, such as time, memory, other targets and a program that adds the package.
 
-**Where the proofs stop.**
-
-- They don't say that `place` accepts every tree that it should, or that `verify` accepts every safe
-  one. `verify` is proved to follow the rules in [proofs/judge.stet](proofs/judge.stet) exactly, but
-  those could be too strict.
-- They don't say that any of these functions finishes, or how soon.
-- They assume that a value with no name, such as the result of `g()` in `f(g())`, is consumed just
-  once if `f` runs. The tree gives it nowhere else to go.
-
-**Only tested:**
-
-- That `verify` refuses only what's unsafe or malformed, or has paths that meet with different
-  values, and that its report names the right value and sites.
-- That each malformed use of a loop or an exit that's listed above is refused as such, and that an
-  exit from an argument is refused only where it would leak a value or release one that's lent.
-- That `place` refuses only what's malformed or would need a copy of something uncopyable, and that
-  it reports each such copy with its next use, and whether that's in a later round.
-- That `place` makes no needless copy or late release, and the order and sites of its releases.
-- Which use `without_annotations` reports, and that each name keeps its meaning when it succeeds.
-- `parse`, `format`, the wording of reports, and all that "Size" says.
-- That the default `depth_limit` fits the stack, in test builds for native code, JavaScript and Wasm.
-
-Besides examples, the tests run every path of 6,000 random functions in an independent model, which
-goes through up to two rounds of a loop. Two thirds of them may have loops and exits, and one third
-exits in arguments. The tests compare that model with `verify`'s verdicts and reports on over 30,000
-damaged trees, with and without uncopyable values, and with the machine in safety.stet on a sample
-of those.
-
-**To change the code,** start from the judge in proofs/judge.stet, which goes through a tree once
-and is proved to accept only what's safe. The checker is proved to agree with it, and the placer to
-satisfy it. The terms and lemmas are in proofs/, and `stet doc FILE --code` prints a file without
-its proofs.
+Before a change lands, `stet prove --thorough` and `stet test --thorough --scripts` have to pass.
