@@ -47,8 +47,8 @@ type ConflictFinder {
   loops: List<OpenLoop> = [],
   // The sites of each variable's loans that are open here.
   loans: Map<Size, List<Site>> = Map(),
-  // Each conflict has the number of the use that consumes the value, to be put in order by.
-  found: List<(Size, Conflict)> = [],
+  // The conflicts, last first. One whose next use isn't known yet has its place kept by a none.
+  found: List<Conflict?> = [],
 }
 
 // The uses that are numbered `from..to`.
@@ -86,12 +86,9 @@ type OpenLoop {
   stretch_count: Size,  // How many stretches are outside the body. The last follows the loop.
   ahead: Ahead,         // This and `reach` are for the point just after the loop.
   reach: Reach,
-  // The uses whose next is in this loop's next round, which isn't known until `end_loop`.
-  waiting: List<Consumption> = [],
+  // The uses whose next is in this loop's next round, with their places in `found`.
+  waiting: List<(Use, Size)> = [],
 }
-
-// A use that consumes its variable, and that use's number.
-type Consumption { use: Use, number: Size }
 
 // Where a value is needed next. A loop is given by its place in `loops`.
 type Need = at(Site) | in_next_round(Size)
@@ -100,10 +97,8 @@ type Need = at(Site) | in_next_round(Size)
 pub fn find(parameters: [Parameter], resolved: Resolved) -> List<Conflict> {
   var finder = ConflictFinder { parameters, variables: resolved.variables }
   finder.block(resolved.body)
-  finder.found.sort_by_int(((number, _)) => -number)
-  var conflicts = List<Conflict>()
-  for (_, conflict) in take finder.found { conflicts.push(conflict) }
-  conflicts
+  finder.found.reverse()
+  finder.found.filter_map(conflict => conflict)
 }
 
 // allow(may-not-terminate): it goes only as deep as the caller's tree, as README.md says.
@@ -198,9 +193,10 @@ fn ConflictFinder.looped(edit self, looped: ResolvedLoop) {
 // first. It may be the waiting use itself.
 fn ConflictFinder.end_loop(edit self) {
   open = @loops.pop() else return
-  for consumed in open.waiting {
-    needed_at = @last_noted(consumed.use.variable) else consumed.use.site
-    @report(consumed, needed_at, is_in_later_round: true)
+  for (use, place) in open.waiting {
+    needed_at = @last_noted(use.variable) else use.site
+    conflict = @conflict(use, needed_at, is_in_later_round: true)
+    if place < @found.size { @found[place] = conflict }
   }
 }
 
@@ -226,12 +222,14 @@ fn ConflictFinder.note(edit self, use: Use) {
 
 fn ConflictFinder.consume(edit self, use: Use) {
   if not @is_uncopyable(use) { return }
-  consumed = Consumption { use, number: @sites.size }
   @push_stretch()
   if @next_use(use.variable) is some(need) {
     match need {
-      :at(needed_at) => @report(consumed, needed_at, is_in_later_round: false)
-      :in_next_round(level) => @loops[level].waiting.push(consumed)
+      :at(needed_at) => @found.push(@conflict(use, needed_at, is_in_later_round: false))
+      :in_next_round(level) => {
+        @loops[level].waiting.push((use, @found.size))
+        @found.push(none)
+      }
     }
   }
 
@@ -239,15 +237,9 @@ fn ConflictFinder.consume(edit self, use: Use) {
   @note(use)
 }
 
-fn ConflictFinder.report(
-  edit self,
-  consumed: Consumption,
-  needed_at: Site,
-  is_in_later_round: Bool,
-) {
-  variable = @variables.get(consumed.use.variable) else return
-  name = Name { text: variable.name.text, site: consumed.use.site }
-  @found.push((consumed.number, Conflict { consumed: name, needed_at, is_in_later_round }))
+fn ConflictFinder.conflict(self, use: Use, needed_at: Site, is_in_later_round: Bool) -> Conflict? {
+  text = (try @variables.get(use.variable)).name.text
+  Conflict { consumed: Name { text, site: use.site }, needed_at, is_in_later_round }
 }
 
 fn ConflictFinder.next_use(edit self, variable: Size) -> Need? {
