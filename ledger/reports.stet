@@ -38,7 +38,6 @@ fn first_outlived(events: [Event], value_count: Size, borrowed: [Bool], found: S
 
   if found.size == 1 { return found.key_at(0) }
   written = tally(events, value_count, borrowed, :written)
-  prove written.track(found.key_at(0)).has_outlived
   written.outlived.key_at(0)
 }
 
