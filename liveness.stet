@@ -6,7 +6,6 @@
 // Each arm and loop of a nest sets some of those aside. They only differ where the tree declares,
 // moves or releases a value, so together they take no more memory than the annotated tree does.
 
-import hint
 import ./tree { Way }
 
 pub type Liveness {
@@ -118,9 +117,6 @@ fn Liveness.flip(edit self, variable: Size) {
   claim @needed == (old @needed).with_item_at(variable, not (old @needed)[variable])
   claim @goals() == (old self).goals()
 
-  // Inlined, this would enlarge the frames of the placer's recursion, and so lower the depth it
-  // holds.
-  hint.no_inline()
   if edit @in_arm is some(changes) { toggle(edit changes, variable) }
   if edit @to_exit[by_continue] is some(changes) { toggle(edit changes, variable) }
   if edit @to_exit[by_break] is some(changes) { toggle(edit changes, variable) }
@@ -128,7 +124,9 @@ fn Liveness.flip(edit self, variable: Size) {
   @needed[variable] = not @needed[variable]
 }
 
-fn toggle(edit changes: Changes, variable: Size) {
+// Being inline, this makes `flip` too large to be inlined in its turn. That keeps the frames of the
+// placer's recursion small, and so lets the stack hold deeper trees.
+inline fn toggle(edit changes: Changes, variable: Size) {
   claim every other: Size {
     changes.variables.has(other) == ((old changes).variables.has(other) != (other == variable))
   }
